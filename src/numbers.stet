@@ -1,0 +1,96 @@
+// Reads a run of digits and marks as an exact number, and converts it to the smallest unit.
+import ./review { Reason }
+import ./units { Amount }
+
+// The number top / bottom.
+pub data Number { top: Amount, bottom: Amount = 1 }
+
+// A lone mark before three digits can be a decimal mark or separate thousands. This says which one
+// is likely for the unit at hand: thousands in 1,500 g, and decimals in 1.500 kg.
+pub type Likely = thousands | decimals
+
+// Reads 12, 1.5, 1,5, .5, 1,234.5, 1.234,5 or 1/2. Zero is no size, so it's refused.
+pub fn parse(numeral: [u8], likely: Likely) -> Number {
+  last = numeral.find_last_where(byte => not byte.is_digit())
+    else return Number { top: positive(append_digits(0, numeral)) }
+
+  (head, mark, tail) = (numeral[..last], numeral[last], numeral[last + 1..])
+  if mark == '/' { return fraction(numeral) }
+  if head.has(mark) { return Number { top: positive(grouped(numeral, mark)) } }
+
+  if not head.all(byte => byte.is_digit()) {
+    return decimal(grouped(head, if mark == '.' { ',' } else { '.' }), tail)
+  }
+
+  if tail.size != 3 or not can_lead_groups(head) { return decimal(append_digits(0, head), tail) }
+
+  // It's only read if English usage and the unit point the same way.
+  match (mark, likely) {
+    (',', :thousands) => Number { top: positive(grouped(numeral, mark)) }
+    ('.', :decimals) => decimal(append_digits(0, head), tail)
+    else => fail Reason.unclear_number
+  }
+}
+
+// Sellers also write 6/8 oz for six of 8 oz, so only the everyday fractions are read.
+fn fraction(numeral: [u8]) -> Number {
+  match numeral {
+    ['1', '/', '2'] => Number { top: 1, bottom: 2 }
+    ['1', '/', '4'] => Number { top: 1, bottom: 4 }
+    ['3', '/', '4'] => Number { top: 3, bottom: 4 }
+    ['1', '/', '8'] => Number { top: 1, bottom: 8 }
+    else => fail Reason.unclear_number
+  }
+}
+
+fn can_lead_groups(digits: [u8]) -> Bool { 1 <= digits.size <= 3 and digits[0] != '0' }
+
+// Reads a whole number whose thousands are separated by `mark`.
+fn grouped(numeral: [u8], mark: u8) -> Int {
+  var value = 0
+  for group in numeral.split(mark) {
+    fits = if value == 0 { can_lead_groups(group) } else { group.size == 3 }
+    if not fits { fail Reason.unclear_number }
+    value = append_digits(value, group)
+  }
+
+  value
+}
+
+fn decimal(whole: Int, decimals: [u8]) -> Number {
+  digits = decimals.trim_end_chars("0")
+  bottom = Int(10).checked_pow(digits.size) else fail Reason.not_whole
+  Number { top: positive(append_digits(whole, digits)), bottom }
+}
+
+fn append_digits(start: Int, digits: [u8]) -> Int {
+  var value = start
+  for byte in digits {
+    if not byte.is_digit() { fail Reason.unclear_number }
+    value = value.checked_mul(10)?.checked_add(Int(byte - '0')) else fail Reason.too_large
+  }
+
+  value
+}
+
+fn positive(value: Int) -> Amount { Amount.of(value) else fail Reason.unclear_number }
+
+// Returns how much this number of units is, where one of them is `unit`.
+pub fn Number.times(self, unit: Amount) -> Amount {
+  claim if succeeds { result * @bottom == @top * unit }
+  claim succeeds == ((@top * unit) % @bottom == 0 and @top * unit / @bottom <= Int.max_value())
+
+  // Dividing is slow, and most numbers are whole.
+  if @bottom == 1 { return product(@top, unit) }
+
+  exact = i128(@top) * unit
+  if exact % @bottom != 0 { fail Reason.not_whole }
+  Int.of(exact / @bottom) else fail Reason.too_large
+}
+
+pub fn product(a: Amount, b: Amount) -> Amount {
+  claim succeeds == (a * b <= Int.max_value())
+  claim if succeeds { result == a * b }
+
+  a.checked_mul(b) else fail Reason.too_large
+}
