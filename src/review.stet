@@ -1,2 +1,10 @@
 // Why a title has no total. Each name is printed as it is, and README.md explains them.
-pub type Reason = unclear_number | not_whole | too_large
+pub type Reason =
+  | no_quantity
+  | conflicting_sizes
+  | conflicting_counts
+  | unclear_counts
+  | each_or_total
+  | unclear_number
+  | not_whole
+  | too_large

@@ -1,0 +1,81 @@
+// Works out how many items a package holds, from the counts in its title.
+import ./numbers
+import ./review { Reason }
+import ./units { Amount }
+
+pub type Level =
+  | piece      // 100 tea bags. A size beside it may be of one piece or of them all.
+  | container  // 6 cans, or 6 x 330ml. A size beside it is of one container.
+  | outer      // pack of 4, which multiplies the two levels above.
+  | overall    // 200 count total, which only confirms the others.
+
+pub data Count { number: Amount, level: Level }
+
+pub type Contents = containers | pieces | packs_of_pieces
+pub data Items { number: Amount, contents: Contents }
+
+// Returns the one number that's stated at this level, however often it's repeated.
+fn stated(counts: [Count], level: Level) -> Amount? {
+  claim if succeeds {
+    every count in counts {
+      if count.level == level { result == count.number }
+    }
+  }
+
+  claim if succeeds and result is some(number) { counts.has(Count { number, level }) }
+
+  first = try counts.first_where(count => count.level == level)
+  if counts.any(count => count.level == level and count.number != first.number) {
+    fail Reason.conflicting_counts
+  }
+
+  first.number
+}
+
+// With no counts, the package is one item.
+pub fn items(counts: [Count]) -> Items {
+  // Different counts of the same thing are never settled by choosing one.
+  claim if succeeds {
+    every a in counts {
+      every b in counts {
+        if a.level == b.level { a.number == b.number }
+      }
+    }
+  }
+
+  // No count is left out, and one that's only repeated isn't multiplied by itself.
+  claim if succeeds {
+    every count in counts { count.number <= result.number }
+  }
+
+  claim if counts.size > 0 and counts.all(count => count.number == counts[0].number) {
+    succeeds and result.number == counts[0].number
+  }
+
+  claim if counts.is_empty() { succeeds and result.number == 1 }
+
+  pieces = stated(counts, :piece) else 1
+  containers = stated(counts, :container) else 1
+  outer = stated(counts, :outer) else 1
+  overall = stated(counts, :overall)
+
+  // In "2 pack, 100 count", the 100 may be in each pack or in both.
+  if pieces != containers and min(pieces, containers) > 1 { fail Reason.unclear_counts }
+
+  inner = max(pieces, containers)
+  number = if inner == outer { inner } else { numbers.product(inner, outer) }
+  if overall is some(all) and all != number {
+    if number > 1 { fail Reason.unclear_counts }
+    return Items { number: all, contents: :pieces }
+  }
+
+  contents: Contents = if pieces <= containers {
+    :containers
+  } else if number == pieces {
+    :pieces
+  } else {
+    :packs_of_pieces
+  }
+
+  Items { number, contents }
+}

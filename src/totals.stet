@@ -1,0 +1,143 @@
+// Combines a title's counts and sizes into one total.
+import ./counts { Count, Items }
+import ./numbers
+import ./review { Reason }
+import ./units { Amount, Kind, Unit }
+
+// Whether the title says that a size is of each item, or of the whole package.
+pub type Scope = each_item | whole_package | unstated
+
+pub data Measure { amount: Amount, unit: Unit, scope: Scope }
+pub data Total { amount: Amount, kind: Kind }
+
+const tolerance_percent = 3
+
+// Whether two amounts can be the same size, once a label has rounded one of them.
+fn agree(a: Measure, b: Measure) -> Bool {
+  if a.unit.kind != b.unit.kind { return false }
+  if a.unit.scale == b.unit.scale { return a.amount == b.amount }
+
+  (low, high) = (min(a.amount, b.amount), max(a.amount, b.amount))
+  i128(high - low) * 100 <= i128(high) * tolerance_percent
+}
+
+// Compares every pair, in linear time. Sizes on one scale have to be equal, so the first on each
+// scale can stand for the rest.
+fn all_agree(sizes: [Measure]) -> Bool {
+  claim result == every a in sizes {
+    every b in sizes { agree(a, b) }
+  }
+
+  var is_compared = [false; units.scale_count]
+  for at, size in sizes {
+    invariant every a in sizes[..at] { is_compared[a.unit.scale] }
+    invariant every a in sizes {
+      if is_compared[a.unit.scale] {
+        every b in sizes { agree(a, b) }
+      }
+    }
+
+    if is_compared[size.unit.scale] { continue }
+    if not sizes.all(other => agree(size, other)) { return false }
+    is_compared[size.unit.scale] = true
+  }
+
+  true
+}
+
+// Returns the one size that they all state. That's the metric one if there is one, or else the one
+// in the finest unit, so their order doesn't matter.
+fn one_size(sizes: [Measure]) -> Total {
+  require sizes.size > 0
+  claim succeeds == every a in sizes {
+    every b in sizes { agree(a, b) }
+  }
+
+  claim if succeeds {
+    any size in sizes {
+      result == Total { amount: size.amount, kind: size.unit.kind }
+    }
+  }
+
+  if not all_agree(sizes) { fail Reason.conflicting_sizes }
+  best = sizes.min_by(size => size.unit.scale) else never
+  Total { amount: best.amount, kind: best.unit.kind }
+}
+
+// In "4 x 100g (400g)", a size that's far above the smallest can only be meant as the total.
+fn is_of_package(measure: Measure, smallest: Amount) -> Bool {
+  match measure.scope {
+    :each_item => false
+    :whole_package => true
+    :unstated => measure.amount - smallest > smallest / 2
+  }
+}
+
+// Whether the title settles what its sizes are of. "100 tea bags 250g" doesn't.
+fn is_scope_clear(items: Items, measures: [Measure], smallest: Amount) -> Bool {
+  has_total = measures.any(measure => is_of_package(measure, smallest))
+  match items.contents {
+    :containers => true
+    :pieces => has_total or measures.any(measure => measure.scope == :each_item)
+    :packs_of_pieces => has_total  // "Each" could be each piece or each pack.
+  }
+}
+
+// These two restate the rules for the claims below, apart from the code.
+spec fn within_3_percent(a: Int, b: Int) -> Bool { 97 * a <= 100 * b and 97 * b <= 100 * a }
+
+spec fn same_size(a: Measure, b: Measure) -> Bool {
+  a.unit.kind == b.unit.kind
+    and within_3_percent(a.amount, b.amount)
+    and (a.unit.scale != b.unit.scale or a.amount == b.amount)
+}
+
+pub fn total(stated_counts: [Count], measures: [Measure]) -> Total {
+  // A total is exactly one of the sizes, alone or times the items. Sizes are never added up.
+  claim if succeeds and measures.size > 0 {
+    any size in measures {
+      result.amount == size.amount
+        or result.amount == size.amount * counts.items(stated_counts).number
+    }
+  }
+
+  // Nobody gets a total that one of the title's sizes contradicts.
+  claim if succeeds {
+    every size in measures {
+      size.unit.kind == result.kind
+        and (within_3_percent(result.amount, size.amount)
+          or within_3_percent(result.amount, size.amount * counts.items(stated_counts).number))
+    }
+  }
+
+  // With no counts, there's a total just when all the sizes are the same size.
+  claim if stated_counts.is_empty() and measures.size > 0 {
+    succeeds == every a in measures {
+      every b in measures { same_size(a, b) }
+    }
+  }
+
+  // A size of each item is always multiplied.
+  claim if succeeds {
+    every size in measures {
+      if size.scope == :each_item {
+        within_3_percent(result.amount, size.amount * counts.items(stated_counts).number)
+      }
+    }
+  }
+
+  if stated_counts.is_empty() and measures.is_empty() { fail Reason.no_quantity }
+  items = counts.items(stated_counts)
+  least = measures.min_by(measure => measure.amount)
+    else return Total { amount: items.number, kind: :items }
+
+  // Each size implies a size for the whole package, and those have to agree.
+  implied = measures.map(measure => {
+    times = if is_of_package(measure, least.amount) { 1 } else { items.number }
+    Measure { ..measure, amount: numbers.product(measure.amount, times) }
+  })
+
+  size = one_size(implied)
+  if not is_scope_clear(items, measures, least.amount) { fail Reason.each_or_total }
+  size
+}
