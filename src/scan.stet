@@ -1,0 +1,87 @@
+// Finds numerals and words with bit masks, which have one bit for each byte of the text.
+import masks
+import ./fold { block_size }
+
+// What the rules may ask about a text. The tests answer the same questions with plain loops.
+// Positions run up to the original text's size, where there's always a newline.
+pub trait Scan {
+  // The folded text.
+  text(self) -> [u8]
+
+  // The first position from here on where a numeral starts or a line ends.
+  next_stop(self, from: Size) -> Size
+
+  // A numeral is digits, with any `.`, `,` or `/` between two of them, and the point of `.5`.
+  numeral_end(self, from: Size) -> Size
+  word_end(self, from: Size) -> Size
+  word_start(self, end: Size) -> Size
+}
+
+type Block { stops: u64, numerals: u64, letters: u64 }
+pub type Masks { folded: List<u8>, blocks: List<Block> }
+
+pub fn Masks.new(text: [u8]) -> Masks {
+  folded = fold.fold(text)
+  blocks = classify(folded)
+  Masks { folded, blocks }
+}
+
+simd fn classify(folded: [u8]) -> List<Block> {
+  var blocks = List<Block>()
+  blocks.reserve(folded.size / block_size)
+
+  // Each of these is the last bit of a mask of the block before.
+  var digit_carry: u64 = 0, word_carry: u64 = 0, numeral_carry: u64 = 0
+  for at in 0..folded.size - block_size by block_size {
+    bytes = folded[at..at + block_size + 1]
+    digits = masks.bitmask_x64(k => bytes[k] -% '0' < 10)
+    letters = masks.bitmask_x64(k => (bytes[k] -% 'a' < 26) | (bytes[k] >= 128))
+    points = masks.bitmask_x64(k => bytes[k] == '.')
+    marks = masks.bitmask_x64(k => (bytes[k] == ',') | (bytes[k] == '/')) | points
+    newlines = masks.bitmask_x64(k => bytes[k] == '\n')
+
+    before_digit = masks.bitmask_x64(k => bytes[k + 1] -% '0' < 10)
+    after_digit = (digits <<% 1) | digit_carry
+    after_word = ((letters | points) <<% 1) | word_carry  // The points of "No.5" and "...5"
+    numerals = digits | (before_digit & ((marks & after_digit) | (points & ~after_word)))
+    starts = numerals & ~((numerals <<% 1) | numeral_carry)
+
+    blocks.push(Block { stops: starts | newlines, numerals, letters })
+    (digit_carry, word_carry, numeral_carry) =
+      (digits >> 63, (letters | points) >> 63, numerals >> 63)
+  }
+
+  blocks.push(Block { stops: u64.max_value(), numerals: 0, letters: 0 })  // the block of newlines
+  blocks
+}
+
+// Returns the first position from `from` on whose bit is set. The last block ends every search.
+inline fn Masks.first_set(self, from: Size, mask: fn(Block) -> u64) -> Size {
+  var index = from / block_size
+  near = mask(@blocks[index]) >> (from % block_size)
+  if near != 0 { return from + near.trailing_zeros() }
+
+  loop {
+    index += 1
+    bits = mask(@blocks[index])
+    if bits != 0 { return index * block_size + bits.trailing_zeros() }
+  }
+}
+
+pub Masks is Scan {
+  fn text(self) -> [u8] { @folded }
+  fn next_stop(self, from: Size) -> Size { @first_set(from, block => block.stops) }
+  fn numeral_end(self, from: Size) -> Size { @first_set(from, block => ~block.numerals) }
+  fn word_end(self, from: Size) -> Size { @first_set(from, block => ~block.letters) }
+
+  fn word_start(self, end: Size) -> Size {
+    var index = end / block_size
+    var others = ~@blocks[index].letters & ((u64(1) << (end % block_size)) - 1)
+    while others == 0 and index > 0 {
+      index -= 1
+      others = ~@blocks[index].letters
+    }
+
+    index * block_size + others.bit_width()
+  }
+}
