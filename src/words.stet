@@ -1,0 +1,87 @@
+// The table of units and pack words.
+import ./units { Unit }
+
+pub type Meaning =
+  | unknown
+  | unit(Unit)
+  | fluid       // the first half of "fl oz"
+  | other_unit  // measures something, but not the contents
+  | pack        // counts containers, in the singular too
+  | containers
+  | pieces
+  | times
+  | of
+
+// Words are in lower case, and at most 16 bytes long.
+const vocabulary: List<(Meaning, Str)> = [
+  (:unit(:milligram), "mg milligram milligrams"),
+  (:unit(:gram), "g gr gm gms grm gram grams gramme grammes"),
+  (:unit(:kilogram), "kg kgs kilo kilos kilogram kilograms"),
+  (:unit(:ounce), "oz ozs ounce ounces"),
+  (:unit(:pound), "lb lbs pound pounds"),
+  (:unit(:milliliter), "ml mls milliliter milliliters millilitre millilitres"),
+  (:unit(:centiliter), "cl centiliter centiliters centilitre centilitres"),
+  (:unit(:deciliter), "dl deciliter deciliters decilitre decilitres"),
+  (:unit(:liter), "l lt ltr ltrs liter liters litre litres"),
+  (:unit(:fluid_ounce), "floz fz"),
+  (:unit(:pint), "pint pints"),
+  (:unit(:quart), "qt qts quart quarts"),
+  (:unit(:gallon), "gal gals gallon gallons"),
+  (:fluid, "fl fluid"),
+  (:other_unit, "mm cm m in inch inches ft foot feet yd yard yards meter meters metre metres"),
+  (:other_unit, "v w volt volts watt watts mah gb tb iu mcg kcal calories percent ply gauge"),
+  (:other_unit, "hour hours day days week weeks month months year years"),
+  (:pack, "pack pk pck pak multipack"),
+  (:containers, "packs pks cans bottles btls jars tins tubs tubes boxes cartons cases pouches"),
+  (:containers, "packets sachets bars rolls pots"),
+  (:pieces, "count ct cnt pc pcs piece pieces units bags teabags pods cups sticks sheets wipes"),
+  (:pieces, "tablets tabs capsules caps caplets softgels gummies batteries eggs diapers pads"),
+  (:times, "x"),
+  (:of, "of"),
+]
+
+// A word's bytes, padded with zeros.
+type Spelling { head: u64, tail: u64 }
+type Slot { spelling: Spelling, meaning: Meaning }
+
+const max_word_size = 16
+const slot_bits = 11
+const slot_count = 1 << slot_bits
+const slots: List<Slot> = hash_table()
+
+fn first_bytes(bytes: u64, count: Size) -> u64 {
+  if count >= 8 { bytes } else { bytes & ((u64(1) << (8 * count)) - 1) }
+}
+
+inline fn spelling(text: [u8], size: Size) -> Spelling {
+  tail = if size > 8 { first_bytes(text.load_le64(8), size - 8) } else { 0 }
+  Spelling { head: first_bytes(text.load_le64(0), size), tail }
+}
+
+// Returns the slot that has the word, or the empty one where it would go.
+inline fn find_slot(among: [Slot], word: Spelling) -> Size {
+  var at = Int(((word.head ^ word.tail) *% 0x9e37_79b9_7f4a_7c15) >> (64 - slot_bits))
+  while among[at].spelling != word and among[at].spelling.head != 0 { at = (at + 1) % slot_count }
+  at
+}
+
+fn hash_table() -> List<Slot> {
+  var filled =
+    List.filled(slot_count, Slot { spelling: Spelling { head: 0, tail: 0 }, meaning: :unknown })
+  for (meaning, line) in vocabulary {
+    for word in line.words() {
+      key = spelling(word.pad_end(max_word_size), word.size)
+      filled[find_slot(filled, key)] = Slot { spelling: key, meaning }
+    }
+  }
+
+  filled
+}
+
+// Looks up the first `size` bytes of `text`, which has to be padded so that 16 can be loaded.
+pub fn look_up(text: [u8], size: Size) -> Meaning {
+  require text.size >= max_word_size
+
+  if size > max_word_size { return :unknown }
+  slots[find_slot(slots, spelling(text, size))].meaning
+}

@@ -1,0 +1,25 @@
+fn meaning_of(word: Str) -> Meaning { look_up("{word}zzzzzzzzzzzzzzzz", word.size) }
+
+fn plain_meaning_of(word: Str) -> Meaning {
+  vocabulary.first_where(entry => entry.1.words().has(word))?.0 else :unknown
+}
+
+test meaning_of {
+  "ml"                     => :unit(:milliliter)
+  "millilitres"            => :unit(:milliliter)
+  "cans"                   => :containers
+  ""                       => :unknown
+  "millilitresmillilitres" => :unknown
+}
+
+test "each word has one meaning, and isn't confused with a longer or a shorter one" {
+  for (meaning, line) in vocabulary {
+    for word in line.words() {
+      expect word.size <= max_word_size and word.bytes.all(byte => byte is 'a'..='z')
+      expect meaning_of(word) == meaning
+      for other in ["{word}s", "{word}q", word.first_bytes(word.size - 1)] {
+        expect meaning_of(other) == plain_meaning_of(other)
+      }
+    }
+  }
+}
