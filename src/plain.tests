@@ -34,7 +34,7 @@ fn PlainScan.is_numeral(self, at: Int) -> Bool {
 }
 
 pub PlainScan is Scan {
-  fn text(self) -> [u8] { @folded }
+  fn folded_text(self) -> [u8] { @folded }
 
   fn next_stop(self, from: Size) -> Size {
     var at = from

@@ -5,8 +5,7 @@ import ./fold { block_size }
 // What the rules may ask about a text. The tests answer the same questions with plain loops.
 // Positions run up to the original text's size, where there's always a newline.
 pub trait Scan {
-  // The folded text.
-  text(self) -> [u8]
+  folded_text(self) -> [u8]
 
   // The first position from here on where a numeral starts or a line ends.
   next_stop(self, from: Size) -> Size
@@ -69,7 +68,7 @@ inline fn Masks.first_set(self, from: Size, mask: fn(Block) -> u64) -> Size {
 }
 
 pub Masks is Scan {
-  fn text(self) -> [u8] { @folded }
+  fn folded_text(self) -> [u8] { @folded }
   fn next_stop(self, from: Size) -> Size { @first_set(from, block => block.stops) }
   fn numeral_end(self, from: Size) -> Size { @first_set(from, block => ~block.numerals) }
   fn word_end(self, from: Size) -> Size { @first_set(from, block => ~block.letters) }

@@ -2,7 +2,7 @@ import ./plain { PlainScan }
 
 fn expect_same_as_plain(text: [u8]) {
   (fast, slow) = (Masks.new(text), PlainScan.new(text))
-  expect fast.text()[..text.size + 1] == slow.text()[..text.size + 1]
+  expect fast.folded_text()[..text.size + 1] == slow.folded_text()[..text.size + 1]
   for at in 0..=text.size {
     expect fast.next_stop(at) == slow.next_stop(at)
     expect fast.numeral_end(at) == slow.numeral_end(at)
@@ -16,7 +16,7 @@ fn numerals(text: Str) -> Text {
   var found = List<Text>(), at = scan.next_stop(0)
   while at < text.size {
     end = scan.numeral_end(at)
-    found.push(scan.text()[at..end].utf8_lossy())
+    found.push(scan.folded_text()[at..end].utf8_lossy())
     at = scan.next_stop(end)
   }
 
@@ -31,7 +31,7 @@ test numerals {
 }
 
 test "folding keeps letters and offsets" {
-  expect Masks.new("6×33CL Gélules™").text().starts_with("6 x33cl gélules???\n")
+  expect Masks.new("6×33CL Gélules™").folded_text().starts_with("6 x33cl gélules???\n")
 }
 
 test "any bytes scan as they do plainly" (text: List<u8>) { expect_same_as_plain(text) }

@@ -1,0 +1,91 @@
+// Finds the phrases of a title that state a quantity, such as "2 x 6 cans" and "330ml".
+import ./counts { Count, Level }
+import ./numbers
+import ./review { Reason }
+import ./scan { Scan }
+import ./terms { Term }
+import ./title { Span, Title }
+import ./totals { Measure }
+
+pub data Phrase { span: Span, count: Count? = none, measure: Measure? = none }
+
+// A phrase that sends the whole title to review.
+pub data Doubt { reason: Reason, span: Span }
+
+// Returns where the next number starts, if an x, a star or an "of" multiplies this one by it.
+fn linked_number<S: Scan>(title: Title<S>, term: Term) -> Size? {
+  at = title.skip_spaces(term.end + Int(title.byte(term.end) == '.'))
+  link_size = match title.byte(at) {
+    'x' | '*' => 1
+    'o' if term.role is :count(_) and title.byte(at + 1) == 'f' => 2
+    else => return none
+  }
+
+  next = title.skip_spaces(at + link_size)
+  if title.is_numeral_at(next) { next } else { none }
+}
+
+// Reads the terms that are multiplied together from `start` on.
+fn read_chain<S: Scan>(title: Title<S>, start: Size, edit chain: List<Term>) {
+  chain.clear()
+  var next: Size? = start
+  while next is some(at) {
+    term = terms.read(title, at)
+    chain.push(term)
+    next = linked_number(title, term)
+  }
+}
+
+fn multiply<S: Scan>(title: Title<S>, chain: [Term], span: Span) -> Phrase {
+  // The bare numbers of "50 x 60cm" are lengths too.
+  has_other = chain.any(term => term.role == :other)
+  has_units = chain.any(term => term.role is :count(_) | :size(_))
+  if not has_units { return Phrase { span } }
+
+  var number: Int? = none, level = Level.container, measure: Measure? = none
+  for term in chain {
+    match term.role {
+      :other => continue
+      :bare => if has_other { continue }
+      :count(its_level) => if its_level == :piece { level = :piece }
+      :size(unit) => {
+        if measure is not none { fail Reason.conflicting_sizes }
+        measure = term.measure(title, unit)
+        continue
+      }
+    }
+
+    number = numbers.product(number else 1, term.whole_number(title))
+  }
+
+  count = number else return Phrase { span, measure }
+  size = measure else return Phrase { span, count: Count { number: count, level } }
+  Phrase {
+    span,
+    count: Count { number: count, level: :container },
+    measure: Measure { ..size, scope: :each_item },
+  }
+}
+
+// Holds a title's phrases. It's used for one title after another, to save allocations.
+pub type Reader { pub found: List<Phrase> = [], chain: List<Term> = [] }
+
+pub fn Reader.new() -> Reader { Reader {} }
+
+pub fn Reader.read<S: Scan>(edit self, title: Title<S>) {
+  @found.clear()
+  var at = title.scan.next_stop(title.start)
+  while at < title.end {
+    // Digits that follow letters are part of a code, such as B12.
+    if title.scan.word_start(at) < at {
+      at = title.scan.next_stop(title.scan.numeral_end(at))
+      continue
+    }
+
+    read_chain(title, at, edit @chain)
+    span = Span { start: at, end: @chain[@chain.size - 1].end }
+    phrase = multiply(title, @chain, span) catch reason { fail Doubt { reason, span } }
+    if phrase.count is not none or phrase.measure is not none { @found.push(phrase) }
+    at = title.scan.next_stop(span.end)
+  }
+}

@@ -1,0 +1,31 @@
+import ./scan { Masks }
+
+fn phrases(text: Str) -> Text {
+  scan = Masks.new(text)
+  var reader = Reader.new()
+  reader.read(Title { scan, original: text, start: 0, end: text.size }) catch doubt {
+    return "{doubt.reason}: {text[doubt.span.start..doubt.span.end]}"
+  }
+
+  reader.found
+    .map(phrase => {
+      count = phrase.count.map(count => " {count.number} {count.level}") else ""
+      unit = phrase.measure.map(measure => " {measure.unit}") else ""
+      "[{text[phrase.span.start..phrase.span.end]}]{count}{unit}"
+    })
+    .join(", ")
+}
+
+test phrases {
+  "2 x 6 cans, 330ml, model 500"            => "[2 x 6 cans] 12 container, [330ml] milliliter"
+  "Cola 2X6×33CL"                           => "[2X6×33CL] 12 container centiliter"
+  "Cola 330mlx6"                            => "[330mlx6] 6 container milliliter"
+  "Cola 12 Fl. Oz. * 24"                    => "[12 Fl. Oz. * 24] 24 container fluid_ounce"
+  "Tea, 2 boxes of 80 bags"                 => "[2 boxes of 80 bags] 160 piece"
+  "Cola 330ml x 24 £9"                      => "[330ml x 24] 24 container milliliter"
+  "Soap 12-pack"                            => "[12-pack] 12 container"
+  "Liners 50 x 60cm 20 pcs"                 => "[20 pcs] 20 piece"
+  "B12 RX500g 500GB 4x4 40% 60 gélules 2L3" => ""
+  "Rice 2.5 x 500g"                         => "unclear_number: 2.5 x 500g"
+  "Rice 1kg x 500g"                         => "conflicting_sizes: 1kg x 500g"
+}

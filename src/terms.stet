@@ -1,0 +1,73 @@
+// Reads one number, with the words after it that say what it's a number of.
+import ./counts { Count, Level }
+import ./numbers
+import ./review { Reason }
+import ./scan { Scan }
+import ./title { Span, Title, Word }
+import ./totals { Measure }
+import ./units { Amount, Unit }
+
+// What the words after a numeral make of it.
+pub type Role =
+  | bare
+  | count(Level)
+  | size(Unit)
+  | other  // a length, a percentage, or the start of a code such as 500XL
+
+// `end` is the end of the words. The numeral isn't read yet, since most of those that are no
+// quantity needn't be valid numbers.
+pub data Term { numeral: Span, end: Size, role: Role }
+
+pub fn read<S: Scan>(title: Title<S>, start: Size) -> Term {
+  numeral = Span { start, end: title.scan.numeral_end(start) }
+  word = title.word_after(numeral.end)
+  (role, end): (Role, Size) = match word.meaning {
+    :unit(unit) => (if title.byte(word.end).is_digit() { :other } else { :size(unit) }, word.end)
+    :fluid => fluid_ounces(title, word)
+    :other_unit => (:other, word.end)
+    :pack | :containers => (:count(:container), word.end)
+    :pieces => (:count(:piece), word.end)
+    :times => (:bare, numeral.end)
+    :unknown | :of => {
+      is_code = word.start == numeral.end and word.end > word.start
+      is_other = is_code or has_symbol_after(title, numeral.end)
+      (if is_other { :other } else { :bare }, if is_code { word.end } else { numeral.end })
+    }
+  }
+
+  Term { numeral, end, role }
+}
+
+// Whether a percent sign, a mark for feet or inches, or a currency sign belongs to the numeral.
+fn has_symbol_after<S: Scan>(title: Title<S>, end: Size) -> Bool {
+  at = title.skip_spaces(end)
+  match title.byte(at) {
+    '%' => true
+    '"' | '\'' => at == end
+    '$' => not title.is_numeral_at(title.skip(at, '$'))
+    else => false
+  }
+}
+
+// Reads the rest of "fl oz" or "fl. oz".
+fn fluid_ounces<S: Scan>(title: Title<S>, fluid: Word) -> (Role, Size) {
+  ounce = title.word_after(fluid.end + Int(title.byte(fluid.end) == '.'))
+  if ounce.meaning == :unit(:ounce) {
+    (:size(:fluid_ounce), ounce.end)
+  } else {
+    (:other, fluid.end)
+  }
+}
+
+pub fn Term.whole_number<S: Scan>(self, title: Title<S>) -> Amount {
+  number = numbers.parse(title.slice(@numeral.start, @numeral.end), :thousands)
+  if number.bottom != 1 { fail Reason.unclear_number }
+  number.top
+}
+
+pub fn Term.measure<S: Scan>(self, title: Title<S>, unit: Unit) -> Measure {
+  is_small = unit is :milligram | :gram | :milliliter
+  numeral = title.slice(@numeral.start, @numeral.end)
+  number = numbers.parse(numeral, if is_small { :thousands } else { :decimals })
+  Measure { amount: number.times(unit.amount), unit, scope: :unstated }
+}

@@ -1,0 +1,60 @@
+// One title inside a scanned text, and the words around a position in it.
+import ./scan { Scan }
+import ./words { Meaning }
+
+// Byte offsets in the scanned text. The end is just past the last byte.
+pub data Span { start: Size, end: Size }
+
+// A word is empty, and unknown, if there's no letter where it was looked for.
+pub data Word { start: Size, end: Size, meaning: Meaning }
+
+// A tab, a carriage return or a newline is on each side, so no word or numeral crosses its ends.
+pub data Title<S> { scan: read S, original: [u8], start: Size, end: Size }
+
+pub inline fn Title.byte<S: Scan>(self, at: Size) -> u8 { @scan.folded_text()[at] }
+
+pub inline fn Title.byte_before<S: Scan>(self, at: Size) -> u8 {
+  if at > @start { @byte(at - 1) } else { '\n' }
+}
+
+pub inline fn Title.slice<S: Scan>(self, start: Size, end: Size) -> [u8] {
+  @scan.folded_text()[start..end]
+}
+
+pub inline fn Title.skip<S: Scan>(self, from: Size, skipped: u8) -> Size {
+  var at = from
+  while @byte(at) == skipped { at += 1 }
+  at
+}
+
+pub inline fn Title.skip_spaces<S: Scan>(self, from: Size) -> Size { @skip(from, ' ') }
+
+pub inline fn Title.is_numeral_at<S: Scan>(self, at: Size) -> Bool {
+  at < @end and @scan.next_stop(at) == at
+}
+
+inline fn Title.word<S: Scan>(self, start: Size, end: Size) -> Word {
+  Word { start, end, meaning: words.look_up(@scan.folded_text()[start..], end - start) }
+}
+
+// Returns the word that follows `at` after any spaces, or after a hyphen as in "12-pack".
+pub fn Title.word_after<S: Scan>(self, at: Size) -> Word {
+  start = @skip_spaces(if @byte(at) == '-' { at + 1 } else { at })
+  end = @scan.word_end(start)
+  word = @word(start, end)
+
+  // In "330mlx6", the x runs into the unit.
+  if word.meaning == :unknown and end - start > 1 and @byte(end - 1) == 'x' {
+    stem = @word(start, end - 1)
+    if stem.meaning != :unknown and @is_numeral_at(@skip_spaces(end)) { return stem }
+  }
+
+  word
+}
+
+// Returns the word that comes before `at` and any spaces.
+pub fn Title.word_before<S: Scan>(self, at: Size) -> Word {
+  var end = at
+  while @byte_before(end) == ' ' { end -= 1 }
+  @word(@scan.word_start(end), end)
+}
