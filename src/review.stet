@@ -8,3 +8,5 @@ pub type Reason =
   | unclear_number
   | not_whole
   | too_large
+  | not_utf8
+  | no_title

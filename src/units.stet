@@ -5,7 +5,7 @@
 pub table Kind | smallest: Str | everyday: Str | places: Size {
   weight       | "pg"          | "g"           | 12
   volume       | "fL"          | "ml"          | 12
-  items        | "item"        | "items"       | 0
+  items        | "item"        | "ct"          | 0
 }
 
 // Sizes on one scale convert to each other without rounding, so a label has no excuse for a
