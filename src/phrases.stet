@@ -1,5 +1,6 @@
 // Finds the phrases of a title that state a quantity, such as "2 x 6 cans" and "330ml".
 import ./counts { Count, Level }
+import ./leads
 import ./numbers
 import ./review { Reason }
 import ./scan { Scan }
@@ -76,14 +77,19 @@ pub fn Reader.read<S: Scan>(edit self, title: Title<S>) {
   @found.clear()
   var at = title.scan.next_stop(title.start)
   while at < title.end {
-    // Digits that follow letters are part of a code, such as B12.
-    if title.scan.word_start(at) < at {
+    lead = leads.read(title, at)
+    if lead.cue == :model {
       at = title.scan.next_stop(title.scan.numeral_end(at))
       continue
     }
 
     read_chain(title, at, edit @chain)
     span = Span { start: at, end: @chain[@chain.size - 1].end }
+    if lead.cue == :limit and @chain.size == 1 and @chain[0].role is :size(_) {
+      at = title.scan.next_stop(span.end)
+      continue
+    }
+
     phrase = multiply(title, @chain, span) catch reason { fail Doubt { reason, span } }
     if phrase.count is not none or phrase.measure is not none { @found.push(phrase) }
     at = title.scan.next_stop(span.end)

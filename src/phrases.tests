@@ -29,3 +29,35 @@ test phrases {
   "Rice 2.5 x 500g"                         => "unclear_number: 2.5 x 500g"
   "Rice 1kg x 500g"                         => "conflicting_sizes: 1kg x 500g"
 }
+
+test "model numbers, prices and other facts aren't quantities" {
+  expect phrases(
+    each(
+      "Model 500L",
+      "Model: 12 cans",
+      "No. 5 bottles",
+      "Omega-3 capsules",
+      "#10 cans",
+      "XR-500L",
+      "€5 bars",
+      "Phone 5G",
+      "Mouse 2.4G",
+      "20g protein",
+      "1.5g of sugar",
+      "200mg caffeine",
+      "5mg/ml",
+      "80 g/m2",
+      "up to 20 kg",
+      "per 100g",
+    )
+  ) == ""
+}
+
+test "sizes that only resemble those are still read" {
+  expect phrases("Oil-500ml") == "[500ml] milliliter"
+  expect phrases("Yeast 5g") == "[5g] gram"
+  expect phrases("500g sugar") == "[500g] gram"
+  expect phrases("500g/17.6oz") == "[500g] gram, [17.6oz] ounce"
+  expect phrases("7 Up 6 x 330ml") == "[6 x 330ml] 6 container milliliter"
+  expect phrases("7 Up 330ml") == "[330ml] milliliter"
+}

@@ -22,13 +22,13 @@ pub fn read<S: Scan>(title: Title<S>, start: Size) -> Term {
   numeral = Span { start, end: title.scan.numeral_end(start) }
   word = title.word_after(numeral.end)
   (role, end): (Role, Size) = match word.meaning {
-    :unit(unit) => (if title.byte(word.end).is_digit() { :other } else { :size(unit) }, word.end)
+    :unit(unit) => (if is_lookalike(title, numeral, word) { :other } else { :size(unit) }, word.end)
     :fluid => fluid_ounces(title, word)
     :other_unit => (:other, word.end)
     :pack | :containers => (:count(:container), word.end)
     :pieces => (:count(:piece), word.end)
     :times => (:bare, numeral.end)
-    :unknown | :of => {
+    else => {
       is_code = word.start == numeral.end and word.end > word.start
       is_other = is_code or has_symbol_after(title, numeral.end)
       (if is_other { :other } else { :bare }, if is_code { word.end } else { numeral.end })
@@ -36,6 +36,32 @@ pub fn read<S: Scan>(title: Title<S>, start: Size) -> Term {
   }
 
   Term { numeral, end, role }
+}
+
+// Whether a unit's name is being used for something that isn't the contents.
+fn is_lookalike<S: Scan>(title: Title<S>, numeral: Span, unit: Word) -> Bool {
+  if title.byte(unit.end).is_digit() { return true }  // a code, such as 2L3
+  if title.byte(unit.end) == '/' {
+    return title.word_after(unit.end + 1).meaning is :unit(_) | :other_unit  // a rate: 5mg/ml
+  }
+
+  match unit.meaning {
+    :unit(:gram) => {
+      is_network =
+        title.original[numeral.start..unit.end] is ['2'..='5', 'G'] | ['2', '.', '4', 'G']
+
+      // "20g protein" is nutrition, but "500g sugar" is a product.
+      is_small = numeral.end - numeral.start <= 2 or title.byte(numeral.end - 2) == '.'
+      is_network or (is_small and is_nutrient_next(title, unit.end))
+    }
+    :unit(:milligram) => is_nutrient_next(title, unit.end)
+    else => false
+  }
+}
+
+fn is_nutrient_next<S: Scan>(title: Title<S>, at: Size) -> Bool {
+  word = title.word_after(at)
+  (if word.meaning == :of { title.word_after(word.end) } else { word }).meaning == :nutrient
 }
 
 // Whether a percent sign, a mark for feet or inches, or a currency sign belongs to the numeral.

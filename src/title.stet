@@ -52,9 +52,9 @@ pub fn Title.word_after<S: Scan>(self, at: Size) -> Word {
   word
 }
 
-// Returns the word that comes before `at` and any spaces.
+// Returns the word that comes before `at` and any spaces, or the marks of "No. 5" and "SKU: 5".
 pub fn Title.word_before<S: Scan>(self, at: Size) -> Word {
   var end = at
-  while @byte_before(end) == ' ' { end -= 1 }
+  while @byte_before(end) is ' ' | '.' | ':' { end -= 1 }
   @word(@scan.word_start(end), end)
 }

@@ -11,6 +11,11 @@ pub type Meaning =
   | pieces
   | times
   | of
+  | up
+  | to
+  | model_label
+  | limit
+  | nutrient
 
 // Words are in lower case, and at most 16 bytes long.
 const vocabulary: List<(Meaning, Str)> = [
@@ -38,6 +43,11 @@ const vocabulary: List<(Meaning, Str)> = [
   (:pieces, "tablets tabs capsules caps caplets softgels gummies batteries eggs diapers pads"),
   (:times, "x"),
   (:of, "of"),
+  (:up, "up"),
+  (:to, "to"),
+  (:model_label, "model mod no nr sku mpn ref spf omega"),
+  (:limit, "upto per holds under over below makes"),
+  (:nutrient, "protein sugar sugars fat fiber fibre carb carbs caffeine sodium"),
 ]
 
 // A word's bytes, padded with zeros.
