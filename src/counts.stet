@@ -3,6 +3,7 @@ import ./numbers
 import ./review { Reason }
 import ./units { Amount }
 
+// From the innermost out.
 pub type Level =
   | piece      // 100 tea bags. A size beside it may be of one piece or of them all.
   | container  // 6 cans, or 6 x 330ml. A size beside it is of one container.

@@ -1,11 +1,13 @@
-// Reads what comes before a number, which can say that it's no quantity at all.
+// Reads what comes before a number, which can make it a count, or no quantity at all.
+import ./counts { Level }
 import ./scan { Scan }
 import ./title { Title }
 
 pub type Cue =
   | plain
-  | model  // a model number, a code or a price
-  | limit  // "up to 20 kg" and "per 100g" aren't the contents
+  | model         // a model number, a code or a price
+  | limit         // "up to 20 kg" and "per 100g" aren't the contents
+  | count(Level)  // pack of 6, or x12
 
 // `start` is where the cue's words start.
 pub data Lead { start: Size, cue: Cue }
@@ -15,15 +17,30 @@ pub fn read<S: Scan>(title: Title<S>, at: Size) -> Lead {
     return Lead { start: at, cue: :model }
   }
 
-  word = title.word_before(at)
+  word = title.word_before(at - Int(title.byte_before(at) == '-'))
+  if word.meaning == :of {
+    holder = title.word_before(word.start - Int(title.byte_before(word.start) == '-'))
+    match holder.meaning {
+      :pack | :case => return Lead { start: holder.start, cue: :count(:outer) }
+      :container => return Lead { start: holder.start, cue: :count(:piece) }
+      else => {}
+    }
+  }
+
   cue: Cue = match word.meaning {
     :model_label => :model
-    :limit => :limit
+    :limit | :per => :limit
+    :quantity => :count(:outer)
+    :times => if title.word_before(word.start).meaning == :model_label {
+      :model
+    } else {
+      :count(:outer)
+    }
     :to if title.word_before(word.start).meaning == :up => :limit
     else => if word.end == at and word.start < at { :model } else { :plain }  // as in B12
   }
 
-  Lead { start: at, cue }
+  Lead { start: if cue is :count(_) { word.start } else { at }, cue }
 }
 
 // Whether a hyphen ties the number to a few capitals, as in XR-500L but not Oil-500ml.
@@ -31,7 +48,7 @@ fn is_in_code<S: Scan>(title: Title<S>, at: Size) -> Bool {
   if title.byte_before(at) != '-' { return false }
   word = title.word_before(at - 1)
   if word.end < at - 1 or word.start == word.end { return false }
-  if word.meaning != :unknown { return word.meaning == :model_label }
+  if word.meaning != :unknown { return false }
 
   letters = title.original[word.start..word.end]
   letters.size <= 3 and letters.all(letter => letter is 'A'..='Z')

@@ -37,18 +37,22 @@ fn read_chain<S: Scan>(title: Title<S>, start: Size, edit chain: List<Term>) {
   }
 }
 
+fn innermost(a: Level, b: Level) -> Level {
+  if Int(a) <= Int(b) { a } else { b }
+}
+
 fn multiply<S: Scan>(title: Title<S>, chain: [Term], span: Span) -> Phrase {
   // The bare numbers of "50 x 60cm" are lengths too.
   has_other = chain.any(term => term.role == :other)
   has_units = chain.any(term => term.role is :count(_) | :size(_))
   if not has_units { return Phrase { span } }
 
-  var number: Int? = none, level = Level.container, measure: Measure? = none
+  var number: Int? = none, level = Level.outer, measure: Measure? = none
   for term in chain {
     match term.role {
       :other => continue
-      :bare => if has_other { continue }
-      :count(its_level) => if its_level == :piece { level = :piece }
+      :bare => if has_other { continue } else { level = innermost(level, :container) }
+      :count(its_level) => level = innermost(level, its_level)
       :size(unit) => {
         if measure is not none { fail Reason.conflicting_sizes }
         measure = term.measure(title, unit)
@@ -76,22 +80,39 @@ pub fn Reader.new() -> Reader { Reader {} }
 pub fn Reader.read<S: Scan>(edit self, title: Title<S>) {
   @found.clear()
   var at = title.scan.next_stop(title.start)
-  while at < title.end {
-    lead = leads.read(title, at)
-    if lead.cue == :model {
-      at = title.scan.next_stop(title.scan.numeral_end(at))
-      continue
-    }
+  while at < title.end { at = title.scan.next_stop(@read_phrase(title, at)) }
+}
 
-    read_chain(title, at, edit @chain)
-    span = Span { start: at, end: @chain[@chain.size - 1].end }
-    if lead.cue == :limit and @chain.size == 1 and @chain[0].role is :size(_) {
-      at = title.scan.next_stop(span.end)
-      continue
-    }
+// Reads from the numeral at `at`, and returns how far it got.
+fn Reader.read_phrase<S: Scan>(edit self, title: Title<S>, at: Size) -> Size {
+  lead = leads.read(title, at)
+  if lead.cue == :model { return title.scan.numeral_end(at) }
 
-    phrase = multiply(title, @chain, span) catch reason { fail Doubt { reason, span } }
-    if phrase.count is not none or phrase.measure is not none { @found.push(phrase) }
-    at = title.scan.next_stop(span.end)
+  read_chain(title, at, edit @chain)
+  var span = Span { start: at, end: @chain[@chain.size - 1].end }
+  if lead.cue == :limit and @chain is [Term { role: :size(_), .. }] { return span.end }
+
+  // The words before a bare number, or an x after it, make it a count.
+  if @chain[0].role == :bare {
+    if lead.cue is :count(level) {
+      @chain[0].role = :count(level)
+      span.start = max(lead.start, @found.last()?.span.end else 0)
+    } else if @chain.size == 1 and multiplier_end(title, span) is some(end) {
+      @chain[0].role = :count(:outer)
+      span.end = end
+    }
   }
+
+  phrase = multiply(title, @chain, span) catch reason { fail Doubt { reason, span } }
+  if phrase.count is not none or phrase.measure is not none { @found.push(phrase) }
+  span.end
+}
+
+// Returns the end of the x in "2x Cola" or "Cola 12x". In the middle of a title it's more often a
+// strength, as in "3x concentrated".
+fn multiplier_end<S: Scan>(title: Title<S>, number: Span) -> Size? {
+  x = title.word_after(number.end)
+  if x.meaning != :times or title.byte(x.end) == '-' { return none }  // 2 X-Large
+  is_first = title.skip_spaces(title.start) == number.start
+  if is_first or title.skip_spaces(x.end) == title.end { x.end } else { none }
 }

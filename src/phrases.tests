@@ -61,3 +61,20 @@ test "sizes that only resemble those are still read" {
   expect phrases("7 Up 6 x 330ml") == "[6 x 330ml] 6 container milliliter"
   expect phrases("7 Up 330ml") == "[330ml] milliliter"
 }
+
+test "words before a number, or a loose x, make it a count" {
+  expect phrases("Soap (Pack of 6)") == "[Pack of 6] 6 outer"
+  expect phrases("soap-pack-of-6") == "[pack-of-6] 6 outer"
+  expect phrases("Soap, Qty: 6") == "[Qty: 6] 6 outer"
+  expect phrases("Box of 24 truffles") == "[Box of 24] 24 piece"
+  expect phrases("Gloves 100/box") == "[100/box] 100 piece"
+  expect phrases("Gloves, 24 per case") == "[24 per case] 24 piece"
+  expect phrases("Pack of 6 cans") == "[6 cans] 6 container"
+  expect phrases("Pack of 4 x 330ml") == "[Pack of 4 x 330ml] 4 container milliliter"
+  expect phrases("Acme 500 Pack of 2") == "[Pack of 2] 2 outer"
+  expect phrases("6 pack of 330ml") == "[6 pack of 330ml] 6 container milliliter"
+  expect phrases("Cola x12") == "[x12] 12 outer"
+  expect phrases("2x Cola") == "[2x] 2 outer"
+  expect phrases("Cola 12 x") == "[12 x] 12 outer"
+  expect phrases("Model X500") == ""
+}

@@ -25,10 +25,23 @@ pub fn read<S: Scan>(title: Title<S>, start: Size) -> Term {
     :unit(unit) => (if is_lookalike(title, numeral, word) { :other } else { :size(unit) }, word.end)
     :fluid => fluid_ounces(title, word)
     :other_unit => (:other, word.end)
-    :pack | :containers => (:count(:container), word.end)
+    :pack => if starts_next_count(title, word) {
+      (:bare, numeral.end)
+    } else {
+      (:count(:container), word.end)
+    }
+    :containers => (:count(:container), word.end)
     :pieces => (:count(:piece), word.end)
     :times => (:bare, numeral.end)
     else => {
+      // As in "100/box" or "24 per case".
+      if word.meaning == :per or (word.start == word.end and title.byte(word.start) == '/') {
+        holder = title.word_after(max(word.end, word.start + 1))
+        if holder.meaning is :pack | :case | :container {
+          return Term { numeral, end: holder.end, role: :count(:piece) }
+        }
+      }
+
       is_code = word.start == numeral.end and word.end > word.start
       is_other = is_code or has_symbol_after(title, numeral.end)
       (if is_other { :other } else { :bare }, if is_code { word.end } else { numeral.end })
@@ -36,6 +49,15 @@ pub fn read<S: Scan>(title: Title<S>, start: Size) -> Term {
   }
 
   Term { numeral, end, role }
+}
+
+// In "Acme 500 pack of 2", the pack belongs to the 2. In "6 pack of 330ml", it belongs to the 6.
+pub fn starts_next_count<S: Scan>(title: Title<S>, pack: Word) -> Bool {
+  of = title.word_after(pack.end)
+  next = title.skip_spaces(of.end)
+  of.meaning == :of
+    and title.is_numeral_at(next)
+    and title.word_after(title.scan.numeral_end(next)).meaning is not :unit(_) | :fluid
 }
 
 // Whether a unit's name is being used for something that isn't the contents.

@@ -7,10 +7,14 @@ pub type Meaning =
   | fluid       // the first half of "fl oz"
   | other_unit  // measures something, but not the contents
   | pack        // counts containers, in the singular too
+  | case        // holds whole products, as in "case of 12"
+  | container   // holds pieces, as in "box of 12"
   | containers
   | pieces
   | times
   | of
+  | per
+  | quantity
   | up
   | to
   | model_label
@@ -37,16 +41,23 @@ const vocabulary: List<(Meaning, Str)> = [
   (:other_unit, "v w volt volts watt watts mah gb tb iu mcg kcal calories percent ply gauge"),
   (:other_unit, "hour hours day days week weeks month months year years"),
   (:pack, "pack pk pck pak multipack"),
-  (:containers, "packs pks cans bottles btls jars tins tubs tubes boxes cartons cases pouches"),
+  (:case, "case cs set lot bundle carton tray"),
+  (:container, "can bottle btl jar tin tub tube box bx pouch packet sachet bar roll pot bag"),
+  (
+    :containers,
+    "sets packs pks cans bottles btls jars tins tubs tubes boxes cartons cases pouches",
+  ),
   (:containers, "packets sachets bars rolls pots"),
   (:pieces, "count ct cnt pc pcs piece pieces units bags teabags pods cups sticks sheets wipes"),
   (:pieces, "tablets tabs capsules caps caplets softgels gummies batteries eggs diapers pads"),
   (:times, "x"),
   (:of, "of"),
+  (:per, "per"),
+  (:quantity, "qty quantity"),
   (:up, "up"),
   (:to, "to"),
   (:model_label, "model mod no nr sku mpn ref spf omega"),
-  (:limit, "upto per holds under over below makes"),
+  (:limit, "upto holds under over below makes"),
   (:nutrient, "protein sugar sugars fat fiber fibre carb carbs caffeine sodium"),
 ]
 
