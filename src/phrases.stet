@@ -4,6 +4,7 @@ import ./leads
 import ./numbers
 import ./review { Reason }
 import ./scan { Scan }
+import ./scopes
 import ./terms { Term }
 import ./title { Span, Title }
 import ./totals { Measure }
@@ -104,8 +105,22 @@ fn Reader.read_phrase<S: Scan>(edit self, title: Title<S>, at: Size) -> Size {
   }
 
   phrase = multiply(title, @chain, span) catch reason { fail Doubt { reason, span } }
-  if phrase.count is not none or phrase.measure is not none { @found.push(phrase) }
-  span.end
+  if phrase.count is none and phrase.measure is none { return span.end }
+
+  scoped = with_scope(title, phrase)
+  @found.push(scoped)
+  scoped.span.end
+}
+
+fn with_scope<S: Scan>(title: Title<S>, phrase: Phrase) -> Phrase {
+  (scope, span) = scopes.read(title, phrase.span)
+  match (phrase.count, phrase.measure) {
+    (none, some(measure)) => Phrase { span, measure: Measure { ..measure, scope } }
+    (some(count), none) if scope is :whole_package | :maybe_whole => {
+      Phrase { span, count: Count { ..count, level: :overall } }
+    }
+    else => phrase
+  }
 }
 
 // Returns the end of the x in "2x Cola" or "Cola 12x". In the middle of a title it's more often a

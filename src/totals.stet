@@ -5,7 +5,8 @@ import ./review { Reason }
 import ./units { Amount, Kind, Unit }
 
 // Whether the title says that a size is of each item, or of the whole package.
-pub type Scope = each_item | whole_package | unstated
+// With `maybe_whole`, the word "total" is beside it, but could be a brand.
+pub type Scope = each_item | whole_package | maybe_whole | unstated
 
 pub data Measure { amount: Amount, unit: Unit, scope: Scope }
 pub data Total { amount: Amount, kind: Kind }
@@ -69,7 +70,7 @@ fn is_of_package(measure: Measure, smallest: Amount) -> Bool {
   match measure.scope {
     :each_item => false
     :whole_package => true
-    :unstated => measure.amount - smallest > smallest / 2
+    :maybe_whole | :unstated => measure.amount - smallest > smallest / 2
   }
 }
 
@@ -77,7 +78,8 @@ fn is_of_package(measure: Measure, smallest: Amount) -> Bool {
 fn is_scope_clear(items: Items, measures: [Measure], smallest: Amount) -> Bool {
   has_total = measures.any(measure => is_of_package(measure, smallest))
   match items.contents {
-    :containers => true
+    :containers =>
+      has_total or items.number == 1 or measures.all(measure => measure.scope != :maybe_whole)
     :pieces => has_total or measures.any(measure => measure.scope == :each_item)
     :packs_of_pieces => has_total  // "Each" could be each piece or each pack.
   }

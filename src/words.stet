@@ -13,6 +13,9 @@ pub type Meaning =
   | pieces
   | times
   | of
+  | each
+  | total
+  | weight
   | per
   | quantity
   | up
@@ -52,6 +55,9 @@ const vocabulary: List<(Meaning, Str)> = [
   (:pieces, "tablets tabs capsules caps caplets softgels gummies batteries eggs diapers pads"),
   (:times, "x"),
   (:of, "of"),
+  (:each, "each ea"),
+  (:total, "total"),
+  (:weight, "weight wt volume net"),
   (:per, "per"),
   (:quantity, "qty quantity"),
   (:up, "up"),
