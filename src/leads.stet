@@ -1,11 +1,13 @@
 // Reads what comes before a number, which can make it a count, or no quantity at all.
 import ./counts { Level }
 import ./scan { Scan }
-import ./title { Title }
+import ./title { Title, Word }
 
 pub type Cue =
   | plain
-  | model         // a model number, a code or a price
+  | model  // a model number, a code or a price
+  | label  // a word such as "size", which may or may not name the number
+  | maybe_times
   | limit         // "up to 20 kg" and "per 100g" aren't the contents
   | count(Level)  // pack of 6, or x12
 
@@ -31,16 +33,23 @@ pub fn read<S: Scan>(title: Title<S>, at: Size) -> Lead {
     :model_label => :model
     :limit | :per => :limit
     :quantity => :count(:outer)
-    :times => if title.word_before(word.start).meaning == :model_label {
-      :model
-    } else {
-      :count(:outer)
-    }
+    :times => cue_of_x(title, word)
+    :label => :label
+    :other_unit if title.slice(word.start, word.end) == "in".bytes => :label  // 2 in 1
     :to if title.word_before(word.start).meaning == :up => :limit
     else => if word.end == at and word.start < at { :model } else { :plain }  // as in B12
   }
 
-  Lead { start: if cue is :count(_) { word.start } else { at }, cue }
+  Lead { start: if cue is :count(_) | :maybe_times { word.start } else { at }, cue }
+}
+
+// "Cola x12" is a count, but "Nikon X100" and "M8 x 40" needn't be.
+fn cue_of_x<S: Scan>(title: Title<S>, x: Word) -> Cue {
+  before = title.word_before(x.start)
+  if before.meaning == :model_label { return :model }
+
+  is_after_code = before.start == before.end and title.byte_before(before.start).is_digit()
+  if is_after_code or title.original[x.start] == 'X' { :maybe_times } else { :count(:outer) }
 }
 
 // Whether a hyphen ties the number to a few capitals, as in XR-500L but not Oil-500ml.

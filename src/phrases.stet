@@ -1,6 +1,7 @@
 // Finds the phrases of a title that state a quantity, such as "2 x 6 cans" and "330ml".
 import ./counts { Count, Level }
 import ./leads
+import ./loose
 import ./numbers
 import ./review { Reason }
 import ./scan { Scan }
@@ -14,19 +15,6 @@ pub data Phrase { span: Span, count: Count? = none, measure: Measure? = none }
 // A phrase that sends the whole title to review.
 pub data Doubt { reason: Reason, span: Span }
 
-// Returns where the next number starts, if an x, a star or an "of" multiplies this one by it.
-fn linked_number<S: Scan>(title: Title<S>, term: Term) -> Size? {
-  at = title.skip_spaces(term.end + Int(title.byte(term.end) == '.'))
-  link_size = match title.byte(at) {
-    'x' | '*' => 1
-    'o' if term.role is :count(_) and title.byte(at + 1) == 'f' => 2
-    else => return none
-  }
-
-  next = title.skip_spaces(at + link_size)
-  if title.is_numeral_at(next) { next } else { none }
-}
-
 // Reads the terms that are multiplied together from `start` on.
 fn read_chain<S: Scan>(title: Title<S>, start: Size, edit chain: List<Term>) {
   chain.clear()
@@ -34,7 +22,7 @@ fn read_chain<S: Scan>(title: Title<S>, start: Size, edit chain: List<Term>) {
   while next is some(at) {
     term = terms.read(title, at)
     chain.push(term)
-    next = linked_number(title, term)
+    next = term.linked_number(title)
   }
 }
 
@@ -74,34 +62,51 @@ fn multiply<S: Scan>(title: Title<S>, chain: [Term], span: Span) -> Phrase {
 }
 
 // Holds a title's phrases. It's used for one title after another, to save allocations.
-pub type Reader { pub found: List<Phrase> = [], chain: List<Term> = [] }
+pub type Reader {
+  pub found: List<Phrase> = [],
+  chain: List<Term> = [],
+  suspect: Span? = none,  // the first number that's in doubt if the title has a size
+}
 
 pub fn Reader.new() -> Reader { Reader {} }
 
 pub fn Reader.read<S: Scan>(edit self, title: Title<S>) {
   @found.clear()
+  @suspect = none
   var at = title.scan.next_stop(title.start)
   while at < title.end { at = title.scan.next_stop(@read_phrase(title, at)) }
+
+  if @suspect is some(span) and @found.any(phrase => phrase.measure is not none) {
+    fail Doubt { reason: :loose_number, span }
+  }
 }
 
 // Reads from the numeral at `at`, and returns how far it got.
 fn Reader.read_phrase<S: Scan>(edit self, title: Title<S>, at: Size) -> Size {
   lead = leads.read(title, at)
-  if lead.cue == :model { return title.scan.numeral_end(at) }
+  if lead.cue == :model { return pass_model_number(title, at) }
 
   read_chain(title, at, edit @chain)
   var span = Span { start: at, end: @chain[@chain.size - 1].end }
   if lead.cue == :limit and @chain is [Term { role: :size(_), .. }] { return span.end }
 
-  // The words before a bare number, or an x after it, make it a count.
-  if @chain[0].role == :bare {
-    if lead.cue is :count(level) {
-      @chain[0].role = :count(level)
-      span.start = max(lead.start, @found.last()?.span.end else 0)
-    } else if @chain.size == 1 and multiplier_end(title, span) is some(end) {
-      @chain[0].role = :count(:outer)
-      span.end = end
-    }
+  // An x after a bare number, or the words before it, can make it a count.
+  if @chain is [Term { role: :bare, .. }]
+      and lead.cue == :plain
+      and multiplier_end(title, span) is some(end) {
+    @chain[0].role = :count(:outer)
+    span.end = end
+  }
+
+  match loose.risk(title, lead, @chain, @found.last()?.span.end) {
+    :harmless => {}
+    :beside_a_size => @suspect = @suspect else span
+    :always => fail Doubt { reason: :loose_number, span }
+  }
+
+  if @chain[0].role == :bare and lead.cue is :count(level) {
+    @chain[0].role = :count(level)
+    span.start = max(lead.start, @found.last()?.span.end else 0)
   }
 
   phrase = multiply(title, @chain, span) catch reason { fail Doubt { reason, span } }
@@ -110,6 +115,17 @@ fn Reader.read_phrase<S: Scan>(edit self, title: Title<S>, at: Size) -> Size {
   scoped = with_scope(title, phrase)
   @found.push(scoped)
   scoped.span.end
+}
+
+// Returns where the model number ends. "IPA-12 pack" only looks like one.
+fn pass_model_number<S: Scan>(title: Title<S>, start: Size) -> Size {
+  end = title.scan.numeral_end(start)
+  word = title.word_after(end)
+  if word.meaning == :pack and not terms.starts_next_count(title, word) {
+    fail Doubt { reason: :loose_number, span: Span { start, end: word.end } }
+  }
+
+  end
 }
 
 fn with_scope<S: Scan>(title: Title<S>, phrase: Phrase) -> Phrase {

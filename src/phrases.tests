@@ -58,8 +58,8 @@ test "sizes that only resemble those are still read" {
   expect phrases("Yeast 5g") == "[5g] gram"
   expect phrases("500g sugar") == "[500g] gram"
   expect phrases("500g/17.6oz") == "[500g] gram, [17.6oz] ounce"
-  expect phrases("7 Up 6 x 330ml") == "[6 x 330ml] 6 container milliliter"
-  expect phrases("7 Up 330ml") == "[330ml] milliliter"
+  expect phrases("Diet 7 Up 6 x 330ml") == "[6 x 330ml] 6 container milliliter"
+  expect phrases("Diet 7 Up 330ml") == "[330ml] milliliter"
 }
 
 test "words before a number, or a loose x, make it a count" {

@@ -20,7 +20,7 @@ pub data Term { numeral: Span, end: Size, role: Role }
 
 pub fn read<S: Scan>(title: Title<S>, start: Size) -> Term {
   numeral = Span { start, end: title.scan.numeral_end(start) }
-  word = title.word_after(numeral.end)
+  word = past_modifier(title, title.word_after(numeral.end))
   (role, end): (Role, Size) = match word.meaning {
     :unit(unit) => (if is_lookalike(title, numeral, word) { :other } else { :size(unit) }, word.end)
     :fluid => fluid_ounces(title, word)
@@ -49,6 +49,13 @@ pub fn read<S: Scan>(title: Title<S>, start: Size) -> Term {
   }
 
   Term { numeral, end, role }
+}
+
+// Returns the pack word of "80 tea bags".
+fn past_modifier<S: Scan>(title: Title<S>, word: Word) -> Word {
+  if word.meaning != :modifier { return word }
+  next = title.word_after(word.end)
+  if next.meaning is :containers | :pieces { next } else { word }
 }
 
 // In "Acme 500 pack of 2", the pack belongs to the 2. In "6 pack of 330ml", it belongs to the 6.
@@ -107,6 +114,19 @@ fn fluid_ounces<S: Scan>(title: Title<S>, fluid: Word) -> (Role, Size) {
   }
 }
 
+// Returns where the next number starts, if an x, a star or an "of" multiplies this one by it.
+pub fn Term.linked_number<S: Scan>(self, title: Title<S>) -> Size? {
+  at = title.skip_spaces(@end + Int(title.byte(@end) == '.'))
+  link_size = match title.byte(at) {
+    'x' | '*' => 1
+    'o' if @role is :count(_) and title.byte(at + 1) == 'f' => 2
+    else => return none
+  }
+
+  next = title.skip_spaces(at + link_size)
+  if title.is_numeral_at(next) { next } else { none }
+}
+
 pub fn Term.whole_number<S: Scan>(self, title: Title<S>) -> Amount {
   number = numbers.parse(title.slice(@numeral.start, @numeral.end), :thousands)
   if number.bottom != 1 { fail Reason.unclear_number }
@@ -114,6 +134,12 @@ pub fn Term.whole_number<S: Scan>(self, title: Title<S>) -> Amount {
 }
 
 pub fn Term.measure<S: Scan>(self, title: Title<S>, unit: Unit) -> Measure {
+  // The point of "2x.5l" follows a letter, so it isn't in the numeral.
+  if title.byte_before(@numeral.start) == '.'
+      and title.word_before(@numeral.start).meaning == :times {
+    fail Reason.unclear_number
+  }
+
   is_small = unit is :milligram | :gram | :milliliter
   numeral = title.slice(@numeral.start, @numeral.end)
   number = numbers.parse(numeral, if is_small { :thousands } else { :decimals })

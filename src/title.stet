@@ -29,6 +29,13 @@ pub inline fn Title.skip<S: Scan>(self, from: Size, skipped: u8) -> Size {
 
 pub inline fn Title.skip_spaces<S: Scan>(self, from: Size) -> Size { @skip(from, ' ') }
 
+// Returns where the spaces and punctuation before `at` start.
+pub fn Title.gap_start<S: Scan>(self, at: Size) -> Size {
+  var start = at
+  while @byte_before(start) is ' ' | ',' | '.' | '-' | '/' | '(' | ')' | '[' | ']' { start -= 1 }
+  start
+}
+
 pub inline fn Title.is_numeral_at<S: Scan>(self, at: Size) -> Bool {
   at < @end and @scan.next_stop(at) == at
 }

@@ -21,6 +21,9 @@ pub type Meaning =
   | up
   | to
   | model_label
+  | label     // names a bare number, but may come before a size too
+  | modifier  // may stand between a count and its pack word
+  | strength
   | limit
   | nutrient
 
@@ -63,6 +66,10 @@ const vocabulary: List<(Meaning, Str)> = [
   (:up, "up"),
   (:to, "to"),
   (:model_label, "model mod no nr sku mpn ref spf omega"),
+  (:label, "size type series style version gen grade stage step level age ages shade vol formula"),
+  (:label, "number item part"),
+  (:modifier, "tea coffee glass plastic mini large double mega aa aaa veggie vegan chewable k"),
+  (:strength, "concentrated concentrate stronger strength faster more zoom"),
   (:limit, "upto holds under over below makes"),
   (:nutrient, "protein sugar sugars fat fiber fibre carb carbs caffeine sodium"),
 ]

@@ -1,0 +1,88 @@
+// Spots numbers that the rules can't place, but that may well be part of the quantity. Passing
+// over the 12 of "12 Cola cans 330ml" would give a total that's twelve times too small.
+import ./leads { Lead }
+import ./scan { Scan }
+import ./terms { Term }
+import ./title { Span, Title }
+
+pub type Risk =
+  | harmless
+  | beside_a_size  // 2 x 12 may count the cans, but 8x10 beside a count is just the frame's shape.
+  | always
+
+// How many words after a number are searched for a pack word.
+const reach = 3
+
+// `chain` is the terms as they were read. `last_end` is where the last quantity ended, if any.
+pub fn risk<S: Scan>(title: Title<S>, lead: Lead, chain: [Term], last_end: Size?) -> Risk {
+  first = chain[0]
+  if first.role == :bare and lead.cue == :maybe_times { return :always }
+  if chain is [Term { role: :count(_), .. }] and lead.cue == :label { return :always }
+
+  // A multiplication lacks one of its sides, as in "Pack of 330ml cans" or "330ml x 24 in box".
+  if first.role is :size(_) | :other and lead.cue is :count(:outer) | :maybe_times {
+    return :beside_a_size
+  }
+
+  has_size = chain.any(term => term.role is :size(_))
+  if has_size and chain.any(term => term.role == :other) { return :beside_a_size }
+
+  if lead.cue is :count(_) or not chain.all(term => term.role == :bare) { return :harmless }
+  if chain.size > 1 { return :beside_a_size }
+  if lead.cue == :label { return :harmless }
+  risk_of_bare(title, first.numeral, last_end)
+}
+
+fn risk_of_bare<S: Scan>(title: Title<S>, numeral: Span, last_end: Size?) -> Risk {
+  if is_tied_to_next(title, numeral) { return :always }
+
+  digits = title.slice(numeral.start, numeral.end)
+  if digits.size > 3 or digits is ['1'] | ['0', ..] or not digits.all(byte => byte.is_digit()) {
+    return :harmless
+  }
+
+  if is_followed_by_pack_word(title, numeral) { return :always }
+  if digits.size > 2 { return :harmless }
+
+  // "12 Cola 330ml", "Cola (12) 330ml", "Cola 12 case 330ml" and "Cola 330ml, 12"
+  is_placed_like_a_count = title.gap_start(numeral.start) <= (last_end else title.start)
+    or title.byte_before(numeral.start) == '('
+    or title.word_after(numeral.end).meaning == :case
+
+  if is_placed_like_a_count { :beside_a_size } else { :harmless }
+}
+
+// As in "500-600g", "4+1 pack", "1 500 ml" or "12 12oz cans".
+fn is_tied_to_next<S: Scan>(title: Title<S>, numeral: Span) -> Bool {
+  next = title.scan.next_stop(numeral.end)
+  if next >= title.end { return false }
+
+  gap = title.slice(numeral.end, next).trim()
+  if gap is not [] | ['-' | '+' | '/' | '~' | '&'] | ['t', 'o'] | ['o', 'r'] { return false }
+
+  term = terms.read(title, next)
+  if term.role is :bare | :other and term.linked_number(title) is none { return false }
+  gap.size > 0
+    or numeral.end - numeral.start <= 2
+    or title.word_after(term.end).meaning == :containers
+}
+
+// As in "12 Cola cans", "12 can" or "3x Cola".
+fn is_followed_by_pack_word<S: Scan>(title: Title<S>, numeral: Span) -> Bool {
+  var at = numeral.end
+  for index in 0..reach {
+    word = title.word_after(title.skip_spaces(at))
+    match word.meaning {
+      :containers | :pieces => return true
+      :container if index == 0 => return true
+      :times if index == 0 => return title.word_after(word.end).meaning != :strength
+      :pack => {
+        is_short = index == 0 and numeral.end - numeral.start <= 2
+        return is_short or not terms.starts_next_count(title, word)
+      }
+      else => at = word.end
+    }
+  }
+
+  false
+}
