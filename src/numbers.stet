@@ -88,6 +88,16 @@ pub fn Number.times(self, unit: Amount) -> Amount {
   Int.of(exact / @bottom) else fail Reason.too_large
 }
 
+// Returns `whole` and a part of one more.
+pub fn mixed(whole: Amount, part: Number) -> Number {
+  claim if succeeds {
+    result.bottom == part.bottom and result.top == whole * part.bottom + part.top
+  }
+
+  top = product(whole, part.bottom).checked_add(part.top) else fail Reason.too_large
+  Number { top, bottom: part.bottom }
+}
+
 pub fn product(a: Amount, b: Amount) -> Amount {
   claim succeeds == (a * b <= Int.max_value())
   claim if succeeds { result == a * b }

@@ -104,3 +104,18 @@ test "other numbers are passed over" {
     )
   ) == items(2)
 }
+
+test "a size may come in two parts" {
+  expect outcome(
+    each("1 1/2 lb", "1-1/2 lb", "1½ lb", "1 ½ lb", "1 lb 8 oz", "1lb8oz", "1 lb. 8 oz.")
+  ) == size(24, :ounce)
+
+  expect outcome("2 x 1 lb 8.5 oz") == size(49, :ounce)
+  expect outcome("1 lb 4 oz (567 g)") == size(567, :gram)
+  expect outcome(each("1 lb 16 oz", "16 oz 1 lb")) == size(16, :ounce)
+  expect outcome("0.5 lb 8 oz") == size(8, :ounce)
+  expect outcome("1 lb 20 oz") == :review(:conflicting_sizes)
+  expect outcome(each("1¼ lb", "1 lb 4¾ oz", "1.5 1/2 lb", "1 lb 0/0 oz", "2 1/2 x 1 lb"))
+    == :review(:unclear_number)
+  expect outcome("12 .5oz") == :review(:loose_number)
+}

@@ -1,6 +1,6 @@
 // Reads one number, with the words after it that say what it's a number of.
 import ./counts { Count, Level }
-import ./numbers
+import ./numbers { Number }
 import ./review { Reason }
 import ./scan { Scan }
 import ./title { Span, Title, Word }
@@ -15,11 +15,52 @@ pub type Role =
   | other  // a length, a percentage, or the start of a code such as 500XL
 
 // `end` is the end of the words. The numeral isn't read yet, since most of those that are no
-// quantity needn't be valid numbers.
-pub data Term { numeral: Span, end: Size, role: Role }
+// quantity needn't be valid numbers. `part` is the half of "1 1/2 lb" or "1 lb 8 oz".
+pub data Term { numeral: Span, end: Size, role: Role, part: Number? = none }
 
 pub fn read<S: Scan>(title: Title<S>, start: Size) -> Term {
-  numeral = Span { start, end: title.scan.numeral_end(start) }
+  numeral = numeral_at(title, start)
+  with_fraction(title, numeral) else with_ounces(title, numeral) else simple(title, numeral)
+}
+
+fn numeral_at<S: Scan>(title: Title<S>, start: Size) -> Span {
+  Span { start, end: title.scan.numeral_end(start) }
+}
+
+// Reads "1 1/2 lb", "1-1/2 lb" or "1 ½ lb".
+fn with_fraction<S: Scan>(title: Title<S>, whole: Span) -> Term? {
+  start = whole.end + 1
+  if title.byte(whole.end) is not ' ' | '-' or not title.is_numeral_at(start) { return none }
+
+  fraction = numeral_at(title, start)
+  is_half_sign = title.original[start..fraction.end] == "½".bytes
+  if not is_half_sign and title.byte(start + 1) != '/' { return none }
+
+  part = numbers.parse(title.slice(start, fraction.end), :decimals) catch _ { return none }
+  term = simple(title, fraction)
+  if term.role is :count(_) { none } else { Term { ..term, numeral: whole, part } }
+}
+
+// Reads "1 lb 8 oz". In "1 lb 16 oz" and "0.5 lb 8 oz", the ounces restate the pounds.
+fn with_ounces<S: Scan>(title: Title<S>, pounds: Span) -> Term? {
+  word = title.word_after(pounds.end)
+  if word.meaning != :unit(:pound) { return none }
+
+  start = title.skip_spaces(word.end + Int(title.byte(word.end) == '.'))
+  is_whole = title.slice(pounds.start, pounds.end).all(byte => byte.is_digit())
+  if not is_whole or not title.is_numeral_at(start) { return none }
+
+  term = simple(title, numeral_at(title, start))
+  if term.role != :size(:ounce) { return none }
+
+  // Ounces that can't be read here are reported when they're read as a term of their own.
+  ounces = numbers.parse(title.slice(start, term.numeral.end), :decimals) catch _ { return none }
+  bottom = ounces.bottom.checked_mul(16) else return none
+  if ounces.top >= bottom { return none }
+  Term { numeral: pounds, end: term.end, role: :size(:pound), part: Number { ..ounces, bottom } }
+}
+
+fn simple<S: Scan>(title: Title<S>, numeral: Span) -> Term {
   word = past_modifier(title, title.word_after(numeral.end))
   (role, end): (Role, Size) = match word.meaning {
     :unit(unit) => (if is_lookalike(title, numeral, word) { :other } else { :size(unit) }, word.end)
@@ -69,7 +110,7 @@ pub fn starts_next_count<S: Scan>(title: Title<S>, pack: Word) -> Bool {
 
 // Whether a unit's name is being used for something that isn't the contents.
 fn is_lookalike<S: Scan>(title: Title<S>, numeral: Span, unit: Word) -> Bool {
-  if title.byte(unit.end).is_digit() { return true }  // a code, such as 2L3
+  if title.byte(unit.end).is_digit() { return unit.meaning != :unit(:pound) }  // a code: 2L3
   if title.byte(unit.end) == '/' {
     return title.word_after(unit.end + 1).meaning is :unit(_) | :other_unit  // a rate: 5mg/ml
   }
@@ -129,7 +170,7 @@ pub fn Term.linked_number<S: Scan>(self, title: Title<S>) -> Size? {
 
 pub fn Term.whole_number<S: Scan>(self, title: Title<S>) -> Amount {
   number = numbers.parse(title.slice(@numeral.start, @numeral.end), :thousands)
-  if number.bottom != 1 { fail Reason.unclear_number }
+  if number.bottom != 1 or @part is not none { fail Reason.unclear_number }
   number.top
 }
 
@@ -142,6 +183,11 @@ pub fn Term.measure<S: Scan>(self, title: Title<S>, unit: Unit) -> Measure {
 
   is_small = unit is :milligram | :gram | :milliliter
   numeral = title.slice(@numeral.start, @numeral.end)
-  number = numbers.parse(numeral, if is_small { :thousands } else { :decimals })
+  var number = numbers.parse(numeral, if is_small { :thousands } else { :decimals })
+  if @part is some(part) {
+    if number.bottom != 1 { fail Reason.unclear_number }
+    number = numbers.mixed(number.top, part)
+  }
+
   Measure { amount: number.times(unit.amount), unit, scope: :unstated }
 }
