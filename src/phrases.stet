@@ -54,6 +54,10 @@ fn multiply<S: Scan>(title: Title<S>, chain: [Term], span: Span) -> Phrase {
 
   count = number else return Phrase { span, measure }
   size = measure else return Phrase { span, count: Count { number: count, level } }
+  if level == :piece and size.unit == :milligram {
+    return Phrase { span, count: Count { number: count, level } }  // 60 tablets x 500mg is a dose.
+  }
+
   Phrase {
     span,
     count: Count { number: count, level: :container },

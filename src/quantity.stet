@@ -1,10 +1,12 @@
 // Decides one title's total, or why it needs review.
 import ./counts { Count }
+import ./numbers { Number }
 import ./phrases { Phrase }
 import ./review { Reason }
 import ./scan { Scan }
 import ./title { Title }
 import ./totals { Measure, Total }
+import ./units { Unit }
 
 pub type Outcome = total(Total) | review(Reason)
 
@@ -25,6 +27,14 @@ pub fn Judge.decide<S: Scan>(edit self, title: Title<S>) -> Outcome {
     return :review(doubt.reason)
   }
 
+  total = @combine(title) catch reason { return :review(reason) }
+  :total(total)
+}
+
+fn Judge.combine<S: Scan>(edit self, title: Title<S>) -> Total {
+  drop_strengths(edit @reader.found)
+  if is_bundle(title, @reader.found) { fail Reason.bundle }
+
   @counts.clear()
   @measures.clear()
   for phrase in @reader.found {
@@ -32,6 +42,60 @@ pub fn Judge.decide<S: Scan>(edit self, title: Title<S>) -> Outcome {
     if phrase.measure is some(measure) { @measures.push(measure) }
   }
 
-  total = totals.total(@counts, @measures) catch reason { return :review(reason) }
-  :total(total)
+  read_ounces_as_fluid(edit @measures)
+  totals.total(@counts, @measures)
+}
+
+// In "500mg, 60 tablets", the milligrams are a dose and not what the tablets weigh.
+fn drop_strengths(edit found: List<Phrase>) {
+  if not found.any(phrase => phrase.count?.level == :piece) { return }
+
+  found.retain(phrase => phrase.measure?.unit != :milligram or phrase.count is not none)
+}
+
+// Whether the title adds one product to another, as in "Shampoo 250ml & Conditioner 250ml". Its
+// sizes mustn't pass for one size stated twice, nor a gift's count for the number of packs.
+fn is_bundle<S: Scan>(title: Title<S>, found: [Phrase]) -> Bool {
+  for index in 1..found.size {
+    (before, after) = (found[index - 1], found[index])
+    gap = title.slice(min(before.span.end, after.span.start), after.span.start)
+    if gap.has('+') { return true }
+
+    // "500g Salt & Vinegar, 6 pack" is one product.
+    is_alike = (before.measure is not none and after.measure is not none)
+      or (before.count is not none and after.count is not none)
+
+    var ends_with_joiner = false
+    for word in gap.words() {
+      ends_with_joiner = is_joiner(word)
+      if ends_with_joiner and is_alike { return true }
+    }
+
+    if ends_with_joiner { return true }
+  }
+
+  false
+}
+
+fn is_joiner(word: [u8]) -> Bool {
+  word.has('&')
+    or word == "and".bytes
+    or word == "plus".bytes
+    or word == "with".bytes
+    or word == "or".bytes
+}
+
+// In "12 oz (355 ml)", the ounces are fluid ones.
+fn read_ounces_as_fluid(edit measures: [Measure]) {
+  if not measures.any(measure => measure.unit.kind == :volume) { return }
+
+  for edit measure in measures {
+    if measure.unit != :ounce { continue }
+    ounces = Number { top: measure.amount, bottom: Unit.ounce.amount }
+    measure = Measure {
+      ..measure,
+      amount: ounces.times(Unit.fluid_ounce.amount),
+      unit: :fluid_ounce,
+    }
+  }
 }

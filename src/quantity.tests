@@ -119,3 +119,32 @@ test "a size may come in two parts" {
     == :review(:unclear_number)
   expect outcome("12 .5oz") == :review(:loose_number)
 }
+
+test "ounces are fluid beside a volume, and a weight otherwise" {
+  expect outcome("Cola 12 oz (355 ml), 6 pack") == size(2130, :milliliter)
+  expect outcome("Milk 1 gallon, 128 oz") == size(128, :fluid_ounce)
+  expect outcome("Beans 12 oz") == size(12, :ounce)
+  expect outcome("Honey 12 oz, 340 g, 240 ml") == :review(:conflicting_sizes)
+}
+
+test "milligrams beside pieces are a dose" {
+  expect outcome("Vitamin C 500mg, 60 tablets") == items(60)
+  expect outcome("Vitamin C 60 tablets x 500mg") == items(60)
+  expect outcome("Vitamin C 500mg 60 tablets (Pack of 2)") == items(120)
+  expect outcome("Saffron 500mg, 2 pack") == size(1, :gram)
+}
+
+test "two products in one title go to review" {
+  expect outcome(
+    each(
+      "Shampoo 250ml & Conditioner 250ml",
+      "Shampoo 250ml and Conditioner 250ml",
+      "500g + 500g free",
+      "Gel 200ml with 2 sachets",
+      "2 cans + 2 bottles",
+      "Shampoo 250ml & Conditioner 2 x 250ml",
+    )
+  ) == :review(:bundle)
+
+  expect outcome("500g Salt & Vinegar, 6 pack") == size(3, :kilogram)
+}

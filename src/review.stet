@@ -5,6 +5,7 @@ pub type Reason =
   | conflicting_counts
   | unclear_counts
   | each_or_total
+  | bundle
   | loose_number
   | unclear_number
   | not_whole
