@@ -5,9 +5,9 @@ import ./title { Title, Word }
 
 pub type Cue =
   | plain
-  | model  // a model number, a code or a price
-  | label  // a word such as "size", which may or may not name the number
-  | maybe_times
+  | model         // a model number, a code or a price
+  | label         // a word such as "size", which may or may not name the number
+  | maybe_times   // X100, or the two of "Two 16 oz bottles"
   | limit         // "up to 20 kg" and "per 100g" aren't the contents
   | count(Level)  // pack of 6, or x12
 
@@ -19,9 +19,9 @@ pub fn read<S: Scan>(title: Title<S>, at: Size) -> Lead {
     return Lead { start: at, cue: :model }
   }
 
-  word = title.word_before(at - Int(title.byte_before(at) == '-'))
+  word = title.word_before(at)
   if word.meaning == :of {
-    holder = title.word_before(word.start - Int(title.byte_before(word.start) == '-'))
+    holder = title.word_before(word.start)
     match holder.meaning {
       :pack | :case => return Lead { start: holder.start, cue: :count(:outer) }
       :container => return Lead { start: holder.start, cue: :count(:piece) }
@@ -34,6 +34,7 @@ pub fn read<S: Scan>(title: Title<S>, at: Size) -> Lead {
     :limit | :per => :limit
     :quantity => :count(:outer)
     :times => cue_of_x(title, word)
+    :spelled(_) => :maybe_times
     :label => :label
     :other_unit if title.slice(word.start, word.end) == "in".bytes => :label  // 2 in 1
     :to if title.word_before(word.start).meaning == :up => :limit
@@ -55,7 +56,7 @@ fn cue_of_x<S: Scan>(title: Title<S>, x: Word) -> Cue {
 // Whether a hyphen ties the number to a few capitals, as in XR-500L but not Oil-500ml.
 fn is_in_code<S: Scan>(title: Title<S>, at: Size) -> Bool {
   if title.byte_before(at) != '-' { return false }
-  word = title.word_before(at - 1)
+  word = title.word_before(at)
   if word.end < at - 1 or word.start == word.end { return false }
   if word.meaning != :unknown { return false }
 

@@ -21,7 +21,8 @@ pub fn risk<S: Scan>(title: Title<S>, lead: Lead, chain: [Term], last_end: Size?
 
   // A multiplication lacks one of its sides, as in "Pack of 330ml cans" or "330ml x 24 in box".
   if first.role is :size(_) | :other and lead.cue is :count(:outer) | :maybe_times {
-    return :beside_a_size
+    // The two of "Pack of two 16 oz bottles" has been counted already.
+    if lead.start >= (last_end else 0) { return :beside_a_size }
   }
 
   has_size = chain.any(term => term.role is :size(_))
@@ -74,7 +75,7 @@ fn is_followed_by_pack_word<S: Scan>(title: Title<S>, numeral: Span) -> Bool {
     word = title.word_after(title.skip_spaces(at))
     match word.meaning {
       :containers | :pieces => return true
-      :container if index == 0 => return true
+      :container | :spelled(_) if index == 0 => return true
       :times if index == 0 => return title.word_after(word.end).meaning != :strength
       :pack => {
         is_short = index == 0 and numeral.end - numeral.start <= 2

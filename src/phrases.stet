@@ -7,8 +7,9 @@ import ./review { Reason }
 import ./scan { Scan }
 import ./scopes
 import ./terms { Term }
-import ./title { Span, Title }
+import ./title { Span, Title, Word }
 import ./totals { Measure }
+import ./units { Amount }
 
 pub data Phrase { span: Span, count: Count? = none, measure: Measure? = none }
 
@@ -77,8 +78,12 @@ pub fn Reader.new() -> Reader { Reader {} }
 pub fn Reader.read<S: Scan>(edit self, title: Title<S>) {
   @found.clear()
   @suspect = none
-  var at = title.scan.next_stop(title.start)
-  while at < title.end { at = title.scan.next_stop(@read_phrase(title, at)) }
+  var numeral = title.scan.next_stop(title.start), pack = title.scan.next_pack(title.start)
+  while min(numeral, pack) < title.end {
+    end = if numeral < pack { @read_phrase(title, numeral) } else { @read_spelled(title, pack) }
+    if numeral < end { numeral = title.scan.next_stop(end) }
+    if pack < end { pack = title.scan.next_pack(end) }
+  }
 
   if @suspect is some(span) and @found.any(phrase => phrase.measure is not none) {
     fail Doubt { reason: :loose_number, span }
@@ -119,6 +124,44 @@ fn Reader.read_phrase<S: Scan>(edit self, title: Title<S>, at: Size) -> Size {
   scoped = with_scope(title, phrase)
   @found.push(scoped)
   scoped.span.end
+}
+
+// Reads "twin pack" or "pack of two", and returns how far it got.
+fn Reader.read_spelled<S: Scan>(edit self, title: Title<S>, at: Size) -> Size {
+  pack = title.word_after(at)
+  if pack.meaning is not :pack | :containers { return pack.end }
+
+  // In "twenty four pack", the word beside the pack is only part of the number.
+  before = title.word_before(at)
+  if spelled_number(before) is some(number) {
+    span = Span { start: before.start, end: pack.end }
+    if title.word_before(before.start).meaning is :spelled(_) {
+      fail Doubt { reason: :loose_number, span }
+    }
+
+    @found.push(Phrase { span, count: Count { number, level: :container } })
+    return span.end
+  }
+
+  of = title.word_after(pack.end)
+  if of.meaning != :of { return pack.end }
+  after = title.word_after(of.end)
+  number = spelled_number(after) else return pack.end
+  span = Span { start: at, end: after.end }
+  if title.word_after(after.end).meaning is :spelled(_) {
+    fail Doubt { reason: :loose_number, span }
+  }
+
+  @found.push(Phrase { span, count: Count { number, level: :outer } })
+  span.end
+}
+
+fn spelled_number(word: Word) -> Amount? {
+  match word.meaning {
+    :spelled(number) => number
+    :double => 2
+    else => none
+  }
 }
 
 // Returns where the model number ends. "IPA-12 pack" only looks like one.

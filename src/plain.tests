@@ -42,6 +42,12 @@ pub PlainScan is Scan {
     at
   }
 
+  fn next_pack(self, from: Size) -> Size {
+    var at = from
+    while @byte(at) != '\n' and not @folded[at..].starts_with("pack") { at += 1 }
+    at
+  }
+
   fn numeral_end(self, from: Size) -> Size {
     var at = from
     while @is_numeral(at) { at += 1 }

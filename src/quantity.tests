@@ -148,3 +148,27 @@ test "two products in one title go to review" {
 
   expect outcome("500g Salt & Vinegar, 6 pack") == size(3, :kilogram)
 }
+
+test "a pack's count may be spelled out" {
+  expect outcome(
+    each(
+      "Gel 250ml Twin Pack",
+      "Gel Twinpack 250ml",
+      "Pack of two 250ml tubes",
+      "Gel 250ml, two-pack",
+      "Gel 250ml (Pack of Two)",
+      "Gel Double Pack 2 x 250ml",
+      "Backpack gel, packaged, 500ml",
+    )
+  ) == size(500, :milliliter)
+
+  expect outcome("Towels, 12 Double Rolls") == items(12)
+  expect outcome(
+    each(
+      "Cola 330ml twenty-four pack",
+      "Cola 330ml pack of twenty four",
+      "Two 16 oz bottles",
+      "Buns 50g, 2 dozen",
+    )
+  ) == :review(:loose_number)
+}

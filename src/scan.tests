@@ -5,6 +5,7 @@ fn expect_same_as_plain(text: [u8]) {
   expect fast.folded_text()[..text.size + 1] == slow.folded_text()[..text.size + 1]
   for at in 0..=text.size {
     expect fast.next_stop(at) == slow.next_stop(at)
+    expect fast.next_pack(at) == slow.next_pack(at)
     expect fast.numeral_end(at) == slow.numeral_end(at)
     expect fast.word_end(at) == slow.word_end(at)
     expect fast.word_start(at) == slow.word_start(at)
@@ -42,9 +43,9 @@ test "every byte is classed as it is plainly" {
     .flat_map(byte => ['1', byte, '1', ' ', byte, '.', '1']))
 }
 
-const parts: List<Text> = ["7", ".", ",", "a", " ", "\n", "é", "×", "–"]
+const parts: List<Text> = ["7", ".", ",", "a", " ", "\n", "é", "×", "–", "Pack"]
 
-test "any three characters scan as they do plainly, across the edge of a block" {
+test "any three parts scan as they do plainly, across the edge of a block" {
   three = "{each(parts)}{each(parts)}{each(parts)}"
   for lead in 60..=64 { expect_same_as_plain(" ".repeat(lead) + three) }
 }

@@ -94,7 +94,7 @@ fn simple<S: Scan>(title: Title<S>, numeral: Span) -> Term {
 
 // Returns the pack word of "80 tea bags".
 fn past_modifier<S: Scan>(title: Title<S>, word: Word) -> Word {
-  if word.meaning != :modifier { return word }
+  if word.meaning is not :modifier | :double { return word }
   next = title.word_after(word.end)
   if next.meaning is :containers | :pieces { next } else { word }
 }

@@ -59,9 +59,10 @@ pub fn Title.word_after<S: Scan>(self, at: Size) -> Word {
   word
 }
 
-// Returns the word that comes before `at` and any spaces, or the marks of "No. 5" and "SKU: 5".
+// Returns the word that comes before `at` and a hyphen, any spaces, or the marks of "No. 5" and
+// "SKU: 5".
 pub fn Title.word_before<S: Scan>(self, at: Size) -> Word {
-  var end = at
+  var end = at - Int(@byte_before(at) == '-')
   while @byte_before(end) is ' ' | '.' | ':' { end -= 1 }
   @word(@scan.word_start(end), end)
 }

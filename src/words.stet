@@ -1,5 +1,5 @@
 // The table of units and pack words.
-import ./units { Unit }
+import ./units { Amount, Unit }
 
 pub type Meaning =
   | unknown
@@ -13,6 +13,8 @@ pub type Meaning =
   | pieces
   | times
   | of
+  | spelled(Amount)
+  | double  // a count in "double pack", but a modifier in "12 double rolls"
   | each
   | total
   | weight
@@ -56,6 +58,20 @@ const vocabulary: List<(Meaning, Str)> = [
   (:containers, "packets sachets bars rolls pots"),
   (:pieces, "count ct cnt pc pcs piece pieces units bags teabags pods cups sticks sheets wipes"),
   (:pieces, "tablets tabs capsules caps caplets softgels gummies batteries eggs diapers pads"),
+  (:spelled(2), "two twin duo"),
+  (:spelled(3), "three triple trio"),
+  (:spelled(4), "four"),
+  (:spelled(5), "five"),
+  (:spelled(6), "six"),
+  (:spelled(7), "seven"),
+  (:spelled(8), "eight"),
+  (:spelled(9), "nine"),
+  (:spelled(10), "ten"),
+  (:spelled(12), "twelve dozen"),
+  (:spelled(20), "twenty"),
+  (:spelled(30), "thirty"),
+  (:spelled(40), "forty"),
+  (:double, "double"),
   (:times, "x"),
   (:of, "of"),
   (:each, "each ea"),
@@ -68,7 +84,7 @@ const vocabulary: List<(Meaning, Str)> = [
   (:model_label, "model mod no nr sku mpn ref spf omega"),
   (:label, "size type series style version gen grade stage step level age ages shade vol formula"),
   (:label, "number item part"),
-  (:modifier, "tea coffee glass plastic mini large double mega aa aaa veggie vegan chewable k"),
+  (:modifier, "tea coffee glass plastic mini large mega aa aaa veggie vegan chewable k"),
   (:strength, "concentrated concentrate stronger strength faster more zoom"),
   (:limit, "upto holds under over below makes"),
   (:nutrient, "protein sugar sugars fat fiber fibre carb carbs caffeine sodium"),
