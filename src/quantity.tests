@@ -1,5 +1,5 @@
 import ./scan { Masks }
-import ./units { Unit }
+import ./units { Kind, Unit }
 
 fn outcome(text: Str) -> Outcome {
   scan = Masks.new(text)
@@ -171,4 +171,59 @@ test "a pack's count may be spelled out" {
       "Buns 50g, 2 dozen",
     )
   ) == :review(:loose_number)
+}
+
+// The tests below write a title for a known package, so they share nothing with the rules.
+table Label | text: Str | other: Str   | amount: Int           | kind: Kind {
+  can       | "330ml"   | "11.2 fl oz" | 330_000_000_000_000   | :volume
+  bottle    | "1,5 L"   | "150cl"      | 1_500_000_000_000_000 | :volume
+  jar       | "340 g"   | "12oz"       | 340_000_000_000_000   | :weight
+  sack      | "80 oz"   | "5 lbs"      | 2_267_961_850_000_000 | :weight
+}
+
+type Packs = Int where 2 <= it <= 99
+type Style = times_before | times_after | pack_before | cans_after | pack_of | restated
+
+fn package(label: Label, packs: Packs, style: Style) -> Text {
+  match style {
+    :times_before => "{packs} x {label.text}"
+    :times_after => "{label.text}×{packs}"
+    :pack_before => "{packs}-Pack, {label.text}"
+    :cans_after => "{label.text}, {packs} Cans"
+    :pack_of => "{label.text} (Pack of {packs})"
+    :restated => "{packs} pk {label.other} / {label.text}"
+  }
+}
+
+test "model numbers don't change a known package's total" (
+  label: Label,
+  packs: Packs,
+  style: Style,
+  model: u16,
+) {
+  name = each(
+    "Model {model}",
+    "No. {model}",
+    "#{model}",
+    "AB{model}",
+    "XR-{model}L",
+    "SKU: {model}g",
+    "{model}XL",
+  )
+  text = package(label, packs, style)
+  expected = Outcome.total(Total { amount: packs * label.amount, kind: label.kind })
+  expect outcome("Acme {text}") == expected
+  expect outcome("Acme {name}, {text}") == expected
+  expect outcome("Acme {text}, {name}") == expected
+}
+
+test "a size that contradicts a known package sends it to review" (
+  label: Label,
+  packs: Packs,
+  style: Style,
+) {
+  other = each("7 ml", "7 g", "999 L", "999 kg")
+  text = package(label, packs, style)
+  expect outcome("Acme {text}, {other}") == :review(:conflicting_sizes)
+  expect outcome("Acme {other}, {text}") == :review(:conflicting_sizes)
 }

@@ -1,3 +1,5 @@
+import random
+import ./plain { PlainScan }
 import ./units { Amount }
 
 fn rows_of(lines: [u8], has_ids: Bool = false) -> Text {
@@ -34,4 +36,58 @@ test "the readable size is the total, exactly" (amount: Amount) {
   trillion = 1_000_000_000_000
   grams = "{amount / trillion}.{(amount % trillion).zero_pad(12)}".trim_end_chars("0")
   expect out.utf8_lossy() == "{amount}\tpg\t{grams.trim_suffix(".")} g"
+}
+
+// Titles strung together from these reach the rules' odd corners, and start at any offset in a
+// block.
+const parts: List<Text> = "1|2|6|12|330|1.5|1,500|1/2|.5|0|99999999999|ml|g|G|oz|lb|mg|fl|cm|x|X|×|*|of|pack|cans|ct|box|tea|each|total|model|size|per|twin|protein|with|Cola|é|½|£|%|-|–|/|+|.|,|(|#|\t|\r|\n".split(
+  '|'
+).map(part => part)
+
+fn any_lines(seed: u64) -> Text {
+  var rng = random.new(seed), text = ""
+  for _ in 0..30 {
+    for _ in 0..rng.below(9) {
+      if rng.below(2) == 0 { text.add(parts[rng.below(8)]) }
+      text.add(" ".repeat(rng.below(2)) + parts[rng.below(parts.size)] + " ".repeat(rng.below(2)))
+    }
+
+    text.push('\n')
+  }
+
+  text
+}
+
+test "totals and spans agree with a plain scan" (seed: u64, has_ids: Bool) {
+  batch = Batch { lines: any_lines(seed).bytes, first_line: 1, has_ids }
+  expect rows(batch).utf8() == rows_by(PlainScan.new(batch.lines), batch).utf8()
+}
+
+test "any bytes give a row for each line, as a plain scan does" (lines: List<u8>, has_ids: Bool) {
+  batch = Batch { lines, first_line: 1, has_ids }
+  expect rows(batch) == rows_by(PlainScan.new(lines), batch)
+  expect rows(batch).count(byte => byte == '\n') == lines.lines().size
+}
+
+test "no title affects another's row" (seed: u64) {
+  text = any_lines(seed)
+  together = rows_of(text).lines().map(row => copy row)
+  for index, line in text.bytes.split_inclusive('\n') {
+    alone = rows(Batch { lines: line, first_line: index + 1, has_ids: false }).utf8_lossy()
+    expect alone == "{together[index]}\n"
+  }
+}
+
+test "a row has six columns, a total or a reason, and spans that quote its title" (seed: u64) {
+  for line in any_lines(seed).bytes.split_inclusive('\n') {
+    row = rows_of(line)
+    [_, total, _, _, reason, spans] = row.trim_suffix("\n").split('\t').list() else panic("{row}")
+    expect total.is_empty() != reason.is_empty()
+    expect total.is_empty() or not spans.is_empty()
+    for span in spans.split(';').filter(span => not span.is_empty()) {
+      [start, end, ..] =
+        span.split_in(ascii_set("-=")).map(part => part.to_int() else -1) else panic("{span}")
+      expect span == "{start}-{end}={line[start..end].utf8_lossy()}"
+    }
+  }
 }

@@ -12,10 +12,11 @@ fn expect_same_as_plain(text: [u8]) {
   }
 }
 
+// Returns the numerals of the first line.
 fn numerals(text: Str) -> Text {
   scan = Masks.new(text)
   var found = List<Text>(), at = scan.next_stop(0)
-  while at < text.size {
+  while scan.folded_text()[at] != '\n' {
     end = scan.numeral_end(at)
     found.push(scan.folded_text()[at..end].utf8_lossy())
     at = scan.next_stop(end)
