@@ -23,6 +23,7 @@ test "counts multiply sizes" {
 
 test "a size is of each item or of the package, as the title says" {
   expect outcome("Yogurt 400g (4 x 100g)") == size(400, :gram)
+  expect outcome("Jerky 2 lbs (Pack of 20), 0.1 lbs") == size(2, :pound)
   expect outcome("6 cans, 1.98 L total") == size(1980, :milliliter)
   expect outcome("6 cans, 1.98 L in total.") == size(1980, :milliliter)
   expect outcome("6 x 330ml total 1.98 L") == size(1980, :milliliter)

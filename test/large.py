@@ -1,0 +1,77 @@
+#!/usr/bin/env python3
+"""Runs $PROGRAM on three million titles whose totals are known, and on some very long titles."""
+import itertools
+import os
+import random
+import subprocess
+import time
+from fractions import Fraction
+
+TITLES = 3_000_000
+POUND = Fraction("453.59237")
+GALLON = Fraction("3785.411784")
+
+# Each unit's value in grams or milliliters.
+UNITS = [
+    ("g", 1, "pg"), (" kg", 1000, "pg"), (" oz", POUND / 16, "pg"), (" lbs", POUND, "pg"),
+    ("ml", 1, "fL"), ("cl", 10, "fL"), (" Litres", 1000, "fL"), (" Fl Oz", GALLON / 128, "fL"),
+]
+NAMES = [
+    "Acme Sparkling Mineral Water with Natural Lemon Flavor", "Crème Brûlée Dessert Mix",
+    "Organic Whole Bean Coffee, Dark Roast", "ProClean XR-200 Degreaser", "Vitamin B12 Drink 40%",
+]
+
+
+def product(rng):
+    """Returns a title, and its total, unit and reason for review."""
+    unit, value, smallest = rng.choice(UNITS)
+    number = rng.choice(["1", "2", "12", "16.9", "0.75", "1,5", "33.81"])
+    size, packs, boxes = number + unit, rng.randint(7, 24), rng.randint(2, 6)
+    text, count = rng.choice([
+        (size, 1),
+        (f"{packs} x {size}", packs),
+        (f"{size} × {packs}", packs),
+        (f"{size} (Pack of {packs})", packs),
+        (f"{boxes} x {packs} cans, {size}", boxes * packs),
+        (f"{packs}-Pack {size}, case of {boxes}", boxes * packs),
+    ])
+    title = f"{rng.choice(NAMES)}, {text}, model {rng.randint(1, 9999)}"
+    if rng.random() < 0.1:
+        # No count here times 0.07 gives one of the sizes, so they can't be each and the total.
+        return f"{title}, 0.07{unit}", "\t\tconflicting_sizes"
+
+    total = Fraction(number.replace(",", ".")) * value * count * 10**12
+    assert total.denominator == 1
+    return title, f"{total}\t{smallest}\t"
+
+
+def check(name, cases):
+    """`cases` gives a fresh iterator of (title, expected columns)."""
+    with open("titles", "w", encoding="utf-8") as titles:
+        titles.writelines(title + "\n" for title, _ in cases())
+
+    start = time.monotonic()
+    with open("rows", "wb") as rows:
+        subprocess.run([os.environ["PROGRAM"], "titles"], stdout=rows, check=True, timeout=60)
+    print(f"{name}: {os.path.getsize('titles') >> 20} MB in {time.monotonic() - start:.2f} s")
+
+    with open("rows", encoding="utf-8") as rows:
+        next(rows)
+        for line, (row, (title, expected)) in enumerate(itertools.zip_longest(rows, cases()), 1):
+            number, total, unit, _, reason, _ = row.split("\t")
+            assert f"{number}\t{total}\t{unit}\t{reason}" == f"{line}\t{expected}", (title[:99], row[:99])
+
+
+rng = random.Random(1)
+products = [product(rng) for _ in range(20_011)]
+check("catalog", lambda: itertools.islice(itertools.cycle(products), TITLES))
+
+# Work that grew with the square of a title's length would never finish these.
+MANY = 500_000
+check("long titles", lambda: [
+    ("1 oz, " * MANY + "28g, " * MANY, "28000000000000\tpg\t"),
+    ("1x" * MANY + "5g", "5000000000000\tpg\t"),
+    ("2 pack, " * MANY, "2\titem\t"),
+    ("pack " * MANY + "a" * MANY + " " * MANY + "1 " * MANY, "\t\tno_quantity"),
+    ("9" * MANY + "g", "\t\ttoo_large"),
+])
