@@ -59,6 +59,7 @@ fn is_bundle<S: Scan>(title: Title<S>, found: [Phrase]) -> Bool {
   for index in 1..found.size {
     (before, after) = (found[index - 1], found[index])
     gap = title.slice(min(before.span.end, after.span.start), after.span.start)
+    if gap.all(byte => byte is ' ' | ',' | '(' | ')') { continue }  // the usual case
     if gap.has('+') { return true }
 
     // "500g Salt & Vinegar, 6 pack" is one product.

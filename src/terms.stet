@@ -20,7 +20,10 @@ pub data Term { numeral: Span, end: Size, role: Role, part: Number? = none }
 
 pub fn read<S: Scan>(title: Title<S>, start: Size) -> Term {
   numeral = numeral_at(title, start)
-  with_fraction(title, numeral) else with_ounces(title, numeral) else simple(title, numeral)
+  if with_fraction(title, numeral) is some(mixed) { return mixed }
+
+  term = simple(title, numeral)
+  if term.role == :size(:pound) { with_ounces(title, term) else term } else { term }
 }
 
 fn numeral_at<S: Scan>(title: Title<S>, start: Size) -> Span {
@@ -42,12 +45,9 @@ fn with_fraction<S: Scan>(title: Title<S>, whole: Span) -> Term? {
 }
 
 // Reads "1 lb 8 oz". In "1 lb 16 oz" and "0.5 lb 8 oz", the ounces restate the pounds.
-fn with_ounces<S: Scan>(title: Title<S>, pounds: Span) -> Term? {
-  word = title.word_after(pounds.end)
-  if word.meaning != :unit(:pound) { return none }
-
-  start = title.skip_spaces(word.end + Int(title.byte(word.end) == '.'))
-  is_whole = title.slice(pounds.start, pounds.end).all(byte => byte.is_digit())
+fn with_ounces<S: Scan>(title: Title<S>, pounds: Term) -> Term? {
+  start = title.skip_spaces(pounds.end + Int(title.byte(pounds.end) == '.'))
+  is_whole = title.slice(pounds.numeral.start, pounds.numeral.end).all(byte => byte.is_digit())
   if not is_whole or not title.is_numeral_at(start) { return none }
 
   term = simple(title, numeral_at(title, start))
@@ -57,7 +57,7 @@ fn with_ounces<S: Scan>(title: Title<S>, pounds: Span) -> Term? {
   ounces = numbers.parse(title.slice(start, term.numeral.end), :decimals) catch _ { return none }
   bottom = ounces.bottom.checked_mul(16) else return none
   if ounces.top >= bottom { return none }
-  Term { numeral: pounds, end: term.end, role: :size(:pound), part: Number { ..ounces, bottom } }
+  Term { ..pounds, end: term.end, part: Number { ..ounces, bottom } }
 }
 
 fn simple<S: Scan>(title: Title<S>, numeral: Span) -> Term {

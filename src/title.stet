@@ -48,6 +48,8 @@ inline fn Title.word<S: Scan>(self, start: Size, end: Size) -> Word {
 pub fn Title.word_after<S: Scan>(self, at: Size) -> Word {
   start = @skip_spaces(if @byte(at) == '-' { at + 1 } else { at })
   end = @scan.word_end(start)
+  if end == start { return Word { start, end, meaning: :unknown } }
+
   word = @word(start, end)
 
   // In "330mlx6", the x runs into the unit.
@@ -64,5 +66,6 @@ pub fn Title.word_after<S: Scan>(self, at: Size) -> Word {
 pub fn Title.word_before<S: Scan>(self, at: Size) -> Word {
   var end = at - Int(@byte_before(at) == '-')
   while @byte_before(end) is ' ' | '.' | ':' { end -= 1 }
-  @word(@scan.word_start(end), end)
+  start = @scan.word_start(end)
+  if start == end { Word { start, end, meaning: :unknown } } else { @word(start, end) }
 }
