@@ -28,6 +28,11 @@ pub fn risk<S: Scan>(title: Title<S>, lead: Lead, chain: [Term], last_end: Size?
   has_size = chain.any(term => term.role is :size(_))
   if has_size and chain.any(term => term.role == :other) { return :beside_a_size }
 
+  // British sellers write 24s for 24 count.
+  if title.slice(first.numeral.end, first.end) is ['s'] and first.end - first.numeral.start <= 4 {
+    return :beside_a_size
+  }
+
   if lead.cue is :count(_) or not chain.all(term => term.role == :bare) { return :harmless }
   if chain.size > 1 { return :beside_a_size }
   if lead.cue == :label { return :harmless }
@@ -43,6 +48,14 @@ fn risk_of_bare<S: Scan>(title: Title<S>, numeral: Span, last_end: Size?) -> Ris
   }
 
   if is_followed_by_pack_word(title, numeral) { return :always }
+
+  // "Pack 24", "Count: 24" and "crate of 24"
+  before = title.word_before(numeral.start)
+  if before.meaning is :pack | :case | :containers | :pieces | :of
+      and before.start >= (last_end else 0) {
+    return :beside_a_size
+  }
+
   if digits.size > 2 { return :harmless }
 
   // "12 Cola 330ml", "Cola (12) 330ml", "Cola 12 case 330ml" and "Cola 330ml, 12"

@@ -164,12 +164,17 @@ fn spelled_number(word: Word) -> Amount? {
   }
 }
 
-// Returns where the model number ends. "IPA-12 pack" only looks like one.
+// Returns where the model number ends. "IPA-12 pack" and "PK12" only look like one.
 fn pass_model_number<S: Scan>(title: Title<S>, start: Size) -> Size {
   end = title.scan.numeral_end(start)
   word = title.word_after(end)
   if word.meaning == :pack and not terms.starts_next_count(title, word) {
     fail Doubt { reason: :loose_number, span: Span { start, end: word.end } }
+  }
+
+  before = title.word_before(start)
+  if before.meaning == :pack and before.end == start {
+    fail Doubt { reason: :loose_number, span: Span { start: before.start, end } }
   }
 
   end

@@ -71,6 +71,12 @@ test "a number that may be part of the quantity isn't passed over" {
       "Cola 2 pack of 6 cans",
       "Size 4 diapers",
       "Cola 12 case 330ml",
+      "Cola 330ml crate of 24",
+      "Cola 330ml Pack 24",
+      "Cola 330ml PK24",
+      "Cola 330ml Count: 24",
+      "Cola 330ml 24s",
+      "Truffles 500g boxes of 24",
     )
   ) == :review(:loose_number)
 
@@ -155,6 +161,7 @@ test "a pack's count may be spelled out" {
     each(
       "Gel 250ml Twin Pack",
       "Gel Twinpack 250ml",
+      "Gel 250ml packs of two",
       "Pack of two 250ml tubes",
       "Gel 250ml, two-pack",
       "Gel 250ml (Pack of Two)",

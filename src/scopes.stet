@@ -10,7 +10,8 @@ pub fn read<S: Scan>(title: Title<S>, phrase: Span) -> (Scope, Span) {
   to_after = Span { ..phrase, end: after.end }
 
   match after.meaning {
-    :each | :containers => return (:each_item, to_after)
+    :each => return (:each_item, to_after)
+    :containers if title.word_after(after.end).meaning != :of => return (:each_item, to_after)
     :total => {
       // If a number follows, the word belongs to that. If a word does, it may be a brand.
       next = title.word_after(title.skip(after.end, ':'))
