@@ -121,12 +121,20 @@ fn is_lookalike<S: Scan>(title: Title<S>, numeral: Span, unit: Word) -> Bool {
         title.original[numeral.start..unit.end] is ['2'..='5', 'G'] | ['2', '.', '4', 'G']
 
       // "20g protein" is nutrition, but "500g sugar" is a product.
-      is_small = numeral.end - numeral.start <= 2 or title.byte(numeral.end - 2) == '.'
-      is_network or (is_small and is_nutrient_next(title, unit.end))
+      is_network or (is_nutrient_next(title, unit.end) and is_below_100(title, numeral))
     }
     :unit(:milligram) => is_nutrient_next(title, unit.end)
     else => false
   }
+}
+
+fn is_below_100<S: Scan>(title: Title<S>, numeral: Span) -> Bool {
+  digits = title.slice(numeral.start, numeral.end)
+  if digits is ['0'] { return true }
+
+  // A numeral that can't be read is reported when it's read as a size.
+  number = numbers.parse(digits, :thousands) catch _ { return false }
+  number.top / number.bottom < 100
 }
 
 fn is_nutrient_next<S: Scan>(title: Title<S>, at: Size) -> Bool {
