@@ -128,6 +128,28 @@ pub fn total(stated_counts: [Count], measures: [Measure]) -> Total {
     }
   }
 
+  // Different counts of the same thing never give a total, and counts alone give their items.
+  claim if succeeds {
+    every a in stated_counts {
+      every b in stated_counts {
+        if a.level == b.level { a.number == b.number }
+      }
+    }
+  }
+
+  claim if succeeds and measures.is_empty() {
+    result == Total { amount: counts.items(stated_counts).number, kind: :items }
+  }
+
+  // The usual title, with a count of containers and one size, always gets their product if it fits.
+  claim if stated_counts is [count]
+      and measures is [size]
+      and count.level == :container
+      and size.scope is :each_item | :unstated
+      and size.amount * count.number <= Int.max_value() {
+    succeeds and result.amount == size.amount * count.number
+  }
+
   if stated_counts.is_empty() and measures.is_empty() { fail Reason.no_quantity }
   items = counts.items(stated_counts)
   least = measures.min_by(measure => measure.amount)
