@@ -1,13 +1,30 @@
 # Notes
 
 ## Open questions about the spec
-- **Which unit is "the smallest"?** An ounce isn't a whole number of milligrams, so totals are in picograms, femtoliters or items. Those are the largest units in which US sizes with two decimals are whole.
-- **How close is "the same size"?** Labels round, as in `12 oz (340 g)`. Two metric sizes, or two in one US unit, have to be equal. Any other two may differ by 3% of the larger.
+- **Which unit is "the smallest"?** An ounce isn't a whole number of milligrams, so totals are in picograms, femtoliters or items, where US sizes with two decimals are whole.
+- **How close is "the same size"?** Labels round, as in `12 oz (340 g)`. Two metric sizes, or two in one US unit, have to be equal. Any other two may differ by 3% of the larger. The total uses the metric one, or else the finest US unit.
+- **Is `12 cans (pack of 12)` 12 or 144?** It's read as one count stated twice, so 12.
+- **Is `12 oz` a weight?** It's read as one, even for a drink, unless the title also has a volume.
+- **US or imperial?** Fluid ounces, pints, quarts and gallons are US ones, so `4 pints (2.27 L)` goes to review.
+- **Is a capacity a quantity?** `Storage box 32L` can't be told from 32 liters of something, and gets that total.
 
 ## Rules that must always hold
 1. A total is exact. It's never rounded, and never wraps around.
 2. The fast scan gives the same totals and spans as a plain scan, a byte at a time.
 3. The same size stated in two units is counted once.
 4. A title with conflicting sizes goes to review, without a total.
-5. A model number never changes a total.
+5. A model number is never taken for a count or a size.
 6. Every product gets one row, in the input's order, and no title affects another's row.
+
+## Other rules
+- Words are English, in any case. Counts in words are read only beside "pack", as in `twin pack` or `pack of two`, so `six cans` isn't seen.
+- Totals are weights, volumes or counts. Lengths, watts, percentages and prices are passed over.
+- A number is a model number after a word such as "model", "no." or "SKU", after `#`, when it touches letters that aren't a unit or a pack word, or after a hyphen and up to three capitals (`XR-500L`). `2G` to `5G`, with a capital, are networks.
+- Any other number with no unit or pack word is passed over, unless it stands where a count might. So `Heinz 57 Sauce 500ml` has a total, and `7 Up 330ml` goes to review.
+- `20g protein` (under 100 g), `5mg/ml`, `per 100g` and `up to 20 kg` aren't contents. Nor are milligrams beside a count of pieces, which are a dose.
+- Different counts are multiplied only where the title says so, by `x`, `×`, `*`, "of" or "pack of".
+- A size beside containers (cans, bottles, packs) is of each one. Beside pieces (count, bags, tablets), the title has to say which, by "each", "total" or `x`.
+- Where a title has a count and two sizes, the larger may be the total, as in `400g (4 x 100g)`. It has to match.
+- A point or a comma can be a decimal mark. Before exactly three digits, only `1,500` for counts, mg, g and ml, and `1.500` for larger units, are read.
+- The fractions 1/2, 1/4, 3/4, 1/8 and ½ are read, and so is `1 lb 8 oz`.
+- Blank lines get a row too. CR LF endings and a leading byte-order mark are dropped. Titles may be any length.
