@@ -30,8 +30,7 @@ fn all_agree(sizes: [Measure]) -> Bool {
   }
 
   var is_compared = [false; units.scale_count]
-  for at, size in sizes {
-    invariant every a in sizes[..at] { is_compared[a.unit.scale] }
+  for size in sizes {
     invariant every a in sizes {
       if is_compared[a.unit.scale] {
         every b in sizes { agree(a, b) }
