@@ -235,3 +235,50 @@ test "a size that contradicts a known package sends it to review" (
   expect outcome("Acme {text}, {other}") == :review(:conflicting_sizes)
   expect outcome("Acme {other}, {text}") == :review(:conflicting_sizes)
 }
+
+// Sellers of a multipack write either the weight of one item or that of the whole pack.
+type Grams = Int where 1 <= it <= 999
+
+fn multipacks(packs: Packs) -> List<Text> {
+  ["-pack", " Pack", "pk", " pks", " packs", " multipack", " Bars", " mini bars"].map(
+    word => "{packs}{word}"
+  )
+}
+
+test "a multipack gets no total from a weight that could be of one item or of all" (
+  packs: Packs,
+  grams: Grams,
+) {
+  others = ["Twin Pack", "double pack", "triple packs", "six pack", "2 x {packs} pack"]
+  for count in multipacks(packs) + others {
+    for weight in ["{grams}g", "{grams} oz", "{grams}g / {grams}000mg", "{grams}g total care"] {
+      for title in ["{count} {weight}", "{weight}, {count}", "{count} {weight} (Case of 1)"] {
+        expect outcome("Acme {title}") == :review(:each_or_total)
+      }
+    }
+  }
+}
+
+test "a multipack gets its real weight if the title says which it gives" (
+  packs: Packs,
+  grams: Grams,
+) {
+  (one, all) = ("{grams}g", "{packs * grams}g")
+  for count in multipacks(packs) + (if packs == 2 { ["twin pack"] } else { [] }) {
+    for title in [
+      "{one} x {count}",
+      "{count} of {one}",
+      "{count} {one} each",
+      "{count} {one} (each)",
+      "{count}, each {one}",
+      "{count}, each bar {one}",
+      "{count} {one} bars",
+      "{count} {one} tins of beans",
+      "{count} {all} total",
+      "{count} {all} ({one})",
+      "{count} {all} ({packs} x {one})",
+    ] {
+      expect outcome("Acme {title}") == size(packs * grams, :gram)
+    }
+  }
+}
