@@ -31,7 +31,7 @@ They're separated by tabs.
 | conflicting_sizes | `500g 1kg`, `6 x 330ml (3 L)` |
 | conflicting_counts | `6 pack, 12 pack` |
 | unclear_counts | `2 pack, 100 count`: is that 100 or 200? |
-| each_or_total | `80 tea bags 250g` |
+| each_or_total | `80 tea bags 250g`, `Twirl 4 pack 136g`: is that the weight of one or of all? |
 | bundle | `Shampoo 250ml & Conditioner 250ml` |
 | loose_number | `500-600g`, `12 Cola 330ml`: a number may be part of the quantity, but nothing says how |
 | unclear_number | `1.000 g`, `24/12 oz`, `0g` |
@@ -52,7 +52,8 @@ These are proved, given the counts and sizes that were found in a title:
 - A total of weight or volume is exactly one of the sizes, alone or times the number of items. Sizes are never added together.
 - Every size, alone or times the items, is of the total's kind and within 3% of it. A size marked as being of each item is multiplied.
 - With no counts, there's a total just when all the sizes agree.
-- One count of containers and one size of each always give their product, if it fits.
+- One count of containers and one size of each always give their product, if it fits. But beside a multipack, one weight that isn't marked goes to `each_or_total`.
+- A multipack gets a weight only if a size is marked as of each item or of the package, or if both the total and one item's weight are stated. Telling a multipack and those marks from the words is only tested.
 - Two different counts of the same thing never give a total, and a count that's only repeated is counted once.
 
 Finding those counts and sizes is only tested. So are reading numerals, the units' values, multiplying packs of packs, and the output. The tests compare the masks, and whole rows, with a plain scan on generated titles, and check the built program's totals for three million titles against exact fractions. Indexes and other arithmetic are checked at run time.

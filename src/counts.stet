@@ -10,7 +10,8 @@ pub type Level =
   | outer      // pack of 4, which multiplies the two levels above.
   | overall    // 200 count total, which only confirms the others.
 
-pub data Count { number: Amount, level: Level }
+// A multipack is "4 pack" or "12 bars". Sellers put the weight of one item or of all beside it.
+pub data Count { number: Amount, level: Level, is_multipack: Bool = false }
 
 pub type Contents = containers | pieces | packs_of_pieces
 pub data Items { number: Amount, contents: Contents }
@@ -23,7 +24,9 @@ fn stated(counts: [Count], level: Level) -> Amount? {
     }
   }
 
-  claim if succeeds and result is some(number) { counts.has(Count { number, level }) }
+  claim if succeeds and result is some(number) {
+    any count in counts { count.number == number and count.level == level }
+  }
 
   first = try counts.first_where(count => count.level == level)
   if counts.any(count => count.level == level and count.number != first.number) {

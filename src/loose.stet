@@ -51,7 +51,7 @@ fn risk_of_bare<S: Scan>(title: Title<S>, numeral: Span, last_end: Size?) -> Ris
 
   // "Pack 24", "Count: 24" and "crate of 24"
   before = title.word_before(numeral.start)
-  if before.meaning is :pack | :case | :containers | :pieces | :of
+  if before.meaning is :pack | :case | :containers(_) | :pieces | :of
       and before.start >= (last_end else 0) {
     return :beside_a_size
   }
@@ -78,7 +78,7 @@ fn is_tied_to_next<S: Scan>(title: Title<S>, numeral: Span) -> Bool {
   if term.role is :bare | :other and term.linked_number(title) is none { return false }
   gap.size > 0
     or numeral.end - numeral.start <= 2
-    or title.word_after(term.end).meaning == :containers
+    or title.word_after(term.end).meaning is :containers(_)
 }
 
 // As in "12 Cola cans", "12 can" or "3x Cola".
@@ -87,7 +87,7 @@ fn is_followed_by_pack_word<S: Scan>(title: Title<S>, numeral: Span) -> Bool {
   for index in 0..reach {
     word = title.word_after(title.skip_spaces(at))
     match word.meaning {
-      :containers | :pieces => return true
+      :containers(_) | :pieces => return true
       :container | :spelled(_) if index == 0 => return true
       :times if index == 0 => return title.word_after(word.end).meaning != :strength
       :pack => {

@@ -37,7 +37,7 @@ fn multiply<S: Scan>(title: Title<S>, chain: [Term], span: Span) -> Phrase {
   has_units = chain.any(term => term.role is :count(_) | :size(_))
   if not has_units { return Phrase { span } }
 
-  var number: Int? = none, level = Level.outer, measure: Measure? = none
+  var number: Int? = none, level = Level.outer, measure: Measure? = none, is_multipack = false
   for term in chain {
     match term.role {
       :other => continue
@@ -50,11 +50,13 @@ fn multiply<S: Scan>(title: Title<S>, chain: [Term], span: Span) -> Phrase {
       }
     }
 
-    number = numbers.product(number else 1, term.whole_number(title))
+    factor = term.whole_number(title)
+    number = numbers.product(number else 1, factor)
+    if term.is_multipack and factor > 1 { is_multipack = true }
   }
 
   count = number else return Phrase { span, measure }
-  size = measure else return Phrase { span, count: Count { number: count, level } }
+  size = measure else return Phrase { span, count: Count { number: count, level, is_multipack } }
   if level == :piece and size.unit == :milligram {
     return Phrase { span, count: Count { number: count, level } }  // 60 tablets x 500mg is a dose.
   }
@@ -129,7 +131,7 @@ fn Reader.read_phrase<S: Scan>(edit self, title: Title<S>, at: Size) -> Size {
 // Reads "twin pack" or "pack of two", and returns how far it got.
 fn Reader.read_spelled<S: Scan>(edit self, title: Title<S>, at: Size) -> Size {
   pack = title.word_after(at)
-  if pack.meaning is not :pack | :containers { return pack.end }
+  if pack.meaning is not :pack | :containers(_) { return pack.end }
 
   // In "twenty four pack", the word beside the pack is only part of the number.
   before = title.word_before(at)
@@ -139,7 +141,8 @@ fn Reader.read_spelled<S: Scan>(edit self, title: Title<S>, at: Size) -> Size {
       fail Doubt { reason: :loose_number, span }
     }
 
-    @found.push(Phrase { span, count: Count { number, level: :container } })
+    count = Count { number, level: :container, is_multipack: pack.meaning.is_multipack() }
+    @found.push(Phrase { span, count })
     return span.end
   }
 

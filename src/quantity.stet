@@ -4,6 +4,7 @@ import ./numbers { Number }
 import ./phrases { Phrase }
 import ./review { Reason }
 import ./scan { Scan }
+import ./scopes
 import ./title { Title }
 import ./totals { Measure, Total }
 import ./units { Unit }
@@ -42,6 +43,7 @@ fn Judge.combine<S: Scan>(edit self, title: Title<S>) -> Total {
     if phrase.measure is some(measure) { @measures.push(measure) }
   }
 
+  settle_multipacks(title, @reader.found, edit @counts)
   read_ounces_as_fluid(edit @measures)
   totals.total(@counts, @measures)
 }
@@ -84,6 +86,19 @@ fn is_joiner(word: [u8]) -> Bool {
     or word == "plus".bytes
     or word == "with".bytes
     or word == "or".bytes
+}
+
+// In "4 pack, each 34g", the pack counts containers as "4 tins" would.
+fn settle_multipacks<S: Scan>(title: Title<S>, found: [Phrase], edit stated: [Count]) {
+  if not stated.any(count => count.is_multipack) { return }
+
+  is_settled = found.any(phrase => {
+    phrase.measure?.unit.kind == :weight and scopes.hints_at_each(title, phrase.span)
+  })
+
+  if is_settled {
+    for edit count in stated { count.is_multipack = false }
+  }
 }
 
 // In "12 oz (355 ml)", the ounces are fluid ones.

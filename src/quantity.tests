@@ -37,6 +37,8 @@ test "a size is of each item or of the package, as the title says" {
 
 test "a size that could be of either goes to review" {
   expect outcome("80 bags 250g") == :review(:each_or_total)
+  expect outcome(each("4 pack 136g, each wrapped", "4 pack £2 each 136g", "4 pack of Twirl 136g"))
+    == :review(:each_or_total)
   expect outcome("Colgate Total 75ml, pack of 2") == :review(:each_or_total)
   expect outcome("500ml Total Care, pack of 2") == :review(:each_or_total)
   expect outcome("Wipes, pack of 2, 200 ct total") == :review(:unclear_counts)
@@ -138,7 +140,8 @@ test "milligrams beside pieces are a dose" {
   expect outcome("Vitamin C 500mg, 60 tablets") == items(60)
   expect outcome("Vitamin C 60 tablets x 500mg") == items(60)
   expect outcome("Vitamin C 500mg 60 tablets (Pack of 2)") == items(120)
-  expect outcome("Saffron 500mg, 2 pack") == size(1, :gram)
+  expect outcome("Saffron 500mg, 2 jars") == size(1, :gram)
+  expect outcome("Saffron 500mg, 2 pack") == :review(:each_or_total)
 }
 
 test "two products in one title go to review" {
@@ -153,7 +156,8 @@ test "two products in one title go to review" {
     )
   ) == :review(:bundle)
 
-  expect outcome("500g Salt & Vinegar, 6 pack") == size(3, :kilogram)
+  expect outcome("500g Salt & Vinegar, 6 tubs") == size(3, :kilogram)
+  expect outcome("500g Salt & Vinegar, 6 pack") == :review(:each_or_total)
 }
 
 test "a pack's count may be spelled out" {
@@ -219,7 +223,12 @@ test "model numbers don't change a known package's total" (
     "{model}XL",
   )
   text = package(label, packs, style)
-  expected = Outcome.total(Total { amount: packs * label.amount, kind: label.kind })
+  expected: Outcome = if label.kind == :weight and style is :pack_before | :restated {
+    :review(:each_or_total)
+  } else {
+    :total(Total { amount: packs * label.amount, kind: label.kind })
+  }
+
   expect outcome("Acme {text}") == expected
   expect outcome("Acme {name}, {text}") == expected
   expect outcome("Acme {text}, {name}") == expected

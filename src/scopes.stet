@@ -1,17 +1,21 @@
 // Reads whether a phrase is about each item or the whole package.
 import ./scan { Scan }
-import ./title { Span, Title }
+import ./title { Span, Title, Word }
 import ./totals { Scope }
+
+fn word_after_phrase<S: Scan>(title: Title<S>, phrase: Span) -> Word {
+  title.word_after(phrase.end + Int(title.byte(phrase.end) == '.'))
+}
 
 // Returns the scope, and the phrase's span widened to the words that give it.
 pub fn read<S: Scan>(title: Title<S>, phrase: Span) -> (Scope, Span) {
-  var after = title.word_after(phrase.end + Int(title.byte(phrase.end) == '.'))
+  var after = word_after_phrase(title, phrase)
   if title.slice(after.start, after.end) == "in".bytes { after = title.word_after(after.end) }
   to_after = Span { ..phrase, end: after.end }
 
   match after.meaning {
     :each => return (:each_item, to_after)
-    :containers if title.word_after(after.end).meaning != :of => return (:each_item, to_after)
+    :containers(_) if title.word_after(after.end).meaning != :of => return (:each_item, to_after)
     :total => {
       // If a number follows, the word belongs to that. If a word does, it may be a brand.
       next = title.word_after(title.skip(after.end, ':'))
@@ -29,4 +33,30 @@ pub fn read<S: Scan>(title: Title<S>, phrase: Span) -> (Scope, Span) {
   // "Total: 2 l" and "total weight 2 kg" are clear, but "Colgate Total 75ml" isn't.
   is_clear = before != nearest or title.byte(before.end) == ':'
   (if is_clear { :whole_package } else { :maybe_whole }, Span { ..phrase, start: before.start })
+}
+
+// Whether the words around a size point to each item, in a way that `read` doesn't take as a scope.
+// That's enough beside a multipack, but not beside pieces.
+pub fn hints_at_each<S: Scan>(title: Title<S>, size: Span) -> Bool {
+  // "each 34g", "each bar 34g" and "twin pack of 34g"
+  nearest = title.word_before(size.start)
+  further = title.word_before(nearest.start)
+  is_hinted_before = match nearest.meaning {
+    :each => not title.byte_before(further.end).is_digit()  // "£2 each" is about the price.
+    :container => further.meaning == :each
+    :of => further.meaning is :pack | :containers(_)
+    else => false
+  }
+
+  // "400g tins of beans", "34g x twin pack" and "34g (each)", but not "136g, each wrapped"
+  after = title.word_after(title.gap_end(size.end))
+  next = title.word_after(after.end)
+  is_hinted_after = match after.meaning {
+    :containers(_) => after == word_after_phrase(title, size)
+    :times => next.meaning is :spelled(_) | :double
+    :each => next.start == next.end
+    else => false
+  }
+
+  is_hinted_before or is_hinted_after
 }

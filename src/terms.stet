@@ -16,7 +16,13 @@ pub type Role =
 
 // `end` is the end of the words. The numeral isn't read yet, since most of those that are no
 // quantity needn't be valid numbers. `part` is the half of "1 1/2 lb" or "1 lb 8 oz".
-pub data Term { numeral: Span, end: Size, role: Role, part: Number? = none }
+pub data Term {
+  numeral: Span,
+  end: Size,
+  role: Role,
+  part: Number? = none,
+  is_multipack: Bool = false,
+}
 
 pub fn read<S: Scan>(title: Title<S>, start: Size) -> Term {
   numeral = numeral_at(title, start)
@@ -71,7 +77,7 @@ fn simple<S: Scan>(title: Title<S>, numeral: Span) -> Term {
     } else {
       (:count(:container), word.end)
     }
-    :containers => (:count(:container), word.end)
+    :containers(_) => (:count(:container), word.end)
     :pieces => (:count(:piece), word.end)
     :times => (:bare, numeral.end)
     else => {
@@ -89,14 +95,14 @@ fn simple<S: Scan>(title: Title<S>, numeral: Span) -> Term {
     }
   }
 
-  Term { numeral, end, role }
+  Term { numeral, end, role, is_multipack: role is :count(_) and word.meaning.is_multipack() }
 }
 
 // Returns the pack word of "80 tea bags".
 fn past_modifier<S: Scan>(title: Title<S>, word: Word) -> Word {
   if word.meaning is not :modifier | :double { return word }
   next = title.word_after(word.end)
-  if next.meaning is :containers | :pieces { next } else { word }
+  if next.meaning is :containers(_) | :pieces { next } else { word }
 }
 
 // In "Acme 500 pack of 2", the pack belongs to the 2. In "6 pack of 330ml", it belongs to the 6.

@@ -29,11 +29,20 @@ pub inline fn Title.skip<S: Scan>(self, from: Size, skipped: u8) -> Size {
 
 pub inline fn Title.skip_spaces<S: Scan>(self, from: Size) -> Size { @skip(from, ' ') }
 
+fn is_gap(byte: u8) -> Bool { byte is ' ' | ',' | '.' | '-' | '/' | '(' | ')' | '[' | ']' }
+
 // Returns where the spaces and punctuation before `at` start.
 pub fn Title.gap_start<S: Scan>(self, at: Size) -> Size {
   var start = at
-  while @byte_before(start) is ' ' | ',' | '.' | '-' | '/' | '(' | ')' | '[' | ']' { start -= 1 }
+  while is_gap(@byte_before(start)) { start -= 1 }
   start
+}
+
+// Returns where the spaces and punctuation from `at` on end.
+pub fn Title.gap_end<S: Scan>(self, at: Size) -> Size {
+  var end = at
+  while is_gap(@byte(end)) { end += 1 }
+  end
 }
 
 pub inline fn Title.is_numeral_at<S: Scan>(self, at: Size) -> Bool {

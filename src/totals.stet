@@ -73,13 +73,17 @@ fn is_of_package(measure: Measure, smallest: Amount) -> Bool {
   }
 }
 
-// Whether the title settles what its sizes are of. "100 tea bags 250g" doesn't.
-fn is_scope_clear(items: Items, measures: [Measure], smallest: Amount) -> Bool {
+// Whether the title settles what its sizes are of. "100 tea bags 250g" doesn't, and nor does
+// "4 pack 136g".
+fn is_scope_clear(items: Items, is_multipack: Bool, measures: [Measure], smallest: Amount) -> Bool {
   has_total = measures.any(measure => is_of_package(measure, smallest))
+  has_each = measures.any(measure => measure.scope == :each_item)
+  if is_multipack and measures[0].unit.kind == :weight and not has_each { return has_total }
+
   match items.contents {
     :containers =>
       has_total or items.number == 1 or measures.all(measure => measure.scope != :maybe_whole)
-    :pieces => has_total or measures.any(measure => measure.scope == :each_item)
+    :pieces => has_total or has_each
     :packs_of_pieces => has_total  // "Each" could be each piece or each pack.
   }
 }
@@ -140,13 +144,30 @@ pub fn total(stated_counts: [Count], measures: [Measure]) -> Total {
     result == Total { amount: counts.items(stated_counts).number, kind: :items }
   }
 
-  // The usual title, with a count of containers and one size, always gets their product if it fits.
+  // A multipack gets a weight only if the title says what some size is of, or states both the
+  // total and the weight of one item.
+  claim if succeeds and result.kind == :weight and stated_counts.any(count => count.is_multipack) {
+    measures.any(size => size.scope is :each_item | :whole_package) or any all in measures {
+      any one in measures {
+        one.amount < all.amount
+          and within_3_percent(result.amount, all.amount)
+          and within_3_percent(result.amount, one.amount * counts.items(stated_counts).number)
+      }
+    }
+  }
+
+  // The usual title, with a count of containers and one size, always gets their product if it fits,
+  // unless that could be a multipack's whole weight. Then it goes to review.
   claim if stated_counts is [count]
       and measures is [size]
       and count.level == :container
       and size.scope is :each_item | :unstated
       and size.amount * count.number <= Int.max_value() {
-    succeeds and result.amount == size.amount * count.number
+    if count.is_multipack and size.unit.kind == :weight and size.scope == :unstated {
+      fails Reason.each_or_total
+    } else {
+      succeeds and result.amount == size.amount * count.number
+    }
   }
 
   if stated_counts.is_empty() and measures.is_empty() { fail Reason.no_quantity }
@@ -161,6 +182,7 @@ pub fn total(stated_counts: [Count], measures: [Measure]) -> Total {
   })
 
   size = one_size(implied)
-  if not is_scope_clear(items, measures, least.amount) { fail Reason.each_or_total }
+  is_multipack = stated_counts.any(count => count.is_multipack)
+  if not is_scope_clear(items, is_multipack, measures, least.amount) { fail Reason.each_or_total }
   size
 }

@@ -1,6 +1,9 @@
 // The table of units and pack words.
 import ./units { Amount, Unit }
 
+// A weight beside "4 tins" is of each tin. Beside "4 packs" or "4 bars", it may be of them all.
+pub type Packing = separate | multipack
+
 pub type Meaning =
   | unknown
   | unit(Unit)
@@ -9,7 +12,7 @@ pub type Meaning =
   | pack        // counts containers, in the singular too
   | case        // holds whole products, as in "case of 12"
   | container   // holds pieces, as in "box of 12"
-  | containers
+  | containers(Packing)
   | pieces
   | times
   | of
@@ -28,6 +31,8 @@ pub type Meaning =
   | strength
   | limit
   | nutrient
+
+pub fn Meaning.is_multipack(self) -> Bool { self is :pack | :containers(:multipack) }
 
 // Words are in lower case, and at most 16 bytes long.
 const vocabulary: List<(Meaning, Str)> = [
@@ -51,11 +56,9 @@ const vocabulary: List<(Meaning, Str)> = [
   (:pack, "pack pk pck pak multipack"),
   (:case, "case cs set lot bundle carton tray"),
   (:container, "can bottle btl jar tin tub tube box bx pouch packet sachet bar roll pot bag"),
-  (
-    :containers,
-    "sets packs pks cans bottles btls jars tins tubs tubes boxes cartons cases pouches",
-  ),
-  (:containers, "packets sachets bars rolls pots"),
+  (:containers(:multipack), "packs pks bars"),
+  (:containers(:separate), "sets cans bottles btls jars tins tubs tubes boxes cartons cases"),
+  (:containers(:separate), "pouches packets sachets rolls pots"),
   (:pieces, "count ct cnt pc pcs piece pieces units bags teabags pods cups sticks sheets wipes"),
   (:pieces, "tablets tabs capsules caps caplets softgels gummies batteries eggs diapers pads"),
   (:spelled(2), "two twin duo"),

@@ -7,7 +7,7 @@ fn plain_meaning_of(word: Str) -> Meaning {
 test meaning_of {
   "ml"                     => :unit(:milliliter)
   "millilitres"            => :unit(:milliliter)
-  "cans"                   => :containers
+  "cans"                   => :containers(:separate)
   ""                       => :unknown
   "millilitresmillilitres" => :unknown
 }

@@ -40,6 +40,9 @@ def product(rng):
         # No count here times 0.07 gives one of the sizes, so they can't be each and the total.
         return f"{title}, 0.07{unit}", "\t\tconflicting_sizes"
 
+    if "-Pack" in text and smallest == "pg":
+        return title, "\t\teach_or_total"
+
     total = Fraction(number.replace(",", ".")) * value * count * 10**12
     assert total.denominator == 1
     return title, f"{total}\t{smallest}\t"
