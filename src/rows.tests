@@ -115,3 +115,8 @@ test "a size is multiplied if the title says so, or if it isn't a multipack's we
   expect answer("Beans 400g (Pack of 4)") == "1600 g 6-10=400g;12-21=Pack of 4"
   expect answer("Cola 330ml 24-pack") == "7920 ml 5-10=330ml;11-18=24-pack"
 }
+
+test "a span doesn't start inside a character" {
+  expect answer("Dishwasher Tablets ×51") == "51 ct 19-23=×51"
+  expect answer("Burgers ¼ lb") == "unclear_number 8-13=¼ lb"
+}
