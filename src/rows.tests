@@ -1,9 +1,10 @@
 import random
+import ./fold
 import ./plain { PlainScan }
 import ./units { Amount }
 
 fn rows_of(lines: [u8], has_ids: Bool = false) -> Text {
-  rows(Batch { lines, first_line: 1, has_ids }).utf8_lossy()
+  rows(Batch { lines, first_line: 1, has_ids }).into_text() else panic("the rows aren't UTF-8")
 }
 
 test "a row has the total and its spans, or a reason" {
@@ -40,7 +41,7 @@ test "the readable size is the total, exactly" (amount: Amount) {
 
 // Titles strung together from these reach the rules' odd corners, and start at any offset in a
 // block.
-const parts: List<Text> = "1|2|6|12|330|1.5|1,500|1/2|.5|0|99999999999|ml|g|G|oz|lb|mg|fl|cm|x|X|×|*|of|pack|cans|ct|box|tea|each|total|model|size|per|twin|protein|with|Cola|é|½|£|%|-|–|/|+|.|,|(|#|\t|\r|\n".split(
+const parts: List<Text> = "1|2|6|12|330|1.5|1,500|1/2|.5|0|99999999999|ml|g|G|oz|lb|mg|fl|cm|x|X|×|*|of|pack|cans|ct|box|tea|each|total|model|size|per|twin|protein|with|Cola|é|½|¼|⅓|✕|£|%|-|–|/|+|.|,|(|#|\t|\r|\n".split(
   '|'
 ).map(part => part)
 
@@ -60,7 +61,7 @@ fn any_lines(seed: u64) -> Text {
 
 test "totals and spans agree with a plain scan" (seed: u64, has_ids: Bool) {
   batch = Batch { lines: any_lines(seed).bytes, first_line: 1, has_ids }
-  expect rows(batch).utf8() == rows_by(PlainScan.new(batch.lines), batch).utf8()
+  expect rows(batch) == rows_by(PlainScan.new(batch.lines), batch)
 }
 
 test "any bytes give a row for each line, as a plain scan does" (lines: List<u8>, has_ids: Bool) {
@@ -78,16 +79,36 @@ test "no title affects another's row" (seed: u64) {
   }
 }
 
+fn expect_well_formed_row(line: Str) {
+  row = rows_of(line)
+  [_, total, _, _, reason, spans] = row.trim_suffix("\n").split('\t').list() else panic("{row}")
+  expect total.is_empty() != reason.is_empty()
+  expect total.is_empty() or not spans.is_empty()
+  for span in spans.split(';').filter(span => not span.is_empty()) {
+    [start, end, ..] =
+      span.split_in(ascii_set("-=")).map(part => part.to_int() else -1) else panic("{span}")
+    expect line.is_boundary(start) and line.is_boundary(end)
+    expect span == "{start}-{end}={line[start..end]}"
+  }
+}
+
 test "a row has six columns, a total or a reason, and spans that quote its title" (seed: u64) {
-  for line in any_lines(seed).bytes.split_inclusive('\n') {
-    row = rows_of(line)
-    [_, total, _, _, reason, spans] = row.trim_suffix("\n").split('\t').list() else panic("{row}")
-    expect total.is_empty() != reason.is_empty()
-    expect total.is_empty() or not spans.is_empty()
-    for span in spans.split(';').filter(span => not span.is_empty()) {
-      [start, end, ..] =
-        span.split_in(ascii_set("-=")).map(part => part.to_int() else -1) else panic("{span}")
-      expect span == "{start}-{end}={line[start..end].utf8_lossy()}"
+  for line in any_lines(seed).split_inclusive('\n') { expect_well_formed_row(line) }
+}
+
+test "a span is whole characters, whichever symbol is at its edge" {
+  // One character for each stand-in and size, since the rules see nothing else of it.
+  var seen = Set<(Text, Size)>()
+  for code in 0x80..0x1_0100 {
+    char = Char.of(u32(code)) else continue
+    kind: (Text, Size) = (fold.stand_in(char) else "", char.utf8_size())
+    if seen.has(kind) { continue }
+    seen.add(kind)
+
+    for before in ["", "2", "2 ", "Cola", "Cola ", "2g", "pack of "] {
+      for after in ["", "2", " 2", " lb", "2g", " Cola", " pack"] {
+        expect_well_formed_row("{before}{char}{after}")
+      }
     }
   }
 }
