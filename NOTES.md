@@ -15,6 +15,7 @@
 4. A title with conflicting sizes goes to review, without a total.
 5. A model number is never taken for a count or a size.
 6. Every product gets one row, in the input's order, and no title affects another's row.
+7. If the input is UTF-8, so is the output, and every span is whole characters of its title.
 
 ## Other rules
 - Words are English, in any case. Counts in words are read only beside "pack", as in `twin pack` or `pack of two`, so `six cans` isn't seen.

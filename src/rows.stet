@@ -91,10 +91,11 @@ fn add_total(edit out: List<u8>, total: Total) {
 fn add_spans<S: Scan>(edit out: List<u8>, title: Title<S>, judge: Judge) {
   for index, phrase in judge.evidence() {
     if index > 0 { out.push(';') }
-    out.extend_number(phrase.span.start - title.start, 10)
+    span = title.whole_chars(phrase.span)
+    out.extend_number(span.start - title.start, 10)
     out.push('-')
-    out.extend_number(phrase.span.end - title.start, 10)
+    out.extend_number(span.end - title.start, 10)
     out.push('=')
-    out.extend(title.original[phrase.span.start..phrase.span.end])
+    out.extend(title.original[span.start..span.end])
   }
 }

@@ -137,7 +137,8 @@ test "a size is multiplied if the title says so, or if it isn't a multipack's we
   expect answer("Cola 330ml 24-pack") == "7920 ml 5-10=330ml;11-18=24-pack"
 }
 
-test "a span doesn't start inside a character" {
+test "a span doesn't start or end inside a character" {
   expect answer("Dishwasher Tablets ×51") == "51 ct 19-23=×51"
   expect answer("Burgers ¼ lb") == "unclear_number 8-13=¼ lb"
+  expect answer("2✕ Cola") == "2 ct 0-4=2✕"
 }

@@ -29,6 +29,18 @@ pub inline fn Title.skip<S: Scan>(self, from: Size, skipped: u8) -> Size {
 
 pub inline fn Title.skip_spaces<S: Scan>(self, from: Size) -> Size { @skip(from, ' ') }
 
+inline fn Title.is_inside_char<S: Scan>(self, at: Size) -> Bool {
+  @start < at < @end and @original[at] & 0xc0 == 0x80
+}
+
+// Widens a span to whole characters. The x that "×" is folded to stands on its second byte.
+pub fn Title.whole_chars<S: Scan>(self, span: Span) -> Span {
+  var start = span.start, end = span.end
+  while @is_inside_char(start) { start -= 1 }
+  while @is_inside_char(end) { end += 1 }
+  Span { start, end }
+}
+
 fn is_gap(byte: u8) -> Bool { byte is ' ' | ',' | '.' | '-' | '/' | '(' | ')' | '[' | ']' }
 
 // Returns where the spaces and punctuation before `at` start.
