@@ -142,3 +142,11 @@ test "a span doesn't start or end inside a character" {
   expect answer("Burgers ¼ lb") == "unclear_number 8-13=¼ lb"
   expect answer("2✕ Cola") == "2 ct 0-4=2✕"
 }
+
+test "a labeled model number isn't a size" {
+  expect answer("Air Fryer Model Number 500L") == "no_quantity"
+  expect answer("Pump Model ABCD-500L") == "no_quantity"
+  expect answer("Filter SKU 123-456G") == "no_quantity"
+  expect answer("Filter #12-500G") == "no_quantity"
+  expect answer("Olive Oil SKU 123-456G, 750ml") == "750 ml 24-29=750ml"
+}
