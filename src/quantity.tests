@@ -291,3 +291,51 @@ test "a multipack gets its real weight if the title says which it gives" (
     }
   }
 }
+
+// Codes are strung together from parts that would mean something anywhere else in a title.
+table CodePart | text: Str {
+  digits       | "123"
+  letters      | "ABCD"
+  size         | "500L"
+  decimal_size | "1.5kg"
+  count        | "6PK"
+  product      | "2x330ml"
+  times        | "X"
+  pack         | "PACK"
+  twin         | "twin"
+  six          | "SIX"
+  label        | "NO"
+}
+
+table Joint           | text: Str {
+  hyphen              | "-"
+  non_breaking_hyphen | "\u{2011}"
+  slash               | "/"
+  underscore          | "_"
+}
+
+fn model_labels() -> List<Text> {
+  var labels: List<Text> = ["#", "Item # "]
+  for name in ["Model", "sku", "MPN"] {
+    for rest in [" ", ": ", ":", "-", " Number ", " number: ", " No. ", " No.", " no ", " #: "] {
+      labels.push("{name}{rest}")
+    }
+  }
+
+  labels
+}
+
+test "a labeled model number changes nothing, whatever it's made of" (
+  first: CodePart,
+  more: List<(Joint, CodePart)>,
+  last: (Joint, CodePart),
+) {
+  code = first.text
+    + (more.first_items(2) + [last]).map(((joint, part)) => joint.text + part.text).join("")
+  for label in model_labels() {
+    expect outcome("Acme {label}{code}") == :review(:no_quantity)
+    expect outcome("Acme {label}{code} 750ml") == size(750, :milliliter)
+    expect outcome("Acme {label}{code}, 6 x 750ml") == size(4500, :milliliter)
+    expect outcome("Acme 750ml ({label}{code})") == size(750, :milliliter)
+  }
+}
