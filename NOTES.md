@@ -13,7 +13,7 @@
 2. The fast scan gives the same totals and spans as a plain scan, a byte at a time.
 3. The same size stated in two units is counted once.
 4. A title with conflicting sizes goes to review, without a total.
-5. A model number is never taken for a count or a size.
+5. A model number is never taken for a count or a size, and nor is any part of a labeled one.
 6. Every product gets one row, in the input's order, and no title affects another's row.
 7. If the input is UTF-8, so is the output, and every span is whole characters of its title.
 
@@ -21,6 +21,7 @@
 - Words are English, in any case. Counts in words are read only beside "pack", as in `twin pack` or `pack of two`, so `six cans` isn't seen.
 - Totals are weights, volumes or counts. Lengths, watts, percentages and prices are passed over.
 - A number is a model number after a word such as "model", "no." or "SKU", after `#`, when it touches letters that aren't a unit or a pack word, or after a hyphen and up to three capitals (`XR-500L`). `2G` to `5G`, with a capital, are networks.
+- After "model", "SKU", "MPN" or `#`, with or without "number", "no." or a colon, the whole code is a model number: its letters and digits, and any hyphens, slashes, underscores or points between them. A space ends it, and quantities after it count. A unit or pack word isn't a code by itself (`Model Twin Pack`), and `Model 12 pack` goes to review.
 - Any other number with no unit or pack word is passed over, unless it stands where a count might. So `Heinz 57 Sauce 500ml` has a total, and `7 Up 330ml` goes to review.
 - `20g protein` (under 100 g), `5mg/ml`, `per 100g` and `up to 20 kg` aren't contents. Nor are milligrams beside a count of pieces, which are a dose.
 - Different counts are multiplied only where the title says so, by `x`, `×`, `*`, "of" or "pack of".

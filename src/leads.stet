@@ -14,12 +14,15 @@ pub type Cue =
 // `start` is where the cue's words start.
 pub data Lead { start: Size, cue: Cue }
 
-pub fn read<S: Scan>(title: Title<S>, at: Size) -> Lead {
+// `code_end` is where the last labeled model number ended. Its words say nothing about this number.
+pub fn read<S: Scan>(title: Title<S>, at: Size, code_end: Size) -> Lead {
   if title.byte_before(at) is '#' | '$' or is_in_code(title, at) {
     return Lead { start: at, cue: :model }
   }
 
   word = title.word_before(at)
+  if word.start < code_end { return Lead { start: at, cue: :plain } }
+
   if word.meaning == :of {
     holder = title.word_before(word.start)
     match holder.meaning {

@@ -1,4 +1,5 @@
 // Finds the phrases of a title that state a quantity, such as "2 x 6 cans" and "330ml".
+import ./codes
 import ./counts { Count, Level }
 import ./leads
 import ./loose
@@ -73,6 +74,7 @@ pub type Reader {
   pub found: List<Phrase> = [],
   chain: List<Term> = [],
   suspect: Span? = none,  // the first number that's in doubt if the title has a size
+  code_end: Size = 0,     // where the last labeled model number ended
 }
 
 pub fn Reader.new() -> Reader { Reader {} }
@@ -80,11 +82,19 @@ pub fn Reader.new() -> Reader { Reader {} }
 pub fn Reader.read<S: Scan>(edit self, title: Title<S>) {
   @found.clear()
   @suspect = none
-  var numeral = title.scan.next_stop(title.start), pack = title.scan.next_pack(title.start)
-  while min(numeral, pack) < title.end {
-    end = if numeral < pack { @read_phrase(title, numeral) } else { @read_spelled(title, pack) }
+  @code_end = title.start
+  var numeral = title.scan.next_stop(title.start), cue = title.scan.next_cue(title.start)
+  while min(numeral, cue) < title.end {
+    end = if numeral < cue {
+      @read_phrase(title, numeral)
+    } else if title.byte(cue) == 'p' {
+      @read_spelled(title, cue)
+    } else {
+      @pass_labeled_code(title, cue)
+    }
+
     if numeral < end { numeral = title.scan.next_stop(end) }
-    if pack < end { pack = title.scan.next_pack(end) }
+    if cue < end { cue = title.scan.next_cue(end) }
   }
 
   if @suspect is some(span) and @found.any(phrase => phrase.measure is not none) {
@@ -94,7 +104,7 @@ pub fn Reader.read<S: Scan>(edit self, title: Title<S>) {
 
 // Reads from the numeral at `at`, and returns how far it got.
 fn Reader.read_phrase<S: Scan>(edit self, title: Title<S>, at: Size) -> Size {
-  lead = leads.read(title, at)
+  lead = leads.read(title, at, @code_end)
   if lead.cue == :model { return pass_model_number(title, at) }
 
   read_chain(title, at, edit @chain)
@@ -137,7 +147,7 @@ fn Reader.read_spelled<S: Scan>(edit self, title: Title<S>, at: Size) -> Size {
   before = title.word_before(at)
   if spelled_number(before) is some(number) {
     span = Span { start: before.start, end: pack.end }
-    if title.word_before(before.start).meaning is :spelled(_) {
+    if before.start < @code_end or title.word_before(before.start).meaning is :spelled(_) {
       fail Doubt { reason: :loose_number, span }
     }
 
@@ -167,13 +177,29 @@ fn spelled_number(word: Word) -> Amount? {
   }
 }
 
-// Returns where the model number ends. "IPA-12 pack" and "PK12" only look like one.
+// Passes over a label and all of its code, and returns how far it got.
+fn Reader.pass_labeled_code<S: Scan>(edit self, title: Title<S>, label: Size) -> Size {
+  code = codes.after_label(title, label) else return label + 1
+  if title.is_numeral_at(code.last_part) {
+    doubt_if_pack_follows(title, Span { start: code.last_part, end: code.end })
+  }
+
+  @code_end = code.end
+  code.end
+}
+
+// The 12 of "IPA-12 pack" or "New Model 12 pack" may only look like a model number.
+fn doubt_if_pack_follows<S: Scan>(title: Title<S>, numeral: Span) {
+  word = title.word_after(numeral.end)
+  if word.meaning == :pack and not terms.starts_next_count(title, word) {
+    fail Doubt { reason: :loose_number, span: Span { ..numeral, end: word.end } }
+  }
+}
+
+// Returns where a model number's numeral ends. "PK12" only looks like one.
 fn pass_model_number<S: Scan>(title: Title<S>, start: Size) -> Size {
   end = title.scan.numeral_end(start)
-  word = title.word_after(end)
-  if word.meaning == :pack and not terms.starts_next_count(title, word) {
-    fail Doubt { reason: :loose_number, span: Span { start, end: word.end } }
-  }
+  doubt_if_pack_follows(title, Span { start, end })
 
   before = title.word_before(start)
   if before.meaning == :pack and before.end == start {

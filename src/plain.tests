@@ -33,6 +33,12 @@ fn PlainScan.is_numeral(self, at: Int) -> Bool {
   @byte(at) == '.' and @byte(at - 1) != '.' and not @is_letter(at - 1)
 }
 
+fn PlainScan.next_of(self, from: Size, texts: [Str]) -> Size {
+  var at = from
+  while @byte(at) != '\n' and not texts.any(text => @folded[at..].starts_with(text)) { at += 1 }
+  at
+}
+
 pub PlainScan is Scan {
   fn folded_text(self) -> [u8] { @folded }
 
@@ -42,11 +48,7 @@ pub PlainScan is Scan {
     at
   }
 
-  fn next_pack(self, from: Size) -> Size {
-    var at = from
-    while @byte(at) != '\n' and not @folded[at..].starts_with("pack") { at += 1 }
-    at
-  }
+  fn next_cue(self, from: Size) -> Size { @next_of(from, ["pack", "model", "sku", "mpn", "#"]) }
 
   fn numeral_end(self, from: Size) -> Size {
     var at = from

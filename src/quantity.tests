@@ -325,6 +325,27 @@ fn model_labels() -> List<Text> {
   labels
 }
 
+test "a model number ends at a space, and a label needn't have one" {
+  expect outcome(
+    each(
+      "SKU 123-456G - 750ml",
+      "SKU 123-456G—750ml",
+      "SKU 123-456G,750ml",
+      "New Model - 750ml",
+      "Model Paint 750ml",
+      "Remodel Gel-750ml",
+      "Oil 2# 750ml",
+      "Scale Model Twin Pack 375ml",
+      "Model Set of 3, 250ml",
+      "SKU TWINPACK 750ml",
+      "Model SKU 12-500G 750ml",
+    )
+  ) == size(750, :milliliter)
+
+  expect outcome(each("Model 12 pack", "SKU ABCD-12 pack", "SKU AB-twin pack"))
+    == :review(:loose_number)
+}
+
 test "a labeled model number changes nothing, whatever it's made of" (
   first: CodePart,
   more: List<(Joint, CodePart)>,

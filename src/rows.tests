@@ -41,7 +41,7 @@ test "the readable size is the total, exactly" (amount: Amount) {
 
 // Titles strung together from these reach the rules' odd corners, and start at any offset in a
 // block.
-const parts: List<Text> = "1|2|6|12|330|1.5|1,500|1/2|.5|0|99999999999|ml|g|G|oz|lb|mg|fl|cm|x|X|×|*|of|pack|cans|ct|box|tea|each|total|model|size|per|twin|protein|with|Cola|é|½|¼|⅓|✕|£|%|-|–|/|+|.|,|(|#|\t|\r|\n".split(
+const parts: List<Text> = "1|2|6|12|330|1.5|1,500|1/2|.5|0|99999999999|ml|g|G|oz|lb|mg|fl|cm|x|X|×|*|of|pack|cans|ct|box|tea|each|total|model|SKU|no|size|per|twin|protein|with|Cola|é|½|¼|⅓|✕|£|%|-|–|/|+|.|,|(|#|\t|\r|\n".split(
   '|'
 ).map(part => part)
 

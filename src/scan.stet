@@ -13,20 +13,31 @@ pub trait Scan {
   // A numeral is digits, with any `.`, `,` or `/` between two of them, and the point of `.5`.
   numeral_end(self, from: Size) -> Size
 
-  // The first position from here on where "pack" starts or a line ends. "Twin pack" has no digits.
-  next_pack(self, from: Size) -> Size
+  // The first position from here on where "pack", "model", "sku", "mpn" or "#" starts, or a line
+  // ends. "Twin pack" has no digits, and a model number needn't start with one.
+  next_cue(self, from: Size) -> Size
 
   word_end(self, from: Size) -> Size
   word_start(self, end: Size) -> Size
 }
 
-type Block { stops: u64, packs: u64, numerals: u64, letters: u64 }
+type Block { stops: u64, cues: u64, numerals: u64, letters: u64 }
 pub type Masks { folded: List<u8>, blocks: List<Block> }
 
 pub fn Masks.new(text: [u8]) -> Masks {
   folded = fold.fold(text)
   blocks = classify(folded)
   Masks { folded, blocks }
+}
+
+// Returns a bit for each position in a block where `text` starts.
+inline fn starts_of(bytes: [u8], text: Str) -> u64 {
+  var found = u64.max_value()
+  for offset in 0..text.size {
+    found &= masks.bitmask_x64(k => bytes[k + offset] == text[offset])
+  }
+
+  found
 }
 
 simd fn classify(folded: [u8]) -> List<Block> {
@@ -36,7 +47,7 @@ simd fn classify(folded: [u8]) -> List<Block> {
   // Each of these is the last bit of a mask of the block before.
   var digit_carry: u64 = 0, word_carry: u64 = 0, numeral_carry: u64 = 0
   for at in 0..folded.size - block_size by block_size {
-    bytes = folded[at..at + block_size + 3]
+    bytes = folded[at..at + block_size + 4]
     digits = masks.bitmask_x64(k => bytes[k] -% '0' < 10)
     letters = masks.bitmask_x64(k => (bytes[k] -% 'a' < 26) | (bytes[k] >= 128))
     points = masks.bitmask_x64(k => bytes[k] == '.')
@@ -49,17 +60,19 @@ simd fn classify(folded: [u8]) -> List<Block> {
     numerals = digits | (before_digit & ((marks & after_digit) | (points & ~after_word)))
     starts = numerals & ~((numerals <<% 1) | numeral_carry)
 
-    packs = masks.bitmask_x64(k => {
-      (bytes[k] == 'p') & (bytes[k + 1] == 'a') & (bytes[k + 2] == 'c') & (bytes[k + 3] == 'k')
-    })
+    cues = starts_of(bytes, "pack")
+      | starts_of(bytes, "model")
+      | starts_of(bytes, "sku")
+      | starts_of(bytes, "mpn")
+      | starts_of(bytes, "#")
 
-    blocks.push(Block { stops: starts | newlines, packs: packs | newlines, numerals, letters })
+    blocks.push(Block { stops: starts | newlines, cues: cues | newlines, numerals, letters })
     (digit_carry, word_carry, numeral_carry) =
       (digits >> 63, (letters | points) >> 63, numerals >> 63)
   }
 
   // The last block is all newlines.
-  blocks.push(Block { stops: u64.max_value(), packs: u64.max_value(), numerals: 0, letters: 0 })
+  blocks.push(Block { stops: u64.max_value(), cues: u64.max_value(), numerals: 0, letters: 0 })
   blocks
 }
 
@@ -79,7 +92,7 @@ inline fn Masks.first_set(self, from: Size, mask: fn(Block) -> u64) -> Size {
 pub Masks is Scan {
   fn folded_text(self) -> [u8] { @folded }
   fn next_stop(self, from: Size) -> Size { @first_set(from, block => block.stops) }
-  fn next_pack(self, from: Size) -> Size { @first_set(from, block => block.packs) }
+  fn next_cue(self, from: Size) -> Size { @first_set(from, block => block.cues) }
   fn numeral_end(self, from: Size) -> Size { @first_set(from, block => ~block.numerals) }
   fn word_end(self, from: Size) -> Size { @first_set(from, block => ~block.letters) }
 

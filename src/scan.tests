@@ -5,7 +5,7 @@ fn expect_same_as_plain(text: [u8]) {
   expect fast.folded_text()[..text.size + 1] == slow.folded_text()[..text.size + 1]
   for at in 0..=text.size {
     expect fast.next_stop(at) == slow.next_stop(at)
-    expect fast.next_pack(at) == slow.next_pack(at)
+    expect fast.next_cue(at) == slow.next_cue(at)
     expect fast.numeral_end(at) == slow.numeral_end(at)
     expect fast.word_end(at) == slow.word_end(at)
     expect fast.word_start(at) == slow.word_start(at)
@@ -49,6 +49,13 @@ const parts: List<Text> = ["7", ".", ",", "a", " ", "\n", "é", "×", "–", "Pa
 test "any three parts scan as they do plainly, across the edge of a block" {
   three = "{each(parts)}{each(parts)}{each(parts)}"
   for lead in 60..=64 { expect_same_as_plain(" ".repeat(lead) + three) }
+}
+
+test "the words that have a mask scan as they do plainly, across the edge of a block" {
+  word = each("pack", "Model", "SKU", "mpn", "#")
+  for lead in 58..=64 {
+    expect_same_as_plain(" ".repeat(lead) + "{word} a{word} {word.first_bytes(word.size - 1)}")
+  }
 }
 
 test "runs that fill whole blocks scan as they do plainly" {

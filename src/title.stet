@@ -29,6 +29,21 @@ pub inline fn Title.skip<S: Scan>(self, from: Size, skipped: u8) -> Size {
 
 pub inline fn Title.skip_spaces<S: Scan>(self, from: Size) -> Size { @skip(from, ' ') }
 
+// Skips hyphens, including those that are folded to " - ". An em dash isn't one.
+pub fn Title.skip_hyphens<S: Scan>(self, from: Size) -> Size {
+  var at = @skip(from, '-')
+  while @original[at..] is [0xe2, 0x80, 0x90..=0x93, ..] | [0xe2, 0x88, 0x92, ..] {
+    at = @skip(at + 3, '-')
+  }
+
+  at
+}
+
+// Whether the span is one of these words, in any case.
+pub inline fn Title.is_any<S: Scan>(self, span: Span, texts: [Str]) -> Bool {
+  texts.any(text => @slice(span.start, span.end) == text.bytes)
+}
+
 inline fn Title.is_inside_char<S: Scan>(self, at: Size) -> Bool {
   @start < at < @end and @original[at] & 0xc0 == 0x80
 }

@@ -76,5 +76,6 @@ check("long titles", lambda: [
     ("1x" * MANY + "5g", "5000000000000\tpg\t"),
     ("2 pack, " * MANY, "2\titem\t"),
     ("pack " * MANY + "a" * MANY + " " * MANY + "1 " * MANY, "\t\tno_quantity"),
+    ("#" * MANY + " model" * MANY + " sku" + "-sku-6pk" * MANY + " 5g", "5000000000000\tpg\t"),
     ("9" * MANY + "g", "\t\ttoo_large"),
 ])

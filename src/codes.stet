@@ -1,0 +1,49 @@
+// Finds the whole of a labeled model number, such as the 123-456G of "SKU 123-456G".
+import ./scan { Scan }
+import ./title { Span, Title }
+
+// A code's parts are words and numerals. `last_part` is where the last one starts.
+pub data Code { start: Size, last_part: Size, end: Size }
+
+// Returns the code that follows, if "model", "SKU", "MPN" or "#" starts at `label`.
+pub fn after_label<S: Scan>(title: Title<S>, label: Size) -> Code? {
+  var code = code_at(title, try past_label(title, label))
+  if title.is_any(Span { start: code.start, end: code.end }, ["number", "no", "nr"]) {
+    code = code_at(title, past_marks(title, code.end))
+  }
+
+  // A word that the rules know is no code by itself, as in "Scale Model Twin Pack".
+  word = title.word_after(code.start)
+  if code.start == code.end or (word.end == code.end and word.meaning != :unknown) { return none }
+  code
+}
+
+fn past_label<S: Scan>(title: Title<S>, start: Size) -> Size? {
+  if title.byte(start) == '#' {
+    is_pounds = title.byte_before(start).is_digit()  // "Flour 5# 2.27 kg"
+    return if is_pounds { start + 1 } else { past_marks(title, start + 1) }
+  }
+
+  word = Span { start: title.scan.word_start(start), end: title.scan.word_end(start) }
+  if title.is_any(word, ["model", "sku", "mpn"]) { past_marks(title, word.end) } else { none }
+}
+
+// A dash after a space only separates the parts of a title, as in "New Model - 500ml".
+fn past_marks<S: Scan>(title: Title<S>, from: Size) -> Size {
+  var at = from
+  while title.byte(at) is ' ' | ':' | '.' or (title.byte(at) == '-' and title.byte(at - 1) != ' ') {
+    at += 1
+  }
+
+  at
+}
+
+fn code_at<S: Scan>(title: Title<S>, start: Size) -> Code {
+  var code = Code { start, last_part: start, end: start }, part = start
+  loop {
+    end = max(title.scan.word_end(part), title.scan.numeral_end(part))
+    if end == part { return code }
+    code = Code { start, last_part: part, end }
+    part = if title.byte(end) is '/' | '_' | '.' { end + 1 } else { title.skip_hyphens(end) }
+  }
+}
