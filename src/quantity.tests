@@ -360,3 +360,31 @@ test "a labeled model number changes nothing, whatever it's made of" (
     expect outcome("Acme 750ml ({label}{code})") == size(750, :milliliter)
   }
 }
+
+test "the words after a multiplied weight don't change the total" (packs: Packs, grams: Grams) {
+  for name in ["Protein Bars", "Sugar", "Fibre Bites", "of Fat Balls", "Caffeine Gel", "Mints"] {
+    for times in [" x ", "x", " × ", "*", " bars x "] {
+      expect outcome("Acme {packs}{times}{grams}g {name}") == size(packs * grams, :gram)
+    }
+
+    expect outcome("Acme {packs} x {grams}mg {name}") == size(packs * grams, :milligram)
+  }
+}
+
+test "what a product is free of doesn't hide its weight, and what it has isn't its size" (
+  grams: Grams,
+) {
+  for nutrient in ["Sugar", "fat", "CAFFEINE"] {
+    for gap in [" ", "-", "\u{2011}"] {
+      expect outcome("Acme {grams}g {nutrient}{gap}Free") == size(grams, :gram)
+      expect outcome("{grams}mg of {nutrient}{gap}free mix") == size(grams, :milligram)
+    }
+  }
+
+  for fact in [
+    "Protein", "Protein Free Range", "Sugar, Free Range", "Fat - Free Post", "Fat Freezer",
+  ] {
+    expect outcome("Shake {grams % 100}g {fact}, 6 x 330ml") == size(1980, :milliliter)
+    expect outcome("12 bars of {grams % 100}g {fact}") == items(12)
+  }
+}
