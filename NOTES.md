@@ -24,6 +24,7 @@
 - After "model", "SKU", "MPN" or `#`, with or without "number", "no." or a colon, the whole code is a model number: its letters and digits, and any hyphens, slashes, underscores or points between them. A space ends it, and quantities after it count. A unit or pack word isn't a code by itself (`Model Twin Pack`), and `Model 12 pack` goes to review.
 - Any other number with no unit or pack word is passed over, unless it stands where a count might. So `Heinz 57 Sauce 500ml` has a total, and `7 Up 330ml` goes to review.
 - `20g protein` (under 100 g), `5mg/ml`, `per 100g` and `up to 20 kg` aren't contents. Nor are milligrams beside a count of pieces, which are a dose.
+- A weight is contents and not nutrition if an `x` multiplies it (`12 x 60g Protein Bars`), or if it's before "sugar free", "fat free" or "caffeine free", with a space or a hyphen.
 - Different counts are multiplied only where the title says so, by `x`, `×`, `*`, "of" or "pack of".
 - A size beside containers (`4 tins`, `Pack of 4`) is of each one, and so is a volume beside a multipack. Beside pieces (count, bags, tablets), the title has to say which, by "each", "total" or `x`.
 - A multipack is a count above one before pack, pk, packs, bars and the like, or `twin pack`. A weight beside one goes to `each_or_total` unless the title says which: by `x` or "of" between the two, by "each" or "total" beside the weight, by a plural container just after it (`12oz cans`), or by a second size that's the matching total. An `x` or "of" that only joins counts, as in `2 x 4 pack 136g`, doesn't say.

@@ -75,7 +75,7 @@ fn is_tied_to_next<S: Scan>(title: Title<S>, numeral: Span) -> Bool {
   if gap is not [] | ['-' | '+' | '/' | '~' | '&'] | ['t', 'o'] | ['o', 'r'] { return false }
 
   term = terms.read(title, next)
-  if term.role is :bare | :other and term.linked_number(title) is none { return false }
+  if term.role is :bare | :other and term.link(title) is none { return false }
   gap.size > 0
     or numeral.end - numeral.start <= 2
     or title.word_after(term.end).meaning is :containers(_)

@@ -20,11 +20,12 @@ pub data Doubt { reason: Reason, span: Span }
 // Reads the terms that are multiplied together from `start` on.
 fn read_chain<S: Scan>(title: Title<S>, start: Size, edit chain: List<Term>) {
   chain.clear()
-  var next: Size? = start
-  while next is some(at) {
-    term = terms.read(title, at)
+  var at = start, is_multiplied = false
+  loop {
+    term = terms.read(title, at, is_multiplied)
     chain.push(term)
-    next = term.linked_number(title)
+    link = term.link(title) else return
+    (at, is_multiplied) = (link.start, link.is_times and term.role is :bare | :count(_))
   }
 }
 

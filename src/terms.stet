@@ -24,11 +24,12 @@ pub data Term {
   is_multipack: Bool = false,
 }
 
-pub fn read<S: Scan>(title: Title<S>, start: Size) -> Term {
+// `is_multiplied` says that a count and an x come before it, so that it's no nutrition fact.
+pub fn read<S: Scan>(title: Title<S>, start: Size, is_multiplied: Bool = false) -> Term {
   numeral = numeral_at(title, start)
-  if with_fraction(title, numeral) is some(mixed) { return mixed }
+  if with_fraction(title, numeral, is_multiplied) is some(mixed) { return mixed }
 
-  term = simple(title, numeral)
+  term = simple(title, numeral, is_multiplied)
   if term.role == :size(:pound) { with_ounces(title, term) else term } else { term }
 }
 
@@ -37,7 +38,7 @@ fn numeral_at<S: Scan>(title: Title<S>, start: Size) -> Span {
 }
 
 // Reads "1 1/2 lb", "1-1/2 lb" or "1 ½ lb".
-fn with_fraction<S: Scan>(title: Title<S>, whole: Span) -> Term? {
+fn with_fraction<S: Scan>(title: Title<S>, whole: Span, is_multiplied: Bool) -> Term? {
   start = whole.end + 1
   if title.byte(whole.end) is not ' ' | '-' or not title.is_numeral_at(start) { return none }
 
@@ -46,7 +47,7 @@ fn with_fraction<S: Scan>(title: Title<S>, whole: Span) -> Term? {
   if not is_half_sign and title.byte(start + 1) != '/' { return none }
 
   part = numbers.parse(title.slice(start, fraction.end), :decimals) catch _ { return none }
-  term = simple(title, fraction)
+  term = simple(title, fraction, is_multiplied)
   if term.role is :count(_) { none } else { Term { ..term, numeral: whole, part } }
 }
 
@@ -66,10 +67,14 @@ fn with_ounces<S: Scan>(title: Title<S>, pounds: Term) -> Term? {
   Term { ..pounds, end: term.end, part: Number { ..ounces, bottom } }
 }
 
-fn simple<S: Scan>(title: Title<S>, numeral: Span) -> Term {
+fn simple<S: Scan>(title: Title<S>, numeral: Span, is_multiplied: Bool = false) -> Term {
   word = past_modifier(title, title.word_after(numeral.end))
   (role, end): (Role, Size) = match word.meaning {
-    :unit(unit) => (if is_lookalike(title, numeral, word) { :other } else { :size(unit) }, word.end)
+    :unit(unit) => {
+      is_other = is_lookalike(title, numeral, word)
+        or (not is_multiplied and is_nutrition_fact(title, numeral, word))
+      (if is_other { :other } else { :size(unit) }, word.end)
+    }
     :fluid => fluid_ounces(title, word)
     :other_unit => (:other, word.end)
     :pack => if starts_next_count(title, word) {
@@ -121,14 +126,13 @@ fn is_lookalike<S: Scan>(title: Title<S>, numeral: Span, unit: Word) -> Bool {
     return title.word_after(unit.end + 1).meaning is :unit(_) | :other_unit  // a rate: 5mg/ml
   }
 
-  match unit.meaning {
-    :unit(:gram) => {
-      is_network =
-        title.original[numeral.start..unit.end] is ['2'..='5', 'G'] | ['2', '.', '4', 'G']
+  title.original[numeral.start..unit.end] is ['2'..='5', 'G'] | ['2', '.', '4', 'G']  // a network
+}
 
-      // "20g protein" is nutrition, but "500g sugar" is a product.
-      is_network or (is_nutrient_next(title, unit.end) and is_below_100(title, numeral))
-    }
+// "20g protein" is nutrition, but "500g sugar" is a product.
+fn is_nutrition_fact<S: Scan>(title: Title<S>, numeral: Span, unit: Word) -> Bool {
+  match unit.meaning {
+    :unit(:gram) => is_nutrient_next(title, unit.end) and is_below_100(title, numeral)
     :unit(:milligram) => is_nutrient_next(title, unit.end)
     else => false
   }
@@ -144,8 +148,15 @@ fn is_below_100<S: Scan>(title: Title<S>, numeral: Span) -> Bool {
 }
 
 fn is_nutrient_next<S: Scan>(title: Title<S>, at: Size) -> Bool {
-  word = title.word_after(at)
-  (if word.meaning == :of { title.word_after(word.end) } else { word }).meaning == :nutrient
+  next = title.word_after(at)
+  word = if next.meaning == :of { title.word_after(next.end) } else { next }
+  word.meaning == :nutrient and not is_free_of(title, word)
+}
+
+// "Sugar free" and "fat-free" describe the product, and state no amount.
+fn is_free_of<S: Scan>(title: Title<S>, nutrient: Word) -> Bool {
+  title.is_any(nutrient.span(), ["sugar", "fat", "caffeine"])
+    and title.is_any(title.word_after(title.skip_hyphens(nutrient.end)).span(), ["free"])
 }
 
 // Whether a percent sign, a mark for feet or inches, or a currency sign belongs to the numeral.
@@ -169,8 +180,11 @@ fn fluid_ounces<S: Scan>(title: Title<S>, fluid: Word) -> (Role, Size) {
   }
 }
 
-// Returns where the next number starts, if an x, a star or an "of" multiplies this one by it.
-pub fn Term.linked_number<S: Scan>(self, title: Title<S>) -> Size? {
+// `start` is where the number after the link starts. `is_times` tells an x or a star from an "of".
+pub data Link { start: Size, is_times: Bool }
+
+// Returns the link to the next number, if one multiplies this number by it.
+pub fn Term.link<S: Scan>(self, title: Title<S>) -> Link? {
   at = title.skip_spaces(@end + Int(title.byte(@end) == '.'))
   link_size = match title.byte(at) {
     'x' | '*' => 1
@@ -179,7 +193,11 @@ pub fn Term.linked_number<S: Scan>(self, title: Title<S>) -> Size? {
   }
 
   next = title.skip_spaces(at + link_size)
-  if title.is_numeral_at(next) { next } else { none }
+  if title.is_numeral_at(next) {
+    Link { start: next, is_times: title.byte(at) != 'o' }
+  } else {
+    none
+  }
 }
 
 pub fn Term.whole_number<S: Scan>(self, title: Title<S>) -> Amount {

@@ -8,6 +8,8 @@ pub data Span { start: Size, end: Size }
 // A word is empty, and unknown, if there's no letter where it was looked for.
 pub data Word { start: Size, end: Size, meaning: Meaning }
 
+pub fn Word.span(self) -> Span { Span { start: @start, end: @end } }
+
 // A tab, a carriage return or a newline is on each side, so no word or numeral crosses its ends.
 pub data Title<S> { scan: read S, original: [u8], start: Size, end: Size }
 
