@@ -157,3 +157,13 @@ test "a size isn't taken for a nutrition fact" {
   expect answer("Yogurt 90g Fat-Free") == "90 g 7-10=90g"
   expect answer("Shake 30g Protein, 330ml") == "330 ml 19-24=330ml"
 }
+
+test "a count in words is read" {
+  expect answer("Diet Coke six cans 330ml") == "1980 ml 10-18=six cans;19-24=330ml"
+  expect answer("Cola 330ml, case of twelve") == "3960 ml 5-10=330ml;12-26=case of twelve"
+  expect answer("Cola 330ml pack of fifteen") == "4950 ml 5-10=330ml;11-26=pack of fifteen"
+  expect answer("Green Tea fifty bags 100g") == "each_or_total 10-20=fifty bags;21-25=100g"
+  expect answer("Five Spice 40g") == "40 g 11-14=40g"
+  expect answer("Cola twenty four cans 330ml") == "loose_number 5-21=twenty four cans"
+  expect answer("half a dozen eggs") == "loose_number 0-17=half a dozen eggs"
+}
