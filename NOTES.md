@@ -16,9 +16,12 @@
 5. A model number is never taken for a count or a size, and nor is any part of a labeled one.
 6. Every product gets one row, in the input's order, and no title affects another's row.
 7. If the input is UTF-8, so is the output, and every span is whole characters of its title.
+8. A count in words that's read, as below, gives the same total or reason as its digits.
 
 ## Other rules
-- Words are English, in any case. Counts in words are read only beside "pack", as in `twin pack` or `pack of two`, so `six cans` isn't seen.
+- Words are English, in any case.
+- The words two to twenty, the tens up to ninety and "dozen" are read as their digits would be, spans included, just before a pack word or just after "pack of", "case of", "set of", "box of" and the like. After a plural they're read only if no word follows, so `2 boxes of six` is 12 and `2 jars of Five Spice` is 2. Elsewhere they're names. "Twin", "double", "triple" and the like are counts only beside "pack".
+- A longer number in those places (`twenty four cans`, `half a dozen eggs`, `case of a hundred`) goes to `loose_number`.
 - Totals are weights, volumes or counts. Lengths, watts, percentages and prices are passed over.
 - A number is a model number after a word such as "model", "no." or "SKU", after `#`, when it touches letters that aren't a unit or a pack word, or after a hyphen and up to three capitals (`XR-500L`). `2G` to `5G`, with a capital, are networks.
 - After "model", "SKU", "MPN" or `#`, with or without "number", "no." or a colon, the whole code is a model number: its letters and digits, and any hyphens, slashes, underscores or points between them. A space ends it, and quantities after it count. A unit or pack word isn't a code by itself (`Model Twin Pack`), and `Model 12 pack` goes to review.

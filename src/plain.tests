@@ -39,7 +39,10 @@ fn PlainScan.next_of(self, from: Size, texts: [Str]) -> Size {
   at
 }
 
+const number_prefixes = "two twe thr thir tho fou fort fiv fif six sev eig nin ten elev doz hun"
+
 pub PlainScan is Scan {
+  fn of(text: [u8]) -> PlainScan { PlainScan.new(text) }
   fn folded_text(self) -> [u8] { @folded }
 
   fn next_stop(self, from: Size) -> Size {
@@ -49,6 +52,16 @@ pub PlainScan is Scan {
   }
 
   fn next_cue(self, from: Size) -> Size { @next_of(from, ["pack", "model", "sku", "mpn", "#"]) }
+
+  fn next_number_word(self, from: Size) -> Size {
+    prefixes = number_prefixes.words().list()
+    var at = @next_of(from, prefixes)
+    while @byte(at) != '\n' and @is_letter(at - 1) and @byte(at - 1) != 'x' {
+      at = @next_of(at + 1, prefixes)
+    }
+
+    at
+  }
 
   fn numeral_end(self, from: Size) -> Size {
     var at = from

@@ -1,11 +1,12 @@
 // Decides one title's total, or why it needs review.
 import ./counts { Count }
 import ./numbers { Number }
-import ./phrases { Phrase }
+import ./phrases { Doubt, Phrase }
 import ./review { Reason }
 import ./scan { Scan }
 import ./scopes
-import ./title { Title }
+import ./spelled
+import ./title { Span, Title }
 import ./totals { Measure, Total }
 import ./units { Unit }
 
@@ -22,14 +23,40 @@ pub fn Judge.new() -> Judge {
 pub fn Judge.evidence(self) -> [Phrase] { @reader.found }
 
 pub fn Judge.decide<S: Scan>(edit self, title: Title<S>) -> Outcome {
-  @reader.read(title) catch doubt {
-    @reader.found.clear()
-    @reader.found.push(Phrase { span: doubt.span })
-    return :review(doubt.reason)
+  respelled = spelled.in_digits(title) catch longer {
+    // The reader may have a loose number of its own to show, such as the 2 of "2 dozen eggs".
+    var span = longer.span
+    @reader.read(title) catch doubt {
+      if doubt.reason == :loose_number { span = doubt.span }
+    }
+
+    return @refuse(Doubt { reason: :loose_number, span })
   }
 
+  digits = respelled else return @decide_as_written(title)
+  scan = S.of(digits.text)
+  outcome =
+    @decide_as_written(Title { scan, original: digits.text, start: 0, end: digits.text.size })
+  for edit phrase in @reader.found {
+    phrase.span = Span {
+      start: digits.position_in_title(phrase.span.start),
+      end: digits.position_in_title(phrase.span.end),
+    }
+  }
+
+  outcome
+}
+
+fn Judge.decide_as_written<S: Scan>(edit self, title: Title<S>) -> Outcome {
+  @reader.read(title) catch doubt { return @refuse(doubt) }
   total = @combine(title) catch reason { return :review(reason) }
   :total(total)
+}
+
+fn Judge.refuse(edit self, doubt: Doubt) -> Outcome {
+  @reader.found.clear()
+  @reader.found.push(Phrase { span: doubt.span })
+  :review(doubt.reason)
 }
 
 fn Judge.combine<S: Scan>(edit self, title: Title<S>) -> Total {

@@ -41,7 +41,7 @@ test "the readable size is the total, exactly" (amount: Amount) {
 
 // Titles strung together from these reach the rules' odd corners, and start at any offset in a
 // block.
-const parts: List<Text> = "1|2|6|12|330|1.5|1,500|1/2|.5|0|99999999999|ml|g|G|oz|lb|mg|fl|cm|x|X|×|*|of|pack|cans|ct|box|tea|each|total|model|SKU|no|size|per|twin|protein|with|Cola|é|½|¼|⅓|✕|£|%|-|–|/|+|.|,|(|#|\t|\r|\n".split(
+const parts: List<Text> = "1|2|6|12|330|1.5|1,500|1/2|.5|0|99999999999|ml|g|G|oz|lb|mg|fl|cm|x|X|×|*|of|pack|cans|ct|box|tea|each|total|model|SKU|no|size|per|twin|six|twenty|dozen|protein|with|Cola|é|½|¼|⅓|✕|£|%|-|–|/|+|.|,|(|#|\t|\r|\n".split(
   '|'
 ).map(part => part)
 
@@ -164,8 +164,11 @@ test "a count in words is read" {
   expect answer("Cola 330ml pack of fifteen") == "4950 ml 5-10=330ml;11-26=pack of fifteen"
   expect answer("Green Tea fifty bags 100g") == "each_or_total 10-20=fifty bags;21-25=100g"
   expect answer("Five Spice 40g") == "40 g 11-14=40g"
+  expect answer("Cola 2×six pack 330ml") == "3960 ml 5-16=2×six pack;17-22=330ml"
+  expect answer("A dozen eggs") == "12 ct 2-12=dozen eggs"
   expect answer("Cola twenty four cans 330ml") == "loose_number 5-21=twenty four cans"
   expect answer("half a dozen eggs") == "loose_number 0-17=half a dozen eggs"
+  expect answer("Cola two six packs 330ml") == "loose_number 9-18=six packs"
 }
 
 // Each word, and its digits.
@@ -199,10 +202,13 @@ const count_places: List<Text> = "N cans|N-pack|Npack|N pk|N bars|N count|N bags
 test "a count in words gives the same answer as its digits, whatever is around it" (seed: u64) {
   var rng = random.new(seed)
   sizes = ["", "330ml", "34g", "34g each", "12 oz (340 g)", "2 pack", "500ml x 2"]
+
+  // These lengthen a number.
+  endings = parts.filter(part => part is not "six" | "twenty" | "dozen")
   for (word, number) in count_words() {
     place = count_places[rng.below(count_places.size)]
     before = "{parts[rng.below(parts.size)].trim()} {sizes[rng.below(sizes.size)]} Cola"
-    after = "{sizes[rng.below(sizes.size)]} {parts[rng.below(parts.size)].trim()}"
+    after = "{sizes[rng.below(sizes.size)]} {endings[rng.below(endings.size)].trim()}"
     spelled = if rng.below(2) == 0 { word.upper_ascii() } else { word }
     in_words = quoted_answer("{before} {place.replace("N", spelled)} {after}")
     in_digits = quoted_answer("{before} {place.replace("N", "{number}")} {after}")
@@ -253,6 +259,8 @@ test "anywhere else, a number in words is a name" {
       "Sweet Sixteen 40g",
       "Pack of 2 Thousand Island 20g",
       "Pack of two tennis balls 20g",
+      "Pack of two Five Spice 20g",
+      "Pack of two One A Day 20g",
       "All in One two tins 20g",
       "Half and Half cups 40g",
       "Often packs 40g",

@@ -5,6 +5,7 @@ import ./fold { block_size }
 // What the rules may ask about a text. The tests answer the same questions with plain loops.
 // Positions run up to the original text's size, where there's always a newline.
 pub trait Scan {
+  of(text: [u8]) -> Self
   folded_text(self) -> [u8]
 
   // The first position from here on where a numeral starts or a line ends.
@@ -17,11 +18,15 @@ pub trait Scan {
   // ends. "Twin pack" has no digits, and a model number needn't start with one.
   next_cue(self, from: Size) -> Size
 
+  // The first position from here on where a word starts as "two" to "thousand" do, or a line ends.
+  // It may run on from an x, as in "2×six".
+  next_number_word(self, from: Size) -> Size
+
   word_end(self, from: Size) -> Size
   word_start(self, end: Size) -> Size
 }
 
-type Block { stops: u64, cues: u64, numerals: u64, letters: u64 }
+type Block { stops: u64, cues: u64, number_words: u64, numerals: u64, letters: u64 }
 pub type Masks { folded: List<u8>, blocks: List<Block> }
 
 pub fn Masks.new(text: [u8]) -> Masks {
@@ -40,12 +45,34 @@ inline fn starts_of(bytes: [u8], text: Str) -> u64 {
   found
 }
 
+// A loop over these wouldn't be unrolled, and would take ten times as long as the rest of the scan.
+inline fn number_prefixes(bytes: [u8]) -> u64 {
+  starts_of(bytes, "two")
+    | starts_of(bytes, "twe")
+    | starts_of(bytes, "thr")
+    | starts_of(bytes, "thir")
+    | starts_of(bytes, "tho")
+    | starts_of(bytes, "fou")
+    | starts_of(bytes, "fort")
+    | starts_of(bytes, "fiv")
+    | starts_of(bytes, "fif")
+    | starts_of(bytes, "six")
+    | starts_of(bytes, "sev")
+    | starts_of(bytes, "eig")
+    | starts_of(bytes, "nin")
+    | starts_of(bytes, "ten")
+    | starts_of(bytes, "elev")
+    | starts_of(bytes, "doz")
+    | starts_of(bytes, "hun")
+}
+
 simd fn classify(folded: [u8]) -> List<Block> {
   var blocks = List<Block>()
   blocks.reserve(folded.size / block_size)
 
   // Each of these is the last bit of a mask of the block before.
   var digit_carry: u64 = 0, word_carry: u64 = 0, numeral_carry: u64 = 0
+  var letter_carry: u64 = 0
   for at in 0..folded.size - block_size by block_size {
     bytes = folded[at..at + block_size + 4]
     digits = masks.bitmask_x64(k => bytes[k] -% '0' < 10)
@@ -66,13 +93,24 @@ simd fn classify(folded: [u8]) -> List<Block> {
       | starts_of(bytes, "mpn")
       | starts_of(bytes, "#")
 
-    blocks.push(Block { stops: starts | newlines, cues: cues | newlines, numerals, letters })
+    in_word = letters & ~starts_of(bytes, "x")
+    number_words = number_prefixes(bytes) & ~((in_word <<% 1) | letter_carry)
+    blocks.push(Block {
+      stops: starts | newlines,
+      cues: cues | newlines,
+      number_words: number_words | newlines,
+      numerals,
+      letters,
+    })
+
+    letter_carry = in_word >> 63
     (digit_carry, word_carry, numeral_carry) =
       (digits >> 63, (letters | points) >> 63, numerals >> 63)
   }
 
   // The last block is all newlines.
-  blocks.push(Block { stops: u64.max_value(), cues: u64.max_value(), numerals: 0, letters: 0 })
+  all = u64.max_value()
+  blocks.push(Block { stops: all, cues: all, number_words: all, numerals: 0, letters: 0 })
   blocks
 }
 
@@ -90,9 +128,11 @@ inline fn Masks.first_set(self, from: Size, mask: fn(Block) -> u64) -> Size {
 }
 
 pub Masks is Scan {
+  fn of(text: [u8]) -> Masks { Masks.new(text) }
   fn folded_text(self) -> [u8] { @folded }
   fn next_stop(self, from: Size) -> Size { @first_set(from, block => block.stops) }
   fn next_cue(self, from: Size) -> Size { @first_set(from, block => block.cues) }
+  fn next_number_word(self, from: Size) -> Size { @first_set(from, block => block.number_words) }
   fn numeral_end(self, from: Size) -> Size { @first_set(from, block => ~block.numerals) }
   fn word_end(self, from: Size) -> Size { @first_set(from, block => ~block.letters) }
 

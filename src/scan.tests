@@ -6,6 +6,7 @@ fn expect_same_as_plain(text: [u8]) {
   for at in 0..=text.size {
     expect fast.next_stop(at) == slow.next_stop(at)
     expect fast.next_cue(at) == slow.next_cue(at)
+    expect fast.next_number_word(at) == slow.next_number_word(at)
     expect fast.numeral_end(at) == slow.numeral_end(at)
     expect fast.word_end(at) == slow.word_end(at)
     expect fast.word_start(at) == slow.word_start(at)
@@ -52,9 +53,11 @@ test "any three parts scan as they do plainly, across the edge of a block" {
 }
 
 test "the words that have a mask scan as they do plainly, across the edge of a block" {
-  word = each("pack", "Model", "SKU", "mpn", "#")
+  word = each("pack", "Model", "SKU", "mpn", "#", "six", "Forty", "eleven")
   for lead in 58..=64 {
-    expect_same_as_plain(" ".repeat(lead) + "{word} a{word} {word.first_bytes(word.size - 1)}")
+    expect_same_as_plain(
+      " ".repeat(lead) + "{word} a{word} x{word} {word.first_bytes(word.size - 1)}"
+    )
   }
 }
 

@@ -16,8 +16,8 @@ pub type Meaning =
   | pieces
   | times
   | of
-  | spelled(Amount)
-  | double  // a count in "double pack", but a modifier in "12 double rolls"
+  | spelled(Amount)  // may be a count, as in "twin pack". spelled.stet reads most counts in words.
+  | double           // a count in "double pack", but a modifier in "12 double rolls"
   | each
   | total
   | weight

@@ -77,5 +77,7 @@ check("long titles", lambda: [
     ("2 pack, " * MANY, "2\titem\t"),
     ("pack " * MANY + "a" * MANY + " " * MANY + "1 " * MANY, "\t\tno_quantity"),
     ("#" * MANY + " model" * MANY + " sku" + "-sku-6pk" * MANY + " 5g", "5000000000000\tpg\t"),
+    ("six cans, " * MANY + "1 ml", "6000000000000\tfL\t"),
+    ("ten " * MANY + ", " + "1 dozen # " * MANY + "sku " + "six-" * MANY, "\t\tno_quantity"),
     ("9" * MANY + "g", "\t\ttoo_large"),
 ])

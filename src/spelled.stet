@@ -1,0 +1,234 @@
+// Writes a title's counts in words, such as "six cans" and "case of twelve", in digits. The rules
+// then read that title, so they can't treat a word and its digits differently.
+import ./codes
+import ./scan { Scan }
+import ./title { Span, Title, Word }
+import ./units { Amount }
+
+// A word comes after any that it starts with. Each has its first letters in scan.stet, apart from
+// "one", which only continues a number.
+const number_words: List<(Str, Amount)> = [
+  ("one", 1),
+  ("two", 2),
+  ("three", 3),
+  ("four", 4),
+  ("five", 5),
+  ("six", 6),
+  ("seven", 7),
+  ("eight", 8),
+  ("nine", 9),
+  ("ten", 10),
+  ("eleven", 11),
+  ("twelve", 12),
+  ("dozen", 12),
+  ("thirteen", 13),
+  ("fourteen", 14),
+  ("fifteen", 15),
+  ("sixteen", 16),
+  ("seventeen", 17),
+  ("eighteen", 18),
+  ("nineteen", 19),
+  ("twenty", 20),
+  ("thirty", 30),
+  ("forty", 40),
+  ("fifty", 50),
+  ("sixty", 60),
+  ("seventy", 70),
+  ("eighty", 80),
+  ("ninety", 90),
+  ("hundred", 100),
+  ("thousand", 1000),
+]
+
+data NumberWord { span: Span, number: Amount }
+
+// A count such as "twenty four cans", which isn't read.
+pub data LongerNumber { span: Span }
+
+// Where one count ends in the text with digits, and in the title.
+data Shift { in_text: Size, in_title: Size }
+
+pub type InDigits { pub readonly text: List<u8>, shifts: List<Shift> }
+
+// Returns where a position of the text is in the title.
+pub fn InDigits.position_in_title(self, at: Size) -> Size {
+  shift = @shifts[@shifts.partition_point(shift => shift.in_text <= at) - 1]
+  shift.in_title + (at - shift.in_text)
+}
+
+// Returns none if the title has no count in words.
+pub fn in_digits<S: Scan>(title: Title<S>) -> InDigits? {
+  counts = find_counts(title)
+  if counts.is_empty() { return none }
+
+  var text = List<u8>(), shifts: List<Shift> = [Shift { in_text: 0, in_title: title.start }]
+  var copied = title.start
+  for count in counts {
+    text.extend(title.original[copied..count.span.start])
+    text.extend_number(count.number, 10)
+    copied = count.span.end
+    shifts.push(Shift { in_text: text.size, in_title: copied })
+  }
+
+  text.extend(title.original[copied..title.end])
+  InDigits { text, shifts }
+}
+
+fn find_counts<S: Scan>(title: Title<S>) -> List<NumberWord> {
+  var counts = List<NumberWord>(), from = title.start, code_end = title.start
+  var cue = title.scan.next_cue(from), at = title.scan.next_number_word(from)
+  while at < title.end {
+    if cue < at {
+      // A code of one word, as in "Model six pack", is left to the rules for its digits.
+      code = codes.after_label(title, cue)
+      code_end = code?.end else code_end
+      from = if code?.last_part != code?.start { code_end } else { cue + 1 }
+      cue = title.scan.next_cue(max(code_end, cue + 1))
+    } else if word_at(title, at) is some(word) {
+      whole = Span { start: number_start(title, word, code_end), end: number_end(title, word) }
+      if phrase_around(title, whole) is some(span) {
+        if not is_whole_count(title, word, whole) { fail LongerNumber { span } }
+        counts.push(word)
+      }
+
+      from = whole.end
+    } else {
+      from = at + 1
+    }
+
+    if at < from { at = title.scan.next_number_word(from) }
+  }
+
+  counts
+}
+
+// Reads "six", and the start of "sixpack" or "twentyfour", but not "tennis" or "Thousand Island".
+fn word_at<S: Scan>(title: Title<S>, start: Size) -> NumberWord? {
+  letters = title.slice(start, title.scan.word_end(start))
+  (name, number) = try number_words.last_where(entry => letters.starts_with(entry.0))
+  (span, rest) = (Span { start, end: start + name.size }, letters[name.size..])
+  if number == 1000 and title.is_any(title.word_after(span.end).span(), ["island"]) { return none }
+
+  is_number =
+    rest.is_empty() or rest.starts_with("pack") or number_words.any(entry => rest == entry.0.bytes)
+
+  if is_number { NumberWord { span, number } } else { none }
+}
+
+// Whether one word below a hundred is all of the number, and no digits run into it.
+fn is_whole_count<S: Scan>(title: Title<S>, word: NumberWord, whole: Span) -> Bool {
+  whole == word.span
+    and word.number < 100
+    and not title.byte_before(whole.start).is_digit()
+    and not title.byte(whole.end).is_digit()
+}
+
+// What may multiply a dozen, a hundred or a thousand, apart from a numeral or another number word.
+// The longer ones come first, and ’ is folded to three quotes.
+const multipliers: List<Str> = [
+  "half of a",
+  "half a",
+  "half-a",
+  "half",
+  "one",
+  "bakers",
+  "baker's",
+  `baker"""s`,
+]
+
+// Returns where the number starts, in "half a dozen" or "2 dozen". Before `floor` is a model
+// number.
+fn number_start<S: Scan>(title: Title<S>, word: NumberWord, floor: Size) -> Size {
+  if word.number < 100 and not title.is_any(word.span, ["dozen"]) { return word.span.start }
+
+  var before = title.word_before(word.span.start)
+  if before.end <= floor { return word.span.start }
+  for text in multipliers {
+    if title.slice(floor, before.end).ends_with(text) {
+      start = before.end - text.size
+      if title.scan.word_start(start) == start { return start }
+    }
+  }
+
+  // "1/2 a dozen" has a numeral too. In "a dozen eggs" the word stands alone.
+  if title.is_any(before.span(), ["a"]) { before = title.word_before(before.start) }
+  if before.start < before.end or before.end <= floor { return word.span.start }
+  if not title.byte_before(before.end).is_digit() { return word.span.start }
+
+  var start = before.end - 1
+  while not title.is_numeral_at(start) { start -= 1 }
+  start
+}
+
+// Returns where the number ends, in "twenty-one", "hundred and ten" or "two and a half".
+fn number_end<S: Scan>(title: Title<S>, first: NumberWord) -> Size {
+  var last = first
+  loop {
+    var next = word_beside(title, last.span)
+    if title.is_any(next.span(), ["and"]) {
+      half = title.word_after(title.word_after(next.end).end)
+      if title.is_any(half.span(), ["half"]) { return half.end }
+      if last.number >= 100 { next = title.word_after(next.end) }
+    }
+
+    word = word_at(title, next.start) else return last.span.end
+    if not continues(title, last, word) { return last.span.end }
+    last = word
+  }
+}
+
+// "Pack of two Five Spice" has a count and a name, but "two six packs" is more than six.
+fn continues<S: Scan>(title: Title<S>, last: NumberWord, next: NumberWord) -> Bool {
+  (last.number >= 20 and next.number < 10)
+    or last.number >= 100
+    or next.number >= 20
+    or title.is_any(next.span, ["dozen"])
+    or (next.number > 1 and is_pack_word(word_beside(title, next.span)))
+}
+
+fn word_beside<S: Scan>(title: Title<S>, number: Span) -> Word {
+  title.word_after(title.skip_hyphens(number.end))
+}
+
+fn is_pack_word(word: Word) -> Bool {
+  word.meaning is :pack | :case | :container | :containers(_) | :pieces
+}
+
+// Returns the number with the words that make it a count, or none if it's a name.
+fn phrase_around<S: Scan>(title: Title<S>, number: Span) -> Span? {
+  after = word_beside(title, number)
+  if is_pack_word(after) { return Span { ..number, end: after.end } }
+
+  before = title.word_before(number.start)
+  has_article = title.is_any(before.span(), ["a"])
+  of = if has_article { title.word_before(before.start) } else { before }
+  if of.meaning != :of { return none }
+
+  holder = title.word_before(of.start)
+  is_count = match holder.meaning {
+    :pack | :case | :container => true
+
+    // "2 jars of Five Spice" has a name where "2 boxes of six" has a count.
+    :containers(_) | :pieces => (after.start == after.end or after.meaning == :times)
+      and not is_read_as_written(title, holder, number)
+    else => false
+  }
+
+  if not is_count { return none }
+
+  span = Span { ..number, start: holder.start }
+  if has_article { fail LongerNumber { span } }  // "case of a hundred"
+  span
+}
+
+// The rules take "packs of two" for a count if nothing counts the packs, though not "packs of 2".
+fn is_read_as_written<S: Scan>(title: Title<S>, holder: Word, number: Span) -> Bool {
+  before = title.word_before(holder.start)
+  is_counted = title.byte_before(before.end).is_digit()
+    or before.meaning is :modifier | :double | :spelled(_)
+    or word_at(title, before.start) is not none
+
+  title.is_any(holder.span(), ["packs", "packets"])
+    and title.word_after(number.start).meaning is :spelled(_)
+    and not is_counted
+}
