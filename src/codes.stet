@@ -8,13 +8,17 @@ pub data Code { start: Size, last_part: Size, end: Size }
 // Returns the code that follows, if "model", "SKU", "MPN" or "#" starts at `label`.
 pub fn after_label<S: Scan>(title: Title<S>, label: Size) -> Code? {
   var code = code_at(title, try past_label(title, label))
-  if title.is_any(Span { start: code.start, end: code.end }, ["number", "no", "nr"]) {
+  if title.byte(code.start) == 'n'
+      and title.is_any(Span { start: code.start, end: code.end }, ["number", "no", "nr"]) {
     code = code_at(title, past_marks(title, code.end))
   }
 
   // A word that the rules know is no code by itself, as in "Scale Model Twin Pack".
-  word = title.word_after(code.start)
-  if code.start == code.end or (word.end == code.end and word.meaning != :unknown) { return none }
+  is_one_word = title.scan.word_end(code.start) == code.end
+  if code.start == code.end or (is_one_word and title.word_after(code.start).meaning != :unknown) {
+    return none
+  }
+
   code
 }
 
@@ -24,8 +28,9 @@ fn past_label<S: Scan>(title: Title<S>, start: Size) -> Size? {
     return if is_pounds { start + 1 } else { past_marks(title, start + 1) }
   }
 
-  word = Span { start: title.scan.word_start(start), end: title.scan.word_end(start) }
-  if title.is_any(word, ["model", "sku", "mpn"]) { past_marks(title, word.end) } else { none }
+  end = title.scan.word_end(start)
+  is_label = title.slice(title.scan.word_start(start), end) is "model" | "sku" | "mpn"
+  if is_label { past_marks(title, end) } else { none }
 }
 
 // A dash after a space only separates the parts of a title, as in "New Model - 500ml".

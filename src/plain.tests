@@ -1,6 +1,7 @@
 // The plain scan, which looks at one byte at a time. The masks have to agree with it.
 import ./fold
 import ./scan { Scan }
+import ./words
 
 pub type PlainScan { folded: List<u8> }
 
@@ -39,8 +40,6 @@ fn PlainScan.next_of(self, from: Size, texts: [Str]) -> Size {
   at
 }
 
-const number_prefixes = "two twe thr thir tho fou fort fiv fif six sev eig nin ten elev doz hun"
-
 pub PlainScan is Scan {
   fn of(text: [u8]) -> PlainScan { PlainScan.new(text) }
   fn folded_text(self) -> [u8] { @folded }
@@ -54,10 +53,10 @@ pub PlainScan is Scan {
   fn next_cue(self, from: Size) -> Size { @next_of(from, ["pack", "model", "sku", "mpn", "#"]) }
 
   fn next_number_word(self, from: Size) -> Size {
-    prefixes = number_prefixes.words().list()
-    var at = @next_of(from, prefixes)
+    names = words.number_words.filter(entry => entry.1 > 1).map(entry => entry.0)
+    var at = @next_of(from, names)
     while @byte(at) != '\n' and @is_letter(at - 1) and @byte(at - 1) != 'x' {
-      at = @next_of(at + 1, prefixes)
+      at = @next_of(at + 1, names)
     }
 
     at

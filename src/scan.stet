@@ -1,6 +1,7 @@
 // Finds numerals and words with bit masks, which have one bit for each byte of the text.
 import masks
 import ./fold { block_size }
+import ./words
 
 // What the rules may ask about a text. The tests answer the same questions with plain loops.
 // Positions run up to the original text's size, where there's always a newline.
@@ -19,7 +20,7 @@ pub trait Scan {
   next_cue(self, from: Size) -> Size
 
   // The first position from here on where a word starts as "two" to "thousand" do, or a line ends.
-  // It may run on from an x, as in "2×six".
+  // It may run on from an x, as in "2×six". The masks also stop at a few other words.
   next_number_word(self, from: Size) -> Size
 
   word_end(self, from: Size) -> Size
@@ -45,25 +46,39 @@ inline fn starts_of(bytes: [u8], text: Str) -> u64 {
   found
 }
 
-// A loop over these wouldn't be unrolled, and would take ten times as long as the rest of the scan.
-inline fn number_prefixes(bytes: [u8]) -> u64 {
-  starts_of(bytes, "two")
-    | starts_of(bytes, "twe")
-    | starts_of(bytes, "thr")
-    | starts_of(bytes, "thir")
-    | starts_of(bytes, "tho")
-    | starts_of(bytes, "fou")
-    | starts_of(bytes, "fort")
-    | starts_of(bytes, "fiv")
-    | starts_of(bytes, "fif")
-    | starts_of(bytes, "six")
-    | starts_of(bytes, "sev")
-    | starts_of(bytes, "eig")
-    | starts_of(bytes, "nin")
-    | starts_of(bytes, "ten")
-    | starts_of(bytes, "elev")
-    | starts_of(bytes, "doz")
-    | starts_of(bytes, "hun")
+// Returns, for each letter, a bit for each of these groups of words that has it at this offset. A
+// word that ends sooner allows any letter.
+fn groups_by_letter(offset: Size) -> [u8; 32] {
+  var groups: [u8; 32] = [0; 32]
+  for (word, number) in words.number_words {
+    if number == 1 { continue }
+    group = ["th", "t", "f", "s", "e", "n", "d", "h"].find_where(start => word.starts_with(start))
+      else panic("no group for {word}")
+
+    for letter in 0..32 {
+      if offset >= word.size or word[offset] & 31 == letter { groups[letter] |= u8(1) << group }
+    }
+  }
+
+  groups
+}
+
+const first_letters = groups_by_letter(0)
+const second_letters = groups_by_letter(1)
+const third_letters = groups_by_letter(2)
+const fourth_letters = groups_by_letter(3)
+
+// Finds where four letters all fit one group, which few words but the numbers do. Four shuffles
+// cost far less than comparing with each word.
+inline fn number_word_candidates(bytes: [u8]) -> u64 {
+  masks.bitmask_x64(k => {
+    groups = first_letters[bytes[k] & 31]
+      & second_letters[bytes[k + 1] & 31]
+      & third_letters[bytes[k + 2] & 31]
+      & fourth_letters[bytes[k + 3] & 31]
+
+    groups != 0
+  })
 }
 
 simd fn classify(folded: [u8]) -> List<Block> {
@@ -94,7 +109,7 @@ simd fn classify(folded: [u8]) -> List<Block> {
       | starts_of(bytes, "#")
 
     in_word = letters & ~starts_of(bytes, "x")
-    number_words = number_prefixes(bytes) & ~((in_word <<% 1) | letter_carry)
+    number_words = number_word_candidates(bytes) & letters & ~((in_word <<% 1) | letter_carry)
     blocks.push(Block {
       stops: starts | newlines,
       cues: cues | newlines,

@@ -4,41 +4,7 @@ import ./codes
 import ./scan { Scan }
 import ./title { Span, Title, Word }
 import ./units { Amount }
-
-// A word comes after any that it starts with. Each has its first letters in scan.stet, apart from
-// "one", which only continues a number.
-const number_words: List<(Str, Amount)> = [
-  ("one", 1),
-  ("two", 2),
-  ("three", 3),
-  ("four", 4),
-  ("five", 5),
-  ("six", 6),
-  ("seven", 7),
-  ("eight", 8),
-  ("nine", 9),
-  ("ten", 10),
-  ("eleven", 11),
-  ("twelve", 12),
-  ("dozen", 12),
-  ("thirteen", 13),
-  ("fourteen", 14),
-  ("fifteen", 15),
-  ("sixteen", 16),
-  ("seventeen", 17),
-  ("eighteen", 18),
-  ("nineteen", 19),
-  ("twenty", 20),
-  ("thirty", 30),
-  ("forty", 40),
-  ("fifty", 50),
-  ("sixty", 60),
-  ("seventy", 70),
-  ("eighty", 80),
-  ("ninety", 90),
-  ("hundred", 100),
-  ("thousand", 1000),
-]
+import ./words { number_words }
 
 data NumberWord { span: Span, number: Amount }
 
@@ -57,7 +23,9 @@ pub fn InDigits.position_in_title(self, at: Size) -> Size {
 }
 
 // Returns none if the title has no count in words.
-pub fn in_digits<S: Scan>(title: Title<S>) -> InDigits? {
+pub inline fn in_digits<S: Scan>(title: Title<S>) -> InDigits? {
+  if title.scan.next_number_word(title.start) >= title.end { return none }  // the usual case
+
   counts = find_counts(title)
   if counts.is_empty() { return none }
 

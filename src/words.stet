@@ -93,6 +93,41 @@ const vocabulary: List<(Meaning, Str)> = [
   (:nutrient, "protein sugar sugars fat fiber fibre carb carbs caffeine sodium"),
 ]
 
+// The words that spelled.stet reads. Each comes after any that it starts with. "One" is only ever
+// part of a longer number.
+pub const number_words: List<(Str, Amount)> = [
+  ("one", 1),
+  ("two", 2),
+  ("three", 3),
+  ("four", 4),
+  ("five", 5),
+  ("six", 6),
+  ("seven", 7),
+  ("eight", 8),
+  ("nine", 9),
+  ("ten", 10),
+  ("eleven", 11),
+  ("twelve", 12),
+  ("dozen", 12),
+  ("thirteen", 13),
+  ("fourteen", 14),
+  ("fifteen", 15),
+  ("sixteen", 16),
+  ("seventeen", 17),
+  ("eighteen", 18),
+  ("nineteen", 19),
+  ("twenty", 20),
+  ("thirty", 30),
+  ("forty", 40),
+  ("fifty", 50),
+  ("sixty", 60),
+  ("seventy", 70),
+  ("eighty", 80),
+  ("ninety", 90),
+  ("hundred", 100),
+  ("thousand", 1000),
+]
+
 // A word's bytes, padded with zeros.
 type Spelling { head: u64, tail: u64 }
 type Slot { spelling: Spelling, meaning: Meaning }
