@@ -1,12 +1,8 @@
 # Notes
 
 ## Open questions about the spec
-- **Which unit is "the smallest"?** An ounce isn't a whole number of milligrams, so totals are in picograms, femtoliters or items, where US sizes with two decimals are whole.
-- **How close is "the same size"?** Labels round, as in `12 oz (340 g)`. Two metric sizes, or two in one US unit, have to be equal. Any other two may differ by 3% of the larger. The total uses the metric one, or else the finest US unit.
-- **Is `12 cans (pack of 12)` 12 or 144?** It's read as one count stated twice, so 12.
-- **Is `12 oz` a weight?** It's read as one, even for a drink, unless the title also has a volume.
-- **US or imperial?** Fluid ounces, pints, quarts and gallons are US ones, so `4 pints (2.27 L)` goes to review.
-- **Is a capacity a quantity?** `Storage box 32L` can't be told from 32 liters of something, and gets that total.
+- **Should `packs of two` and `packs of 2` agree?** With no count before "packs", the words give a count, as they always have, and the digits go to `loose_number`. The rule on counts in words is taken not to cover this. `packs of fifteen` goes to review, as its digits do.
+- **Should `six mini cans` be read?** The word isn't just before the pack word, so it's taken for a name, and the total is of one can. `6 mini cans` is read.
 
 ## Rules that must always hold
 1. A total is exact. It's never rounded, and never wraps around.
@@ -19,6 +15,12 @@
 8. A count in words that's read, as below, gives the same total or reason as its digits.
 
 ## Other rules
+- The smallest units are picograms, femtoliters and items, in which US sizes with two decimals are whole.
+- Two metric sizes, or two in one US unit, are the same size only if they're equal. Any other two may differ by 3% of the larger, as in `12 oz (340 g)`. The total uses the metric one, or else the finest US unit.
+- `12 cans (pack of 12)` is one count stated twice, so it's 12.
+- `12 oz` is a weight, even for a drink, unless the title also has a volume.
+- Fluid ounces, pints, quarts and gallons are US ones, so `4 pints (2.27 L)` goes to review.
+- A capacity is read as contents, so `Storage box 32L` is 32 liters.
 - Words are English, in any case.
 - The words two to twenty, the tens up to ninety and "dozen" are read as their digits would be, spans included, just before a pack word or just after "pack of", "case of", "set of", "box of" and the like. After a plural they're read only if no word follows, so `2 boxes of six` is 12 and `2 jars of Five Spice` is 2. Elsewhere they're names. "Twin", "double", "triple" and the like are counts only beside "pack".
 - A longer number in those places (`twenty four cans`, `half a dozen eggs`, `case of a hundred`) goes to `loose_number`.

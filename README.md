@@ -33,7 +33,7 @@ They're separated by tabs.
 | unclear_counts | `2 pack, 100 count`: is that 100 or 200? |
 | each_or_total | `80 tea bags 250g`, `Twirl 4 pack 136g`: is that the weight of one or of all? |
 | bundle | `Shampoo 250ml & Conditioner 250ml` |
-| loose_number | `500-600g`, `12 Cola 330ml`: a number may be part of the quantity, but nothing says how |
+| loose_number | `500-600g`, `12 Cola 330ml`, `twenty four cans`: a number may be part of the quantity, but nothing says how |
 | unclear_number | `1.000 g`, `24/12 oz`, `0g` |
 | not_whole | `0.0000000000001 g` |
 | too_large | `10000 kg`: a total has to fit 63 bits, which is about 9,223 kg or liters |
@@ -41,10 +41,17 @@ They're separated by tabs.
 
 The units and pack words are the table in src/words.stet. NOTES.md has the rules for reading a title.
 
-## How it works
-Batches of lines are shared among all cores. SIMD code folds a batch to lower case (src/fold.stet), and builds bit masks of its numerals, letters and line ends (src/scan.stet). The rules jump from one numeral to the next and look up just the words around it (src/phrases.stet), and src/totals.stet combines what they find.
+## When a total can still be wrong
+- A capacity is read as contents. `Storage box 32L` gives 32 liters.
+- A drink's lone "oz" is read as a weight. `Cola 12 oz` gives about 340 g, and not 355 ml.
+- A count in words that isn't read is left out. It's read just before a pack word, or just after "pack of" and the like, so `six mini cans 150ml` and `Six Diet Cokes 150ml` each give 150 ml.
+- A number in a name is read as a count in those places. `Case of Seven Up 330ml` gives 2310 ml.
+- A `½` that touches the word before it is read as 5, as in `Burgers½ lb`.
 
-On four cores, three million titles (183 MB) take about half a second and 12 MB of memory. With a plain scan in place of the masks, they take about 1.4 times as long.
+## How it works
+Batches of lines are shared among all cores. SIMD code folds a batch to lower case (src/fold.stet), and builds bit masks of its numerals, letters, line ends, model labels and number words (src/scan.stet). Counts in words are written in digits first (src/spelled.stet). The rules jump from one numeral to the next and look up just the words around it (src/phrases.stet), and src/totals.stet combines what they find.
+
+On four cores, three million titles (183 MB) take under a second and about 12 MB of memory.
 
 ## What's proved, and what's tested
 These are proved, given the counts and sizes that were found in a title:
@@ -56,6 +63,6 @@ These are proved, given the counts and sizes that were found in a title:
 - A multipack gets a weight only if a size is marked as of each item or of the package, or if both the total and one item's weight are stated. Telling a multipack and those marks from the words is only tested.
 - Two different counts of the same thing never give a total, and a count that's only repeated is counted once.
 
-Finding those counts and sizes is only tested. So are reading numerals, the units' values, multiplying packs of packs, and the output. The tests compare the masks, and whole rows, with a plain scan on generated titles, and check the built program's totals for three million titles against exact fractions. Indexes and other arithmetic are checked at run time.
+Finding those counts and sizes is only tested. So are reading numerals, the units' values, multiplying packs of packs, and the output. The tests compare the masks, and whole rows, with a plain scan on generated titles, and check the built program's totals for three million titles against exact fractions. Generated tests also check that the output is UTF-8 with spans of whole characters, that a count in words gives the same answer as its digits, and that a labeled model number changes no total. Indexes and other arithmetic are checked at run time.
 
 The rules for reading titles are heuristics, tried on made-up titles and not on a real catalog.
