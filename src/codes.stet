@@ -28,9 +28,12 @@ fn past_label<S: Scan>(title: Title<S>, start: Size) -> Size? {
     return if is_pounds { start + 1 } else { past_marks(title, start + 1) }
   }
 
+  // Looking for the ends of a word at each "sku" inside it would take quadratic time.
+  before = title.byte_before(start)
+  if before.is_letter() or before > 127 { return none }
+
   end = title.scan.word_end(start)
-  is_label = title.slice(title.scan.word_start(start), end) is "model" | "sku" | "mpn"
-  if is_label { past_marks(title, end) } else { none }
+  if title.slice(start, end) is "model" | "sku" | "mpn" { past_marks(title, end) } else { none }
 }
 
 // A dash after a space only separates the parts of a title, as in "New Model - 500ml".

@@ -55,7 +55,9 @@ pub PlainScan is Scan {
   fn next_number_word(self, from: Size) -> Size {
     names = words.number_words.filter(entry => entry.1 > 1).map(entry => entry.0)
     var at = @next_of(from, names)
-    while @byte(at) != '\n' and @is_letter(at - 1) and @byte(at - 1) != 'x' {
+    while @byte(at) != '\n'
+        and @is_letter(at - 1)
+        and (@byte(at - 1) != 'x' or @is_letter(at - 2)) {
       at = @next_of(at + 1, names)
     }
 

@@ -20,7 +20,8 @@ pub trait Scan {
   next_cue(self, from: Size) -> Size
 
   // The first position from here on where a word starts as "two" to "thousand" do, or a line ends.
-  // It may run on from an x, as in "2×six". The masks also stop at a few other words.
+  // It may follow an x that starts the word, as in "2×six". The masks also stop at a few other
+  // words.
   next_number_word(self, from: Size) -> Size
 
   word_end(self, from: Size) -> Size
@@ -87,7 +88,7 @@ simd fn classify(folded: [u8]) -> List<Block> {
 
   // Each of these is the last bit of a mask of the block before.
   var digit_carry: u64 = 0, word_carry: u64 = 0, numeral_carry: u64 = 0
-  var letter_carry: u64 = 0
+  var letter_carry: u64 = 0, x_carry: u64 = 0
   for at in 0..folded.size - block_size by block_size {
     bytes = folded[at..at + block_size + 4]
     digits = masks.bitmask_x64(k => bytes[k] -% '0' < 10)
@@ -108,8 +109,9 @@ simd fn classify(folded: [u8]) -> List<Block> {
       | starts_of(bytes, "mpn")
       | starts_of(bytes, "#")
 
-    in_word = letters & ~starts_of(bytes, "x")
-    number_words = number_word_candidates(bytes) & letters & ~((in_word <<% 1) | letter_carry)
+    word_starts = letters & ~((letters <<% 1) | letter_carry)
+    leading_xs = word_starts & starts_of(bytes, "x")
+    number_words = number_word_candidates(bytes) & (word_starts | (leading_xs <<% 1) | x_carry)
     blocks.push(Block {
       stops: starts | newlines,
       cues: cues | newlines,
@@ -118,7 +120,7 @@ simd fn classify(folded: [u8]) -> List<Block> {
       letters,
     })
 
-    letter_carry = in_word >> 63
+    (letter_carry, x_carry) = (letters >> 63, leading_xs >> 63)
     (digit_carry, word_carry, numeral_carry) =
       (digits >> 63, (letters | points) >> 63, numerals >> 63)
   }

@@ -55,6 +55,7 @@ test "any three parts scan as they do plainly, across the edge of a block" {
 test "the words that have a mask scan as they do plainly, across the edge of a block" {
   word = each("pack", "Model", "SKU", "mpn", "#", "six", "Forty", "eleven")
   for lead in 58..=64 {
+    expect_same_as_plain(" ".repeat(lead) + "x{word} ax{word}")
     expect_same_as_plain(
       " ".repeat(lead) + "{word} a{word} x{word} {word.first_bytes(word.size - 1)}"
     )

@@ -75,7 +75,8 @@ pub fn Title.gap_end<S: Scan>(self, at: Size) -> Size {
 }
 
 pub inline fn Title.is_numeral_at<S: Scan>(self, at: Size) -> Bool {
-  at < @end and @scan.next_stop(at) == at
+  // The byte is tested first, since the next numeral may be a whole long title away.
+  at < @end and @byte(at) is '0'..='9' | '.' and @scan.next_stop(at) == at
 }
 
 inline fn Title.word<S: Scan>(self, start: Size, end: Size) -> Word {

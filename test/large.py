@@ -79,5 +79,7 @@ check("long titles", lambda: [
     ("#" * MANY + " model" * MANY + " sku" + "-sku-6pk" * MANY + " 5g", "5000000000000\tpg\t"),
     ("six cans, " * MANY + "1 ml", "6000000000000\tfL\t"),
     ("ten " * MANY + ", " + "1 dozen # " * MANY + "sku " + "six-" * MANY, "\t\tno_quantity"),
+    ("sku" * 4 * MANY + " " + "xsixpack" * 2 * MANY + " " + "1" * 8 * MANY + " dozen eggs", "\t\tloose_number"),
+    ("#a" * 4 * MANY + " 5g", "5000000000000\tpg\t"),
     ("9" * MANY + "g", "\t\ttoo_large"),
 ])
