@@ -1,6 +1,11 @@
-// The plain scan, which looks at one byte at a time. The masks have to agree with it.
+// The plain scan, which looks at one byte at a time, and the rows that the rules make from it. The
+// fast code has to agree with both.
 import ./fold
+import ./quantity { Judge }
+import ./rows { Batch }
 import ./scan { Scan }
+import ./title { Title }
+import ./totals { Total }
 import ./words
 
 pub type PlainScan { folded: List<u8> }
@@ -81,4 +86,47 @@ pub PlainScan is Scan {
     while @is_letter(at - 1) { at -= 1 }
     at
   }
+}
+
+pub fn total_columns(total: Total) -> Text {
+  one = Int(10).pow(total.kind.places)
+  decimals = "{total.amount / one}.{(total.amount % one).zero_pad(total.kind.places)}"
+  readable = decimals.trim_end_chars("0").trim_suffix(".")
+  "{total.amount}\t{total.kind.smallest}\t{readable} {total.kind.everyday}"
+}
+
+// Returns the columns after the id.
+fn columns(bytes: [u8]) -> Text {
+  text = bytes.utf8() else return "\t\t\tnot_utf8\t"
+  scan = PlainScan.new(text)
+  title = Title { scan, original: text, start: 0, end: text.size }
+  var judge = Judge.new()
+  outcome = match judge.decide(title) {
+    :total(total) => "{total_columns(total)}\t"
+    :review(reason) => "\t\t\t{reason.name}"
+  }
+
+  spans = judge.evidence().map(phrase => {
+    span = title.whole_chars(phrase.span)
+    "{span.start}-{span.end}={text[span.start..span.end]}"
+  })
+
+  "{outcome}\t{spans.join(";")}"
+}
+
+pub fn plain_rows(batch: Batch) -> List<u8> {
+  var out = List<u8>()
+  for index, with_ending in batch.lines.split_inclusive('\n') {
+    without_newline = with_ending.strip_suffix("\n") else with_ending
+    line = without_newline.strip_suffix("\r") else without_newline
+    if batch.has_ids {
+      (id, title) = line.cut('\t')
+      out.extend(id)
+      out.extend(if title is some(bytes) { "\t{columns(bytes)}\n" } else { "\t\t\t\tno_title\t\n" })
+    } else {
+      out.extend("{batch.first_line + index}\t{columns(line)}\n")
+    }
+  }
+
+  out
 }

@@ -1,6 +1,7 @@
 import random
 import ./fold
-import ./plain { PlainScan }
+import ./plain { plain_rows }
+import ./samples
 import ./units { Amount }
 
 fn rows_of(lines: [u8], has_ids: Bool = false) -> Text {
@@ -61,12 +62,20 @@ fn any_lines(seed: u64) -> Text {
 
 test "totals and spans agree with a plain scan" (seed: u64, has_ids: Bool) {
   batch = Batch { lines: any_lines(seed).bytes, first_line: 1, has_ids }
-  expect rows(batch) == rows_by(PlainScan.new(batch.lines), batch)
+  expect rows(batch) == plain_rows(batch)
+}
+
+test "everyday titles, and ones that are nearly so, agree with a plain scan" (
+  seed: u64,
+  has_ids: Bool,
+) {
+  batch = Batch { lines: samples.catalog(seed, 60, has_ids).bytes, first_line: 1, has_ids }
+  expect rows(batch).utf8_lossy() == plain_rows(batch).utf8_lossy()
 }
 
 test "any bytes give a row for each line, as a plain scan does" (lines: List<u8>, has_ids: Bool) {
   batch = Batch { lines, first_line: 1, has_ids }
-  expect rows(batch) == rows_by(PlainScan.new(lines), batch)
+  expect rows(batch) == plain_rows(batch)
   expect rows(batch).count(byte => byte == '\n') == lines.lines().size
 }
 

@@ -35,7 +35,7 @@ pub type Meaning =
 pub fn Meaning.is_multipack(self) -> Bool { self is :pack | :containers(:multipack) }
 
 // Words are in lower case, and at most 16 bytes long.
-const vocabulary: List<(Meaning, Str)> = [
+pub const vocabulary: List<(Meaning, Str)> = [
   (:unit(:milligram), "mg milligram milligrams"),
   (:unit(:gram), "g gr gm gms grm gram grams gramme grammes"),
   (:unit(:kilogram), "kg kgs kilo kilos kilogram kilograms"),
