@@ -1,8 +1,11 @@
 // The table of units and pack words.
+import hint
 import ./units { Amount, Unit }
 
 // A weight beside "4 tins" is of each tin. Beside "4 packs" or "4 bars", it may be of them all.
 pub type Packing = separate | multipack
+
+pub type Spelled = u8 where it >= 2
 
 pub type Meaning =
   | unknown
@@ -16,8 +19,8 @@ pub type Meaning =
   | pieces
   | times
   | of
-  | spelled(Amount)  // may be a count, as in "twin pack". spelled.stet reads most counts in words.
-  | double           // a count in "double pack", but a modifier in "12 double rolls"
+  | spelled(Spelled)  // may be a count, as in "twin pack". spelled.stet reads most counts in words.
+  | double            // a count in "double pack", but a modifier in "12 double rolls"
   | each
   | total
   | weight
@@ -34,7 +37,7 @@ pub type Meaning =
 
 pub fn Meaning.is_multipack(self) -> Bool { self is :pack | :containers(:multipack) }
 
-// Words are in lower case, and at most 16 bytes long.
+// Words are in lower case.
 pub const vocabulary: List<(Meaning, Str)> = [
   (:unit(:milligram), "mg milligram milligrams"),
   (:unit(:gram), "g gr gm gms grm gram grams gramme grammes"),
@@ -128,48 +131,121 @@ pub const number_words: List<(Str, Amount)> = [
   ("thousand", 1000),
 ]
 
-// A word's bytes, padded with zeros.
-type Spelling { head: u64, tail: u64 }
-type Slot { spelling: Spelling, meaning: Meaning }
+// A word's place in `entries`. Looking one up takes no branch, since most words in a title are
+// unknown and nothing predicts which.
+pub const entry_count = 512
+pub type EntryId = u16 where it < entry_count
 
-const max_word_size = 16
-const slot_bits = 11
-const slot_count = 1 << slot_bits
-const slots: List<Slot> = hash_table()
+// A word of up to eight letters is its own key. A longer one shares its key with any others that
+// start with the same eight, so its entry doesn't give its meaning.
+pub data Entry { key: u64, meaning: Meaning, is_long: Bool = false }
 
-fn first_bytes(bytes: u64, count: Size) -> u64 {
-  if count >= 8 { bytes } else { bytes & ((u64(1) << (8 * count)) - 1) }
+pub const unknown_word: EntryId = 0
+const key_size = 8
+const slot_bits = 12
+
+// Keeps a word's bytes, by its size. For a long word it also turns the eighth into a capital, which
+// no folded word has.
+const key_masks = List.filled_by(65, size => {
+  if size > key_size { ~(u64(32) << 56) } else { ~(u64.max_value() <<% (4 * size) <<% (4 * size)) }
+})
+
+// `bytes` are the eight from the word's start.
+pub inline fn key_of(bytes: u64, size: Size) -> u64 {
+  require size <= 64
+
+  bytes & key_masks[size]
 }
 
-inline fn spelling(text: [u8], size: Size) -> Spelling {
-  tail = if size > 8 { first_bytes(text.load_le64(8), size - 8) } else { 0 }
-  Spelling { head: first_bytes(text.load_le64(0), size), tail }
-}
-
-// Returns the slot that has the word, or the empty one where it would go.
-inline fn find_slot(among: [Slot], word: Spelling) -> Size {
-  var at = Int(((word.head ^ word.tail) *% 0x9e37_79b9_7f4a_7c15) >> (64 - slot_bits))
-  while among[at].spelling != word and among[at].spelling.head != 0 { at = (at + 1) % slot_count }
-  at
-}
-
-fn hash_table() -> List<Slot> {
-  var filled =
-    List.filled(slot_count, Slot { spelling: Spelling { head: 0, tail: 0 }, meaning: :unknown })
+fn list_entries() -> List<Entry> {
+  var listed: List<Entry> = [Entry { key: 0, meaning: :unknown }]
   for (meaning, line) in vocabulary {
     for word in line.words() {
-      key = spelling(word.pad_end(max_word_size), word.size)
-      filled[find_slot(filled, key)] = Slot { spelling: key, meaning }
+      key = key_of(word.bytes.load_le64_padded(), word.size)
+      is_long = word.size > key_size
+      listed.push_unique(Entry { key, meaning: if is_long { :unknown } else { meaning }, is_long })
     }
   }
 
-  filled
+  listed
 }
 
-// Looks up the first `size` bytes of `text`, which has to be padded so that 16 can be loaded.
-pub fn look_up(text: [u8], size: Size) -> Meaning {
-  require text.size >= max_word_size
+pub const entries = list_entries()
 
-  if size > max_word_size { return :unknown }
-  slots[find_slot(slots, spelling(text, size))].meaning
+fn list_long_words() -> List<(Text, Meaning)> {
+  var listed = List<(Text, Meaning)>()
+  for (meaning, line) in vocabulary {
+    for word in line.words() {
+      if word.size > key_size { listed.push((word, meaning)) }
+    }
+  }
+
+  listed
+}
+
+const long_words = list_long_words()
+
+inline fn slot_of(key: u64, multiplier: u64) -> Size {
+  Int((key *% multiplier) >> (64 - slot_bits))
+}
+
+// Searches for a multiplier that gives each key a slot of its own.
+fn find_multiplier() -> u64 {
+  var multiplier: u64 = 0x9e37_79b9_7f4a_7c15, taken_by = List.filled(1 << slot_bits, u64(0))
+  loop {
+    var placed = 0
+    for entry in entries {
+      edit owner = taken_by[slot_of(entry.key, multiplier)]
+      if owner == multiplier { break }
+      owner = multiplier
+      placed += 1
+    }
+
+    if placed == entries.size { return multiplier }
+    multiplier = multiplier *% 0x5851_f42d_4c95_7f2d
+  }
+}
+
+const perfect_multiplier = find_multiplier()
+
+type Index {
+  slots: [EntryId; 1 << slot_bits],
+  keys: [u64; entry_count],
+  meanings: [Meaning; entry_count],
+  is_long: [Bool; entry_count],
+}
+
+fn build_index() -> Index {
+  var built = Index {
+    slots: [unknown_word; 1 << slot_bits],
+    keys: [0; entry_count],
+    meanings: [:unknown; entry_count],
+    is_long: [false; entry_count],
+  }
+
+  for id, entry in entries {
+    built.slots[slot_of(entry.key, perfect_multiplier)] = u16(id)
+    (built.keys[id], built.meanings[id], built.is_long[id]) =
+      (entry.key, entry.meaning, entry.is_long)
+  }
+
+  built
+}
+
+const index = build_index()
+
+pub inline fn entry_of(key: u64) -> EntryId {
+  id = index.slots[slot_of(key, perfect_multiplier)]
+  id * u16(index.keys[id] == key)
+}
+
+// Looks up the first `size` bytes of `text`, which has to be padded so that eight can be loaded.
+pub inline fn look_up(text: [u8], size: Size) -> Meaning {
+  id = entry_of(key_of(text.load_le64(0), min(size, key_size + 1)))
+  if index.is_long[id] { look_up_long(text[..size]) } else { index.meanings[id] }
+}
+
+fn look_up_long(word: [u8]) -> Meaning {
+  hint.no_inline()
+  long_words.first_where(entry => entry.0.bytes == word)?.1 else :unknown
 }

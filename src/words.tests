@@ -15,7 +15,7 @@ test meaning_of {
 test "each word has one meaning, and isn't confused with a longer or a shorter one" {
   for (meaning, line) in vocabulary {
     for word in line.words() {
-      expect word.size <= max_word_size and word.bytes.all(byte => byte is 'a'..='z')
+      expect word.bytes.all(byte => byte is 'a'..='z')
       expect meaning_of(word) == meaning
       for other in ["{word}s", "{word}q", word.first_bytes(word.size - 1)] {
         expect meaning_of(other) == plain_meaning_of(other)
