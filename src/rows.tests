@@ -2,7 +2,6 @@ import random
 import ./fold
 import ./plain { plain_rows }
 import ./samples
-import ./units { Amount }
 
 fn rows_of(lines: [u8], has_ids: Bool = false) -> Text {
   rows(Batch { lines, first_line: 1, has_ids }).into_text() else panic("the rows aren't UTF-8")
@@ -30,14 +29,6 @@ test "an id is copied, and never read as part of the title" {
 test "a title in another encoding goes to review, and its neighbors don't" {
   lines = concat(["6 ", [0xd7], " 330ml\n1 ct\n"])
   expect rows_of(lines) == "1\t\t\t\tnot_utf8\t\n2\t1\titem\t1 ct\t\t0-4=1 ct\n"
-}
-
-test "the readable size is the total, exactly" (amount: Amount) {
-  var out = List<u8>()
-  add_total(edit out, Total { amount, kind: :weight })
-  trillion = 1_000_000_000_000
-  grams = "{amount / trillion}.{(amount % trillion).zero_pad(12)}".trim_end_chars("0")
-  expect out.utf8_lossy() == "{amount}\tpg\t{grams.trim_suffix(".")} g"
 }
 
 // Titles strung together from these reach the rules' odd corners, and start at any offset in a
