@@ -4,34 +4,66 @@ import masks
 
 pub const block_size = 64
 
-// Returns the text in lower case, with symbols outside ASCII replaced, so that any byte above 127
-// that's left is part of a letter. It's padded with newlines to whole blocks, and then one more.
-pub simd fn fold(text: [u8]) -> List<u8> {
-  var folded = List<u8>()
-  folded.reserve(text.size + 2 * block_size)
-  folded.extend(text)
-  folded.grow_to(text.size.round_up(block_size) + block_size, '\n')
+pub type Folded {
+  // The text in lower case, with symbols outside ASCII replaced, so that any byte above 127 that's
+  // left is part of a letter. It's padded with newlines to whole blocks, and then one more.
+  pub readonly bytes: List<u8> = [],
+  pub readonly is_utf8: Bool = true,
+  wide_blocks: List<Size> = [],  // room for where the blocks that aren't all ASCII start
+}
 
-  for at in 0..text.size by block_size {
-    edit block = folded[at..at + block_size]
-    for k in 0..block_size {
-      block[k] = if block[k] -% 'A' < 26 { block[k] | 32 } else { block[k] }
-    }
+pub fn Folded.new() -> Folded { Folded {} }
 
+// Replaces what was folded before, and reuses its memory.
+pub simd fn Folded.fold(edit self, text: [u8]) {
+  whole = text.size - text.size % block_size
+  @bytes.grow_to(whole + 2 * block_size, '\n')
+  @bytes.truncate(whole + 2 * block_size)
+  @wide_blocks.grow_to(whole / block_size + 1, 0)
+
+  var wide_count: Size = 0
+  for at in 0..whole by block_size {
+    @wide_blocks[wide_count] = at
+    wide_count += Int(lower(text[at..at + block_size], edit @bytes[at..at + block_size]))
+  }
+
+  var last: [u8; block_size] = ['\n'; block_size]
+  last[..text.size - whole].copy_from(text[whole..])
+  @wide_blocks[wide_count] = whole
+  wide_count += Int(lower(last, edit @bytes[whole..whole + block_size]))
+  @bytes[whole + block_size..].fill('\n')
+
+  // The text is UTF-8 if its characters account for every byte above 127.
+  var unexplained = 0
+  for at in @wide_blocks[..wide_count] {
+    block = if at < whole { text[at..at + block_size] } else { last[..] }
+    unexplained += masks.bitmask_x64(k => block[k] >= 0x80).count_ones()
     var leads = masks.bitmask_x64(k => block[k] >= 0xc0)
     while leads != 0 {
-      replace_symbol(edit folded, at + masks.first_set_bit(leads))
+      unexplained -= replace_symbol(edit @bytes, at + masks.first_set_bit(leads))
       leads = masks.clear_first_set_bit(leads)
     }
   }
 
-  folded
+  @is_utf8 = unexplained == 0
 }
 
-fn replace_symbol(edit folded: [u8], at: Size) {
-  (char, size) = folded.decode_char(at) else return
-  text = stand_in(char) else return
-  folded[at..at + size].copy_from(text.bytes[..size])
+// Copies a block in lower case, and returns whether it has a byte above 127.
+inline fn lower(from: [u8], edit to: [u8]) -> Bool {
+  require from.size == block_size, to.size == block_size
+
+  for k in 0..block_size {
+    to[k] = if from[k] -% 'A' < 26 { from[k] | 32 } else { from[k] }
+  }
+
+  masks.bitmask_x64(k => from[k] >= 0x80) != 0
+}
+
+// Returns the character's size, or 0 if it isn't UTF-8.
+fn replace_symbol(edit folded: [u8], at: Size) -> Size {
+  (char, size) = folded.decode_char(at) else return 0
+  if stand_in(char) is some(text) { folded[at..at + size].copy_from(text.bytes[..size]) }
+  size
 }
 
 // Returns ASCII that's at least as long as the character, or none for a letter. Accented letters

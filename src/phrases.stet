@@ -8,7 +8,7 @@ import ./review { Reason }
 import ./scan { Scan }
 import ./scopes
 import ./terms { Term }
-import ./title { Span, Title, Word }
+import ./title { Cursor, Span, Title, Word }
 import ./totals { Measure }
 import ./units { Amount }
 
@@ -80,12 +80,22 @@ pub type Reader {
 
 pub fn Reader.new() -> Reader { Reader {} }
 
-pub fn Reader.read<S: Scan>(edit self, title: Title<S>) {
+pub inline fn Reader.read<S: Scan>(
+  edit self,
+  title: Title<S>,
+  first_cue: Size,
+  edit cursor: Cursor,
+) {
   @found.clear()
   @suspect = none
   @code_end = title.start
-  var numeral = title.scan.next_stop(title.start), cue = title.scan.next_cue(title.start)
-  while min(numeral, cue) < title.end {
+  numerals = title.scan.numeral_starts()
+  var cue = first_cue, end = title.start
+  loop {
+    while numerals[cursor.numeral] < end { cursor.numeral += 1 }
+    numeral = numerals[cursor.numeral]
+    if min(numeral, cue) >= title.end { break }
+
     end = if numeral < cue {
       @read_phrase(title, numeral)
     } else if title.byte(cue) == 'p' {
@@ -94,7 +104,6 @@ pub fn Reader.read<S: Scan>(edit self, title: Title<S>) {
       @pass_labeled_code(title, cue)
     }
 
-    if numeral < end { numeral = title.scan.next_stop(end) }
     if cue < end { cue = title.scan.next_cue(end) }
   }
 

@@ -2,8 +2,9 @@ import ./scan { Masks }
 
 fn phrases(text: Str) -> Text {
   scan = Masks.new(text)
-  var reader = Reader.new()
-  reader.read(Title { scan, original: text, start: 0, end: text.size }) catch doubt {
+  var reader = Reader.new(), cursor = Cursor {}
+  title = Title { scan, original: text, start: 0, end: text.size }
+  reader.read(title, title.cues(edit cursor).first, edit cursor) catch doubt {
     return "{doubt.reason}: {text[doubt.span.start..doubt.span.end]}"
   }
 

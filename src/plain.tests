@@ -1,14 +1,15 @@
 // The plain scan, which looks at one byte at a time, and the rows that the rules make from it. The
 // fast code has to agree with both.
 import ./fold
+import ./positions
 import ./quantity { Judge }
 import ./rows { Batch }
 import ./scan { Scan }
-import ./title { Title }
+import ./title { Cursor, Title }
 import ./totals { Total }
 import ./words
 
-pub type PlainScan { folded: List<u8> }
+pub type PlainScan { folded: List<u8>, numerals: List<Size> = [], cues: List<Size> = [] }
 
 pub fn PlainScan.new(text: [u8]) -> PlainScan {
   var folded = List<u8>()
@@ -23,7 +24,15 @@ pub fn PlainScan.new(text: [u8]) -> PlainScan {
   }
 
   folded.grow_by(64, '\n')
-  PlainScan { folded }
+  var scan = PlainScan { folded }
+  for at in 0..text.size {
+    if scan.is_numeral(at) and not scan.is_numeral(at - 1) { scan.numerals.push(at) }
+    scan.cues.push(at)  // so that no title is spared a search
+  }
+
+  scan.numerals.push(positions.past_all)
+  scan.cues.push(positions.past_all)
+  scan
 }
 
 fn PlainScan.byte(self, at: Int) -> u8 {
@@ -48,6 +57,8 @@ fn PlainScan.next_of(self, from: Size, texts: [Str]) -> Size {
 pub PlainScan is Scan {
   fn of(text: [u8]) -> PlainScan { PlainScan.new(text) }
   fn folded_text(self) -> [u8] { @folded }
+  fn numeral_starts(self) -> [Size] { @numerals }
+  fn cue_starts(self) -> [Size] { @cues }
 
   fn next_stop(self, from: Size) -> Size {
     var at = from
@@ -100,8 +111,8 @@ fn columns(bytes: [u8]) -> Text {
   text = bytes.utf8() else return "\t\t\tnot_utf8\t"
   scan = PlainScan.new(text)
   title = Title { scan, original: text, start: 0, end: text.size }
-  var judge = Judge.new()
-  outcome = match judge.decide(title) {
+  var judge = Judge.new(), cursor = Cursor {}
+  outcome = match judge.decide(title, edit cursor) {
     :total(total) => "{total_columns(total)}\t"
     :review(reason) => "\t\t\t{reason.name}"
   }

@@ -1,4 +1,5 @@
 // Decides one title's total, or why it needs review.
+import hint
 import ./counts { Count }
 import ./numbers { Number }
 import ./phrases { Doubt, Phrase }
@@ -6,7 +7,7 @@ import ./review { Reason }
 import ./scan { Scan }
 import ./scopes
 import ./spelled
-import ./title { Span, Title }
+import ./title { Cursor, Span, Title }
 import ./totals { Measure, Total }
 import ./units { Unit }
 
@@ -22,21 +23,39 @@ pub fn Judge.new() -> Judge {
 // The phrases that the last outcome rests on.
 pub fn Judge.evidence(self) -> [Phrase] { @reader.found }
 
-pub fn Judge.decide<S: Scan>(edit self, title: Title<S>) -> Outcome {
+pub inline fn Judge.decide<S: Scan>(edit self, title: Title<S>, edit cursor: Cursor) -> Outcome {
+  cues = title.cues(edit cursor)
+  if cues.has_words and @decide_in_digits(title, cues.first, cursor) is some(outcome) {
+    return outcome
+  }
+
+  @decide_as_written(title, cues.first, edit cursor)
+}
+
+// Returns none if the title has no count in words.
+fn Judge.decide_in_digits<S: Scan>(
+  edit self,
+  title: Title<S>,
+  first_cue: Size,
+  from: Cursor,
+) -> Outcome? {
+  hint.no_inline()
+  var cursor = from
   respelled = spelled.in_digits(title) catch longer {
     // The reader may have a loose number of its own to show, such as the 2 of "2 dozen eggs".
     var span = longer.span
-    @reader.read(title) catch doubt {
+    @reader.read(title, first_cue, edit cursor) catch doubt {
       if doubt.reason == :loose_number { span = doubt.span }
     }
 
     return @refuse(Doubt { reason: :loose_number, span })
   }
 
-  digits = respelled else return @decide_as_written(title)
+  digits = try respelled
   scan = S.of(digits.text)
-  outcome =
-    @decide_as_written(Title { scan, original: digits.text, start: 0, end: digits.text.size })
+  rewritten = Title { scan, original: digits.text, start: 0, end: digits.text.size }
+  cursor = Cursor {}
+  outcome = @decide_as_written(rewritten, rewritten.cues(edit cursor).first, edit cursor)
   for edit phrase in @reader.found {
     phrase.span = Span {
       start: digits.position_in_title(phrase.span.start),
@@ -47,8 +66,13 @@ pub fn Judge.decide<S: Scan>(edit self, title: Title<S>) -> Outcome {
   outcome
 }
 
-fn Judge.decide_as_written<S: Scan>(edit self, title: Title<S>) -> Outcome {
-  @reader.read(title) catch doubt { return @refuse(doubt) }
+inline fn Judge.decide_as_written<S: Scan>(
+  edit self,
+  title: Title<S>,
+  first_cue: Size,
+  edit cursor: Cursor,
+) -> Outcome {
+  @reader.read(title, first_cue, edit cursor) catch doubt { return @refuse(doubt) }
   total = @combine(title) catch reason { return :review(reason) }
   :total(total)
 }

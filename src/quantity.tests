@@ -3,8 +3,8 @@ import ./units { Kind, Unit }
 
 fn outcome(text: Str) -> Outcome {
   scan = Masks.new(text)
-  var judge = Judge.new()
-  judge.decide(Title { scan, original: text, start: 0, end: text.size })
+  var judge = Judge.new(), cursor = Cursor {}
+  judge.decide(Title { scan, original: text, start: 0, end: text.size }, edit cursor)
 }
 
 fn size(number: Int, unit: Unit) -> Outcome {

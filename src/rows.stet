@@ -1,28 +1,48 @@
 // Turns a batch of input lines into rows of output, one for each.
+import masks
 import ./output { LineNumber, Output }
 import ./quantity { Judge }
-import ./scan { Masks }
-import ./title { Title }
+import ./scan { Masks, Scan }
+import ./title { Cursor, Title }
 
 pub const header = "id\ttotal\tunit\treadable\treview\tspans\n"
 
 // Whole lines of input. With `has_ids`, each starts with an id and a tab.
 pub data Batch { lines: List<u8>, first_line: Size, has_ids: Bool }
 
-pub simd fn rows(batch: Batch) -> List<u8> {
-  text = batch.lines[..]
-  scan = Masks.new(text)
-  is_all_utf8 = text.utf8() is not none
-  var out = Output.new(), judge = Judge.new(), at: Size = 0
-  var line_number = LineNumber.new(batch.first_line)
+// About how much is scanned at a time. With its masks and lists, it fits the fastest cache.
+const piece_bytes = 8192
 
-  while at < text.size {
-    line_end = at + text[at..].find_or_end('\n')
+pub fn rows(batch: Batch) -> List<u8> {
+  var out = Output.new(), scan = Masks.empty(), judge = Judge.new()
+  var line_number = LineNumber.new(batch.first_line), rest = batch.lines[..]
+  while not rest.is_empty() {
+    least = min(piece_bytes, rest.size)
+    size = min(least + rest[least..].find_or_end('\n') + 1, rest.size)
+    scan.scan(rest[..size], batch.has_ids)
+    add_rows(edit out, rest[..size], scan, batch.has_ids, edit judge, edit line_number)
+    rest = rest[size..]
+  }
+
+  out.into_bytes()
+}
+
+simd fn add_rows(
+  edit out: Output,
+  text: [u8],
+  scan: Masks,
+  has_ids: Bool,
+  edit judge: Judge,
+  edit line_number: LineNumber,
+) {
+  var at: Size = 0, cursor = Cursor {}
+  for line_end in scan.line_ends() {
+    if at >= text.size { break }
     end = line_end - Int(line_end > at and text[line_end - 1] == '\r')
 
     var start = at
-    if batch.has_ids {
-      start += text[at..end].find_or_end('\t') + 1
+    if has_ids {
+      start += id_size(scan.folded_text()[at..], end - at) + 1
       out.add_part(text, at, start - 1)
     } else {
       out.add_line_number(edit line_number)
@@ -31,12 +51,12 @@ pub simd fn rows(batch: Batch) -> List<u8> {
     if start > end {
       out.add_reason(:no_title)
       out.add_byte('\n')
-    } else if not is_all_utf8 and text[start..end].utf8() is none {
+    } else if not scan.is_utf8() and text[start..end].utf8() is none {
       out.add_reason(:not_utf8)
       out.add_byte('\n')
     } else {
       title = Title { scan, original: text, start, end }
-      match judge.decide(title) {
+      match judge.decide(title, edit cursor) {
         :total(total) => out.add_total(total)
         :review(reason) => out.add_reason(reason)
       }
@@ -47,6 +67,15 @@ pub simd fn rows(batch: Batch) -> List<u8> {
 
     at = line_end + 1
   }
+}
 
-  out.into_bytes()
+// Returns where a line's first tab is, or else its size. The text is padded past the line's end.
+inline fn id_size(padded: [u8], line_size: Size) -> Size {
+  near = padded[..32]
+  tabs = masks.bitmask_x32(k => near[k] == '\t')
+  if tabs != 0 {
+    min(tabs.trailing_zeros(), line_size)
+  } else {
+    padded[..line_size].find_or_end('\t')
+  }
 }

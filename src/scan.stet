@@ -1,13 +1,21 @@
 // Finds numerals and words with bit masks, which have one bit for each byte of the text.
+import hint
 import masks
-import ./fold { block_size }
-import ./words
+import ./cues
+import ./fold { Folded, block_size }
+import ./positions { Positions }
 
 // What the rules may ask about a text. The tests answer the same questions with plain loops.
 // Positions run up to the original text's size, where there's always a newline.
 pub trait Scan {
   of(text: [u8]) -> Self
   folded_text(self) -> [u8]
+
+  // Where each numeral starts, in order, and then `positions.past_all`.
+  numeral_starts(self) -> [Size]
+
+  // The same for each model label and each word that may be a count. It may list other places too.
+  cue_starts(self) -> [Size]
 
   // The first position from here on where a numeral starts or a line ends.
   next_stop(self, from: Size) -> Size
@@ -28,68 +36,59 @@ pub trait Scan {
   word_start(self, end: Size) -> Size
 }
 
-type Block { stops: u64, cues: u64, number_words: u64, numerals: u64, letters: u64 }
-pub type Masks { folded: List<u8>, blocks: List<Block> }
+type Block { newlines: u64, starts: u64, cues: u64, numerals: u64, letters: u64, ids: u64 }
+
+// It's used for one text after another, to save allocations.
+pub type Masks {
+  folded: Folded = Folded.new(),
+  blocks: List<Block> = [],
+  newlines: Positions = Positions.new(),
+  numerals: Positions = Positions.new(),
+  cues: Positions = Positions.new(),
+}
+
+pub fn Masks.empty() -> Masks { Masks {} }
 
 pub fn Masks.new(text: [u8]) -> Masks {
-  folded = fold.fold(text)
-  blocks = classify(folded)
-  Masks { folded, blocks }
+  var scan = Masks {}
+  scan.scan(text, false)
+  scan
 }
 
-// Returns a bit for each position in a block where `text` starts.
-inline fn starts_of(bytes: [u8], text: Str) -> u64 {
-  var found = u64.max_value()
-  for offset in 0..text.size {
-    found &= masks.bitmask_x64(k => bytes[k + offset] == text[offset])
-  }
+pub fn Masks.is_utf8(self) -> Bool { @folded.is_utf8 }
 
-  found
+// Where each line ends, and then some places past the text.
+pub fn Masks.line_ends(self) -> [Size] { @newlines.all() }
+
+// With `has_ids`, what comes before a line's first tab is left out of the lists.
+pub simd fn Masks.scan(edit self, text: [u8], has_ids: Bool) {
+  @folded.fold(text)
+
+  // The last block is all newlines.
+  last = @folded.bytes.size / block_size - 1
+  padding = Block { newlines: u64.max_value(), starts: 0, cues: 0, numerals: 0, letters: 0, ids: 0 }
+  @blocks.grow_to(last + 1, padding)
+  @blocks[last] = padding
+  classify(@folded.bytes, has_ids, edit @blocks[..last])
+
+  blocks = @blocks[..last]
+  @newlines.list(blocks, 2, block => block.newlines)
+  @numerals.list(blocks, 4, block => block.starts & ~block.ids)
+  @cues.list(blocks, 2, block => block.cues & ~block.ids)
+  @cues.retain(at => cues.is_likely(@folded.bytes, at))
+  @numerals.finish()
+  @cues.finish()
 }
 
-// Returns, for each letter, a bit for each of these groups of words that has it at this offset. A
-// word that ends sooner allows any letter.
-fn groups_by_letter(offset: Size) -> [u8; 32] {
-  var groups: [u8; 32] = [0; 32]
-  for (word, number) in words.number_words {
-    if number == 1 { continue }
-    group = ["th", "t", "f", "s", "e", "n", "d", "h"].find_where(start => word.starts_with(start))
-      else panic("no group for {word}")
+// Moves a mask on by one byte. `before` is the same mask of the block before.
+inline fn shifted(mask: u64, before: u64) -> u64 { (mask <<% 1) | (before >> 63) }
 
-    for letter in 0..32 {
-      if offset >= word.size or word[offset] & 31 == letter { groups[letter] |= u8(1) << group }
-    }
-  }
-
-  groups
-}
-
-const first_letters = groups_by_letter(0)
-const second_letters = groups_by_letter(1)
-const third_letters = groups_by_letter(2)
-const fourth_letters = groups_by_letter(3)
-
-// Finds where four letters all fit one group, which few words but the numbers do. Four shuffles
-// cost far less than comparing with each word.
-inline fn number_word_candidates(bytes: [u8]) -> u64 {
-  masks.bitmask_x64(k => {
-    groups = first_letters[bytes[k] & 31]
-      & second_letters[bytes[k + 1] & 31]
-      & third_letters[bytes[k + 2] & 31]
-      & fourth_letters[bytes[k + 3] & 31]
-
-    groups != 0
-  })
-}
-
-simd fn classify(folded: [u8]) -> List<Block> {
-  var blocks = List<Block>()
-  blocks.reserve(folded.size / block_size)
-
-  // Each of these is the last bit of a mask of the block before.
-  var digit_carry: u64 = 0, word_carry: u64 = 0, numeral_carry: u64 = 0
-  var letter_carry: u64 = 0, x_carry: u64 = 0
-  for at in 0..folded.size - block_size by block_size {
+simd fn classify(folded: [u8], has_ids: Bool, edit blocks: [Block]) {
+  hint.no_inline()
+  var last_digits: u64 = 0, last_words: u64 = 0, last_numerals: u64 = 0
+  var last_letters: u64 = 0, last_xs: u64 = 0, last_open_ids = u64.max_value()
+  for index, edit block in blocks {
+    at = index * block_size
     bytes = folded[at..at + block_size + 4]
     digits = masks.bitmask_x64(k => bytes[k] -% '0' < 10)
     letters = masks.bitmask_x64(k => (bytes[k] -% 'a' < 26) | (bytes[k] >= 128))
@@ -98,37 +97,28 @@ simd fn classify(folded: [u8]) -> List<Block> {
     newlines = masks.bitmask_x64(k => bytes[k] == '\n')
 
     before_digit = masks.bitmask_x64(k => bytes[k + 1] -% '0' < 10)
-    after_digit = (digits <<% 1) | digit_carry
-    after_word = ((letters | points) <<% 1) | word_carry  // The points of "No.5" and "...5"
+    after_digit = shifted(digits, last_digits)
+    after_word = shifted(letters | points, last_words)  // The points of "No.5" and "...5"
     numerals = digits | (before_digit & ((marks & after_digit) | (points & ~after_word)))
-    starts = numerals & ~((numerals <<% 1) | numeral_carry)
+    starts = numerals & ~shifted(numerals, last_numerals)
 
-    cues = starts_of(bytes, "pack")
-      | starts_of(bytes, "model")
-      | starts_of(bytes, "sku")
-      | starts_of(bytes, "mpn")
-      | starts_of(bytes, "#")
+    word_starts = letters & ~shifted(letters, last_letters)
+    xs = word_starts & masks.bitmask_x64(k => bytes[k] == 'x')
+    cue_starts = (cues.candidates(bytes) & (word_starts | shifted(xs, last_xs)))
+      | masks.bitmask_x64(k => bytes[k] == '#')
 
-    word_starts = letters & ~((letters <<% 1) | letter_carry)
-    leading_xs = word_starts & starts_of(bytes, "x")
-    number_words = number_word_candidates(bytes) & (word_starts | (leading_xs <<% 1) | x_carry)
-    blocks.push(Block {
-      stops: starts | newlines,
-      cues: cues | newlines,
-      number_words: number_words | newlines,
-      numerals,
-      letters,
-    })
+    var ids: u64 = 0
+    if has_ids {
+      // Adding one at a line's start carries through its id, and clears those bits.
+      others = ~(newlines | masks.bitmask_x64(k => bytes[k] == '\t'))
+      ids = others & ~(others +% shifted(newlines, last_open_ids))
+      last_open_ids = ids | newlines
+    }
 
-    (letter_carry, x_carry) = (letters >> 63, leading_xs >> 63)
-    (digit_carry, word_carry, numeral_carry) =
-      (digits >> 63, (letters | points) >> 63, numerals >> 63)
+    block = Block { newlines, starts, cues: cue_starts, numerals, letters, ids }
+    (last_digits, last_words, last_numerals) = (digits, letters | points, numerals)
+    (last_letters, last_xs) = (letters, xs)
   }
-
-  // The last block is all newlines.
-  all = u64.max_value()
-  blocks.push(Block { stops: all, cues: all, number_words: all, numerals: 0, letters: 0 })
-  blocks
 }
 
 // Returns the first position from `from` on whose bit is set. The last block ends every search.
@@ -144,14 +134,54 @@ inline fn Masks.first_set(self, from: Size, mask: fn(Block) -> u64) -> Size {
   }
 }
 
+inline fn starts_with_cue(text: [u8]) -> Bool {
+  text is ['\n' | '#', ..]
+    | ['p', 'a', 'c', 'k', ..]
+    | ['m', 'o', 'd', 'e', 'l', ..]
+    | ['s', 'k', 'u', ..]
+    | ['m', 'p', 'n', ..]
+}
+
 pub Masks is Scan {
   fn of(text: [u8]) -> Masks { Masks.new(text) }
-  fn folded_text(self) -> [u8] { @folded }
-  fn next_stop(self, from: Size) -> Size { @first_set(from, block => block.stops) }
-  fn next_cue(self, from: Size) -> Size { @first_set(from, block => block.cues) }
-  fn next_number_word(self, from: Size) -> Size { @first_set(from, block => block.number_words) }
+  fn folded_text(self) -> [u8] { @folded.bytes }
+  fn numeral_starts(self) -> [Size] { @numerals.all() }
+  fn cue_starts(self) -> [Size] { @cues.all() }
+
+  fn next_stop(self, from: Size) -> Size {
+    @first_set(from, block => block.starts | block.newlines)
+  }
+
+  fn next_number_word(self, from: Size) -> Size {
+    @first_set(from, block => block.cues | block.newlines)
+  }
+
   fn numeral_end(self, from: Size) -> Size { @first_set(from, block => ~block.numerals) }
   fn word_end(self, from: Size) -> Size { @first_set(from, block => ~block.letters) }
+
+  // Few titles ask, so this has no mask of its own.
+  fn next_cue(self, from: Size) -> Size {
+    var at = from
+    loop {
+      bytes = @folded.bytes[at..at + 24]
+      var found = u64(masks.bitmask_x16(k => {
+        (first, third) = (bytes[k], bytes[k + 2])
+        ((first == 'p') & (third == 'c'))
+          | ((first == 'm') & ((third == 'd') | (bytes[k + 1] == 'p')))
+          | ((first == 's') & (bytes[k + 1] == 'k'))
+          | (first == '#')
+          | (first == '\n')
+      }))
+
+      while found != 0 {
+        offset = masks.first_set_bit(found)
+        if starts_with_cue(bytes[offset..]) { return at + offset }
+        found = masks.clear_first_set_bit(found)
+      }
+
+      at += 16
+    }
+  }
 
   fn word_start(self, end: Size) -> Size {
     var index = end / block_size

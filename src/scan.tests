@@ -1,9 +1,13 @@
 import ./plain { PlainScan }
+import ./words
 
 fn expect_same_as_plain(text: [u8]) {
   (fast, slow) = (Masks.new(text), PlainScan.new(text))
   expect fast.folded_text()[..text.size + 1] == slow.folded_text()[..text.size + 1]
+  expect fast.is_utf8() == (text.utf8() is not none)
+  expect fast.numeral_starts() == slow.numeral_starts()
   for at in 0..=text.size {
+    expect fast.line_ends().has(at) == (slow.folded_text()[at] == '\n')
     expect fast.next_stop(at) == slow.next_stop(at)
     expect fast.next_cue(at) == slow.next_cue(at)
     expect at <= fast.next_number_word(at) <= slow.next_number_word(at)
@@ -64,4 +68,26 @@ test "the words that have a mask scan as they do plainly, across the edge of a b
 
 test "runs that fill whole blocks scan as they do plainly" {
   expect_same_as_plain(each("a", "7", "7.", " ", "é").repeat(each(0, 63, 64, 65, 128, 200)))
+}
+
+test "every label and every word that may be a count is listed as a cue" {
+  var names = words.number_words.filter(entry => entry.1 > 1).map(entry => entry.0)
+  for (meaning, line) in words.vocabulary {
+    if meaning is :spelled(_) | :double { names.extend(line.words().list()) }
+  }
+
+  labels: List<Str> = ["model", "sku", "mpn", "#"]
+  ending = each("", " ", "pack", "5")
+  for name in names + labels {
+    scan = Masks.new("a {name}{ending}")
+    expect scan.cue_starts().has(2)
+    expect cues.is_label(scan.folded_text(), 2) == labels.has(name)
+  }
+}
+
+test "an id's numerals aren't listed, however long it is, and nor are the last text's" {
+  id = "7 ".repeat(each(0, 1, 31, 32, 33, 70))
+  var scan = Masks.new("1 ".repeat(200))
+  scan.scan("{id}\t5\t6\n{id}\n\n{id}\t8", true)
+  expect scan.numeral_starts() == [id.size + 1, id.size + 3, 3 * id.size + 8, positions.past_all]
 }

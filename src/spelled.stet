@@ -23,9 +23,7 @@ pub fn InDigits.position_in_title(self, at: Size) -> Size {
 }
 
 // Returns none if the title has no count in words.
-pub inline fn in_digits<S: Scan>(title: Title<S>) -> InDigits? {
-  if title.scan.next_number_word(title.start) >= title.end { return none }  // the usual case
-
+pub fn in_digits<S: Scan>(title: Title<S>) -> InDigits? {
   counts = find_counts(title)
   if counts.is_empty() { return none }
 

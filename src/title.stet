@@ -1,4 +1,5 @@
 // One title inside a scanned text, and the words around a position in it.
+import ./cues
 import ./scan { Scan }
 import ./words { Meaning }
 
@@ -12,6 +13,28 @@ pub fn Word.span(self) -> Span { Span { start: @start, end: @end } }
 
 // A tab, a carriage return or a newline is on each side, so no word or numeral crosses its ends.
 pub data Title<S> { scan: read S, original: [u8], start: Size, end: Size }
+
+// How far the titles so far have got through a scan's lists of numerals and cues.
+pub data Cursor { numeral: Size = 0, cue: Size = 0 }
+
+// Where a title's search for cues has to start, and whether it may have a count in words.
+pub data Cues { first: Size, has_words: Bool }
+
+pub inline fn Title.cues<S: Scan>(self, edit cursor: Cursor) -> Cues {
+  starts = @scan.cue_starts()
+  if starts[cursor.cue] >= @end { return Cues { first: @end, has_words: false } }
+
+  while starts[cursor.cue] < @start { cursor.cue += 1 }
+  first = starts[cursor.cue]
+  var has_words = false
+  while starts[cursor.cue] < @end {
+    has_words |= not cues.is_label(@scan.folded_text(), starts[cursor.cue])
+    cursor.cue += 1
+  }
+
+  // "Pack" only matters beside one of those words, and it may come before the first.
+  Cues { first: if has_words { @scan.next_cue(@start) } else { first }, has_words }
+}
 
 pub inline fn Title.byte<S: Scan>(self, at: Size) -> u8 { @scan.folded_text()[at] }
 
