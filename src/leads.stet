@@ -57,7 +57,7 @@ fn cue_of_x<S: Scan>(title: Title<S>, x: Word) -> Cue {
 }
 
 // Whether a hyphen ties the number to a few capitals, as in XR-500L but not Oil-500ml.
-fn is_in_code<S: Scan>(title: Title<S>, at: Size) -> Bool {
+pub fn is_in_code<S: Scan>(title: Title<S>, at: Size) -> Bool {
   if title.byte_before(at) != '-' { return false }
   word = title.word_before(at)
   if word.end < at - 1 or word.start == word.end { return false }

@@ -1,6 +1,6 @@
 // Reads a run of digits and marks as an exact number, and converts it to the smallest unit.
 import ./review { Reason }
-import ./units { Amount }
+import ./units { Amount, Unit }
 
 // The number top / bottom.
 pub data Number { top: Amount, bottom: Amount = 1 }
@@ -74,6 +74,37 @@ fn append_digits(start: Int, digits: [u8]) -> Int {
 }
 
 fn positive(value: Int) -> Amount { Amount.of(value) else fail Reason.unclear_number }
+
+// Reads eight digits at once. The first is in the lowest byte, and a zero byte counts as a 0.
+inline fn eight_digits(bytes: u64) -> Int {
+  pairs = ((bytes & 0x0f0f_0f0f_0f0f_0f0f) *% (10 * (1 << 8) + 1)) >> 8
+  fours = ((pairs & 0x00ff_00ff_00ff_00ff) *% (100 * (1 << 16) + 1)) >> 16
+  Int(((fours & 0x0000_ffff_0000_ffff) *% (10_000 * (1 << 32) + 1)) >> 32)
+}
+
+// `parse` for the first `size` of eight bytes, which are digits. It's none for zero, or for more.
+pub inline fn short_whole(bytes: u64, size: Size) -> Amount? {
+  if not (1 <= size <= 8) { return none }
+  Amount.of(eight_digits(bytes <<% (64 - 8 * size)))
+}
+
+// `parse` for a numeral of `size` bytes that starts with `whole_size` digits, in hundredths. It's
+// none unless that's up to five digits and two decimals, which is read the same for any unit.
+pub inline fn short_hundredths(bytes: u64, whole_size: Size, size: Size) -> Amount? {
+  rest_size = size - whole_size
+  if not (1 <= whole_size <= 5 and 0 <= rest_size <= 3) { return none }
+
+  rest = (bytes >> (8 * whole_size)) & ((u64(1) << (8 * rest_size)) - 1)
+  if rest & 0xff == '/' { return none }
+  Amount.of(eight_digits(((bytes <<% (64 - 8 * whole_size)) >> 16) | ((rest >> 8) <<% 48)))
+}
+
+// Returns how much this many hundredths of a unit are, or none if that doesn't fit.
+pub inline fn hundredths_of(hundredths: Amount, unit: Unit) -> Amount? {
+  claim if result is some(amount) { amount * 100 == hundredths * unit.amount }
+
+  hundredths.checked_mul(unit.hundredth)
+}
 
 // Returns how much this number of units is, where one of them is `unit`.
 pub fn Number.times(self, unit: Amount) -> Amount {

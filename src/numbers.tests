@@ -1,5 +1,3 @@
-import ./units { Unit }
-
 fn in_thousandths(numeral: Str, likely: Likely) -> Int { parse(numeral, likely).times(1000) }
 
 test in_thousandths {
@@ -42,4 +40,14 @@ type Hundredths = Int where 1 <= it <= 200_000
 test "two decimals are exact in every unit" (hundredths: Hundredths, unit: Unit, comma: Bool) {
   numeral = "{hundredths / 100}{if comma { "," } else { "." }}{(hundredths % 100).zero_pad(2)}"
   expect parse(numeral, :decimals).times(unit.amount) == hundredths * (unit.amount / 100)
+}
+
+test "a short numeral is read in one step as it is digit by digit" (whole: u16, tail: u8) {
+  decimals = each("", ".{tail % 10}", ",{(tail % 100).zero_pad(2)}")
+  numeral = "{whole}{decimals}"
+  bytes = "{numeral}g 123456".bytes.load_le64(0)
+  whole_size = "{whole}".size
+  parsed: Int? = parse(numeral, each(Likely.all)).times(100) catch _ { none }
+  expect short_hundredths(bytes, whole_size, numeral.size) == parsed
+  expect short_whole(bytes, whole_size) == Amount.of(whole)
 }

@@ -1,4 +1,5 @@
 // Finds the phrases of a title that state a quantity, such as "2 x 6 cans" and "330ml".
+import hint
 import ./codes
 import ./counts { Count, Level }
 import ./leads
@@ -11,6 +12,7 @@ import ./terms { Term }
 import ./title { Cursor, Span, Title, Word }
 import ./totals { Measure }
 import ./units { Amount }
+import ./usual
 
 pub data Phrase { span: Span, count: Count? = none, measure: Measure? = none }
 
@@ -89,15 +91,21 @@ pub inline fn Reader.read<S: Scan>(
   @found.clear()
   @suspect = none
   @code_end = title.start
-  numerals = title.scan.numeral_starts()
+  seen = title.scan.glances()
   var cue = first_cue, end = title.start
   loop {
-    while numerals[cursor.numeral] < end { cursor.numeral += 1 }
-    numeral = numerals[cursor.numeral]
-    if min(numeral, cue) >= title.end { break }
+    while seen[cursor.numeral].start < end { cursor.numeral += 1 }
+    glance = seen[cursor.numeral]
+    if min(glance.start, cue) >= title.end { break }
 
-    end = if numeral < cue {
-      @read_phrase(title, numeral)
+    end = if glance.start < cue {
+      cursor.numeral += 1
+      if usual.read(title, glance) is some(phrase) {
+        if phrase.count is not none or phrase.measure is not none { @found.push(phrase) }
+        phrase.span.end
+      } else {
+        @read_phrase(title, glance.start)
+      }
     } else if title.byte(cue) == 'p' {
       @read_spelled(title, cue)
     } else {
@@ -114,6 +122,7 @@ pub inline fn Reader.read<S: Scan>(
 
 // Reads from the numeral at `at`, and returns how far it got.
 fn Reader.read_phrase<S: Scan>(edit self, title: Title<S>, at: Size) -> Size {
+  hint.no_inline()
   lead = leads.read(title, at, @code_end)
   if lead.cue == :model { return pass_model_number(title, at) }
 
@@ -219,7 +228,7 @@ fn pass_model_number<S: Scan>(title: Title<S>, start: Size) -> Size {
   end
 }
 
-fn with_scope<S: Scan>(title: Title<S>, phrase: Phrase) -> Phrase {
+pub fn with_scope<S: Scan>(title: Title<S>, phrase: Phrase) -> Phrase {
   (scope, span) = scopes.read(title, phrase.span)
   match (phrase.count, phrase.measure) {
     (none, some(measure)) => Phrase { span, measure: Measure { ..measure, scope } }

@@ -1,6 +1,7 @@
 // The plain scan, which looks at one byte at a time, and the rows that the rules make from it. The
-// fast code has to agree with both.
+// fast code has to agree with both. Its glances have no facts, so no phrase takes a shortcut.
 import ./fold
+import ./glances { Glance }
 import ./positions
 import ./quantity { Judge }
 import ./rows { Batch }
@@ -9,7 +10,7 @@ import ./title { Cursor, Title }
 import ./totals { Total }
 import ./words
 
-pub type PlainScan { folded: List<u8>, numerals: List<Size> = [], cues: List<Size> = [] }
+pub type PlainScan { folded: List<u8>, numerals: List<Glance> = [], cues: List<Size> = [] }
 
 pub fn PlainScan.new(text: [u8]) -> PlainScan {
   var folded = List<u8>()
@@ -26,11 +27,14 @@ pub fn PlainScan.new(text: [u8]) -> PlainScan {
   folded.grow_by(64, '\n')
   var scan = PlainScan { folded }
   for at in 0..text.size {
-    if scan.is_numeral(at) and not scan.is_numeral(at - 1) { scan.numerals.push(at) }
+    if scan.is_numeral(at) and not scan.is_numeral(at - 1) {
+      scan.numerals.push(Glance { start: at })
+    }
+
     scan.cues.push(at)  // so that no title is spared a search
   }
 
-  scan.numerals.push(positions.past_all)
+  scan.numerals.push(Glance { start: positions.past_all })
   scan.cues.push(positions.past_all)
   scan
 }
@@ -57,7 +61,7 @@ fn PlainScan.next_of(self, from: Size, texts: [Str]) -> Size {
 pub PlainScan is Scan {
   fn of(text: [u8]) -> PlainScan { PlainScan.new(text) }
   fn folded_text(self) -> [u8] { @folded }
-  fn numeral_starts(self) -> [Size] { @numerals }
+  fn glances(self) -> [Glance] { @numerals }
   fn cue_starts(self) -> [Size] { @cues }
 
   fn next_stop(self, from: Size) -> Size {

@@ -3,6 +3,7 @@ import hint
 import masks
 import ./cues
 import ./fold { Folded, block_size }
+import ./glances { Glance }
 import ./positions { Positions }
 
 // What the rules may ask about a text. The tests answer the same questions with plain loops.
@@ -11,10 +12,11 @@ pub trait Scan {
   of(text: [u8]) -> Self
   folded_text(self) -> [u8]
 
-  // Where each numeral starts, in order, and then `positions.past_all`.
-  numeral_starts(self) -> [Size]
+  // A glance at each numeral, in order, and then one that starts at `positions.past_all`.
+  glances(self) -> [Glance]
 
-  // The same for each model label and each word that may be a count. It may list other places too.
+  // Where each model label and each word that may be a count starts, and then `positions.past_all`.
+  // It may list other places too.
   cue_starts(self) -> [Size]
 
   // The first position from here on where a numeral starts or a line ends.
@@ -45,6 +47,7 @@ pub type Masks {
   newlines: Positions = Positions.new(),
   numerals: Positions = Positions.new(),
   cues: Positions = Positions.new(),
+  seen: List<Glance> = [],  // one for each of `numerals`, and then room for more
 }
 
 pub fn Masks.empty() -> Masks { Masks {} }
@@ -78,6 +81,9 @@ pub simd fn Masks.scan(edit self, text: [u8], has_ids: Bool) {
   @cues.retain(at => cues.is_likely(@folded.bytes, at))
   @numerals.finish()
   @cues.finish()
+
+  @seen.grow_to(@numerals.count, Glance { start: 0 })
+  glances.take_all(@folded.bytes, @numerals.all(), edit @seen[..@numerals.count])
 }
 
 // Moves a mask on by one byte. `before` is the same mask of the block before.
@@ -145,7 +151,7 @@ inline fn starts_with_cue(text: [u8]) -> Bool {
 pub Masks is Scan {
   fn of(text: [u8]) -> Masks { Masks.new(text) }
   fn folded_text(self) -> [u8] { @folded.bytes }
-  fn numeral_starts(self) -> [Size] { @numerals.all() }
+  fn glances(self) -> [Glance] { @seen[..@numerals.count] }
   fn cue_starts(self) -> [Size] { @cues.all() }
 
   fn next_stop(self, from: Size) -> Size {

@@ -239,6 +239,8 @@ pub inline fn entry_of(key: u64) -> EntryId {
   id * u16(index.keys[id] == key)
 }
 
+pub inline fn meaning_of_entry(id: EntryId) -> Meaning { index.meanings[id] }
+
 // Looks up the first `size` bytes of `text`, which has to be padded so that eight can be loaded.
 pub inline fn look_up(text: [u8], size: Size) -> Meaning {
   id = entry_of(key_of(text.load_le64(0), min(size, key_size + 1)))
