@@ -100,7 +100,7 @@ pub inline fn Reader.read<S: Scan>(
 
     end = if glance.start < cue {
       cursor.numeral += 1
-      if usual.read(title, glance) is some(phrase) {
+      if usual.read(title, seen, cursor.numeral - 1, end) is some(phrase) {
         if phrase.count is not none or phrase.measure is not none { @found.push(phrase) }
         phrase.span.end
       } else {

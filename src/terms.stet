@@ -154,7 +154,7 @@ fn is_nutrient_next<S: Scan>(title: Title<S>, at: Size) -> Bool {
 }
 
 // "Sugar free" and "fat-free" describe the product, and state no amount.
-fn is_free_of<S: Scan>(title: Title<S>, nutrient: Word) -> Bool {
+pub fn is_free_of<S: Scan>(title: Title<S>, nutrient: Word) -> Bool {
   title.is_any(nutrient.span(), ["sugar", "fat", "caffeine"])
     and title.is_any(title.word_after(title.skip_hyphens(nutrient.end)).span(), ["free"])
 }
