@@ -1,5 +1,6 @@
 // Decides one title's total, or why it needs review.
 import hint
+import masks
 import ./counts { Count }
 import ./numbers { Number }
 import ./phrases { Doubt, Phrase }
@@ -83,7 +84,53 @@ fn Judge.refuse(edit self, doubt: Doubt) -> Outcome {
   :review(doubt.reason)
 }
 
-fn Judge.combine<S: Scan>(edit self, title: Title<S>) -> Total {
+// Gives what `combine_any` would, and has shortcuts for up to two phrases.
+inline fn Judge.combine<S: Scan>(edit self, title: Title<S>) -> Total {
+  match @reader.found {
+    [] => fail Reason.no_quantity
+    [only] => match (only.count, only.measure) {
+      (none, some(size)) => return totals.of_size(size)
+      (some(count), none) => return totals.of_count(count)
+      (some(count), some(size)) if not count.is_multipack => {
+        return totals.of_count_and_size(count, size)
+      }
+      else => {}
+    }
+    [first, second] if not joins_products(title, first, second) => {
+      match (first.count, first.measure, second.count, second.measure) {
+        (none, some(a), none, some(b)) => return totals.of_sizes(beside(a, b), beside(b, a))
+        (some(count), none, none, some(size)) if size.unit != :milligram => {
+          return totals.of_count_and_size(settled(title, count, size, second.span), size)
+        }
+        (none, some(size), some(count), none) if size.unit != :milligram => {
+          return totals.of_count_and_size(settled(title, count, size, first.span), size)
+        }
+        else => {}
+      }
+    }
+    else => {}
+  }
+
+  @combine_any(title)
+}
+
+// `read_ounces_as_fluid`, for one of two sizes.
+inline fn beside(size: Measure, other: Measure) -> Measure {
+  if (size.unit == :ounce) & (other.unit.kind == :volume) { as_fluid(size) } else { size }
+}
+
+// `settle_multipacks`, for one count and one size.
+inline fn settled<S: Scan>(title: Title<S>, count: Count, size: Measure, span: Span) -> Count {
+  is_in_doubt = count.is_multipack & (size.unit.kind == :weight)
+  if is_in_doubt and scopes.hints_at_each(title, span) {
+    Count { ..count, is_multipack: false }
+  } else {
+    count
+  }
+}
+
+fn Judge.combine_any<S: Scan>(edit self, title: Title<S>) -> Total {
+  hint.no_inline()
   drop_strengths(edit @reader.found)
   if is_bundle(title, @reader.found) { fail Reason.bundle }
 
@@ -110,25 +157,38 @@ fn drop_strengths(edit found: List<Phrase>) {
 // sizes mustn't pass for one size stated twice, nor a gift's count for the number of packs.
 fn is_bundle<S: Scan>(title: Title<S>, found: [Phrase]) -> Bool {
   for index in 1..found.size {
-    (before, after) = (found[index - 1], found[index])
-    gap = title.slice(min(before.span.end, after.span.start), after.span.start)
-    if gap.all(byte => byte is ' ' | ',' | '(' | ')') { continue }  // the usual case
-    if gap.has('+') { return true }
-
-    // "500g Salt & Vinegar, 6 pack" is one product.
-    is_alike = (before.measure is not none and after.measure is not none)
-      or (before.count is not none and after.count is not none)
-
-    var ends_with_joiner = false
-    for word in gap.words() {
-      ends_with_joiner = is_joiner(word)
-      if ends_with_joiner and is_alike { return true }
-    }
-
-    if ends_with_joiner { return true }
+    if joins_products(title, found[index - 1], found[index]) { return true }
   }
 
   false
+}
+
+inline fn joins_products<S: Scan>(title: Title<S>, before: Phrase, after: Phrase) -> Bool {
+  start = min(before.span.end, after.span.start)
+  size = after.span.start - start
+
+  // Every joiner has a plus sign, an ampersand or a letter, and the usual gap has none.
+  near = title.slice(start, start + 16)
+  signs = masks.bitmask_x16(k => (near[k] == '+') | (near[k] == '&') | (near[k] -% 'a' < 26))
+  if signs.trailing_zeros() >= size { return false }
+
+  // "500g Salt & Vinegar, 6 pack" is one product.
+  is_alike = (before.measure is not none and after.measure is not none)
+    or (before.count is not none and after.count is not none)
+
+  has_joiner(title.slice(start, after.span.start), is_alike)
+}
+
+fn has_joiner(gap: [u8], is_alike: Bool) -> Bool {
+  if gap.has('+') { return true }
+
+  var ends_with_joiner = false
+  for word in gap.words() {
+    ends_with_joiner = is_joiner(word)
+    if ends_with_joiner and is_alike { return true }
+  }
+
+  ends_with_joiner
 }
 
 fn is_joiner(word: [u8]) -> Bool {
@@ -157,12 +217,11 @@ fn read_ounces_as_fluid(edit measures: [Measure]) {
   if not measures.any(measure => measure.unit.kind == :volume) { return }
 
   for edit measure in measures {
-    if measure.unit != :ounce { continue }
-    ounces = Number { top: measure.amount, bottom: Unit.ounce.amount }
-    measure = Measure {
-      ..measure,
-      amount: ounces.times(Unit.fluid_ounce.amount),
-      unit: :fluid_ounce,
-    }
+    if measure.unit == :ounce { measure = as_fluid(measure) }
   }
+}
+
+fn as_fluid(ounces: Measure) -> Measure {
+  number = Number { top: ounces.amount, bottom: Unit.ounce.amount }
+  Measure { ..ounces, amount: number.times(Unit.fluid_ounce.amount), unit: :fluid_ounce }
 }

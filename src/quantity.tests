@@ -1,3 +1,4 @@
+import ./samples
 import ./scan { Masks }
 import ./units { Kind, Unit }
 
@@ -386,5 +387,19 @@ test "what a product is free of doesn't hide its weight, and what it has isn't i
   ] {
     expect outcome("Shake {grams % 100}g {fact}, 6 x 330ml") == size(1980, :milliliter)
     expect outcome("12 bars of {grams % 100}g {fact}") == items(12)
+  }
+}
+
+test "up to two phrases are combined as any number would be" (seed: u64) {
+  for text in samples.catalog(seed, 60, false).lines() {
+    scan = Masks.new(text)
+    title = Title { scan, original: text, start: 0, end: text.size }
+    var judge = Judge.new(), cursor = Cursor {}
+    judge.reader.read(title, title.cues(edit cursor).first, edit cursor) catch _ { continue }
+
+    var other = copy judge
+    by_shortcut = "{judge.combine(title)}" catch reason { reason.name }
+    expect by_shortcut == ("{other.combine_any(title)}" catch reason { reason.name })
+    expect judge.evidence() == other.evidence()
   }
 }

@@ -186,3 +186,42 @@ pub fn total(stated_counts: [Count], measures: [Measure]) -> Total {
   if not is_scope_clear(items, is_multipack, measures, least.amount) { fail Reason.each_or_total }
   size
 }
+
+// Most titles have one count, one size, one of each or two sizes. These give `total`'s answer for
+// each of those, with no lists.
+
+fn total_of_listed_sizes(a: Measure, b: Measure) -> Total { total([], [a, b]) }
+fn total_of_listed_pair(count: Count, size: Measure) -> Total { total([count], [size]) }
+
+pub inline fn of_count(count: Count) -> Total {
+  tested claim result == total([count], [])
+
+  Total { amount: count.number, kind: :items }
+}
+
+pub inline fn of_size(size: Measure) -> Total {
+  tested claim result == total([], [size])
+
+  Total { amount: size.amount, kind: size.unit.kind }
+}
+
+pub inline fn of_sizes(a: Measure, b: Measure) -> Total {
+  tested claim same as total_of_listed_sizes
+
+  if not agree(a, b) { fail Reason.conflicting_sizes }
+  amount = if b.unit.scale < a.unit.scale { b.amount } else { a.amount }
+  Total { amount, kind: a.unit.kind }
+}
+
+pub inline fn of_count_and_size(count: Count, size: Measure) -> Total {
+  tested claim same as total_of_listed_pair
+
+  if size.scope == :whole_package { return Total { amount: size.amount, kind: size.unit.kind } }
+
+  amount = numbers.product(size.amount, count.number)
+  may_be_of_all = (count.is_multipack & (size.unit.kind == :weight))
+    | ((count.number > 1) & ((count.level is :piece | :overall) | (size.scope == :maybe_whole)))
+
+  if may_be_of_all & (size.scope != :each_item) { fail Reason.each_or_total }
+  Total { amount, kind: size.unit.kind }
+}

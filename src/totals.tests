@@ -66,3 +66,18 @@ test "the order of counts and sizes doesn't matter" (
 fn outcome(stated: [Count], measures: [Measure]) -> Text {
   "{total(stated, measures)}" catch reason { "{reason}" }
 }
+
+test "the shortcuts agree with the lists, on sizes that are often close" (
+  counted: (Near, Level, Bool),
+  first: (Near, Unit, Scope),
+  second: (Near, Unit, Scope),
+) {
+  stated = Count { number: counted.0 + 1, level: counted.1, is_multipack: counted.2 }
+  amounts = [100, 102, 200, Int.max_value()]
+  a = Measure { amount: amounts[first.0], unit: first.1, scope: first.2 }
+  b = Measure { amount: amounts[second.0], unit: second.1, scope: second.2 }
+  expect "{of_count(stated)}" == outcome([stated], [])
+  expect "{of_size(a)}" == outcome([], [a])
+  expect ("{of_sizes(a, b)}" catch reason { "{reason}" }) == outcome([], [a, b])
+  expect ("{of_count_and_size(stated, a)}" catch reason { "{reason}" }) == outcome([stated], [a])
+}
