@@ -76,27 +76,26 @@ fn append_digits(start: Int, digits: [u8]) -> Int {
 fn positive(value: Int) -> Amount { Amount.of(value) else fail Reason.unclear_number }
 
 // Reads eight digits at once. The first is in the lowest byte, and a zero byte counts as a 0.
-inline fn eight_digits(bytes: u64) -> Int {
+inline fn eight_digits(bytes: u64) -> u64 {
   pairs = ((bytes & 0x0f0f_0f0f_0f0f_0f0f) *% (10 * (1 << 8) + 1)) >> 8
   fours = ((pairs & 0x00ff_00ff_00ff_00ff) *% (100 * (1 << 16) + 1)) >> 16
-  Int(((fours & 0x0000_ffff_0000_ffff) *% (10_000 * (1 << 32) + 1)) >> 32)
+  ((fours & 0x0000_ffff_0000_ffff) *% (10_000 * (1 << 32) + 1)) >> 32
 }
 
-// `parse` for the first `size` of eight bytes, which are digits. It's none for zero, or for more.
-pub inline fn short_whole(bytes: u64, size: Size) -> Amount? {
-  if not (1 <= size <= 8) { return none }
-  Amount.of(eight_digits(bytes <<% (64 - 8 * size)))
-}
+// `parse` with no branch, for a numeral that's the first `size` of seven bytes. It reads up to five
+// digits, and `in_hundredths` two decimals as well, which mean the same for any unit. It returns 0
+// for anything else.
+pub inline fn short(bytes: u64, size: Size, in_hundredths: Bool) -> u64 {
+  // Of a numeral's bytes, only the digits have this bit.
+  numeral = bytes & ~(u64.max_value() <<% (8 * min(size, 7)))
+  whole_size = min((~numeral & 0x1010_1010_1010_1010).trailing_zeros() >> 3, 7)
+  whole = numeral <<% 8 <<% (56 - 8 * whole_size)
+  rest = numeral >> (8 * whole_size)
+  digits = if in_hundredths { (whole >> 16) | ((rest >> 8) <<% 48) } else { whole }
 
-// `parse` for a numeral of `size` bytes that starts with `whole_size` digits, in hundredths. It's
-// none unless that's up to five digits and two decimals, which is read the same for any unit.
-pub inline fn short_hundredths(bytes: u64, whole_size: Size, size: Size) -> Amount? {
-  rest_size = size - whole_size
-  if not (1 <= whole_size <= 5 and 0 <= rest_size <= 3) { return none }
-
-  rest = (bytes >> (8 * whole_size)) & ((u64(1) << (8 * rest_size)) - 1)
-  if rest & 0xff == '/' { return none }
-  Amount.of(eight_digits(((bytes <<% (64 - 8 * whole_size)) >> 16) | ((rest >> 8) <<% 48)))
+  most_rest = if in_hundredths { 3 } else { 0 }
+  is_short = (whole_size >= 1) & (whole_size <= 5) & (size <= min(whole_size + most_rest, 7))
+  if is_short & (rest & 0xff != '/') { eight_digits(digits) } else { 0 }
 }
 
 // Returns how much this many hundredths of a unit are, or none if that doesn't fit.

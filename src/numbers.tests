@@ -46,8 +46,12 @@ test "a short numeral is read in one step as it is digit by digit" (whole: u16, 
   decimals = each("", ".{tail % 10}", ",{(tail % 100).zero_pad(2)}")
   numeral = "{whole}{decimals}"
   bytes = "{numeral}g 123456".bytes.load_le64(0)
-  whole_size = "{whole}".size
-  parsed: Int? = parse(numeral, each(Likely.all)).times(100) catch _ { none }
-  expect short_hundredths(bytes, whole_size, numeral.size) == parsed
-  expect short_whole(bytes, whole_size) == Amount.of(whole)
+  parsed = parse(numeral, each(Likely.all)).times(100) catch _ { 0 }
+  expect short(bytes, numeral.size, true) == (if numeral.size <= 7 { parsed } else { 0 })
+  expect short(bytes, numeral.size, false) == (if decimals.is_empty() { whole } else { 0 })
+}
+
+test "other numerals are left to `parse`" {
+  numeral = each("123456", "12345678", "1.500", "1/2", "1.2.3", ".5")
+  expect short("{numeral}g 123456".bytes.load_le64(0), numeral.size, each(false, true)) == 0
 }

@@ -91,21 +91,16 @@ pub inline fn Reader.read<S: Scan>(
   @found.clear()
   @suspect = none
   @code_end = title.start
-  seen = title.scan.glances()
+  starts = title.scan.numeral_starts()
   var cue = first_cue, end = title.start
   loop {
-    while seen[cursor.numeral].start < end { cursor.numeral += 1 }
-    glance = seen[cursor.numeral]
-    if min(glance.start, cue) >= title.end { break }
+    while starts[cursor.numeral] < end { cursor.numeral += 1 }
+    (index, start) = (cursor.numeral, starts[cursor.numeral])
+    if min(start, cue) >= title.end { break }
 
-    end = if glance.start < cue {
+    end = if start < cue {
       cursor.numeral += 1
-      if usual.read(title, seen, cursor.numeral - 1, end) is some(phrase) {
-        if phrase.count is not none or phrase.measure is not none { @found.push(phrase) }
-        phrase.span.end
-      } else {
-        @read_phrase(title, glance.start)
-      }
+      usual.read(title, index, start, end, edit @found) else @read_phrase(title, start)
     } else if title.byte(cue) == 'p' {
       @read_spelled(title, cue)
     } else {

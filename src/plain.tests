@@ -10,7 +10,12 @@ import ./title { Cursor, Title }
 import ./totals { Total }
 import ./words
 
-pub type PlainScan { folded: List<u8>, numerals: List<Glance> = [], cues: List<Size> = [] }
+pub type PlainScan {
+  folded: List<u8>,
+  numerals: List<Size> = [],
+  seen: List<Glance> = [],
+  cues: List<Size> = [],
+}
 
 pub fn PlainScan.new(text: [u8]) -> PlainScan {
   var folded = List<u8>()
@@ -27,14 +32,13 @@ pub fn PlainScan.new(text: [u8]) -> PlainScan {
   folded.grow_by(64, '\n')
   var scan = PlainScan { folded }
   for at in 0..text.size {
-    if scan.is_numeral(at) and not scan.is_numeral(at - 1) {
-      scan.numerals.push(Glance { start: at })
-    }
+    if scan.is_numeral(at) and not scan.is_numeral(at - 1) { scan.numerals.push(at) }
 
     scan.cues.push(at)  // so that no title is spared a search
   }
 
-  scan.numerals.push(Glance { start: positions.past_all })
+  scan.numerals.push(positions.past_all)
+  scan.seen = List.filled(scan.numerals.size, 0)
   scan.cues.push(positions.past_all)
   scan
 }
@@ -61,7 +65,8 @@ fn PlainScan.next_of(self, from: Size, texts: [Str]) -> Size {
 pub PlainScan is Scan {
   fn of(text: [u8]) -> PlainScan { PlainScan.new(text) }
   fn folded_text(self) -> [u8] { @folded }
-  fn glances(self) -> [Glance] { @numerals }
+  fn numeral_starts(self) -> [Size] { @numerals }
+  fn glances(self) -> [Glance] { @seen }
   fn cue_starts(self) -> [Size] { @cues }
 
   fn next_stop(self, from: Size) -> Size {

@@ -10,6 +10,9 @@ pub const past_all: Size = 1 << 56
 pub fn Positions.new() -> Positions { Positions {} }
 pub inline fn Positions.all(self) -> [Size] { @items[..@count] }
 
+// The positions, and then leftovers up to a multiple of `step`.
+pub fn Positions.padded(self, step: Size) -> [Size] { @items[..@count.round_up(step)] }
+
 // Replaces the list with the set bits of each block's mask. The first `usual` of a block are stored
 // whether or not they're there, since a loop that ended at the last one would often be
 // mispredicted.

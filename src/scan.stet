@@ -12,7 +12,10 @@ pub trait Scan {
   of(text: [u8]) -> Self
   folded_text(self) -> [u8]
 
-  // A glance at each numeral, in order, and then one that starts at `positions.past_all`.
+  // Where each numeral starts, in order, and then `positions.past_all`.
+  numeral_starts(self) -> [Size]
+
+  // A glance at each of those numerals.
   glances(self) -> [Glance]
 
   // Where each model label and each word that may be a count starts, and then `positions.past_all`.
@@ -38,7 +41,15 @@ pub trait Scan {
   word_start(self, end: Size) -> Size
 }
 
-type Block { newlines: u64, starts: u64, cues: u64, numerals: u64, letters: u64, ids: u64 }
+pub data Block {
+  newlines: u64 = 0,
+  starts: u64 = 0,  // of numerals
+  cues: u64 = 0,
+  numerals: u64 = 0,
+  letters: u64 = 0,
+  gaps: u64 = 0,  // spaces, and the marks that the rules may cross on their way to a word
+  ids: u64 = 0,
+}
 
 // It's used for one text after another, to save allocations.
 pub type Masks {
@@ -69,7 +80,7 @@ pub simd fn Masks.scan(edit self, text: [u8], has_ids: Bool) {
 
   // The last block is all newlines.
   last = @folded.bytes.size / block_size - 1
-  padding = Block { newlines: u64.max_value(), starts: 0, cues: 0, numerals: 0, letters: 0, ids: 0 }
+  padding = Block { newlines: u64.max_value() }
   @blocks.grow_to(last + 1, padding)
   @blocks[last] = padding
   classify(@folded.bytes, has_ids, edit @blocks[..last])
@@ -79,11 +90,12 @@ pub simd fn Masks.scan(edit self, text: [u8], has_ids: Bool) {
   @numerals.list(blocks, 4, block => block.starts & ~block.ids)
   @cues.list(blocks, 2, block => block.cues & ~block.ids)
   @cues.retain(at => cues.is_likely(@folded.bytes, at))
-  @numerals.finish()
   @cues.finish()
+  @numerals.finish()
 
-  @seen.grow_to(@numerals.count, Glance { start: 0 })
-  glances.take_all(@folded.bytes, @numerals.all(), edit @seen[..@numerals.count])
+  starts = @numerals.padded(glances.lanes)
+  @seen.grow_to(starts.size, 0)
+  glances.take_all(@folded.bytes, @blocks, starts, edit @seen[..starts.size])
 }
 
 // Moves a mask on by one byte. `before` is the same mask of the block before.
@@ -101,6 +113,7 @@ simd fn classify(folded: [u8], has_ids: Bool, edit blocks: [Block]) {
     points = masks.bitmask_x64(k => bytes[k] == '.')
     marks = masks.bitmask_x64(k => (bytes[k] == ',') | (bytes[k] == '/')) | points
     newlines = masks.bitmask_x64(k => bytes[k] == '\n')
+    gaps = masks.bitmask_x64(k => (bytes[k] == ' ') | (bytes[k] -% '-' < 3) | (bytes[k] == ':'))
 
     before_digit = masks.bitmask_x64(k => bytes[k + 1] -% '0' < 10)
     after_digit = shifted(digits, last_digits)
@@ -121,7 +134,7 @@ simd fn classify(folded: [u8], has_ids: Bool, edit blocks: [Block]) {
       last_open_ids = ids | newlines
     }
 
-    block = Block { newlines, starts, cues: cue_starts, numerals, letters, ids }
+    block = Block { newlines, starts, cues: cue_starts, numerals, letters, gaps, ids }
     (last_digits, last_words, last_numerals) = (digits, letters | points, numerals)
     (last_letters, last_xs) = (letters, xs)
   }
@@ -151,7 +164,8 @@ inline fn starts_with_cue(text: [u8]) -> Bool {
 pub Masks is Scan {
   fn of(text: [u8]) -> Masks { Masks.new(text) }
   fn folded_text(self) -> [u8] { @folded.bytes }
-  fn glances(self) -> [Glance] { @seen[..@numerals.count] }
+  fn numeral_starts(self) -> [Size] { @numerals.all() }
+  fn glances(self) -> [Glance] { @seen }
   fn cue_starts(self) -> [Size] { @cues.all() }
 
   fn next_stop(self, from: Size) -> Size {

@@ -1,13 +1,11 @@
 import ./plain { PlainScan }
 import ./words
 
-fn starts(seen: [Glance]) -> List<Size> { seen.map(glance => glance.start) }
-
 fn expect_same_as_plain(text: [u8]) {
   (fast, slow) = (Masks.new(text), PlainScan.new(text))
   expect fast.folded_text()[..text.size + 1] == slow.folded_text()[..text.size + 1]
   expect fast.is_utf8() == (text.utf8() is not none)
-  expect starts(fast.glances()) == starts(slow.glances())
+  expect fast.numeral_starts() == slow.numeral_starts()
   for at in 0..=text.size {
     expect fast.line_ends().has(at) == (slow.folded_text()[at] == '\n')
     expect fast.next_stop(at) == slow.next_stop(at)
@@ -91,5 +89,5 @@ test "an id's numerals aren't listed, however long it is, and nor are the last t
   id = "7 ".repeat(each(0, 1, 31, 32, 33, 70))
   var scan = Masks.new("1 ".repeat(200))
   scan.scan("{id}\t5\t6\n{id}\n\n{id}\t8", true)
-  expect starts(scan.glances()) == [id.size + 1, id.size + 3, 3 * id.size + 8, positions.past_all]
+  expect scan.numeral_starts() == [id.size + 1, id.size + 3, 3 * id.size + 8, positions.past_all]
 }

@@ -1,8 +1,8 @@
 // Reads the everyday phrases straight from a glance at their numerals. Each shortcut gives just
 // what the rules in phrases.stet would, and leaves anything that it isn't sure of to them.
+import hint
 import ./counts { Count, Level }
-import ./facts { Fact, Facts }
-import ./glances { Glance }
+import ./glances { Glance, class_of, number_of, shows, size_of }
 import ./leads
 import ./numbers
 import ./phrases { Phrase }
@@ -11,46 +11,18 @@ import ./terms
 import ./title { Span, Title }
 import ./totals { Measure }
 import ./units { Amount, Unit }
-import ./words { entry_count }
-
-// Of the facts in `tested`, just those in `wanted` have to hold.
-type Shape { tested: Facts, wanted: Facts }
-
-fn shape(wanted: [Fact], unwanted: [Fact]) -> Shape {
-  Shape { tested: facts.set_of(wanted) | facts.set_of(unwanted), wanted: facts.set_of(wanted) }
-}
-
-inline fn fits(glance: Glance, its_shape: Shape) -> Bool {
-  glance.facts & its_shape.tested == its_shape.wanted
-}
-
-const lone_size =
-  shape([:plain_lead, :size, :unlinked], [:rate, :more_after_pounds, :nutrient_next, :x_ends_next])
-
-const lone_count = shape([:plain_lead, :count, :unlinked], [:x_ends_next])
-const lone_term = shape([:plain_lead, :unlinked], [:x_ends_word, :x_ends_next])
-const no_quantities = facts.set_of([:other_unit, :percent, :code])
-const unscoped = shape([:quiet_before, :quiet_after], [])
-const pack_of = shape([:after_of, :bare, :unlinked, :quiet_after], [:x_ends_word, :x_ends_next])
-const nutrition = shape([:plain_lead, :size, :nutrient_next], [:rate])
-const plain_lead = shape([:plain_lead], [])
-const any_size = shape([:size], [])
-const any_count = shape([:count], [])
-const any_bare = shape([:bare], [:x_ends_word])
-const chain_end = shape([:unlinked], [:rate, :more_after_pounds, :x_ends_next])
-const in_word = shape([:in_word], [:x_ends_word])
-const after_hyphen = shape([:after_hyphen], [:x_ends_word])
+import ./words { class_count }
 
 // What a unit or a pack word makes of its number.
 type Sense { unit: Unit = :gram, level: Level = :container, is_multipack: Bool = false }
 
-fn list_senses() -> [Sense; entry_count] {
-  var listed = [Sense {}; entry_count]
-  for id, entry in words.entries {
-    listed[id] = match entry.meaning {
+fn list_senses() -> [Sense; class_count] {
+  var listed = [Sense {}; class_count]
+  for class, meaning in words.meanings {
+    listed[class] = match meaning {
       :unit(unit) => Sense { unit }
       :pieces => Sense { level: :piece }
-      else => Sense { is_multipack: entry.meaning.is_multipack() }
+      else => Sense { is_multipack: meaning.is_multipack() }
     }
   }
 
@@ -59,39 +31,90 @@ fn list_senses() -> [Sense; entry_count] {
 
 const senses = list_senses()
 
-// Returns the phrase that starts at the numeral `seen[index]`, or none if the rules have to read
-// it. A number that's no quantity gives a phrase with just a span. `floor` is how far the title has
-// been read.
-pub inline fn read<S: Scan>(title: Title<S>, seen: [Glance], index: Size, floor: Size) -> Phrase? {
-  glance = seen[index]
-  span = Span { start: glance.start, end: glance.start + glance.term_size }
-  if fits(glance, lone_size) {
-    return scoped(title, glance, Phrase { span, measure: try measure(title, glance) })
+// Reads from the scan's numeral number `index`, which is at `start`, and adds any quantity to
+// `found`. Returns how far it got, or none if the rules have to read it. `floor` is how far the
+// title has been read.
+pub inline fn read<S: Scan>(
+  title: Title<S>,
+  index: Size,
+  start: Size,
+  floor: Size,
+  edit found: List<Phrase>,
+) -> Size? {
+  glance = title.scan.glances()[index]
+  span = Span { start, end: start + size_of(glance) }
+  if shows(glance, :lone_size) {
+    phrase = Phrase { span, measure: try measure(title, glance, span.end) }
+    return add_scoped(edit found, title, glance, phrase)
   }
 
-  if fits(glance, lone_count) {
-    number = try whole_number(title, glance)
-    sense = senses[glance.word]
+  if shows(glance, :lone_count) {
+    number = try Amount.of(number_of(glance))
+    sense = senses[class_of(glance)]
     count = Count { number, level: sense.level, is_multipack: sense.is_multipack & (number > 1) }
-    return scoped(title, glance, Phrase { span, count })
+    return add_scoped(edit found, title, glance, Phrase { span, count })
   }
 
-  if fits(glance, lone_term) & (glance.facts & no_quantities != 0) { return Phrase { span } }
+  // A model number's word may be a cue, as in "B12packs of two", so that isn't passed over.
+  if shows(glance, :in_word) { return start + 1 }
+  if shows(glance, :no_quantity) { return span.end }
+  read_less_usual(title, index, span, floor, edit found)
+}
 
-  if fits(glance, in_word) or (fits(glance, after_hyphen) and leads.is_in_code(title, span.start)) {
-    return Phrase { span: Span { ..span, end: span.start + glance.numeral_size } }
+simd fn read_less_usual<S: Scan>(
+  title: Title<S>,
+  index: Size,
+  span: Span,
+  floor: Size,
+  edit found: List<Phrase>,
+) -> Size? {
+  hint.no_inline()
+  glance = title.scan.glances()[index]
+  if shows(glance, :after_of) { return add_pack_of(edit found, title, glance, span, floor) }
+  if shows(glance, :nutrient_next) {
+    return if is_fact(title, glance, span) { span.end } else { none }
   }
 
-  if fits(glance, pack_of) { return after_pack_of(title, glance, floor) }
-  if fits(glance, nutrition) { return beside_nutrient(title, glance) }
-  if fits(glance, plain_lead) { return product(title, seen, index) }
+  if shows(glance, :plain_lead) { return add_product(edit found, title, index) }
+  if shows(glance, :after_hyphen) and leads.is_in_code(title, span.start) { return span.start + 1 }
   none
 }
 
+inline fn add(edit found: List<Phrase>, phrase: Phrase) -> Size {
+  found.push(phrase)
+  phrase.span.end
+}
+
+inline fn add_scoped<S: Scan>(
+  edit found: List<Phrase>,
+  title: Title<S>,
+  glance: Glance,
+  phrase: Phrase,
+) -> Size {
+  if shows(glance, :unscoped) { return add(edit found, phrase) }
+  add(edit found, phrases.with_scope(title, phrase))
+}
+
+// The rules tell a 5G network from five grams.
+const largest_network = 5 * Unit.gram.amount
+
+inline fn measure<S: Scan>(title: Title<S>, glance: Glance, end: Size) -> Measure? {
+  unit = senses[class_of(glance)].unit
+  amount = try numbers.hundredths_of(try Amount.of(number_of(glance)), unit)
+  if amount <= largest_network and title.original[end - 1] == 'G' { return none }
+  Measure { amount, unit, scope: :unstated }
+}
+
 // Reads "Pack of 6".
-inline fn after_pack_of<S: Scan>(title: Title<S>, glance: Glance, floor: Size) -> Phrase? {
-  of = glance.start - 3
-  if title.slice(of, glance.start) is not ['o', 'f', ' '] { return none }
+inline fn add_pack_of<S: Scan>(
+  edit found: List<Phrase>,
+  title: Title<S>,
+  glance: Glance,
+  numeral: Span,
+  floor: Size,
+) -> Size? {
+  of = numeral.start - 3
+  if title.slice(of, numeral.start) is not ['o', 'f', ' '] { return none }
 
   holder = title.word_before(of)
   level: Level = if holder.meaning == :container { :piece } else { :outer }
@@ -101,21 +124,17 @@ inline fn after_pack_of<S: Scan>(title: Title<S>, glance: Glance, floor: Size) -
     return none
   }
 
-  span = Span { start: holder.start, end: glance.start + glance.numeral_size }
-  Phrase { span, count: Count { number: try whole_number(title, glance), level } }
+  count = Count { number: try Amount.of(number_of(glance)), level }
+  add(edit found, Phrase { span: Span { ..numeral, start: holder.start }, count })
 }
 
-// Reads "20g protein".
-inline fn beside_nutrient<S: Scan>(title: Title<S>, glance: Glance) -> Phrase? {
-  end = glance.start + glance.term_size
-  nutrient = title.word_after(end)
-  is_fact = glance.whole_size == glance.numeral_size
-    and glance.whole_size <= 2
-    and title.slice(glance.start, glance.start + 2) is not ['0', '0']
-    and nutrient.meaning == :nutrient
-    and not terms.is_free_of(title, nutrient)
+// Whether it's surely a nutrition fact, such as "20g protein" or "0g sugar".
+inline fn is_fact<S: Scan>(title: Title<S>, glance: Glance, term: Span) -> Bool {
+  is_small =
+    0 < number_of(glance) < 100 * 100 or title.slice(term.start, term.start + 2) is ['0', ' ' | 'g']
 
-  if is_fact { Phrase { span: Span { start: glance.start, end } } } else { none }
+  nutrient = title.word_after(term.end)
+  is_small and nutrient.meaning == :nutrient and not terms.is_free_of(title, nutrient)
 }
 
 // Returns where the next number starts, if an x or a star at `end` multiplies by one.
@@ -125,69 +144,42 @@ inline fn past_times<S: Scan>(title: Title<S>, end: Size) -> Size? {
 }
 
 // Reads "6 x 330ml", "330ml x 6" or "2 x 6 cans", with any number of factors.
-inline fn product<S: Scan>(title: Title<S>, seen: [Glance], first: Size) -> Phrase? {
-  var index = first, end = seen[first].start, size: Measure? = none
+inline fn add_product<S: Scan>(edit found: List<Phrase>, title: Title<S>, first: Size) -> Size? {
+  (starts, seen) = (title.scan.numeral_starts(), title.scan.glances())
+  var index = first, end = starts[first], size: Measure? = none
   var number: Amount = 1, level = Level.container, is_multipack = false, has_pack_word = false
   loop {
     glance = seen[index]
-    end = glance.start + glance.term_size
-    if fits(glance, any_size) {
+    end = starts[index] + size_of(glance)
+    if shows(glance, :size) {
       if size is not none { return none }
-      size = try measure(title, glance)
+      size = try measure(title, glance, end)
     } else {
-      factor = try whole_number(title, glance)
+      if not shows(glance, :factor) { return none }
+      factor = try Amount.of(number_of(glance))
       number = try number.checked_mul(factor)
-      if fits(glance, any_count) {
-        sense = senses[glance.word]
+      if shows(glance, :count) {
+        sense = senses[class_of(glance)]
         if sense.level == :piece { level = :piece }
         is_multipack |= sense.is_multipack & (factor > 1)
         has_pack_word = true
-      } else {
-        end = glance.start + glance.numeral_size
       }
     }
 
-    if past_times(title, end) != seen[index + 1].start { break }
+    if past_times(title, end) != starts[index + 1] { break }
     index += 1
   }
 
-  last = seen[index]
-  is_term = fits(last, any_size) | fits(last, any_count) | fits(last, any_bare)
-  if index == first or not is_term or not fits(last, chain_end) { return none }
+  if index == first or not shows(seen[index], :last_term) { return none }
 
-  span = Span { start: seen[first].start, end }
-  if size is some(each_one) {
-    if each_one.unit == :milligram { return none }  // It may be a dose.
+  span = Span { start: starts[first], end }
+  if size is some(one) {
+    if one.unit == :milligram { return none }  // It may be a dose.
     count = Count { number, level: :container }
-    return Phrase { span, count, measure: Measure { ..each_one, scope: :each_item } }
+    return add(edit found, Phrase { span, count, measure: Measure { ..one, scope: :each_item } })
   }
 
   if not has_pack_word { return none }
-  phrases.with_scope(title, Phrase { span, count: Count { number, level, is_multipack } })
-}
-
-inline fn scoped<S: Scan>(title: Title<S>, glance: Glance, phrase: Phrase) -> Phrase {
-  if fits(glance, unscoped) { phrase } else { phrases.with_scope(title, phrase) }
-}
-
-inline fn whole_number<S: Scan>(title: Title<S>, glance: Glance) -> Amount? {
-  if glance.numeral_size != glance.whole_size { return none }
-  numbers.short_whole(title.scan.folded_text().load_le64(glance.start), glance.whole_size)
-}
-
-// The rules tell "5G" from five grams.
-const largest_network = 5 * Unit.gram.amount
-
-inline fn measure<S: Scan>(title: Title<S>, glance: Glance) -> Measure? {
-  bytes = title.scan.folded_text().load_le64(glance.start)
-  unit = senses[glance.word].unit
-  hundredths = try numbers.short_hundredths(bytes, glance.whole_size, glance.numeral_size)
-  amount = try numbers.hundredths_of(hundredths, unit)
-  if amount <= largest_network
-      and unit == :gram
-      and title.original[glance.start + glance.term_size - 1] == 'G' {
-    return none
-  }
-
-  Measure { amount, unit, scope: :unstated }
+  count = Count { number, level, is_multipack }
+  add(edit found, phrases.with_scope(title, Phrase { span, count }))
 }

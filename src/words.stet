@@ -131,46 +131,60 @@ pub const number_words: List<(Str, Amount)> = [
   ("thousand", 1000),
 ]
 
-// A word's place in `entries`. Looking one up takes no branch, since most words in a title are
+// The words of one meaning. Finding a word's class takes no branch, since most words in a title are
 // unknown and nothing predicts which.
-pub const entry_count = 512
-pub type EntryId = u16 where it < entry_count
+pub const class_count = 64
+pub type Class = Int where 0 <= it < class_count
 
 // A word of up to eight letters is its own key. A longer one shares its key with any others that
-// start with the same eight, so its entry doesn't give its meaning.
-pub data Entry { key: u64, meaning: Meaning, is_long: Bool = false }
-
-pub const unknown_word: EntryId = 0
+// start with the same eight, so it's in the long class, which doesn't give its meaning.
+pub const unknown_class: Class = 0
+pub const long_class: Class = 1
 const key_size = 8
-const slot_bits = 12
 
-// Keeps a word's bytes, by its size. For a long word it also turns the eighth into a capital, which
-// no folded word has.
-const key_masks = List.filled_by(65, size => {
-  if size > key_size { ~(u64(32) << 56) } else { ~(u64.max_value() <<% (4 * size) <<% (4 * size)) }
-})
-
-// `bytes` are the eight from the word's start.
-pub inline fn key_of(bytes: u64, size: Size) -> u64 {
-  require size <= 64
-
-  bytes & key_masks[size]
-}
-
-fn list_entries() -> List<Entry> {
-  var listed: List<Entry> = [Entry { key: 0, meaning: :unknown }]
-  for (meaning, line) in vocabulary {
-    for word in line.words() {
-      key = key_of(word.bytes.load_le64_padded(), word.size)
-      is_long = word.size > key_size
-      listed.push_unique(Entry { key, meaning: if is_long { :unknown } else { meaning }, is_long })
-    }
+fn list_meanings() -> [Meaning; class_count] {
+  var listed: [Meaning; class_count] = [:unknown; class_count], count = long_class + 1
+  for (meaning, _) in vocabulary {
+    if not listed.has(meaning) { (listed[count], count) = (meaning, count + 1) }
   }
 
   listed
 }
 
-pub const entries = list_entries()
+pub const meanings = list_meanings()
+
+// Returns a bit for each class whose meaning passes a test.
+pub fn classes_where(test_meaning: fn(Meaning) -> Bool) -> u64 {
+  var classes: u64 = 0
+  for class, meaning in meanings { classes |= u64(test_meaning(meaning)) << class }
+  classes
+}
+
+// `bytes` are the eight from the word's start. A long word's eighth is turned into a capital, which
+// no folded word has.
+pub inline fn key_of(bytes: u64, size: Size) -> u64 {
+  kept = if size < key_size { bytes & ~(u64.max_value() <<% (8 * (size & 7))) } else { bytes }
+  if size > key_size { bytes & ~(u64(32) << 56) } else { kept }
+}
+
+type Entry { key: u64, class: Class }
+
+fn entry(word: Str, meaning: Meaning) -> Entry {
+  class = if word.size > key_size { long_class } else { meanings.find(meaning) else never }
+  Entry { key: key_of(word.bytes.load_le64_padded(), word.size), class }
+}
+
+fn list_entries() -> List<Entry> {
+  // A glance takes each of these as one word.
+  var listed = ["fl oz", "fl. oz"].map(text => entry(text, :unit(:fluid_ounce)))
+  for (meaning, line) in vocabulary {
+    for word in line.words() { listed.push_unique(entry(word, meaning)) }
+  }
+
+  listed
+}
+
+const entries = list_entries()
 
 fn list_long_words() -> List<(Text, Meaning)> {
   var listed = List<(Text, Meaning)>()
@@ -185,69 +199,56 @@ fn list_long_words() -> List<(Text, Meaning)> {
 
 const long_words = list_long_words()
 
-inline fn slot_of(key: u64, multiplier: u64) -> Size {
-  Int((key *% multiplier) >> (64 - slot_bits))
-}
+// A key times an odd number is another key's just if they're the same. The product's top bits
+// choose a slot, which holds the rest of them and the class.
+const slot_bits = 12
+
+inline fn slot_of(product: u64) -> Size { Int(product >> (64 - slot_bits)) }
 
 // Searches for a multiplier that gives each key a slot of its own.
 fn find_multiplier() -> u64 {
-  var multiplier: u64 = 0x9e37_79b9_7f4a_7c15, taken_by = List.filled(1 << slot_bits, u64(0))
+  var tried: u64 = 0x9e37_79b9_7f4a_7c15, taken_by = List.filled(1 << slot_bits, u64(0))
   loop {
     var placed = 0
-    for entry in entries {
-      edit owner = taken_by[slot_of(entry.key, multiplier)]
-      if owner == multiplier { break }
-      owner = multiplier
+    for listed in entries {
+      edit owner = taken_by[slot_of(listed.key *% tried)]
+      if owner == tried { break }
+      owner = tried
       placed += 1
     }
 
-    if placed == entries.size { return multiplier }
-    multiplier = multiplier *% 0x5851_f42d_4c95_7f2d
+    if placed == entries.size { return tried }
+    tried = tried *% 0x5851_f42d_4c95_7f2d
   }
 }
 
-const perfect_multiplier = find_multiplier()
+const multiplier = find_multiplier()
 
-type Index {
-  slots: [EntryId; 1 << slot_bits],
-  keys: [u64; entry_count],
-  meanings: [Meaning; entry_count],
-  is_long: [Bool; entry_count],
-}
-
-fn build_index() -> Index {
-  var built = Index {
-    slots: [unknown_word; 1 << slot_bits],
-    keys: [0; entry_count],
-    meanings: [:unknown; entry_count],
-    is_long: [false; entry_count],
+fn fill_slots() -> [u64; 1 << slot_bits] {
+  var filled: [u64; 1 << slot_bits] = [0; 1 << slot_bits]
+  for listed in entries {
+    product = listed.key *% multiplier
+    filled[slot_of(product)] = (product <<% slot_bits) | u64(listed.class)
   }
 
-  for id, entry in entries {
-    built.slots[slot_of(entry.key, perfect_multiplier)] = u16(id)
-    (built.keys[id], built.meanings[id], built.is_long[id]) =
-      (entry.key, entry.meaning, entry.is_long)
-  }
-
-  built
+  filled
 }
 
-const index = build_index()
+const slots = fill_slots()
 
-pub inline fn entry_of(key: u64) -> EntryId {
-  id = index.slots[slot_of(key, perfect_multiplier)]
-  id * u16(index.keys[id] == key)
+pub inline fn class_of(key: u64) -> Class {
+  product = key *% multiplier
+  difference = slots[slot_of(product)] ^ (product <<% slot_bits)
+  Int(if difference < class_count { difference } else { u64(unknown_class) })
 }
-
-pub inline fn meaning_of_entry(id: EntryId) -> Meaning { index.meanings[id] }
 
 // Looks up the first `size` bytes of `text`, which has to be padded so that eight can be loaded.
 pub inline fn look_up(text: [u8], size: Size) -> Meaning {
-  id = entry_of(key_of(text.load_le64(0), min(size, key_size + 1)))
-  if index.is_long[id] { look_up_long(text[..size]) } else { index.meanings[id] }
+  class = class_of(key_of(text.load_le64(0), size))
+  if class == long_class { look_up_long(text[..size]) } else { meanings[class] }
 }
 
 fn look_up_long(word: [u8]) -> Meaning {
   hint.no_inline()
-  long_words.first_where(entry => entry.0.bytes == word)?.1 else :unknown
+  long_words.first_where(listed => listed.0.bytes == word)?.1 else :unknown
 }
