@@ -9,7 +9,7 @@ import ./review { Reason }
 import ./scan { Scan }
 import ./scopes
 import ./terms { Term }
-import ./title { Cursor, Span, Title, Word }
+import ./title { Cues, Cursor, Span, Title, Word }
 import ./totals { Measure }
 import ./units { Amount }
 import ./usual
@@ -82,17 +82,12 @@ pub type Reader {
 
 pub fn Reader.new() -> Reader { Reader {} }
 
-pub inline fn Reader.read<S: Scan>(
-  edit self,
-  title: Title<S>,
-  first_cue: Size,
-  edit cursor: Cursor,
-) {
+pub inline fn Reader.read<S: Scan>(edit self, title: Title<S>, cues: Cues, edit cursor: Cursor) {
   @found.clear()
   @suspect = none
   @code_end = title.start
   starts = title.scan.numeral_starts()
-  var cue = first_cue, end = title.start
+  var cue = cues.first, end = title.start
   loop {
     while starts[cursor.numeral] < end { cursor.numeral += 1 }
     (index, start) = (cursor.numeral, starts[cursor.numeral])
@@ -107,7 +102,9 @@ pub inline fn Reader.read<S: Scan>(
       @pass_labeled_code(title, cue)
     }
 
-    if cue < end { cue = title.scan.next_cue(end) }
+    if cue < end {
+      cue = if cues.has_words or end <= cues.last { title.scan.next_cue(end) } else { title.end }
+    }
   }
 
   if @suspect is some(span) and @found.any(phrase => phrase.measure is not none) {

@@ -4,7 +4,7 @@ fn phrases(text: Str) -> Text {
   scan = Masks.new(text)
   var reader = Reader.new(), cursor = Cursor {}
   title = Title { scan, original: text, start: 0, end: text.size }
-  reader.read(title, title.cues(edit cursor).first, edit cursor) catch doubt {
+  reader.read(title, title.cues(edit cursor), edit cursor) catch doubt {
     return "{doubt.reason}: {text[doubt.span.start..doubt.span.end]}"
   }
 

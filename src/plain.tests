@@ -1,5 +1,5 @@
 // The plain scan, which looks at one byte at a time, and the rows that the rules make from it. The
-// fast code has to agree with both. Its glances have no facts, so no phrase takes a shortcut.
+// fast code has to agree with both. It takes none of the shortcuts.
 import ./fold
 import ./glances { Glance }
 import ./positions
@@ -10,12 +10,7 @@ import ./title { Cursor, Title }
 import ./totals { Total }
 import ./words
 
-pub type PlainScan {
-  folded: List<u8>,
-  numerals: List<Size> = [],
-  seen: List<Glance> = [],
-  cues: List<Size> = [],
-}
+pub type PlainScan { folded: List<u8>, numerals: List<Size> = [], seen: List<Glance> = [] }
 
 pub fn PlainScan.new(text: [u8]) -> PlainScan {
   var folded = List<u8>()
@@ -33,13 +28,10 @@ pub fn PlainScan.new(text: [u8]) -> PlainScan {
   var scan = PlainScan { folded }
   for at in 0..text.size {
     if scan.is_numeral(at) and not scan.is_numeral(at - 1) { scan.numerals.push(at) }
-
-    scan.cues.push(at)  // so that no title is spared a search
   }
 
   scan.numerals.push(positions.past_all)
   scan.seen = List.filled(scan.numerals.size, 0)
-  scan.cues.push(positions.past_all)
   scan
 }
 
@@ -63,11 +55,12 @@ fn PlainScan.next_of(self, from: Size, texts: [Str]) -> Size {
 }
 
 pub PlainScan is Scan {
-  fn of(text: [u8]) -> PlainScan { PlainScan.new(text) }
+  fn replace_text(edit self, text: [u8]) { self = PlainScan.new(text) }
+  fn has_shortcuts(self) -> Bool { false }
   fn folded_text(self) -> [u8] { @folded }
   fn numeral_starts(self) -> [Size] { @numerals }
   fn glances(self) -> [Glance] { @seen }
-  fn cue_starts(self) -> [Size] { @cues }
+  fn cue_starts(self) -> [Size] { [] }
 
   fn next_stop(self, from: Size) -> Size {
     var at = from
@@ -120,8 +113,8 @@ fn columns(bytes: [u8]) -> Text {
   text = bytes.utf8() else return "\t\t\tnot_utf8\t"
   scan = PlainScan.new(text)
   title = Title { scan, original: text, start: 0, end: text.size }
-  var judge = Judge.new(), cursor = Cursor {}
-  outcome = match judge.decide(title, edit cursor) {
+  var judge = Judge.new(), cursor = Cursor {}, spare = PlainScan.new("")
+  outcome = match judge.decide(title, edit cursor, edit spare) {
     :total(total) => "{total_columns(total)}\t"
     :review(reason) => "\t\t\t{reason.name}"
   }

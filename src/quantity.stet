@@ -8,7 +8,7 @@ import ./review { Reason }
 import ./scan { Scan }
 import ./scopes
 import ./spelled
-import ./title { Cursor, Span, Title }
+import ./title { Cues, Cursor, Span, Title }
 import ./totals { Measure, Total }
 import ./units { Unit }
 
@@ -24,28 +24,35 @@ pub fn Judge.new() -> Judge {
 // The phrases that the last outcome rests on.
 pub fn Judge.evidence(self) -> [Phrase] { @reader.found }
 
-pub inline fn Judge.decide<S: Scan>(edit self, title: Title<S>, edit cursor: Cursor) -> Outcome {
+// `spare` is overwritten, if the title has to be scanned again with its counts in digits.
+pub inline fn Judge.decide<S: Scan>(
+  edit self,
+  title: Title<S>,
+  edit cursor: Cursor,
+  edit spare: S,
+) -> Outcome {
   cues = title.cues(edit cursor)
-  if cues.has_words and @decide_in_digits(title, cues.first, cursor) is some(outcome) {
+  if cues.has_words and @decide_in_digits(title, cues, cursor, edit spare) is some(outcome) {
     return outcome
   }
 
-  @decide_as_written(title, cues.first, edit cursor)
+  @decide_as_written(title, cues, edit cursor)
 }
 
 // Returns none if the title has no count in words.
-fn Judge.decide_in_digits<S: Scan>(
+simd fn Judge.decide_in_digits<S: Scan>(
   edit self,
   title: Title<S>,
-  first_cue: Size,
+  cues: Cues,
   from: Cursor,
+  edit spare: S,
 ) -> Outcome? {
   hint.no_inline()
   var cursor = from
   respelled = spelled.in_digits(title) catch longer {
     // The reader may have a loose number of its own to show, such as the 2 of "2 dozen eggs".
     var span = longer.span
-    @reader.read(title, first_cue, edit cursor) catch doubt {
+    @reader.read(title, cues, edit cursor) catch doubt {
       if doubt.reason == :loose_number { span = doubt.span }
     }
 
@@ -53,10 +60,16 @@ fn Judge.decide_in_digits<S: Scan>(
   }
 
   digits = try respelled
-  scan = S.of(digits.text)
-  rewritten = Title { scan, original: digits.text, start: 0, end: digits.text.size }
+  spare.replace_text(digits.text)
+  rewritten = Title {
+    scan: spare,
+    original: digits.text,
+    start: spelled.margin,
+    end: digits.text.size,
+  }
+
   cursor = Cursor {}
-  outcome = @decide_as_written(rewritten, rewritten.cues(edit cursor).first, edit cursor)
+  outcome = @decide_as_written(rewritten, rewritten.cues(edit cursor), edit cursor)
   for edit phrase in @reader.found {
     phrase.span = Span {
       start: digits.position_in_title(phrase.span.start),
@@ -70,10 +83,10 @@ fn Judge.decide_in_digits<S: Scan>(
 inline fn Judge.decide_as_written<S: Scan>(
   edit self,
   title: Title<S>,
-  first_cue: Size,
+  cues: Cues,
   edit cursor: Cursor,
 ) -> Outcome {
-  @reader.read(title, first_cue, edit cursor) catch doubt { return @refuse(doubt) }
+  @reader.read(title, cues, edit cursor) catch doubt { return @refuse(doubt) }
   total = @combine(title) catch reason { return :review(reason) }
   :total(total)
 }
@@ -86,6 +99,8 @@ fn Judge.refuse(edit self, doubt: Doubt) -> Outcome {
 
 // Gives what `combine_any` would, and has shortcuts for up to two phrases.
 inline fn Judge.combine<S: Scan>(edit self, title: Title<S>) -> Total {
+  if not title.scan.has_shortcuts() { return @combine_any(title) }
+
   match @reader.found {
     [] => fail Reason.no_quantity
     [only] => match (only.count, only.measure) {

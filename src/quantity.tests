@@ -4,8 +4,8 @@ import ./units { Kind, Unit }
 
 fn outcome(text: Str) -> Outcome {
   scan = Masks.new(text)
-  var judge = Judge.new(), cursor = Cursor {}
-  judge.decide(Title { scan, original: text, start: 0, end: text.size }, edit cursor)
+  var judge = Judge.new(), cursor = Cursor {}, spare = Masks.empty()
+  judge.decide(Title { scan, original: text, start: 0, end: text.size }, edit cursor, edit spare)
 }
 
 fn size(number: Int, unit: Unit) -> Outcome {
@@ -395,7 +395,7 @@ test "up to two phrases are combined as any number would be" (seed: u64) {
     scan = Masks.new(text)
     title = Title { scan, original: text, start: 0, end: text.size }
     var judge = Judge.new(), cursor = Cursor {}
-    judge.reader.read(title, title.cues(edit cursor).first, edit cursor) catch _ { continue }
+    judge.reader.read(title, title.cues(edit cursor), edit cursor) catch _ { continue }
 
     var other = copy judge
     by_shortcut = "{judge.combine(title)}" catch reason { reason.name }

@@ -14,13 +14,13 @@ pub data Batch { lines: List<u8>, first_line: Size, has_ids: Bool }
 const piece_bytes = 8192
 
 pub fn rows(batch: Batch) -> List<u8> {
-  var out = Output.new(), scan = Masks.empty(), judge = Judge.new()
+  var out = Output.new(), scan = Masks.empty(), spare = Masks.empty(), judge = Judge.new()
   var line_number = LineNumber.new(batch.first_line), rest = batch.lines[..]
   while not rest.is_empty() {
     least = min(piece_bytes, rest.size)
     size = min(least + rest[least..].find_or_end('\n') + 1, rest.size)
     scan.scan(rest[..size], batch.has_ids)
-    add_rows(edit out, rest[..size], scan, batch.has_ids, edit judge, edit line_number)
+    add_rows(edit out, rest[..size], scan, batch.has_ids, edit judge, edit spare, edit line_number)
     rest = rest[size..]
   }
 
@@ -33,6 +33,7 @@ simd fn add_rows(
   scan: Masks,
   has_ids: Bool,
   edit judge: Judge,
+  edit spare: Masks,
   edit line_number: LineNumber,
 ) {
   var at: Size = 0, cursor = Cursor {}
@@ -56,7 +57,7 @@ simd fn add_rows(
       out.add_byte('\n')
     } else {
       title = Title { scan, original: text, start, end }
-      match judge.decide(title, edit cursor) {
+      match judge.decide(title, edit cursor, edit spare) {
         :total(total) => out.add_total(total)
         :review(reason) => out.add_reason(reason)
       }

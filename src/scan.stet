@@ -9,8 +9,11 @@ import ./positions { Positions }
 // What the rules may ask about a text. The tests answer the same questions with plain loops.
 // Positions run up to the original text's size, where there's always a newline.
 pub trait Scan {
-  of(text: [u8]) -> Self
+  replace_text(edit self, text: [u8])
   folded_text(self) -> [u8]
+
+  // If not, every title is read by the rules alone, and the cues and glances aren't used.
+  has_shortcuts(self) -> Bool
 
   // Where each numeral starts, in order, and then `positions.past_all`.
   numeral_starts(self) -> [Size]
@@ -19,7 +22,7 @@ pub trait Scan {
   glances(self) -> [Glance]
 
   // Where each model label and each word that may be a count starts, and then `positions.past_all`.
-  // It may list other places too.
+  // It may list other words too, but none that starts with a p.
   cue_starts(self) -> [Size]
 
   // The first position from here on where a numeral starts or a line ends.
@@ -162,7 +165,8 @@ inline fn starts_with_cue(text: [u8]) -> Bool {
 }
 
 pub Masks is Scan {
-  fn of(text: [u8]) -> Masks { Masks.new(text) }
+  fn replace_text(edit self, text: [u8]) { @scan(text, false) }
+  fn has_shortcuts(self) -> Bool { true }
   fn folded_text(self) -> [u8] { @folded.bytes }
   fn numeral_starts(self) -> [Size] { @numerals.all() }
   fn glances(self) -> [Glance] { @seen }

@@ -1,6 +1,8 @@
 // Writes a title's counts in words, such as "six cans" and "case of twelve", in digits. The rules
 // then read that title, so they can't treat a word and its digits differently.
+import hint
 import ./codes
+import ./glances
 import ./scan { Scan }
 import ./title { Span, Title, Word }
 import ./units { Amount }
@@ -13,6 +15,9 @@ pub data LongerNumber { span: Span }
 
 // Where one count ends in the text with digits, and in the title.
 data Shift { in_text: Size, in_title: Size }
+
+// The title starts this far into the text, so that a glance has room to look back.
+pub const margin = glances.reach_back
 
 pub type InDigits { pub readonly text: List<u8>, shifts: List<Shift> }
 
@@ -27,8 +32,10 @@ pub fn in_digits<S: Scan>(title: Title<S>) -> InDigits? {
   counts = find_counts(title)
   if counts.is_empty() { return none }
 
-  var text = List<u8>(), shifts: List<Shift> = [Shift { in_text: 0, in_title: title.start }]
+  var text = List<u8>(), shifts: List<Shift> = [Shift { in_text: margin, in_title: title.start }]
   var copied = title.start
+  text.reserve(margin + title.end - title.start)
+  text.grow_to(margin, '\t')
   for count in counts {
     text.extend(title.original[copied..count.span.start])
     text.extend_number(count.number, 10)
@@ -68,18 +75,57 @@ fn find_counts<S: Scan>(title: Title<S>) -> List<NumberWord> {
   counts
 }
 
+// A number word, with its first three letters as a number, which is quicker to compare.
+data Name { prefix: u32, text: Str, number: Amount }
+
+fn prefix_of(bytes: u32) -> u32 { bytes & 0xff_ffff }
+
+// The longer of two that start alike comes first.
+const names_by_initial = List.filled_by(32, initial => {
+  number_words.reversed().filter(entry => entry.0[0] & 31 == initial).map(((text, number)) => {
+    Name { prefix: prefix_of(u32.wrap(text.bytes.load_le64_padded())), text, number }
+  })
+})
+
+// Returns the longest number word that starts at `start`.
+inline fn name_at<S: Scan>(title: Title<S>, start: Size) -> read Name? {
+  text = title.scan.folded_text()[start..]
+  prefix = prefix_of(text.load_le32(0))
+  names_by_initial[prefix & 31].first_where(name => {
+    name.prefix == prefix and text.starts_with(name.text)
+  })
+}
+
 // Reads "six", and the start of "sixpack" or "twentyfour", but not "tennis" or "Thousand Island".
 fn word_at<S: Scan>(title: Title<S>, start: Size) -> NumberWord? {
-  letters = title.slice(start, title.scan.word_end(start))
-  (name, number) = try number_words.last_where(entry => letters.starts_with(entry.0))
-  (span, rest) = (Span { start, end: start + name.size }, letters[name.size..])
-  if number == 1000 and title.is_any(title.word_after(span.end).span(), ["island"]) { return none }
+  name = try name_at(title, start)
+  span = Span { start, end: start + name.text.size }
+  if name.number == 1000 and title.is_any(title.word_after(span.end).span(), ["island"]) {
+    return none
+  }
 
+  rest = title.slice(span.end, title.scan.word_end(span.end))
   is_number =
-    rest.is_empty() or rest.starts_with("pack") or number_words.any(entry => rest == entry.0.bytes)
+    rest.is_empty() or rest.starts_with("pack") or name_at(title, span.end)?.text.size == rest.size
 
-  if is_number { NumberWord { span, number } } else { none }
+  if is_number { NumberWord { span, number: name.number } } else { none }
 }
+
+// Whether the word at a cue may be a count, either to `in_digits` or to the rules for "twin pack".
+// They also find one that runs into "pack" or an x.
+pub simd fn may_be_count<S: Scan>(title: Title<S>, start: Size) -> Bool {
+  hint.no_inline()
+  text = title.scan.folded_text()[start..]
+  size = if name_at(title, start) is some(name) {
+    name.text.size
+  } else {
+    (pack_counts.first_where(word => text.starts_with(word)) else return false).size
+  }
+
+  not text[size].is_letter() or text[size] is 'p' | 'x' or name_at(title, start + size) is not none
+}
+
+const pack_counts: List<Str> = ["twin", "duo", "trio", "triple", "double"]
 
 // Whether one word below a hundred is all of the number, and no digits run into it.
 fn is_whole_count<S: Scan>(title: Title<S>, word: NumberWord, whole: Span) -> Bool {

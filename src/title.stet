@@ -1,6 +1,7 @@
 // One title inside a scanned text, and the words around a position in it.
 import ./cues
 import ./scan { Scan }
+import ./spelled
 import ./words { Meaning }
 
 // Byte offsets in the scanned text. The end is just past the last byte.
@@ -17,23 +18,34 @@ pub data Title<S> { scan: read S, original: [u8], start: Size, end: Size }
 // How far the titles so far have got through a scan's lists of numerals and cues.
 pub data Cursor { numeral: Size = 0, cue: Size = 0 }
 
-// Where a title's search for cues has to start, and whether it may have a count in words.
-pub data Cues { first: Size, has_words: Bool }
+// Where a title's search for cues has to start, and whether it may have a count in words. If it
+// doesn't, the search can end after `last`.
+pub data Cues { first: Size, last: Size, has_words: Bool }
 
 pub inline fn Title.cues<S: Scan>(self, edit cursor: Cursor) -> Cues {
+  if not @scan.has_shortcuts() {
+    return Cues { first: @scan.next_cue(@start), last: @end, has_words: true }
+  }
+
   starts = @scan.cue_starts()
-  if starts[cursor.cue] >= @end { return Cues { first: @end, has_words: false } }
+  if starts[cursor.cue] >= @end { return Cues { first: @end, last: @end, has_words: false } }
 
   while starts[cursor.cue] < @start { cursor.cue += 1 }
   first = starts[cursor.cue]
   var has_words = false
   while starts[cursor.cue] < @end {
-    has_words |= not cues.is_label(@scan.folded_text(), starts[cursor.cue])
+    at = starts[cursor.cue]
+    has_words =
+      has_words or (not cues.is_label(@scan.folded_text(), at) and spelled.may_be_count(self, at))
     cursor.cue += 1
   }
 
   // "Pack" only matters beside one of those words, and it may come before the first.
-  Cues { first: if has_words { @scan.next_cue(@start) } else { first }, has_words }
+  Cues {
+    first: if has_words { @scan.next_cue(@start) } else { first },
+    last: starts[max(cursor.cue - 1, 0)],
+    has_words,
+  }
 }
 
 pub inline fn Title.byte<S: Scan>(self, at: Size) -> u8 { @scan.folded_text()[at] }
