@@ -1,6 +1,8 @@
 // Prints the columns of a row. Most pieces are stored at a fixed width, which takes no loop, and
 // the next piece overwrites whatever was too much.
 import hint
+import ./phrases { Phrase }
+import ./quantity { Outcome }
 import ./review { Reason }
 import ./title { Span }
 import ./totals { Total }
@@ -18,22 +20,12 @@ pub fn Output.into_bytes(take self) -> List<u8> {
   bytes
 }
 
-// More than any of the fixed-width writes below can touch.
-const room_size = 96
-const growth = 4096
-
-inline fn Output.make_room(edit self) {
-  if @size + room_size > @bytes.size { @grow(room_size) }
-}
-
-fn Output.grow(edit self, room: Size) {
-  hint.no_inline()
-  @bytes.grow_to(@size + room + growth, 0)
-}
+// The fixed-width stores are only used while there's room for them.
+pub fn Output.make_room(edit self, room: Size) { @bytes.grow_to(@size + room, 0) }
 
 pub fn Output.add(edit self, bytes: [u8]) {
   hint.no_inline()
-  if @size + bytes.size > @bytes.size { @grow(bytes.size) }
+  @make_room(bytes.size + 4096)
   @bytes[@size..@size + bytes.size].copy_from(bytes)
   @size += bytes.size
 }
@@ -50,13 +42,19 @@ fn piece(text: Str) -> Piece {
   Piece { bytes, size: u8(text.size) }
 }
 
-// The three digits of a number below 1,000, and the same without leading zeros.
-type Digits { padded: u32, short: u32, short_size: ShortSize }
-type ShortSize = u8 where it <= 3
+// A number below 1,000 and the sign that follows it in a span.
+type Offset { text: u32, size: OffsetSize }
+type OffsetSize = u32 where it <= 4
+
+fn offset(text: Str) -> Offset {
+  Offset { text: u32(text.bytes.load_le64_padded()), size: u32(text.size) }
+}
 
 // One record, so that one register reaches all of them.
 type Texts {
-  digits: [Digits; 1000],
+  three_digits: [u32; 1000],
+  starts: [Offset; 1000],
+  ends: [Offset; 1000],
   reasons: [Piece; Reason.all.size],
   smallest_units: [Piece; Kind.all.size],  // with the zeros of a whole number of everyday units
   everyday_units: [Piece; Kind.all.size],
@@ -64,18 +62,17 @@ type Texts {
 
 fn build_texts() -> Texts {
   var built = Texts {
-    digits: [Digits { padded: 0, short: 0, short_size: 0 }; 1000],
+    three_digits: [0; 1000],
+    starts: [offset(""); 1000],
+    ends: [offset(""); 1000],
     reasons: [piece(""); Reason.all.size],
     smallest_units: [piece(""); Kind.all.size],
     everyday_units: [piece(""); Kind.all.size],
   }
 
-  for number, edit digits in built.digits {
-    digits = Digits {
-      padded: u32(number.zero_pad(3).bytes.load_le64_padded()),
-      short: u32("{number}".bytes.load_le64_padded()),
-      short_size: u8("{number}".size),
-    }
+  for number in 0..1000 {
+    built.three_digits[number] = offset(number.zero_pad(3)).text
+    (built.starts[number], built.ends[number]) = (offset("{number}-"), offset("{number}="))
   }
 
   for reason in Reason.all {
@@ -104,46 +101,88 @@ pub fn LineNumber.new(number: Size) -> LineNumber {
 
 // Adds the number, and moves it on to the next line's.
 pub inline fn Output.add_line_number(edit self, edit number: LineNumber) {
-  @make_room()
-  edit room = @bytes[@size..@size + room_size]
-  digits = texts.digits[number.rest]
-  if number.thousands == 0 {
-    room.store_le32(0, digits.short)
-    @size += digits.short_size
-  } else {
+  if number.thousands > 0 and number.rest < 999 and @size + 2 * piece_size <= @bytes.size {
+    edit room = @bytes[@size..@size + 2 * piece_size]
     room[..piece_size].copy_from(number.prefix.bytes)
-    room.store_le32(number.prefix.size, digits.padded)
+    room.store_le32(number.prefix.size, texts.three_digits[number.rest])
     @size += number.prefix.size + 3
-  }
-
-  if number.rest < 999 {
     number.rest += 1
   } else {
-    number = LineNumber.new(1000 * (number.thousands + 1))
+    @add_any_line_number(edit number)
   }
 }
 
-// Adds `text[start..end]`.
-pub inline fn Output.add_part(edit self, text: [u8], start: Size, end: Size) {
-  if end - start > piece_size or start + piece_size > text.size { return @add(text[start..end]) }
-
-  @make_room()
-  @bytes[@size..@size + piece_size].copy_from(text[start..start + piece_size])
-  @size += end - start
+fn Output.add_any_line_number(edit self, edit number: LineNumber) {
+  hint.no_inline()
+  line = 1000 * number.thousands + number.rest
+  @add("{line}")
+  if number.rest < 999 { number.rest += 1 } else { number = LineNumber.new(line + 1) }
 }
 
-pub inline fn Output.add_byte(edit self, byte: u8) {
-  @make_room()
-  @bytes[@size] = byte
-  @size += 1
+const id_room = 64
+
+// Adds the first `size` bytes of `text`.
+pub inline fn Output.add_id(edit self, text: [u8], size: Size) {
+  if size > id_room or text.size < id_room or @size + id_room > @bytes.size {
+    return @add(text[..size])
+  }
+
+  @bytes[@size..@size + id_room].copy_from(text[..id_room])
+  @size += size
 }
 
-// Adds the columns between the id and the spans, with all their tabs.
-pub inline fn Output.add_reason(edit self, reason: Reason) {
-  @make_room()
-  text = texts.reasons[Int(reason)]
-  @bytes[@size..@size + piece_size].copy_from(text.bytes)
-  @size += text.size
+// Adds the rest of a row. `text` has the title from `title_start` on, and the phrases' spans in it.
+pub inline fn Output.add_columns(
+  edit self,
+  outcome: Outcome,
+  text: [u8],
+  title_start: Size,
+  evidence: [Phrase],
+) {
+  if @size + row_room <= @bytes.size
+      and put_columns(edit @bytes[@size..@size + row_room], outcome, text, title_start, evidence)
+        is some(size) {
+    @size += size
+  } else {
+    @add_any_columns(outcome, text, title_start, evidence)
+  }
+}
+
+const row_room = 320
+const outcome_room = 96
+const span_room = 2 * 4 + piece_size + 1
+
+// Returns how many bytes they took, or none if something doesn't fit its fixed width.
+inline fn put_columns(
+  edit room: [u8],
+  outcome: Outcome,
+  text: [u8],
+  title_start: Size,
+  evidence: [Phrase],
+) -> Size? {
+  require room.size == row_room
+
+  var at: Size = match outcome {
+    :total(total) => try put_total(edit room[..outcome_room], total)
+    :review(reason) => {
+      columns = texts.reasons[Int(reason)]
+      room[..piece_size].copy_from(columns.bytes)
+      columns.size
+    }
+  }
+
+  if evidence.is_empty() {
+    room[at] = '\n'
+    return at + 1
+  }
+
+  for phrase in evidence {
+    if at > row_room - span_room { return none }
+    at += try put_span(edit room[at..at + span_room], text, title_start, phrase.span)
+  }
+
+  room[at - 1] = '\n'  // in place of the last semicolon
+  at
 }
 
 const million = 1_000_000
@@ -153,27 +192,28 @@ inline fn six_digits(number: u64) -> u64 {
   require number < million
 
   thousands = u32(number) / 1000
-  u64(texts.digits[thousands].padded) | (u64(texts.digits[number - 1000 * thousands].padded) << 24)
+  u64(texts.three_digits[thousands]) | (u64(texts.three_digits[number - 1000 * thousands]) << 24)
 }
 
-// Adds the same columns for a total: its digits, its unit, and the same digits with the point
-// moved, such as "340.1942775 g".
-pub inline fn Output.add_total(edit self, total: Total) {
+// Puts a total's digits, its unit, and the same digits with the point moved, such as
+// "340.1942775 g". It has to be from one to a million of its everyday unit.
+inline fn put_total(edit room: [u8], total: Total) -> Size? {
+  require room.size == outcome_room
+
   amount = u64(total.amount)
   (quotient, remainder) = (amount / (million * million), amount % (million * million))
   whole = if total.kind == :items { amount } else { quotient }
   decimals = if total.kind == :items { 0 } else { remainder }
-  if whole == 0 or whole >= million { return @add_unusual_total(total) }
+  if whole == 0 or whole >= million { return none }
 
   padded = six_digits(whole)
-  zeros = min((padded ^ six_zeros).trailing_zeros() / 8, 5)
-  (digits, size) = (padded >> (8 * zeros), 6 - zeros)
+  zero_bits = ((padded ^ six_zeros) | (1 << 40)).trailing_zeros() & 56
+  (digits, size) = (padded >> zero_bits, 6 - (zero_bits >> 3))
   (smallest, everyday) =
     (texts.smallest_units[Int(total.kind)], texts.everyday_units[Int(total.kind)])
 
-  @make_room()
-  edit room = @bytes[@size..@size + room_size]
-  room.store_le64(0, (digits << 8) | '\t')
+  room[0] = '\t'
+  room.store_le64(1, digits)
   room[1 + size..17 + size].copy_from(smallest.bytes[..16])
   readable = 1 + size + smallest.size
   room.store_le64(readable, digits)
@@ -193,47 +233,62 @@ pub inline fn Output.add_total(edit self, total: Total) {
   }
 
   room[end..end + 8].copy_from(everyday.bytes[..8])
-  @size += end + everyday.size
+  end + everyday.size
 }
 
-// For a total below one of its everyday unit, or of a million or more.
-fn Output.add_unusual_total(edit self, total: Total) {
+type QuotedSize = Int where 0 <= it < piece_size
+
+// Puts START-END=TEXT and a semicolon.
+inline fn put_span(edit room: [u8], text: [u8], title_start: Size, span: Span) -> Size? {
+  require room.size == span_room
+
+  from = texts.starts[try BelowThousand.of(span.start - title_start)]
+  to = texts.ends[try BelowThousand.of(span.end - title_start)]
+  size = try QuotedSize.of(span.end - span.start)
+  quoted = try text.slice(span.start, span.start + piece_size)
+  if quoted[0] | quoted[size] > 127 { return none }  // It may need widening.
+
+  equals_end = Int(from.size + to.size)
+  room.store_le32(0, from.text)
+  room.store_le32(from.size, to.text)
+  room[equals_end..equals_end + piece_size].copy_from(quoted)
+  room[equals_end + size] = ';'
+  equals_end + size + 1
+}
+
+fn Output.add_any_columns(
+  edit self,
+  outcome: Outcome,
+  text: [u8],
+  title_start: Size,
+  evidence: [Phrase],
+) {
   hint.no_inline()
-  digits = total.amount.zero_pad(total.kind.places + 1)
-  point = digits.size - total.kind.places
-  decimals = ".{digits[point..]}".trim_end_chars("0").trim_suffix(".")
-  @add("\t{total.amount}\t{total.kind.smallest}\t")
-  @add("{digits[..point]}{decimals} {total.kind.everyday}\t\t")
-}
-
-// Adds START-END=TEXT and a semicolon. The offsets count from `title_start`.
-pub inline fn Output.add_span(edit self, text: [u8], title_start: Size, span: Span) {
-  (start, end) = (span.start - title_start, span.end - title_start)
-  size = end - start
-  if not (0 <= start <= end < 1000) or size > piece_size or span.start + piece_size > text.size {
-    return @add_long_span(start, text[span.start..span.end])
+  var row = List<u8>()
+  match outcome {
+    :total(total) => extend_total(edit row, total)
+    :review(reason) => row.extend("\t\t\t\t{reason.name}\t")
   }
 
-  @make_room()
-  edit room = @bytes[@size..@size + room_size]
-  (from, to) = (texts.digits[start], texts.digits[end])
-  dash = Int(from.short_size)
-  equals = dash + 1 + to.short_size
-  room.store_le32(0, from.short)
-  room[dash] = '-'
-  room.store_le32(dash + 1, to.short)
-  room[equals] = '='
-  room[equals + 1..equals + 1 + piece_size].copy_from(text[span.start..span.start + piece_size])
-  room[equals + 1 + size] = ';'
-  @size += equals + 2 + size
+  for index, phrase in evidence {
+    if index > 0 { row.push(';') }
+    span = phrase.span.in_whole_chars(text)
+    row.extend_number(span.start - title_start, 10)
+    row.push('-')
+    row.extend_number(span.end - title_start, 10)
+    row.push('=')
+    row.extend(text[span.start..span.end])
+  }
+
+  row.push('\n')
+  @add(row)
 }
 
-fn Output.add_long_span(edit self, start: Int, quoted: [u8]) {
-  hint.no_inline()
-  @add("{start}-{start + quoted.size}=")
-  @add(quoted)
-  @add(";")
+fn extend_total(edit row: List<u8>, total: Total) {
+  digits = total.amount.zero_pad(total.kind.places + 1)
+  point = digits.size - total.kind.places
+  decimals = digits[point..].trim_end_chars("0")
+  row.extend("\t{total.amount}\t{total.kind.smallest}\t{digits[..point]}")
+  if not decimals.is_empty() { row.extend(".{decimals}") }
+  row.extend(" {total.kind.everyday}\t\t")
 }
-
-// Ends a row that has spans, in place of the last one's semicolon.
-pub inline fn Output.end_spans(edit self) { @bytes[@size - 1] = '\n' }

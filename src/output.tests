@@ -1,14 +1,19 @@
 import ./plain
 import ./units { Amount }
 
+// Returns what's printed with room for the fixed-width stores, once it's the same as without.
 fn printed(print: fn(edit Output)) -> Text {
-  var output = Output.new()
-  print(edit output)
-  output.written().utf8_lossy()
+  var roomy = Output.new(), tight = Output.new()
+  roomy.make_room(4096)
+  print(edit roomy)
+  print(edit tight)
+  expect roomy.written() == tight.written()
+  roomy.written().utf8_lossy()
 }
 
 fn expect_plain_total(total: Total) {
-  expect printed((edit output) => output.add_total(total)) == "\t{plain.total_columns(total)}\t\t"
+  expect printed((edit output) => output.add_columns(:total(total), "", 0, []))
+    == "\t{plain.total_columns(total)}\t\t\n"
 }
 
 test "the readable size is the total, exactly" (amount: Amount, kind: Kind) {
@@ -29,18 +34,22 @@ test "a total is printed whole, wherever its zeros are" {
 
 test "line numbers count on through the thousands" {
   first = each(1, 998, 9998, 999_999_999_998)
-  var number = LineNumber.new(first)
-  for line in first..first + 12 {
-    expect printed((edit output) => output.add_line_number(edit number)) == "{line}"
-  }
+  lines = printed((edit output) => {
+    var number = LineNumber.new(first)
+    for _ in 0..12 { output.add_line_number(edit number) }
+  })
+
+  expect lines == List.filled_by(12, index => "{first + index}").join("")
 }
 
-test "a span of any size quotes its text, at any offset" {
-  text = "abcdefg".repeat(160)
-  (start, size) = (each(0, 9, 99, 967, 999, 1000, 1080), each(0, 1, 32, 33))
+test "spans of any size and number quote their text, at any offset" {
+  text = "abcdefg".repeat(165)
+  (start, size) = (each(0, 9, 99, 967, 999, 1000, 1080), each(0, 1, 31, 32, 33, 64, 65))
   span = Span { start: start + 3, end: start + 3 + size }
   quoted = text[span.start..span.end]
-  expect printed((edit output) => output.add_span(text, 3, span))
-    == "{start}-{start + size}={quoted};"
-  expect printed((edit output) => output.add_part(text, span.start, span.end)) == quoted
+  evidence = List.filled(each(1, 2, 9), Phrase { span })
+  spans = evidence.map(_ => "{start}-{start + size}={quoted}").join(";")
+  expect printed((edit output) => output.add_columns(:review(:bundle), text, 3, evidence))
+    == "\t\t\t\tbundle\t{spans}\n"
+  expect printed((edit output) => output.add_id(text[span.start..], size)) == quoted
 }

@@ -86,7 +86,7 @@ pub inline fn Reader.read<S: Scan>(edit self, title: Title<S>, cues: Cues, edit 
   @found.clear()
   @suspect = none
   @code_end = title.start
-  starts = title.scan.numeral_starts()
+  starts = cursor.numeral_starts
   var cue = cues.first, end = title.start
   loop {
     while starts[cursor.numeral] < end { cursor.numeral += 1 }
@@ -95,7 +95,8 @@ pub inline fn Reader.read<S: Scan>(edit self, title: Title<S>, cues: Cues, edit 
 
     end = if start < cue {
       cursor.numeral += 1
-      usual.read(title, index, start, end, edit @found) else @read_phrase(title, start)
+      usual.read(title, index, cursor.glances[index], start, end, edit @found)
+        else @read_phrase(title, start)
     } else if title.byte(cue) == 'p' {
       @read_spelled(title, cue)
     } else {

@@ -2,7 +2,7 @@ import ./scan { Masks }
 
 fn phrases(text: Str) -> Text {
   scan = Masks.new(text)
-  var reader = Reader.new(), cursor = Cursor {}
+  var reader = Reader.new(), cursor = Cursor.new(scan)
   title = Title { scan, original: text, start: 0, end: text.size }
   reader.read(title, title.cues(edit cursor), edit cursor) catch doubt {
     return "{doubt.reason}: {text[doubt.span.start..doubt.span.end]}"

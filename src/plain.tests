@@ -113,14 +113,14 @@ fn columns(bytes: [u8]) -> Text {
   text = bytes.utf8() else return "\t\t\tnot_utf8\t"
   scan = PlainScan.new(text)
   title = Title { scan, original: text, start: 0, end: text.size }
-  var judge = Judge.new(), cursor = Cursor {}, spare = PlainScan.new("")
+  var judge = Judge.new(), cursor = Cursor.new(scan), spare = PlainScan.new("")
   outcome = match judge.decide(title, edit cursor, edit spare) {
     :total(total) => "{total_columns(total)}\t"
     :review(reason) => "\t\t\t{reason.name}"
   }
 
   spans = judge.evidence().map(phrase => {
-    span = title.whole_chars(phrase.span)
+    span = phrase.span.in_whole_chars(text)
     "{span.start}-{span.end}={text[span.start..span.end]}"
   })
 

@@ -32,7 +32,8 @@ pub inline fn Judge.decide<S: Scan>(
   edit spare: S,
 ) -> Outcome {
   cues = title.cues(edit cursor)
-  if cues.has_words and @decide_in_digits(title, cues, cursor, edit spare) is some(outcome) {
+  if cues.has_words
+      and @decide_in_digits(title, cues, cursor.numeral, edit spare) is some(outcome) {
     return outcome
   }
 
@@ -44,11 +45,11 @@ simd fn Judge.decide_in_digits<S: Scan>(
   edit self,
   title: Title<S>,
   cues: Cues,
-  from: Cursor,
+  first_numeral: Size,
   edit spare: S,
 ) -> Outcome? {
   hint.no_inline()
-  var cursor = from
+  var cursor = Cursor { ..Cursor.new(title.scan), numeral: first_numeral }
   respelled = spelled.in_digits(title) catch longer {
     // The reader may have a loose number of its own to show, such as the 2 of "2 dozen eggs".
     var span = longer.span
@@ -68,8 +69,8 @@ simd fn Judge.decide_in_digits<S: Scan>(
     end: digits.text.size,
   }
 
-  cursor = Cursor {}
-  outcome = @decide_as_written(rewritten, rewritten.cues(edit cursor), edit cursor)
+  var fresh = Cursor.new(spare)
+  outcome = @decide_as_written(rewritten, rewritten.cues(edit fresh), edit fresh)
   for edit phrase in @reader.found {
     phrase.span = Span {
       start: digits.position_in_title(phrase.span.start),

@@ -4,7 +4,7 @@ import ./units { Kind, Unit }
 
 fn outcome(text: Str) -> Outcome {
   scan = Masks.new(text)
-  var judge = Judge.new(), cursor = Cursor {}, spare = Masks.empty()
+  var judge = Judge.new(), cursor = Cursor.new(scan), spare = Masks.empty()
   judge.decide(Title { scan, original: text, start: 0, end: text.size }, edit cursor, edit spare)
 }
 
@@ -394,7 +394,7 @@ test "up to two phrases are combined as any number would be" (seed: u64) {
   for text in samples.catalog(seed, 60, false).lines() {
     scan = Masks.new(text)
     title = Title { scan, original: text, start: 0, end: text.size }
-    var judge = Judge.new(), cursor = Cursor {}
+    var judge = Judge.new(), cursor = Cursor.new(scan)
     judge.reader.read(title, title.cues(edit cursor), edit cursor) catch _ { continue }
 
     var other = copy judge

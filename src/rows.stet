@@ -36,34 +36,28 @@ simd fn add_rows(
   edit spare: Masks,
   edit line_number: LineNumber,
 ) {
-  var at: Size = 0, cursor = Cursor {}
+  out.make_room(2 * piece_bytes)
+  var at: Size = 0, cursor = Cursor.new(scan)
   for line_end in scan.line_ends() {
     if at >= text.size { break }
     end = line_end - Int(line_end > at and text[line_end - 1] == '\r')
 
     var start = at
     if has_ids {
-      start += id_size(scan.folded_text()[at..], end - at) + 1
-      out.add_part(text, at, start - 1)
+      size = id_size(scan.folded_text()[at..], end - at)
+      out.add_id(text[at..], size)
+      start += size + 1
     } else {
       out.add_line_number(edit line_number)
     }
 
     if start > end {
-      out.add_reason(:no_title)
-      out.add_byte('\n')
+      out.add_columns(:review(:no_title), text, start, [])
     } else if not scan.is_utf8() and text[start..end].utf8() is none {
-      out.add_reason(:not_utf8)
-      out.add_byte('\n')
+      out.add_columns(:review(:not_utf8), text, start, [])
     } else {
-      title = Title { scan, original: text, start, end }
-      match judge.decide(title, edit cursor, edit spare) {
-        :total(total) => out.add_total(total)
-        :review(reason) => out.add_reason(reason)
-      }
-
-      for phrase in judge.evidence() { out.add_span(text, start, title.whole_chars(phrase.span)) }
-      if judge.evidence().is_empty() { out.add_byte('\n') } else { out.end_spans() }
+      outcome = judge.decide(Title { scan, original: text, start, end }, edit cursor, edit spare)
+      out.add_columns(outcome, text, start, judge.evidence())
     }
 
     at = line_end + 1

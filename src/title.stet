@@ -1,11 +1,22 @@
 // One title inside a scanned text, and the words around a position in it.
 import ./cues
+import ./glances { Glance }
 import ./scan { Scan }
 import ./spelled
 import ./words { Meaning }
 
 // Byte offsets in the scanned text. The end is just past the last byte.
 pub data Span { start: Size, end: Size }
+
+fn is_inside_char(text: [u8], at: Size) -> Bool { at < text.size and text[at] & 0xc0 == 0x80 }
+
+// Widens a span of a title that's UTF-8. The x that "×" is folded to stands on its second byte.
+pub fn Span.in_whole_chars(self, text: [u8]) -> Span {
+  var start = @start, end = @end
+  while is_inside_char(text, start) { start -= 1 }
+  while is_inside_char(text, end) { end += 1 }
+  Span { start, end }
+}
 
 // A word is empty, and unknown, if there's no letter where it was looked for.
 pub data Word { start: Size, end: Size, meaning: Meaning }
@@ -16,7 +27,19 @@ pub fn Word.span(self) -> Span { Span { start: @start, end: @end } }
 pub data Title<S> { scan: read S, original: [u8], start: Size, end: Size }
 
 // How far the titles so far have got through a scan's lists of numerals and cues.
-pub data Cursor { numeral: Size = 0, cue: Size = 0 }
+pub data Cursor {
+  numeral_starts: [Size],
+  glances: [Glance],
+  cue_starts: [Size],
+  numeral: Size = 0,
+  cue: Size = 0,
+}
+
+pub inline fn Cursor.new<S: Scan>(scan: S) -> Cursor {
+  numeral_starts = scan.numeral_starts()
+  glances = scan.glances()[..numeral_starts.size]
+  Cursor { numeral_starts, glances, cue_starts: scan.cue_starts() }
+}
 
 // Where a title's search for cues has to start, and whether it may have a count in words. If it
 // doesn't, the search can end after `last`.
@@ -27,7 +50,7 @@ pub inline fn Title.cues<S: Scan>(self, edit cursor: Cursor) -> Cues {
     return Cues { first: @scan.next_cue(@start), last: @end, has_words: true }
   }
 
-  starts = @scan.cue_starts()
+  starts = cursor.cue_starts
   if starts[cursor.cue] >= @end { return Cues { first: @end, last: @end, has_words: false } }
 
   while starts[cursor.cue] < @start { cursor.cue += 1 }
@@ -79,18 +102,6 @@ pub fn Title.skip_hyphens<S: Scan>(self, from: Size) -> Size {
 // Whether the span is one of these words, in any case.
 pub inline fn Title.is_any<S: Scan>(self, span: Span, texts: [Str]) -> Bool {
   texts.any(text => @slice(span.start, span.end) == text.bytes)
-}
-
-inline fn Title.is_inside_char<S: Scan>(self, at: Size) -> Bool {
-  @start < at < @end and @original[at] & 0xc0 == 0x80
-}
-
-// Widens a span to whole characters. The x that "×" is folded to stands on its second byte.
-pub fn Title.whole_chars<S: Scan>(self, span: Span) -> Span {
-  var start = span.start, end = span.end
-  while @is_inside_char(start) { start -= 1 }
-  while @is_inside_char(end) { end += 1 }
-  Span { start, end }
 }
 
 fn is_gap(byte: u8) -> Bool { byte is ' ' | ',' | '.' | '-' | '/' | '(' | ')' | '[' | ']' }

@@ -37,22 +37,24 @@ const senses = list_senses()
 pub inline fn read<S: Scan>(
   title: Title<S>,
   index: Size,
+  glance: Glance,
   start: Size,
   floor: Size,
   edit found: List<Phrase>,
 ) -> Size? {
-  glance = title.scan.glances()[index]
   span = Span { start, end: start + size_of(glance) }
   if shows(glance, :lone_size) {
-    phrase = Phrase { span, measure: try measure(title, glance, span.end) }
-    return add_scoped(edit found, title, glance, phrase)
+    size = try measure(title, glance, span.end)
+    if shows(glance, :unscoped) { return add(edit found, Phrase { span, measure: size }) }
+    return add_scoped(edit found, title, Phrase { span, measure: size })
   }
 
   if shows(glance, :lone_count) {
     number = try Amount.of(number_of(glance))
     sense = senses[class_of(glance)]
     count = Count { number, level: sense.level, is_multipack: sense.is_multipack & (number > 1) }
-    return add_scoped(edit found, title, glance, Phrase { span, count })
+    if shows(glance, :unscoped) { return add(edit found, Phrase { span, count }) }
+    return add_scoped(edit found, title, Phrase { span, count })
   }
 
   // A model number's word may be a cue, as in "B12packs of two", so that isn't passed over.
@@ -85,13 +87,8 @@ inline fn add(edit found: List<Phrase>, phrase: Phrase) -> Size {
   phrase.span.end
 }
 
-inline fn add_scoped<S: Scan>(
-  edit found: List<Phrase>,
-  title: Title<S>,
-  glance: Glance,
-  phrase: Phrase,
-) -> Size {
-  if shows(glance, :unscoped) { return add(edit found, phrase) }
+fn add_scoped<S: Scan>(edit found: List<Phrase>, title: Title<S>, phrase: Phrase) -> Size {
+  hint.no_inline()
   add(edit found, phrases.with_scope(title, phrase))
 }
 
@@ -181,5 +178,5 @@ inline fn add_product<S: Scan>(edit found: List<Phrase>, title: Title<S>, first:
 
   if not has_pack_word { return none }
   count = Count { number, level, is_multipack }
-  add(edit found, phrases.with_scope(title, Phrase { span, count }))
+  add_scoped(edit found, title, Phrase { span, count })
 }
