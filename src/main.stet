@@ -4,8 +4,8 @@
 import cli
 import cores
 import io
-import streams
 import system
+import ./batches { Batcher }
 import ./rows { Batch }
 
 // Works out how much is in each package, from product titles, one to a line.
@@ -17,24 +17,19 @@ data Options {
 
 Options is cli.Cli { file as "FILE" }
 
-// Small enough that a batch, its masks and its rows stay in one core's cache.
-const batch_bytes = 1 << 17
-const byte_order_mark = "\u{feff}"
-
 type Failure = read_failed(Text) | write_failed(Text)
-type Input { file: io.Reader, lines: streams.LineReader, has_ids: Bool }
+type Input { file: io.Reader, batcher: Batcher, has_ended: Bool = false }
 
 fn Input.next(edit self) -> Batch? {
-  first_line = @lines.number + 1
-  has_more = @lines.next(() => @file.next()) catch e { fail Failure.read_failed("{e}") }
-  if not has_more { return none }
-
-  var lines = @lines.take_line_with_ending()
-  if first_line == 1 and lines.starts_with(byte_order_mark) {
-    lines.remove_range(0, byte_order_mark.size)
+  while not @has_ended {
+    chunk = @file.next() catch e { fail Failure.read_failed("{e}") }
+    match take chunk {
+      some(bytes) => if @batcher.add(bytes) is some(batch) { return batch }
+      none => @has_ended = true
+    }
   }
 
-  Batch { lines, first_line, has_ids: @has_ids }
+  @batcher.finish()
 }
 
 fn write(bytes: [u8]) {
@@ -43,10 +38,9 @@ fn write(bytes: [u8]) {
 
 fn run(options: Options) {
   file = io.reader_or_stdin(options.file?.path()) catch e { fail Failure.read_failed("{e}") }
-  lines = streams.LineReader.new_batching(system.no_limit, batch_bytes)
   write(rows.header)
   _ = cores.fold_stream(
-    Input { file, lines, has_ids: options.ids },
+    Input { file, batcher: Batcher.new(options.ids) },
     Input.next,
     :in_order,
     0,

@@ -20,7 +20,7 @@ test "titles come from a file or standard input" with scenarios {
 }
 
 test "rows keep their order and numbers from one batch to the next" with scenarios {
-  count = 3 * batch_bytes / title.size
+  count = 400_000 / title.size
   var expected = "{rows.header}"
   for line in 1..=count { expected.add("{line}{row}") }
   with_tool(() => {

@@ -20,6 +20,8 @@ pub fn Output.into_bytes(take self) -> List<u8> {
   bytes
 }
 
+pub fn Output.reserve(edit self, size: Size) { @bytes.reserve_exact(size) }
+
 // The fixed-width stores are only used while there's room for them.
 pub fn Output.make_room(edit self, room: Size) { @bytes.grow_to(@size + room, 0) }
 

@@ -129,7 +129,8 @@ fn columns(bytes: [u8]) -> Text {
 
 pub fn plain_rows(batch: Batch) -> List<u8> {
   var out = List<u8>()
-  for index, with_ending in batch.lines.split_inclusive('\n') {
+  for index, with_ending in concat([batch.head, batch.body[batch.body_start..]])
+      .split_inclusive('\n') {
     without_newline = with_ending.strip_suffix("\n") else with_ending
     line = without_newline.strip_suffix("\r") else without_newline
     if batch.has_ids {

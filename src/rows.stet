@@ -7,21 +7,40 @@ import ./title { Cursor, Title }
 
 pub const header = "id\ttotal\tunit\treadable\treview\tspans\n"
 
-// Whole lines of input. With `has_ids`, each starts with an id and a tab.
-pub data Batch { lines: List<u8>, first_line: Size, has_ids: Bool }
+// Whole lines of input, in two parts so that neither has to be copied: `head`, and then `body` from
+// `body_start` on. With `has_ids`, each line starts with an id and a tab.
+pub data Batch {
+  head: List<u8>,
+  body: List<u8> = [],
+  body_start: Size = 0,
+  first_line: Size,
+  has_ids: Bool,
+}
 
 // About how much is scanned at a time. With its masks and lists, it fits the fastest cache.
 const piece_bytes = 8192
 
 pub fn rows(batch: Batch) -> List<u8> {
   var out = Output.new(), scan = Masks.empty(), spare = Masks.empty(), judge = Judge.new()
-  var line_number = LineNumber.new(batch.first_line), rest = batch.lines[..]
-  while not rest.is_empty() {
-    least = min(piece_bytes, rest.size)
-    size = min(least + rest[least..].find_or_end('\n') + 1, rest.size)
-    scan.scan(rest[..size], batch.has_ids)
-    add_rows(edit out, rest[..size], scan, batch.has_ids, edit judge, edit spare, edit line_number)
-    rest = rest[size..]
+  var line_number = LineNumber.new(batch.first_line)
+  out.reserve(batch.head.size + batch.body.size + 2 * piece_bytes)
+  for lines in [batch.head[..], batch.body[batch.body_start..]] {
+    var rest = lines
+    while not rest.is_empty() {
+      least = min(piece_bytes, rest.size)
+      size = min(least + rest[least..].find_or_end('\n') + 1, rest.size)
+      scan.scan(rest[..size], batch.has_ids)
+      add_rows(
+        edit out,
+        rest[..size],
+        scan,
+        batch.has_ids,
+        edit judge,
+        edit spare,
+        edit line_number,
+      )
+      rest = rest[size..]
+    }
   }
 
   out.into_bytes()
@@ -36,7 +55,7 @@ simd fn add_rows(
   edit spare: Masks,
   edit line_number: LineNumber,
 ) {
-  out.make_room(2 * piece_bytes)
+  out.make_room(min(text.size, piece_bytes) + 1024)
   var at: Size = 0, cursor = Cursor.new(scan)
   for line_end in scan.line_ends() {
     if at >= text.size { break }

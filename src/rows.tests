@@ -4,7 +4,8 @@ import ./plain { plain_rows }
 import ./samples
 
 fn rows_of(lines: [u8], has_ids: Bool = false) -> Text {
-  rows(Batch { lines, first_line: 1, has_ids }).into_text() else panic("the rows aren't UTF-8")
+  rows(Batch { head: lines, first_line: 1, has_ids }).into_text()
+    else panic("the rows aren't UTF-8")
 }
 
 test "a row has the total and its spans, or a reason" {
@@ -52,7 +53,7 @@ fn any_lines(seed: u64) -> Text {
 }
 
 test "totals and spans agree with a plain scan" (seed: u64, has_ids: Bool) {
-  batch = Batch { lines: any_lines(seed).bytes, first_line: 1, has_ids }
+  batch = Batch { head: any_lines(seed).bytes, first_line: 1, has_ids }
   expect rows(batch) == plain_rows(batch)
 }
 
@@ -60,12 +61,12 @@ test "everyday titles, and ones that are nearly so, agree with a plain scan" (
   seed: u64,
   has_ids: Bool,
 ) {
-  batch = Batch { lines: samples.catalog(seed, 60, has_ids).bytes, first_line: 1, has_ids }
+  batch = Batch { head: samples.catalog(seed, 60, has_ids).bytes, first_line: 1, has_ids }
   expect rows(batch).utf8_lossy() == plain_rows(batch).utf8_lossy()
 }
 
 test "any bytes give a row for each line, as a plain scan does" (lines: List<u8>, has_ids: Bool) {
-  batch = Batch { lines, first_line: 1, has_ids }
+  batch = Batch { head: lines, first_line: 1, has_ids }
   expect rows(batch) == plain_rows(batch)
   expect rows(batch).count(byte => byte == '\n') == lines.lines().size
 }
@@ -74,7 +75,7 @@ test "no title affects another's row" (seed: u64) {
   text = any_lines(seed)
   together = rows_of(text).lines().map(row => copy row)
   for index, line in text.bytes.split_inclusive('\n') {
-    alone = rows(Batch { lines: line, first_line: index + 1, has_ids: false }).utf8_lossy()
+    alone = rows(Batch { head: line, first_line: index + 1, has_ids: false }).utf8_lossy()
     expect alone == "{together[index]}\n"
   }
 }
