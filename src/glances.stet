@@ -3,25 +3,10 @@
 import hint
 import cpu/simd
 import cpu/simd512
+import ./facts { Fact, Group, group_size }
 import ./numbers
 import ./scan { Block }
-import ./words { Class, classes_where }
-
-// What a glance may show. Each is sure to be so if its bit is set, but may be so without that.
-pub type Fact =
-  | lone_size      // 500g, with nothing beside it that makes it more or less than a size
-  | lone_count     // 6 cans
-  | unscoped       // No word beside it can say "each" or "total".
-  | no_quantity    // 40mm, 40% or 500XL
-  | in_word        // B12 or #12
-  | after_hyphen   // XR-500, or Oil-500
-  | after_of       // Pack of 6
-  | nutrient_next  // 20g protein
-  | plain_lead     // What comes before says nothing about the number.
-  | size           // These last ones are for the terms of "2 x 6 cans x 330ml".
-  | count
-  | factor  // It has no unit or symbol, unless that makes it a size or a count.
-  | last_term
+import ./words { Class }
 
 // Its parts are packed by hand, so that one store writes a vector of glances. One that's all zeros
 // shows nothing.
@@ -41,116 +26,9 @@ pub inline fn class_of(glance: Glance) -> Class {
 // The numeral's size in bytes, with the word's if that's a unit, a pack word or part of a code.
 pub inline fn size_of(glance: Glance) -> Size { Int((glance >> size_shift) & 0xff) }
 
-// A size's number in hundredths, or else a whole number. It's 0 if the rules have to read it.
+// The number in hundredths if a unit follows it, or else a whole number. It's 0 if the rules have
+// to read it.
 pub inline fn number_of(glance: Glance) -> Size { Int(glance >> number_shift) }
-
-// A word in a window. `class` has one bit set, as `start` and `end` do for their places.
-type Seen { bytes: u64, key: u64, class: u64, start: u64, end: u64 }
-
-inline fn Seen.is_any(self, classes: u64) -> Bool { @class & classes != 0 }
-
-// Returns the byte this far from the word's start, or 0 if that wasn't loaded.
-inline fn Seen.byte(self, offset: Size) -> u64 {
-  if offset < 8 { (@bytes >> (8 * (offset & 7))) & 0xff } else { 0 }
-}
-
-// Whether it may be a known word and an x, as in "330mlx6".
-inline fn Seen.may_end_in_times(self, gaps: u64, numerals: u64) -> Bool {
-  last = @byte(distance(@start, @end >> 1))
-  is_numeral_next = past(@end, gaps) & ~numerals == 0
-  @is_any(unknown) & (@start != @end) & is_numeral_next & ((last == 'x') | (last == 0))
-}
-
-const unknown = u64(1) << words.unknown_class
-const long = u64(1) << words.long_class
-const units = classes_where(meaning => meaning is :unit(_))
-const other_units = classes_where(meaning => meaning == :other_unit)
-const pounds = classes_where(meaning => meaning == :unit(:pound))
-const small_weights = classes_where(meaning => meaning is :unit(:gram | :milligram))
-const packs = classes_where(meaning => meaning == :pack)
-const pack_words = classes_where(meaning => meaning is :pack | :containers(_) | :pieces)
-const ofs = classes_where(meaning => meaning == :of)
-const nutrients = classes_where(meaning => meaning == :nutrient)
-const links = long | classes_where(meaning => meaning is :times | :of)
-const scopes_before = long | classes_where(meaning => meaning is :total | :weight | :of)
-const scopes_after = long | classes_where(meaning => meaning is :each | :containers(_) | :total)
-
-const leads = long | classes_where(meaning => {
-  meaning is :of | :model_label | :limit | :per | :quantity | :times | :spelled(_) | :label | :to
-})
-
-const key_of_in = "in".bytes.load_le64_padded()
-
-inline fn bit(fact: Fact, holds: Bool) -> u64 {
-  if holds { u64(1) << Int(fact) } else { 0 }
-}
-
-// The masks of a window, and the bytes on each side of its numeral.
-type Window {
-  letters: u64,
-  gaps: u64,
-  numerals: u64,
-  numeral_end: u64,
-  byte_before: u64,
-  byte_after: u64,
-}
-
-// In "Rice 500g, Organic", `before` is "rice", `word` is "g" and `next` is empty. `before` and
-// `next` are found across more kinds of gap than the rules would cross, so the rules see either the
-// same word or none.
-inline fn facts(window: Window, before: Seen, word: Seen, next: Seen) -> u64 {
-  is_no_lead = not before.is_any(leads) and before.key != key_of_in
-  is_attached = window.letters & (numeral_bit >> 1) != 0 or window.byte_before -% '#' < 2
-  is_hyphenated = window.byte_before == '-'
-  is_plain = is_no_lead and not is_attached and not is_hyphenated
-  is_unscoped =
-    not before.is_any(scopes_before) and not next.is_any(scopes_after) and next.key != key_of_in
-
-  is_word_sure = not word.may_end_in_times(window.gaps, window.numerals)
-  is_no_pack = is_word_sure and not word.is_any(packs | long)
-  is_unlinked = not next.is_any(links)
-    and next.byte(0) != '*'
-    and not next.may_end_in_times(window.gaps, window.numerals)
-
-  is_size = word.is_any(units) and word.end & window.numerals == 0
-  is_count = word.is_any(pack_words)
-  is_touching = window.numeral_end & window.letters != 0
-  is_code = word.is_any(unknown) and is_touching
-  is_other = word.is_any(other_units) or window.byte_after == '%' or is_code
-
-  // "24s" is a count. A symbol or a fraction may belong to a number that has no word after it.
-  is_plural = word.key == 's'
-  is_symbol = word.byte(0) -% '"' < 6 or word.byte(0) -% '.' < 12  // " # $ % & ' . / and digits
-  is_bare = word.is_any(unknown) and is_word_sure and not is_touching and not is_symbol
-
-  // As in "5mg/ml" and "1 lb 8 oz".
-  after_word = word.byte(distance(word.start, word.end))
-  may_be_rate = (after_word == '/' or after_word == 0) and next.is_any(units | other_units)
-  may_go_on = may_be_rate or (word.is_any(pounds) and next.start & window.numerals != 0)
-  is_nutrient = word.is_any(small_weights) and next.is_any(nutrients)
-
-  is_lone = is_plain and is_unlinked
-  bit(:lone_size, is_lone and is_size and not may_go_on and not is_nutrient)
-    | bit(:lone_count, is_lone and is_count)
-    | bit(:unscoped, is_unscoped)
-    | bit(:no_quantity, is_lone and is_other and is_word_sure and not is_plural)
-    | bit(:in_word, is_attached and is_no_lead and not before.is_any(packs) and is_no_pack)
-    | bit(:after_hyphen, is_hyphenated and before.is_any(unknown) and is_no_pack)
-    | bit(
-      :after_of,
-      before.is_any(ofs)
-        and is_bare
-        and is_unlinked
-        and not next.is_any(scopes_after)
-        and next.key != key_of_in,
-    )
-    | bit(:nutrient_next, is_plain and is_size and is_nutrient)
-    | bit(:plain_lead, is_plain)
-    | bit(:size, is_size)
-    | bit(:count, is_count)
-    | bit(:factor, not is_other)
-    | bit(:last_term, is_unlinked and not may_go_on and (is_size or is_count or is_bare))
-}
 
 pub const lanes = 8
 type Lane = Int where 0 <= it < lanes
@@ -198,16 +76,20 @@ inline fn bytes_at(folded: [u8], from: Starts, places: Row) -> Row {
   row(k => folded.load_le64(from[k] + places[k].trailing_zeros()))
 }
 
-type SeenRow { bytes: Row, keys: Row, classes: Row, starts: Row, ends: Row }
-
-inline fn look_up(bytes: Row, starts: Row, ends: Row) -> SeenRow {
+inline fn classes(bytes: Row, starts: Row, ends: Row) -> Row {
   keys = row(k => words.key_of(bytes[k], distance(starts[k], ends[k])))
-  classes = row(k => u64(1) << words.class_of(keys[k]))
-  SeenRow { bytes, keys, classes, starts, ends }
+  row(k => u64(words.class_of(keys[k])))
 }
 
-inline fn SeenRow.lane(self, k: Lane) -> Seen {
-  Seen { bytes: @bytes[k], key: @keys[k], class: @classes[k], start: @starts[k], end: @ends[k] }
+// Returns the bytes from a short word's last one on.
+inline fn from_last(bytes: Row, starts: Row, ends: Row) -> Row {
+  row(k => bytes[k] >> (8 * ((distance(starts[k], ends[k]) + 7) & 7)))
+}
+
+inline fn put_low_bytes(edit column: [u8], values: Row) {
+  require column.size == lanes
+
+  for k in 0..lanes { column[k] = u8.wrap(values[k]) }
 }
 
 const fl_oz = "fl oz".bytes.load_le64_padded()
@@ -219,11 +101,14 @@ inline fn gap_in_fluid_ounces(start: u64, bytes: u64) -> u64 {
   if words.key_of(bytes, 5) == fl_oz { start <<% 2 } else { with_point }
 }
 
-inline fn glance_row(folded: [u8], blocks: [Block], from: Starts) -> Row {
+// Fills in `group` from member `first` on, and returns the rest of what their glances need.
+inline fn look(folded: [u8], blocks: [Block], from: Starts, edit group: Group, first: Size) -> Row {
+  require first + lanes <= group_size
   require every k in 0..lanes {
     from[k] + reach_back + reach_ahead <= folded.size and (from[k] >> 6) + 1 < blocks.size
   }
 
+  end = first + lanes
   letters = mask_in(blocks, from, block => block.letters)
   gaps = mask_in(blocks, from, block => block.gaps)
   numerals = mask_in(blocks, from, block => block.numerals)
@@ -231,51 +116,63 @@ inline fn glance_row(folded: [u8], blocks: [Block], from: Starts) -> Row {
   before_end = row(k => u64(1) << (~gaps[k] & (numeral_bit - 1)).bit_width())
   before_start =
     row(k => u64(1) << (~letters[k] & (before_end[k] -% 1) & (numeral_bit - 1)).bit_width())
-  before = look_up(bytes_at(folded, from, before_start), before_start, before_end)
+  before = classes(bytes_at(folded, from, before_start), before_start, before_end)
+  put_low_bytes(edit group.before[first..end], before)
 
   numeral = bytes_at(folded, from, [numeral_bit >> 1; lanes])
   numeral_end = row(k => past(numeral_bit, numerals[k]))
   after = bytes_at(folded, from, numeral_end)
+  put_low_bytes(edit group.byte_before[first..end], numeral)
+  put_low_bytes(edit group.byte_after[first..end], after)
 
   word_start = row(k => past_hyphen_and_spaces(numeral_end[k], after[k]))
   word_bytes = bytes_at(folded, from, word_start)
   inner_gap = row(k => gap_in_fluid_ounces(word_start[k], word_bytes[k]))
   word_end = row(k => past(word_start[k], letters[k] | inner_gap[k]))
-  word = look_up(word_bytes, word_start, word_end)
+  word = classes(word_bytes, word_start, word_end)
+  word_edge = from_last(word_bytes, word_start, word_end)
+  put_low_bytes(edit group.word[first..end], word)
+  put_low_bytes(edit group.word_first[first..end], word_bytes)
+  put_low_bytes(edit group.word_last[first..end], word_edge)
+  put_low_bytes(edit group.after_word[first..end], row(k => word_edge[k] >> 8))
 
   next_start = row(k => past(word_end[k], gaps[k]))
   next_end = row(k => past(next_start[k], letters[k]))
-  next = look_up(bytes_at(folded, from, next_start), next_start, next_end)
-
-  shown = row(k => {
-    window = Window {
-      letters: letters[k],
-      gaps: gaps[k],
-      numerals: numerals[k],
-      numeral_end: numeral_end[k],
-      byte_before: numeral[k] & 0xff,
-      byte_after: after[k] & 0xff,
-    }
-
-    facts(window, before.lane(k), word.lane(k), next.lane(k))
-  })
+  next_bytes = bytes_at(folded, from, next_start)
+  put_low_bytes(edit group.next[first..end], classes(next_bytes, next_start, next_end))
+  put_low_bytes(edit group.next_first[first..end], next_bytes)
+  put_low_bytes(edit group.next_last[first..end], from_last(next_bytes, next_start, next_end))
 
   number = row(k => {
-    numbers.short(numeral[k] >> 8, distance(numeral_bit, numeral_end[k]), shows(shown[k], :size))
+    numbers.short(numeral[k] >> 8, distance(numeral_bit, numeral_end[k]), is_unit(word[k]))
   })
 
   row(k => {
-    has_word = shows(shown[k], :size) or shows(shown[k], :count) or not shows(shown[k], :factor)
-    size = distance(numeral_bit, if has_word { word_end[k] } else { numeral_end[k] })
-    packed = shown[k]
-      | (u64(word.classes[k].trailing_zeros()) << class_shift)
-      | (u64(size) << size_shift)
+    packed = u64(distance(numeral_bit, numeral_end[k]))
+      | (word[k] <<% class_shift)
+      | (u64(distance(numeral_bit, word_end[k])) << size_shift)
       | (number[k] <<% number_shift)
 
     // A word or a gap that touches an edge may go on past it, and "fl ozone" is two words.
-    is_whole = (before_start[k] > 1) & (next_end[k] != 0)
-    if is_whole & ((inner_gap[k] == 0) | (word.classes[k] & units != 0)) { packed } else { 0 }
+    is_whole = before_start[k] > 1 and next_end[k] != 0 and (inner_gap[k] == 0 or is_unit(word[k]))
+    if is_whole { packed } else { 0 }
   })
+}
+
+const unit_classes = words.classes_where(meaning => meaning is :unit(_))
+
+inline fn is_unit(class: u64) -> Bool { (unit_classes >> Int(class & 63)) & 1 != 0 }
+
+// `looked` has the numeral's own size where the facts will go, and is 0 if it can't be used.
+inline fn with_facts(looked: u64, shown: u64) -> Glance {
+  has_word = shows(shown, :size) or shows(shown, :count) or not shows(shown, :factor)
+  sized = if has_word {
+    looked
+  } else {
+    (looked & ~(0xff << size_shift)) | ((looked & 0xff) << size_shift)
+  }
+
+  if looked == 0 { 0 } else { (sized & ~0xff) | shown }
 }
 
 // Any Size will do as a start, so the last vector can be filled up with leftovers. One with no
@@ -288,15 +185,30 @@ pub simd fn take_all(folded: [u8], blocks: [Block], starts: [Size], edit glances
   simd.enable_gathers()
 
   last_window = folded.size - reach_back - reach_ahead
-  for index in 0..starts.size - lanes + 1 by lanes {
-    var from: Starts = [0; lanes]
-    for k in 0..lanes {
-      from[k] = max(0, min(starts[index + k] - reach_back, last_window))
+  var group = Group {}, low: [u8; group_size] = [0; group_size], high = copy low
+  for group_start in 0..starts.size by group_size {
+    members = min(group_size, starts.size - group_start)
+    some_starts = starts[group_start..group_start + members]
+    edit some_glances = glances[group_start..group_start + members]
+    for first in 0..members - lanes + 1 by lanes {
+      var from: Starts = [0; lanes]
+      for k in 0..lanes {
+        from[k] = max(0, min(some_starts[first + k] - reach_back, last_window))
+      }
+
+      looked = look(folded, blocks, from, edit group, first)
+      for k in 0..lanes {
+        is_inside = from[k] + reach_back == some_starts[first + k]
+        some_glances[first + k] = if is_inside { looked[k] } else { 0 }
+      }
     }
 
-    seen = glance_row(folded, blocks, from)
-    for k in 0..lanes {
-      glances[index + k] = if from[k] + reach_back == starts[index + k] { seen[k] } else { 0 }
+    for k in 0..group_size { (low[k], high[k]) = group.facts(k) }
+    for first in 0..members - lanes + 1 by lanes {
+      shown = row(k => u64(low[first + k]) | (u64(high[first + k]) << 8))
+      for k in 0..lanes {
+        some_glances[first + k] = with_facts(some_glances[first + k], shown[k])
+      }
     }
   }
 }

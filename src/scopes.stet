@@ -40,21 +40,20 @@ pub fn read<S: Scan>(title: Title<S>, phrase: Span) -> (Scope, Span) {
 pub fn hints_at_each<S: Scan>(title: Title<S>, size: Span) -> Bool {
   // "each 34g", "each bar 34g" and "twin pack of 34g"
   nearest = title.word_before(size.start)
-  further = title.word_before(nearest.start)
   is_hinted_before = match nearest.meaning {
-    :each => not title.byte_before(further.end).is_digit()  // "£2 each" is about the price.
-    :container => further.meaning == :each
-    :of => further.meaning is :pack | :containers(_)
+    // "£2 each" is about the price.
+    :each => not title.byte_before(title.word_before(nearest.start).end).is_digit()
+    :container => title.word_before(nearest.start).meaning == :each
+    :of => title.word_before(nearest.start).meaning is :pack | :containers(_)
     else => false
   }
 
   // "400g tins of beans", "34g x twin pack" and "34g (each)", but not "136g, each wrapped"
   after = title.word_after(title.gap_end(size.end))
-  next = title.word_after(after.end)
   is_hinted_after = match after.meaning {
     :containers(_) => after == word_after_phrase(title, size)
-    :times => next.meaning is :spelled(_) | :double
-    :each => next.start == next.end
+    :times => title.word_after(after.end).meaning is :spelled(_) | :double
+    :each => title.word_after(after.end).is_empty()
     else => false
   }
 

@@ -21,6 +21,7 @@ pub fn Span.in_whole_chars(self, text: [u8]) -> Span {
 // A word is empty, and unknown, if there's no letter where it was looked for.
 pub data Word { start: Size, end: Size, meaning: Meaning }
 
+pub fn Word.is_empty(self) -> Bool { @start == @end }
 pub fn Word.span(self) -> Span { Span { start: @start, end: @end } }
 
 // A tab, a carriage return or a newline is on each side, so no word or numeral crosses its ends.

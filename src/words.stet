@@ -140,14 +140,16 @@ pub type Class = Int where 0 <= it < class_count
 // start with the same eight, so it's in the long class, which doesn't give its meaning.
 pub const unknown_class: Class = 0
 pub const long_class: Class = 1
+pub const in_class: Class = 2  // "In" is a unit of length, and has rules of its own too.
 const key_size = 8
 
 fn list_meanings() -> [Meaning; class_count] {
-  var listed: [Meaning; class_count] = [:unknown; class_count], count = long_class + 1
+  var listed: [Meaning; class_count] = [:unknown; class_count], count = in_class + 1
   for (meaning, _) in vocabulary {
     if not listed.has(meaning) { (listed[count], count) = (meaning, count + 1) }
   }
 
+  listed[in_class] = :other_unit
   listed
 }
 
@@ -170,7 +172,14 @@ pub inline fn key_of(bytes: u64, size: Size) -> u64 {
 type Entry { key: u64, class: Class }
 
 fn entry(word: Str, meaning: Meaning) -> Entry {
-  class = if word.size > key_size { long_class } else { meanings.find(meaning) else never }
+  class = if word.size > key_size {
+    long_class
+  } else if word == "in" {
+    in_class
+  } else {
+    meanings.find_last_where(listed => listed == meaning) else never
+  }
+
   Entry { key: key_of(word.bytes.load_le64_padded(), word.size), class }
 }
 
@@ -178,7 +187,12 @@ fn list_entries() -> List<Entry> {
   // A glance takes each of these as one word.
   var listed = ["fl oz", "fl. oz"].map(text => entry(text, :unit(:fluid_ounce)))
   for (meaning, line) in vocabulary {
-    for word in line.words() { listed.push_unique(entry(word, meaning)) }
+    for word in line.words() {
+      listed.push_unique(entry(word, meaning))
+
+      // A glance can't see the x of "capsulesx2", so it mustn't find that word unknown.
+      if word.size == key_size { listed.push_unique(entry("{word}x", :unknown)) }
+    }
   }
 
   listed
