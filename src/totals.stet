@@ -194,19 +194,19 @@ fn total_of_listed_sizes(a: Measure, b: Measure) -> Total { total([], [a, b]) }
 fn total_of_listed_pair(count: Count, size: Measure) -> Total { total([count], [size]) }
 
 pub inline fn of_count(count: Count) -> Total {
-  tested claim result == total([count], [])
+  claim result == total([count], [])
 
   Total { amount: count.number, kind: :items }
 }
 
 pub inline fn of_size(size: Measure) -> Total {
-  tested claim result == total([], [size])
+  claim result == total([], [size])
 
   Total { amount: size.amount, kind: size.unit.kind }
 }
 
 pub inline fn of_sizes(a: Measure, b: Measure) -> Total {
-  tested claim same as total_of_listed_sizes
+  claim same as total_of_listed_sizes
 
   if not agree(a, b) { fail Reason.conflicting_sizes }
   amount = if b.unit.scale < a.unit.scale { b.amount } else { a.amount }
@@ -214,7 +214,7 @@ pub inline fn of_sizes(a: Measure, b: Measure) -> Total {
 }
 
 pub inline fn of_count_and_size(count: Count, size: Measure) -> Total {
-  tested claim same as total_of_listed_pair
+  claim same as total_of_listed_pair
 
   if size.scope == :whole_package { return Total { amount: size.amount, kind: size.unit.kind } }
 
