@@ -49,13 +49,13 @@ The units and pack words are the table in src/words.stet. NOTES.md has the rules
 - A `½` that touches the word before it is read as 5, as in `Burgers½ lb`.
 
 ## How it works
-Batches of lines are shared among all cores. SIMD code folds a batch to lower case (src/fold.stet), and builds bit masks of its numerals, letters, line ends, model labels and number words (src/scan.stet). Counts in words are written in digits first (src/spelled.stet). The rules jump from one numeral to the next and look up just the words around it (src/phrases.stet), and src/totals.stet combines what they find.
+Batches of lines are shared among all cores. SIMD code folds 8 KB at a time to lower case (src/fold.stet), and builds bit masks of its numerals, letters, line ends, model labels and number words (src/scan.stet). It then looks up the words around eight numerals at once (src/glances.stet, src/facts.stet), which settles the everyday phrases (src/usual.stet). The rules read the rest (src/phrases.stet), with counts in words written in digits first (src/spelled.stet), and src/totals.stet combines what's found.
 
-On four cores, three million titles (183 MB) take under a second and about 12 MB of memory.
+On four cores with AVX-512, twenty million titles from bench/catalog.py (1.2 GB) take about 1.5 s and 10 MB of memory, or about 1.9 s with only AVX2.
 
 ## What's proved, and what's tested
 These are proved, given the counts and sizes that were found in a title:
-- Converting a number to the smallest unit, and multiplying by a count, is exact or is refused.
+- Converting a number to the smallest unit, and multiplying by a count, is exact or is refused. For a short numeral with up to two decimals, it's only proved that an answer is exact.
 - A total of weight or volume is exactly one of the sizes, alone or times the number of items. Sizes are never added together.
 - Every size, alone or times the items, is of the total's kind and within 3% of it. A size marked as being of each item is multiplied.
 - With no counts, there's a total just when all the sizes agree.
@@ -63,6 +63,8 @@ These are proved, given the counts and sizes that were found in a title:
 - A multipack gets a weight only if a size is marked as of each item or of the package, or if both the total and one item's weight are stated. Telling a multipack and those marks from the words is only tested.
 - Two different counts of the same thing never give a total, and a count that's only repeated is counted once.
 
-Finding those counts and sizes is only tested. So are reading numerals, the units' values, multiplying packs of packs, and the output. The tests compare the masks, and whole rows, with a plain scan on generated titles, and check the built program's totals for three million titles against exact fractions. Generated tests also check that the output is UTF-8 with spans of whole characters, that a count in words gives the same answer as its digits, and that a labeled model number changes no total. Indexes and other arithmetic are checked at run time.
+The shortcuts for one count, one size, one of each or two sizes are proved to give those same answers. Choosing a shortcut is only tested.
+
+Finding those counts and sizes is only tested. So are reading numerals, the units' values, multiplying packs of packs, and the output. The tests compare the masks, and whole rows, with a plain scan that takes no shortcuts, on generated titles, and check the built program's totals for three million titles against exact fractions. Generated tests also check that the output is UTF-8 with spans of whole characters, that a count in words gives the same answer as its digits, and that a labeled model number changes no total. Indexes and other arithmetic are checked at run time.
 
 The rules for reading titles are heuristics, tried on made-up titles and not on a real catalog.

@@ -1,6 +1,5 @@
 // Looks once at the 64 bytes around each numeral, ahead of the rules. Nothing here branches, so
 // it's done for several numerals at a time, one in each lane of a vector.
-import hint
 import cpu/simd
 import cpu/simd512
 import ./facts { Fact, Group, group_size }
@@ -180,7 +179,6 @@ inline fn with_facts(looked: u64, shown: u64) -> Glance {
 pub simd fn take_all(folded: [u8], blocks: [Block], starts: [Size], edit glances: [Glance]) {
   require glances.size == starts.size, folded.size >= 128, 64 * blocks.size >= folded.size
 
-  hint.no_inline()
   simd512.enable()
   simd.enable_gathers()
 

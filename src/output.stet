@@ -1,6 +1,5 @@
 // Prints the columns of a row. Most pieces are stored at a fixed width, which takes no loop, and
 // the next piece overwrites whatever was too much.
-import hint
 import ./phrases { Phrase }
 import ./quantity { Outcome }
 import ./review { Reason }
@@ -26,7 +25,6 @@ pub fn Output.reserve(edit self, size: Size) { @bytes.reserve_exact(size) }
 pub fn Output.make_room(edit self, room: Size) { @bytes.grow_to(@size + room, 0) }
 
 pub fn Output.add(edit self, bytes: [u8]) {
-  hint.no_inline()
   @make_room(bytes.size + 4096)
   @bytes[@size..@size + bytes.size].copy_from(bytes)
   @size += bytes.size
@@ -96,7 +94,6 @@ pub type LineNumber { thousands: Size, prefix: Piece, rest: BelowThousand }
 type BelowThousand = Int where 0 <= it < 1000
 
 pub fn LineNumber.new(number: Size) -> LineNumber {
-  hint.no_inline()
   thousands = number / 1000
   LineNumber { thousands, prefix: piece("{thousands}"), rest: number % 1000 }
 }
@@ -115,7 +112,6 @@ pub inline fn Output.add_line_number(edit self, edit number: LineNumber) {
 }
 
 fn Output.add_any_line_number(edit self, edit number: LineNumber) {
-  hint.no_inline()
   line = 1000 * number.thousands + number.rest
   @add("{line}")
   if number.rest < 999 { number.rest += 1 } else { number = LineNumber.new(line + 1) }
@@ -265,7 +261,6 @@ fn Output.add_any_columns(
   title_start: Size,
   evidence: [Phrase],
 ) {
-  hint.no_inline()
   var row = List<u8>()
   match outcome {
     :total(total) => extend_total(edit row, total)

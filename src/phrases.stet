@@ -1,5 +1,4 @@
 // Finds the phrases of a title that state a quantity, such as "2 x 6 cans" and "330ml".
-import hint
 import ./codes
 import ./counts { Count, Level }
 import ./leads
@@ -115,7 +114,6 @@ pub inline fn Reader.read<S: Scan>(edit self, title: Title<S>, cues: Cues, edit 
 
 // Reads from the numeral at `at`, and returns how far it got.
 fn Reader.read_phrase<S: Scan>(edit self, title: Title<S>, at: Size) -> Size {
-  hint.no_inline()
   lead = leads.read(title, at, @code_end)
   if lead.cue == :model { return pass_model_number(title, at) }
 

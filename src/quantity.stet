@@ -1,5 +1,4 @@
 // Decides one title's total, or why it needs review.
-import hint
 import masks
 import ./counts { Count }
 import ./numbers { Number }
@@ -48,7 +47,6 @@ simd fn Judge.decide_in_digits<S: Scan>(
   first_numeral: Size,
   edit spare: S,
 ) -> Outcome? {
-  hint.no_inline()
   var cursor = Cursor { ..Cursor.new(title.scan), numeral: first_numeral }
   respelled = spelled.in_digits(title) catch longer {
     // The reader may have a loose number of its own to show, such as the 2 of "2 dozen eggs".
@@ -146,7 +144,6 @@ inline fn settled<S: Scan>(title: Title<S>, count: Count, size: Measure, span: S
 }
 
 fn Judge.combine_any<S: Scan>(edit self, title: Title<S>) -> Total {
-  hint.no_inline()
   drop_strengths(edit @reader.found)
   if is_bundle(title, @reader.found) { fail Reason.bundle }
 

@@ -1,5 +1,4 @@
 // Finds numerals and words with bit masks, which have one bit for each byte of the text.
-import hint
 import masks
 import ./cues
 import ./fold { Folded, block_size }
@@ -105,7 +104,6 @@ pub simd fn Masks.scan(edit self, text: [u8], has_ids: Bool) {
 inline fn shifted(mask: u64, before: u64) -> u64 { (mask <<% 1) | (before >> 63) }
 
 simd fn classify(folded: [u8], has_ids: Bool, edit blocks: [Block]) {
-  hint.no_inline()
   var last_digits: u64 = 0, last_words: u64 = 0, last_numerals: u64 = 0
   var last_letters: u64 = 0, last_xs: u64 = 0, last_open_ids = u64.max_value()
   for index, edit block in blocks {

@@ -1,6 +1,5 @@
 // Writes a title's counts in words, such as "six cans" and "case of twelve", in digits. The rules
 // then read that title, so they can't treat a word and its digits differently.
-import hint
 import ./codes
 import ./glances
 import ./scan { Scan }
@@ -114,7 +113,6 @@ fn word_at<S: Scan>(title: Title<S>, start: Size) -> NumberWord? {
 // Whether the word at a cue may be a count, either to `in_digits` or to the rules for "twin pack".
 // They also find one that runs into "pack" or an x.
 pub simd fn may_be_count<S: Scan>(title: Title<S>, start: Size) -> Bool {
-  hint.no_inline()
   text = title.scan.folded_text()[start..]
   size = if name_at(title, start) is some(name) {
     name.text.size

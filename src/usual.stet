@@ -1,6 +1,5 @@
 // Reads the everyday phrases straight from a glance at their numerals. Each shortcut gives just
 // what the rules in phrases.stet would, and leaves anything that it isn't sure of to them.
-import hint
 import ./counts { Count, Level }
 import ./glances { Glance, class_of, number_of, shows, size_of }
 import ./leads
@@ -70,7 +69,6 @@ simd fn read_less_usual<S: Scan>(
   floor: Size,
   edit found: List<Phrase>,
 ) -> Size? {
-  hint.no_inline()
   glance = title.scan.glances()[index]
   if shows(glance, :after_of) { return add_pack_of(edit found, title, glance, span, floor) }
   if shows(glance, :nutrient_next) {
@@ -88,7 +86,6 @@ inline fn add(edit found: List<Phrase>, phrase: Phrase) -> Size {
 }
 
 fn add_scoped<S: Scan>(edit found: List<Phrase>, title: Title<S>, phrase: Phrase) -> Size {
-  hint.no_inline()
   add(edit found, phrases.with_scope(title, phrase))
 }
 

@@ -1,5 +1,4 @@
 // The table of units and pack words.
-import hint
 import ./units { Amount, Unit }
 
 // A weight beside "4 tins" is of each tin. Beside "4 packs" or "4 bars", it may be of them all.
@@ -263,6 +262,5 @@ pub inline fn look_up(text: [u8], size: Size) -> Meaning {
 }
 
 fn look_up_long(word: [u8]) -> Meaning {
-  hint.no_inline()
   long_words.first_where(listed => listed.0.bytes == word)?.1 else :unknown
 }
