@@ -101,6 +101,7 @@ pub inline fn short(bytes: u64, size: Size, in_hundredths: Bool) -> u64 {
 // Returns how much this many hundredths of a unit are, or none if that doesn't fit.
 pub inline fn hundredths_of(hundredths: Amount, unit: Unit) -> Amount? {
   claim if result is some(amount) { amount * 100 == hundredths * unit.amount }
+  claim (result is not none) == (hundredths * unit.amount <= 100 * Int.max_value())
 
   hundredths.checked_mul(unit.hundredth)
 }
@@ -109,6 +110,9 @@ pub inline fn hundredths_of(hundredths: Amount, unit: Unit) -> Amount? {
 pub fn Number.times(self, unit: Amount) -> Amount {
   claim if succeeds { result * @bottom == @top * unit }
   claim succeeds == ((@top * unit) % @bottom == 0 and @top * unit / @bottom <= Int.max_value())
+  claim if fails {
+    if (@top * unit) % @bottom != 0 { fails Reason.not_whole } else { fails Reason.too_large }
+  }
 
   // Dividing is slow, and most numbers are whole.
   if @bottom == 1 { return product(@top, unit) }
@@ -120,6 +124,7 @@ pub fn Number.times(self, unit: Amount) -> Amount {
 
 // Returns `whole` and a part of one more.
 pub fn mixed(whole: Amount, part: Number) -> Number {
+  claim succeeds == (whole * part.bottom + part.top <= Int.max_value())
   claim if succeeds {
     result.bottom == part.bottom and result.top == whole * part.bottom + part.top
   }
