@@ -1,4 +1,5 @@
 // Reads a run of digits and marks as an exact number, and converts it to the smallest unit.
+import ./numerals { digits_value, is_digits, is_grouped }
 import ./review { Reason }
 import ./units { Amount, Unit }
 
@@ -11,6 +12,15 @@ pub type Likely = thousands | decimals
 
 // Reads 12, 1.5, 1,5, .5, 1,234.5, 1.234,5 or 1/2. Zero is no size, so it's refused.
 pub fn parse(numeral: [u8], likely: Likely) -> Number {
+  // The number is exactly what's written. The unit never changes it, and can only refuse it.
+  claim if succeeds { numerals.means(numeral, result.top, result.bottom) }
+
+  // Only a clear numeral is read, and every one is, unless its digits don't fit.
+  spec is_clear = numerals.is_clear(numeral, if likely == :thousands { '.' } else { ',' })
+  claim if succeeds and numerals.is_digits_and_marks(numeral) { is_clear }
+  claim if is_clear and numerals.fits(numeral) { succeeds }
+
+  proof numerals.around_last_mark(numeral)
   last = numeral.find_last_where(byte => not byte.is_digit())
     else return Number { top: positive(append_digits(0, numeral)) }
 
@@ -22,6 +32,7 @@ pub fn parse(numeral: [u8], likely: Likely) -> Number {
     return decimal(grouped(head, if mark == '.' { ',' } else { '.' }), tail)
   }
 
+  prove is_grouped(numeral, mark) == (tail.size == 3 and can_lead_groups(head))
   if tail.size != 3 or not can_lead_groups(head) { return decimal(append_digits(0, head), tail) }
 
   // It's only read if English usage and the unit point the same way.
@@ -47,8 +58,32 @@ fn can_lead_groups(digits: [u8]) -> Bool { 1 <= digits.size <= 3 and digits[0] !
 
 // Reads a whole number whose thousands are separated by `mark`.
 fn grouped(numeral: [u8], mark: u8) -> Int {
+  proved require not mark.is_digit()
+  claim succeeds == (is_grouped(numeral, mark) and digits_value(numeral) <= Int.max_value())
+  claim if succeeds { result == digits_value(numeral) }
+
   var value = 0
+  spec var at = 0
   for group in numeral.split(mark) {
+    invariant 0 <= at <= numeral.size + 1
+    invariant _rest.remaining() == if at <= numeral.size { numeral[at..].parts(mark) } else { [] }
+    invariant if at == 0 {
+      value == 0
+    } else {
+      value > 0 and value == digits_value(numeral[..at - 1]) and is_grouped(numeral[..at - 1], mark)
+    }
+
+    invariant if 0 < at <= numeral.size { numeral[at - 1] == mark }
+
+    prove at <= numeral.size
+    prove group == numeral[at..][..numeral[at..].find_or_end(mark)]
+    spec end = at + group.size
+    prove end <= numeral.size and group == numeral[at..end]
+    prove end == numeral.size or numeral[end] == mark
+    prove value == digits_value(numeral[..at])
+    proof numerals.next_group(numeral, mark, at, end)
+    proof numerals.value_grows(numeral, end)
+    spec at = end + 1
     fits = if value == 0 { can_lead_groups(group) } else { group.size == 3 }
     if not fits { fail Reason.unclear_number }
     value = append_digits(value, group)
@@ -58,14 +93,47 @@ fn grouped(numeral: [u8], mark: u8) -> Int {
 }
 
 fn decimal(whole: Int, decimals: [u8]) -> Number {
+  proved require whole >= 0, is_digits(decimals)
+  spec scale = Int(10).power(decimals.size)
+  spec exact = whole * scale + digits_value(decimals)
+  claim if succeeds { result.top * scale == exact * result.bottom }
+  claim if succeeds { exact > 0 }
+  claim if 0 < exact <= Int.max_value() and decimals.size <= 18 { succeeds }
+
   digits = decimals.trim_end_chars("0")
+  spec zeros = Int(10).power(decimals.size - digits.size)
+  spec top = whole * Int(10).power(digits.size) + digits_value(digits)
+  proof numerals.value_with_zeros(decimals, digits.size)
+  proof power_of_sum(10, digits.size, decimals.size - digits.size)
+  prove exact == top * zeros
+  prove 0 <= top <= exact
+  prove if digits.size <= 18 { Int(10).power(digits.size) <= Int(10).power(18) } by {
+    power_grows_with_exponent(10, digits.size, 18)
+  }
+
   bottom = Int(10).checked_pow(digits.size) else fail Reason.not_whole
   Number { top: positive(append_digits(whole, digits)), bottom }
 }
 
 fn append_digits(start: Int, digits: [u8]) -> Int {
+  proved require start >= 0
+  spec exact = start * Int(10).power(digits.size) + digits_value(digits)
+  claim succeeds == (is_digits(digits) and exact <= Int.max_value())
+  claim if succeeds { result == exact }
+
   var value = start
-  for byte in digits {
+  for at, byte in digits {
+    invariant is_digits(digits[..at])
+    invariant value >= 0
+    invariant value == start * Int(10).power(at) + digits_value(digits[..at])
+
+    proof numerals.value_grows(digits, at + 1)
+    proof power_grows_with_exponent(10, at + 1, digits.size)
+    prove start * Int(10).power(at + 1) <= start * Int(10).power(digits.size)
+    prove if byte.is_digit() {
+      10 * value + (byte - '0') == start * Int(10).power(at + 1) + digits_value(digits[..at + 1])
+    }
+
     if not byte.is_digit() { fail Reason.unclear_number }
     value = value.checked_mul(10)?.checked_add(Int(byte - '0')) else fail Reason.too_large
   }

@@ -12,6 +12,9 @@ test in_thousandths {
   "1,234.5", :decimals                   => 1_234_500
   "1.234,5", :decimals                   => 1_234_500
   "1.000.000", :decimals                 => 1_000_000_000
+  "1/2", :decimals                       => 500
+  "1/4", :thousands                      => 250
+  "1/8", :decimals                       => 125
   "3/4", :decimals                       => 750
   "2.50000000000000000000000", :decimals => 2500
 }
@@ -29,6 +32,8 @@ test "zero, dates, versions and case notation aren't numbers" {
 test "nothing is rounded or wrapped" {
   expect parse("9223372036854775807", :decimals).top == Int.max_value()
   expect parse("9223372036854775808", :decimals) fails :too_large
+  expect mixed(Int.max_value() / 2, Number { top: 1, bottom: 2 }).top == Int.max_value()
+  expect mixed(Int.max_value() / 10, Number { top: 8, bottom: 10 }) fails :too_large
   expect parse("9224", :decimals).times(Unit.kilogram.amount) fails :too_large
   expect parse("9223.5", :decimals).times(Unit.kilogram.amount) fails :too_large
   expect parse("0.0000000000001", :decimals).times(Unit.gram.amount) fails :not_whole
