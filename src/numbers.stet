@@ -1,5 +1,5 @@
 // Reads a run of digits and marks as an exact number, and converts it to the smallest unit.
-import ./numerals { digits_value, is_digits, is_grouped }
+import ./numerals { digits_value, is_digits, is_grouped, is_numeral }
 import ./review { Reason }
 import ./units { Amount, Unit }
 
@@ -143,27 +143,139 @@ fn append_digits(start: Int, digits: [u8]) -> Int {
 
 fn positive(value: Int) -> Amount { Amount.of(value) else fail Reason.unclear_number }
 
+spec fn digit_in(bytes: u64, at: Int) -> Int {
+  require 0 <= at < 8
+
+  byte_of(bytes, at) & 15
+}
+
 // Reads eight digits at once. The first is in the lowest byte, and a zero byte counts as a 0.
 inline fn eight_digits(bytes: u64) -> u64 {
+  claim if every at in 0..8 { digit_in(bytes, at) <= 9 } {
+    result
+      == 10_000_000 * digit_in(bytes, 0)
+        + 1_000_000 * digit_in(bytes, 1)
+        + 100_000 * digit_in(bytes, 2)
+        + 10_000 * digit_in(bytes, 3)
+        + 1000 * digit_in(bytes, 4)
+        + 100 * digit_in(bytes, 5)
+        + 10 * digit_in(bytes, 6)
+        + digit_in(bytes, 7)
+  }
+
   pairs = ((bytes & 0x0f0f_0f0f_0f0f_0f0f) *% (10 * (1 << 8) + 1)) >> 8
   fours = ((pairs & 0x00ff_00ff_00ff_00ff) *% (100 * (1 << 16) + 1)) >> 16
   ((fours & 0x0000_ffff_0000_ffff) *% (10_000 * (1 << 32) + 1)) >> 32
+}
+
+spec fn bytes_of(word: u64) -> [u8] {
+  claim result.size == 8 and every at in 0..8 { result[at] == byte_of(word, at) }
+
+  range_list(0, 8).map(at => byte_or_zero(word, at))
+}
+
+spec fn byte_or_zero(word: u64, at: Int) -> u8 {
+  if 0 <= at < 8 { byte_of(word, at) } else { 0 }
+}
+
+inline fn first_bytes(bytes: u64, size: Size) -> u64 {
+  claim every at in 0..8 {
+    byte_of(result, at) == if at < min(size, 7) { byte_of(bytes, at) } else { 0 }
+  }
+
+  bytes & ~(u64.max_value() <<% (8 * min(size, 7)))
+}
+
+type Offset = Int where 0 <= it < 8
+
+// Of a numeral's bytes, only the digits have the bit 0x10.
+inline fn leading_digits(numeral: u64) -> Offset {
+  claim every at in 0..7 {
+    if at <= result { (byte_of(numeral, at) & 0x10 != 0) == (at < result) }
+  }
+
+  min((~numeral & 0x1010_1010_1010_1010).trailing_zeros() >> 3, 7)
+}
+
+// Drops the mark, and moves the digits so that the last byte holds the ones, or the hundredths.
+inline fn aligned(numeral: u64, mark: Offset, in_hundredths: Bool) -> u64 {
+  spec whole_end = if in_hundredths { 6 } else { 8 }
+  claim every at in 0..8 {
+    byte_of(result, at) == byte_or_zero(numeral, mark + at - whole_end + Int(at >= whole_end))
+  } by {
+    cases mark
+    cases in_hundredths
+    cases at
+  }
+
+  whole = numeral <<% 8 <<% (56 - 8 * mark)
+  if in_hundredths { (whole >> 16) | ((numeral >> (8 * mark) >> 8) <<% 48) } else { whole }
 }
 
 // `parse` with no branch, for a numeral that's the first `size` of seven bytes. It reads up to five
 // digits, and `in_hundredths` two decimals as well, which mean the same for any unit. It returns 0
 // for anything else.
 pub inline fn short(bytes: u64, size: Size, in_hundredths: Bool) -> u64 {
-  // Of a numeral's bytes, only the digits have this bit.
-  numeral = bytes & ~(u64.max_value() <<% (8 * min(size, 7)))
-  whole_size = min((~numeral & 0x1010_1010_1010_1010).trailing_zeros() >> 3, 7)
-  whole = numeral <<% 8 <<% (56 - 8 * whole_size)
-  rest = numeral >> (8 * whole_size)
-  digits = if in_hundredths { (whole >> 16) | ((rest >> 8) <<% 48) } else { whole }
+  spec text = bytes_of(bytes)[..min(size, 8)]
+  spec places = if in_hundredths { 2 } else { 0 }
+  claim if size > 7 { result == 0 }
+  claim if is_numeral(text) {
+    result == if numerals.is_short(text, places) { numerals.scaled(text, places) } else { 0 }
+  }
+
+  numeral = first_bytes(bytes, size)
+  whole_size = leading_digits(numeral)
+  mark = (numeral >> (8 * whole_size)) & 0xff
+  digits = aligned(numeral, whole_size, in_hundredths)
 
   most_rest = if in_hundredths { 3 } else { 0 }
   is_short = (whole_size >= 1) & (whole_size <= 5) & (size <= min(whole_size + most_rest, 7))
-  if is_short & (rest & 0xff != '/') { eight_digits(digits) } else { 0 }
+  prove mark == byte_of(numeral, whole_size)
+  proof digit_bits()
+  prove if size <= 7 and is_numeral(text) { whole_size == numerals.first_mark(text) }
+  prove if size <= 7 and is_numeral(text) {
+    (is_short and mark != '/') == numerals.is_short(text, places)
+  }
+
+  prove if is_numeral(text) and numerals.is_short(text, places) {
+    eight_digits(digits) == numerals.scaled(text, places)
+  } by {
+    numerals.short_by_digits(text, places)
+    prove every at in 0..8 {
+      digit_in(digits, at)
+          == numerals.digit_at(text, whole_size + at - 8 + places + Int(at >= 8 - places))
+        and digit_in(digits, at) <= 9
+    }
+  }
+
+  if is_short & (mark != '/') { eight_digits(digits) } else { 0 }
+}
+
+proof fn digit_bits() {
+  claim every byte: u8 {
+    if byte.is_digit() { byte & 0x10 != 0 and byte & 15 == byte - '0' }
+  }
+
+  claim every byte: u8 {
+    if byte is '.' | ',' | '/' | 0 { byte & 0x10 == 0 }
+  }
+}
+
+// Whatever `short` reads from a text, `parse` reads as the same number, for any unit.
+pub proof fn short_agrees_with_parse(text: [u8], size: Size, in_hundredths: Bool, likely: Likely) {
+  require max(size, 8) <= text.size <= 1 << 48, is_numeral(text[..size])
+
+  spec quick = short(text.load_le64(0), size, in_hundredths)
+  claim if quick != 0 {
+    parse(text[..size], likely).top * (if in_hundredths { 100 } else { 1 })
+      == quick * parse(text[..size], likely).bottom
+  }
+
+  if quick != 0 {
+    loaded_word_has_bytes(text, 0)
+    prove bytes_of(text.load_le64(0))[..size] == text[..size]
+    numerals.short_is_clear(text[..size], if in_hundredths { 2 } else { 0 })
+  }
 }
 
 // Returns how much this many hundredths of a unit are, or none if that doesn't fit.

@@ -65,6 +65,64 @@ pub spec fn fits(text: [u8]) -> Bool {
   digits_value(text) <= Int.max_value() and decimal_places(text) <= 18
 }
 
+// A scan only takes a mark that has a digit after it.
+pub spec fn is_numeral(text: [u8]) -> Bool {
+  is_digits_and_marks(text) and every at in 0..text.size {
+    text[at].is_digit() or (at + 1 < text.size and text[at + 1].is_digit())
+  }
+}
+
+pub spec fn first_mark(text: [u8]) -> Int {
+  claim 0 <= result <= text.size
+
+  text.find_where(byte => not byte.is_digit()) else text.size
+}
+
+pub spec fn size_after_first_mark(text: [u8]) -> Int { max(text.size - first_mark(text) - 1, 0) }
+
+// Whether it has one to five digits, at most `places` decimals, and at most seven bytes in all.
+pub spec fn is_short(text: [u8], places: Int) -> Bool {
+  1 <= first_mark(text) <= 5
+    and size_after_first_mark(text) <= places
+    and text.size <= 7
+    and not text.has('/')
+}
+
+// A short numeral's value, times 10^`places`.
+pub spec fn scaled(text: [u8], places: Int) -> Int {
+  digits_value(text) * Int(10).power(places - size_after_first_mark(text))
+}
+
+pub spec fn digit_at(text: [u8], at: Int) -> Int {
+  if 0 <= at < text.size { text[at] - '0' } else { 0 }
+}
+
+// A short numeral's value, a digit at a time on each side of its mark.
+pub proof fn short_by_digits(text: [u8], places: Int) {
+  require is_numeral(text), is_short(text, places), places is 0 | 2
+
+  spec mark = first_mark(text)
+  spec whole = 10_000 * digit_at(text, mark - 5)
+    + 1000 * digit_at(text, mark - 4)
+    + 100 * digit_at(text, mark - 3)
+    + 10 * digit_at(text, mark - 2)
+    + digit_at(text, mark - 1)
+  claim every at in 0..text.size { at == mark or text[at].is_digit() }
+  claim scaled(text, places)
+    == if places == 0 {
+      whole
+    } else {
+      100 * whole + 10 * digit_at(text, mark + 1) + digit_at(text, mark + 2)
+    }
+
+  prove every at in 0..text.size { at == mark or text[at].is_digit() }
+  prove digits_value(text[..mark]) == whole by { unfold digits_value(text[..mark]) 6 }
+  prove if text.size > mark { digits_value(text[..mark + 1]) == whole }
+  prove if text.size > mark + 1 {
+    digits_value(text[..mark + 2]) == 10 * whole + digit_at(text, mark + 1)
+  }
+}
+
 pub proof fn value_of_run(text: [u8], start: Int, end: Int) {
   require 0 <= start <= end <= text.size, is_digits(text[start..end])
   decreases end
@@ -134,4 +192,22 @@ pub proof fn around_last_mark(text: [u8]) {
   }
 
   if last_mark(text) is some(at) { value_of_run(text, at + 1, text.size) }
+}
+
+pub proof fn short_is_clear(text: [u8], places: Int) {
+  require is_numeral(text), is_short(text, places), places is 0 | 2, scaled(text, places) != 0
+  claim is_clear(text, '.') and is_clear(text, ',') and fits(text)
+  claim every top: Int {
+    every bottom: Int {
+      if means(text, top, bottom) { top * Int(10).power(places) == scaled(text, places) * bottom }
+    }
+  }
+
+  short_by_digits(text, places)
+  around_last_mark(text)
+  prove whole_size(text) == first_mark(text)
+  prove is_digits(text[..first_mark(text)])
+  prove every at in -8..8 { at == first_mark(text) or 0 <= digit_at(text, at) <= 9 }
+  prove decimal_places(text) is 0 | 1 | 2
+  prove digits_value(text) <= scaled(text, places) < 10_000_000
 }
