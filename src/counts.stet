@@ -36,6 +36,15 @@ fn stated(counts: [Count], level: Level) -> Amount? {
   first.number
 }
 
+spec fn is_inside(inner: Count, outer: Count) -> Bool {
+  inner.level is :piece | :container and outer.level == :outer
+}
+
+// "12 cans (pack of 12)" is one count, stated twice.
+spec fn in_all(a: Count, b: Count) -> Int {
+  if a.number == b.number { a.number } else { a.number * b.number }
+}
+
 // With no counts, the package is one item.
 pub fn items(counts: [Count]) -> Items {
   // Different counts of the same thing are never settled by choosing one.
@@ -57,6 +66,39 @@ pub fn items(counts: [Count]) -> Items {
   }
 
   claim if counts.is_empty() { succeeds and result.number == 1 }
+
+  // An outer pack multiplies what's in it exactly, whatever else is stated.
+  claim if succeeds {
+    every a in counts {
+      every b in counts {
+        if is_inside(a, b) and a.number > 1 { result.number == in_all(a, b) }
+      }
+    }
+  }
+
+  // With nothing else stated, they're refused only if the product doesn't fit.
+  claim if counts is [a, b] and (is_inside(a, b) or is_inside(b, a)) {
+    if in_all(a, b) <= Int.max_value() {
+      succeeds and result.number == in_all(a, b)
+    } else {
+      fails Reason.too_large
+    }
+  }
+
+  // Nothing else is ever multiplied.
+  claim if succeeds and result.number > 1 {
+    any a in counts {
+      result.number == a.number
+        or any b in counts { is_inside(a, b) and result.number == a.number * b.number }
+    }
+  }
+
+  // A count that's given as the total is never contradicted.
+  claim if succeeds {
+    every count in counts {
+      if count.level == :overall { result.number == count.number }
+    }
+  }
 
   pieces = stated(counts, :piece) else 1
   containers = stated(counts, :container) else 1

@@ -48,6 +48,11 @@ pub spec fn means(text: [u8], top: Int, bottom: Int) -> Bool {
   }
 }
 
+// The number, if it's a whole one.
+pub spec fn whole_value(text: [u8]) -> Int {
+  digits_value(text) / Int(10).power(decimal_places(text))
+}
+
 // Whether NOTES.md has the numeral read. `unclear_mark` is the one that isn't, if it's alone before
 // three digits and could separate thousands.
 pub spec fn is_clear(text: [u8], unclear_mark: u8) -> Bool {

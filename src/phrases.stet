@@ -4,6 +4,7 @@ import ./counts { Count, Level }
 import ./leads
 import ./loose
 import ./numbers
+import ./numerals
 import ./review { Reason }
 import ./scan { Scan }
 import ./scopes
@@ -34,14 +35,61 @@ fn innermost(a: Level, b: Level) -> Level {
   if Int(a) <= Int(b) { a } else { b }
 }
 
+// A bare number is a count too, unless the chain has a length or the like.
+spec fn is_factor(term: Term, has_other: Bool) -> Bool {
+  term.role is :count(_) or (term.role == :bare and not has_other)
+}
+
+spec fn product_of(text: [u8], chain: [Term], has_other: Bool) -> Int {
+  last = chain.last() else return 1
+  numeral = text.slice(last.numeral.start, last.numeral.end) else []
+  factor = if is_factor(last, has_other) { numerals.whole_value(numeral) } else { 1 }
+  product_of(text, chain[..chain.size - 1], has_other) * factor
+}
+
 fn multiply<S: Scan>(title: Title<S>, chain: [Term], span: Span) -> Phrase {
+  // The count is exactly the product of the numerals that are counts.
+  spec text = title.scan.folded_text()
+  spec is_mixed = chain.any(term => term.role == :other)
+  claim if succeeds and result.count is some(count) {
+    count.number == product_of(text, chain, is_mixed)
+  }
+
+  claim if succeeds {
+    (result.count is not none)
+      == (chain.any(term => is_factor(term, is_mixed))
+        and chain.any(term => term.role is :count(_) | :size(_)))
+  }
+
+  // No size is changed, or dropped unless it may be a dose, and one that's multiplied is of each
+  // item.
+  claim if succeeds {
+    every term in chain {
+      if term.role is :size(unit) and (unit != :milligram or result.measure is not none) {
+        result.measure is some(size)
+          and size.unit == unit
+          and size.amount == term.measure(title, unit).amount
+      }
+    }
+  }
+
+  claim if succeeds and result.count is not none and result.measure is some(size) {
+    size.scope == :each_item
+  }
+
   // The bare numbers of "50 x 60cm" are lengths too.
   has_other = chain.any(term => term.role == :other)
   has_units = chain.any(term => term.role is :count(_) | :size(_))
   if not has_units { return Phrase { span } }
 
   var number: Int? = none, level = Level.outer, measure: Measure? = none, is_multipack = false
-  for term in chain {
+  for at, term in chain {
+    invariant (number else 1) == product_of(text, chain[..at], has_other)
+    invariant (number is not none) == chain[..at].any(done => is_factor(done, has_other))
+    invariant every done in chain[..at] {
+      if done.role is :size(unit) { measure == done.measure(title, unit) }
+    }
+
     match term.role {
       :other => continue
       :bare => if has_other { continue } else { level = innermost(level, :container) }
@@ -220,6 +268,10 @@ fn pass_model_number<S: Scan>(title: Title<S>, start: Size) -> Size {
 }
 
 pub fn with_scope<S: Scan>(title: Title<S>, phrase: Phrase) -> Phrase {
+  claim result.count?.number == phrase.count?.number
+  claim result.measure?.amount == phrase.measure?.amount
+  claim result.measure?.unit == phrase.measure?.unit
+
   (scope, span) = scopes.read(title, phrase.span)
   match (phrase.count, phrase.measure) {
     (none, some(measure)) => Phrase { span, measure: Measure { ..measure, scope } }

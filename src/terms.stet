@@ -1,6 +1,7 @@
 // Reads one number, with the words after it that say what it's a number of.
 import ./counts { Count, Level }
 import ./numbers { Number }
+import ./numerals
 import ./review { Reason }
 import ./scan { Scan }
 import ./title { Span, Title, Word }
@@ -201,12 +202,32 @@ pub fn Term.link<S: Scan>(self, title: Title<S>) -> Link? {
 }
 
 pub fn Term.whole_number<S: Scan>(self, title: Title<S>) -> Amount {
+  claim if succeeds {
+    numerals.means(title.slice(@numeral.start, @numeral.end), result, 1) and @part is none
+  }
+
+  claim if succeeds {
+    result == numerals.whole_value(title.slice(@numeral.start, @numeral.end))
+  }
+
   number = numbers.parse(title.slice(@numeral.start, @numeral.end), :thousands)
   if number.bottom != 1 or @part is not none { fail Reason.unclear_number }
   number.top
 }
 
 pub fn Term.measure<S: Scan>(self, title: Title<S>, unit: Unit) -> Measure {
+  // The amount is exactly the numeral's number of units, with any part of one more.
+  spec written = title.slice(@numeral.start, @numeral.end)
+  claim if succeeds { result.unit == unit }
+  claim if succeeds and @part is none { numerals.means(written, result.amount, unit.amount) }
+  claim if succeeds and @part is some(part) {
+    numerals.means(
+      written,
+      result.amount * part.bottom - part.top * unit.amount,
+      unit.amount * part.bottom,
+    )
+  }
+
   // The point of "2x.5l" follows a letter, so it isn't in the numeral.
   if title.byte_before(@numeral.start) == '.'
       and title.word_before(@numeral.start).meaning == :times {

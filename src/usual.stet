@@ -93,6 +93,8 @@ fn add_scoped<S: Scan>(edit found: List<Phrase>, title: Title<S>, phrase: Phrase
 const largest_network = 5 * Unit.gram.amount
 
 inline fn measure<S: Scan>(title: Title<S>, glance: Glance, end: Size) -> Measure? {
+  claim if result is some(size) { size.amount * 100 == number_of(glance) * size.unit.amount }
+
   unit = senses[class_of(glance)].unit
   amount = try numbers.hundredths_of(try Amount.of(number_of(glance)), unit)
   if amount <= largest_network and title.original[end - 1] == 'G' { return none }
@@ -137,12 +139,32 @@ inline fn past_times<S: Scan>(title: Title<S>, end: Size) -> Size? {
   if title.byte(at) is 'x' | '*' { title.skip_spaces(at + 1) } else { none }
 }
 
+// The product of the numbers from `first` up to `end` that aren't sizes.
+spec fn product_of(seen: [Glance], first: Int, end: Int) -> Int {
+  decreases end - first
+
+  if end <= first { return 1 }
+  glance = seen.get(end - 1) else 0
+  product_of(seen, first, end - 1) * if shows(glance, :size) { 1 } else { number_of(glance) }
+}
+
 // Reads "6 x 330ml", "330ml x 6" or "2 x 6 cans", with any number of factors.
 inline fn add_product<S: Scan>(edit found: List<Phrase>, title: Title<S>, first: Size) -> Size? {
+  claim if result is none { found == old found }
+  claim if result is not none {
+    found.size == (old found).size + 1 and any last in first + 1..title.scan.glances().size {
+      shows(title.scan.glances()[last], :last_term)
+        and found[found.size - 1].count is some(count)
+        and count.number == product_of(title.scan.glances(), first, last + 1)
+    }
+  }
+
   (starts, seen) = (title.scan.numeral_starts(), title.scan.glances())
   var index = first, end = starts[first], size: Measure? = none
   var number: Amount = 1, level = Level.container, is_multipack = false, has_pack_word = false
   loop {
+    invariant index >= first and number == product_of(seen, first, index)
+
     glance = seen[index]
     end = starts[index] + size_of(glance)
     if shows(glance, :size) {
@@ -164,6 +186,7 @@ inline fn add_product<S: Scan>(edit found: List<Phrase>, title: Title<S>, first:
     index += 1
   }
 
+  prove number == product_of(seen, first, index + 1)
   if index == first or not shows(seen[index], :last_term) { return none }
 
   span = Span { start: starts[first], end }
