@@ -14,11 +14,12 @@ import ./units { Unit }
 pub type Outcome = total(Total) | review(Reason)
 
 // It's used for one title after another, to save allocations.
-pub type Judge { reader: phrases.Reader, counts: List<Count>, measures: List<Measure> }
+pub type Judge { reader: phrases.Reader, scratch: Scratch }
 
-pub fn Judge.new() -> Judge {
-  Judge { reader: phrases.Reader.new(), counts: [], measures: [] }
-}
+// Room for one title's counts and sizes. Nothing that's left in it matters.
+type Scratch { counts: List<Count> = [], measures: List<Measure> = [] }
+
+pub fn Judge.new() -> Judge { Judge { reader: phrases.Reader.new(), scratch: Scratch {} } }
 
 // The phrases that the last outcome rests on.
 pub fn Judge.evidence(self) -> [Phrase] { @reader.found }
@@ -86,7 +87,7 @@ inline fn Judge.decide_as_written<S: Scan>(
   edit cursor: Cursor,
 ) -> Outcome {
   @reader.read(title, cues, edit cursor) catch doubt { return @refuse(doubt) }
-  total = @combine(title) catch reason { return :review(reason) }
+  total = combine(title, edit @reader.found, edit @scratch) catch reason { return :review(reason) }
   :total(total)
 }
 
@@ -96,11 +97,33 @@ fn Judge.refuse(edit self, doubt: Doubt) -> Outcome {
   :review(doubt.reason)
 }
 
-// Gives what `combine_any` would, and has shortcuts for up to two phrases.
-inline fn Judge.combine<S: Scan>(edit self, title: Title<S>) -> Total {
-  if not title.scan.has_shortcuts() { return @combine_any(title) }
+// What `combine_any` makes of the phrases, and which it keeps, in a form that a claim can call.
+fn by_lists<S: Scan>(
+  title: Title<S>,
+  found: [Phrase],
+  scratch: Scratch,
+) -> (Outcome, List<Phrase>) {
+  var kept = copy found, room = copy scratch
+  total = combine_any(title, edit kept, edit room) catch reason { return (:review(reason), kept) }
+  (:total(total), kept)
+}
 
-  match @reader.found {
+// Has shortcuts for up to two phrases.
+inline fn combine<S: Scan>(
+  title: Title<S>,
+  edit found: List<Phrase>,
+  edit scratch: Scratch,
+) -> Total {
+  claim if by_lists(title, old found, old scratch) returns (outcome, evidence) {
+    found == evidence and match outcome {
+      :total(total) => succeeds and result == total
+      :review(reason) => fails reason
+    }
+  }
+
+  if not title.scan.has_shortcuts() { return combine_any(title, edit found, edit scratch) }
+
+  match found {
     [] => fail Reason.no_quantity
     [only] => match (only.count, only.measure) {
       (none, some(size)) => return totals.of_size(size)
@@ -125,7 +148,7 @@ inline fn Judge.combine<S: Scan>(edit self, title: Title<S>) -> Total {
     else => {}
   }
 
-  @combine_any(title)
+  combine_any(title, edit found, edit scratch)
 }
 
 // `read_ounces_as_fluid`, for one of two sizes.
@@ -143,24 +166,87 @@ inline fn settled<S: Scan>(title: Title<S>, count: Count, size: Measure, span: S
   }
 }
 
-fn Judge.combine_any<S: Scan>(edit self, title: Title<S>) -> Total {
-  drop_strengths(edit @reader.found)
-  if is_bundle(title, @reader.found) { fail Reason.bundle }
+fn combine_any<S: Scan>(title: Title<S>, edit found: List<Phrase>, edit scratch: Scratch) -> Total {
+  drop_strengths(edit found)
+  if is_bundle(title, found) { fail Reason.bundle }
+
+  scratch.gather(title, found)
+  totals.total(scratch.counts, scratch.measures)
+}
+
+// Lists the counts and sizes as `totals.total` needs them. The claims tie that to the shortcuts'
+// copies of the rules.
+fn Scratch.gather<S: Scan>(edit self, title: Title<S>, found: [Phrase]) {
+  claim if found.is_empty() { succeeds and @counts == [] and @measures == [] }
+  claim if found is [only] {
+    succeeds and match (only.count, only.measure) {
+      (none, some(size)) => @counts == [] and @measures == [size]
+      (some(count), none) => @counts == [count] and @measures == []
+      (some(count), some(size)) =>
+        @counts == [settled(title, count, size, only.span)] and @measures == [size]
+      (none, none) => true
+    }
+  }
+
+  claim if found is [first, second] {
+    match (first.count, first.measure, second.count, second.measure) {
+      (some(count), none, none, some(size)) =>
+        succeeds and @counts == [settled(title, count, size, second.span)] and @measures == [size]
+      (none, some(size), some(count), none) =>
+        succeeds and @counts == [settled(title, count, size, first.span)] and @measures == [size]
+      (none, some(a), none, some(b)) => if fails reason {
+        beside(a, b) fails reason or (beside(a, b) succeeds and beside(b, a) fails reason)
+      } else {
+        @counts == [] and @measures == [beside(a, b), beside(b, a)]
+      }
+      else => true
+    }
+  }
+
+  @fill(found)
+  prove if found is [first, second] {
+    @counts == listed(first.count) + listed(second.count)
+      and @measures == listed(first.measure) + listed(second.measure)
+  }
+
+  prove if found is [only] {
+    @counts == listed(only.count) and @measures == listed(only.measure)
+  }
+
+  settle_multipacks(title, found, edit @counts)
+  spec stated = @measures
+  read_ounces_as_fluid(edit @measures)
+  prove if stated is [a, b] {
+    @measures[0] == beside(a, b) and @measures[1] == beside(b, a)
+  }
+}
+
+spec fn listed<T: Exact>(value: T?) -> [T] {
+  if value is some(item) { [item] } else { [] }
+}
+
+fn Scratch.fill(edit self, found: [Phrase]) {
+  claim @counts == found.filter_map(phrase => phrase.count)
+  claim @measures == found.filter_map(phrase => phrase.measure)
 
   @counts.clear()
   @measures.clear()
-  for phrase in @reader.found {
+  for phrase in found {
     if phrase.count is some(count) { @counts.push(count) }
     if phrase.measure is some(measure) { @measures.push(measure) }
   }
+}
 
-  settle_multipacks(title, @reader.found, edit @counts)
-  read_ounces_as_fluid(edit @measures)
-  totals.total(@counts, @measures)
+spec fn is_dose(phrase: Phrase, found: [Phrase]) -> Bool {
+  phrase is Phrase { count: none, measure: some(Measure { unit: :milligram, .. }), .. }
+    and any other in found { other.count?.level == :piece }
 }
 
 // In "500mg, 60 tablets", the milligrams are a dose and not what the tablets weigh.
 fn drop_strengths(edit found: List<Phrase>) {
+  claim found == (old found).filter(phrase => not is_dose(phrase, old found))
+  claim if every phrase in old found { not is_dose(phrase, old found) } { found == old found }
+
   if not found.any(phrase => phrase.count?.level == :piece) { return }
 
   found.retain(phrase => phrase.measure?.unit != :milligram or phrase.count is not none)
@@ -169,6 +255,8 @@ fn drop_strengths(edit found: List<Phrase>) {
 // Whether the title adds one product to another, as in "Shampoo 250ml & Conditioner 250ml". Its
 // sizes mustn't pass for one size stated twice, nor a gift's count for the number of packs.
 fn is_bundle<S: Scan>(title: Title<S>, found: [Phrase]) -> Bool {
+  claim result == any at in 1..found.size { joins_products(title, found[at - 1], found[at]) }
+
   for index in 1..found.size {
     if joins_products(title, found[index - 1], found[index]) { return true }
   }
@@ -214,6 +302,15 @@ fn is_joiner(word: [u8]) -> Bool {
 
 // In "4 pack, each 34g", the pack counts containers as "4 tins" would.
 fn settle_multipacks<S: Scan>(title: Title<S>, found: [Phrase], edit stated: [Count]) {
+  claim every at, count in old stated {
+    stated[at] == Count {
+      ..count,
+      is_multipack: count.is_multipack and not found.any(phrase => {
+        phrase.measure?.unit.kind == :weight and scopes.hints_at_each(title, phrase.span)
+      }),
+    }
+  }
+
   if not stated.any(count => count.is_multipack) { return }
 
   is_settled = found.any(phrase => {
@@ -227,14 +324,36 @@ fn settle_multipacks<S: Scan>(title: Title<S>, found: [Phrase], edit stated: [Co
 
 // In "12 oz (355 ml)", the ounces are fluid ones.
 fn read_ounces_as_fluid(edit measures: [Measure]) {
+  spec has_volume = any size in old measures { size.unit.kind == :volume }
+  claim if succeeds {
+    every at, size in old measures {
+      measures[at] == if has_volume and size.unit == :ounce { as_fluid(size) } else { size }
+    }
+  }
+
+  claim if fails reason {
+    has_volume and any size in old measures { size.unit == :ounce and as_fluid(size) fails reason }
+  }
+
   if not measures.any(measure => measure.unit.kind == :volume) { return }
 
-  for edit measure in measures {
+  for index, edit measure in measures {
+    invariant every at, size in old measures {
+      measures[at] == if at < index and size.unit == :ounce { as_fluid(size) } else { size }
+    }
+
     if measure.unit == :ounce { measure = as_fluid(measure) }
   }
 }
 
 fn as_fluid(ounces: Measure) -> Measure {
+  // It's exactly as many fluid ounces as it was ounces.
+  claim if succeeds {
+    result.amount * Unit.ounce.amount == ounces.amount * Unit.fluid_ounce.amount
+      and result.unit == :fluid_ounce
+      and result.scope == ounces.scope
+  }
+
   number = Number { top: ounces.amount, bottom: Unit.ounce.amount }
   Measure { ..ounces, amount: number.times(Unit.fluid_ounce.amount), unit: :fluid_ounce }
 }

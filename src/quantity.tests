@@ -398,8 +398,15 @@ test "up to two phrases are combined as any number would be" (seed: u64) {
     judge.reader.read(title, title.cues(edit cursor), edit cursor) catch _ { continue }
 
     var other = copy judge
-    by_shortcut = "{judge.combine(title)}" catch reason { reason.name }
-    expect by_shortcut == ("{other.combine_any(title)}" catch reason { reason.name })
+    by_shortcut = "{combine(title, edit judge.reader.found, edit judge.scratch)}" catch reason {
+      reason.name
+    }
+
+    by_lists = "{combine_any(title, edit other.reader.found, edit other.scratch)}" catch reason {
+      reason.name
+    }
+
+    expect by_shortcut == by_lists
     expect judge.evidence() == other.evidence()
   }
 }
