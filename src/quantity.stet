@@ -265,22 +265,37 @@ fn is_bundle<S: Scan>(title: Title<S>, found: [Phrase]) -> Bool {
 }
 
 inline fn joins_products<S: Scan>(title: Title<S>, before: Phrase, after: Phrase) -> Bool {
+  // The mask never changes what the words of the gap say.
+  claim result == has_joiner(
+    title.slice(min(before.span.end, after.span.start), after.span.start),
+    are_alike(before, after),
+  )
+
   start = min(before.span.end, after.span.start)
   size = after.span.start - start
 
   // Every joiner has a plus sign, an ampersand or a letter, and the usual gap has none.
-  near = title.slice(start, start + 16)
-  signs = masks.bitmask_x16(k => (near[k] == '+') | (near[k] == '&') | (near[k] -% 'a' < 26))
-  if signs.trailing_zeros() >= size { return false }
+  if title.scan.has_shortcuts() {
+    near = title.slice(start, start + 16)
+    signs = masks.bitmask_x16(k => (near[k] == '+') | (near[k] == '&') | (near[k] -% 'a' < 26))
+    if signs.trailing_zeros() >= size { return false }
+  }
 
-  // "500g Salt & Vinegar, 6 pack" is one product.
-  is_alike = (before.measure is not none and after.measure is not none)
-    or (before.count is not none and after.count is not none)
+  has_joiner(title.slice(start, after.span.start), are_alike(before, after))
+}
 
-  has_joiner(title.slice(start, after.span.start), is_alike)
+// "500g Salt & Vinegar, 6 pack" is one product.
+inline fn are_alike(a: Phrase, b: Phrase) -> Bool {
+  (a.measure is not none and b.measure is not none) or (a.count is not none and b.count is not none)
+}
+
+spec fn has_sign(text: [u8]) -> Bool {
+  any byte in text { byte is '+' | '&' | 'a'..='z' }
 }
 
 fn has_joiner(gap: [u8], is_alike: Bool) -> Bool {
+  claim if result { has_sign(gap) }
+
   if gap.has('+') { return true }
 
   var ends_with_joiner = false
@@ -293,6 +308,8 @@ fn has_joiner(gap: [u8], is_alike: Bool) -> Bool {
 }
 
 fn is_joiner(word: [u8]) -> Bool {
+  claim if result { has_sign(word) }
+
   word.has('&')
     or word == "and".bytes
     or word == "plus".bytes
