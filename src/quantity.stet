@@ -1,5 +1,4 @@
 // Decides one title's total, or why it needs review.
-import masks
 import ./counts { Count }
 import ./numbers { Number }
 import ./phrases { Doubt, Phrase }
@@ -10,16 +9,16 @@ import ./spelled
 import ./title { Cues, Cursor, Span, Title }
 import ./totals { Measure, Total }
 import ./units { Unit }
+import ./combining
 
 pub type Outcome = total(Total) | review(Reason)
 
 // It's used for one title after another, to save allocations.
-pub type Judge { reader: phrases.Reader, scratch: Scratch }
+pub type Judge { reader: phrases.Reader, scratch: combining.Scratch }
 
-// Room for one title's counts and sizes. Nothing that's left in it matters.
-type Scratch { counts: List<Count> = [], measures: List<Measure> = [] }
-
-pub fn Judge.new() -> Judge { Judge { reader: phrases.Reader.new(), scratch: Scratch {} } }
+pub fn Judge.new() -> Judge {
+  Judge { reader: phrases.Reader.new(), scratch: combining.Scratch.new() }
+}
 
 // The phrases that the last outcome rests on.
 pub fn Judge.evidence(self) -> [Phrase] { @reader.found }
@@ -87,7 +86,10 @@ inline fn Judge.decide_as_written<S: Scan>(
   edit cursor: Cursor,
 ) -> Outcome {
   @reader.read(title, cues, edit cursor) catch doubt { return @refuse(doubt) }
-  total = combine(title, edit @reader.found, edit @scratch) catch reason { return :review(reason) }
+  total = combining.combine(title, edit @reader.found, edit @scratch) catch reason {
+    return :review(reason)
+  }
+
   :total(total)
 }
 
@@ -95,282 +97,4 @@ fn Judge.refuse(edit self, doubt: Doubt) -> Outcome {
   @reader.found.clear()
   @reader.found.push(Phrase { span: doubt.span })
   :review(doubt.reason)
-}
-
-// What `combine_any` makes of the phrases, and which it keeps, in a form that a claim can call.
-fn by_lists<S: Scan>(
-  title: Title<S>,
-  found: [Phrase],
-  scratch: Scratch,
-) -> (Outcome, List<Phrase>) {
-  var kept = copy found, room = copy scratch
-  total = combine_any(title, edit kept, edit room) catch reason { return (:review(reason), kept) }
-  (:total(total), kept)
-}
-
-// Has shortcuts for up to two phrases.
-inline fn combine<S: Scan>(
-  title: Title<S>,
-  edit found: List<Phrase>,
-  edit scratch: Scratch,
-) -> Total {
-  claim if by_lists(title, old found, old scratch) returns (outcome, evidence) {
-    found == evidence and match outcome {
-      :total(total) => succeeds and result == total
-      :review(reason) => fails reason
-    }
-  }
-
-  if not title.scan.has_shortcuts() { return combine_any(title, edit found, edit scratch) }
-
-  match found {
-    [] => fail Reason.no_quantity
-    [only] => match (only.count, only.measure) {
-      (none, some(size)) => return totals.of_size(size)
-      (some(count), none) => return totals.of_count(count)
-      (some(count), some(size)) if not count.is_multipack => {
-        return totals.of_count_and_size(count, size)
-      }
-      else => {}
-    }
-    [first, second] if not joins_products(title, first, second) => {
-      match (first.count, first.measure, second.count, second.measure) {
-        (none, some(a), none, some(b)) => return totals.of_sizes(beside(a, b), beside(b, a))
-        (some(count), none, none, some(size)) if size.unit != :milligram => {
-          return totals.of_count_and_size(settled(title, count, size, second.span), size)
-        }
-        (none, some(size), some(count), none) if size.unit != :milligram => {
-          return totals.of_count_and_size(settled(title, count, size, first.span), size)
-        }
-        else => {}
-      }
-    }
-    else => {}
-  }
-
-  combine_any(title, edit found, edit scratch)
-}
-
-// `read_ounces_as_fluid`, for one of two sizes.
-inline fn beside(size: Measure, other: Measure) -> Measure {
-  if (size.unit == :ounce) & (other.unit.kind == :volume) { as_fluid(size) } else { size }
-}
-
-// `settle_multipacks`, for one count and one size.
-inline fn settled<S: Scan>(title: Title<S>, count: Count, size: Measure, span: Span) -> Count {
-  is_in_doubt = count.is_multipack & (size.unit.kind == :weight)
-  if is_in_doubt and scopes.hints_at_each(title, span) {
-    Count { ..count, is_multipack: false }
-  } else {
-    count
-  }
-}
-
-fn combine_any<S: Scan>(title: Title<S>, edit found: List<Phrase>, edit scratch: Scratch) -> Total {
-  drop_strengths(edit found)
-  if is_bundle(title, found) { fail Reason.bundle }
-
-  scratch.gather(title, found)
-  totals.total(scratch.counts, scratch.measures)
-}
-
-// Lists the counts and sizes as `totals.total` needs them. The claims tie that to the shortcuts'
-// copies of the rules.
-fn Scratch.gather<S: Scan>(edit self, title: Title<S>, found: [Phrase]) {
-  claim if found.is_empty() { succeeds and @counts == [] and @measures == [] }
-  claim if found is [only] {
-    succeeds and match (only.count, only.measure) {
-      (none, some(size)) => @counts == [] and @measures == [size]
-      (some(count), none) => @counts == [count] and @measures == []
-      (some(count), some(size)) =>
-        @counts == [settled(title, count, size, only.span)] and @measures == [size]
-      (none, none) => true
-    }
-  }
-
-  claim if found is [first, second] {
-    match (first.count, first.measure, second.count, second.measure) {
-      (some(count), none, none, some(size)) =>
-        succeeds and @counts == [settled(title, count, size, second.span)] and @measures == [size]
-      (none, some(size), some(count), none) =>
-        succeeds and @counts == [settled(title, count, size, first.span)] and @measures == [size]
-      (none, some(a), none, some(b)) => if fails reason {
-        beside(a, b) fails reason or (beside(a, b) succeeds and beside(b, a) fails reason)
-      } else {
-        @counts == [] and @measures == [beside(a, b), beside(b, a)]
-      }
-      else => true
-    }
-  }
-
-  @fill(found)
-  prove if found is [first, second] {
-    @counts == listed(first.count) + listed(second.count)
-      and @measures == listed(first.measure) + listed(second.measure)
-  }
-
-  prove if found is [only] {
-    @counts == listed(only.count) and @measures == listed(only.measure)
-  }
-
-  settle_multipacks(title, found, edit @counts)
-  spec stated = @measures
-  read_ounces_as_fluid(edit @measures)
-  prove if stated is [a, b] {
-    @measures[0] == beside(a, b) and @measures[1] == beside(b, a)
-  }
-}
-
-spec fn listed<T: Exact>(value: T?) -> [T] {
-  if value is some(item) { [item] } else { [] }
-}
-
-fn Scratch.fill(edit self, found: [Phrase]) {
-  claim @counts == found.filter_map(phrase => phrase.count)
-  claim @measures == found.filter_map(phrase => phrase.measure)
-
-  @counts.clear()
-  @measures.clear()
-  for phrase in found {
-    if phrase.count is some(count) { @counts.push(count) }
-    if phrase.measure is some(measure) { @measures.push(measure) }
-  }
-}
-
-spec fn is_dose(phrase: Phrase, found: [Phrase]) -> Bool {
-  phrase is Phrase { count: none, measure: some(Measure { unit: :milligram, .. }), .. }
-    and any other in found { other.count?.level == :piece }
-}
-
-// In "500mg, 60 tablets", the milligrams are a dose and not what the tablets weigh.
-fn drop_strengths(edit found: List<Phrase>) {
-  claim found == (old found).filter(phrase => not is_dose(phrase, old found))
-  claim if every phrase in old found { not is_dose(phrase, old found) } { found == old found }
-
-  if not found.any(phrase => phrase.count?.level == :piece) { return }
-
-  found.retain(phrase => phrase.measure?.unit != :milligram or phrase.count is not none)
-}
-
-// Whether the title adds one product to another, as in "Shampoo 250ml & Conditioner 250ml". Its
-// sizes mustn't pass for one size stated twice, nor a gift's count for the number of packs.
-fn is_bundle<S: Scan>(title: Title<S>, found: [Phrase]) -> Bool {
-  claim result == any at in 1..found.size { joins_products(title, found[at - 1], found[at]) }
-
-  for index in 1..found.size {
-    if joins_products(title, found[index - 1], found[index]) { return true }
-  }
-
-  false
-}
-
-inline fn joins_products<S: Scan>(title: Title<S>, before: Phrase, after: Phrase) -> Bool {
-  // The mask never changes what the words of the gap say.
-  claim result == has_joiner(
-    title.slice(min(before.span.end, after.span.start), after.span.start),
-    are_alike(before, after),
-  )
-
-  start = min(before.span.end, after.span.start)
-  size = after.span.start - start
-
-  // Every joiner has a plus sign, an ampersand or a letter, and the usual gap has none.
-  if title.scan.has_shortcuts() {
-    near = title.slice(start, start + 16)
-    signs = masks.bitmask_x16(k => (near[k] == '+') | (near[k] == '&') | (near[k] -% 'a' < 26))
-    if signs.trailing_zeros() >= size { return false }
-  }
-
-  has_joiner(title.slice(start, after.span.start), are_alike(before, after))
-}
-
-// "500g Salt & Vinegar, 6 pack" is one product.
-inline fn are_alike(a: Phrase, b: Phrase) -> Bool {
-  (a.measure is not none and b.measure is not none) or (a.count is not none and b.count is not none)
-}
-
-spec fn has_sign(text: [u8]) -> Bool {
-  any byte in text { byte is '+' | '&' | 'a'..='z' }
-}
-
-fn has_joiner(gap: [u8], is_alike: Bool) -> Bool {
-  claim if result { has_sign(gap) }
-
-  if gap.has('+') { return true }
-
-  var ends_with_joiner = false
-  for word in gap.words() {
-    ends_with_joiner = is_joiner(word)
-    if ends_with_joiner and is_alike { return true }
-  }
-
-  ends_with_joiner
-}
-
-fn is_joiner(word: [u8]) -> Bool {
-  claim if result { has_sign(word) }
-
-  word.has('&')
-    or word == "and".bytes
-    or word == "plus".bytes
-    or word == "with".bytes
-    or word == "or".bytes
-}
-
-// In "4 pack, each 34g", the pack counts containers as "4 tins" would.
-fn settle_multipacks<S: Scan>(title: Title<S>, found: [Phrase], edit stated: [Count]) {
-  claim every at, count in old stated {
-    stated[at] == Count {
-      ..count,
-      is_multipack: count.is_multipack and not found.any(phrase => {
-        phrase.measure?.unit.kind == :weight and scopes.hints_at_each(title, phrase.span)
-      }),
-    }
-  }
-
-  if not stated.any(count => count.is_multipack) { return }
-
-  is_settled = found.any(phrase => {
-    phrase.measure?.unit.kind == :weight and scopes.hints_at_each(title, phrase.span)
-  })
-
-  if is_settled {
-    for edit count in stated { count.is_multipack = false }
-  }
-}
-
-// In "12 oz (355 ml)", the ounces are fluid ones.
-fn read_ounces_as_fluid(edit measures: [Measure]) {
-  spec has_volume = any size in old measures { size.unit.kind == :volume }
-  claim if succeeds {
-    every at, size in old measures {
-      measures[at] == if has_volume and size.unit == :ounce { as_fluid(size) } else { size }
-    }
-  }
-
-  claim if fails reason {
-    has_volume and any size in old measures { size.unit == :ounce and as_fluid(size) fails reason }
-  }
-
-  if not measures.any(measure => measure.unit.kind == :volume) { return }
-
-  for index, edit measure in measures {
-    invariant every at, size in old measures {
-      measures[at] == if at < index and size.unit == :ounce { as_fluid(size) } else { size }
-    }
-
-    if measure.unit == :ounce { measure = as_fluid(measure) }
-  }
-}
-
-fn as_fluid(ounces: Measure) -> Measure {
-  // It's exactly as many fluid ounces as it was ounces.
-  claim if succeeds {
-    result.amount * Unit.ounce.amount == ounces.amount * Unit.fluid_ounce.amount
-      and result.unit == :fluid_ounce
-      and result.scope == ounces.scope
-  }
-
-  number = Number { top: ounces.amount, bottom: Unit.ounce.amount }
-  Measure { ..ounces, amount: number.times(Unit.fluid_ounce.amount), unit: :fluid_ounce }
 }

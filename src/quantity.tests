@@ -1,4 +1,3 @@
-import ./samples
 import ./scan { Masks }
 import ./units { Kind, Unit }
 
@@ -387,26 +386,5 @@ test "what a product is free of doesn't hide its weight, and what it has isn't i
   ] {
     expect outcome("Shake {grams % 100}g {fact}, 6 x 330ml") == size(1980, :milliliter)
     expect outcome("12 bars of {grams % 100}g {fact}") == items(12)
-  }
-}
-
-test "up to two phrases are combined as any number would be" (seed: u64) {
-  for text in samples.catalog(seed, 60, false).lines() {
-    scan = Masks.new(text)
-    title = Title { scan, original: text, start: 0, end: text.size }
-    var judge = Judge.new(), cursor = Cursor.new(scan)
-    judge.reader.read(title, title.cues(edit cursor), edit cursor) catch _ { continue }
-
-    var other = copy judge
-    by_shortcut = "{combine(title, edit judge.reader.found, edit judge.scratch)}" catch reason {
-      reason.name
-    }
-
-    by_lists = "{combine_any(title, edit other.reader.found, edit other.scratch)}" catch reason {
-      reason.name
-    }
-
-    expect by_shortcut == by_lists
-    expect judge.evidence() == other.evidence()
   }
 }
