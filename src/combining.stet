@@ -85,17 +85,80 @@ inline fn settled<S: Scan>(title: Title<S>, count: Count, size: Measure, span: S
   }
 }
 
+spec fn counts_in(found: [Phrase]) -> [Count] { found.filter_map(phrase => phrase.count) }
+spec fn sizes_in(found: [Phrase]) -> [Measure] { found.filter_map(phrase => phrase.measure) }
+
+// Whether the total is exactly this size. Ounces may be fluid ones.
+spec fn states(size: Measure, total: Total) -> Bool {
+  if size.unit == :ounce and total.kind == :volume {
+    total.amount * Unit.ounce.amount == size.amount * Unit.fluid_ounce.amount
+  } else {
+    total.amount == size.amount and total.kind == size.unit.kind
+  }
+}
+
+// Whether it has each count and size of these phrases, and nothing from an earlier title.
+spec fn Scratch.holds(self, found: [Phrase]) -> Bool {
+  has_volume = any size in sizes_in(found) { size.unit.kind == :volume }
+  has_counts = @counts.size == counts_in(found).size and every at, count in counts_in(found) {
+    @counts[at].number == count.number and @counts[at].level == count.level
+  }
+
+  has_counts and @measures.size == sizes_in(found).size and every at, size in sizes_in(found) {
+    if has_volume and size.unit == :ounce {
+      is_as_fluid(@measures[at], size)
+    } else {
+      @measures[at] == size
+    }
+  }
+}
+
 fn combine_any<S: Scan>(title: Title<S>, edit found: List<Phrase>, edit scratch: Scratch) -> Total {
+  // Only a dose is ever passed over.
+  claim found == (old found).filter(phrase => not is_dose(phrase, old found))
+
+  // With no counts, sizes are never added up, and two that differ on one scale never get a total.
+  spec is_uncounted = every phrase in old found { phrase.count is none }
+  claim if succeeds and is_uncounted {
+    any size in sizes_in(found) { states(size, result) }
+  }
+
+  claim if succeeds and is_uncounted {
+    every a in sizes_in(found) {
+      every b in sizes_in(found) {
+        if a.unit.scale == b.unit.scale { a.amount == b.amount }
+      }
+    }
+  }
+
+  // Nor do two different counts of the same thing.
+  claim if succeeds {
+    every a in counts_in(found) {
+      every b in counts_in(found) {
+        if a.level == b.level { a.number == b.number }
+      }
+    }
+  }
+
+  // Unless it's a bundle, the answer is `totals.total`'s for all that's gathered.
+  claim if succeeds {
+    not is_bundle(title, found)
+      and scratch.holds(found)
+      and result == totals.total(scratch.counts, scratch.measures)
+  }
+
   drop_strengths(edit found)
-  if is_bundle(title, found) { fail Reason.bundle }
+  if is_bundle(title, found) { fail review.Reason.bundle }
 
   scratch.gather(title, found)
   totals.total(scratch.counts, scratch.measures)
 }
 
-// Lists the counts and sizes as `totals.total` needs them. The claims tie that to the shortcuts'
-// copies of the rules.
+// Lists the counts and sizes as `totals.total` needs them.
 fn Scratch.gather<S: Scan>(edit self, title: Title<S>, found: [Phrase]) {
+  claim if succeeds { @holds(found) }
+
+  // These tie the rules to the shortcuts' copies of them.
   claim if found.is_empty() { succeeds and @counts == [] and @measures == [] }
   claim if found is [only] {
     succeeds
@@ -144,8 +207,8 @@ spec fn listed<T: Exact>(value: T?) -> [T] {
 }
 
 fn Scratch.fill(edit self, found: [Phrase]) {
-  claim @counts == found.filter_map(phrase => phrase.count)
-  claim @measures == found.filter_map(phrase => phrase.measure)
+  claim @counts == counts_in(found)
+  claim @measures == sizes_in(found)
 
   @counts.clear()
   @measures.clear()
@@ -262,7 +325,11 @@ fn read_ounces_as_fluid(edit measures: [Measure]) {
   spec has_volume = any size in old measures { size.unit.kind == :volume }
   claim if succeeds {
     every at, size in old measures {
-      measures[at] == if has_volume and size.unit == :ounce { as_fluid(size) } else { size }
+      if has_volume and size.unit == :ounce {
+        is_as_fluid(measures[at], size)
+      } else {
+        measures[at] == size
+      }
     }
   }
 
@@ -278,20 +345,30 @@ fn read_ounces_as_fluid(edit measures: [Measure]) {
 
   for index, edit measure in measures {
     invariant every at, size in old measures {
-      measures[at] == if at < index and size.unit == :ounce { as_fluid(size) } else { size }
+      if at < index and size.unit == :ounce {
+        is_as_fluid(measures[at], size)
+      } else {
+        measures[at] == size
+      }
+    }
+
+    invariant every at, size in old measures {
+      if at < index and size.unit == :ounce { measures[at] == as_fluid(size) }
     }
 
     if measure.unit == :ounce { measure = as_fluid(measure) }
   }
 }
 
+// Whether it's exactly as many fluid ounces as it was ounces.
+spec fn is_as_fluid(fluid: Measure, ounces: Measure) -> Bool {
+  fluid.amount * Unit.ounce.amount == ounces.amount * Unit.fluid_ounce.amount
+    and fluid.unit == :fluid_ounce
+    and fluid.scope == ounces.scope
+}
+
 fn as_fluid(ounces: Measure) -> Measure {
-  // It's exactly as many fluid ounces as it was ounces.
-  claim if succeeds {
-    result.amount * Unit.ounce.amount == ounces.amount * Unit.fluid_ounce.amount
-      and result.unit == :fluid_ounce
-      and result.scope == ounces.scope
-  }
+  claim if succeeds { is_as_fluid(result, ounces) }
 
   number = Number { top: ounces.amount, bottom: Unit.ounce.amount }
   Measure { ..ounces, amount: number.times(Unit.fluid_ounce.amount), unit: :fluid_ounce }
