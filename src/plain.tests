@@ -1,6 +1,6 @@
 // The plain scan, which looks at one byte at a time, and the rows that the rules make from it. The
-// fast code has to agree with both. It takes none of the shortcuts.
-import ./fold
+// fast code has to agree with both. It takes none of the shortcuts, and has its own table of
+// symbols and its own way to look up a word. Keep those apart from the fast ones.
 import ./glances { Glance }
 import ./positions
 import ./quantity { Judge }
@@ -8,7 +8,40 @@ import ./rows { Batch }
 import ./scan { Scan }
 import ./title { Cursor, Title }
 import ./totals { Total }
-import ./words
+import ./words { Meaning }
+
+// What each symbol is read as. Only as many bytes are used as the symbol has.
+const symbols: List<(Str, Str)> = [
+  ("\u{a0}\u{202f}\u{3000}\u{2000}\u{2001}\u{2002}\u{2003}\u{2004}", "   "),
+  ("\u{2005}\u{2006}\u{2007}\u{2008}\u{2009}\u{200a}\u{200b}", "   "),
+  ("×✕✖", " x "),
+  ("‐‑‒–—―−～", " - "),
+  ("¢£¤¥₠₡₢₣₤₥₦₧₨₩₪₫€₭₮₯₰₱₲₳₴₵₶₷₸₹₺₻₼₽₾₿", "$$$"),
+  ("°’”\u{2032}\u{2033}", `"""`),
+  ("＋", " + "),
+  ("½", ".5"),
+  ("¼¾\u{2044}⅐⅑⅒⅓⅔⅕⅖⅗⅘⅙⅚⅛⅜⅝⅞", "/00"),
+]
+
+fn stand_in(char: Char) -> Str? {
+  if symbols.first_where(entry => entry.0.contains("{char}")) is some((_, ascii)) { return ascii }
+
+  is_letter = (char.utf8_size() == 2 and char >= 'À') or char is 'Ḁ'..='ỿ'
+  if is_letter { none } else { "????" }
+}
+
+fn list_meanings() -> Map<List<u8>, Meaning> {
+  var listed = Map<List<u8>, Meaning>()
+  for (meaning, line) in words.vocabulary {
+    for word in line.words() { listed[copy word.bytes] = meaning }
+  }
+
+  listed
+}
+
+const meanings = list_meanings()
+
+pub fn plain_meaning(word: [u8]) -> Meaning { meanings.get(word) else :unknown }
 
 pub type PlainScan { folded: List<u8>, numerals: List<Size> = [], seen: List<Glance> = [] }
 
@@ -17,7 +50,7 @@ pub fn PlainScan.new(text: [u8]) -> PlainScan {
   while folded.size < text.size {
     if text.decode_char(folded.size) is some((char, size))
         and size > 1
-        and fold.stand_in(char) is some(ascii) {
+        and stand_in(char) is some(ascii) {
       folded.extend(ascii.bytes[..size])
     } else {
       folded.push(text[folded.size].lower_ascii())
@@ -61,6 +94,7 @@ pub PlainScan is Scan {
   fn numeral_starts(self) -> [Size] { @numerals }
   fn glances(self) -> [Glance] { @seen }
   fn cue_starts(self) -> [Size] { [] }
+  fn meaning(self, start: Size, end: Size) -> Meaning { plain_meaning(@folded[start..end]) }
 
   fn next_stop(self, from: Size) -> Size {
     var at = from

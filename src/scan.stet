@@ -4,6 +4,7 @@ import ./cues
 import ./fold { Folded, block_size }
 import ./glances { Glance }
 import ./positions { Positions }
+import ./words { Meaning }
 
 // What the rules may ask about a text. The tests answer the same questions with plain loops.
 // Positions run up to the original text's size, where there's always a newline.
@@ -41,6 +42,7 @@ pub trait Scan {
 
   word_end(self, from: Size) -> Size
   word_start(self, end: Size) -> Size
+  meaning(self, start: Size, end: Size) -> Meaning
 }
 
 pub data Block {
@@ -180,6 +182,10 @@ pub Masks is Scan {
 
   fn numeral_end(self, from: Size) -> Size { @first_set(from, block => ~block.numerals) }
   fn word_end(self, from: Size) -> Size { @first_set(from, block => ~block.letters) }
+
+  inline fn meaning(self, start: Size, end: Size) -> Meaning {
+    words.look_up(@folded.bytes[start..], end - start)
+  }
 
   // Few titles ask, so this has no mask of its own.
   fn next_cue(self, from: Size) -> Size {

@@ -127,7 +127,7 @@ pub inline fn Title.is_numeral_at<S: Scan>(self, at: Size) -> Bool {
 }
 
 inline fn Title.word<S: Scan>(self, start: Size, end: Size) -> Word {
-  Word { start, end, meaning: words.look_up(@scan.folded_text()[start..], end - start) }
+  Word { start, end, meaning: @scan.meaning(start, end) }
 }
 
 // Returns the word that follows `at` after any spaces, or after a hyphen as in "12-pack".
