@@ -20,14 +20,15 @@ pub data Batch {
 // About how much is scanned at a time. With its masks and lists, it fits the fastest cache.
 const piece_bytes = 8192
 
-pub fn rows(batch: Batch) -> List<u8> {
+// The tests pass a small `piece_size`, so that a few titles make many pieces.
+pub fn rows(batch: Batch, piece_size: Size = piece_bytes) -> List<u8> {
   var out = Output.new(), scan = Masks.empty(), spare = Masks.empty(), judge = Judge.new()
   var line_number = LineNumber.new(batch.first_line)
   out.reserve(batch.head.size + batch.body.size + 2 * piece_bytes)
   for lines in [batch.head[..], batch.body[batch.body_start..]] {
     var rest = lines
     while not rest.is_empty() {
-      least = min(piece_bytes, rest.size)
+      least = min(piece_size, rest.size)
       size = min(least + rest[least..].find_or_end('\n') + 1, rest.size)
       scan.scan(rest[..size], batch.has_ids)
       add_rows(

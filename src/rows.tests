@@ -65,6 +65,57 @@ test "everyday titles, and ones that are nearly so, agree with a plain scan" (
   expect rows(batch).utf8_lossy() == plain_rows(batch).utf8_lossy()
 }
 
+// Stretches of lines that leave very different things behind in the masks and lists.
+fn uneven_lines(seed: u64, least_size: Size, has_ids: Bool) -> List<u8> {
+  var rng = random.new(seed), text = List<u8>()
+  id = if has_ids { "#7 six\t" } else { "" }
+  while text.size < least_size {
+    times = 1 + rng.below(60)
+    match rng.below(10) {
+      0 => text.extend("\n".repeat(times))
+      1 => text.extend("{id}{"Plain words ".repeat(times)}\n")
+      2 => text.extend("{id}{"1g ".repeat(times)}\n")
+      3 => text.extend("{id}{"#a six cans×".repeat(1 + times / 4)}2 ml\n")
+      4 => text.extend(concat([id, "SKU 5 six ", [0xd7], " 330ml\n"]))
+      5 => text.extend("{"7 ".repeat(times)}\n")  // With ids, this has no title.
+      6 => text.extend(any_lines(u64(rng.below(1 << 32))))
+      else => text.extend(samples.catalog(u64(rng.below(1 << 32)), 1 + times / 4, has_ids))
+    }
+  }
+
+  text
+}
+
+fn expect_plain_rows(batch: Batch, piece_size: Size = piece_bytes) {
+  (fast, slow) = (rows(batch, piece_size), plain_rows(batch))
+  (fast_rows, slow_rows) = (fast.lines(), slow.lines())
+  for index, row in slow_rows { expect fast_rows[index].utf8_lossy() == row.utf8_lossy() }
+  expect fast == slow
+}
+
+test "nothing is left over from one small piece to the next" (
+  seed: u64,
+  piece_size: u8,
+  has_ids: Bool,
+) {
+  batch = Batch { head: uneven_lines(seed, 2000, has_ids), first_line: 1, has_ids }
+  expect_plain_rows(batch, 2 * Int(piece_size))
+}
+
+test "pieces of the real size agree with a plain scan" {
+  (seed, has_ids) = (u64(each(0..4)), each(false, true))
+  head = uneven_lines(seed + 100, 1, has_ids)
+  body = concat(["330ml\n", uneven_lines(seed, 4 * piece_bytes + 500, has_ids), "A\t2 x 5g"])
+  expect_plain_rows(Batch { head, body, body_start: 6, first_line: 990, has_ids })
+}
+
+test "a title is whole wherever a piece would end in it" {
+  title = "Cola 2×six cans 330ml\r\n"
+  filler = " ".repeat(piece_bytes - each(0..title.size + 3))
+  row = "\t3960000000000000\tfL\t3960 ml\t\t5-16=2×six cans;17-22=330ml\n"
+  expect rows_of("{filler}\n{title}{title}") == "1\t\t\t\tno_quantity\t\n2{row}3{row}"
+}
+
 test "any bytes give a row for each line, as a plain scan does" (lines: List<u8>, has_ids: Bool) {
   batch = Batch { head: lines, first_line: 1, has_ids }
   expect rows(batch) == plain_rows(batch)

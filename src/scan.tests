@@ -1,8 +1,11 @@
 import ./plain { PlainScan }
+import ./samples
 import ./words
 
-fn expect_same_as_plain(text: [u8]) {
-  (fast, slow) = (Masks.new(text), PlainScan.new(text))
+fn expect_same_as_plain(text: [u8]) { expect_plain_scan(Masks.new(text), text) }
+
+fn expect_plain_scan(fast: Masks, text: [u8]) {
+  slow = PlainScan.new(text)
   expect fast.folded_text()[..text.size + 1] == slow.folded_text()[..text.size + 1]
   expect fast.is_utf8() == (text.utf8() is not none)
   expect fast.numeral_starts() == slow.numeral_starts()
@@ -90,4 +93,21 @@ test "an id's numerals aren't listed, however long it is, and nor are the last t
   var scan = Masks.new("1 ".repeat(200))
   scan.scan("{id}\t5\t6\n{id}\n\n{id}\t8", true)
   expect scan.numeral_starts() == [id.size + 1, id.size + 3, 3 * id.size + 8, positions.past_all]
+}
+
+test "masks that have scanned other texts are as good as new" (seed: u64, sizes: List<u8>) {
+  var reused = Masks.empty()
+  reused.scan(concat(["#1 six é\t2\n".repeat(40), [0xff]]), true)
+  for index, size in sizes.first_items(4) {
+    titles = samples.catalog(seed +% u64(index), 10, false)
+    text = titles.bytes.first_items(size)
+    reused.replace_text(text)
+    expect_plain_scan(reused, text)
+
+    fresh = Masks.new(text)
+    count = fresh.numeral_starts().size
+    expect reused.line_ends() == fresh.line_ends()
+    expect reused.cue_starts() == fresh.cue_starts()
+    expect reused.glances()[..count] == fresh.glances()[..count]
+  }
 }
