@@ -46,7 +46,6 @@ The units and pack words are the table in src/words.stet. NOTES.md has the rules
 - A drink's lone "oz" is read as a weight. `Cola 12 oz` gives about 340 g, and not 355 ml.
 - A count in words that isn't read is left out. It's read just before a pack word, or just after "pack of" and the like, so `six mini cans 150ml` and `Six Diet Cokes 150ml` each give 150 ml.
 - A number in a name is read as a count in those places. `Case of Seven Up 330ml` gives 2310 ml.
-- A `½` that touches the word before it is read as 5, as in `Burgers½ lb`.
 
 ## How it works
 Batches of lines are shared among all cores. SIMD code folds 8 KB at a time to lower case (src/fold.stet), and builds bit masks of its numerals, letters, line ends, model labels and number words (src/scan.stet). It then looks up the words around eight numerals at once (src/glances.stet, src/facts.stet), which settles the everyday phrases (src/usual.stet). The rules read the rest (src/phrases.stet), with counts in words written in digits first (src/spelled.stet), and src/totals.stet combines what's found.

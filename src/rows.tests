@@ -195,6 +195,18 @@ test "a span doesn't start or end inside a character" {
   expect answer("2✕ Cola") == "2 ct 0-4=2✕"
 }
 
+test "part of a fraction sign is never read as a number" {
+  expect answer("Burgers ½ lb") == "226.796185 g 8-13=½ lb"
+  expect answer("Burgers½ lb") == "unclear_number 7-12=½ lb"
+  expect answer("Net wt.½ lb") == "unclear_number 7-12=½ lb"
+  expect answer("Cola½ pack") == "unclear_number 4-11=½ pack"
+
+  // These are far enough into the text for the shortcuts.
+  for rest in ["½ lb", "½ pack", "½ x 500g", "½ lb x 4", " ¼5 lb", " ¹\u{2044}4 lb"] {
+    expect answer("Acme Flame Grilled Beef Burgers{rest}").starts_with("unclear_number ")
+  }
+}
+
 test "a labeled model number isn't a size" {
   expect answer("Air Fryer Model Number 500L") == "no_quantity"
   expect answer("Pump Model ABCD-500L") == "no_quantity"

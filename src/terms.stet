@@ -210,6 +210,8 @@ pub fn Term.whole_number<S: Scan>(self, title: Title<S>) -> Amount {
     result == numerals.whole_value(title.slice(@numeral.start, @numeral.end))
   }
 
+  if title.starts_inside_char(@numeral.start) { fail Reason.unclear_number }
+
   number = numbers.parse(title.slice(@numeral.start, @numeral.end), :thousands)
   if number.bottom != 1 or @part is not none { fail Reason.unclear_number }
   number.top
@@ -227,6 +229,8 @@ pub fn Term.measure<S: Scan>(self, title: Title<S>, unit: Unit) -> Measure {
       unit.amount * part.bottom,
     )
   }
+
+  if title.starts_inside_char(@numeral.start) { fail Reason.unclear_number }
 
   // The point of "2x.5l" follows a letter, so it isn't in the numeral.
   if title.byte_before(@numeral.start) == '.'

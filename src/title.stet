@@ -126,6 +126,12 @@ pub inline fn Title.is_numeral_at<S: Scan>(self, at: Size) -> Bool {
   at < @end and @byte(at) is '0'..='9' | '.' and @scan.next_stop(at) == at
 }
 
+// "½" is folded to ".5", and a numeral leaves out a point that follows a letter. What's left of it
+// mustn't be read as 5.
+pub inline fn Title.starts_inside_char<S: Scan>(self, numeral_start: Size) -> Bool {
+  is_inside_char(@original, numeral_start)
+}
+
 inline fn Title.word<S: Scan>(self, start: Size, end: Size) -> Word {
   Word { start, end, meaning: @scan.meaning(start, end) }
 }

@@ -41,6 +41,8 @@ pub inline fn read<S: Scan>(
   floor: Size,
   edit found: List<Phrase>,
 ) -> Size? {
+  if title.starts_inside_char(start) { return none }
+
   span = Span { start, end: start + size_of(glance) }
   if shows(glance, :lone_size) {
     size = try measure(title, glance, span.end)
