@@ -1,9 +1,16 @@
 import ./scan { Masks }
 
+// No shortcut reads a numeral near the start of a text, so the title is tried further in too.
 fn phrases(text: Str) -> Text {
+  found = phrases_from(text, 0)
+  expect phrases_from("\n".repeat(40) + text, 40) == found
+  found
+}
+
+fn phrases_from(text: Str, start: Size) -> Text {
   scan = Masks.new(text)
   var reader = Reader.new(), cursor = Cursor.new(scan)
-  title = Title { scan, original: text, start: 0, end: text.size }
+  title = Title { scan, original: text, start, end: text.size }
   reader.read(title, title.cues(edit cursor), edit cursor) catch doubt {
     return "{doubt.reason}: {text[doubt.span.start..doubt.span.end]}"
   }

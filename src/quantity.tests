@@ -1,10 +1,21 @@
+import ./plain { PlainScan }
 import ./scan { Masks }
 import ./units { Kind, Unit }
 
+fn decided<S: Scan>(scan: S, take spare: S, text: Str, start: Size) -> Outcome {
+  var judge = Judge.new(), cursor = Cursor.new(scan)
+  judge.decide(Title { scan, original: text, start, end: text.size }, edit cursor, edit spare)
+}
+
+// No shortcut reads a numeral near the start of a text, so the title is tried further in too.
 fn outcome(text: Str) -> Outcome {
-  scan = Masks.new(text)
-  var judge = Judge.new(), cursor = Cursor.new(scan), spare = Masks.empty()
-  judge.decide(Title { scan, original: text, start: 0, end: text.size }, edit cursor, edit spare)
+  by_rules = decided(PlainScan.new(text), PlainScan.new(""), text, 0)
+  for start in [0, 40] {
+    moved = "\n".repeat(start) + text
+    expect decided(Masks.new(moved), Masks.empty(), moved, start) == by_rules
+  }
+
+  by_rules
 }
 
 fn size(number: Int, unit: Unit) -> Outcome {

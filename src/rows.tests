@@ -1,4 +1,5 @@
 import random
+import ./answers { answer }
 import ./fold
 import ./plain { plain_rows }
 import ./samples
@@ -163,13 +164,6 @@ test "a span is whole characters, whichever symbol is at its edge" {
       }
     }
   }
-}
-
-// Returns a title's readable total or its reason, and then its spans.
-fn answer(title: Str) -> Text {
-  row = rows_of(title)
-  [_, _, _, readable, reason, spans] = row.trim_suffix("\n").split('\t').list() else panic("{row}")
-  "{readable}{reason} {spans}".trim()
 }
 
 test "a multipack's weight goes to review" {

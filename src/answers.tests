@@ -1,0 +1,18 @@
+// Runs one example title in each way that it can be read.
+import ./plain { plain_rows }
+import ./rows { Batch }
+
+// Returns a title's readable total or its reason, and then its spans.
+pub fn answer(title: Str) -> Text {
+  alone = Batch { head: title.bytes, first_line: 1, has_ids: false }
+  row = rows.rows(alone).into_text() else panic("the row isn't UTF-8")
+  expect plain_rows(alone).utf8_lossy() == row
+
+  // No shortcut reads a numeral near the start of a text, so a long id moves it further in.
+  zeros = "0".repeat(38)
+  moved = Batch { head: "{zeros}1\t{title}".bytes, first_line: 1, has_ids: true }
+  expect rows.rows(moved).utf8_lossy() == zeros + row
+
+  [_, _, _, readable, reason, spans] = row.trim_suffix("\n").split('\t').list() else panic("{row}")
+  "{readable}{reason} {spans}".trim()
+}
