@@ -1,0 +1,125 @@
+// The plain scan shares the rules and the table of words with the fast one. So these tests have
+// their own lists of words, and work out each answer without either scan.
+import ./answers { answer }
+import ./words
+
+// Each unit's spellings, and how much two of it are.
+const unit_words: List<(Str, Str)> = [
+  ("mg milligram milligrams", "0.002 g"),
+  ("g gr gm gms grm gram grams gramme grammes", "2 g"),
+  ("kg kgs kilo kilos kilogram kilograms", "2000 g"),
+  ("oz ozs ounce ounces", "56.69904625 g"),
+  ("lb lbs pound pounds", "907.18474 g"),
+  ("ml mls milliliter milliliters millilitre millilitres", "2 ml"),
+  ("cl centiliter centiliters centilitre centilitres", "20 ml"),
+  ("dl deciliter deciliters decilitre decilitres", "200 ml"),
+  ("l lt ltr ltrs liter liters litre litres", "2000 ml"),
+  ("floz fz", "59.147059125 ml"),
+  ("pint pints", "946.352946 ml"),
+  ("qt qts quart quarts", "1892.705892 ml"),
+  ("gal gals gallon gallons", "7570.823568 ml"),
+]
+
+// The answer for a title whose supporting phrases are written in brackets.
+fn expect_answer(marked: Str, expected: Str) {
+  var title = "", spans = List<Text>()
+  for index, part in marked.split_in(ascii_set("[]")).list() {
+    if index % 2 == 1 { spans.push("{title.size}-{title.size + part.size}={part}") }
+    title.add(part)
+  }
+
+  expect answer(title) == "{expected} {spans.join(";")}".trim()
+}
+
+// Tries each word in the place of W.
+fn expect_of_words(listed: Str, marked: Str, expected: Str) {
+  for word in listed.words() {
+    for spelled in [word, word.upper_ascii()] {
+      expect_answer(marked.replace("W", spelled), expected)
+    }
+  }
+}
+
+test "each spelling of a unit has its legal value" {
+  for (spellings, amount) in unit_words { expect_of_words(spellings, "Acme [2 W]", amount) }
+  expect_of_words("fl fl. fluid", "Acme [2 W oz]", "59.147059125 ml")
+
+  listed = words.vocabulary.filter(entry => entry.0 is :unit(_))
+  expect listed.sum(entry => entry.1.words().count())
+    == unit_words.sum(entry => entry.0.words().count())
+}
+
+test "a weight beside containers is of each one" {
+  for listed in [
+    "sets cans bottles btls jars tins tubs tubes",
+    "boxes cartons cases pouches packets sachets rolls pots",
+  ] {
+    expect_of_words(listed, "Acme [3 W] [50g]", "150 g")
+  }
+}
+
+test "beside a multipack, only a volume is of each one" {
+  listed = "pack pk pck pak multipack packs pks bars"
+  expect_of_words(listed, "Acme [3 W] [50g]", "each_or_total")
+  expect_of_words(listed, "Acme [3 W] [50ml]", "150 ml")
+}
+
+test "beside pieces, the title has to say what any size is of" {
+  for listed in [
+    "count ct cnt pc pcs piece pieces units bags teabags pods cups sticks sheets wipes",
+    "tablets tabs capsules caps caplets softgels gummies batteries eggs diapers pads",
+  ] {
+    expect_of_words(listed, "Acme [3 W] [50ml]", "each_or_total")
+    expect_of_words(listed, "Acme [3 W] [50ml each]", "150 ml")
+  }
+}
+
+test "a pack or a case holds whole products, and a container holds pieces" {
+  outer = "pack pk pck pak multipack case cs set lot bundle carton tray"
+  expect_of_words(outer, "Acme [50g] ([W of 3])", "150 g")
+  expect_of_words(outer, "Acme [4 cans] ([W of 3])", "12 ct")
+  expect_of_words("qty quantity", "Acme [4 cans], [W: 3]", "12 ct")
+
+  containers = "can bottle btl jar tin tub tube box bx pouch packet sachet bar roll pot bag"
+  expect_of_words(containers, "Acme [50g] ([W of 3])", "each_or_total")
+}
+
+test "a modifier may stand between a count and its pack word" {
+  listed = "tea coffee glass plastic mini large mega aa aaa veggie vegan chewable k double"
+  expect_of_words(listed, "Acme [3 W cans] [50g]", "150 g")
+}
+
+test "the words that say what a size is of" {
+  expect_of_words("each ea", "Acme [3 ct] [50g W]", "150 g")
+  expect_of_words("weight wt volume net of", "Acme [3 ct], [total W 50g]", "50 g")
+}
+
+test "the words that are counts only beside a pack" {
+  expect_of_words("twin duo double", "Acme [W pack] [50ml]", "100 ml")
+  expect_of_words("triple trio", "Acme [W pack] [50ml]", "150 ml")
+  expect_of_words("twin duo double triple trio", "Acme W cans [50ml]", "50 ml")
+}
+
+// Each title here would have another answer if its word were unknown.
+test "the words that make a number something other than the contents" {
+  for listed in [
+    "mm cm m in inch inches ft foot feet yd yard yards meter meters metre metres",
+    "v w volt volts watt watts mah gb tb iu mcg kcal calories percent ply gauge",
+    "hour hours day days week weeks month months year years",
+  ] {
+    expect_of_words(listed, "12 W, [50g]", "50 g")
+  }
+
+  expect_of_words("model mod no nr sku mpn ref spf omega", "Acme W 20L, [50g]", "50 g")
+  expect_of_words("upto holds under over below makes per", "Acme W 20L, [50g]", "50 g")
+  nutrients = "protein sugar sugars fat fiber fibre carb carbs caffeine sodium"
+  expect_of_words(nutrients, "Acme 20g W, [50g]", "50 g")
+  strengths = "concentrated concentrate stronger strength faster more zoom"
+  expect_of_words(strengths, "Acme 3x W, [50g]", "50 g")
+  for listed in [
+    "size type series style version gen grade stage step",
+    "level age ages shade vol formula number item part",
+  ] {
+    expect_of_words(listed, "Acme W 2 [50g]", "50 g")
+  }
+}
