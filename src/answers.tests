@@ -16,3 +16,14 @@ pub fn answer(title: Str) -> Text {
   [_, _, _, readable, reason, spans] = row.trim_suffix("\n").split('\t').list() else panic("{row}")
   "{readable}{reason} {spans}".trim()
 }
+
+// Checks the answer for a title whose supporting phrases are written in brackets.
+pub fn expect_answer(marked: Str, expected: Str) {
+  var title = "", spans = List<Text>()
+  for index, part in marked.split_in(ascii_set("[]")).list() {
+    if index % 2 == 1 { spans.push("{title.size}-{title.size + part.size}={part}") }
+    title.add(part)
+  }
+
+  expect answer(title) == "{expected} {spans.join(";")}".trim()
+}

@@ -1,6 +1,6 @@
 // The plain scan shares the rules and the table of words with the fast one. So these tests have
 // their own lists of words, and work out each answer without either scan.
-import ./answers { answer }
+import ./answers { expect_answer }
 import ./words
 
 // Each unit's spellings, and how much two of it are.
@@ -19,17 +19,6 @@ const unit_words: List<(Str, Str)> = [
   ("qt qts quart quarts", "1892.705892 ml"),
   ("gal gals gallon gallons", "7570.823568 ml"),
 ]
-
-// The answer for a title whose supporting phrases are written in brackets.
-fn expect_answer(marked: Str, expected: Str) {
-  var title = "", spans = List<Text>()
-  for index, part in marked.split_in(ascii_set("[]")).list() {
-    if index % 2 == 1 { spans.push("{title.size}-{title.size + part.size}={part}") }
-    title.add(part)
-  }
-
-  expect answer(title) == "{expected} {spans.join(";")}".trim()
-}
 
 // Tries each word in the place of W.
 fn expect_of_words(listed: Str, marked: Str, expected: Str) {
