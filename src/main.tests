@@ -33,6 +33,8 @@ test "input that can't be read, and output that's lost, have their own exit code
     expect run_command("x")
       == CommandResult { exit_code: 2, stderr: "pack-sizes: \"x\": no such file or folder\n" }
 
+    expect run_command("in --wrong").exit_code == 2
+
     process = start_command("in")
     process.close_output()
     expect process.wait_for_exit(1m) == 3

@@ -48,26 +48,36 @@ def product(rng):
     return title, f"{total}\t{smallest}\t"
 
 
-def check(name, cases):
-    """`cases` gives a fresh iterator of (title, expected columns)."""
+def check(name, cases, ids=False):
+    """`cases` gives a fresh iterator of (title, expected columns).
+
+    With `ids`, the input comes through a pipe, which cuts it in other places than a file does.
+    """
     with open("titles", "w", encoding="utf-8") as titles:
-        titles.writelines(title + "\n" for title, _ in cases())
+        for line, (title, _) in enumerate(cases(), 1):
+            titles.write(f"{line}\t{title}\n" if ids else f"{title}\n")
 
     start = time.monotonic()
+    command = 'cat titles | "$PROGRAM" --ids' if ids else 'exec "$PROGRAM" titles'
     with open("rows", "wb") as rows:
-        subprocess.run([os.environ["PROGRAM"], "titles"], stdout=rows, check=True, timeout=60)
+        subprocess.run(command, shell=True, stdout=rows, check=True, timeout=60)
     print(f"{name}: {os.path.getsize('titles') >> 20} MB in {time.monotonic() - start:.2f} s")
 
+    spans_of = {}
     with open("rows", encoding="utf-8") as rows:
         next(rows)
         for line, (row, (title, expected)) in enumerate(itertools.zip_longest(rows, cases()), 1):
-            number, total, unit, _, reason, _ = row.split("\t")
+            number, total, unit, _, reason, spans = row.split("\t")
             assert f"{number}\t{total}\t{unit}\t{reason}" == f"{line}\t{expected}", (title[:99], row[:99])
+
+            # A title has the same spans wherever it falls in a piece.
+            assert spans_of.setdefault(title, spans) == spans, (title[:99], row[:99])
 
 
 rng = random.Random(1)
 products = [product(rng) for _ in range(20_011)]
 check("catalog", lambda: itertools.islice(itertools.cycle(products), TITLES))
+check("with ids", lambda: itertools.islice(itertools.cycle(products), TITLES // 10), ids=True)
 
 # Work that grew with the square of a title's length would never finish these.
 MANY = 500_000
