@@ -27,3 +27,8 @@ pub fn expect_answer(marked: Str, expected: Str) {
 
   expect answer(title) == "{expected} {spans.join(";")}".trim()
 }
+
+// Returns just the readable total or the reason.
+pub fn verdict(title: Str) -> Text {
+  answer(title).cut('=').0.trim_end_chars(ascii_set(" 0123456789-"))
+}

@@ -1,0 +1,34 @@
+import ./answers { expect_answer, verdict }
+
+test "a longer number's span is all of it" {
+  for longer in [
+    "1.5 dozen", "1,5 dozen", "one hundred", "hundred and ten", "two twenty", "twenty ten",
+    "hundred",
+  ] {
+    expect_answer("Fresh [{longer} eggs]", "loose_number")
+  }
+
+  // A numeral that's loose by itself is shown instead.
+  expect_answer("Fresh [2] hundred eggs", "loose_number")
+}
+
+test "a number before a count isn't always part of it" {
+  expect_answer("Model 2 [dozen eggs]", "12 ct")
+  expect_answer("Model 2 a [dozen eggs]", "12 ct")
+  expect_answer("[Pack of twenty] Ten Spice", "20 ct")
+}
+
+// The first two are NOTES.md's open question.
+test verdict {
+  "Gel 50ml, packs of two" => "100 ml"
+  "Gel 50ml, packs of 2"   => "loose_number"
+  "Rolls, 2 bags of six"   => "12 ct"
+}
+
+test "counted packs of a number in words are multiplied" {
+  expect verdict("Gel {each("3", "3 mini", "3 double", "three")} packs of two") == "6 ct"
+  expect verdict("Gel fifteen packs of two") == "30 ct"
+
+  // Read as two phrases, these would be one count stated twice.
+  expect verdict("Gel {each("2", "2 mini", "2 double", "two")} packs of two") == "4 ct"
+}
