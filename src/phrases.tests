@@ -51,6 +51,7 @@ test "model numbers, prices and other facts aren't quantities" {
       "Phone 5G",
       "Mouse 2.4G",
       "20g protein",
+      "99.99g protein",
       "0g sugar",
       "0.25g fat",
       "1.5g of sugar",
@@ -68,6 +69,7 @@ test "sizes that only resemble those are still read" {
   expect phrases("Yeast 5g") == "[5g] gram"
   expect phrases("150.5g sugar") == "[150.5g] gram"
   expect phrases("1,000g sugar") == "[1,000g] gram"
+  expect phrases("100g sugar") == "[100g] gram"
   expect phrases("500g sugar") == "[500g] gram"
   expect phrases("500g/17.6oz") == "[500g] gram, [17.6oz] ounce"
   expect phrases("Diet 7 Up 6 x 330ml") == "[6 x 330ml] 6 container milliliter"

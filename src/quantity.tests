@@ -342,6 +342,7 @@ test "a model number ends at a space, and a label needn't have one" {
       "SKU 123-456G - 750ml",
       "SKU 123-456G—750ml",
       "SKU 123-456G,750ml",
+      "750ml#ABCD-456G",
       "SKU ABCD.456G 750ml",
       "New Model - 750ml",
       "Model Paint 750ml",

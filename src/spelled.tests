@@ -8,6 +8,9 @@ test "a longer number's span is all of it" {
     expect_answer("Fresh [{longer} eggs]", "loose_number")
   }
 
+  expect_answer("Eggs, [box of two twenty]", "loose_number")
+  expect_answer("Eggs, [box of hundred and ten]", "loose_number")
+
   // A numeral that's loose by itself is shown instead.
   expect_answer("Fresh [2] hundred eggs", "loose_number")
 }
