@@ -95,7 +95,8 @@ inline fn name_at<S: Scan>(title: Title<S>, start: Size) -> read Name? {
   })
 }
 
-// Reads "six", and the start of "sixpack" or "twentyfour", but not "tennis" or "Thousand Island".
+// Reads "six", and the start of "sixpack", "sixx2" or "twentyfour", but not "tennis" or "Thousand
+// Island".
 fn word_at<S: Scan>(title: Title<S>, start: Size) -> NumberWord? {
   name = try name_at(title, start)
   span = Span { start, end: start + name.text.size }
@@ -104,8 +105,10 @@ fn word_at<S: Scan>(title: Title<S>, start: Size) -> NumberWord? {
   }
 
   rest = title.slice(span.end, title.scan.word_end(span.end))
-  is_number =
-    rest.is_empty() or rest.starts_with("pack") or name_at(title, span.end)?.text.size == rest.size
+  is_number = rest.is_empty()
+    or rest.starts_with("pack")
+    or (rest is ['x'] and title.is_numeral_at(title.skip_spaces(span.end + 1)))
+    or name_at(title, span.end)?.text.size == rest.size
 
   if is_number { NumberWord { span, number: name.number } } else { none }
 }

@@ -35,3 +35,11 @@ test "counted packs of a number in words are multiplied" {
   // Read as two phrases, these would be one count stated twice.
   expect verdict("Gel {each("2", "2 mini", "2 double", "two")} packs of two") == "4 ct"
 }
+
+test "a count in words that runs into an x is multiplied, as its digits are" {
+  expect verdict("Gel 50ml, pack of {each("2", "two")}{each("x3", "x 3", "×3")}") == "300 ml"
+  expect verdict("Cola, case of {each("15", "fifteen")}x330ml") == "4950 ml"
+
+  // Uncounted "packs of two" isn't put in digits, so this 3 touches letters and is a model number.
+  expect verdict("Gel packs of twox3") == "2 ct"
+}
