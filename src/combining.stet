@@ -189,15 +189,6 @@ fn Scratch.gather<S: Scan>(edit self, title: Title<S>, found: [Phrase]) {
   }
 
   @fill(found)
-  prove if found is [first, second] {
-    @counts == listed(first.count) + listed(second.count)
-      and @measures == listed(first.measure) + listed(second.measure)
-  }
-
-  prove if found is [only] {
-    @counts == listed(only.count) and @measures == listed(only.measure)
-  }
-
   settle_multipacks(title, found, edit @counts)
   read_ounces_as_fluid(edit @measures)
 }
@@ -343,19 +334,7 @@ fn read_ounces_as_fluid(edit measures: [Measure]) {
 
   if not measures.any(measure => measure.unit.kind == :volume) { return }
 
-  for index, edit measure in measures {
-    invariant every at, size in old measures {
-      if at < index and size.unit == :ounce {
-        is_as_fluid(measures[at], size)
-      } else {
-        measures[at] == size
-      }
-    }
-
-    invariant every at, size in old measures {
-      if at < index and size.unit == :ounce { measures[at] == as_fluid(size) }
-    }
-
+  for edit measure in measures {
     if measure.unit == :ounce { measure = as_fluid(measure) }
   }
 }

@@ -63,9 +63,8 @@ fn grouped(numeral: [u8], mark: u8) -> Int {
   claim if succeeds { result == digits_value(numeral) }
 
   var value = 0
-  spec var at = 0
+  spec var at = 0  // where the next group starts
   for group in numeral.split(mark) {
-    invariant 0 <= at <= numeral.size + 1
     invariant _rest.remaining() == if at <= numeral.size { numeral[at..].parts(mark) } else { [] }
     invariant if at == 0 {
       value == 0
@@ -75,12 +74,7 @@ fn grouped(numeral: [u8], mark: u8) -> Int {
 
     invariant if 0 < at <= numeral.size { numeral[at - 1] == mark }
 
-    prove at <= numeral.size
-    prove group == numeral[at..][..numeral[at..].find_or_end(mark)]
     spec end = at + group.size
-    prove end <= numeral.size and group == numeral[at..end]
-    prove end == numeral.size or numeral[end] == mark
-    prove value == digits_value(numeral[..at])
     proof numerals.next_group(numeral, mark, at, end)
     proof numerals.value_grows(numeral, end)
     spec at = end + 1
@@ -101,15 +95,14 @@ fn decimal(whole: Int, decimals: [u8]) -> Number {
   claim if 0 < exact <= Int.max_value() and decimals.size <= 18 { succeeds }
 
   digits = decimals.trim_end_chars("0")
+
+  // Dropping the zeros divides the top and the bottom by the same power of ten.
   spec zeros = Int(10).power(decimals.size - digits.size)
   spec top = whole * Int(10).power(digits.size) + digits_value(digits)
   proof numerals.value_with_zeros(decimals, digits.size)
   proof power_of_sum(10, digits.size, decimals.size - digits.size)
   prove exact == top * zeros
-  prove 0 <= top <= exact
-  prove if digits.size <= 18 { Int(10).power(digits.size) <= Int(10).power(18) } by {
-    power_grows_with_exponent(10, digits.size, 18)
-  }
+  prove if digits.size <= 18 { Int(10).power(digits.size) <= Int(10).power(18) }
 
   bottom = Int(10).checked_pow(digits.size) else fail Reason.not_whole
   Number { top: positive(append_digits(whole, digits)), bottom }
@@ -123,16 +116,11 @@ fn append_digits(start: Int, digits: [u8]) -> Int {
 
   var value = start
   for at, byte in digits {
-    invariant is_digits(digits[..at])
-    invariant value >= 0
     invariant value == start * Int(10).power(at) + digits_value(digits[..at])
 
+    // More digits only make it larger, so if it overflows here, all of it would.
     proof numerals.value_grows(digits, at + 1)
     proof power_grows_with_exponent(10, at + 1, digits.size)
-    prove start * Int(10).power(at + 1) <= start * Int(10).power(digits.size)
-    prove if byte.is_digit() {
-      10 * value + (byte - '0') == start * Int(10).power(at + 1) + digits_value(digits[..at + 1])
-    }
 
     if not byte.is_digit() { fail Reason.unclear_number }
     value = value.checked_mul(10)?.checked_add(Int(byte - '0')) else fail Reason.too_large
@@ -202,10 +190,6 @@ inline fn aligned(numeral: u64, mark: Offset, in_hundredths: Bool) -> u64 {
   spec whole_end = if in_hundredths { 6 } else { 8 }
   claim every at in 0..8 {
     byte_of(result, at) == byte_or_zero(numeral, mark + at - whole_end + Int(at >= whole_end))
-  } by {
-    cases mark
-    cases in_hundredths
-    cases at
   }
 
   whole = numeral <<% 8 <<% (56 - 8 * mark)
@@ -230,7 +214,8 @@ pub inline fn short(bytes: u64, size: Size, in_hundredths: Bool) -> u64 {
 
   most_rest = if in_hundredths { 3 } else { 0 }
   is_short = (whole_size >= 1) & (whole_size <= 5) & (size <= min(whole_size + most_rest, 7))
-  prove mark == byte_of(numeral, whole_size)
+
+  // The bits find the first mark, and each aligned byte is then the digit for its place.
   proof digit_bits()
   prove if size <= 7 and is_numeral(text) { whole_size == numerals.first_mark(text) }
   prove if size <= 7 and is_numeral(text) {
@@ -272,7 +257,6 @@ pub proof fn short_agrees_with_parse(text: [u8], size: Size, in_hundredths: Bool
   }
 
   if quick != 0 {
-    loaded_word_has_bytes(text, 0)
     prove bytes_of(text.load_le64(0))[..size] == text[..size]
     numerals.short_is_clear(text[..size], if in_hundredths { 2 } else { 0 })
   }

@@ -188,7 +188,6 @@ inline fn add_product<S: Scan>(edit found: List<Phrase>, title: Title<S>, first:
     index += 1
   }
 
-  prove number == product_of(seen, first, index + 1)
   if index == first or not shows(seen[index], :last_term) { return none }
 
   span = Span { start: starts[first], end }
