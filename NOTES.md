@@ -3,6 +3,8 @@
 ## Open questions about the spec
 - **Should `packs of two` and `packs of 2` agree?** With no count before "packs", the words give a count, as they always have, and the digits go to `loose_number`. The rule on counts in words is taken not to cover this. `packs of fifteen` goes to review, as its digits do.
 - **Should `six mini cans` be read?** The word isn't just before the pack word, so it's taken for a name, and the total is of one can. `6 mini cans` is read.
+- **Is `6 x 330ml (Pack of 6)` six cans or 36?** Equal counts are taken for one count stated twice, so it's six. With `Pack of 4` it's 24.
+- **Should `Rice 1·5 kg` and `Rice 1. 5 kg` go to review?** The 1 is passed over as part of a name, so each is 5 kg.
 
 ## Rules that must always hold
 1. A total is exact. It's never rounded, and never wraps around.

@@ -46,24 +46,40 @@ The units and pack words are the table in src/words.stet. NOTES.md has the rules
 - A drink's lone "oz" is read as a weight. `Cola 12 oz` gives about 340 g, and not 355 ml.
 - A count in words that isn't read is left out. It's read just before a pack word, or just after "pack of" and the like, so `six mini cans 150ml` and `Six Diet Cokes 150ml` each give 150 ml.
 - A number in a name is read as a count in those places. `Case of Seven Up 330ml` gives 2310 ml.
+- An outer pack with the same count as what's in it is taken for a repeat. `6 x 330ml (Pack of 6)` gives 1980 ml.
+- Only a plain point or comma with a digit after it is a decimal mark, and not just after a letter. `Rice 1·5 kg`, `Rice 1. 5 kg` and `Rice.5kg` each give 5 kg.
 
 ## How it works
-Batches of lines are shared among all cores. SIMD code folds 8 KB at a time to lower case (src/fold.stet), and builds bit masks of its numerals, letters, line ends, model labels and number words (src/scan.stet). It then looks up the words around eight numerals at once (src/glances.stet, src/facts.stet), which settles the everyday phrases (src/usual.stet). The rules read the rest (src/phrases.stet), with counts in words written in digits first (src/spelled.stet), and src/totals.stet combines what's found.
+Batches of lines are shared among all cores. SIMD code folds 8 KB at a time to lower case (src/fold.stet), and builds bit masks of its numerals, letters, line ends, model labels and number words (src/scan.stet). It then looks up the words around eight numerals at once (src/glances.stet, src/facts.stet), which settles the everyday phrases (src/usual.stet). The rules read the rest (src/phrases.stet), with counts in words written in digits first (src/spelled.stet), and src/combining.stet and src/totals.stet combine what's found.
 
 On four cores with AVX-512, twenty million titles from bench/catalog.py (1.2 GB) take about 1.5 s and 10 MB of memory, or about 1.9 s with only AVX2.
 
 ## What's proved, and what's tested
-These are proved, given the counts and sizes that were found in a title:
-- Converting a number to the smallest unit, and multiplying by a count, is exact or is refused. For a short numeral with up to two decimals, it's only proved that an answer is exact.
-- A total of weight or volume is exactly one of the sizes, alone or times the number of items. Sizes are never added together.
+The proofs are about calls that return. Indexes and other arithmetic are checked at run time.
+
+**Proved, given where a numeral is and what its words mean:**
+- A numeral is read as exactly the number that's written. An unclear one is refused, and a clear one of up to 18 digits never is. src/numerals.stet defines those terms.
+- The quick reader takes just the numerals of one to five digits, with up to two decimals for a size, in at most seven bytes. It gives the number that the full reader would.
+- Converting a number to the smallest unit is exact. It's refused just when the answer isn't whole or doesn't fit, on the quick path too.
+- The count in `2 x 6 x 330ml` is exactly the product of its factors. Where such a phrase ends, and that it isn't refused for some other reason, are only tested.
+
+**Proved, given the phrases that were found in a title:**
+- An outer pack multiplies what's in it exactly, unless it repeats that count. The two alone are refused only if the product doesn't fit. No other counts are multiplied, and one that's marked as the total is never contradicted.
+- Two different counts of the same thing never give a total, and a count that's only repeated is counted once.
+- Every count and size is used as it was read, except that a dose is dropped, and ounces beside a volume become as many fluid ounces.
+- A total of weight or volume is exactly one of those sizes, alone or times the number of items. Sizes are never added together.
 - Every size, alone or times the items, is of the total's kind and within 3% of it. A size marked as being of each item is multiplied.
+- A multipack gets a weight only if a size is marked as of each item or of the package, or if both the total and one item's weight are stated. Telling a multipack and those marks from the words is only tested.
+- The shortcuts for up to two phrases, and the choice of one, give the same total or reason and the same phrases as the general rule.
+
+Two more are proved if the title isn't a bundle, and any ounces beside a volume convert exactly. Which words make a bundle is only tested.
 - With no counts, there's a total just when all the sizes agree.
 - One count of containers and one size of each always give their product, if it fits. But beside a multipack, one weight that isn't marked goes to `each_or_total`.
-- A multipack gets a weight only if a size is marked as of each item or of the package, or if both the total and one item's weight are stated. Telling a multipack and those marks from the words is only tested.
-- Two different counts of the same thing never give a total, and a count that's only repeated is counted once.
 
-The shortcuts for one count, one size, one of each or two sizes are proved to give those same answers. Choosing a shortcut is only tested.
-
-Finding those counts and sizes is only tested. So are reading numerals, the units' values, multiplying packs of packs, and the output. The tests compare the masks, and whole rows, with a plain scan that takes no shortcuts, on generated titles, and check the built program's totals for three million titles against exact fractions. Generated tests also check that the output is UTF-8 with spans of whole characters, that a count in words gives the same answer as its digits, and that a labeled model number changes no total. Indexes and other arithmetic are checked at run time.
+**Only tested:** finding the numerals and words, passing a numeral's bytes to the quick reader, the rules and shortcuts that make phrases of them (the halves of `1 lb 8 oz` too), the units' values, and the output.
+- The masks, and whole rows, are compared with a plain scan, on examples and on generated titles that span many pieces. It takes no shortcuts, and has its own symbol table and word lookup.
+- The plain scan shares the reading rules and the table of words. So those are checked against answers written by hand, and against titles written from generated packages, spans included.
+- The built program's totals for three million titles are checked against exact fractions.
+- Generated tests also check that each line gets one row that no other title affects, that the output is UTF-8 with spans of whole characters, that a count in words gives the same answer as its digits, and that a labeled model number changes no total.
 
 The rules for reading titles are heuristics, tried on made-up titles and not on a real catalog.
