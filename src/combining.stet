@@ -113,6 +113,12 @@ spec fn Scratch.holds(self, found: [Phrase]) -> Bool {
   }
 }
 
+// Whether some ounces beside a volume wouldn't be whole as fluid ones, or wouldn't fit.
+spec fn has_inexact_ounces(found: [Phrase]) -> Bool {
+  sizes_in(found).any(size => size.unit.kind == :volume)
+    and any size in sizes_in(found) { size.unit == :ounce and as_fluid(size) fails }
+}
+
 fn combine_any<S: Scan>(title: Title<S>, edit found: List<Phrase>, edit scratch: Scratch) -> Total {
   // Only a dose is ever passed over.
   claim found == (old found).filter(phrase => not is_dose(phrase, old found))
@@ -147,6 +153,12 @@ fn combine_any<S: Scan>(title: Title<S>, edit found: List<Phrase>, edit scratch:
       and result == totals.total(scratch.counts, scratch.measures)
   }
 
+  claim if fails reason {
+    is_bundle(title, found)
+      or has_inexact_ounces(found)
+      or (scratch.holds(found) and totals.total(scratch.counts, scratch.measures) fails reason)
+  }
+
   drop_strengths(edit found)
   if is_bundle(title, found) { fail review.Reason.bundle }
 
@@ -156,7 +168,7 @@ fn combine_any<S: Scan>(title: Title<S>, edit found: List<Phrase>, edit scratch:
 
 // Lists the counts and sizes as `totals.total` needs them.
 fn Scratch.gather<S: Scan>(edit self, title: Title<S>, found: [Phrase]) {
-  claim if succeeds { @holds(found) }
+  claim if succeeds { @holds(found) } else { has_inexact_ounces(found) }
 
   // These tie the rules to the shortcuts' copies of them.
   claim if found.is_empty() { succeeds and @counts == [] and @measures == [] }
