@@ -8,3 +8,10 @@ test verdict {
   "Twirl twin packs of 34g"               => "68 g"
   "Twirl 34g x double pack"               => "68 g"
 }
+
+test "a size that's called the total isn't multiplied again" {
+  expect verdict("Beans 6 cans, 2400g total weight") == "2400 g"
+  expect verdict("Beans 6 cans, Total Net Wt. 2400g") == "2400 g"
+  expect verdict("Beans 6 cans, Total Weight - 2400g") == "2400 g"
+  expect verdict("Beans 6 cans, 2400g (total)") == "each_or_total"
+}
