@@ -15,3 +15,36 @@ test "a size that's called the total isn't multiplied again" {
   expect verdict("Beans 6 cans, Total Weight - 2400g") == "2400 g"
   expect verdict("Beans 6 cans, 2400g (total)") == "each_or_total"
 }
+
+// Six cans of 400 g, with their total written on either side of the words for it.
+fn titles_with_total(words: Str) -> List<Text> {
+  var sizes = List<Text>(), titles = List<Text>()
+  for gap in [" ", ": ", " - ", " \u{2013} ", ". "] { sizes.push("{words}{gap}2400g") }
+  for gap in [" ", ", ", " - ", " / "] { sizes.push("2400g{gap}{words}") }
+  sizes.extend(["{words} (2400g)", "2400g ({words})", "(2400g) {words}", "2400g [{words}]"])
+  for size in sizes {
+    for count in ["6 cans", "Pack of 6"] {
+      titles.extend(["Beans {count}, {size}", "Beans {size}, {count}"])
+    }
+  }
+
+  titles
+}
+
+test "however a total weight is worded, it's the package's weight" {
+  words = each("total weight", "Total Net Wt", "TOTAL NET WEIGHT", "net total weight")
+  for title in titles_with_total(words) { expect (title, verdict(title)) == (title, "2400 g") }
+}
+
+test "a size beside the word total is never taken for each item's" {
+  words = each("total", "in total", "net total", "total net", "total of", "total weight of")
+  for title in titles_with_total(words) {
+    if verdict(title) != "2400 g" { expect (title, verdict(title)) == (title, "each_or_total") }
+  }
+}
+
+test "the word total isn't taken from the size that it belongs to" {
+  (words, gap) = (each("total", "total weight", "total net wt."), each(" ", ", ", " - ", " ("))
+  expect verdict("Beans 6 cans, 400g{gap}{words} 2400g") == "2400 g"
+  expect verdict("Beans 400g, 6 cans{gap}{words}: 2400g") == "2400 g"
+}
