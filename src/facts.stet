@@ -22,8 +22,8 @@ pub const group_size = 64
 pub type Member = Int where 0 <= it < group_size
 type Column = [u8; group_size]
 
-// In "Rice 500g, Organic", `before` is "rice", `word` is "g" and `next` is empty. Those three are
-// classes. `before` and `next` are found across more kinds of gap than the rules would cross, so
+// In "Rice 500g; Organic", `before` is "rice", `word` is "g" and `next` is empty. Those three are
+// classes. `before` and `next` are found across every kind of gap that the rules would cross, so
 // the rules see either the same word or none. An empty word's first byte is the one in its place.
 pub data Group {
   before: Column = [0; group_size],
@@ -77,7 +77,8 @@ fn is_next(role: Next, class: words.Class) -> Bool {
   (meaning, is_long) = (words.meanings[class], class == words.long_class)
   match role {
     :link => is_long or meaning is :times | :of
-    :scope => is_long or class == words.in_class or meaning is :each | :containers(_) | :total
+    :scope =>
+      is_long or class == words.in_class or meaning is :each | :containers(_) | :total | :weight
     :unit => meaning is :unit(_) | :other_unit
     :nutrient => meaning == :nutrient
     :unknown => class == words.unknown_class

@@ -272,10 +272,14 @@ pub fn with_scope<S: Scan>(title: Title<S>, phrase: Phrase) -> Phrase {
   claim result.measure?.amount == phrase.measure?.amount
   claim result.measure?.unit == phrase.measure?.unit
 
-  (scope, span) = scopes.read(title, phrase.span)
   match (phrase.count, phrase.measure) {
-    (none, some(measure)) => Phrase { span, measure: Measure { ..measure, scope } }
-    (some(count), none) if scope is :whole_package | :maybe_whole => {
+    (none, some(measure)) => {
+      (scope, span) = scopes.read_for_size(title, phrase.span)
+      Phrase { span, measure: Measure { ..measure, scope } }
+    }
+    (some(count), none) => {
+      (scope, span) = scopes.read(title, phrase.span)
+      if scope is not :whole_package | :maybe_whole { return phrase }
       Phrase { span, count: Count { ..count, level: :overall } }
     }
     else => phrase

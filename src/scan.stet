@@ -105,6 +105,12 @@ pub simd fn Masks.scan(edit self, text: [u8], has_ids: Bool) {
 // Moves a mask on by one byte. `before` is the same mask of the block before.
 inline fn shifted(mask: u64, before: u64) -> u64 { (mask <<% 1) | (before >> 63) }
 
+// A space, a bracket, or one of , - . / : =
+inline fn is_gap(byte: u8) -> Bool {
+  is_bracket = (byte -% '(' < 2) | (byte == '[') | (byte == ']')
+  is_bracket | (byte == ' ') | (byte -% ',' < 4) | (byte == ':') | (byte == '=')
+}
+
 simd fn classify(folded: [u8], has_ids: Bool, edit blocks: [Block]) {
   var last_digits: u64 = 0, last_words: u64 = 0, last_numerals: u64 = 0
   var last_letters: u64 = 0, last_xs: u64 = 0, last_open_ids = u64.max_value()
@@ -116,7 +122,7 @@ simd fn classify(folded: [u8], has_ids: Bool, edit blocks: [Block]) {
     points = masks.bitmask_x64(k => bytes[k] == '.')
     marks = masks.bitmask_x64(k => (bytes[k] == ',') | (bytes[k] == '/')) | points
     newlines = masks.bitmask_x64(k => bytes[k] == '\n')
-    gaps = masks.bitmask_x64(k => (bytes[k] == ' ') | (bytes[k] -% '-' < 3) | (bytes[k] == ':'))
+    gaps = masks.bitmask_x64(k => is_gap(bytes[k]))
 
     before_digit = masks.bitmask_x64(k => bytes[k + 1] -% '0' < 10)
     after_digit = shifted(digits, last_digits)

@@ -1,5 +1,6 @@
 // Reads whether a phrase is about each item or the whole package.
 import ./scan { Scan }
+import ./terms
 import ./title { Span, Title, Word }
 import ./totals { Scope }
 
@@ -33,6 +34,73 @@ pub fn read<S: Scan>(title: Title<S>, phrase: Span) -> (Scope, Span) {
   // "Total: 2 l" and "total weight 2 kg" are clear, but "Colgate Total 75ml" isn't.
   is_clear = before != nearest or title.byte(before.end) == ':'
   (if is_clear { :whole_package } else { :maybe_whole }, Span { ..phrase, start: before.start })
+}
+
+// `read`, for a size. Its "total" may also be further off, past punctuation or "net weight".
+// Without a word for the weight, that's only a reason for doubt.
+pub fn read_for_size<S: Scan>(title: Title<S>, size: Span) -> (Scope, Span) {
+  (scope, span) = read(title, size)
+  if scope != :unstated { return (scope, span) }
+  far_total_after(title, size) else far_total_before(title, size) else (:unstated, size)
+}
+
+// How many words may stand beside "total", as in "total net weight of".
+const reach = 3
+
+// What may stand between a total's words and its number. A comma or a closing bracket may not.
+fn leads_on(byte: u8) -> Bool { byte is ' ' | '.' | ':' | '=' | '-' | '(' | '[' }
+
+// Reads "2 kg total weight" and "2 kg (total)".
+fn far_total_after<S: Scan>(title: Title<S>, size: Span) -> (Scope, Span)? {
+  var last = title.word_after(title.gap_end(size.end))
+  if last.meaning == :weight or title.is_any(last.span(), ["in"]) {
+    last = title.word_after(last.end)
+  }
+
+  if last.meaning != :total { return none }
+
+  var is_weight = false
+  for _ in 0..reach {
+    word = word_after_phrase(title, last.span())
+    if word.meaning is not :weight | :of { break }
+    (last, is_weight) = (word, is_weight or word.meaning == :weight)
+  }
+
+  // The words belong to a number that follows, though only a size can be a weight.
+  var next = last.end
+  while leads_on(title.byte(next)) { next += 1 }
+  if title.is_numeral_at(next) {
+    term = terms.read(title, next)
+    if not is_weight or term.role is :size(_) or term.link(title) is not none { return none }
+  }
+
+  is_last_word = title.word_after(title.skip(last.end, ':')).is_empty()
+  if not is_weight and not is_last_word { return none }  // "75ml, Total Care"
+  (
+    if is_weight and is_last_word { :whole_package } else { :maybe_whole },
+    Span { ..size, end: last.end },
+  )
+}
+
+// Reads "Total Net Wt. 2 kg" and "Total - 2 kg".
+fn far_total_before<S: Scan>(title: Title<S>, size: Span) -> (Scope, Span)? {
+  var end = size.start
+  while leads_on(title.byte_before(end)) { end -= 1 }
+
+  var first = title.word_before(end), is_weight = false
+  for _ in 0..reach {
+    if first.meaning is not :weight | :of { break }
+    (first, is_weight) = (title.word_before(first.start), is_weight or first.meaning == :weight)
+  }
+
+  if first.meaning != :total { return none }
+
+  // A bare "total" may be in the last phrase's span, as in "2 kg total (4.4 lb)".
+  if is_weight {
+    (:whole_package, Span { ..size, start: first.start })
+  } else {
+    (:maybe_whole, size)
+  }
 }
 
 // Whether the words around a size point to each item, in a way that `read` doesn't take as a scope.
