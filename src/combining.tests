@@ -1,3 +1,4 @@
+import ./answers { verdict }
 import ./phrases { Reader }
 import ./samples
 import ./scan { Masks }
@@ -18,4 +19,9 @@ test "up to two phrases are combined as any number would be" (seed: u64) {
 
     expect (outcome, reader.found) == expected
   }
+}
+
+test "one box's size isn't multiplied by the pieces in it" {
+  expect verdict("Tea 80 bags, 1 x 250g") == "each_or_total"
+  expect verdict("Tea 250g x 1, 80 bags total") == "each_or_total"
 }
