@@ -25,3 +25,16 @@ test "one box's size isn't multiplied by the pieces in it" {
   expect verdict("Tea 80 bags, 1 x 250g") == "each_or_total"
   expect verdict("Tea 250g x 1, 80 bags total") == "each_or_total"
 }
+
+type Pieces = Int where 2 <= it <= 999
+
+test "a size that an x ties to one package is never multiplied by more" (pieces: Pieces) {
+  for one in ["1 x 250g", "250g x 1", "1 tin of 250g", "1 pack x 250g", "1 x 250ml"] {
+    for count in ["{pieces} bags", "box of {pieces}", "{pieces} ct total", "{pieces} cans total"] {
+      expect verdict("Tea {count}, {one}") == "each_or_total"
+      expect verdict("Tea {one}, {count}") == "each_or_total"
+    }
+
+    expect verdict("Tea {one}, pack of {pieces}").starts_with("{250 * pieces} ")
+  }
+}

@@ -144,6 +144,15 @@ pub fn total(stated_counts: [Count], measures: [Measure]) -> Total {
     result == Total { amount: counts.items(stated_counts).number, kind: :items }
   }
 
+  // A lone size that may be a container's is never multiplied by the pieces in the containers.
+  claim if succeeds and measures is [size] and size.scope != :whole_package {
+    every box in stated_counts {
+      every pieces in stated_counts {
+        if box.level == :container and pieces.level == :piece { pieces.number <= box.number }
+      }
+    }
+  }
+
   // A multipack gets a weight only if the title says what some size is of, or states both the
   // total and the weight of one item.
   claim if succeeds and result.kind == :weight and stated_counts.any(count => count.is_multipack) {
