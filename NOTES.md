@@ -33,7 +33,7 @@
 - `20g protein` (under 100 g), `5mg/ml`, `per 100g` and `up to 20 kg` aren't contents. Nor are milligrams beside a count of pieces, which are a dose.
 - A weight is contents and not nutrition if an `x` multiplies it (`12 x 60g Protein Bars`), or if it's before "sugar free", "fat free" or "caffeine free", with a space or a hyphen.
 - Different counts are multiplied only where the title says so, by `x`, `×`, `*`, "of" or "pack of".
-- A size beside containers (`4 tins`, `Pack of 4`) is of each one, and so is a volume beside a multipack. Beside pieces (count, bags, tablets), the title has to say which, by "each", "total" or `x`.
+- A size beside containers (`4 tins`, `Pack of 4`) is of each one, and so is a volume beside a multipack. Beside pieces (count, bags, tablets), the title has to say which, by "each", "total" or `x`. If a container is counted too, even one, "each" and `x` don't say, so `80 bags, 1 x 250g` goes to `each_or_total`.
 - A multipack is a count above one before pack, pk, packs, bars and the like, or `twin pack`. A weight beside one goes to `each_or_total` unless the title says which: by `x` or "of" between the two, by "each" or "total" beside the weight, by a plural container just after it (`12oz cans`), or by a second size that's the matching total. An `x` or "of" that only joins counts, as in `2 x 4 pack 136g`, doesn't say.
 - "Total" with a word for the weight (`Total Net Wt. 2 kg`, `2 kg total weight`) marks the package's size, across punctuation too. A bare "total" across punctuation, as in `6 cans, 2 kg (total)`, may be a brand, and goes to `each_or_total`.
 - Where a title has a count and two sizes, the larger may be the total, as in `400g (4 x 100g)`. It has to match.

@@ -100,6 +100,18 @@ pub fn items(counts: [Count]) -> Items {
     }
   }
 
+  // Pieces that are in a counted container are in packs, even if there's only one.
+  claim if succeeds {
+    every box in counts {
+      every held in counts {
+        if box.level == :container and held.level == :piece and held.number > box.number {
+          result.contents == :packs_of_pieces
+        }
+      }
+    }
+  }
+
+  is_boxed = counts.any(count => count.level == :container)
   pieces = stated(counts, :piece) else 1
   containers = stated(counts, :container) else 1
   outer = stated(counts, :outer) else 1
@@ -112,12 +124,12 @@ pub fn items(counts: [Count]) -> Items {
   number = if inner == outer { inner } else { numbers.product(inner, outer) }
   if overall is some(all) and all != number {
     if number > 1 { fail Reason.unclear_counts }
-    return Items { number: all, contents: :pieces }
+    return Items { number: all, contents: if is_boxed { :packs_of_pieces } else { :pieces } }
   }
 
   contents: Contents = if pieces <= containers {
     :containers
-  } else if number == pieces {
+  } else if number == pieces and not is_boxed {
     :pieces
   } else {
     :packs_of_pieces

@@ -6,7 +6,7 @@ test "an outer pack multiplies what's in it" {
   expect of([(6, :container), (4, :outer)]) == Items { number: 24, contents: :containers }
   expect of([(2, :outer), (100, :piece)]) == Items { number: 200, contents: :packs_of_pieces }
   expect of([(1, :piece), (6, :outer)]) == Items { number: 6, contents: :containers }
-  expect of([(1, :container), (60, :piece)]) == Items { number: 60, contents: :pieces }
+  expect of([(1, :container), (60, :piece)]) == Items { number: 60, contents: :packs_of_pieces }
 }
 
 test "a repeated count is counted once" {
