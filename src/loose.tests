@@ -33,3 +33,9 @@ test verdict {
   "Olive OIL -500ml"            => "500 ml"
   "Pump 20LX"                   => "no_quantity"
 }
+
+test "part of a number isn't read as all of it" {
+  expect verdict(each("Rice 1·5 kg", "Rice 1. 5 kg", "Rice 1'500 g", "Rice 1 and 1/2 kg"))
+    == "loose_number"
+  expect verdict("Screws, pack of 1 000") == "loose_number"
+}
