@@ -39,3 +39,73 @@ test "part of a number isn't read as all of it" {
     == "loose_number"
   expect verdict("Screws, pack of 1 000") == "loose_number"
 }
+
+// N stands for the number.
+const number_places: List<Str> = [
+  "Rice N kg",
+  "Size N kg",
+  "Rice 2 x N g",
+  "Rice N x 2g",
+  "Rice 2g x N",
+  "Screws N pcs",
+  "Screws, pack of N",
+  "Rice, pack of N g",
+  "Screws xN",
+  "Rice up to N kg, 2 tins",
+  "Rice 1 lb N oz",
+]
+
+fn expect_no_total(title: Str) {
+  answer = verdict(title)
+  if answer[0].is_digit() { expect "{title}: {answer}" == "{title}: a reason for review" }
+}
+
+test "whichever symbol splits a number, neither half is read" {
+  var marks: List<Text> = ["'", "`", "_", "..", "·", "´", "．", "，", "\u{ff0f}", "・", "。"]
+  for code in 0x2016..0x2028 { marks.push("{Char.of(u32(code)) else never}") }
+  for code in 0x2213..0x221a { marks.push("{Char.of(u32(code)) else never}") }
+
+  place = each(number_places)
+  for mark in marks {
+    for number in ["1{mark}5", "12{mark}500", "1{mark}000"] {
+      expect_no_total(place.replace("N", number))
+    }
+  }
+}
+
+test "a count that goes on past a space or a sign isn't cut short" {
+  place = each("Screws, pack of N", "Rice 2g x N", "Screws, box of N, 50g each", "Screws xN")
+  for number in [
+    "1 000",
+    "2\u{a0}500",
+    "10\u{202f}000",
+    "4+1",
+    "4 + 1",
+    "2 or 3",
+    "2 to 3",
+    "2-3",
+  ] {
+    expect_no_total(place.replace("N", number))
+  }
+}
+
+test "a size isn't read from the decimals or the fraction of a number" (whole: u8, part: u8) {
+  for rest in [". {1 + part % 99}", " and 1/2"] { expect_no_total("Rice {whole % 100}{rest} kg") }
+
+  expect_no_total("Rice {whole % 10}, {1 + part % 99} kg")
+}
+
+test "a symbol beside just one number, or in one that's no quantity, changes nothing" {
+  expect verdict(
+    each(
+      "Rice·500g",
+      "Rice 57 · 500g",
+      "Film 1·5mm, 500g",
+      "Rice 2019. 500g",
+      "Heinz 57, 500g",
+      "Pack of 2 250g",
+      "Pack of 2. 250g",
+      "Pack of 2 100% rice 250g",
+    )
+  ) == "500 g"
+}
