@@ -4,7 +4,7 @@
 - **Should `packs of two` and `packs of 2` agree?** With no count before "packs", the words give a count, as they always have, and the digits go to `loose_number`. The rule on counts in words is taken not to cover this. `packs of fifteen` goes to review, as its digits do.
 - **Should `six mini cans` be read?** The word isn't just before the pack word, so it's taken for a name, and the total is of one can. `6 mini cans` is read.
 - **Is `6 x 330ml (Pack of 6)` six cans or 36?** Equal counts are taken for one count stated twice, so it's six. With `Pack of 4` it's 24.
-- **Should `Rice 1·5 kg` and `Rice 1. 5 kg` go to review?** The 1 is passed over as part of a name, so each is 5 kg.
+- **Is `Rice.5kg` half a kilo?** A point just after a letter ends a word, as in `Net Wt.16 oz`, so it's 5 kg. The alternative is to send both to review.
 
 ## Rules that must always hold
 1. A total is exact. It's never rounded, and never wraps around.
@@ -38,5 +38,6 @@
 - "Total" with a word for the weight (`Total Net Wt. 2 kg`, `2 kg total weight`) marks the package's size, across punctuation too. A bare "total" across punctuation, as in `6 cans, 2 kg (total)`, may be a brand, and goes to `each_or_total`.
 - Where a title has a count and two sizes, the larger may be the total, as in `400g (4 x 100g)`. It has to match.
 - A point or a comma can be a decimal mark. Before exactly three digits, only `1,500` for counts, mg, g and ml, and `1.500` for larger units, are read.
+- A size or count whose number is split some other way goes to `loose_number`: `1·5 kg`, `1'500 g`, `1. 5 kg`, `1, 5 kg`, `1 and 1/2 kg`, `pack of 1 000`, `pack of 4+1`.
 - The fractions 1/2, 1/4, 3/4, 1/8 and ½ are read, and so is `1 lb 8 oz`. A size or count whose `½` touches a word or a point before it, as in `Burgers½ lb`, goes to `unclear_number`.
 - Blank lines get a row too. CR LF endings and a leading byte-order mark are dropped. Titles may be any length.

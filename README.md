@@ -47,7 +47,7 @@ The units and pack words are the table in src/words.stet. NOTES.md has the rules
 - A count in words that isn't read is left out. It's read just before a pack word, or just after "pack of" and the like, so `six mini cans 150ml` and `Six Diet Cokes 150ml` each give 150 ml.
 - A number in a name is read as a count in those places. `Case of Seven Up 330ml` gives 2310 ml.
 - An outer pack with the same count as what's in it is taken for a repeat. `6 x 330ml (Pack of 6)` gives 1980 ml.
-- Only a plain point or comma with a digit after it is a decimal mark, and not just after a letter. `Rice 1·5 kg`, `Rice 1. 5 kg` and `Rice.5kg` each give 5 kg.
+- A point just after a letter isn't a decimal mark. `Rice.5kg` gives 5 kg.
 
 ## How it works
 Batches of lines are shared among all cores. SIMD code folds 8 KB at a time to lower case (src/fold.stet), and builds bit masks of its numerals, letters, line ends, model labels and number words (src/scan.stet). It then looks up the words around eight numerals at once (src/glances.stet, src/facts.stet), which settles the everyday phrases (src/usual.stet). The rules read the rest (src/phrases.stet), with counts in words written in digits first (src/spelled.stet), and src/combining.stet and src/totals.stet combine what's found.

@@ -1,5 +1,6 @@
 // Says which shortcuts fit a numeral, from the words and bytes around it. Each of those is one byte
 // here, so that a vector holds 64 numerals.
+import ./loose
 import ./words { Meaning, class_count }
 
 // What a glance may show. Each is sure to be so if its bit is set, but may be so without that.
@@ -119,7 +120,8 @@ pub inline fn Group.facts(self, k: Member) -> (u8, u8) {
 
   is_attached = is_letter(@byte_before[k]) or @byte_before[k] -% '#' < 2  // or a dollar sign
   is_hyphenated = @byte_before[k] == '-'
-  is_plain = not (as_before(before, :lead) or is_attached or is_hyphenated)
+  may_be_split = loose.may_split(@byte_before[k])  // 1·5 kg
+  is_plain = not (as_before(before, :lead) or is_attached or is_hyphenated or may_be_split)
 
   // An unknown word may be a known one and an x, as in "330mlx6".
   is_word_sure = not (as_after(word, :unknown) and @word_last[k] == 'x')

@@ -16,6 +16,11 @@ const reach = 3
 // `chain` is the terms as they were read. `last_end` is where the last quantity ended, if any.
 pub fn risk<S: Scan>(title: Title<S>, lead: Lead, chain: [Term], last_end: Size?) -> Risk {
   first = chain[0]
+  if split_start(title, first.numeral.start) is some(end)
+      and (last_end == end or chain.any(term => term.role is :size(_) | :count(_))) {
+    return :always
+  }
+
   if first.role == :bare and lead.cue == :maybe_times { return :always }
   if chain is [Term { role: :count(_), .. }] and lead.cue == :label { return :always }
 
@@ -39,8 +44,22 @@ pub fn risk<S: Scan>(title: Title<S>, lead: Lead, chain: [Term], last_end: Size?
   risk_of_bare(title, first.numeral, last_end)
 }
 
+// Whether a byte may be a decimal mark or a separator that the scan doesn't take for one. Most
+// symbols outside ASCII are folded to question marks.
+pub inline fn may_split(byte: u8) -> Bool {
+  (byte == '?') | (byte == '\'') | (byte == '"') | (byte == '_') | (byte == '`') | (byte == '.')
+}
+
+// Returns where the symbol before a numeral starts, if it has digits on both sides, as in "1·5 kg".
+fn split_start<S: Scan>(title: Title<S>, numeral_start: Size) -> Size? {
+  var start = numeral_start
+  while may_split(title.byte_before(start)) { start -= 1 }
+  if start < numeral_start and title.byte_before(start).is_digit() { start } else { none }
+}
+
 fn risk_of_bare<S: Scan>(title: Title<S>, numeral: Span, last_end: Size?) -> Risk {
   if is_tied_to_next(title, numeral) { return :always }
+  if last_end is some(end) and is_tied_to_last(title, numeral, end) { return :always }
 
   digits = title.slice(numeral.start, numeral.end)
   if digits.size > 3 or digits is ['1'] | ['0', ..] or not digits.all(byte => byte.is_digit()) {
@@ -66,19 +85,36 @@ fn risk_of_bare<S: Scan>(title: Title<S>, numeral: Span, last_end: Size?) -> Ris
   if is_placed_like_a_count { :beside_a_size } else { :harmless }
 }
 
-// As in "500-600g", "4+1 pack", "1 500 ml" or "12 12oz cans".
+// As in "500-600g", "4+1 pack", "1 500 ml", "1. 5 kg" or "12 12oz cans".
 fn is_tied_to_next<S: Scan>(title: Title<S>, numeral: Span) -> Bool {
   next = title.scan.next_stop(numeral.end)
   if next >= title.end { return false }
 
   gap = title.slice(numeral.end, next).trim()
-  if gap is not [] | ['-' | '+' | '/' | '~' | '&'] | ['t', 'o'] | ['o', 'r'] { return false }
+  is_sign = gap is "-" | "+" | "/" | "~" | "&" | "to" | "or" | "and"
+  if not is_sign and gap is not "" | "." | "," { return false }
 
   term = terms.read(title, next)
   if term.role is :bare | :other and term.link(title) is none { return false }
-  gap.size > 0
-    or numeral.end - numeral.start <= 2
-    or title.word_after(term.end).meaning is :containers(_)
+
+  size = numeral.end - numeral.start
+  match gap {
+    "" => size <= 2 or title.word_after(term.end).meaning is :containers(_)
+    "." => size <= 2
+    "," => size == 1 and term.numeral.end - next <= 2  // "1, 5 kg", but not "Heinz 57, 500ml"
+    else => true
+  }
+}
+
+// Whether the count that ends at `last_end` goes on, as in "pack of 1 000" or "pack of 4+1".
+fn is_tied_to_last<S: Scan>(title: Title<S>, numeral: Span, last_end: Size) -> Bool {
+  size = numeral.end - numeral.start
+  if not title.byte_before(last_end).is_digit() or size > 3 { return false }
+
+  // A longer gap ties nothing, and trimming it for each numeral would take quadratic time.
+  if numeral.start - last_end > 8 { return false }
+  gap = title.slice(last_end, numeral.start)
+  gap is "-" or gap.trim() is "+" | "~" | "to" | "or" or (gap.trim().is_empty() and size == 3)
 }
 
 // As in "12 Cola cans", "12 can" or "3x Cola".
