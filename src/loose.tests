@@ -109,3 +109,8 @@ test "a symbol beside just one number, or in one that's no quantity, changes not
     )
   ) == "500 g"
 }
+
+test "a count isn't passed over for the way that it's written" {
+  expect verdict("Cola 330ml {each("24btl", "24cs", "24's", "can * 24")}") == "loose_number"
+  expect verdict("Screws 10k pcs") == "loose_number"
+}
