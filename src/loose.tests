@@ -1,4 +1,5 @@
 import ./answers { verdict }
+import ./words
 
 test "a range or a choice of sizes goes to review" {
   for gap in ["-", "+", " / ", "~", " & ", " to ", " or ", "–"] {
@@ -113,4 +114,32 @@ test "a symbol beside just one number, or in one that's no quantity, changes not
 test "a count isn't passed over for the way that it's written" {
   expect verdict("Cola 330ml {each("24btl", "24cs", "24's", "can * 24")}") == "loose_number"
   expect verdict("Screws 10k pcs") == "loose_number"
+}
+
+test "a pack word gives the same answer whether or not it touches its number" {
+  for (meaning, line) in words.vocabulary {
+    if meaning is not :pack | :case | :container | :containers(_) | :pieces | :each { continue }
+    for word in line.words() {
+      for title in ["Cola 330ml 24W", "Cola 24W, 330ml", "24W Cola 330ml"] {
+        expect (word, verdict(title.replace("W", word)))
+          == (word, verdict(title.replace("W", " {word}")))
+      }
+    }
+  }
+}
+
+type Several = Int where 2 <= it <= 99
+
+test "a count in shorthand never gives the total of one item" (count: Several) {
+  for shorthand in ["Ns", "N's", "N’s", "Ndozen", "can * N", "(2 pack) *N"] {
+    expect_no_total("Cola 330ml {shorthand.replace("N", "{count}")}")
+  }
+
+  // A k is a thousand, except in the name of a coffee pod.
+  for word in ["pcs", "Count", "sheets", "rolls"] {
+    expect_no_total("Acme {count}{each("k", "K", " k")} {word}")
+  }
+
+  expect verdict("Coffee {count} K-Cups") == "{count} ct"
+  expect verdict("Coffee {count} K Pods") == "{count} ct"
 }
