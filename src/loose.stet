@@ -33,10 +33,7 @@ pub fn risk<S: Scan>(title: Title<S>, lead: Lead, chain: [Term], last_end: Size?
   has_size = chain.any(term => term.role is :size(_))
   if has_size and chain.any(term => term.role == :other) { return :beside_a_size }
 
-  // British sellers write 24s for 24 count.
-  if title.slice(first.numeral.end, first.end) is ['s'] and first.end - first.numeral.start <= 4 {
-    return :beside_a_size
-  }
+  if is_plural(title, first.numeral) { return :beside_a_size }
 
   if lead.cue is :count(_) or not chain.all(term => term.role == :bare) { return :harmless }
   if chain.size > 1 { return :beside_a_size }
@@ -55,6 +52,12 @@ fn split_start<S: Scan>(title: Title<S>, numeral_start: Size) -> Size? {
   var start = numeral_start
   while may_split(title.byte_before(start)) { start -= 1 }
   if start < numeral_start and title.byte_before(start).is_digit() { start } else { none }
+}
+
+// British sellers write 24s or 24's for 24 count.
+fn is_plural<S: Scan>(title: Title<S>, numeral: Span) -> Bool {
+  start = title.skip(title.skip(numeral.end, '\''), '"')  // ’ is folded to three quotes.
+  numeral.end - numeral.start <= 3 and title.slice(start, title.scan.word_end(start)) is "s"
 }
 
 fn risk_of_bare<S: Scan>(title: Title<S>, numeral: Span, last_end: Size?) -> Risk {
@@ -77,8 +80,10 @@ fn risk_of_bare<S: Scan>(title: Title<S>, numeral: Span, last_end: Size?) -> Ris
 
   if digits.size > 2 { return :harmless }
 
-  // "12 Cola 330ml", "Cola (12) 330ml", "Cola 12 case 330ml" and "Cola 330ml, 12"
-  is_placed_like_a_count = title.gap_start(numeral.start) <= (last_end else title.start)
+  // "12 Cola 330ml", "Cola (12) 330ml", "Cola 12 case 330ml", "Cola 330ml, 12" and "can * 12"
+  gap_start = title.gap_start(numeral.start)
+  is_placed_like_a_count = gap_start <= (last_end else title.start)
+    or title.byte_before(gap_start) == '*'
     or title.byte_before(numeral.start) == '('
     or title.word_after(numeral.end).meaning == :case
 

@@ -95,7 +95,7 @@ fn simple<S: Scan>(title: Title<S>, numeral: Span, is_multiplied: Bool = false) 
         }
       }
 
-      is_code = word.start == numeral.end and word.end > word.start
+      is_code = word.start == numeral.end and word.end > word.start and not may_count(title, word)
       is_other = is_code or has_symbol_after(title, numeral.end)
       (if is_other { :other } else { :bare }, if is_code { word.end } else { numeral.end })
     }
@@ -108,7 +108,20 @@ fn simple<S: Scan>(title: Title<S>, numeral: Span, is_multiplied: Bool = false) 
 fn past_modifier<S: Scan>(title: Title<S>, word: Word) -> Word {
   if word.meaning is not :modifier | :double { return word }
   next = title.word_after(word.end)
-  if next.meaning is :containers(_) | :pieces { next } else { word }
+  if next.meaning is not :containers(_) | :pieces { return word }
+
+  is_thousands =
+    title.is_any(word.span(), ["k"]) and not title.is_any(next.span(), ["cups", "pods"])
+  if is_thousands { word } else { next }  // "10k pcs", but "12 K-Cups"
+}
+
+// Whether a word that touches a number may make it a count, as in "24btl" or "10k pcs".
+fn may_count<S: Scan>(title: Title<S>, word: Word) -> Bool {
+  match word.meaning {
+    :case | :container | :each | :spelled(_) => true
+    :modifier => title.word_after(word.end).meaning is :containers(_) | :pieces
+    else => false
+  }
 }
 
 // In "Acme 500 pack of 2", the pack belongs to the 2. In "6 pack of 330ml", it belongs to the 6.

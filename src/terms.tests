@@ -74,8 +74,9 @@ test "a pack or a case holds whole products, and a container holds pieces" {
 }
 
 test "a modifier may stand between a count and its pack word" {
-  listed = "tea coffee glass plastic mini large mega aa aaa veggie vegan chewable k double"
+  listed = "tea coffee glass plastic mini large mega aa aaa veggie vegan chewable double"
   expect_of_words(listed, "Acme [3 W cans] [50g]", "150 g")
+  expect_of_words("cups pods", "Acme [3 K W] [50g each]", "150 g")
 }
 
 test "the words that say what a size is of" {
