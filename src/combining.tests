@@ -38,3 +38,9 @@ test "a size that an x ties to one package is never multiplied by more" (pieces:
     expect verdict("Tea {one}, pack of {pieces}").starts_with("{250 * pieces} ")
   }
 }
+
+test "a count that an x multiplies isn't dropped" {
+  expect verdict(each("Gel 50ml twin pack x 2", "2 x Twin Pack Gel 50ml", "Cola (6 x 330ml) x 6"))
+    == "unclear_counts"
+  expect verdict("Cola 330ml cansx6") == "loose_number"
+}
