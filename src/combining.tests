@@ -44,3 +44,25 @@ test "a count that an x multiplies isn't dropped" {
     == "unclear_counts"
   expect verdict("Cola 330ml cansx6") == "loose_number"
 }
+
+test "two counts with an x between them give their product or no total, even if they're equal" {
+  (word, inner) = each(("two", 2), ("three", 3), ("six", 6))
+  outer = each(2, 3, 6)
+  for times in ["x", " x ", " × ", " X "] {
+    for title in [
+      "Gel 50ml {word} pack{times}{outer}",
+      "Gel 50ml {if inner == 2 { "twin" } else { word }} pack{times}{outer}",
+      "Gel 50ml packs of {word}{times}{outer}",
+      "Gel 50ml ({inner} pack){times}{outer}",
+      "Gel 50ml (Pack of {inner}){times}{outer}",
+      "Gel ({inner} x 50ml){times}{outer}",
+      "Gel {inner} x 50ml tubes{times}{outer}",
+      "Gel {inner} x 50ml tube{times}{outer}",
+      "{outer}{times}({inner} x 50ml) Gel",
+      "{outer}{times}(Pack of {inner}) Gel 50ml",
+    ] {
+      answer = verdict(title)
+      if answer[0].is_digit() { expect (title, answer) == (title, "{50 * inner * outer} ml") }
+    }
+  }
+}
