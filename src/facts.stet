@@ -145,7 +145,9 @@ pub inline fn Group.facts(self, k: Member) -> (u8, u8) {
   is_nutrient = as_after(word, :small_weight) and as_next(next, :nutrient)
 
   is_lone = is_plain and is_unlinked
-  is_in_word = is_attached and not (as_before(before, :lead) or as_before(before, :pack))
+  may_multiply = @byte_before[k] == 'x'  // cansx6
+  is_in_word =
+    is_attached and not (as_before(before, :lead) or as_before(before, :pack) or may_multiply)
   low = bit(:lone_size, is_lone and is_size and not goes_on and not is_nutrient)
     | bit(:lone_count, is_lone and is_count)
     | bit(:unscoped, not (as_before(before, :scope) or as_next(next, :scope)))

@@ -41,10 +41,19 @@ pub fn read<S: Scan>(title: Title<S>, at: Size, code_end: Size) -> Lead {
     :label => :label
     :other_unit if title.slice(word.start, word.end) == "in".bytes => :label  // 2 in 1
     :to if title.word_before(word.start).meaning == :up => :limit
-    else => if word.end == at and word.start < at { :model } else { :plain }  // as in B12
+    else => if word.end == at and word.start < at { cue_of_touching(title, word) } else { :plain }
   }
 
   Lead { start: if cue is :count(_) | :maybe_times { word.start } else { at }, cue }
+}
+
+// Letters that touch a number make a code, as in B12, unless they're a pack word and an x.
+fn cue_of_touching<S: Scan>(title: Title<S>, letters: Word) -> Cue {
+  stem = title.word_after(letters.start)
+  is_times = stem.end < letters.end
+    and stem.meaning is :pack | :case | :container | :containers(_) | :pieces | :spelled(_)
+
+  if is_times { :maybe_times } else { :model }
 }
 
 // "Cola x12" is a count, but "Nikon X100" and "M8 x 40" needn't be.

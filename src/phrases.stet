@@ -158,6 +158,29 @@ pub inline fn Reader.read<S: Scan>(edit self, title: Title<S>, cues: Cues, edit 
   if @suspect is some(span) and @found.any(phrase => phrase.measure is not none) {
     fail Doubt { reason: :loose_number, span }
   }
+
+  // Equal counts are later taken for one count stated twice.
+  for index in 1..@found.size {
+    (before, after) = (@found[index - 1], @found[index])
+    if before.count is some(count)
+        and count.number == after.count?.number
+        and count.number > 1
+        and is_times_between(title, before.span, after.span) {
+      fail Doubt { reason: :unclear_counts, span: Span { ..before.span, end: after.span.end } }
+    }
+  }
+}
+
+// As in "twin pack x 2", "2 x (2 x 50ml)" or "6 x 330ml cans x 6". The x may be in either phrase.
+fn is_times_between<S: Scan>(title: Title<S>, before: Span, after: Span) -> Bool {
+  var word = title.word_after(title.gap_end(before.end))
+  if word.start < after.start and word.meaning is :container | :containers(_) {
+    word = title.word_after(title.gap_end(word.end))
+  }
+
+  if word.meaning == :times { return title.gap_end(word.end) >= after.start }
+  word.start == after.start
+    and [before.end, after.end].any(end => title.word_before(end).meaning == :times)
 }
 
 // Reads from the numeral at `at`, and returns how far it got.

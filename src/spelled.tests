@@ -40,6 +40,6 @@ test "a count in words that runs into an x is multiplied, as its digits are" {
   expect verdict("Gel 50ml, pack of {each("2", "two")}{each("x3", "x 3", "×3")}") == "300 ml"
   expect verdict("Cola, case of {each("15", "fifteen")}x330ml") == "4950 ml"
 
-  // Uncounted "packs of two" isn't put in digits, so this 3 touches letters and is a model number.
-  expect verdict("Gel packs of twox3") == "2 ct"
+  // Uncounted "packs of two" isn't put in digits, so nothing multiplies it by this 3.
+  expect verdict("Gel packs of twox3") == "loose_number"
 }
