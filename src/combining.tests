@@ -66,3 +66,9 @@ test "two counts with an x between them give their product or no total, even if 
     }
   }
 }
+
+test "a second product isn't missed because of a bracket" {
+  expect verdict("Shampoo 250ml (with Conditioner 250ml)") == "bundle"
+  expect verdict("Shampoo 250ml (plus 250ml free)") == "bundle"
+  expect verdict("Gel 200ml (with 2 sachets)") == "bundle"
+}
