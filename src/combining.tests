@@ -72,3 +72,16 @@ test "a second product isn't missed because of a bracket" {
   expect verdict("Shampoo 250ml (plus 250ml free)") == "bundle"
   expect verdict("Gel 200ml (with 2 sachets)") == "bundle"
 }
+
+test "a joiner makes a bundle whatever punctuation is around it, but not inside a word" {
+  joiner = each("and", "plus", "with", "or", "&", "+", "＆", "＋")
+  for mark in " ,;:-/|([–—（".chars {
+    expect verdict("Shampoo 250ml{mark}{joiner} Conditioner 250ml") == "bundle"
+    expect verdict("Shampoo 250ml {joiner}{mark}Conditioner 250ml") == "bundle"
+    expect verdict("Gel 200ml {mark}{joiner} 2 sachets") == "bundle"
+  }
+
+  for word in ["Brand", "Surplus", "without", "Orange", "Doré", "éor"] {
+    expect verdict("Gel 250ml ({word} 25cl)") == "250 ml"
+  }
+}
