@@ -282,14 +282,21 @@ fn has_joiner(gap: [u8], is_alike: Bool) -> Bool {
 
   if gap.has('+') { return true }
 
-  var ends_with_joiner = false
-  for word in gap.words() {
-    ends_with_joiner = is_joiner(word)
+  var ends_with_joiner = false, start: Size = 0
+  for end in 0..=gap.size {
+    invariant start <= end
+    invariant if ends_with_joiner { has_sign(gap) }
+
+    if end < gap.size and is_in_word(gap[end]) { continue }
+    if start < end { ends_with_joiner = is_joiner(gap[start..end]) }
     if ends_with_joiner and is_alike { return true }
+    start = end + 1
   }
 
   ends_with_joiner
 }
+
+fn is_in_word(byte: u8) -> Bool { byte is 'a'..='z' | '0'..='9' | '&' or byte > 127 }
 
 fn is_joiner(word: [u8]) -> Bool {
   claim if result { has_sign(word) }

@@ -18,6 +18,7 @@ const symbols: List<(Str, Str)> = [
   ("‐‑‒–—―−～", " - "),
   ("¢£¤¥₠₡₢₣₤₥₦₧₨₩₪₫€₭₮₯₰₱₲₳₴₵₶₷₸₹₺₻₼₽₾₿", "$$$"),
   ("°’”\u{2032}\u{2033}", `"""`),
+  ("＆", " & "),
   ("＋", " + "),
   ("½", ".5"),
   ("¼¾\u{2044}⅐⅑⅒⅓⅔⅕⅖⅗⅘⅙⅚⅛⅜⅝⅞", "/00"),
