@@ -1,3 +1,4 @@
+import ./answers { verdict }
 import ./scan { Masks }
 
 // No shortcut reads a numeral near the start of a text, so the title is tried further in too.
@@ -91,4 +92,10 @@ test "words before a number, or a loose x, make it a count" {
   expect phrases("2x Cola") == "[2x] 2 outer"
   expect phrases("Cola 12 x") == "[12 x] 12 outer"
   expect phrases("Model X500") == ""
+}
+
+test "a tablet's dose isn't multiplied into a weight" {
+  expect verdict("Paracetamol 500mg Tablets x 16") == "16 ct"
+  expect verdict("Paracetamol 16 x 500mg tablets") == "16 ct"
+  expect verdict("Paracetamol Tablets 500mg, Pack of 16") == "16 ct"
 }
