@@ -99,3 +99,25 @@ test "a tablet's dose isn't multiplied into a weight" {
   expect verdict("Paracetamol 16 x 500mg tablets") == "16 ct"
   expect verdict("Paracetamol Tablets 500mg, Pack of 16") == "16 ct"
 }
+
+type Dose = Int where 1 <= it <= 999
+type Tablets = Int where 2 <= it <= 999
+
+test "milligrams beside pieces are a dose, wherever the count is" (dose: Dose, count: Tablets) {
+  for pieces in ["tablets", "Caps", "softgels", "capsules", "batteries"] {
+    for title in [
+      "{dose}mg, {count} {pieces}",
+      "{count} {pieces} x {dose}mg",
+      "{count} x {dose}mg {pieces}",
+      "{dose}mg {pieces} x {count}",
+      "{dose} mg {pieces} (Pack of {count})",
+      "{pieces} {dose}mg x {count}",
+      "{pieces} {dose}mg, pack of {count}",
+      "{count} pack {dose}mg {pieces}",
+    ] {
+      expect (title, verdict("Acme {title}")) == (title, "{count} ct")
+    }
+
+    expect verdict("Acme {dose}mg {pieces}") == "no_quantity"
+  }
+}
