@@ -47,7 +47,8 @@ spec fn product_of(text: [u8], chain: [Term], has_other: Bool) -> Int {
   product_of(text, chain[..chain.size - 1], has_other) * factor
 }
 
-fn multiply<S: Scan>(title: Title<S>, chain: [Term], span: Span) -> Phrase {
+// `is_dose` says that a word for pieces is beside the chain's milligrams.
+fn multiply<S: Scan>(title: Title<S>, chain: [Term], span: Span, is_dose: Bool) -> Phrase {
   // The count is exactly the product of the numerals that are counts.
   spec text = title.scan.folded_text()
   spec is_mixed = chain.any(term => term.role == :other)
@@ -61,11 +62,13 @@ fn multiply<S: Scan>(title: Title<S>, chain: [Term], span: Span) -> Phrase {
         and chain.any(term => term.role is :count(_) | :size(_)))
   }
 
-  // No size is changed, or dropped unless it may be a dose, and one that's multiplied is of each
-  // item.
+  // No size is changed, or dropped unless it's milligrams with pieces, and one that's multiplied is
+  // of each item.
+  spec has_pieces = is_dose or chain.any(term => term.role == :count(:piece))
   claim if succeeds {
     every term in chain {
-      if term.role is :size(unit) and (unit != :milligram or result.measure is not none) {
+      if term.role is :size(unit)
+          and (unit != :milligram or not has_pieces or result.measure is not none) {
         result.measure is some(size)
           and size.unit == unit
           and size.amount == term.measure(title, unit).amount
@@ -86,6 +89,7 @@ fn multiply<S: Scan>(title: Title<S>, chain: [Term], span: Span) -> Phrase {
   for at, term in chain {
     invariant (number else 1) == product_of(text, chain[..at], has_other)
     invariant (number is not none) == chain[..at].any(done => is_factor(done, has_other))
+    invariant if level == :piece { chain[..at].any(done => done.role == :count(:piece)) }
     invariant every done in chain[..at] {
       if done.role is :size(unit) { measure == done.measure(title, unit) }
     }
@@ -106,12 +110,13 @@ fn multiply<S: Scan>(title: Title<S>, chain: [Term], span: Span) -> Phrase {
     if term.is_multipack and factor > 1 { is_multipack = true }
   }
 
-  count = number else return Phrase { span, measure }
-  size = measure else return Phrase { span, count: Count { number: count, level, is_multipack } }
-  if level == :piece and size.unit == :milligram {
-    return Phrase { span, count: Count { number: count, level } }  // 60 tablets x 500mg is a dose.
+  // The milligrams of "60 tablets x 500mg" and "60 x 500mg tablets" are a dose.
+  if measure?.unit == :milligram and (is_dose or level == :piece) {
+    return Phrase { span, count: number.map(pieces => Count { number: pieces, level: :piece }) }
   }
 
+  count = number else return Phrase { span, measure }
+  size = measure else return Phrase { span, count: Count { number: count, level, is_multipack } }
   Phrase {
     span,
     count: Count { number: count, level: :container },
@@ -211,7 +216,8 @@ fn Reader.read_phrase<S: Scan>(edit self, title: Title<S>, at: Size) -> Size {
     span.start = max(lead.start, @found.last()?.span.end else 0)
   }
 
-  phrase = multiply(title, @chain, span) catch reason { fail Doubt { reason, span } }
+  is_dose = @chain.any(term => term.is_beside_pieces(title))
+  phrase = multiply(title, @chain, span, is_dose) catch reason { fail Doubt { reason, span } }
   if phrase.count is none and phrase.measure is none { return span.end }
 
   scoped = with_scope(title, phrase)

@@ -124,6 +124,13 @@ fn may_count<S: Scan>(title: Title<S>, word: Word) -> Bool {
   }
 }
 
+// Whether it's the milligrams of "500mg tablets" or "Tablets 500mg".
+pub fn Term.is_beside_pieces<S: Scan>(self, title: Title<S>) -> Bool {
+  @role == :size(:milligram)
+    and (title.word_after(@end).meaning == :pieces
+      or title.word_before(@numeral.start).meaning == :pieces)
+}
+
 // In "Acme 500 pack of 2", the pack belongs to the 2. In "6 pack of 330ml", it belongs to the 6.
 pub fn starts_next_count<S: Scan>(title: Title<S>, pack: Word) -> Bool {
   of = title.word_after(pack.end)

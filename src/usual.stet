@@ -98,6 +98,8 @@ inline fn measure<S: Scan>(title: Title<S>, glance: Glance, end: Size) -> Measur
   claim if result is some(size) { size.amount * 100 == number_of(glance) * size.unit.amount }
 
   unit = senses[class_of(glance)].unit
+  if unit == :milligram { return none }  // It may be a dose.
+
   amount = try numbers.hundredths_of(try Amount.of(number_of(glance)), unit)
   if amount <= largest_network and title.original[end - 1] == 'G' { return none }
   Measure { amount, unit, scope: :unstated }
@@ -192,7 +194,6 @@ inline fn add_product<S: Scan>(edit found: List<Phrase>, title: Title<S>, first:
 
   span = Span { start: starts[first], end }
   if size is some(one) {
-    if one.unit == :milligram { return none }  // It may be a dose.
     count = Count { number, level: :container }
     return add(edit found, Phrase { span, count, measure: Measure { ..one, scope: :each_item } })
   }
