@@ -401,3 +401,9 @@ test "what a product is free of doesn't hide its weight, and what it has isn't i
     expect outcome("12 bars of {grams % 100}g {fact}") == items(12)
   }
 }
+
+test "a model number isn't a size because of the mark after its label" {
+  expect outcome(each("Pump SKU - 500L", "Pump SKU_500L", "Pump Model\u{2011}500L", "Pump ＃500L"))
+    == :review(:no_quantity)
+  expect outcome("Pump Part Number 500L") == :review(:no_quantity)
+}
