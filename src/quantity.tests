@@ -326,12 +326,19 @@ table Joint           | text: Str {
 }
 
 fn model_labels() -> List<Text> {
-  var labels: List<Text> = ["#", "Item # "]
+  var labels: List<Text> = ["#", "Item # ", "＃", "№ "]
   for name in ["Model", "sku", "MPN"] {
     for rest in [" ", ": ", ":", "-", " Number ", " number: ", " No. ", " No.", " no ", " #: "] {
       labels.push("{name}{rest}")
     }
+
+    // Whatever joins the parts of a code may join it to its label.
+    for joint in Joint.all { labels.push("{name}{joint.text}") }
+    for rest in ["=", "：", "–", " № ", " Number - ", " No. – "] { labels.push("{name}{rest}") }
   }
+
+  // Only "model" is also a word of ordinary names, which a dash may end.
+  labels.extend(["SKU - ", "MPN – "])
 
   labels
 }
@@ -406,4 +413,11 @@ test "a model number isn't a size because of the mark after its label" {
   expect outcome(each("Pump SKU - 500L", "Pump SKU_500L", "Pump Model\u{2011}500L", "Pump ＃500L"))
     == :review(:no_quantity)
   expect outcome("Pump Part Number 500L") == :review(:no_quantity)
+}
+
+test "every way to write \"number\" makes a model number" (model: u16) {
+  label = each("No.", "No", "Nr.", "Number", "number:", "№", "#")
+  for owner in ["Part", "Item", "Catalog"] {
+    expect outcome("Acme {owner} {label} {model}L, 750ml") == size(750, :milliliter)
+  }
 }
