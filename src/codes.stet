@@ -10,7 +10,7 @@ pub fn after_label<S: Scan>(title: Title<S>, label: Size) -> Code? {
   var code = code_at(title, try past_label(title, label))
   if title.byte(code.start) == 'n'
       and title.is_any(Span { start: code.start, end: code.end }, ["number", "no", "nr"]) {
-    code = code_at(title, past_marks(title, code.end))
+    code = code_at(title, past_marks(title, code.end, may_end_a_name: false))
   }
 
   // A word that the rules know is no code by itself, as in "Scale Model Twin Pack".
@@ -25,7 +25,7 @@ pub fn after_label<S: Scan>(title: Title<S>, label: Size) -> Code? {
 fn past_label<S: Scan>(title: Title<S>, start: Size) -> Size? {
   if title.byte(start) == '#' {
     is_pounds = title.byte_before(start).is_digit()  // "Flour 5# 2.27 kg"
-    return if is_pounds { start + 1 } else { past_marks(title, start + 1) }
+    return if is_pounds { start + 1 } else { past_marks(title, start + 1, may_end_a_name: true) }
   }
 
   // Looking for the ends of a word at each "sku" inside it would take quadratic time.
@@ -33,17 +33,28 @@ fn past_label<S: Scan>(title: Title<S>, start: Size) -> Size? {
   if before.is_letter() or before > 127 { return none }
 
   end = title.scan.word_end(start)
-  if title.slice(start, end) is "model" | "sku" | "mpn" { past_marks(title, end) } else { none }
+  match title.slice(start, end) {
+    "model" => past_marks(title, end, may_end_a_name: true)
+    "sku" | "mpn" => past_marks(title, end, may_end_a_name: false)
+    else => none
+  }
 }
 
-// A dash after a space only separates the parts of a title, as in "New Model - 500ml".
-fn past_marks<S: Scan>(title: Title<S>, from: Size) -> Size {
+// If the label may end a name, a dash or a slash after a space only separates the parts of a title,
+// as in "New Model - 500ml".
+fn past_marks<S: Scan>(title: Title<S>, from: Size, may_end_a_name: Bool) -> Size {
   var at = from
-  while title.byte(at) is ' ' | ':' | '.' or (title.byte(at) == '-' and title.byte(at - 1) != ' ') {
-    at += 1
+  loop {
+    may_join = not may_end_a_name or title.byte(at - 1) != ' '
+    if may_join and title.skip_hyphens(at) > at {
+      at = title.skip_hyphens(at)
+    } else if title.byte(at) is ' ' | ':' | '.' | '=' | '_'
+        or (may_join and title.byte(at) == '/') {
+      at += 1
+    } else {
+      return at
+    }
   }
-
-  at
 }
 
 fn code_at<S: Scan>(title: Title<S>, start: Size) -> Code {

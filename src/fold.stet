@@ -75,6 +75,8 @@ pub fn stand_in(char: Char) -> Str? {
     0x2010..=0x2015 | 0x2212 | 0xff5e => " - "
     0xa2..=0xa5 | 0x20a0..=0x20bf => "$$$"
     0xb0 | 0x2019 | 0x201d | 0x2032 | 0x2033 => `"""`  // degrees, feet and inches
+    0x2116 | 0xff03 => " # "
+    0xff1a => " : "
     0xff06 => " & "
     0xff0b => " + "
     0xbd => ".5"

@@ -38,13 +38,19 @@ pub fn read<S: Scan>(title: Title<S>, at: Size, code_end: Size) -> Lead {
     :quantity => :count(:outer)
     :times => cue_of_x(title, word)
     :spelled(_) => :maybe_times
-    :label => :label
+    :label => if is_numbered_code(title, word, at) { :model } else { :label }
     :other_unit if title.slice(word.start, word.end) == "in".bytes => :label  // 2 in 1
     :to if title.word_before(word.start).meaning == :up => :limit
     else => if word.end == at and word.start < at { cue_of_touching(title, word) } else { :plain }
   }
 
   Lead { start: if cue is :count(_) | :maybe_times { word.start } else { at }, cue }
+}
+
+// "Part Number 500L" has a code, but "Number: 6 cans" may have a count.
+fn is_numbered_code<S: Scan>(title: Title<S>, label: Word, at: Size) -> Bool {
+  title.is_any(label.span(), ["number"])
+    and title.word_after(title.scan.numeral_end(at)).meaning is :unit(_)
 }
 
 // Letters that touch a number make a code, as in B12, unless they're a pack word and an x.

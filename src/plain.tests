@@ -18,6 +18,8 @@ const symbols: List<(Str, Str)> = [
   ("‐‑‒–—―−～", " - "),
   ("¢£¤¥₠₡₢₣₤₥₦₧₨₩₪₫€₭₮₯₰₱₲₳₴₵₶₷₸₹₺₻₼₽₾₿", "$$$"),
   ("°’”\u{2032}\u{2033}", `"""`),
+  ("№＃", " # "),
+  ("：", " : "),
   ("＆", " & "),
   ("＋", " + "),
   ("½", ".5"),

@@ -413,6 +413,7 @@ test "a model number isn't a size because of the mark after its label" {
   expect outcome(each("Pump SKU - 500L", "Pump SKU_500L", "Pump Model\u{2011}500L", "Pump ＃500L"))
     == :review(:no_quantity)
   expect outcome("Pump Part Number 500L") == :review(:no_quantity)
+  expect outcome("Cola 330ml, Number: 6 cans") == :review(:loose_number)
 }
 
 test "every way to write \"number\" makes a model number" (model: u16) {
