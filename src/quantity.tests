@@ -422,3 +422,9 @@ test "every way to write \"number\" makes a model number" (model: u16) {
     expect outcome("Acme {owner} {label} {model}L, 750ml") == size(750, :milliliter)
   }
 }
+
+test "the end of a code with no label isn't a size" {
+  expect outcome("Pump XR\u{2011}500L") == :review(:no_quantity)
+  expect outcome(each("Filter GM-500G", "Filter AB12-500G", "Filter Item No. 123-456G"))
+    == :review(:loose_number)
+}
