@@ -428,3 +428,37 @@ test "the end of a code with no label isn't a size" {
   expect outcome(each("Filter GM-500G", "Filter AB12-500G", "Filter Item No. 123-456G"))
     == :review(:loose_number)
 }
+
+fn hyphens() -> List<Text> { ["-", "\u{2010}", "\u{2011}", "\u{2013}", "\u{2212}"] }
+
+fn expect_no_total(title: Str) {
+  expect (title, outcome(title) is :review(_)) == (title, true)
+}
+
+test "no two capitals and a hyphen let a code pass for a size" {
+  capitals = "ABCDEFGHIJKLMNOPQRSTUVWXYZ".char_list().map(letter => "{letter}")
+  first = each(capitals)
+  for second in capitals + [""] {
+    // These are ordinary words before a size.
+    if first + second is "OF" | "WT" | "EA" | "TO" | "UP" { continue }
+    for hyphen in hyphens() { expect_no_total("Pump {first}{second}{hyphen}500L") }
+  }
+}
+
+test "nothing that a hyphen joins to a model number is a size or a count" (model: u16) {
+  for start in ["AB", "XR-", "XR-20-", "No. ", "Ref ", "Ref: AB", "Item No.", "AB1."] {
+    for hyphen in hyphens() {
+      for end in ["500L", "1.5kg", "6PK", "2x330ml"] {
+        expect_no_total("Pump {start}{model}{hyphen}{end}")
+      }
+    }
+  }
+}
+
+test "a hyphen may still join a size to a quantity or a name" {
+  for hyphen in hyphens() {
+    for title in ["2 PK-250ML", "16.9 FL OZ-500ML", "250ML-2PK", "Oil-500ml", "Gel 30 CM-500ML"] {
+      expect outcome("Acme {title.replace("-", hyphen)}") == size(500, :milliliter)
+    }
+  }
+}
