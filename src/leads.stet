@@ -71,13 +71,35 @@ fn cue_of_x<S: Scan>(title: Title<S>, x: Word) -> Cue {
   if is_after_code or title.original[x.start] == 'X' { :maybe_times } else { :count(:outer) }
 }
 
-// Whether a hyphen ties the number to a few capitals, as in XR-500L but not Oil-500ml.
-pub fn is_in_code<S: Scan>(title: Title<S>, at: Size) -> Bool {
-  if title.byte_before(at) != '-' { return false }
-  word = title.word_before(at)
-  if word.end < at - 1 or word.start == word.end { return false }
-  if word.meaning != :unknown { return false }
+// Returns the few capitals that a hyphen ties to the number, as in XR-500L but not Oil-500ml.
+fn capitals_before<S: Scan>(title: Title<S>, at: Size) -> Word? {
+  hyphen = try title.hyphen_before(at)
+  word = title.word_before(hyphen)
+  if word.end < hyphen or word.is_empty() { return none }
 
   letters = title.original[word.start..word.end]
-  letters.size <= 3 and letters.all(letter => letter is 'A'..='Z')
+  if letters.size <= 3 and letters.all(letter => letter is 'A'..='Z') { word } else { none }
+}
+
+pub fn is_in_code<S: Scan>(title: Title<S>, at: Size) -> Bool {
+  capitals_before(title, at)?.meaning == :unknown
+}
+
+// Whether a hyphen ties the number to what may be the start of a code, though it needn't be:
+// GM-500G, or the 500G of AB12-500G. `floor` is where the last quantity or labeled code ended.
+pub fn may_end_code<S: Scan>(title: Title<S>, at: Size, floor: Size) -> Bool {
+  if capitals_before(title, at) is some(word) {
+    // In "30 CM-500G", the capitals have a number of their own.
+    return floor <= word.start
+      and word.end - word.start <= 2
+      and word.meaning is not :of | :weight | :each | :to | :up
+      and not title.byte_before(title.word_before(word.start).end).is_digit()
+  }
+
+  var start = at
+  while title.hyphen_before(start) is some(hyphen) and title.byte_before(hyphen).is_digit() {
+    start = title.numeral_start(hyphen)
+  }
+
+  floor <= start < at and read(title, start, floor).cue == :model
 }

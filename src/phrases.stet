@@ -197,6 +197,11 @@ fn Reader.read_phrase<S: Scan>(edit self, title: Title<S>, at: Size) -> Size {
   var span = Span { start: at, end: @chain[@chain.size - 1].end }
   if lead.cue == :limit and @chain is [Term { role: :size(_), .. }] { return span.end }
 
+  if @chain.any(term => term.role is :size(_) | :count(_))
+      and leads.may_end_code(title, at, max(@code_end, @found.last()?.span.end else 0)) {
+    fail Doubt { reason: :loose_number, span }
+  }
+
   // An x after a bare number, or the words before it, can make it a count.
   if @chain is [Term { role: :bare, .. }]
       and lead.cue == :plain

@@ -167,10 +167,7 @@ fn number_start<S: Scan>(title: Title<S>, word: NumberWord, floor: Size) -> Size
   if title.is_any(before.span(), ["a"]) { before = title.word_before(before.start) }
   if before.start < before.end or before.end <= floor { return word.span.start }
   if not title.byte_before(before.end).is_digit() { return word.span.start }
-
-  var start = before.end
-  while title.byte_before(start) is '0'..='9' | '.' | ',' | '/' { start -= 1 }
-  title.scan.next_stop(start)
+  title.numeral_start(before.end)
 }
 
 // Returns where the number ends, in "twenty-one", "hundred and ten" or "two and a half".

@@ -90,14 +90,21 @@ pub inline fn Title.skip<S: Scan>(self, from: Size, skipped: u8) -> Size {
 
 pub inline fn Title.skip_spaces<S: Scan>(self, from: Size) -> Size { @skip(from, ' ') }
 
-// Skips hyphens, including those that are folded to " - ". An em dash isn't one.
+// These are folded to " - ". So is an em dash, which is no hyphen.
+fn starts_with_wide_hyphen(text: [u8]) -> Bool {
+  text is [0xe2, 0x80, 0x90..=0x93, ..] | [0xe2, 0x88, 0x92, ..]
+}
+
 pub fn Title.skip_hyphens<S: Scan>(self, from: Size) -> Size {
   var at = @skip(from, '-')
-  while @original[at..] is [0xe2, 0x80, 0x90..=0x93, ..] | [0xe2, 0x88, 0x92, ..] {
-    at = @skip(at + 3, '-')
-  }
-
+  while starts_with_wide_hyphen(@original[at..]) { at = @skip(at + 3, '-') }
   at
+}
+
+// Returns where a hyphen of any kind starts, if one ends at `at`.
+pub fn Title.hyphen_before<S: Scan>(self, at: Size) -> Size? {
+  if @byte_before(at) == '-' { return at - 1 }
+  if at >= @start + 3 and starts_with_wide_hyphen(@original[at - 3..]) { at - 3 } else { none }
 }
 
 // Whether the span is one of these words, in any case.
@@ -124,6 +131,13 @@ pub fn Title.gap_end<S: Scan>(self, at: Size) -> Size {
 pub inline fn Title.is_numeral_at<S: Scan>(self, at: Size) -> Bool {
   // The byte is tested first, since the next numeral may be a whole long title away.
   at < @end and @byte(at) is '0'..='9' | '.' and @scan.next_stop(at) == at
+}
+
+// Returns where the numeral that ends at `end` starts.
+pub fn Title.numeral_start<S: Scan>(self, end: Size) -> Size {
+  var start = end
+  while @byte_before(start) is '0'..='9' | '.' | ',' | '/' { start -= 1 }
+  @scan.next_stop(start)
 }
 
 // "½" is folded to ".5", and a numeral leaves out a point that follows a letter. What's left of it

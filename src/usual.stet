@@ -41,7 +41,8 @@ pub inline fn read<S: Scan>(
   floor: Size,
   edit found: List<Phrase>,
 ) -> Size? {
-  if title.starts_inside_char(start) { return none }
+  // A glance can't see a fraction sign, or a hyphen that's folded to " - ", just before a numeral.
+  if title.original[max(start - 1, 0)] > 127 { return none }
 
   span = Span { start, end: start + size_of(glance) }
   if shows(glance, :lone_size) {
