@@ -85,6 +85,17 @@ pub fn items(counts: [Count]) -> Items {
     }
   }
 
+  // Packs and pieces that are counted differently are never settled by choosing one either.
+  claim if succeeds {
+    every packs in counts {
+      every held in counts {
+        if packs.level == :container and held.level == :piece {
+          packs.number == held.number or packs.number == 1 or held.number == 1
+        }
+      }
+    }
+  }
+
   // Nothing else is ever multiplied.
   claim if succeeds and result.number > 1 {
     any a in counts {

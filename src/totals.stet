@@ -131,6 +131,22 @@ pub fn total(stated_counts: [Count], measures: [Measure]) -> Total {
     }
   }
 
+  // A size that's marked as the whole package's never is.
+  claim if succeeds {
+    every size in measures {
+      if size.scope == :whole_package { within_3_percent(result.amount, size.amount) }
+    }
+  }
+
+  // Nor is a lone size multiplied if it may be the total, or is beside pieces and isn't marked.
+  claim if succeeds and measures is [size] and result.amount != size.amount {
+    size.scope != :maybe_whole
+  }
+
+  claim if succeeds and stated_counts is [count] and measures is [size] {
+    if count.level == :piece and count.number > 1 { size.scope is :each_item | :whole_package }
+  }
+
   // Different counts of the same thing never give a total, and counts alone give their items.
   claim if succeeds {
     every a in stated_counts {
