@@ -143,3 +143,7 @@ test "a count in shorthand never gives the total of one item" (count: Several) {
   expect verdict("Coffee {count} K-Cups") == "{count} ct"
   expect verdict("Coffee {count} K Pods") == "{count} ct"
 }
+
+test "a name's number isn't added to the fraction after it" {
+  expect verdict(each("Shampoo 2-in-1 1/2 gal", "Box of 4 1/4 lb burgers")) == "loose_number"
+}
