@@ -147,3 +147,19 @@ test "a count in shorthand never gives the total of one item" (count: Several) {
 test "a name's number isn't added to the fraction after it" {
   expect verdict(each("Shampoo 2-in-1 1/2 gal", "Box of 4 1/4 lb burgers")) == "loose_number"
 }
+
+test "a number that the words before it may own never joins a fraction" (number: Several) {
+  for (meaning, line) in words.vocabulary {
+    for word in line.words() {
+      lead = match meaning {
+        :label | :quantity => word
+        :pack | :case | :container => "{word} of"
+        else => continue
+      }
+
+      for fraction in ["1/2", "3/4", "½"] { expect_no_total("Acme {lead} {number} {fraction} lb") }
+    }
+  }
+
+  expect verdict("Acme Size 1 lb 8 oz") == "680.388555 g"
+}
