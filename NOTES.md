@@ -39,5 +39,5 @@
 - Where a title has a count and two sizes, the larger may be the total, as in `400g (4 x 100g)`. It has to match.
 - A point or a comma can be a decimal mark. Before exactly three digits, only `1,500` for counts, mg, g and ml, and `1.500` for larger units, are read.
 - A size or count whose number is split some other way goes to `loose_number`: `1·5 kg`, `1'500 g`, `1. 5 kg`, `1, 5 kg`, `1 and 1/2 kg`, `pack of 1 000`, `pack of 4+1`.
-- The fractions 1/2, 1/4, 3/4, 1/8 and ½ are read, and so is `1 lb 8 oz`. A size or count whose `½` touches a word or a point before it, as in `Burgers½ lb`, goes to `unclear_number`.
+- The fractions 1/2, 1/4, 3/4, 1/8 and ½ are read, and so is `1 lb 8 oz`. A whole number and a fraction go to `loose_number` where the words before may own the number, as in `2-in-1 1/2 gal` or `box of 4 1/4 lb`. A size or count whose `½` touches a word or a point before it, as in `Burgers½ lb`, goes to `unclear_number`.
 - Blank lines get a row too. CR LF endings and a leading byte-order mark are dropped. Titles may be any length.

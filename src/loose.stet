@@ -24,6 +24,10 @@ pub fn risk<S: Scan>(title: Title<S>, lead: Lead, chain: [Term], last_end: Size?
   if first.role == :bare and lead.cue == :maybe_times { return :always }
   if chain is [Term { role: :count(_), .. }] and lead.cue == :label { return :always }
 
+  // "2-in-1 1/2 gal" and "box of 4 1/4 lb burgers" needn't have a mixed number.
+  is_mixed = first.part is not none and title.is_numeral_at(first.numeral.end + 1)
+  if is_mixed and lead.cue is :label | :count(_) { return :always }
+
   // A multiplication lacks one of its sides, as in "Pack of 330ml cans" or "330ml x 24 in box".
   if first.role is :size(_) | :other and lead.cue is :count(:outer) | :maybe_times {
     // The two of "Pack of two 16 oz bottles" has been counted already.
