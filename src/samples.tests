@@ -10,7 +10,8 @@ const shapes = choices(
   "NU|N_U|N_U_W|N_fl_oz|N_fl._oz.|N_P|N-P|N_P_W|N_tea_P|pack_of_N|(box_of_N)|W_of_N|N_x_NU|NxNU_W|"
     + "N_×_N_U|NU_x_N|NUxN|N_U_x_N_P|N_x_N_P|N_P_x_NU|N_x_N_x_NU|NU_each|NU_P|NU/NU|N_U_(N_U)|"
     + "N_oz_(N_ml)|net_wt_NU|W_NU|N%|Nmm|NXL|Ns|AB-N|abN|#N|$N|model_N|SKU:_AB-NU|no._N|Ng_protein|"
-    + "Ng_sugar_free|N-in-N|N|N_W|W|twin_pack|six_P|pack_of_six|Cola|Crème"
+    + "Ng_sugar_free|N-in-N|N|N_W|W|twin_pack|six_P|pack_of_six|Cola|Crème|"
+    + "total_net_wt_NU|NU_(total)|NU_total_weight|N·NU|ABN-NU|GM-NU|(N_P)_x_N|NU_PxN|Nmg_P|P_Nmg|NP"
 )
 
 const numerals = choices(
@@ -24,6 +25,7 @@ const joints = choices(" | |, |, | - | / | (| and | & | + |. | with |")
 
 const odd_pieces = choices(
   "|  |-|--|.|. |.-|:|: | -|- |,|/|*|x| x |X|%|\"|'|$|#|\t|é|–|\u{a0}|1| 1/2|s| total| of| in |"
+    + "(|)|=|_|·|’|\u{2011}|№|：| net|"
     + "                                |abcdefghijklmnopqrstuvwxyzabcdefghijklmn"
 )
 

@@ -6,8 +6,11 @@ fn is_shortcut(phrase: Str) -> Bool {
   text = "Acme Organic Premium Brand {phrase}"
   scan = Masks.new(text)
   title = Title { scan, original: text, start: 0, end: text.size }
+  start = scan.numeral_starts()[0]
   var found = List<Phrase>()
-  read(title, 0, scan.glances()[0], scan.numeral_starts()[0], 0, edit found) is not none
+
+  // As in Reader.read, only a numeral in the title is offered to a shortcut.
+  start < title.end and read(title, 0, scan.glances()[0], start, 0, edit found) is not none
 }
 
 // Shortcuts that always gave up would agree with the plain scan too.
@@ -29,7 +32,7 @@ fn word_of_each_class() -> List<Str> {
 }
 
 test "a shortcut agrees with the rules, whichever words are beside it" {
-  (shape, link) = (each(shapes), each("", "of ", "weight ", "in "))
+  (shape, link) = (each(shapes), each("", "of ", "weight ", "in ", "(", ", "))
   for word in word_of_each_class() {
     _ = answer("4 tins {word} {link}{shape}")
     _ = answer("4 tins, {shape} {link}{word}")
