@@ -163,3 +163,8 @@ test "a number that the words before it may own never joins a fraction" (number:
 
   expect verdict("Acme Size 1 lb 8 oz") == "680.388555 g"
 }
+
+test "dozens and thousands aren't counted as ones" {
+  expect verdict(each("Cola 330ml x 2 dozen", "Cola 330ml x 2dozen", "Screws, pack of 10k pcs"))
+    == "loose_number"
+}
