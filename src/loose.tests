@@ -168,3 +168,13 @@ test "dozens and thousands aren't counted as ones" {
   expect verdict(each("Cola 330ml x 2 dozen", "Cola 330ml x 2dozen", "Screws, pack of 10k pcs"))
     == "loose_number"
 }
+
+test "a count of dozens or thousands gets no total, whatever makes it a count" (count: Several) {
+  for place in ["2g x N", "2g x 2 x N", "2g, pack of N", "2g, qty N", "2g can xN", "box of N"] {
+    for word in ["dozen", " dozen", "-Dozen", "k pcs", " K sheets"] {
+      expect_no_total("Acme {place.replace("N", "{count}{word}")}")
+    }
+  }
+
+  expect verdict("Coffee, pack of {count} K-Cup Pods") == "{count} ct"
+}
