@@ -28,6 +28,9 @@ pub fn risk<S: Scan>(title: Title<S>, lead: Lead, chain: [Term], last_end: Size?
   is_mixed = first.part is not none and title.is_numeral_at(first.numeral.end + 1)
   if is_mixed and lead.cue is :label | :count(_) { return :always }
 
+  is_factor = chain.size > 1 or lead.cue is :count(_)
+  if is_factor and is_scaled(title, chain[chain.size - 1]) { return :always }
+
   // A multiplication lacks one of its sides, as in "Pack of 330ml cans" or "330ml x 24 in box".
   if first.role is :size(_) | :other and lead.cue is :count(:outer) | :maybe_times {
     // The two of "Pack of two 16 oz bottles" has been counted already.
@@ -56,6 +59,15 @@ fn split_start<S: Scan>(title: Title<S>, numeral_start: Size) -> Size? {
   var start = numeral_start
   while may_split(title.byte_before(start)) { start -= 1 }
   if start < numeral_start and title.byte_before(start).is_digit() { start } else { none }
+}
+
+// As in "x 2 dozen" or "pack of 10k pcs".
+fn is_scaled<S: Scan>(title: Title<S>, term: Term) -> Bool {
+  if term.role != :bare { return false }
+  word = title.word_after(term.end)
+  title.is_any(word.span(), ["dozen"])
+    or (title.is_any(word.span(), ["k"])
+      and title.word_after(word.end).meaning is :containers(_) | :pieces)
 }
 
 // British sellers write 24s or 24's for 24 count.
