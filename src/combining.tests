@@ -85,3 +85,14 @@ test "a joiner makes a bundle whatever punctuation is around it, but not inside 
     expect verdict("Gel 250ml ({word} 25cl)") == "250 ml"
   }
 }
+
+test "a count of packs isn't taken for a repeat of what each holds" {
+  for (word, number) in [("twin", 2), ("two", 2), ("four", 4), ("6", 6), ("six", 6)] {
+    for outer in ["case of {number}", "x {number}", "{number} boxes of"] {
+      answer = verdict("Gel 50ml {outer} {word} packs")
+      if answer[0].is_digit() {
+        expect (outer, answer) == (outer, "{50 * number * number} ml")
+      }
+    }
+  }
+}
