@@ -19,7 +19,7 @@
 ## Other rules
 - The smallest units are picograms, femtoliters and items, in which US sizes with two decimals are whole.
 - Two metric sizes, or two in one US unit, are the same size only if they're equal. Any other two may differ by 3% of the larger, as in `12 oz (340 g)`. The total uses the metric one, or else the finest US unit.
-- `12 cans (pack of 12)` is one count stated twice, so it's 12. But with just an `x` between two such phrases, as in `twin pack x 2` or `(6 x 330ml) x 6`, they go to `unclear_counts`.
+- `12 cans (pack of 12)` is one count stated twice, so it's 12. But two such phrases that the title multiplies, as in `twin pack x 2`, `(6 x 330ml) x 6` or `case of 6 six packs`, go to `unclear_counts`.
 - `12 oz` is a weight, even for a drink, unless the title also has a volume.
 - Fluid ounces, pints, quarts and gallons are US ones, so `4 pints (2.27 L)` goes to review.
 - A capacity is read as contents, so `Storage box 32L` is 32 liters.

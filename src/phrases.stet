@@ -170,22 +170,29 @@ pub inline fn Reader.read<S: Scan>(edit self, title: Title<S>, cues: Cues, edit 
     if before.count is some(count)
         and count.number == after.count?.number
         and count.number > 1
-        and is_times_between(title, before.span, after.span) {
+        and are_factors(title, before.span, after.span) {
       fail Doubt { reason: :unclear_counts, span: Span { ..before.span, end: after.span.end } }
     }
   }
 }
 
-// As in "twin pack x 2", "2 x (2 x 50ml)" or "6 x 330ml cans x 6". The x may be in either phrase.
-fn is_times_between<S: Scan>(title: Title<S>, before: Span, after: Span) -> Bool {
+// Whether the title multiplies two phrases, as in "twin pack x 2", "6 x 330ml cans x 6",
+// "2 boxes of twin packs" or "case of 6 six packs". An x may be in either phrase.
+fn are_factors<S: Scan>(title: Title<S>, before: Span, after: Span) -> Bool {
   var word = title.word_after(title.gap_end(before.end))
   if word.start < after.start and word.meaning is :container | :containers(_) {
     word = title.word_after(title.gap_end(word.end))
   }
 
-  if word.meaning == :times { return title.gap_end(word.end) >= after.start }
-  word.start == after.start
-    and [before.end, after.end].any(end => title.word_before(end).meaning == :times)
+  if word.meaning is :times | :of { return title.gap_end(word.end) >= after.start }
+  if word.start != after.start { return false }
+
+  (before_last, after_last) = (title.word_before(before.end), title.word_before(after.end))
+  is_plural_next = title.skip_spaces(before.end) == after.start
+    and before_last.is_empty()
+    and after_last.meaning is :containers(_)
+
+  is_plural_next or before_last.meaning == :times or after_last.meaning == :times
 }
 
 // Reads from the numeral at `at`, and returns how far it got.
