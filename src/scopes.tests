@@ -48,3 +48,9 @@ test "the word total isn't taken from the size that it belongs to" {
   expect verdict("Beans 6 cans, 400g{gap}{words} 2400g") == "2400 g"
   expect verdict("Beans 400g, 6 cans{gap}{words}: 2400g") == "2400 g"
 }
+
+test "a total weight in no known unit isn't taken from the size before it" {
+  expect verdict("Beans 6 cans 400g, total weight {each("2.4", "2400", "0.4 stone")}")
+    == "each_or_total"
+  expect verdict("Beans 2400g total weight - 6 cans") == "2400 g"
+}
