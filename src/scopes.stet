@@ -66,12 +66,13 @@ fn far_total_after<S: Scan>(title: Title<S>, size: Span) -> (Scope, Span)? {
     (last, is_weight) = (word, is_weight or word.meaning == :weight)
   }
 
-  // The words belong to a number that follows, though only a size can be a weight.
+  // The words belong to a number that follows, though a count can't be a weight.
   var next = last.end
   while leads_on(title.byte(next)) { next += 1 }
   if title.is_numeral_at(next) {
     term = terms.read(title, next)
     if not is_weight or term.role is :size(_) or term.link(title) is not none { return none }
+    if term.role is not :count(_) { return (:maybe_whole, Span { ..size, end: last.end }) }
   }
 
   is_last_word = title.word_after(title.skip(last.end, ':')).is_empty()
