@@ -2,9 +2,15 @@
 
 ## Open questions about the spec
 - **Should `packs of two` and `packs of 2` agree?** With no count before "packs", the words give a count, as they always have, and the digits go to `loose_number`. The rule on counts in words is taken not to cover this. `packs of fifteen` goes to review, as its digits do.
-- **Should `six mini cans` be read?** The word isn't just before the pack word, so it's taken for a name, and the total is of one can. `6 mini cans` is read.
-- **Is `6 x 330ml (Pack of 6)` six cans or 36?** Equal counts are taken for one count stated twice, so it's six. With `Pack of 4` it's 24.
+- **Should `six mini cans` be read?** The word isn't just before the pack word, so it's taken for a name, and the total is of one can. `6 mini cans` is read. `fifteen 330ml cans` is one can too, though `six 330ml cans` goes to review. The alternative is to send all of them to review.
+- **Is `6 x 330ml (Pack of 6)` six cans or 36?** Equal counts are taken for one count stated twice, so it's six. With `Pack of 4` it's 24. `2x Cola 2 pack` is two in the same way. The alternative is `unclear_counts`, which would also catch the many titles that do repeat their count.
 - **Is `Rice.5kg` half a kilo?** A point just after a letter ends a word, as in `Net Wt.16 oz`, so it's 5 kg. The alternative is to send both to review.
+- **Is the "total" of `80 bags 250g total (Pack of 2)` one box's?** It's taken for the whole package's, so 250 g, though a seller likely means 500 g. The alternative is `each_or_total` wherever an outer pack multiplies another count.
+- **Is `Shampoo 250ml, Conditioner 250ml` a bundle?** With no "and", "with", "plus", "or", `&` or `+`, equal sizes are one size stated twice, so it's 250 ml. So is `w/`. The alternative is review for any size that's repeated in the same unit with a word between.
+- **Is `80 count 250g boxes` 20 kg?** A plural container after a size says that it's of each piece, as in `12 oz cans, 24 count`. The alternative is `each_or_total` for boxes, cartons and cases.
+- **Is the 12 of `IPA-12 cans 330ml` a count?** It's a model number, as in `WD-40 cans`, so the total is of one can. Only `IPA-12 pack` goes to review. The alternative is review before any pack word.
+- **Should other rates be passed over?** Only a slash and a unit of the table make one, so `Pump 500L/h` is 500 liters and `5mg per ml` is 5 mg.
+- **Should a lone CR end a line?** It doesn't, so a file with old Mac line endings is one title, and gets one row.
 
 ## Rules that must always hold
 1. A total is exact. It's never rounded, and never wraps around.

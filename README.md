@@ -47,6 +47,11 @@ The units and pack words are the table in src/words.stet. NOTES.md has the rules
 - A count in words that isn't read is left out. It's read just before a pack word, or just after "pack of" and the like, so `six mini cans 150ml` and `Six Diet Cokes 150ml` each give 150 ml.
 - A number in a name is read as a count in those places. `Case of Seven Up 330ml` gives 2310 ml.
 - An outer pack with the same count as what's in it is taken for a repeat. `6 x 330ml (Pack of 6)` gives 1980 ml.
+- A "total" is taken for the whole package's. `80 bags 250g total (Pack of 2)` gives 250 g.
+- Two products of one size need a word such as "and" between them. `Shampoo 250ml, Conditioner 250ml` gives 250 ml.
+- A number before a word that isn't in the table may be passed over. `Cola 2 trays of 24 cans 330ml` gives 7920 ml, and `Pump 500L/h` gives 500 liters.
+- A code that looks like a size is read as one outside the rules in NOTES.md. `Ref ABCD-500L` and `Model (500L)` each give 500 liters.
+- A count just before a fraction is added to it. `Burgers 4 1/4 lb` gives four and a quarter pounds.
 - A point just after a letter isn't a decimal mark. `Rice.5kg` gives 5 kg.
 
 ## How it works
@@ -65,10 +70,11 @@ The proofs are about calls that return. Indexes and other arithmetic are checked
 
 **Proved, given the phrases that were found in a title:**
 - An outer pack multiplies what's in it exactly, unless it repeats that count. The two alone are refused only if the product doesn't fit. No other counts are multiplied, and one that's marked as the total is never contradicted.
-- Two different counts of the same thing never give a total, and a count that's only repeated is counted once.
-- Every count and size is used as it was read, except that a dose is dropped, and ounces beside a volume become as many fluid ounces.
+- Two different counts of the same thing never give a total, and nor do different counts above one of containers and of pieces. A count that's only repeated is counted once. Telling a repeat from equal counts that the title multiplies is only tested.
+- Every count and size is used as it was read, except that milligrams beside a count of pieces are dropped as a dose, and ounces beside a volume become as many fluid ounces.
 - A total of weight or volume is exactly one of those sizes, alone or times the number of items. Sizes are never added together.
-- Every size, alone or times the items, is of the total's kind and within 3% of it. A size marked as being of each item is multiplied.
+- Every size, alone or times the items, is of the total's kind and within 3% of it. A size marked as being of each item is multiplied, and the total is within 3% of any that's marked as the package's.
+- A title's only size isn't multiplied if a "total" may belong to it, or if it's unmarked and the only count is of pieces. Nor is it multiplied by the pieces in a counted container, if there are more of them than containers. Finding those marks is only tested.
 - A multipack gets a weight only if a size is marked as of each item or of the package, or if both the total and one item's weight are stated. Telling a multipack and those marks from the words is only tested.
 - The shortcuts for up to two phrases, and the choice of one, give the same total or reason and the same phrases as the general rule.
 
