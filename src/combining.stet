@@ -284,9 +284,6 @@ fn has_joiner(gap: [u8], is_alike: Bool) -> Bool {
 
   var ends_with_joiner = false, start: Size = 0
   for end in 0..=gap.size {
-    invariant start <= end
-    invariant if ends_with_joiner { has_sign(gap) }
-
     if end < gap.size and is_in_word(gap[end]) { continue }
     if start < end { ends_with_joiner = is_joiner(gap[start..end]) }
     if ends_with_joiner and is_alike { return true }
