@@ -7,3 +7,33 @@ test "one pack's total isn't taken for all" {
   expect_answer("Beans [400g each], [1600g total] ([Pack of 4])", "1600 g")
   expect_answer("Tea [80 bags] [250g total] ([Pack of 1])", "250 g")
 }
+
+type Several = Int where 2 <= it <= 48
+type Grams = Int where 1 <= it <= 999
+
+fn expect_verdict(title: Str, expected: Str) { expect (title, verdict(title)) == (title, expected) }
+
+fn outer_packs(packs: Several) -> List<Text> {
+  ["Pack of N", "case of N", "set-of-N", "Qty: N", "xN"].map(text => text.replace("N", "{packs}"))
+}
+
+test "a total stands for the package only after its outer pack, or if one item's size bears it out" (
+  packs: Several,
+  grams: Grams,
+) {
+  all = "{packs * grams}g"
+  for total in ["{all} total", "Total Net Wt. {all}", "{all} total weight", "Total: {all}"] {
+    for outer in outer_packs(packs) + ["pack of {packs} tubes", "case of {packs} total"] {
+      expect_verdict("Acme {total} ({outer})", "each_or_total")
+      expect_verdict("Acme {total}, Original, {outer}, {total}", "each_or_total")
+      expect_verdict("Acme ({outer}), {total}", "{packs * grams} g")
+      expect_verdict("Acme {grams}g, {total} ({outer})", "{packs * grams} g")
+      expect_verdict("Acme {total} ({outer}), {grams}g each", "{packs * grams} g")
+    }
+
+    expect_verdict("Acme 80 bags, {total} (case of twelve)", "each_or_total")
+    for count in ["Pack of 1", "{packs} cans", "box of {packs}", "pack of {packs} bags"] {
+      expect_verdict("Acme {total} ({count})", "{packs * grams} g")
+    }
+  }
+}
