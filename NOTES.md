@@ -5,7 +5,6 @@
 - **Should `six mini cans` be read?** The word isn't just before the pack word, so it's taken for a name, and the total is of one can. `6 mini cans` is read. `fifteen 330ml cans` is one can too, though `six 330ml cans` goes to review. The alternative is to send all of them to review.
 - **Is `6 x 330ml (Pack of 6)` six cans or 36?** Equal counts are taken for one count stated twice, so it's six. With `Pack of 4` it's 24. `2x Cola 2 pack` is two in the same way. The alternative is `unclear_counts`, which would also catch the many titles that do repeat their count.
 - **Is `Rice.5kg` half a kilo?** A point just after a letter ends a word, as in `Net Wt.16 oz`, so it's 5 kg. The alternative is to send both to review.
-- **Is the "total" of `80 bags 250g total (Pack of 2)` one box's?** It's taken for the whole package's, so 250 g, though a seller likely means 500 g. The alternative is `each_or_total` wherever an outer pack multiplies another count.
 - **Is `Shampoo 250ml, Conditioner 250ml` a bundle?** With no "and", "with", "plus", "or", `&` or `+`, equal sizes are one size stated twice, so it's 250 ml. So is `w/`. The alternative is review for any size that's repeated in the same unit with a word between.
 - **Is `80 count 250g boxes` 20 kg?** A plural container after a size says that it's of each piece, as in `12 oz cans, 24 count`. The alternative is `each_or_total` for boxes, cartons and cases.
 - **Is the 12 of `IPA-12 cans 330ml` a count?** It's a model number, as in `WD-40 cans`, so the total is of one can. Only `IPA-12 pack` goes to review. The alternative is review before any pack word.
@@ -21,6 +20,7 @@
 6. Every product gets one row, in the input's order, and no title affects another's row.
 7. If the input is UTF-8, so is the output, and every span is whole characters of its title.
 8. A count in words that's read, as below, gives the same total or reason as its digits.
+9. A "total" that may be one pack's never stands for the whole package.
 
 ## Other rules
 - The smallest units are picograms, femtoliters and items, in which US sizes with two decimals are whole.
@@ -42,6 +42,7 @@
 - A size beside containers (`4 tins`, `Pack of 4`) is of each one, and so is a volume beside a multipack. Beside pieces (count, bags, tablets), the title has to say which, by "each", "total" or `x`. If a container is counted too, even one, "each" and `x` don't say, so `80 bags, 1 x 250g` goes to `each_or_total`.
 - A multipack is a count above one before pack, pk, packs, bars and the like, or `twin pack`. A weight beside one goes to `each_or_total` unless the title says which: by `x` or "of" between the two, by "each" or "total" beside the weight, by a plural container just after it (`12oz cans`), or by a second size that's the matching total. An `x` or "of" that only joins counts, as in `2 x 4 pack 136g`, doesn't say.
 - "Total" with a word for the weight (`Total Net Wt. 2 kg`, `2 kg total weight`) marks the package's size, across punctuation too. A bare "total" across punctuation, as in `6 cans, 2 kg (total)`, may be a brand, and goes to `each_or_total`.
+- A size that's marked as the total, before an outer pack above one, goes to `each_or_total`, unless another size gives one item's and matches. After the outer pack it's the package's. An outer pack is `pack of 2`, `case of 4`, `qty 2`, a lone `x2` or the like, and for this rule `pack of 2 tubes` too.
 - Where a title has a count and two sizes, the larger may be the total, as in `400g (4 x 100g)`. It has to match.
 - A point or a comma can be a decimal mark. Before exactly three digits, only `1,500` for counts, mg, g and ml, and `1.500` for larger units, are read.
 - A size or count whose number is split some other way goes to `loose_number`: `1·5 kg`, `1'500 g`, `1. 5 kg`, `1, 5 kg`, `1 and 1/2 kg`, `pack of 1 000`, `pack of 4+1`.

@@ -47,7 +47,6 @@ The units and pack words are the table in src/words.stet. NOTES.md has the rules
 - A count in words that isn't read is left out. It's read just before a pack word, or just after "pack of" and the like, so `six mini cans 150ml` and `Six Diet Cokes 150ml` each give 150 ml.
 - A number in a name is read as a count in those places. `Case of Seven Up 330ml` gives 2310 ml.
 - An outer pack with the same count as what's in it is taken for a repeat. `6 x 330ml (Pack of 6)` gives 1980 ml.
-- A "total" is taken for the whole package's. `80 bags 250g total (Pack of 2)` gives 250 g.
 - Two products of one size need a word such as "and" between them. `Shampoo 250ml, Conditioner 250ml` gives 250 ml.
 - A number before a word that isn't in the table may be passed over. `Cola 2 trays of 24 cans 330ml` gives 7920 ml, and `Pump 500L/h` gives 500 liters.
 - A code that looks like a size is read as one outside the rules in NOTES.md. `Ref ABCD-500L` and `Model (500L)` each give 500 liters.

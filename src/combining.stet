@@ -1,5 +1,6 @@
 // Combines the phrases that were found in a title into its total.
 import masks
+import ./ambiguity
 import ./counts { Count }
 import ./numbers { Number }
 import ./phrases { Phrase }
@@ -58,7 +59,8 @@ pub inline fn combine<S: Scan>(
         (some(count), none, none, some(size)) if size.unit != :milligram => {
           return totals.of_count_and_size(settled(title, count, size, second.span), size)
         }
-        (none, some(size), some(count), none) if size.unit != :milligram => {
+        (none, some(size), some(count), none)
+            if size.unit != :milligram and size.scope != :whole_package => {
           return totals.of_count_and_size(settled(title, count, size, first.span), size)
         }
         else => {}
@@ -146,15 +148,17 @@ fn combine_any<S: Scan>(title: Title<S>, edit found: List<Phrase>, edit scratch:
     }
   }
 
-  // Unless it's a bundle, the answer is `totals.total`'s for all that's gathered.
+  // Unless it's a bundle or ambiguous, the answer is `totals.total`'s for all that's gathered.
   claim if succeeds {
     not is_bundle(title, found)
+      and ambiguity.rule_out(title, found) succeeds
       and scratch.holds(found)
       and result == totals.total(scratch.counts, scratch.measures)
   }
 
   claim if fails reason {
     is_bundle(title, found)
+      or ambiguity.rule_out(title, found) fails reason
       or has_inexact_ounces(found)
       or (scratch.holds(found) and totals.total(scratch.counts, scratch.measures) fails reason)
   }
@@ -163,7 +167,9 @@ fn combine_any<S: Scan>(title: Title<S>, edit found: List<Phrase>, edit scratch:
   if is_bundle(title, found) { fail review.Reason.bundle }
 
   scratch.gather(title, found)
-  totals.total(scratch.counts, scratch.measures)
+  total = totals.total(scratch.counts, scratch.measures)
+  ambiguity.rule_out(title, found)
+  total
 }
 
 // Lists the counts and sizes as `totals.total` needs them.

@@ -3,7 +3,8 @@ import ./answers { verdict }
 test verdict {
   "Cola 6 cans 330ml total 1.98 L"        => "1980 ml"
   "Cola 6 cans 330ml total of 1.98 L"     => "1980 ml"
-  "Cola 2 cans total of 660ml, pack of 3" => "660 ml"
+  "Cola 2 cans total of 660ml"            => "660 ml"
+  "Cola 2 cans total of 660ml, pack of 3" => "each_or_total"
   "Wipes, pack of 2, 100 ct Total Care"   => "unclear_counts"
   "Twirl twin packs of 34g"               => "68 g"
   "Twirl 34g x double pack"               => "68 g"
@@ -31,9 +32,12 @@ fn titles_with_total(words: Str) -> List<Text> {
   titles
 }
 
-test "however a total weight is worded, it's the package's weight" {
+test "however a total weight is worded, it's the package's weight unless an outer pack follows" {
   words = each("total weight", "Total Net Wt", "TOTAL NET WEIGHT", "net total weight")
-  for title in titles_with_total(words) { expect (title, verdict(title)) == (title, "2400 g") }
+  for title in titles_with_total(words) {
+    expected = if title.ends_with("Pack of 6") { "each_or_total" } else { "2400 g" }
+    expect (title, verdict(title)) == (title, expected)
+  }
 }
 
 test "a size beside the word total is never taken for each item's" {
