@@ -1,4 +1,4 @@
-import ./answers { verdict }
+import ./answers { expect_answer, verdict }
 
 test verdict {
   "Cola 6 cans 330ml total 1.98 L"        => "1980 ml"
@@ -57,4 +57,10 @@ test "a total weight in no known unit isn't taken from the size before it" {
   expect verdict("Beans 6 cans 400g, total weight {each("2.4", "2400", "0.4 stone")}")
     == "each_or_total"
   expect verdict("Beans 2400g total weight - 6 cans") == "2400 g"
+}
+
+test "a box's weight isn't multiplied by its pieces" {
+  expect_answer("Tea [80 bags], [250g boxes]", "each_or_total")
+  expect_answer("Gum [50 pieces], [70g bottles]", "each_or_total")
+  expect_answer("Soda [12 oz cans], [24 count]", "8164.66266 g")
 }
