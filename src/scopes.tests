@@ -64,3 +64,28 @@ test "a box's weight isn't multiplied by its pieces" {
   expect_answer("Gum [50 pieces], [70g bottles]", "each_or_total")
   expect_answer("Soda [12 oz cans], [24 count]", "8164.66266 g")
 }
+
+type Several = Int where 2 <= it <= 999
+
+test "containers stand for the pieces only if the title doesn't say what those are" (n: Several) {
+  containers = ["boxes", "cans", "packs", "bars", "sachets", "cartons"]
+  named = "pc pcs piece pieces units bags teabags pods cups sticks sheets wipes tablets tabs "
+    + "capsules caps caplets softgels gummies batteries eggs diapers pads"
+
+  for index, word in "count ct cnt {named}".words().list() {
+    size = "50g {containers[(n + index) % containers.size]}"
+    expected = if index < 3 { "{50 * n} g" } else { "each_or_total" }
+    for count in ["{n} {word}", "{n}{word} total", "1 x {n} {word}", "box of {n} {word}"] {
+      for title in ["Acme {count}, {size}", "Acme {size}, {count}", "{count}, {size} (1.76 oz)"] {
+        expect (title, verdict(title)) == (title, expected)
+      }
+
+      expect verdict("Acme {count}, {size}, total weight {50 * n}g") == "{50 * n} g"
+      expect verdict("Acme {count}, 50g each, {size}") == "{50 * n} g"
+    }
+  }
+
+  for count in ["box of {n}", "{n} per case", "{n} cans total"] {
+    expect verdict("Acme {count}, 50g cans") == "{50 * n} g"
+  }
+}
