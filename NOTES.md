@@ -6,7 +6,6 @@
 - **Is `6 x 330ml (Pack of 6)` six cans or 36?** Equal counts are taken for one count stated twice, so it's six. With `Pack of 4` it's 24. `2x Cola 2 pack` is two in the same way. The alternative is `unclear_counts`, which would also catch the many titles that do repeat their count.
 - **Is `Rice.5kg` half a kilo?** A point just after a letter ends a word, as in `Net Wt.16 oz`, so it's 5 kg. The alternative is to send both to review.
 - **Is `Shampoo 250ml, Conditioner 250ml` a bundle?** With no "and", "with", "plus", "or", `&` or `+`, equal sizes are one size stated twice, so it's 250 ml. So is `w/`. The alternative is review for any size that's repeated in the same unit with a word between.
-- **Is `80 count 250g boxes` 20 kg?** A plural container after a size says that it's of each piece, as in `12 oz cans, 24 count`. The alternative is `each_or_total` for boxes, cartons and cases.
 - **Is the 12 of `IPA-12 cans 330ml` a count?** It's a model number, as in `WD-40 cans`, so the total is of one can. Only `IPA-12 pack` goes to review. The alternative is review before any pack word.
 - **Should other rates be passed over?** Only a slash and a unit of the table make one, so `Pump 500L/h` is 500 liters and `5mg per ml` is 5 mg.
 - **Should a lone CR end a line?** It doesn't, so a file with old Mac line endings is one title, and gets one row.
@@ -40,6 +39,7 @@
 - A weight is contents and not nutrition if an `x` multiplies it (`12 x 60g Protein Bars`), or if it's before "sugar free", "fat free" or "caffeine free", with a space or a hyphen.
 - Different counts are multiplied only where the title says so, by `x`, `×`, `*`, "of" or "pack of".
 - A size beside containers (`4 tins`, `Pack of 4`) is of each one, and so is a volume beside a multipack. Beside pieces (count, bags, tablets), the title has to say which, by "each", "total" or `x`. If a container is counted too, even one, "each" and `x` don't say, so `80 bags, 1 x 250g` goes to `each_or_total`.
+- Among words for pieces, a plural container after a size means "each" only beside "count", "ct" or "cnt", as in `12 oz cans, 24 count`, and so `80 count 250g boxes` is 20 kg. Beside the others the size is as if unmarked, so `80 bags, 250g boxes` goes to `each_or_total`. It means "each" beside `box of 24` and `24 per case` too.
 - A multipack is a count above one before pack, pk, packs, bars and the like, or `twin pack`. A weight beside one goes to `each_or_total` unless the title says which: by `x` or "of" between the two, by "each" or "total" beside the weight, by a plural container just after it (`12oz cans`), or by a second size that's the matching total. An `x` or "of" that only joins counts, as in `2 x 4 pack 136g`, doesn't say.
 - "Total" with a word for the weight (`Total Net Wt. 2 kg`, `2 kg total weight`) marks the package's size, across punctuation too. A bare "total" across punctuation, as in `6 cans, 2 kg (total)`, may be a brand, and goes to `each_or_total`.
 - A size that's marked as the total, before an outer pack above one, goes to `each_or_total`, unless another size gives one item's and matches. After the outer pack it's the package's. An outer pack is `pack of 2`, `case of 4`, `qty 2`, a lone `x2` or the like, and for this rule `pack of 2 tubes` too.

@@ -46,6 +46,7 @@ The units and pack words are the table in src/words.stet. NOTES.md has the rules
 - A drink's lone "oz" is read as a weight. `Cola 12 oz` gives about 340 g, and not 355 ml.
 - A count in words that isn't read is left out. It's read just before a pack word, or just after "pack of" and the like, so `six mini cans 150ml` and `Six Diet Cokes 150ml` each give 150 ml.
 - A number in a name is read as a count in those places. `Case of Seven Up 330ml` gives 2310 ml.
+- A plural container is taken for what "count" counts. `80 count 250g boxes` gives 20 kg.
 - An outer pack with the same count as what's in it is taken for a repeat. `6 x 330ml (Pack of 6)` gives 1980 ml.
 - Two products of one size need a word such as "and" between them. `Shampoo 250ml, Conditioner 250ml` gives 250 ml.
 - A number before a word that isn't in the table may be passed over. `Cola 2 trays of 24 cans 330ml` gives 7920 ml, and `Pump 500L/h` gives 500 liters.

@@ -11,7 +11,13 @@ pub type Level =
   | overall    // 200 count total, which only confirms the others.
 
 // A multipack is "4 pack" or "12 bars". Sellers put the weight of one item or of all beside it.
-pub data Count { number: Amount, level: Level, is_multipack: Bool = false }
+// "80 bags" names its pieces, and "80 count" and "box of 80" don't.
+pub data Count {
+  number: Amount,
+  level: Level,
+  is_multipack: Bool = false,
+  names_pieces: Bool = false,
+}
 
 pub type Contents = containers | pieces | packs_of_pieces
 pub data Items { number: Amount, contents: Contents }

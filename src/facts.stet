@@ -69,7 +69,7 @@ fn is_after(role: After, class: words.Class) -> Bool {
     :pound => meaning == :unit(:pound)
     :small_weight => meaning is :unit(:gram | :milligram)
     :pack => meaning == :pack or class == words.long_class
-    :pack_word => meaning is :pack | :containers(_) | :pieces
+    :pack_word => meaning is :pack | :containers(_) | :pieces(_)
     :unknown => class == words.unknown_class
   }
 }

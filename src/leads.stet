@@ -57,7 +57,7 @@ fn is_numbered_code<S: Scan>(title: Title<S>, label: Word, at: Size) -> Bool {
 fn cue_of_touching<S: Scan>(title: Title<S>, letters: Word) -> Cue {
   stem = title.word_after(letters.start)
   is_times = stem.end < letters.end
-    and stem.meaning is :pack | :case | :container | :containers(_) | :pieces | :spelled(_)
+    and stem.meaning is :pack | :case | :container | :containers(_) | :pieces(_) | :spelled(_)
 
   if is_times { :maybe_times } else { :model }
 }

@@ -67,7 +67,7 @@ fn is_scaled<S: Scan>(title: Title<S>, term: Term) -> Bool {
   word = title.word_after(term.end)
   title.is_any(word.span(), ["dozen"])
     or (title.is_any(word.span(), ["k"])
-      and title.word_after(word.end).meaning is :containers(_) | :pieces)
+      and title.word_after(word.end).meaning is :containers(_) | :pieces(_))
 }
 
 // British sellers write 24s or 24's for 24 count.
@@ -89,7 +89,7 @@ fn risk_of_bare<S: Scan>(title: Title<S>, numeral: Span, last_end: Size?) -> Ris
 
   // "Pack 24", "Count: 24" and "crate of 24"
   before = title.word_before(numeral.start)
-  if before.meaning is :pack | :case | :containers(_) | :pieces | :of
+  if before.meaning is :pack | :case | :containers(_) | :pieces(_) | :of
       and before.start >= (last_end else 0) {
     return :beside_a_size
   }
@@ -144,7 +144,7 @@ fn is_followed_by_pack_word<S: Scan>(title: Title<S>, numeral: Span) -> Bool {
   for index in 0..reach {
     word = title.word_after(title.skip_spaces(at))
     match word.meaning {
-      :containers(_) | :pieces => return true
+      :containers(_) | :pieces(_) => return true
       :container | :spelled(_) if index == 0 => return true
       :times if index == 0 => return title.word_after(word.end).meaning != :strength
       :pack => {

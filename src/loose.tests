@@ -118,7 +118,7 @@ test "a count isn't passed over for the way that it's written" {
 
 test "a pack word gives the same answer whether or not it touches its number" {
   for (meaning, line) in words.vocabulary {
-    if meaning is not :pack | :case | :container | :containers(_) | :pieces | :each { continue }
+    if meaning is not :pack | :case | :container | :containers(_) | :pieces(_) | :each { continue }
     for word in line.words() {
       for title in ["Cola 330ml 24W", "Cola 24W, 330ml", "24W Cola 330ml"] {
         expect (word, verdict(title.replace("W", word)))

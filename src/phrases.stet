@@ -110,13 +110,17 @@ fn multiply<S: Scan>(title: Title<S>, chain: [Term], span: Span, is_dose: Bool) 
     if term.is_multipack and factor > 1 { is_multipack = true }
   }
 
+  names_pieces = is_dose or chain.any(term => term.names_pieces)
+
   // The milligrams of "60 tablets x 500mg" and "60 x 500mg tablets" are a dose.
   if measure?.unit == :milligram and (is_dose or level == :piece) {
-    return Phrase { span, count: number.map(pieces => Count { number: pieces, level: :piece }) }
+    pieces = number else return Phrase { span }
+    return Phrase { span, count: Count { number: pieces, level: :piece, names_pieces } }
   }
 
   count = number else return Phrase { span, measure }
-  size = measure else return Phrase { span, count: Count { number: count, level, is_multipack } }
+  size = measure
+    else return Phrase { span, count: Count { number: count, level, is_multipack, names_pieces } }
   Phrase {
     span,
     count: Count { number: count, level: :container },

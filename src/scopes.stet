@@ -16,7 +16,8 @@ pub fn read<S: Scan>(title: Title<S>, phrase: Span) -> (Scope, Span) {
 
   match after.meaning {
     :each => return (:each_item, to_after)
-    :containers(_) if title.word_after(after.end).meaning != :of => return (:each_item, to_after)
+    :containers(_) if title.word_after(after.end).meaning != :of =>
+      return (:each_container, to_after)
     :total => {
       // If a number follows, the word belongs to that. If a word does, it may be a brand.
       next = title.word_after(title.skip(after.end, ':'))

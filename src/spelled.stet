@@ -201,7 +201,7 @@ fn word_beside<S: Scan>(title: Title<S>, number: Span) -> Word {
 }
 
 fn is_pack_word(word: Word) -> Bool {
-  word.meaning is :pack | :case | :container | :containers(_) | :pieces
+  word.meaning is :pack | :case | :container | :containers(_) | :pieces(_)
 }
 
 // Returns the number with the words that make it a count, or none if it's a name.
@@ -219,7 +219,7 @@ fn phrase_around<S: Scan>(title: Title<S>, number: Span) -> Span? {
     :pack | :case | :container => true
 
     // "2 jars of Five Spice" has a name where "2 boxes of six" has a count.
-    :containers(_) | :pieces => (after.start == after.end or after.meaning == :times)
+    :containers(_) | :pieces(_) => (after.start == after.end or after.meaning == :times)
       and not is_read_as_written(title, holder, number)
     else => false
   }

@@ -23,6 +23,7 @@ pub data Term {
   role: Role,
   part: Number? = none,
   is_multipack: Bool = false,
+  names_pieces: Bool = false,
 }
 
 // `is_multiplied` says that a count and an x come before it, so that it's no nutrition fact.
@@ -84,7 +85,7 @@ fn simple<S: Scan>(title: Title<S>, numeral: Span, is_multiplied: Bool = false) 
       (:count(:container), word.end)
     }
     :containers(_) => (:count(:container), word.end)
-    :pieces => (:count(:piece), word.end)
+    :pieces(_) => (:count(:piece), word.end)
     :times => (:bare, numeral.end)
     else => {
       // As in "100/box" or "24 per case".
@@ -101,14 +102,15 @@ fn simple<S: Scan>(title: Title<S>, numeral: Span, is_multiplied: Bool = false) 
     }
   }
 
-  Term { numeral, end, role, is_multipack: role is :count(_) and word.meaning.is_multipack() }
+  is_multipack = role is :count(_) and word.meaning.is_multipack()
+  Term { numeral, end, role, is_multipack, names_pieces: word.meaning == :pieces(:named) }
 }
 
 // Returns the pack word of "80 tea bags".
 fn past_modifier<S: Scan>(title: Title<S>, word: Word) -> Word {
   if word.meaning is not :modifier | :double { return word }
   next = title.word_after(word.end)
-  if next.meaning is not :containers(_) | :pieces { return word }
+  if next.meaning is not :containers(_) | :pieces(_) { return word }
 
   is_thousands =
     title.is_any(word.span(), ["k"]) and not title.is_any(next.span(), ["cups", "pods"])
@@ -119,7 +121,7 @@ fn past_modifier<S: Scan>(title: Title<S>, word: Word) -> Word {
 fn may_count<S: Scan>(title: Title<S>, word: Word) -> Bool {
   match word.meaning {
     :case | :container | :each | :spelled(_) => true
-    :modifier => title.word_after(word.end).meaning is :containers(_) | :pieces
+    :modifier => title.word_after(word.end).meaning is :containers(_) | :pieces(_)
     else => false
   }
 }
@@ -127,8 +129,8 @@ fn may_count<S: Scan>(title: Title<S>, word: Word) -> Bool {
 // Whether it's the milligrams of "500mg tablets" or "Tablets 500mg".
 pub fn Term.is_beside_pieces<S: Scan>(self, title: Title<S>) -> Bool {
   @role == :size(:milligram)
-    and (title.word_after(@end).meaning == :pieces
-      or title.word_before(@numeral.start).meaning == :pieces)
+    and (title.word_after(@end).meaning is :pieces(_)
+      or title.word_before(@numeral.start).meaning is :pieces(_))
 }
 
 // In "Acme 500 pack of 2", the pack belongs to the 2. In "6 pack of 330ml", it belongs to the 6.

@@ -5,8 +5,9 @@ import ./review { Reason }
 import ./units { Amount, Kind, Unit }
 
 // Whether the title says that a size is of each item, or of the whole package.
-// With `maybe_whole`, the word "total" is beside it, but could be a brand.
-pub type Scope = each_item | whole_package | maybe_whole | unstated
+// With `maybe_whole`, the word "total" is beside it, but could be a brand. `each_container` is
+// "12 oz cans", which is of each item unless those are named pieces.
+pub type Scope = each_item | each_container | whole_package | maybe_whole | unstated
 
 pub data Measure { amount: Amount, unit: Unit, scope: Scope }
 pub data Total { amount: Amount, kind: Kind }
@@ -67,17 +68,23 @@ fn one_size(sizes: [Measure]) -> Total {
 // In "4 x 100g (400g)", a size that's far above the smallest can only be meant as the total.
 fn is_of_package(measure: Measure, smallest: Amount) -> Bool {
   match measure.scope {
-    :each_item => false
+    :each_item | :each_container => false
     :whole_package => true
     :maybe_whole | :unstated => measure.amount - smallest > smallest / 2
   }
 }
 
+inline fn is_of_each(size: Measure, names_pieces: Bool) -> Bool {
+  size.scope == :each_item or (size.scope == :each_container and not names_pieces)
+}
+
 // Whether the title settles what its sizes are of. "100 tea bags 250g" doesn't, and nor does
-// "4 pack 136g".
-fn is_scope_clear(items: Items, is_multipack: Bool, measures: [Measure], smallest: Amount) -> Bool {
+// "4 pack 136g" or "80 bags, 250g boxes".
+fn is_scope_clear(items: Items, stated: [Count], measures: [Measure], smallest: Amount) -> Bool {
+  is_multipack = stated.any(count => count.is_multipack)
+  names_pieces = stated.any(count => count.names_pieces)
   has_total = measures.any(measure => is_of_package(measure, smallest))
-  has_each = measures.any(measure => measure.scope == :each_item)
+  has_each = measures.any(measure => is_of_each(measure, names_pieces))
   if is_multipack and measures[0].unit.kind == :weight and not has_each { return has_total }
 
   match items.contents {
@@ -125,7 +132,7 @@ pub fn total(stated_counts: [Count], measures: [Measure]) -> Total {
   // A size of each item is always multiplied.
   claim if succeeds {
     every size in measures {
-      if size.scope == :each_item {
+      if size.scope is :each_item | :each_container {
         within_3_percent(result.amount, size.amount * counts.items(stated_counts).number)
       }
     }
@@ -144,7 +151,10 @@ pub fn total(stated_counts: [Count], measures: [Measure]) -> Total {
   }
 
   claim if succeeds and stated_counts is [count] and measures is [size] {
-    if count.level == :piece and count.number > 1 { size.scope is :each_item | :whole_package }
+    if count.level == :piece and count.number > 1 {
+      size.scope is :each_item | :whole_package
+        or (size.scope == :each_container and not count.names_pieces)
+    }
   }
 
   // Different counts of the same thing never give a total, and counts alone give their items.
@@ -172,13 +182,14 @@ pub fn total(stated_counts: [Count], measures: [Measure]) -> Total {
   // A multipack gets a weight only if the title says what some size is of, or states both the
   // total and the weight of one item.
   claim if succeeds and result.kind == :weight and stated_counts.any(count => count.is_multipack) {
-    measures.any(size => size.scope is :each_item | :whole_package) or any all in measures {
-      any one in measures {
-        one.amount < all.amount
-          and within_3_percent(result.amount, all.amount)
-          and within_3_percent(result.amount, one.amount * counts.items(stated_counts).number)
+    measures.any(size => size.scope is :each_item | :each_container | :whole_package)
+      or any all in measures {
+        any one in measures {
+          one.amount < all.amount
+            and within_3_percent(result.amount, all.amount)
+            and within_3_percent(result.amount, one.amount * counts.items(stated_counts).number)
+        }
       }
-    }
   }
 
   // The usual title, with a count of containers and one size, always gets their product if it fits,
@@ -186,7 +197,8 @@ pub fn total(stated_counts: [Count], measures: [Measure]) -> Total {
   claim if stated_counts is [count]
       and measures is [size]
       and count.level == :container
-      and size.scope is :each_item | :unstated
+      and (size.scope is :each_item | :unstated
+        or (size.scope == :each_container and not count.names_pieces))
       and size.amount * count.number <= Int.max_value() {
     if count.is_multipack and size.unit.kind == :weight and size.scope == :unstated {
       fails Reason.each_or_total
@@ -207,8 +219,7 @@ pub fn total(stated_counts: [Count], measures: [Measure]) -> Total {
   })
 
   size = one_size(implied)
-  is_multipack = stated_counts.any(count => count.is_multipack)
-  if not is_scope_clear(items, is_multipack, measures, least.amount) { fail Reason.each_or_total }
+  if not is_scope_clear(items, stated_counts, measures, least.amount) { fail Reason.each_or_total }
   size
 }
 
@@ -247,6 +258,6 @@ pub inline fn of_count_and_size(count: Count, size: Measure) -> Total {
   may_be_of_all = (count.is_multipack & (size.unit.kind == :weight))
     | ((count.number > 1) & ((count.level is :piece | :overall) | (size.scope == :maybe_whole)))
 
-  if may_be_of_all & (size.scope != :each_item) { fail Reason.each_or_total }
+  if may_be_of_all and not is_of_each(size, count.names_pieces) { fail Reason.each_or_total }
   Total { amount, kind: size.unit.kind }
 }

@@ -68,11 +68,17 @@ fn outcome(stated: [Count], measures: [Measure]) -> Text {
 }
 
 test "the shortcuts agree with the lists, on sizes that are often close" (
-  counted: (Near, Level, Bool),
+  counted: (Near, Level, Bool, Bool),
   first: (Near, Unit, Scope),
   second: (Near, Unit, Scope),
 ) {
-  stated = Count { number: counted.0 + 1, level: counted.1, is_multipack: counted.2 }
+  stated = Count {
+    number: counted.0 + 1,
+    level: counted.1,
+    is_multipack: counted.2,
+    names_pieces: counted.3,
+  }
+
   amounts = [100, 102, 200, Int.max_value()]
   a = Measure { amount: amounts[first.0], unit: first.1, scope: first.2 }
   b = Measure { amount: amounts[second.0], unit: second.1, scope: second.2 }

@@ -13,14 +13,19 @@ import ./units { Amount, Unit }
 import ./words { class_count }
 
 // What a unit or a pack word makes of its number.
-type Sense { unit: Unit = :gram, level: Level = :container, is_multipack: Bool = false }
+type Sense {
+  unit: Unit = :gram,
+  level: Level = :container,
+  is_multipack: Bool = false,
+  names_pieces: Bool = false,
+}
 
 fn list_senses() -> [Sense; class_count] {
   var listed = [Sense {}; class_count]
   for class, meaning in words.meanings {
     listed[class] = match meaning {
       :unit(unit) => Sense { unit }
-      :pieces => Sense { level: :piece }
+      :pieces(naming) => Sense { level: :piece, names_pieces: naming == :named }
       else => Sense { is_multipack: meaning.is_multipack() }
     }
   }
@@ -54,7 +59,13 @@ pub inline fn read<S: Scan>(
   if shows(glance, :lone_count) {
     number = try Amount.of(number_of(glance))
     sense = senses[class_of(glance)]
-    count = Count { number, level: sense.level, is_multipack: sense.is_multipack & (number > 1) }
+    count = Count {
+      number,
+      level: sense.level,
+      is_multipack: sense.is_multipack & (number > 1),
+      names_pieces: sense.names_pieces,
+    }
+
     if shows(glance, :unscoped) { return add(edit found, Phrase { span, count }) }
     return add_scoped(edit found, title, Phrase { span, count })
   }
@@ -166,7 +177,8 @@ inline fn add_product<S: Scan>(edit found: List<Phrase>, title: Title<S>, first:
 
   (starts, seen) = (title.scan.numeral_starts(), title.scan.glances())
   var index = first, end = starts[first], size: Measure? = none
-  var number: Amount = 1, level = Level.container, is_multipack = false, has_pack_word = false
+  var number: Amount = 1, level = Level.container, has_pack_word = false
+  var is_multipack = false, names_pieces = false
   loop {
     invariant index >= first and number == product_of(seen, first, index)
 
@@ -183,6 +195,7 @@ inline fn add_product<S: Scan>(edit found: List<Phrase>, title: Title<S>, first:
         sense = senses[class_of(glance)]
         if sense.level == :piece { level = :piece }
         is_multipack |= sense.is_multipack & (factor > 1)
+        names_pieces |= sense.names_pieces
         has_pack_word = true
       }
     }
@@ -200,6 +213,6 @@ inline fn add_product<S: Scan>(edit found: List<Phrase>, title: Title<S>, first:
   }
 
   if not has_pack_word { return none }
-  count = Count { number, level, is_multipack }
+  count = Count { number, level, is_multipack, names_pieces }
   add_scoped(edit found, title, Phrase { span, count })
 }

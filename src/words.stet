@@ -4,6 +4,9 @@ import ./units { Amount, Unit }
 // A weight beside "4 tins" is of each tin. Beside "4 packs" or "4 bars", it may be of them all.
 pub type Packing = separate | multipack
 
+// "24 count" may count the cans of "12 oz cans". "80 bags" names other things than "250g boxes".
+pub type Naming = unnamed | named
+
 pub type Spelled = u8 where it >= 2
 
 pub type Meaning =
@@ -15,7 +18,7 @@ pub type Meaning =
   | case        // holds whole products, as in "case of 12"
   | container   // holds pieces, as in "box of 12"
   | containers(Packing)
-  | pieces
+  | pieces(Naming)
   | times
   | of
   | spelled(Spelled)  // may be a count, as in "twin pack". spelled.stet reads most counts in words.
@@ -61,8 +64,9 @@ pub const vocabulary: List<(Meaning, Str)> = [
   (:containers(:multipack), "packs pks bars"),
   (:containers(:separate), "sets cans bottles btls jars tins tubs tubes boxes cartons cases"),
   (:containers(:separate), "pouches packets sachets rolls pots"),
-  (:pieces, "count ct cnt pc pcs piece pieces units bags teabags pods cups sticks sheets wipes"),
-  (:pieces, "tablets tabs capsules caps caplets softgels gummies batteries eggs diapers pads"),
+  (:pieces(:unnamed), "count ct cnt"),
+  (:pieces(:named), "pc pcs piece pieces units bags teabags pods cups sticks sheets wipes pads"),
+  (:pieces(:named), "tablets tabs capsules caps caplets softgels gummies batteries eggs diapers"),
   (:spelled(2), "two twin duo"),
   (:spelled(3), "three triple trio"),
   (:spelled(4), "four"),
