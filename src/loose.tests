@@ -1,4 +1,4 @@
-import ./answers { verdict }
+import ./answers { expect_answer, verdict }
 import ./words
 
 test "a range or a choice of sizes goes to review" {
@@ -177,4 +177,10 @@ test "a count of dozens or thousands gets no total, whatever makes it a count" (
   }
 
   expect verdict("Coffee, pack of {count} K-Cup Pods") == "{count} ct"
+}
+
+test "the count of a holder that isn't in the table isn't lost" {
+  expect_answer("Cola [2] trays of 24 cans 330ml", "loose_number")
+  expect_answer("Nespresso [5] sleeves of 10 capsules", "loose_number")
+  expect_answer("Cola [2 cases of 24 cans] [330ml]", "15840 ml")
 }
