@@ -184,3 +184,22 @@ test "the count of a holder that isn't in the table isn't lost" {
   expect_answer("Nespresso [5] sleeves of 10 capsules", "loose_number")
   expect_answer("Cola [2 cases of 24 cans] [330ml]", "15840 ml")
 }
+
+test "any number of unknown holders of a quantity is loose, unless it's a model number" (n: u16) {
+  holder = each(" trays of ", " Crates Of ", "-sleeves-of-", " kegs of (", " sobrés of ")
+  for held in ["24 cans", "330ml", ".5 L", "6 x 330ml", "six tins", "twin packs", "box of 80"] {
+    for place in ["Acme N", "Acme 10 x N", "Acme Size N", "Acme, pack of N", "Acme 50g Cola N"] {
+      title = "{place.replace("N", "[{Int(n) + 1}]")}{holder}{held}"
+      expect verdict(title.replace("[", "").replace("]", "")) == "loose_number"
+    }
+
+    expect_answer("Acme Cola [{1000 + n % 999}]{holder}{held}", "loose_number")
+    for model in ["Model {n}", "No. {n}", "AB{n}", "XR-{n}", "{n}XL"] {
+      expect verdict("Acme {model}{holder}{held}") == verdict("Acme{holder}{held}")
+    }
+  }
+
+  for rest in ["Cola, 500ml", "20g protein, 500ml", "30cm, 500ml"] {
+    expect verdict("Acme {n}{holder}{rest}") == "500 ml"
+  }
+}
