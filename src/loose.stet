@@ -1,6 +1,7 @@
 // Spots numbers that the rules can't place, but that may well be part of the quantity. Passing
 // over the 12 of "12 Cola cans 330ml" would give a total that's twelve times too small.
 import ./leads { Lead }
+import ./phrases { Phrase }
 import ./scan { Scan }
 import ./terms { Term }
 import ./title { Span, Title }
@@ -156,4 +157,21 @@ fn is_followed_by_pack_word<S: Scan>(title: Title<S>, numeral: Span) -> Bool {
   }
 
   false
+}
+
+// Returns the first of these numbers that counts something, going by the phrases around it.
+pub fn lost_count<S: Scan>(title: Title<S>, numbers: [Span], found: [Phrase]) -> Span? {
+  numbers.first_where(number => counts_holders(title, number, found))
+}
+
+// As in "2 trays of 24 cans", where the table lacks the word.
+fn counts_holders<S: Scan>(title: Title<S>, number: Span, found: [Phrase]) -> Bool {
+  holder = title.word_after(number.end)
+  if holder.is_empty() or holder.meaning != :unknown { return false }
+
+  of = title.word_after(holder.end)
+  if of.meaning != :of { return false }
+
+  held = found.get(found.partition_point(phrase => phrase.span.start < of.end)) else return false
+  held.span.start <= title.gap_end(of.end)
 }

@@ -189,12 +189,11 @@ test "any number of unknown holders of a quantity is loose, unless it's a model 
   holder = each(" trays of ", " Crates Of ", "-sleeves-of-", " kegs of (", " sobrés of ")
   for held in ["24 cans", "330ml", ".5 L", "6 x 330ml", "six tins", "twin packs", "box of 80"] {
     for place in ["Acme N", "Acme 10 x N", "Acme Size N", "Acme, pack of N", "Acme 50g Cola N"] {
-      title = "{place.replace("N", "[{Int(n) + 1}]")}{holder}{held}"
-      expect verdict(title.replace("[", "").replace("]", "")) == "loose_number"
+      expect verdict("{place.replace("N", "{Int(n) + 1}")}{holder}{held}") == "loose_number"
     }
 
     expect_answer("Acme Cola [{1000 + n % 999}]{holder}{held}", "loose_number")
-    for model in ["Model {n}", "No. {n}", "AB{n}", "XR-{n}", "{n}XL"] {
+    for model in ["Model {n} ", "No. {n}", "AB{n}", "XR-{n}", "{n}XL"] {
       expect verdict("Acme {model}{holder}{held}") == verdict("Acme{holder}{held}")
     }
   }

@@ -132,14 +132,16 @@ fn multiply<S: Scan>(title: Title<S>, chain: [Term], span: Span, is_dose: Bool) 
 pub type Reader {
   pub found: List<Phrase> = [],
   chain: List<Term> = [],
-  suspect: Span? = none,  // the first number that's in doubt if the title has a size
-  code_end: Size = 0,     // where the last labeled model number ended
+  unclaimed: List<Span> = [],  // the numbers that have no unit or pack word after them
+  suspect: Span? = none,       // the first number that's in doubt if the title has a size
+  code_end: Size = 0,          // where the last labeled model number ended
 }
 
 pub fn Reader.new() -> Reader { Reader {} }
 
 pub inline fn Reader.read<S: Scan>(edit self, title: Title<S>, cues: Cues, edit cursor: Cursor) {
   @found.clear()
+  @unclaimed.clear()
   @suspect = none
   @code_end = title.start
   starts = cursor.numeral_starts
@@ -178,6 +180,10 @@ pub inline fn Reader.read<S: Scan>(edit self, title: Title<S>, cues: Cues, edit 
       fail Doubt { reason: :unclear_counts, span: Span { ..before.span, end: after.span.end } }
     }
   }
+
+  if not @unclaimed.is_empty() and loose.lost_count(title, @unclaimed, @found) is some(span) {
+    fail Doubt { reason: :loose_number, span }
+  }
 }
 
 // Whether the title multiplies two phrases, as in "twin pack x 2", "6 x 330ml cans x 6",
@@ -212,6 +218,9 @@ fn Reader.read_phrase<S: Scan>(edit self, title: Title<S>, at: Size) -> Size {
       and leads.may_end_code(title, at, max(@code_end, @found.last()?.span.end else 0)) {
     fail Doubt { reason: :loose_number, span }
   }
+
+  last = @chain[@chain.size - 1]
+  if last.role == :bare { @unclaimed.push(Span { ..last.numeral, end: last.end }) }
 
   // An x after a bare number, or the words before it, can make it a count.
   if @chain is [Term { role: :bare, .. }]
