@@ -202,3 +202,8 @@ test "any number of unknown holders of a quantity is loose, unless it's a model 
     expect verdict("Acme {n}{holder}{rest}") == "500 ml"
   }
 }
+
+test "a free one isn't left out of a count" {
+  expect_answer("Beans 4 tins 400g + [1] free", "loose_number")
+  expect_answer("Shampoo [250ml] + 1 free comb", "250 ml")
+}
