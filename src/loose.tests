@@ -207,3 +207,20 @@ test "a free one isn't left out of a count" {
   expect_answer("Beans 4 tins 400g + [1] free", "loose_number")
   expect_answer("Shampoo [250ml] + 1 free comb", "250 ml")
 }
+
+test "free ones anywhere after a count are loose, and anywhere else they're a gift" (n: Several) {
+  for offer in ["+ N free", "+N FREE", "plus N free", "(Plus N-Free)", "＋ N free", "+Nfree"] {
+    for count in ["4 tins 50g", "4 x 50g", "50g (Pack of 4)", "twin pack", "six cans", "80 bags"] {
+      for name in [" ", " Original, Model 5, "] {
+        expect_answer("Acme {count}{name}{offer.replace("N", "[{n}]")}", "loose_number")
+      }
+    }
+
+    expect verdict("Acme 50g {offer.replace("N", "{n}")}") == "50 g"
+    expect verdict("Acme {offer.replace("N", "{n}")}, Original Baked Beans 4 tins 50g") == "200 g"
+  }
+
+  for other in ["+ N% free", "+ N freezer", "Surplus N free", "Cola N free", "+ B12 free"] {
+    expect verdict("Acme 4 tins 50g {other.replace("N", "{n}")}") == "200 g"
+  }
+}
