@@ -36,6 +36,7 @@
 - After "model", "SKU", "MPN" or `#`, with or without "number", "no." or a colon, the whole code is a model number: its letters and digits, and any hyphens, slashes, underscores or points between them. Any of those or `=` may join it to the label, and so may a spaced dash, except just after "model" (`New Model - 750ml`). A space ends it, and quantities after it count. A unit or pack word isn't a code by itself (`Model Twin Pack`), and `Model 12 pack` goes to review.
 - Any other number with no unit or pack word is passed over, unless it stands where a count might. So `Heinz 57 Sauce 500ml` has a total, and `7 Up 330ml` goes to review. So do `24btl`, `24's` and `can * 24` beside a size, and `10k pcs` and `x 2 dozen` anywhere. A K is part of a name only before "cups" or "pods".
 - Any number but a model number goes to `loose_number` before one word outside the table, "of", and a count or size, as in `2 trays of 24 cans`.
+- The N of `+ N free` or `plus N free` goes to `loose_number` anywhere after a count, whatever is free. With no count before it, it's passed over.
 - `20g protein` (under 100 g), `5mg/ml`, `per 100g` and `up to 20 kg` aren't contents. Nor are milligrams beside a count of pieces, or next to a word for pieces (`500mg tablets x 16`), which are a dose.
 - A weight is contents and not nutrition if an `x` multiplies it (`12 x 60g Protein Bars`), or if it's before "sugar free", "fat free" or "caffeine free", with a space or a hyphen.
 - Different counts are multiplied only where the title says so, by `x`, `×`, `*`, "of" or "pack of".

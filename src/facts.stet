@@ -138,7 +138,8 @@ pub inline fn Group.facts(self, k: Member) -> (u8, u8) {
   // A symbol or a fraction may belong to a number with no word: " # $ % & ' . / or a digit.
   is_symbol = @word_first[k] -% '"' < 6 or @word_first[k] -% '.' < 12
   is_bare = as_after(word, :unknown) and is_word_sure and not is_touching and not is_symbol
-  is_plural = @word_first[k] == 's' and @word_last[k] == 's'  // 24s
+  is_plural = @word_first[k] == 's' and @word_last[k] == 's'    // 24s
+  may_be_free = @word_first[k] == 'f' and @word_last[k] == 'e'  // +1free
 
   is_rate = @after_word[k] == '/' and as_next(next, :unit)                    // 5mg/ml
   goes_on = is_rate or (as_after(word, :pound) and is_digit(@next_first[k]))  // 1 lb 8 oz
@@ -151,7 +152,7 @@ pub inline fn Group.facts(self, k: Member) -> (u8, u8) {
   low = bit(:lone_size, is_lone and is_size and not goes_on and not is_nutrient)
     | bit(:lone_count, is_lone and is_count)
     | bit(:unscoped, not (as_before(before, :scope) or as_next(next, :scope)))
-    | bit(:no_quantity, is_lone and is_other and is_word_sure and not is_plural)
+    | bit(:no_quantity, is_lone and is_other and is_word_sure and not (is_plural or may_be_free))
     | bit(:in_word, is_in_word and is_no_pack)
     | bit(:after_hyphen, is_hyphenated and as_before(before, :unknown) and is_no_pack)
     | bit(

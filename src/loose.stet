@@ -161,7 +161,18 @@ fn is_followed_by_pack_word<S: Scan>(title: Title<S>, numeral: Span) -> Bool {
 
 // Returns the first of these numbers that counts something, going by the phrases around it.
 pub fn lost_count<S: Scan>(title: Title<S>, numbers: [Span], found: [Phrase]) -> Span? {
-  numbers.first_where(number => counts_holders(title, number, found))
+  first_count = found.first_where(phrase => phrase.count is not none)?.span.start else title.end
+  numbers.first_where(number => {
+    counts_holders(title, number, found) or (first_count < number.start and is_free(title, number))
+  })
+}
+
+// As in "+ 1 free", "plus 1 free" or "+1free".
+pub fn is_free<S: Scan>(title: Title<S>, number: Span) -> Bool {
+  if not title.is_any(title.word_after(number.end).span(), ["free"]) { return false }
+
+  before = title.word_before(number.start)
+  title.byte_before(before.end) == '+' or title.is_any(before.span(), ["plus"])
 }
 
 // As in "2 trays of 24 cans", where the table lacks the word.

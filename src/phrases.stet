@@ -221,6 +221,7 @@ fn Reader.read_phrase<S: Scan>(edit self, title: Title<S>, at: Size) -> Size {
 
   last = @chain[@chain.size - 1]
   if last.role == :bare { @unclaimed.push(Span { ..last.numeral, end: last.end }) }
+  if last.role == :other and loose.is_free(title, last.numeral) { @unclaimed.push(last.numeral) }
 
   // An x after a bare number, or the words before it, can make it a count.
   if @chain is [Term { role: :bare, .. }]
