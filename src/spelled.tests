@@ -43,3 +43,7 @@ test "a count in words that runs into an x is multiplied, as its digits are" {
   // Uncounted "packs of two" isn't put in digits, so nothing multiplies it by this 3.
   expect verdict("Gel packs of twox3") == "loose_number"
 }
+
+test "packs that nothing counts have no total, in words either" {
+  expect_answer("Cola 330ml packs of [two]", "loose_number")
+}
