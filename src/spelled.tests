@@ -1,4 +1,5 @@
 import ./answers { expect_answer, verdict }
+import ./words
 
 test "a longer number's span is all of it" {
   for longer in [
@@ -46,4 +47,17 @@ test "a count in words that runs into an x is multiplied, as its digits are" {
 
 test "packs that nothing counts have no total, in words either" {
   expect_answer("Cola 330ml packs of [two]", "loose_number")
+}
+
+test "uncounted packs of any number in words go as its digits do, whatever follows" {
+  packs = each("packs", "Packets", "mini packs")
+  for (word, number) in words.number_words.filter(entry => 1 < entry.1 < 100) {
+    for rest in ["", " Original", " mini cans", " Cola cans", "x3", " x 50g", ", 6 cans"] {
+      for before in ["Cola", "Cola 330ml"] {
+        title = "{before} {packs} of N{rest}"
+        expect (word, title, verdict(title.replace("N", word)))
+          == (word, title, verdict(title.replace("N", "{number}")))
+      }
+    }
+  }
 }
