@@ -1,7 +1,6 @@
 # Notes
 
 ## Open questions about the spec
-- **Should `packs of two` and `packs of 2` agree?** With no count before "packs", the words give a count, as they always have, and the digits go to `loose_number`. The rule on counts in words is taken not to cover this. `packs of fifteen` goes to review, as its digits do.
 - **Should `six mini cans` be read?** The word isn't just before the pack word, so it's taken for a name, and the total is of one can. `6 mini cans` is read. `fifteen 330ml cans` is one can too, though `six 330ml cans` goes to review. The alternative is to send all of them to review.
 - **Is `6 x 330ml (Pack of 6)` six cans or 36?** Equal counts are taken for one count stated twice, so it's six. With `Pack of 4` it's 24. `2x Cola 2 pack` is two in the same way. The alternative is `unclear_counts`, which would also catch the many titles that do repeat their count.
 - **Is `Rice.5kg` half a kilo?** A point just after a letter ends a word, as in `Net Wt.16 oz`, so it's 5 kg. The alternative is to send both to review.
@@ -29,7 +28,7 @@
 - Fluid ounces, pints, quarts and gallons are US ones, so `4 pints (2.27 L)` goes to review.
 - A capacity is read as contents, so `Storage box 32L` is 32 liters.
 - Words are English, in any case.
-- The words two to twenty, the tens up to ninety and "dozen" are read as their digits would be, spans included, just before a pack word or just after "pack of", "case of", "set of", "box of" and the like. After a plural they're read only if no word follows, so `2 boxes of six` is 12 and `2 jars of Five Spice` is 2. Elsewhere they're names. "Twin", "double", "triple" and the like are counts only beside "pack".
+- The words two to twenty, the tens up to ninety and "dozen" are read as their digits would be, spans included, just before a pack word or just after "pack of", "case of", "set of", "box of" and the like. After a plural they're read only if no word follows, so `2 boxes of six` is 12 and `2 jars of Five Spice` is 2. After "packs of" or "packets of" that nothing counts they're always read, so `330ml packs of two` goes to `loose_number`, as `packs of 2` does. Elsewhere they're names. "Twin", "double", "triple" and the like are counts only beside "pack".
 - A longer number in those places (`twenty four cans`, `half a dozen eggs`, `case of a hundred`) goes to `loose_number`.
 - Totals are weights, volumes or counts. Lengths, watts, percentages and prices are passed over.
 - A number is a model number after a word such as "model", "no." or "SKU", between "number" and a unit, after `#` or `№`, when it touches letters that aren't a unit or a pack word, or after a hyphen and up to three capitals (`XR-500L`). A size or count goes to `loose_number` if a hyphen joins it to a model number (`AB12-500G`, `No. 12-500G`), or to one or two capitals that are a unit or the like (`GM-500G`). `2G` to `5G`, with a capital, are networks.

@@ -251,7 +251,7 @@ fn Reader.read_phrase<S: Scan>(edit self, title: Title<S>, at: Size) -> Size {
   scoped.span.end
 }
 
-// Reads "twin pack" or "packs of two", and returns how far it got.
+// Reads "twin pack" or "pack of twin", and returns how far it got.
 fn Reader.read_spelled<S: Scan>(edit self, title: Title<S>, at: Size) -> Size {
   pack = title.word_after(at)
   if pack.meaning is not :pack | :containers(_) { return pack.end }

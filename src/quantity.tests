@@ -176,7 +176,6 @@ test "a pack's count may be spelled out" {
     each(
       "Gel 250ml Twin Pack",
       "Gel Twinpack 250ml",
-      "Gel 250ml packs of two",
       "Pack of two 250ml tubes",
       "Gel 250ml, two-pack",
       "Gel 250ml (Pack of Two)",
@@ -191,6 +190,7 @@ test "a pack's count may be spelled out" {
       "Cola 330ml twenty-four pack",
       "Cola 330ml pack of twenty four",
       "Two 16 oz bottles",
+      "Gel 250ml packs of two",
       "Buns 50g, 2 dozen",
     )
   ) == :review(:loose_number)

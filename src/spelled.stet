@@ -219,8 +219,8 @@ fn phrase_around<S: Scan>(title: Title<S>, number: Span) -> Span? {
     :pack | :case | :container => true
 
     // "2 jars of Five Spice" has a name where "2 boxes of six" has a count.
-    :containers(_) | :pieces(_) => (after.start == after.end or after.meaning == :times)
-      and not is_read_as_written(title, holder, number)
+    :containers(_) | :pieces(_) =>
+      after.is_empty() or after.meaning == :times or is_uncounted_packs(title, holder)
     else => false
   }
 
@@ -231,14 +231,14 @@ fn phrase_around<S: Scan>(title: Title<S>, number: Span) -> Span? {
   span
 }
 
-// The rules take "packs of two" for a count if nothing counts the packs, though not "packs of 2".
-fn is_read_as_written<S: Scan>(title: Title<S>, holder: Word, number: Span) -> Bool {
-  before = title.word_before(holder.start)
+// A number after these is never a name, so "packs of two assorted" goes as its digits do.
+fn is_uncounted_packs<S: Scan>(title: Title<S>, holder: Word) -> Bool {
+  var before = title.word_before(holder.start)
+  if before.meaning == :modifier { before = title.word_before(before.start) }
+
   is_counted = title.byte_before(before.end).is_digit()
-    or before.meaning is :modifier | :double | :spelled(_)
+    or before.meaning is :double | :spelled(_)
     or word_at(title, before.start) is not none
 
-  title.is_any(holder.span(), ["packs", "packets"])
-    and title.word_after(number.start).meaning is :spelled(_)
-    and not is_counted
+  title.is_any(holder.span(), ["packs", "packets"]) and not is_counted
 }

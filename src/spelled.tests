@@ -22,9 +22,8 @@ test "a number before a count isn't always part of it" {
   expect_answer("[Pack of twenty] Ten Spice", "20 ct")
 }
 
-// The first two are NOTES.md's open question.
 test verdict {
-  "Gel 50ml, packs of two" => "100 ml"
+  "Gel 50ml, packs of two" => "loose_number"
   "Gel 50ml, packs of 2"   => "loose_number"
   "Rolls, 2 bags of six"   => "12 ct"
 }
@@ -41,8 +40,9 @@ test "a count in words that runs into an x is multiplied, as its digits are" {
   expect verdict("Gel 50ml, pack of {each("2", "two")}{each("x3", "x 3", "×3")}") == "300 ml"
   expect verdict("Cola, case of {each("15", "fifteen")}x330ml") == "4950 ml"
 
-  // Uncounted "packs of two" isn't put in digits, so nothing multiplies it by this 3.
-  expect verdict("Gel packs of twox3") == "loose_number"
+  // Nothing counts these packs.
+  expect verdict("Gel 50ml packs of twox3") == "loose_number"
+  expect verdict("Gel packs of twox3") == "no_quantity"
 }
 
 test "packs that nothing counts have no total, in words either" {
