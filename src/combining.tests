@@ -1,4 +1,4 @@
-import ./answers { verdict }
+import ./answers { expect_answer, verdict }
 import ./phrases { Reader }
 import ./samples
 import ./scan { Masks }
@@ -95,4 +95,13 @@ test "a count of packs isn't taken for a repeat of what each holds" {
       }
     }
   }
+}
+
+test "two products of one size aren't taken for one" {
+  expect_answer("Shampoo [250ml], Conditioner [250ml]", "bundle")
+  expect_answer("Shampoo [250ml] w/ [250ml] Conditioner", "bundle")
+  expect_answer("Cola [6 x 330ml], Fanta [6 x 330ml]", "bundle")
+  expect_answer("Rice [500g], Net Wt [500g]", "500 g")
+  expect_answer("Cola [330ml] Original [24 x 330ml]", "7920 ml")
+  expect_answer("Beans [12 oz] Original [340 g]", "340 g")
 }
