@@ -105,3 +105,39 @@ test "two products of one size aren't taken for one" {
   expect_answer("Cola [330ml] Original [24 x 330ml]", "7920 ml")
   expect_answer("Beans [12 oz] Original [340 g]", "340 g")
 }
+
+type Milliliters = Int where 1 <= it <= 999
+
+fn expect_verdict(title: Str, expected: Str) { expect (title, verdict(title)) == (title, expected) }
+
+test "a size that's stated again after a name is another product's" (ml: Milliliters) {
+  (one, in_other_unit) = ("{ml}ml", "{ml / 10}.{ml % 10}cl")
+  multiplied = ["6 x {one}", "{one}*6", "2 packs of 3 × {one}", "{one} cans x 6", "({one}) x6"]
+  for name in [", Conditioner ", " (Crème) ", " B12, ", " Net Wt Refill Size "] {
+    expect_verdict("Acme {one}{name}{ml}.0 Millilitres", "bundle")
+    expect_verdict("Acme {one} ({in_other_unit}){name}{in_other_unit}, 2 tubs, {one}", "bundle")
+    expect_verdict("Acme {one}{name}6 cans of {one}", "bundle")
+    expect_verdict("Acme {one}{name}{in_other_unit}", "{ml} ml")
+    expect_verdict("Acme {in_other_unit}{name}{one} ({one})", "{ml} ml")
+    for six in multiplied {
+      expect_verdict("Acme {six}{name}{six}", "bundle")
+      expect_verdict("Acme {six}{name}{one}", "{6 * ml} ml")
+      expect_verdict("Acme {one}{name}{six}", "{6 * ml} ml")
+    }
+  }
+
+  for gap in [" ", ", Net Volume: ", " / ", " Twinpack, Size "] {
+    expect_verdict("Acme {one}{gap}{one}", "{if gap.contains("Twin") { 2 * ml } else { ml }} ml")
+  }
+}
+
+test "w/ joins just what the word with does" {
+  (before, after) = (each("250ml", "2 tubes"), each("25cl", "Conditioner 25cl", "2 sachets"))
+  for (short, long) in [("w/ ", "with "), ("W/", "with "), ("w/o ", "without "), ("w/out ", "")] {
+    for mark in [" ", " (", ", "] {
+      expect_verdict("Gel {before}{mark}{short}{after}", verdict("Gel {before}{mark}{long}{after}"))
+    }
+  }
+
+  expect_verdict("Bulbs 2 pack, {each("9W/60W", "9 W/60 W", "9W/ E27")}, 2 count", "2 ct")
+}
