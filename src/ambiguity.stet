@@ -5,11 +5,39 @@ import ./phrases { Phrase }
 import ./review { Reason }
 import ./scan { Scan }
 import ./title { Title }
+import ./units { Amount, Unit }
 
 // Fails if the phrases have a second reading. Their counts and sizes have to have a total.
 pub fn rule_out<S: Scan>(title: Title<S>, found: [Phrase]) {
+  if repeats_size_after_name(title, found) { fail Reason.bundle }
   if may_be_one_packs_total(title, found) { fail Reason.each_or_total }
 }
+
+// As in "Shampoo 250ml, Conditioner 250ml". But "330ml Original 24 x 330ml" is one product, since
+// an x multiplies just one of the two.
+fn repeats_size_after_name<S: Scan>(title: Title<S>, found: [Phrase]) -> Bool {
+  if found.count(phrase => phrase.measure is not none) < 2 { return false }
+
+  // Each size is listed once, with where it's first stated. Sizes that have a total are few.
+  var firsts = List<(Statement, Size)>(), after_last_name: Size = 0
+  for at, phrase in found {
+    if at > 0 and title.has_unknown_word(found[at - 1].span.end, phrase.span.start) {
+      after_last_name = at
+    }
+
+    size = phrase.measure else continue
+    has_x = phrases.multiplier_of(title, found, at) is not none
+    stated = Statement { amount: size.amount, unit: size.unit, has_x }
+    match firsts.first_where(first => first.0 == stated)?.1 {
+      some(first) => if first < after_last_name { return true }
+      none => firsts.push((stated, at))
+    }
+  }
+
+  false
+}
+
+data Statement { amount: Amount, unit: Unit, has_x: Bool }
 
 // As in "250g total (Pack of 2)". A size that isn't marked as the total settles it, since there's a
 // total only if that's one item's and matches.

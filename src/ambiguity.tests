@@ -25,7 +25,7 @@ test "a total stands for the package only after its outer pack, or if one item's
   for total in ["{all} total", "Total Net Wt. {all}", "{all} total weight", "Total: {all}"] {
     for outer in outer_packs(packs) + ["pack of {packs} tubes", "case of {packs} total"] {
       expect_verdict("Acme {total} ({outer})", "each_or_total")
-      expect_verdict("Acme {total}, Original, {outer}, {total}", "each_or_total")
+      expect_verdict("Acme {total}, {outer}, {total}", "each_or_total")
       expect_verdict("Acme ({outer}), {total}", "{packs * grams} g")
       expect_verdict("Acme {grams}g, {total} ({outer})", "{packs * grams} g")
       expect_verdict("Acme {total} ({outer}), {grams}g each", "{packs * grams} g")

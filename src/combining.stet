@@ -55,7 +55,9 @@ pub inline fn combine<S: Scan>(
     }
     [first, second] if not joins_products(title, first, second) => {
       match (first.count, first.measure, second.count, second.measure) {
-        (none, some(a), none, some(b)) => return totals.of_sizes(beside(a, b), beside(b, a))
+        (none, some(a), none, some(b)) if a.unit != b.unit => {
+          return totals.of_sizes(beside(a, b), beside(b, a))
+        }
         (some(count), none, none, some(size)) if size.unit != :milligram => {
           return totals.of_count_and_size(settled(title, count, size, second.span), size)
         }
@@ -291,7 +293,10 @@ fn has_joiner(gap: [u8], is_alike: Bool) -> Bool {
   var ends_with_joiner = false, start: Size = 0
   for end in 0..=gap.size {
     if end < gap.size and is_in_word(gap[end]) { continue }
-    if start < end { ends_with_joiner = is_joiner(gap[start..end]) }
+    if start < end {
+      ends_with_joiner = is_joiner(gap[start..end]) or is_short_with(gap, start)
+    }
+
     if ends_with_joiner and is_alike { return true }
     start = end + 1
   }
@@ -309,6 +314,16 @@ fn is_joiner(word: [u8]) -> Bool {
     or word == "plus".bytes
     or word == "with".bytes
     or word == "or".bytes
+}
+
+// Whether the word at `start` is "w/", but not "w/o", "w/out" or the watts of "9 W/60 W".
+fn is_short_with(gap: [u8], start: Size) -> Bool {
+  claim if result { has_sign(gap) }
+
+  rest = gap[start..].strip_prefix("w/") else return false
+  word = rest[..rest.find_where(byte => not is_in_word(byte)) else rest.size]
+  is_watts = word is ['0'..='9', ..] and gap[..start].trim_end() is [.., '0'..='9']
+  not is_watts and word is not "o" | "out"
 }
 
 // In "4 pack, each 34g", the pack counts containers as "4 tins" would.

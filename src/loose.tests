@@ -29,7 +29,8 @@ test verdict {
   "Pack of twin 16 oz"          => "907.18474 g"
   "Cola 6 pack of 12 fl oz"     => "2129.2941285 ml"
   "Cola, x12"                   => "12 ct"
-  "Cola 6 cans w/ 330ml"        => "1980 ml"
+  "Cola 6 cans w/ 330ml"        => "bundle"
+  "Cola 6 cans W 330ml"         => "1980 ml"
   "Part 2 of 50g"               => "50 g"
   "Olive OIL -500ml"            => "500 ml"
   "Pump 20LX"                   => "no_quantity"

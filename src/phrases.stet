@@ -14,7 +14,8 @@ import ./totals { Measure }
 import ./units { Amount }
 import ./usual
 
-pub data Phrase { span: Span, count: Count? = none, measure: Measure? = none }
+// `has_x` says that an x joins its count to its size, as in "6 x 330ml" but not "6 cans of 330ml".
+pub data Phrase { span: Span, count: Count? = none, measure: Measure? = none, has_x: Bool = false }
 
 // A phrase that sends the whole title to review.
 pub data Doubt { reason: Reason, span: Span }
@@ -125,7 +126,14 @@ fn multiply<S: Scan>(title: Title<S>, chain: [Term], span: Span, is_dose: Bool) 
     span,
     count: Count { number: count, level: :container },
     measure: Measure { ..size, scope: :each_item },
+    has_x: has_x_beside_size(title, chain),
   }
+}
+
+// Only an x can follow a size.
+fn has_x_beside_size<S: Scan>(title: Title<S>, chain: [Term]) -> Bool {
+  [.., before, last] = chain else return false
+  last.role is not :size(_) or before.link(title)?.is_times == true
 }
 
 // Holds a title's phrases. It's used for one title after another, to save allocations.
@@ -187,22 +195,51 @@ pub inline fn Reader.read<S: Scan>(edit self, title: Title<S>, cues: Cues, edit 
 }
 
 // Whether the title multiplies two phrases, as in "twin pack x 2", "6 x 330ml cans x 6",
-// "2 boxes of twin packs" or "case of 6 six packs". An x may be in either phrase.
+// "2 boxes of twin packs" or "case of 6 six packs".
 fn are_factors<S: Scan>(title: Title<S>, before: Span, after: Span) -> Bool {
-  var word = title.word_after(title.gap_end(before.end))
-  if word.start < after.start and word.meaning is :container | :containers(_) {
-    word = title.word_after(title.gap_end(word.end))
+  word = word_between(title, before, after)
+  is_of = word.meaning == :of and title.gap_end(word.end) >= after.start
+  is_plural_next = title.skip_spaces(before.end) == after.start
+    and title.word_before(before.end).is_empty()
+    and title.word_before(after.end).meaning is :containers(_)
+
+  is_of or is_plural_next or has_x_between(title, before, after)
+}
+
+// The x may be in either phrase.
+fn has_x_between<S: Scan>(title: Title<S>, before: Span, after: Span) -> Bool {
+  word = word_between(title, before, after)
+  if word.meaning == :times { return title.gap_end(word.end) >= after.start }
+
+  word.start == after.start
+    and (title.word_before(before.end).meaning == :times
+      or title.word_before(after.end).meaning == :times)
+}
+
+// Returns the word after a phrase, past any container.
+fn word_between<S: Scan>(title: Title<S>, before: Span, after: Span) -> Word {
+  word = title.word_after(title.gap_end(before.end))
+  is_container = word.start < after.start and word.meaning is :container | :containers(_)
+  if is_container { title.word_after(title.gap_end(word.end)) } else { word }
+}
+
+// Returns the index of the phrase whose count an x joins to the size at `at`. That's the same
+// phrase in "6 x 330ml", and a neighbor in "330ml cans x 6" or "6 x (330ml)".
+pub fn multiplier_of<S: Scan>(title: Title<S>, found: [Phrase], at: Size) -> Size? {
+  size = found[at]
+  if size.measure is none { return none }
+  if size.count is not none {
+    return if size.has_x { at } else { none }
   }
 
-  if word.meaning is :times | :of { return title.gap_end(word.end) >= after.start }
-  if word.start != after.start { return false }
+  if at > 0
+      and found[at - 1].measure is none
+      and has_x_between(title, found[at - 1].span, size.span) {
+    return at - 1
+  }
 
-  (before_last, after_last) = (title.word_before(before.end), title.word_before(after.end))
-  is_plural_next = title.skip_spaces(before.end) == after.start
-    and before_last.is_empty()
-    and after_last.meaning is :containers(_)
-
-  is_plural_next or before_last.meaning == :times or after_last.meaning == :times
+  next = try found.get(at + 1)
+  if next.measure is none and has_x_between(title, size.span, next.span) { at + 1 } else { none }
 }
 
 // Reads from the numeral at `at`, and returns how far it got.

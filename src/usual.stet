@@ -209,7 +209,8 @@ inline fn add_product<S: Scan>(edit found: List<Phrase>, title: Title<S>, first:
   span = Span { start: starts[first], end }
   if size is some(one) {
     count = Count { number, level: :container }
-    return add(edit found, Phrase { span, count, measure: Measure { ..one, scope: :each_item } })
+    of_each = Measure { ..one, scope: :each_item }
+    return add(edit found, Phrase { span, count, measure: of_each, has_x: true })
   }
 
   if not has_pack_word { return none }
