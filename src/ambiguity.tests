@@ -37,3 +37,11 @@ test "a total stands for the package only after its outer pack, or if one item's
     }
   }
 }
+
+test "a pack of six sixes isn't taken for six" {
+  expect_answer("Cola [6 x 330ml] ([Pack of 6])", "unclear_counts")
+  expect_answer("Cola [330ml x 6] ([Pack of 6])", "unclear_counts")
+  expect_answer("Cola [Pack of 6] ([6 x 330ml])", "1980 ml")
+  expect_answer("Cola [330ml] [12 cans] ([pack of 12])", "3960 ml")
+  expect_answer("Cola [6 x 330ml] ([Pack of 4])", "7920 ml")
+}
