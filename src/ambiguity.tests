@@ -45,3 +45,27 @@ test "a pack of six sixes isn't taken for six" {
   expect_answer("Cola [330ml] [12 cans] ([pack of 12])", "3960 ml")
   expect_answer("Cola [6 x 330ml] ([Pack of 4])", "7920 ml")
 }
+
+test "an outer pack after a multiplied size multiplies it or has no total" (n: Several) {
+  other = if n == 2 { 3 } else { n - 1 }
+  for inner in ["{n} x 50ml", "50ml×{n}", "{n} cans * 50ml", "1 box of {n} x 50ml"] {
+    for gap in [" (", ", Original, ", ", {n} cans, "] {
+      for outer in outer_packs(n) { expect_verdict("Acme {inner}{gap}{outer}", "unclear_counts") }
+      for outer in outer_packs(other) {
+        expect_verdict("Acme {inner}{gap}{outer}", "{50 * n * other} ml")
+      }
+    }
+
+    for repeat in ["Pack of {n} ({inner})", "{inner} ({n} pack)", "{inner}, pack of {n} cans"] {
+      expect_verdict("Acme {repeat}", "{50 * n} ml")
+    }
+  }
+
+  for apart in ["50ml cans x {n}", "1.7 oz (50ml) x{n}", "{n} x (50ml)"] {
+    expect_verdict(apart, "{50 * n} ml")
+    expect_verdict("{apart} (Pack of {n})", "unclear_counts")
+  }
+
+  expect_verdict("Acme {n} cans of 50ml (Pack of {n})", "{50 * n} ml")
+  expect_verdict("Acme 1 x 50ml (Pack of 1)", "50 ml")
+}
