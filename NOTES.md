@@ -2,7 +2,6 @@
 
 ## Open questions about the spec
 - **Should `six mini cans` be read?** The word isn't just before the pack word, so it's taken for a name, and the total is of one can. `6 mini cans` is read. `fifteen 330ml cans` is one can too, though `six 330ml cans` goes to review. The alternative is to send all of them to review.
-- **Is `6 x 330ml (Pack of 6)` six cans or 36?** Equal counts are taken for one count stated twice, so it's six. With `Pack of 4` it's 24. `2x Cola 2 pack` is two in the same way. The alternative is `unclear_counts`, which would also catch the many titles that do repeat their count.
 - **Is `Rice.5kg` half a kilo?** A point just after a letter ends a word, as in `Net Wt.16 oz`, so it's 5 kg. The alternative is to send both to review.
 - **Is the 12 of `IPA-12 cans 330ml` a count?** It's a model number, as in `WD-40 cans`, so the total is of one can. Only `IPA-12 pack` goes to review. The alternative is review before any pack word.
 - **Should other rates be passed over?** Only a slash and a unit of the table make one, so `Pump 500L/h` is 500 liters and `5mg per ml` is 5 mg.
@@ -22,7 +21,7 @@
 ## Other rules
 - The smallest units are picograms, femtoliters and items, in which US sizes with two decimals are whole.
 - Two metric sizes, or two in one US unit, are the same size only if they're equal. Any other two may differ by 3% of the larger, as in `12 oz (340 g)`. The total uses the metric one, or else the finest US unit.
-- `12 cans (pack of 12)` is one count stated twice, so it's 12. But two such phrases that the title multiplies, as in `twin pack x 2`, `(6 x 330ml) x 6` or `case of 6 six packs`, go to `unclear_counts`.
+- `12 cans (pack of 12)` is one count stated twice, so it's 12. But two such phrases that the title multiplies, as in `twin pack x 2`, `(6 x 330ml) x 6` or `case of 6 six packs`, go to `unclear_counts`. So does an outer pack above one, after an equal count that an x joins to a size, as in `6 x 330ml (Pack of 6)`. `Pack of 6 (6 x 330ml)`, `6 x 330ml (Pack of 6 cans)` and `2x Cola 2 pack` are repeats.
 - Equal sizes in one unit go to `bundle` if a word outside the table is anywhere between them, unless an x multiplies just one of them, as in `330ml Original 24 x 330ml`. An x may be `×` or `*`, and may stand past a bracket or a container (`330ml cans x 6`), but "of" isn't one.
 - Between two quantities, "w/" joins products as "with" does. "w/o" and "w/out" don't.
 - `12 oz` is a weight, even for a drink, unless the title also has a volume.

@@ -30,7 +30,7 @@ They're separated by tabs.
 | no_quantity | `Blender, model 500` |
 | conflicting_sizes | `500g 1kg`, `6 x 330ml (3 L)` |
 | conflicting_counts | `6 pack, 12 pack` |
-| unclear_counts | `2 pack, 100 count`: is that 100 or 200? |
+| unclear_counts | `2 pack, 100 count`: is that 100 or 200? `6 x 330ml (Pack of 6)`: 6 or 36? |
 | each_or_total | `80 tea bags 250g`, `Twirl 4 pack 136g`: is that the weight of one or of all? |
 | bundle | `Gel 200ml with 2 sachets`, `Shampoo 250ml, Conditioner 250ml` |
 | loose_number | `500-600g`, `12 Cola 330ml`, `twenty four cans`: a number may be part of the quantity, but nothing says how |
@@ -47,7 +47,7 @@ The units and pack words are the table in src/words.stet. NOTES.md has the rules
 - A count in words that isn't read is left out. It's read just before a pack word, or just after "pack of" and the like, so `six mini cans 150ml` and `Six Diet Cokes 150ml` each give 150 ml.
 - A number in a name is read as a count in those places. `Case of Seven Up 330ml` gives 2310 ml.
 - A plural container is taken for what "count" counts. `80 count 250g boxes` gives 20 kg.
-- An outer pack with the same count as what's in it is taken for a repeat. `6 x 330ml (Pack of 6)` gives 1980 ml.
+- An outer pack with the same count as what's in it is taken for a repeat, unless an x joins that count to a size. `6 cans 330ml (Pack of 6)` gives 1980 ml.
 - Two products of one size need a word such as "and" between them if their units differ. `Shampoo 250ml, Conditioner 25cl` gives 250 ml.
 - A number before a word that isn't in the table may be passed over. `Cola 2 shrink trays of 24 cans 330ml` gives 7920 ml, and `Pump 500L/h` gives 500 liters.
 - A code that looks like a size is read as one outside the rules in NOTES.md. `Ref ABCD-500L` and `Model (500L)` each give 500 liters.

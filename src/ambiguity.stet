@@ -10,6 +10,7 @@ import ./units { Amount, Unit }
 // Fails if the phrases have a second reading. Their counts and sizes have to have a total.
 pub fn rule_out<S: Scan>(title: Title<S>, found: [Phrase]) {
   if repeats_size_after_name(title, found) { fail Reason.bundle }
+  if repeats_multiplier(title, found) { fail Reason.unclear_counts }
   if may_be_one_packs_total(title, found) { fail Reason.each_or_total }
 }
 
@@ -38,6 +39,21 @@ fn repeats_size_after_name<S: Scan>(title: Title<S>, found: [Phrase]) -> Bool {
 }
 
 data Statement { amount: Amount, unit: Unit, has_x: Bool }
+
+// As in "6 x 330ml (Pack of 6)", which may be 36 cans. Outer packs that have a total are equal, so
+// the last stands for them all.
+fn repeats_multiplier<S: Scan>(title: Title<S>, found: [Phrase]) -> Bool {
+  last = found.find_last_where(phrase => phrase.count?.level == :outer) else return false
+  packs = found[last].count?.number
+  if packs == 1 { return false }
+
+  for at in 0..last {
+    inner = phrases.multiplier_of(title, found, at) else continue
+    if inner < last and found[inner].count?.number == packs { return true }
+  }
+
+  false
+}
 
 // As in "250g total (Pack of 2)". A size that isn't marked as the total settles it, since there's a
 // total only if that's one item's and matches.
