@@ -69,3 +69,9 @@ test "an outer pack after a multiplied size multiplies it or has no total" (n: S
   expect_verdict("Acme {n} cans of 50ml (Pack of {n})", "{50 * n} ml")
   expect_verdict("Acme 1 x 50ml (Pack of 1)", "50 ml")
 }
+
+test "a choice of sizes has no total" {
+  expect_answer("Rice [500g]/[1kg], [pack of 2]", "conflicting_sizes")
+  expect_answer("Rice [4 x 100g]/[400g]", "400 g")
+  expect_answer("Perfume [1.7 oz] / [50 ml], [pack of 2]", "100 ml")
+}
