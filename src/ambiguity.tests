@@ -75,3 +75,30 @@ test "a choice of sizes has no total" {
   expect_answer("Rice [4 x 100g]/[400g]", "400 g")
   expect_answer("Perfume [1.7 oz] / [50 ml], [pack of 2]", "100 ml")
 }
+
+test "sizes that a slash joins are one size, or marked, or in conflict" (n: Several, grams: Grams) {
+  (one, all) = ("{grams}g", "{n * grams}g")
+  for slash in ["/", " / ", "/ ", "  /", "./"] {
+    for count in ["pack of {n}", "{n} tins", "{n} pack", "{n} bags"] {
+      for choice in [[one, all], [all, one], ["{grams}000mg{slash}{one}", all]] {
+        expect_verdict("Acme {choice.join(slash)}, {count}", "conflicting_sizes")
+        expect_verdict("Acme {count}, {choice.join(slash)}", "conflicting_sizes")
+      }
+
+      for marked in [
+        [all, "{one} each"],
+        [all, "{one} (each)"],
+        [one, "{all} total"],
+        ["total weight {all}", one],
+      ] {
+        expect_verdict("Acme {count}, {marked.join(slash)}", "{n * grams} g")
+      }
+    }
+
+    expect_verdict("Acme {all}{slash}{n} x {one}", "{n * grams} g")
+    expect_verdict("Acme 12 oz{slash}355ml, {n} cans", "{355 * n} ml")
+    expect_verdict("Colgate Total 75ml{slash}{75 * n}ml, pack of {n}", "conflicting_sizes")
+  }
+
+  expect_verdict("Acme {all} ({one}), pack of {n}", "{n * grams} g")
+}
