@@ -44,7 +44,7 @@
 - A multipack is a count above one before pack, pk, packs, bars and the like, or `twin pack`. A weight beside one goes to `each_or_total` unless the title says which: by `x` or "of" between the two, by "each" or "total" beside the weight, by a plural container just after it (`12oz cans`), or by a second size that's the matching total. An `x` or "of" that only joins counts, as in `2 x 4 pack 136g`, doesn't say.
 - "Total" with a word for the weight (`Total Net Wt. 2 kg`, `2 kg total weight`) marks the package's size, across punctuation too. A bare "total" across punctuation, as in `6 cans, 2 kg (total)`, may be a brand, and goes to `each_or_total`.
 - A size that's marked as the total, before an outer pack above one, goes to `each_or_total`, unless another size gives one item's and matches. After the outer pack it's the package's. An outer pack is `pack of 2`, `case of 4`, `qty 2`, a lone `x2` or the like, and for this rule `pack of 2 tubes` too.
-- Where a title has a count and two sizes, the larger may be the total, as in `400g (4 x 100g)`. It has to match.
+- Where a title has a count and two sizes, the larger may be the total, as in `400g (4 x 100g)`. It has to match. But two sizes with only a slash and any spaces between them have to be the same size, or it's `conflicting_sizes`, unless either is marked as each item's or the total. A "total" that may be a brand isn't a mark.
 - A point or a comma can be a decimal mark. Before exactly three digits, only `1,500` for counts, mg, g and ml, and `1.500` for larger units, are read.
 - A size or count whose number is split some other way goes to `loose_number`: `1·5 kg`, `1'500 g`, `1. 5 kg`, `1, 5 kg`, `1 and 1/2 kg`, `pack of 1 000`, `pack of 4+1`.
 - The fractions 1/2, 1/4, 3/4, 1/8 and ½ are read, and so is `1 lb 8 oz`. A whole number and a fraction go to `loose_number` where the words before may own the number, as in `2-in-1 1/2 gal` or `box of 4 1/4 lb`. A size or count whose `½` touches a word or a point before it, as in `Burgers½ lb`, goes to `unclear_number`.

@@ -28,7 +28,7 @@ They're separated by tabs.
 | Reason | Example |
 |-|-|
 | no_quantity | `Blender, model 500` |
-| conflicting_sizes | `500g 1kg`, `6 x 330ml (3 L)` |
+| conflicting_sizes | `500g 1kg`, `6 x 330ml (3 L)`, `500g/1kg, pack of 2` |
 | conflicting_counts | `6 pack, 12 pack` |
 | unclear_counts | `2 pack, 100 count`: is that 100 or 200? `6 x 330ml (Pack of 6)`: 6 or 36? |
 | each_or_total | `80 tea bags 250g`, `Twirl 4 pack 136g`: is that the weight of one or of all? |

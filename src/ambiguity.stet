@@ -1,15 +1,19 @@
 // Finds titles whose counts and sizes give a total, but are written so that it may be the wrong
 // one.
+import ./combining
 import ./leads
 import ./phrases { Phrase }
 import ./review { Reason }
 import ./scan { Scan }
-import ./title { Title }
+import ./scopes
+import ./title { Span, Title }
+import ./totals { Measure }
 import ./units { Amount, Unit }
 
 // Fails if the phrases have a second reading. Their counts and sizes have to have a total.
 pub fn rule_out<S: Scan>(title: Title<S>, found: [Phrase]) {
   if repeats_size_after_name(title, found) { fail Reason.bundle }
+  if offers_choice(title, found) { fail Reason.conflicting_sizes }
   if repeats_multiplier(title, found) { fail Reason.unclear_counts }
   if may_be_one_packs_total(title, found) { fail Reason.each_or_total }
 }
@@ -39,6 +43,33 @@ fn repeats_size_after_name<S: Scan>(title: Title<S>, found: [Phrase]) -> Bool {
 }
 
 data Statement { amount: Amount, unit: Unit, has_x: Bool }
+
+// As in "500g/1kg, pack of 2", where the larger size only happens to be twice the smaller.
+fn offers_choice<S: Scan>(title: Title<S>, found: [Phrase]) -> Bool {
+  for at in 1..found.size {
+    (before, after) = (found[at - 1], found[at])
+    (some(a), some(b)) = (before.measure, after.measure) else continue
+    if is_slash_between(title, before.span, after.span)
+        and not totals.agree(combining.beside(a, b), combining.beside(b, a))
+        and not is_marked(title, a, before.span)
+        and not is_marked(title, b, after.span) {
+      return true
+    }
+  }
+
+  false
+}
+
+// The point of "oz." is part of its size.
+fn is_slash_between<S: Scan>(title: Title<S>, before: Span, after: Span) -> Bool {
+  slash = title.skip_spaces(title.past_point(before.end))
+  title.byte(slash) == '/' and title.skip_spaces(slash + 1) == after.start
+}
+
+// A "total" that may be a brand is no mark.
+fn is_marked<S: Scan>(title: Title<S>, size: Measure, span: Span) -> Bool {
+  size.scope is not :unstated | :maybe_whole or scopes.hints_at_each(title, span)
+}
 
 // As in "6 x 330ml (Pack of 6)", which may be 36 cans. Outer packs that have a total are equal, so
 // the last stands for them all.

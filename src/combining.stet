@@ -75,7 +75,7 @@ pub inline fn combine<S: Scan>(
 }
 
 // `read_ounces_as_fluid`, for one of two sizes.
-inline fn beside(size: Measure, other: Measure) -> Measure {
+pub inline fn beside(size: Measure, other: Measure) -> Measure {
   if (size.unit == :ounce) & (other.unit.kind == :volume) { as_fluid(size) } else { size }
 }
 

@@ -5,7 +5,7 @@ import ./title { Span, Title, Word }
 import ./totals { Scope }
 
 fn word_after_phrase<S: Scan>(title: Title<S>, phrase: Span) -> Word {
-  title.word_after(phrase.end + Int(title.byte(phrase.end) == '.'))
+  title.word_after(title.past_point(phrase.end))
 }
 
 // Returns the scope, and the phrase's span widened to the words that give it.

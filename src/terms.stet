@@ -55,7 +55,7 @@ fn with_fraction<S: Scan>(title: Title<S>, whole: Span, is_multiplied: Bool) -> 
 
 // Reads "1 lb 8 oz". In "1 lb 16 oz" and "0.5 lb 8 oz", the ounces restate the pounds.
 fn with_ounces<S: Scan>(title: Title<S>, pounds: Term) -> Term? {
-  start = title.skip_spaces(pounds.end + Int(title.byte(pounds.end) == '.'))
+  start = title.skip_spaces(title.past_point(pounds.end))
   is_whole = title.slice(pounds.numeral.start, pounds.numeral.end).all(byte => byte.is_digit())
   if not is_whole or not title.is_numeral_at(start) { return none }
 
@@ -195,7 +195,7 @@ fn has_symbol_after<S: Scan>(title: Title<S>, end: Size) -> Bool {
 
 // Reads the rest of "fl oz" or "fl. oz".
 fn fluid_ounces<S: Scan>(title: Title<S>, fluid: Word) -> (Role, Size) {
-  ounce = title.word_after(fluid.end + Int(title.byte(fluid.end) == '.'))
+  ounce = title.word_after(title.past_point(fluid.end))
   if ounce.meaning == :unit(:ounce) {
     (:size(:fluid_ounce), ounce.end)
   } else {
@@ -208,7 +208,7 @@ pub data Link { start: Size, is_times: Bool }
 
 // Returns the link to the next number, if one multiplies this number by it.
 pub fn Term.link<S: Scan>(self, title: Title<S>) -> Link? {
-  at = title.skip_spaces(@end + Int(title.byte(@end) == '.'))
+  at = title.skip_spaces(title.past_point(@end))
   link_size = match title.byte(at) {
     'x' | '*' => 1
     'o' if @role is :count(_) and title.byte(at + 1) == 'f' => 2

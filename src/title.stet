@@ -90,6 +90,9 @@ pub inline fn Title.skip<S: Scan>(self, from: Size, skipped: u8) -> Size {
 
 pub inline fn Title.skip_spaces<S: Scan>(self, from: Size) -> Size { @skip(from, ' ') }
 
+// Passes the point of an abbreviation that ends at `end`, if it has one.
+pub inline fn Title.past_point<S: Scan>(self, end: Size) -> Size { end + Int(@byte(end) == '.') }
+
 // These are folded to " - ". So is an em dash, which is no hyphen.
 fn starts_with_wide_hyphen(text: [u8]) -> Bool {
   text is [0xe2, 0x80, 0x90..=0x93, ..] | [0xe2, 0x88, 0x92, ..]

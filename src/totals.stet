@@ -15,7 +15,7 @@ pub data Total { amount: Amount, kind: Kind }
 const tolerance_percent = 3
 
 // Whether two amounts can be the same size, once a label has rounded one of them.
-fn agree(a: Measure, b: Measure) -> Bool {
+pub fn agree(a: Measure, b: Measure) -> Bool {
   if a.unit.kind != b.unit.kind { return false }
   if a.unit.scale == b.unit.scale { return a.amount == b.amount }
 
