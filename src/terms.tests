@@ -113,3 +113,10 @@ test "the words that make a number something other than the contents" {
     expect_of_words(listed, "Acme W 2 [50g]", "50 g")
   }
 }
+
+test "a rate isn't contents" {
+  expect_answer("Pump 500L/h", "no_quantity")
+  expect_answer("Pump 500 litres per hour", "no_quantity")
+  expect_answer("Syrup 5mg per ml, [100ml]", "100 ml")
+  expect_answer("Beans [4 tins], [400g] per tin", "1600 g")
+}
