@@ -4,7 +4,6 @@
 - **Should `six mini cans` be read?** The word isn't just before the pack word, so it's taken for a name, and the total is of one can. `6 mini cans` is read. `fifteen 330ml cans` is one can too, though `six 330ml cans` goes to review. The alternative is to send all of them to review.
 - **Is `Rice.5kg` half a kilo?** A point just after a letter ends a word, as in `Net Wt.16 oz`, so it's 5 kg. The alternative is to send both to review.
 - **Is the 12 of `IPA-12 cans 330ml` a count?** It's a model number, as in `WD-40 cans`, so the total is of one can. Only `IPA-12 pack` goes to review. The alternative is review before any pack word.
-- **Should other rates be passed over?** Only a slash and a unit of the table make one, so `Pump 500L/h` is 500 liters and `5mg per ml` is 5 mg.
 - **Should a lone CR end a line?** It doesn't, so a file with old Mac line endings is one title, and gets one row.
 
 ## Rules that must always hold
@@ -17,6 +16,7 @@
 7. If the input is UTF-8, so is the output, and every span is whole characters of its title.
 8. A count in words that's read, as below, gives the same total or reason as its digits.
 9. A "total" that may be one pack's never stands for the whole package.
+10. A rate is never contents.
 
 ## Other rules
 - The smallest units are picograms, femtoliters and items, in which US sizes with two decimals are whole.
@@ -37,6 +37,7 @@
 - Any number but a model number goes to `loose_number` before one word outside the table, "of", and a count or size, as in `2 trays of 24 cans`.
 - The N of `+ N free` or `plus N free` goes to `loose_number` anywhere after a count, whatever is free. With no count before it, it's passed over.
 - `20g protein` (under 100 g), `5mg/ml`, `per 100g` and `up to 20 kg` aren't contents. Nor are milligrams beside a count of pieces, or next to a word for pieces (`500mg tablets x 16`), which are a dose.
+- A rate is a size followed by a slash or "per", and then a unit of weight or volume, "h", "hr", "hour", "min" or "minute". Spaces may be around the slash, and all of `1 lb 8 oz per gallon` is the rate. With no space before the slash, any unit of the table makes one (`80 g/m2`, `5g/day`). `400g per tin` and `500ml / H2O` are sizes.
 - A weight is contents and not nutrition if an `x` multiplies it (`12 x 60g Protein Bars`), or if it's before "sugar free", "fat free" or "caffeine free", with a space or a hyphen.
 - Different counts are multiplied only where the title says so, by `x`, `×`, `*`, "of" or "pack of".
 - A size beside containers (`4 tins`, `Pack of 4`) is of each one, and so is a volume beside a multipack. Beside pieces (count, bags, tablets), the title has to say which, by "each", "total" or `x`. If a container is counted too, even one, "each" and `x` don't say, so `80 bags, 1 x 250g` goes to `each_or_total`.

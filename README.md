@@ -49,7 +49,8 @@ The units and pack words are the table in src/words.stet. NOTES.md has the rules
 - A plural container is taken for what "count" counts. `80 count 250g boxes` gives 20 kg.
 - An outer pack with the same count as what's in it is taken for a repeat, unless an x joins that count to a size. `6 cans 330ml (Pack of 6)` gives 1980 ml.
 - Two products of one size need a word such as "and" between them if their units differ. `Shampoo 250ml, Conditioner 25cl` gives 250 ml.
-- A number before a word that isn't in the table may be passed over. `Cola 2 shrink trays of 24 cans 330ml` gives 7920 ml, and `Pump 500L/h` gives 500 liters.
+- A number before a word that isn't in the table may be passed over. `Cola 2 shrink trays of 24 cans 330ml` gives 7920 ml.
+- A rate that isn't per unit, hour or minute is read as contents, and so is the start of a range of rates. `Pump 500L per day` gives 500 liters, `10g per 100g` gives 10 g, and `400L-500L/h` gives 400 liters.
 - A code that looks like a size is read as one outside the rules in NOTES.md. `Ref ABCD-500L` and `Model (500L)` each give 500 liters.
 - A count just before a fraction is added to it. `Burgers 4 1/4 lb` gives four and a quarter pounds.
 - A point just after a letter isn't a decimal mark. `Rice.5kg` gives 5 kg.

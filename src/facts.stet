@@ -1,6 +1,7 @@
 // Says which shortcuts fit a numeral, from the words and bytes around it. Each of those is one byte
 // here, so that a vector holds 64 numerals.
 import ./loose
+import ./terms
 import ./words { Meaning, class_count }
 
 // What a glance may show. Each is sure to be so if its bit is set, but may be so without that.
@@ -42,7 +43,7 @@ pub data Group {
 // What matters about a word, in each of its three places.
 type Before = lead | scope | pack | of | unknown
 type After = unit | other_unit | pound | small_weight | pack | pack_word | unknown
-type Next = link | scope | unit | nutrient | unknown
+type Next = link | scope | rate | nutrient | unknown
 
 // A long word may be anything.
 fn is_before(role: Before, class: words.Class) -> Bool {
@@ -80,7 +81,7 @@ fn is_next(role: Next, class: words.Class) -> Bool {
     :link => is_long or meaning is :times | :of
     :scope =>
       is_long or class == words.in_class or meaning is :each | :containers(_) | :total | :weight
-    :unit => meaning is :unit(_) | :other_unit
+    :rate => meaning is :unit(_) | :fluid | :other_unit | :per
     :nutrient => meaning == :nutrient
     :unknown => class == words.unknown_class
   }
@@ -106,6 +107,14 @@ inline fn as_next(roles: u8, role: Next) -> Bool { roles & (u8(1) << Int(role)) 
 
 inline fn is_letter(byte: u8) -> Bool { byte -% 'a' < 26 or byte > 127 }
 inline fn is_digit(byte: u8) -> Bool { byte -% '0' < 10 }
+
+// Goes by a word's first and last letters.
+inline fn may_be_time(first: u8, last: u8) -> Bool {
+  ((first == 'h') & ((last == 'h') | (last == 'r')))
+    | ((first == 'm') & ((last == 'n') | (last == 'e')))
+}
+
+expect terms.times_of_rates.all(word => may_be_time(word[0], word[word.size - 1]))
 
 // The fact's bit in its byte of the two.
 inline fn bit(fact: Fact, holds: Bool) -> u8 {
@@ -141,8 +150,8 @@ pub inline fn Group.facts(self, k: Member) -> (u8, u8) {
   is_plural = @word_first[k] == 's' and @word_last[k] == 's'    // 24s
   may_be_free = @word_first[k] == 'f' and @word_last[k] == 'e'  // +1free
 
-  is_rate = @after_word[k] == '/' and as_next(next, :unit)                    // 5mg/ml
-  goes_on = is_rate or (as_after(word, :pound) and is_digit(@next_first[k]))  // 1 lb 8 oz
+  may_be_rate = as_next(next, :rate) or may_be_time(@next_first[k], @next_last[k])  // 500L/h
+  goes_on = may_be_rate or (as_after(word, :pound) and is_digit(@next_first[k]))    // 1 lb 8 oz
   is_nutrient = as_after(word, :small_weight) and as_next(next, :nutrient)
 
   is_lone = is_plain and is_unlinked

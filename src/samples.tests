@@ -12,7 +12,7 @@ const shapes = choices(
     + "N_oz_(N_ml)|net_wt_NU|W_NU|N%|Nmm|NXL|Ns|AB-N|abN|#N|$N|model_N|SKU:_AB-NU|no._N|Ng_protein|"
     + "Ng_sugar_free|N-in-N|N|N_W|W|twin_pack|six_P|pack_of_six|Cola|Crème|"
     + "total_net_wt_NU|NU_(total)|NU_total_weight|N·NU|ABN-NU|GM-NU|(N_P)_x_N|NU_PxN|Nmg_P|P_Nmg|NP"
-    + "|N_trays_of_N_P|+_N_free|plus_Nfree"
+    + "|N_trays_of_N_P|+_N_free|plus_Nfree|NU/h|NU_/_U|N_U_per_W|N_x_NU_per_min|NU_w/_NU"
 )
 
 const numerals = choices(

@@ -60,12 +60,18 @@ fn with_ounces<S: Scan>(title: Title<S>, pounds: Term) -> Term? {
   if not is_whole or not title.is_numeral_at(start) { return none }
 
   term = simple(title, numeral_at(title, start))
-  if term.role != :size(:ounce) { return none }
+  is_in_rate =
+    title.word_after(term.numeral.end).meaning == :unit(:ounce) and is_rate(title, term.end)
+  if term.role != :size(:ounce) and not is_in_rate { return none }
 
   // Ounces that can't be read here are reported when they're read as a term of their own.
   ounces = numbers.parse(title.slice(start, term.numeral.end), :decimals) catch _ { return none }
   bottom = ounces.bottom.checked_mul(16) else return none
   if ounces.top >= bottom { return none }
+  if is_in_rate {
+    return Term { numeral: pounds.numeral, end: term.end, role: :other }
+  }
+
   Term { ..pounds, end: term.end, part: Number { ..ounces, bottom } }
 }
 
@@ -74,10 +80,15 @@ fn simple<S: Scan>(title: Title<S>, numeral: Span, is_multiplied: Bool = false) 
   (role, end): (Role, Size) = match word.meaning {
     :unit(unit) => {
       is_other = is_lookalike(title, numeral, word)
+        or is_rate(title, word.end)
         or (not is_multiplied and is_nutrition_fact(title, numeral, word))
       (if is_other { :other } else { :size(unit) }, word.end)
     }
-    :fluid => fluid_ounces(title, word)
+    :fluid => match fluid_ounces_end(title, word) {
+      some(unit_end) =>
+        (if is_rate(title, unit_end) { :other } else { :size(:fluid_ounce) }, unit_end)
+      none => (:other, word.end)
+    }
     :other_unit => (:other, word.end)
     :pack => if starts_next_count(title, word) {
       (:bare, numeral.end)
@@ -146,10 +157,27 @@ pub fn starts_next_count<S: Scan>(title: Title<S>, pack: Word) -> Bool {
 fn is_lookalike<S: Scan>(title: Title<S>, numeral: Span, unit: Word) -> Bool {
   if title.byte(unit.end).is_digit() { return unit.meaning != :unit(:pound) }  // a code: 2L3
   if title.byte(unit.end) == '/' {
-    return title.word_after(unit.end + 1).meaning is :unit(_) | :other_unit  // a rate: 5mg/ml
+    return title.word_after(unit.end + 1).meaning is :unit(_) | :other_unit  // 5mg/ml or 80 g/m2
   }
 
   title.original[numeral.start..unit.end] is ['2'..='5', 'G'] | ['2', '.', '4', 'G']  // a network
+}
+
+// The table leaves most of these out, since they mean nothing anywhere else.
+pub const times_of_rates: List<Str> = ["h", "hr", "hour", "min", "minute"]
+
+// Whether the size that ends at `end` is a rate, as in "500L/h" or "5mg per ml".
+fn is_rate<S: Scan>(title: Title<S>, end: Size) -> Bool {
+  link = title.word_after(title.past_point(end))
+  is_slash = link.is_empty() and title.byte(link.start) == '/'
+  if not is_slash and link.meaning != :per { return false }
+
+  base = title.word_after(link.end + Int(is_slash))
+  if title.byte(base.end) is '0'..='9' | '&' | '\'' | '"' { return false }  // H2O, H&M or L'Oréal
+
+  base.meaning is :unit(_)
+    or (base.meaning == :fluid and fluid_ounces_end(title, base) is not none)
+    or title.is_any(base.span(), times_of_rates)
 }
 
 // "20g protein" is nutrition, but "500g sugar" is a product.
@@ -193,14 +221,10 @@ fn has_symbol_after<S: Scan>(title: Title<S>, end: Size) -> Bool {
   }
 }
 
-// Reads the rest of "fl oz" or "fl. oz".
-fn fluid_ounces<S: Scan>(title: Title<S>, fluid: Word) -> (Role, Size) {
+// Returns where "fl oz" or "fl. oz" ends.
+fn fluid_ounces_end<S: Scan>(title: Title<S>, fluid: Word) -> Size? {
   ounce = title.word_after(title.past_point(fluid.end))
-  if ounce.meaning == :unit(:ounce) {
-    (:size(:fluid_ounce), ounce.end)
-  } else {
-    (:other, fluid.end)
-  }
+  if ounce.meaning == :unit(:ounce) { ounce.end } else { none }
 }
 
 // `start` is where the number after the link starts. `is_times` tells an x or a star from an "of".
