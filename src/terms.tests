@@ -142,3 +142,10 @@ test "a rate is passed over, however it's written and wherever it stands" {
     expect_answer("Acme [4 tins], [400g] {link.trim_chars(ascii_set(".-"))} {other}", "1600 g")
   }
 }
+
+test "a decimal point isn't dropped after a word" {
+  expect_answer("Cola.[33l]", "unclear_number")
+  expect_answer("Rice.[5kg]", "unclear_number")
+  expect_answer("Beans Net Wt.[16 oz]", "453.59237 g")
+  expect_answer("Choc.[200g]", "200 g")
+}
