@@ -1,6 +1,6 @@
 // The plain scan shares the rules and the table of words with the fast one. So these tests have
 // their own lists of words, and work out each answer without either scan.
-import ./answers { expect_answer }
+import ./answers { expect_answer, verdict }
 import ./words
 
 // Each unit's spellings, and how much two of it are.
@@ -148,4 +148,27 @@ test "a decimal point isn't dropped after a word" {
   expect_answer("Rice.[5kg]", "unclear_number")
   expect_answer("Beans Net Wt.[16 oz]", "453.59237 g")
   expect_answer("Choc.[200g]", "200 g")
+}
+
+test "digits that may be decimals are never read as a whole size" (number: u8) {
+  digits = "{1 + number % 99}"
+  for word in ["Cola", "Café", "x", "Size", "Net", "2 tins", "Newt"] {
+    for size in [
+      "{digits}l",
+      "{digits} fl oz",
+      "{digits}-lb",
+      "0{1 + number % 9}kg",
+      "{digits}g x 6",
+    ] {
+      expect (word, size, verdict("Acme {word}.{size}")[0].is_digit()) == (word, size, false)
+    }
+  }
+
+  for lead in ["Net Wt.", "WT.", "Cola. ", "Cola...", "Cola,"] {
+    expect_answer("Acme {lead}[{digits}g]", "{digits} g")
+  }
+
+  expect_answer("Acme Choc.[{100 + Int(number)}g]", "{100 + Int(number)} g")
+  expect_answer("Acme Choc.[{digits}.5g]", "{digits}.5 g")
+  expect_answer("Acme Cola.[{digits} cans]", "{digits} ct")
 }
