@@ -2,7 +2,6 @@
 
 ## Open questions about the spec
 - **Should `six mini cans` be read?** The word isn't just before the pack word, so it's taken for a name, and the total is of one can. `6 mini cans` is read. `fifteen 330ml cans` is one can too, though `six 330ml cans` goes to review. The alternative is to send all of them to review.
-- **Is `Rice.5kg` half a kilo?** A point just after a letter ends a word, as in `Net Wt.16 oz`, so it's 5 kg. The alternative is to send both to review.
 - **Is the 12 of `IPA-12 cans 330ml` a count?** It's a model number, as in `WD-40 cans`, so the total is of one can. Only `IPA-12 pack` goes to review. The alternative is review before any pack word.
 - **Should a lone CR end a line?** It doesn't, so a file with old Mac line endings is one title, and gets one row.
 
@@ -47,6 +46,7 @@
 - A size that's marked as the total, before an outer pack above one, goes to `each_or_total`, unless another size gives one item's and matches. After the outer pack it's the package's. An outer pack is `pack of 2`, `case of 4`, `qty 2`, a lone `x2` or the like, and for this rule `pack of 2 tubes` too.
 - Where a title has a count and two sizes, the larger may be the total, as in `400g (4 x 100g)`. It has to match. But two sizes with only a slash and any spaces between them have to be the same size, or it's `conflicting_sizes`, unless either is marked as each item's or the total. A "total" that may be a brand isn't a mark.
 - A point or a comma can be a decimal mark. Before exactly three digits, only `1,500` for counts, mg, g and ml, and `1.500` for larger units, are read.
+- A size of one or two digits that a point joins to a word, as in `Cola.33l`, goes to `unclear_number`, except after "wt". `Net Wt.16 oz` and `Choc.200g` are read.
 - A size or count whose number is split some other way goes to `loose_number`: `1·5 kg`, `1'500 g`, `1. 5 kg`, `1, 5 kg`, `1 and 1/2 kg`, `pack of 1 000`, `pack of 4+1`.
 - The fractions 1/2, 1/4, 3/4, 1/8 and ½ are read, and so is `1 lb 8 oz`. A whole number and a fraction go to `loose_number` where the words before may own the number, as in `2-in-1 1/2 gal` or `box of 4 1/4 lb`. A size or count whose `½` touches a word or a point before it, as in `Burgers½ lb`, goes to `unclear_number`.
 - Blank lines get a row too. CR LF endings and a leading byte-order mark are dropped. Titles may be any length.

@@ -34,7 +34,7 @@ They're separated by tabs.
 | each_or_total | `80 tea bags 250g`, `Twirl 4 pack 136g`: is that the weight of one or of all? |
 | bundle | `Gel 200ml with 2 sachets`, `Shampoo 250ml, Conditioner 250ml` |
 | loose_number | `500-600g`, `12 Cola 330ml`, `twenty four cans`: a number may be part of the quantity, but nothing says how |
-| unclear_number | `1.000 g`, `24/12 oz`, `0g` |
+| unclear_number | `1.000 g`, `24/12 oz`, `0g`, `Cola.33l` |
 | not_whole | `0.0000000000001 g` |
 | too_large | `10000 kg`: a total has to fit 63 bits, which is about 9,223 kg or liters |
 | not_utf8, no_title | A title in another encoding, or with `--ids`, a line with no tab |
@@ -53,7 +53,7 @@ The units and pack words are the table in src/words.stet. NOTES.md has the rules
 - A rate that isn't per unit, hour or minute is read as contents, and so is the start of a range of rates. `Pump 500L per day` gives 500 liters, `10g per 100g` gives 10 g, and `400L-500L/h` gives 400 liters.
 - A code that looks like a size is read as one outside the rules in NOTES.md. `Ref ABCD-500L` and `Model (500L)` each give 500 liters.
 - A count just before a fraction is added to it. `Burgers 4 1/4 lb` gives four and a quarter pounds.
-- A point just after a letter isn't a decimal mark. `Rice.5kg` gives 5 kg.
+- A point between a letter and three digits isn't a decimal mark. `Cola.750l` gives 750 liters.
 
 ## How it works
 Batches of lines are shared among all cores. SIMD code folds 8 KB at a time to lower case (src/fold.stet), and builds bit masks of its numerals, letters, line ends, model labels and number words (src/scan.stet). It then looks up the words around eight numerals at once (src/glances.stet, src/facts.stet), which settles the everyday phrases (src/usual.stet). The rules read the rest (src/phrases.stet), with counts in words written in digits first (src/spelled.stet), and src/combining.stet and src/totals.stet combine what's found.

@@ -278,11 +278,7 @@ pub fn Term.measure<S: Scan>(self, title: Title<S>, unit: Unit) -> Measure {
 
   if title.starts_inside_char(@numeral.start) { fail Reason.unclear_number }
 
-  // The point of "2x.5l" follows a letter, so it isn't in the numeral.
-  if title.byte_before(@numeral.start) == '.'
-      and title.word_before(@numeral.start).meaning == :times {
-    fail Reason.unclear_number
-  }
+  if may_be_decimals(title, @numeral) { fail Reason.unclear_number }
 
   is_small = unit is :milligram | :gram | :milliliter
   numeral = title.slice(@numeral.start, @numeral.end)
@@ -293,4 +289,15 @@ pub fn Term.measure<S: Scan>(self, title: Title<S>, unit: Unit) -> Measure {
   }
 
   Measure { amount: number.times(unit.amount), unit, scope: :unstated }
+}
+
+// The point of "2x.5l" or "Cola.33l" follows a letter, so it isn't in the numeral. That of
+// "Net Wt.16 oz" or "Choc.200g" only ends a word.
+fn may_be_decimals<S: Scan>(title: Title<S>, numeral: Span) -> Bool {
+  if title.byte_before(numeral.start) != '.' { return false }
+
+  word = title.word_before(numeral.start)
+  is_joined = not word.is_empty() and word.end + 1 == numeral.start
+  word.meaning == :times
+    or (is_joined and numeral.end - numeral.start <= 2 and not title.is_any(word.span(), ["wt"]))
 }
