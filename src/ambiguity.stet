@@ -1,6 +1,7 @@
 // Finds titles whose counts and sizes give a total, but are written so that it may be the wrong
 // one.
 import ./combining
+import ./counts { Count }
 import ./leads
 import ./phrases { Phrase }
 import ./review { Reason }
@@ -12,6 +13,32 @@ import ./units { Amount, Unit }
 
 // Fails if the phrases have a second reading. Their counts and sizes have to have a total.
 pub fn rule_out<S: Scan>(title: Title<S>, found: [Phrase]) {
+  // A total before an outer pack never stands on its own.
+  claim if succeeds {
+    every at, size in found {
+      every later in found[at + 1..] {
+        if size.measure?.scope == :whole_package
+            and later.count is some(Count { level: :outer, number, .. })
+            and number > 1 {
+          any other in found { other.measure is some(one) and one.scope != :whole_package }
+        }
+      }
+    }
+  }
+
+  // The titles that `combining.combine` has shortcuts for have no second reading.
+  claim if found.size < 2 { succeeds }
+  claim if found is [first, second] {
+    match (first.count, first.measure, second.count, second.measure) {
+      (none, some(a), none, some(b)) => if a.unit != b.unit and are_one_size(a, b) returns true {
+        succeeds
+      }
+      (some(_), none, none, some(_)) => succeeds
+      (none, some(size), some(_), none) => if size.scope != :whole_package { succeeds }
+      else => true
+    }
+  }
+
   if repeats_size_after_name(title, found) { fail Reason.bundle }
   if offers_choice(title, found) { fail Reason.conflicting_sizes }
   if repeats_multiplier(title, found) { fail Reason.unclear_counts }
@@ -21,11 +48,24 @@ pub fn rule_out<S: Scan>(title: Title<S>, found: [Phrase]) {
 // As in "Shampoo 250ml, Conditioner 250ml". But "330ml Original 24 x 330ml" is one product, since
 // an x multiplies just one of the two.
 fn repeats_size_after_name<S: Scan>(title: Title<S>, found: [Phrase]) -> Bool {
+  // One size in two units is never taken for two products.
+  claim if result {
+    any later in 0..found.size {
+      any earlier in 0..later {
+        found[earlier].measure is some(size) and found[later].measure?.unit == size.unit
+      }
+    }
+  }
+
   if found.count(phrase => phrase.measure is not none) < 2 { return false }
 
   // Each size is listed once, with where it's first stated. Sizes that have a total are few.
   var firsts = List<(Statement, Size)>(), after_last_name: Size = 0
   for at, phrase in found {
+    invariant every first in firsts {
+      first.1 < at and found[first.1].measure?.unit == first.0.unit
+    }
+
     if at > 0 and title.has_unknown_word(found[at - 1].span.end, phrase.span.start) {
       after_last_name = at
     }
@@ -50,7 +90,7 @@ fn offers_choice<S: Scan>(title: Title<S>, found: [Phrase]) -> Bool {
     (before, after) = (found[at - 1], found[at])
     (some(a), some(b)) = (before.measure, after.measure) else continue
     if is_slash_between(title, before.span, after.span)
-        and not totals.agree(combining.beside(a, b), combining.beside(b, a))
+        and not are_one_size(a, b)
         and not is_marked(title, a, before.span)
         and not is_marked(title, b, after.span) {
       return true
@@ -58,6 +98,10 @@ fn offers_choice<S: Scan>(title: Title<S>, found: [Phrase]) -> Bool {
   }
 
   false
+}
+
+fn are_one_size(a: Measure, b: Measure) -> Bool {
+  totals.agree(combining.beside(a, b), combining.beside(b, a))
 }
 
 // The point of "oz." is part of its size.

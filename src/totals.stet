@@ -145,7 +145,17 @@ pub fn total(stated_counts: [Count], measures: [Measure]) -> Total {
     }
   }
 
-  // Nor is a lone size multiplied if it may be the total, or is beside pieces and isn't marked.
+  // If any other size is beside it, then one item's size is stated, and bears it out.
+  claim if succeeds and measures.any(size => size.scope != :whole_package) {
+    if measures.any(size => size.scope == :whole_package) {
+      any one in measures {
+        one.scope != :whole_package
+          and within_3_percent(result.amount, one.amount * counts.items(stated_counts).number)
+      }
+    }
+  }
+
+  // A lone size isn't multiplied if it may be the total, or is beside pieces and isn't marked.
   claim if succeeds and measures is [size] and result.amount != size.amount {
     size.scope != :maybe_whole
   }
