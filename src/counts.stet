@@ -11,12 +11,12 @@ pub type Level =
   | overall    // 200 count total, which only confirms the others.
 
 // A multipack is "4 pack" or "12 bars". Sellers put the weight of one item or of all beside it.
-// "80 bags" names its pieces, and "80 count" and "box of 80" don't.
 pub data Count {
   number: Amount,
   level: Level,
   is_multipack: Bool = false,
-  names_pieces: Bool = false,
+  names_pieces: Bool = false,  // "80 bags" does, and "80 count" and "box of 80" don't.
+  has_x: Bool = false,  // An x joins it to a size, as in "6 x 330ml" but not "6 cans of 330ml".
 }
 
 pub type Contents = containers | pieces | packs_of_pieces

@@ -168,7 +168,7 @@ pub fn lost_count<S: Scan>(title: Title<S>, numbers: [Span], found: [Phrase]) ->
 }
 
 // As in "+ 1 free", "plus 1 free" or "+1free".
-pub fn is_free<S: Scan>(title: Title<S>, number: Span) -> Bool {
+fn is_free<S: Scan>(title: Title<S>, number: Span) -> Bool {
   if not title.is_any(title.word_after(number.end).span(), ["free"]) { return false }
 
   before = title.word_before(number.start)

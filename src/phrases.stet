@@ -14,8 +14,7 @@ import ./totals { Measure }
 import ./units { Amount }
 import ./usual
 
-// `has_x` says that an x joins its count to its size, as in "6 x 330ml" but not "6 cans of 330ml".
-pub data Phrase { span: Span, count: Count? = none, measure: Measure? = none, has_x: Bool = false }
+pub data Phrase { span: Span, count: Count? = none, measure: Measure? = none }
 
 // A phrase that sends the whole title to review.
 pub data Doubt { reason: Reason, span: Span }
@@ -124,9 +123,8 @@ fn multiply<S: Scan>(title: Title<S>, chain: [Term], span: Span, is_dose: Bool) 
     else return Phrase { span, count: Count { number: count, level, is_multipack, names_pieces } }
   Phrase {
     span,
-    count: Count { number: count, level: :container },
+    count: Count { number: count, level: :container, has_x: has_x_beside_size(title, chain) },
     measure: Measure { ..size, scope: :each_item },
-    has_x: has_x_beside_size(title, chain),
   }
 }
 
@@ -228,8 +226,8 @@ fn word_between<S: Scan>(title: Title<S>, before: Span, after: Span) -> Word {
 pub fn multiplier_of<S: Scan>(title: Title<S>, found: [Phrase], at: Size) -> Size? {
   size = found[at]
   if size.measure is none { return none }
-  if size.count is not none {
-    return if size.has_x { at } else { none }
+  if size.count is some(count) {
+    return if count.has_x { at } else { none }
   }
 
   if at > 0
@@ -258,7 +256,7 @@ fn Reader.read_phrase<S: Scan>(edit self, title: Title<S>, at: Size) -> Size {
 
   last = @chain[@chain.size - 1]
   if last.role == :bare { @unclaimed.push(Span { ..last.numeral, end: last.end }) }
-  if last.role == :other and loose.is_free(title, last.numeral) { @unclaimed.push(last.numeral) }
+  if title.slice(last.numeral.end, last.end) is "free" { @unclaimed.push(last.numeral) }  // +1free
 
   // An x after a bare number, or the words before it, can make it a count.
   if @chain is [Term { role: :bare, .. }]

@@ -208,9 +208,8 @@ inline fn add_product<S: Scan>(edit found: List<Phrase>, title: Title<S>, first:
 
   span = Span { start: starts[first], end }
   if size is some(one) {
-    count = Count { number, level: :container }
-    of_each = Measure { ..one, scope: :each_item }
-    return add(edit found, Phrase { span, count, measure: of_each, has_x: true })
+    count = Count { number, level: :container, has_x: true }
+    return add(edit found, Phrase { span, count, measure: Measure { ..one, scope: :each_item } })
   }
 
   if not has_pack_word { return none }
