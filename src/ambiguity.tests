@@ -85,6 +85,11 @@ test "sizes that a slash joins are one size, or marked, or in conflict" (n: Seve
         expect_verdict("Acme {count}, {choice.join(slash)}", "conflicting_sizes")
       }
 
+      // The larger size can't be both one item's and the total.
+      for hint in ["(each)", "tins of beans"] {
+        expect_verdict("Acme {count}, {one}{slash}{all} {hint}", "conflicting_sizes")
+      }
+
       for marked in [
         [all, "{one} each"],
         [all, "{one} (each)"],
