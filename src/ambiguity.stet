@@ -91,8 +91,8 @@ fn offers_choice<S: Scan>(title: Title<S>, found: [Phrase]) -> Bool {
     (some(a), some(b)) = (before.measure, after.measure) else continue
     if is_slash_between(title, before.span, after.span)
         and not are_one_size(a, b)
-        and not is_marked(title, a, before.span)
-        and not is_marked(title, b, after.span) {
+        and not is_marked(title, a, before.span, b)
+        and not is_marked(title, b, after.span, a) {
       return true
     }
   }
@@ -110,9 +110,11 @@ fn is_slash_between<S: Scan>(title: Title<S>, before: Span, after: Span) -> Bool
   title.byte(slash) == '/' and title.skip_spaces(slash + 1) == after.start
 }
 
-// A "total" that may be a brand is no mark.
-fn is_marked<S: Scan>(title: Title<S>, size: Measure, span: Span) -> Bool {
-  size.scope is not :unstated | :maybe_whole or scopes.hints_at_each(title, span)
+// A "total" that may be a brand is no mark. Nor is a hint at each item on the larger size, since
+// that one is taken for the total.
+fn is_marked<S: Scan>(title: Title<S>, size: Measure, span: Span, other: Measure) -> Bool {
+  size.scope is not :unstated | :maybe_whole
+    or (size.amount < other.amount and scopes.hints_at_each(title, span))
 }
 
 // As in "6 x 330ml (Pack of 6)", which may be 36 cans. Outer packs that have a total are equal, so
