@@ -91,5 +91,11 @@ check("long titles", lambda: [
     ("ten " * MANY + ", " + "1 dozen # " * MANY + "sku " + "six-" * MANY, "\t\tno_quantity"),
     ("sku" * 4 * MANY + " " + "xsixpack" * 2 * MANY + " " + "1" * 8 * MANY + " dozen eggs", "\t\tloose_number"),
     ("#a" * 4 * MANY + " 5g", "5000000000000\tpg\t"),
+    ("1 x 5g, Cola 1 x 5g, " + "5g/" * MANY + "pack of 2", "\t\tbundle"),
+    ("1g/" * MANY + "2g, pack of 2", "\t\tconflicting_sizes"),
+    ("2 x 1g, " * MANY + "pack of 2, " * MANY, "\t\tunclear_counts"),
+    ("2g total, " * MANY + "2 tins, " * MANY + "case of 2", "\t\teach_or_total"),
+    ("1g + 1 free 1 a of " * MANY + "1g", "\t\tloose_number"),
+    ("1 fl oz per fl oz, " * MANY + "5g" + " 9 w/9w" * MANY + " 1 ct", "5000000000000\tpg\t"),
     ("9" * MANY + "g", "\t\ttoo_large"),
 ])
