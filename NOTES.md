@@ -1,9 +1,10 @@
 # Notes
 
 ## Open questions about the spec
-- **Should `six mini cans` be read?** The word isn't just before the pack word, so it's taken for a name, and the total is of one can. `6 mini cans` is read. `fifteen 330ml cans` is one can too, though `six 330ml cans` goes to review. The alternative is to send all of them to review.
-- **Is the 12 of `IPA-12 cans 330ml` a count?** It's a model number, as in `WD-40 cans`, so the total is of one can. Only `IPA-12 pack` goes to review. The alternative is review before any pack word.
-- **Should a lone CR end a line?** It doesn't, so a file with old Mac line endings is one title, and gets one row.
+- **Is the total of `Colgate Total Net Wt 6 oz, 2 pack` one tube's?** `2 pack` and `twin pack` aren't outer packs, so it's the package's, as in `136g total, 4 pack`. The alternative is `each_or_total`.
+- **Are `10g per 100g`, `500L per day` and the 400L of `400L-500L/h` rates?** They're outside the rule for rates below, so they're contents. The alternative is to pass over them too.
+- **Should `80 ct, packs of 2` go to review?** With no size in the title the 2 is passed over, so it's 80, and now `packs of two` is too. The alternative is `loose_number`.
+- **Is the "w/" of `80 ct, pack of 2 w/ aloe` "with"?** Just after a number it's still watts, so the 2 is lost and the total is 80. Beside a size it goes to `loose_number`. The alternative is "with" there too, which misreads `Bulb 60 W/ E27`.
 
 ## Rules that must always hold
 1. A total is exact. It's never rounded, and never wraps around.
@@ -27,10 +28,10 @@
 - Fluid ounces, pints, quarts and gallons are US ones, so `4 pints (2.27 L)` goes to review.
 - A capacity is read as contents, so `Storage box 32L` is 32 liters.
 - Words are English, in any case.
-- The words two to twenty, the tens up to ninety and "dozen" are read as their digits would be, spans included, just before a pack word or just after "pack of", "case of", "set of", "box of" and the like. After a plural they're read only if no word follows, so `2 boxes of six` is 12 and `2 jars of Five Spice` is 2. After "packs of" or "packets of" that nothing counts they're always read, so `330ml packs of two` goes to `loose_number`, as `packs of 2` does. Elsewhere they're names. "Twin", "double", "triple" and the like are counts only beside "pack".
+- The words two to twenty, the tens up to ninety and "dozen" are read as their digits would be, spans included, just before a pack word or just after "pack of", "case of", "set of", "box of" and the like. After a plural they're read only if no word follows, so `2 boxes of six` is 12 and `2 jars of Five Spice` is 2. After "packs of" or "packets of" that nothing counts they're always read, so `330ml packs of two` goes to `loose_number`, as `packs of 2` does. Elsewhere they're names, so `six mini cans` and `fifteen 330ml cans` are one can, though `six 330ml cans` goes to review. "Twin", "double", "triple" and the like are counts only beside "pack".
 - A longer number in those places (`twenty four cans`, `half a dozen eggs`, `case of a hundred`) goes to `loose_number`.
 - Totals are weights, volumes or counts. Lengths, watts, percentages and prices are passed over.
-- A number is a model number after a word such as "model", "no." or "SKU", between "number" and a unit, after `#` or `№`, when it touches letters that aren't a unit or a pack word, or after a hyphen and up to three capitals (`XR-500L`). A size or count goes to `loose_number` if a hyphen joins it to a model number (`AB12-500G`, `No. 12-500G`), or to one or two capitals that are a unit or the like (`GM-500G`). `2G` to `5G`, with a capital, are networks.
+- A number is a model number after a word such as "model", "no." or "SKU", between "number" and a unit, after `#` or `№`, when it touches letters that aren't a unit or a pack word, or after a hyphen and up to three capitals (`XR-500L`). A size or count goes to `loose_number` if a hyphen joins it to a model number (`AB12-500G`, `No. 12-500G`), or to one or two capitals that are a unit or the like (`GM-500G`). The 12 of `IPA-12 cans` is a model number, as in `WD-40 cans`, and only `IPA-12 pack` goes to review. `2G` to `5G`, with a capital, are networks.
 - After "model", "SKU", "MPN" or `#`, with or without "number", "no." or a colon, the whole code is a model number: its letters and digits, and any hyphens, slashes, underscores or points between them. Any of those or `=` may join it to the label, and so may a spaced dash, except just after "model" (`New Model - 750ml`). A space ends it, and quantities after it count. A unit or pack word isn't a code by itself (`Model Twin Pack`), and `Model 12 pack` goes to review.
 - Any other number with no unit or pack word is passed over, unless it stands where a count might. So `Heinz 57 Sauce 500ml` has a total, and `7 Up 330ml` goes to review. So do `24btl`, `24's` and `can * 24` beside a size, and `10k pcs` and `x 2 dozen` anywhere. A K is part of a name only before "cups" or "pods".
 - Any number but a model number goes to `loose_number` before one word outside the table, "of", and a count or size, as in `2 trays of 24 cans`.
@@ -49,4 +50,4 @@
 - A size of one or two digits that a point joins to a word, as in `Cola.33l`, goes to `unclear_number`, except after "wt". `Net Wt.16 oz` and `Choc.200g` are read.
 - A size or count whose number is split some other way goes to `loose_number`: `1·5 kg`, `1'500 g`, `1. 5 kg`, `1, 5 kg`, `1 and 1/2 kg`, `pack of 1 000`, `pack of 4+1`.
 - The fractions 1/2, 1/4, 3/4, 1/8 and ½ are read, and so is `1 lb 8 oz`. A whole number and a fraction go to `loose_number` where the words before may own the number, as in `2-in-1 1/2 gal` or `box of 4 1/4 lb`. A size or count whose `½` touches a word or a point before it, as in `Burgers½ lb`, goes to `unclear_number`.
-- Blank lines get a row too. CR LF endings and a leading byte-order mark are dropped. Titles may be any length.
+- Blank lines get a row too. CR LF endings and a leading byte-order mark are dropped. A lone CR doesn't end a line. Titles may be any length.

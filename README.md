@@ -44,19 +44,22 @@ The units and pack words are the table in src/words.stet. NOTES.md has the rules
 ## When a total can still be wrong
 - A capacity is read as contents. `Storage box 32L` gives 32 liters.
 - A drink's lone "oz" is read as a weight. `Cola 12 oz` gives about 340 g, and not 355 ml.
-- A count in words that isn't read is left out. It's read just before a pack word, or just after "pack of" and the like, so `six mini cans 150ml` and `Six Diet Cokes 150ml` each give 150 ml.
+- A count in words that isn't read is left out. It's read just before a pack word, or just after "pack of" and the like, so `six mini cans 150ml` and `Six Diet Cokes 150ml` each give 150 ml, and `fifteen 330ml cans` gives 330 ml.
 - A number in a name is read as a count in those places. `Case of Seven Up 330ml` gives 2310 ml.
+- A count after a few capitals and a hyphen is taken for a model number. `IPA-12 cans 330ml` gives 330 ml.
 - A plural container is taken for what "count" counts. `80 count 250g boxes` gives 20 kg.
 - An outer pack with the same count as what's in it is taken for a repeat, unless an x joins that count to a size. `6 cans 330ml (Pack of 6)` gives 1980 ml.
+- A "total" before `2 pack` or the like is the whole package's. `Colgate Total Net Wt 6 oz, 2 pack` gives one tube.
 - Two products of one size need a word such as "and" between them if their units differ. `Shampoo 250ml, Conditioner 25cl` gives 250 ml.
-- A number before a word that isn't in the table may be passed over. `Cola 2 shrink trays of 24 cans 330ml` gives 7920 ml.
+- A number before a word that isn't in the table may be passed over. `Cola 2 shrink trays of 24 cans 330ml` gives 7920 ml, and `4 tins + 1 tin free` gives 4.
 - A rate that isn't per unit, hour or minute is read as contents, and so is the start of a range of rates. `Pump 500L per day` gives 500 liters, `10g per 100g` gives 10 g, and `400L-500L/h` gives 400 liters.
 - A code that looks like a size is read as one outside the rules in NOTES.md. `Ref ABCD-500L` and `Model (500L)` each give 500 liters.
 - A count just before a fraction is added to it. `Burgers 4 1/4 lb` gives four and a quarter pounds.
 - A point between a letter and three digits isn't a decimal mark. `Cola.750l` gives 750 liters.
+- A lone CR doesn't end a line. A file whose lines end in one is a single title, and gets one row.
 
 ## How it works
-Batches of lines are shared among all cores. SIMD code folds 8 KB at a time to lower case (src/fold.stet), and builds bit masks of its numerals, letters, line ends, model labels and number words (src/scan.stet). It then looks up the words around eight numerals at once (src/glances.stet, src/facts.stet), which settles the everyday phrases (src/usual.stet). The rules read the rest (src/phrases.stet), with counts in words written in digits first (src/spelled.stet), and src/combining.stet and src/totals.stet combine what's found.
+Batches of lines are shared among all cores. SIMD code folds 8 KB at a time to lower case (src/fold.stet), and builds bit masks of its numerals, letters, line ends, model labels and number words (src/scan.stet). It then looks up the words around eight numerals at once (src/glances.stet, src/facts.stet), which settles the everyday phrases (src/usual.stet). The rules read the rest (src/phrases.stet), with counts in words written in digits first (src/spelled.stet), and src/combining.stet and src/totals.stet combine what's found. src/ambiguity.stet then refuses a total if the title has a second reading.
 
 On four cores with AVX-512, twenty million titles from bench/catalog.py (1.2 GB) take about 1.5 s and 10 MB of memory, or about 1.9 s with only AVX2.
 
@@ -75,15 +78,16 @@ The proofs are about calls that return. Indexes and other arithmetic are checked
 - Every count and size is used as it was read, except that milligrams beside a count of pieces are dropped as a dose, and ounces beside a volume become as many fluid ounces.
 - A total of weight or volume is exactly one of those sizes, alone or times the number of items. Sizes are never added together.
 - Every size, alone or times the items, is of the total's kind and within 3% of it. A size marked as being of each item is multiplied, and the total is within 3% of any that's marked as the package's.
-- A title's only size isn't multiplied if a "total" may belong to it, or if it's unmarked and the only count is of pieces. Nor is it multiplied by the pieces in a counted container, if there are more of them than containers. Finding those marks is only tested.
+- A size that's marked as the total, before an outer pack above one, gives a total only if another size, times the items, is within 3% of it. Finding the mark and the outer pack, and the rule for `pack of 2 tubes`, are only tested.
+- A title's only size isn't multiplied if a "total" may belong to it, or if it's unmarked and the only count is of pieces. If that count names its pieces, as `80 bags` does, a plural container is no mark. Nor is it multiplied by the pieces in a counted container, if there are more of them than containers. Finding those marks is only tested.
 - A multipack gets a weight only if a size is marked as of each item or of the package, or if both the total and one item's weight are stated. Telling a multipack and those marks from the words is only tested.
 - The shortcuts for up to two phrases, and the choice of one, give the same total or reason and the same phrases as the general rule.
 
-Two more are proved if the title isn't a bundle, and any ounces beside a volume convert exactly. Which words make a bundle is only tested.
+Two more are proved if the title isn't a bundle, has no second reading, and any ounces beside a volume convert exactly. Which words make a bundle is only tested, and so are the second readings of `250ml, Conditioner 250ml`, `500g/1kg` and `6 x 330ml (Pack of 6)`.
 - With no counts, there's a total just when all the sizes agree.
 - One count of containers and one size of each always give their product, if it fits. But beside a multipack, one weight that isn't marked goes to `each_or_total`.
 
-**Only tested:** finding the numerals and words, passing a numeral's bytes to the quick reader, the rules and shortcuts that make phrases of them (the halves of `1 lb 8 oz` too), the units' values, and the output.
+**Only tested:** finding the numerals and words, passing a numeral's bytes to the quick reader, the rules and shortcuts that make phrases of them (the halves of `1 lb 8 oz`, rates and loose numbers too), the units' values, and the output.
 - The masks, and whole rows, are compared with a plain scan, on examples and on generated titles that span many pieces. It takes no shortcuts, and has its own symbol table and word lookup.
 - The plain scan shares the reading rules and the table of words. So those are checked against answers written by hand, and against titles written from generated packages, spans included.
 - The built program's totals for three million titles are checked against exact fractions.
