@@ -47,6 +47,12 @@ pub fn read<S: Scan>(title: Title<S>, at: Size, code_end: Size) -> Lead {
   Lead { start: if cue is :count(_) | :maybe_times { word.start } else { at }, cue }
 }
 
+// Returns the "packs" of "packs of 2", or whichever word is in its place.
+pub fn holder_before<S: Scan>(title: Title<S>, at: Size) -> Word? {
+  of = title.word_before(at)
+  if of.meaning == :of { title.word_before(of.start) } else { none }
+}
+
 // "Part Number 500L" has a code, but "Number: 6 cans" may have a count.
 fn is_numbered_code<S: Scan>(title: Title<S>, label: Word, at: Size) -> Bool {
   title.is_any(label.span(), ["number"])

@@ -49,6 +49,12 @@ pub fn risk<S: Scan>(title: Title<S>, lead: Lead, chain: [Term], last_end: Size?
   risk_of_bare(title, first.numeral, last_end)
 }
 
+// Whether the number at `at` follows "packs of", and no quantity has counted those packs.
+pub fn is_in_uncounted_packs<S: Scan>(title: Title<S>, at: Size, last_end: Size?) -> Bool {
+  holder = leads.holder_before(title, at) else return false
+  holder.start >= (last_end else 0) and title.is_any(holder.span(), ["packs"])
+}
+
 // Whether a byte may be a decimal mark or a separator that the scan doesn't take for one. Most
 // symbols outside ASCII are folded to question marks.
 pub inline fn may_split(byte: u8) -> Bool {

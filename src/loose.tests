@@ -225,3 +225,28 @@ test "free ones anywhere after a count are loose, and anywhere else they're a gi
     expect verdict("Acme 4 tins 50g {other.replace("N", "{n}")}") == "200 g"
   }
 }
+
+test "packs that nothing counts aren't left out of a count" {
+  expect_answer("Wipes 80 ct, packs of [2]", "loose_number")
+  expect_answer("Wipes 80 ct, packs of [two]", "loose_number")
+  expect_answer("12 Wipes, packs of [2], packs of 3 (80 ct)", "loose_number")
+  expect_answer("[12] Gel, packs of 2 (50ml)", "loose_number")
+
+  expect_answer("Wipes, packs of 2", "no_quantity")
+  expect_answer("Wipes [3 packs of 2]", "6 ct")
+  expect_answer("Wipes [twin packs] of 6", "2 ct")
+  expect_answer("Wipes [80 ct], {each("crate", "packets", "backpacks")} of 2", "80 ct")
+}
+
+test "uncounted packs are loose beside a count just when they are beside a size" (n: Several) {
+  for number in ["{n}", "{n}0", "{n}000", "1", "{n}x3", "{n} assorted", "{n}cm", "fifteen"] {
+    for place in ["Acme Q, packs of N", "Acme Q Mini Packs-of-N", "Packs of N, Acme Q"] {
+      title = place.replace("N", number)
+      is_loose = verdict(title.replace("Q", "50ml")) == "loose_number"
+      for count in ["80 ct", "(Pack of 80)", "2 x 40 bags"] {
+        expect (title, verdict(title.replace("Q", count)))
+          == (title, if is_loose { "loose_number" } else { "80 ct" })
+      }
+    }
+  }
+}

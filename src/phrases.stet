@@ -140,6 +140,7 @@ pub type Reader {
   chain: List<Term> = [],
   unclaimed: List<Span> = [],  // the numbers that have no unit or pack word after them
   suspect: Span? = none,       // the first number that's in doubt if the title has a size
+  loose_packs: Span? = none,   // the first of those that's in doubt beside a count too
   code_end: Size = 0,          // where the last labeled model number ended
 }
 
@@ -149,6 +150,7 @@ pub inline fn Reader.read<S: Scan>(edit self, title: Title<S>, cues: Cues, edit 
   @found.clear()
   @unclaimed.clear()
   @suspect = none
+  @loose_packs = none
   @code_end = title.start
   starts = cursor.numeral_starts
   var cue = cues.first, end = title.start
@@ -172,8 +174,10 @@ pub inline fn Reader.read<S: Scan>(edit self, title: Title<S>, cues: Cues, edit 
     }
   }
 
-  if @suspect is some(span) and @found.any(phrase => phrase.measure is not none) {
-    fail Doubt { reason: :loose_number, span }
+  if @suspect is some(first) and not @found.is_empty() {
+    has_size = @found.any(phrase => phrase.measure is not none)
+    if has_size { fail Doubt { reason: :loose_number, span: first } }
+    if @loose_packs is some(span) { fail Doubt { reason: :loose_number, span } }
   }
 
   // Equal counts are later taken for one count stated twice.
@@ -268,7 +272,12 @@ fn Reader.read_phrase<S: Scan>(edit self, title: Title<S>, at: Size) -> Size {
 
   match loose.risk(title, lead, @chain, @found.last()?.span.end) {
     :harmless => {}
-    :beside_a_size => @suspect = @suspect else span
+    :beside_a_size => {
+      @suspect = @suspect else span
+      if loose.is_in_uncounted_packs(title, at, @found.last()?.span.end) {
+        @loose_packs = @loose_packs else span
+      }
+    }
     :always => fail Doubt { reason: :loose_number, span }
   }
 
