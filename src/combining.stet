@@ -317,7 +317,7 @@ fn is_joiner(word: [u8]) -> Bool {
 }
 
 // Whether the word at `start` is "w/", but not "w/o", "w/out" or the watts of "9 W/60 W".
-fn is_short_with(gap: [u8], start: Size) -> Bool {
+pub fn is_short_with(gap: [u8], start: Size) -> Bool {
   claim if result { has_sign(gap) }
 
   rest = gap[start..].strip_prefix("w/") else return false

@@ -53,6 +53,11 @@ pub fn holder_before<S: Scan>(title: Title<S>, at: Size) -> Word? {
   if of.meaning == :of { title.word_before(of.start) } else { none }
 }
 
+// As in "2 packs of 6", or "boxes of 6". Where the word is singular, the cue is a count.
+pub fn is_after_packs_of<S: Scan>(title: Title<S>, at: Size) -> Bool {
+  holder_before(title, at)?.meaning is some(:containers(_) | :pieces(_))
+}
+
 // "Part Number 500L" has a code, but "Number: 6 cans" may have a count.
 fn is_numbered_code<S: Scan>(title: Title<S>, label: Word, at: Size) -> Bool {
   title.is_any(label.span(), ["number"])

@@ -1,7 +1,8 @@
 // Finds the phrases of a title that state a quantity, such as "2 x 6 cans" and "330ml".
 import ./codes
+import ./combining
 import ./counts { Count, Level }
-import ./leads
+import ./leads { Lead }
 import ./loose
 import ./numbers
 import ./numerals
@@ -20,15 +21,27 @@ pub data Phrase { span: Span, count: Count? = none, measure: Measure? = none }
 pub data Doubt { reason: Reason, span: Span }
 
 // Reads the terms that are multiplied together from `start` on.
-fn read_chain<S: Scan>(title: Title<S>, start: Size, edit chain: List<Term>) {
+fn read_chain<S: Scan>(title: Title<S>, lead: Lead, start: Size, edit chain: List<Term>) {
   chain.clear()
   var at = start, is_multiplied = false
   loop {
-    term = terms.read(title, at, is_multiplied)
+    var term = terms.read(title, at, is_multiplied)
+    if term.role == :other
+        and is_before_with(title, term.numeral)
+        and ((at == start and lead.cue is :count(_)) or leads.is_after_packs_of(title, at)) {
+      term = Term { numeral: term.numeral, end: term.numeral.end, role: :bare }
+    }
+
     chain.push(term)
     link = term.link(title) else return
     (at, is_multiplied) = (link.start, link.is_times and term.role is :bare | :count(_))
   }
+}
+
+// The "w/" of "pack of 2 w/ aloe" isn't watts. One that touches its number, as in "60W/", is.
+fn is_before_with<S: Scan>(title: Title<S>, numeral: Span) -> Bool {
+  word = title.word_after(numeral.end)
+  word.start > numeral.end and combining.is_short_with(title.slice(word.start, title.end), 0)
 }
 
 fn innermost(a: Level, b: Level) -> Level {
@@ -249,7 +262,7 @@ fn Reader.read_phrase<S: Scan>(edit self, title: Title<S>, at: Size) -> Size {
   lead = leads.read(title, at, @code_end)
   if lead.cue == :model { return pass_model_number(title, at) }
 
-  read_chain(title, at, edit @chain)
+  read_chain(title, lead, at, edit @chain)
   var span = Span { start: at, end: @chain[@chain.size - 1].end }
   if lead.cue == :limit and @chain is [Term { role: :size(_), .. }] { return span.end }
 
