@@ -1,10 +1,11 @@
-// pack-sizes [--ids] [FILE]
+// pack-sizes [--ids] [--prices] [FILE]
 //
 // Reads batches of lines, works on them on every core, and prints their rows in order.
 import cli
 import cores
 import io
 import system
+import ./bases { Bases }
 import ./batches { Batcher }
 import ./rows { Batch }
 
@@ -12,7 +13,8 @@ import ./rows { Batch }
 // Prints a tab-separated row for each, with its total or a reason for review.
 data Options {
   file: cli.FileOrDash?,
-  ids: Bool,  // each line is an id, a tab and a title
+  ids: Bool,     // each line is an id, a tab and a title
+  prices: Bool,  // a price and a tab come before each title, and rows get unit prices
 }
 
 Options is cli.Cli { file as "FILE" }
@@ -38,13 +40,14 @@ fn write(bytes: [u8]) {
 
 fn run(options: Options) {
   file = io.reader_or_stdin(options.file?.path()) catch e { fail Failure.read_failed("{e}") }
-  write(rows.header)
+  bases: Bases? = if options.prices { Bases.new() } else { none }
+  write(if options.prices { rows.priced_header } else { rows.header })
   _ = cores.fold_stream(
     Input { file, batcher: Batcher.new(options.ids) },
     Input.next,
     :in_order,
     0,
-    batch => rows.rows(batch),
+    batch => rows.rows(batch, bases),
     (edit _, take output) => write(output),
   )
 }

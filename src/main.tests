@@ -40,3 +40,101 @@ test "input that can't be read, and output that's lost, have their own exit code
     expect process.wait_for_exit(1m) == 3
   })
 }
+
+fn expect_priced(args: Str, input: Str, expected: Str) {
+  header = "id\ttotal\tunit\treadable\treview\tspans\tunit_price\tper\tprice_note\n"
+  with_tool(() => {
+    expect run_command(args, input: input) == CommandResult { stdout: "{header}{expected}" }
+  })
+}
+
+test "--prices adds a unit price to each row" with scenarios {
+  input = """
+    7.92\t2 x 6 cans, 330ml, model 500
+    1.29\tBeans 12 oz (340 g)
+    4.99\tCereal 18 oz
+    21.49\tLaundry Pods 81 count
+    3 for 10.00\tRice 500g
+    2.50\tRice 500g 1kg
+    12\toz Tumbler
+
+    """
+
+  expect_priced("--prices", input, """
+    1\t3960000000000000\tfL\t3960 ml\t\t0-10=2 x 6 cans;12-17=330ml\t2.0000\tl\t
+    2\t340000000000000\tpg\t340 g\t\t6-11=12 oz;13-18=340 g\t3.7941\tkg\t
+    3\t510291416250000\tpg\t510.29141625 g\t\t7-12=18 oz\t9.7787\tkg\t
+    4\t81\titem\t81 ct\t\t13-21=81 count\t0.2653\tct\t
+    5\t500000000000000\tpg\t500 g\t\t5-9=500g\t6.6667\tkg\t
+    6\t\t\t\tconflicting_sizes\t5-9=500g;10-13=1kg\t\t\tno_total
+    7\t\t\t\tno_quantity\t\t\t\tno_total
+
+    """)
+}
+
+test "a bad price leaves the total, and the exit code" with scenarios {
+  input = """
+    2\tRice 500g
+    2.5\tRice 500g
+    2,50\tRice 500g
+    $2.50\tRice 500g
+    €2,50\tRice 500g
+    2 for £5\tRice 500g
+    \tRice 500g
+    0.00\tRice 500g
+    1,299\tRice 500g
+    2.\tRice 500g
+    .50\tRice 500g
+     2.50\tRice 500g
+    -2.50\tRice 500g
+    1 for 2.50\tRice 500g
+    100 for 250\tRice 500g
+    1000000000\tRice 500g
+    free\tRice 500g 1kg
+
+    """
+
+  expect_priced("--prices", input, """
+    1\t500000000000000\tpg\t500 g\t\t5-9=500g\t4.0000\tkg\t
+    2\t500000000000000\tpg\t500 g\t\t5-9=500g\t5.0000\tkg\t
+    3\t500000000000000\tpg\t500 g\t\t5-9=500g\t5.0000\tkg\t
+    4\t500000000000000\tpg\t500 g\t\t5-9=500g\t5.0000\tkg\t
+    5\t500000000000000\tpg\t500 g\t\t5-9=500g\t5.0000\tkg\t
+    6\t500000000000000\tpg\t500 g\t\t5-9=500g\t5.0000\tkg\t
+    7\t500000000000000\tpg\t500 g\t\t5-9=500g\t\t\tbad_price
+    8\t500000000000000\tpg\t500 g\t\t5-9=500g\t\t\tbad_price
+    9\t500000000000000\tpg\t500 g\t\t5-9=500g\t\t\tbad_price
+    10\t500000000000000\tpg\t500 g\t\t5-9=500g\t\t\tbad_price
+    11\t500000000000000\tpg\t500 g\t\t5-9=500g\t\t\tbad_price
+    12\t500000000000000\tpg\t500 g\t\t5-9=500g\t\t\tbad_price
+    13\t500000000000000\tpg\t500 g\t\t5-9=500g\t\t\tbad_price
+    14\t500000000000000\tpg\t500 g\t\t5-9=500g\t\t\tbad_price
+    15\t500000000000000\tpg\t500 g\t\t5-9=500g\t\t\tbad_price
+    16\t500000000000000\tpg\t500 g\t\t5-9=500g\t\t\tbad_price
+    17\t\t\t\tconflicting_sizes\t5-9=500g;10-13=1kg\t\t\tno_total
+
+    """)
+}
+
+test "with ids, the price is second, and a line needs two tabs" with scenarios {
+  input = """
+    A-1\t£1.75\tCrème fraîche 350ml\r
+    A-2\t2.50
+    A-3
+
+    A-5\t\tRice 500g
+    A-6\t2.50\t
+    A-7\t2.50\tRice\t500g
+    """
+
+  expect_priced("--ids --prices", input, """
+    A-1\t350000000000000\tfL\t350 ml\t\t16-21=350ml\t5.0000\tl\t
+    A-2\t\t\t\tno_title\t\t\t\tno_total
+    A-3\t\t\t\tno_title\t\t\t\tno_total
+    \t\t\t\tno_title\t\t\t\tno_total
+    A-5\t500000000000000\tpg\t500 g\t\t5-9=500g\t\t\tbad_price
+    A-6\t\t\t\tno_quantity\t\t\t\tno_total
+    A-7\t500000000000000\tpg\t500 g\t\t5-9=500g\t5.0000\tkg\t
+
+    """)
+}

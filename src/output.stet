@@ -2,6 +2,7 @@
 // the next piece overwrites whatever was too much.
 import ./phrases { Phrase }
 import ./quantity { Outcome }
+import ./quotes { Quote }
 import ./review { Reason }
 import ./title { Span }
 import ./totals { Total }
@@ -288,4 +289,16 @@ fn extend_total(edit row: List<u8>, total: Total) {
   row.extend("\t{total.amount}\t{total.kind.smallest}\t{digits[..point]}")
   if not decimals.is_empty() { row.extend(".{decimals}") }
   row.extend(" {total.kind.everyday}\t\t")
+}
+
+// Adds the columns of the unit price to the row that was just added.
+pub fn Output.add_quote(edit self, quote: Quote) {
+  @size -= 1  // its newline
+  match quote {
+    :priced(priced) => {
+      (whole, decimals) = (priced.unit_price / 10_000, priced.unit_price % 10_000)
+      @add("\t{whole}.{decimals.zero_pad(4)}\t{priced.basis.text}\t\n")
+    }
+    :unpriced(problem) => @add("\t\t\t{problem.name}\n")
+  }
 }

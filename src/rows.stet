@@ -1,11 +1,14 @@
 // Turns a batch of input lines into rows of output, one for each.
 import masks
+import ./bases { Bases }
 import ./output { LineNumber, Output }
-import ./quantity { Judge }
+import ./quantity { Judge, Outcome }
+import ./quotes
 import ./scan { Masks, Scan }
 import ./title { Cursor, Title }
 
 pub const header = "id\ttotal\tunit\treadable\treview\tspans\n"
+pub const priced_header = "id\ttotal\tunit\treadable\treview\tspans\tunit_price\tper\tprice_note\n"
 
 // Whole lines of input, in two parts so that neither has to be copied: `head`, and then `body` from
 // `body_start` on. With `has_ids`, each line starts with an id and a tab.
@@ -20,8 +23,9 @@ pub data Batch {
 // About how much is scanned at a time. With its masks and lists, it fits the fastest cache.
 const piece_bytes = 8192
 
-// The tests pass a small `piece_size`, so that a few titles make many pieces.
-pub fn rows(batch: Batch, piece_size: Size = piece_bytes) -> List<u8> {
+// With `bases`, a price and a tab come just before each title, and the rows have unit prices. The
+// tests pass a small `piece_size`, so that a few titles make many pieces.
+pub fn rows(batch: Batch, bases: Bases? = none, piece_size: Size = piece_bytes) -> List<u8> {
   var out = Output.new(), scan = Masks.empty(), spare = Masks.empty(), judge = Judge.new()
   var line_number = LineNumber.new(batch.first_line)
   out.reserve(batch.head.size + batch.body.size + 2 * piece_bytes)
@@ -30,12 +34,13 @@ pub fn rows(batch: Batch, piece_size: Size = piece_bytes) -> List<u8> {
     while not rest.is_empty() {
       least = min(piece_size, rest.size)
       size = min(least + rest[least..].find_or_end('\n') + 1, rest.size)
-      scan.scan(rest[..size], batch.has_ids)
+      scan.scan(rest[..size], batch.has_ids or bases is not none)
       add_rows(
         edit out,
         rest[..size],
         scan,
         batch.has_ids,
+        bases,
         edit judge,
         edit spare,
         edit line_number,
@@ -52,6 +57,7 @@ simd fn add_rows(
   text: [u8],
   scan: Masks,
   has_ids: Bool,
+  bases: Bases?,
   edit judge: Judge,
   edit spare: Masks,
   edit line_number: LineNumber,
@@ -64,28 +70,38 @@ simd fn add_rows(
 
     var start = at
     if has_ids {
-      size = id_size(scan.folded_text()[at..], end - at)
+      size = field_size(scan.folded_text()[at..], end - at)
       out.add_id(text[at..], size)
       start += size + 1
     } else {
       out.add_line_number(edit line_number)
     }
 
+    var price = text[..0]
+    if bases is not none and start <= end {
+      price = text[start..start + field_size(scan.folded_text()[start..], end - start)]
+      start += price.size + 1
+    }
+
+    var outcome = Outcome.review(:no_title)
     if start > end {
-      out.add_columns(:review(:no_title), text, start, [])
+      out.add_columns(outcome, text, start, [])
     } else if not scan.is_utf8() and text[start..end].utf8() is none {
-      out.add_columns(:review(:not_utf8), text, start, [])
+      outcome = :review(:not_utf8)
+      out.add_columns(outcome, text, start, [])
     } else {
       outcome = judge.decide(Title { scan, original: text, start, end }, edit cursor, edit spare)
       out.add_columns(outcome, text, start, judge.evidence())
     }
 
+    if bases is some(per) { out.add_quote(quotes.quote(price, outcome, per)) }
+
     at = line_end + 1
   }
 }
 
-// Returns where a line's first tab is, or else its size. The text is padded past the line's end.
-inline fn id_size(padded: [u8], line_size: Size) -> Size {
+// Returns where the next tab is in a line, or else its size. The text is padded past its end.
+inline fn field_size(padded: [u8], line_size: Size) -> Size {
   near = padded[..32]
   tabs = masks.bitmask_x32(k => near[k] == '\t')
   if tabs != 0 {

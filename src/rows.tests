@@ -88,7 +88,7 @@ fn uneven_lines(seed: u64, least_size: Size, has_ids: Bool) -> List<u8> {
 }
 
 fn expect_plain_rows(batch: Batch, piece_size: Size = piece_bytes) {
-  (fast, slow) = (rows(batch, piece_size), plain_rows(batch))
+  (fast, slow) = (rows(batch, piece_size: piece_size), plain_rows(batch))
   (fast_rows, slow_rows) = (fast.lines(), slow.lines())
   for index, row in slow_rows { expect fast_rows[index].utf8_lossy() == row.utf8_lossy() }
   expect fast == slow

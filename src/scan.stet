@@ -78,7 +78,8 @@ pub fn Masks.is_utf8(self) -> Bool { @folded.is_utf8 }
 // Where each line ends, and then some places past the text.
 pub fn Masks.line_ends(self) -> [Size] { @newlines.all() }
 
-// With `has_ids`, what comes before a line's first tab is left out of the lists.
+// With `has_ids`, what comes before a line's first tab is left out of the lists. That may be a
+// price.
 pub simd fn Masks.scan(edit self, text: [u8], has_ids: Bool) {
   @folded.fold(text)
 
