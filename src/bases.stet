@@ -22,3 +22,52 @@ pub fn Bases.of_kind(self, kind: Kind) -> read Basis {
 
   @by_kind[Int(kind)]
 }
+
+// Reads a list such as "100g,floz". A kind that it doesn't name keeps its default.
+pub fn Bases.parse(list: Str) -> Bases? {
+  var bases = Bases.new(), is_named = [false; Kind.all.size]
+  for text in list.split(',') {
+    basis = try parse_basis(text)
+    at = Int(basis.kind)
+    if is_named[at] { return none }
+    is_named[at] = true
+    bases.by_kind[at] = basis
+  }
+
+  bases
+}
+
+// The units that a basis can have, each named as it's written.
+table Per | unit: Unit? {
+  g       | :gram
+  kg      | :kilogram
+  oz      | :ounce
+  lb      | :pound
+  ml      | :milliliter
+  l       | :liter
+  floz    | :fluid_ounce
+  pint    | :pint
+  qt      | :quart
+  gal     | :gallon
+  ct      | none
+}
+
+type Multiple = Int where 1 <= it <= 1000
+
+fn parse_basis(text: Str) -> Basis? {
+  name = text.trim_start_chars(ascii_set("0123456789"))
+  per = try Per.from_name(name)
+  digits = text[..text.size - name.size]
+  if digits.starts_with("0") { return none }
+
+  number: Multiple = if digits.is_empty() {
+    1
+  } else {
+    try Multiple.of(try digits.parse_digits(10))
+  }
+
+  match per.unit {
+    some(unit) => Basis { kind: unit.kind, amount: number * unit.amount, text }
+    none => Basis { kind: :items, amount: number, text }
+  }
+}

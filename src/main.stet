@@ -1,4 +1,4 @@
-// pack-sizes [--ids] [--prices] [FILE]
+// pack-sizes [--ids] [--prices [--per LIST]] [FILE]
 //
 // Reads batches of lines, works on them on every core, and prints their rows in order.
 import cli
@@ -15,9 +15,10 @@ data Options {
   file: cli.FileOrDash?,
   ids: Bool,     // each line is an id, a tab and a title
   prices: Bool,  // a price and a tab come before each title, and rows get unit prices
+  per: Text?,    // what prices are per, such as 100g,floz,100ct, in place of kg,l,ct
 }
 
-Options is cli.Cli { file as "FILE" }
+Options is cli.Cli { file as "FILE", per as "--per LIST" }
 
 type Failure = read_failed(Text) | write_failed(Text)
 type Input { file: io.Reader, batcher: Batcher, has_ended: Bool = false }
@@ -38,9 +39,18 @@ fn write(bytes: [u8]) {
   io.write_stdout(bytes) catch e { fail Failure.write_failed("the output is incomplete: {e}") }
 }
 
-fn run(options: Options) {
+// Returns none if the rows have no prices.
+fn chosen_bases(options: Options) -> Bases? {
+  list = options.per else return if options.prices { Bases.new() } else { none }
+  if not options.prices { fail cli.invalid("pack-sizes", "--per needs --prices") }
+  Bases.parse(list) else fail cli.invalid(
+    "pack-sizes",
+    "--per takes at most one weight, one volume and one count, as in 100g,floz,100ct",
+  )
+}
+
+fn run(options: Options, bases: Bases?) {
   file = io.reader_or_stdin(options.file?.path()) catch e { fail Failure.read_failed("{e}") }
-  bases: Bases? = if options.prices { Bases.new() } else { none }
   write(if options.prices { rows.priced_header } else { rows.header })
   _ = cores.fold_stream(
     Input { file, batcher: Batcher.new(options.ids) },
@@ -58,7 +68,8 @@ fn report_error(exit_code: u8, message: Str) -> u8 {
 
 fn main() -> u8 {
   options = cli.read<Options>("pack-sizes") catch e { return cli.report(e) }
-  run(options) catch failure {
+  bases = chosen_bases(options) catch e { return cli.report(e) }
+  run(options, bases) catch failure {
     return match failure {
       :read_failed(message) => report_error(2, message)
       :write_failed(message) => report_error(3, message)

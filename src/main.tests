@@ -138,3 +138,57 @@ test "with ids, the price is second, and a line needs two tabs" with scenarios {
 
     """)
 }
+
+test "--per replaces the bases" with scenarios {
+  input = """
+    4.99\tCereal 18 oz
+    5.76\tSoda 12 fl oz (Pack of 8)
+    21.49\tLaundry Pods 81 count
+    1.29\tBeans 12 oz (340 g)
+
+    """
+
+  expect_priced("--prices --per 100ct,oz,floz", input, """
+    1\t510291416250000\tpg\t510.29141625 g\t\t7-12=18 oz\t0.2772\toz\t
+    2\t2839058838000000\tfL\t2839.058838 ml\t\t5-13=12 fl oz;15-24=Pack of 8\t0.0600\tfloz\t
+    3\t81\titem\t81 ct\t\t13-21=81 count\t26.5309\t100ct\t
+    4\t340000000000000\tpg\t340 g\t\t6-11=12 oz;13-18=340 g\t0.1076\toz\t
+
+    """)
+}
+
+test "a unit price is rounded once, and has to be in range" with scenarios {
+  input = """
+    0.01\tPins 200 count
+    0.01\tPins 201 count
+    1.01\tPins 8 count
+    3 for 1.00\tSaffron 1g
+    99 for 999999999.99\tSand 9000 kg
+    999999999.99\tGold 100g
+    500000000\tGold 50g
+    7.92\t2 x 6 cans, 330ml, model 500
+
+    """
+
+  expect_priced("--prices --per 100g", input, """
+    1\t200\titem\t200 ct\t\t5-14=200 count\t0.0001\tct\t
+    2\t201\titem\t201 ct\t\t5-14=201 count\t\t\tout_of_range
+    3\t8\titem\t8 ct\t\t5-12=8 count\t0.1263\tct\t
+    4\t1000000000000\tpg\t1 g\t\t8-10=1g\t33.3333\t100g\t
+    5\t9000000000000000000\tpg\t9000000 g\t\t5-12=9000 kg\t112.2334\t100g\t
+    6\t100000000000000\tpg\t100 g\t\t5-9=100g\t999999999.9900\t100g\t
+    7\t50000000000000\tpg\t50 g\t\t5-8=50g\t\t\tout_of_range
+    8\t3960000000000000\tfL\t3960 ml\t\t0-10=2 x 6 cans;12-17=330ml\t2.0000\tl\t
+
+    """)
+}
+
+test "a wrong --per is named, and nothing is printed" with scenarios {
+  with_tool(() => {
+    for args in ["--prices --per 100g,lb", "--prices --per=", "--prices --per", "--per kg"] {
+      result = run_command(args, input: "2.50\tRice 500g\n")
+      expect (result.exit_code, result.stdout) == (2, "")
+      expect result.stderr.contains("--per")
+    }
+  })
+}
