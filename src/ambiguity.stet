@@ -39,10 +39,15 @@ pub fn rule_out<S: Scan>(title: Title<S>, found: [Phrase]) {
     }
   }
 
+  rule_out_other_reasons(title, found)
+  if may_be_one_packs_total(title, found) { fail Reason.each_or_total }
+}
+
+// `rule_out`, for every reason but `each_or_total`. The phrases may be in that one.
+pub fn rule_out_other_reasons<S: Scan>(title: Title<S>, found: [Phrase]) {
   if repeats_size_after_name(title, found) { fail Reason.bundle }
   if offers_choice(title, found) { fail Reason.conflicting_sizes }
   if repeats_multiplier(title, found) { fail Reason.unclear_counts }
-  if may_be_one_packs_total(title, found) { fail Reason.each_or_total }
 }
 
 // As in "Shampoo 250ml, Conditioner 250ml". But "330ml Original 24 x 330ml" is one product, since

@@ -10,7 +10,7 @@ import ./scan { Scan }
 import ./scopes
 import ./title { Span, Title }
 import ./totals { Measure, Total }
-import ./units { Unit }
+import ./units { Amount, Unit }
 
 // Room for one title's counts and sizes. Nothing that's left in it matters.
 pub type Scratch { counts: List<Count> = [], measures: List<Measure> = [] }
@@ -172,6 +172,19 @@ fn combine_any<S: Scan>(title: Title<S>, edit found: List<Phrase>, edit scratch:
   total = totals.total(scratch.counts, scratch.measures)
   ambiguity.rule_out(title, found)
   total
+}
+
+// Returns how many items the counts give, for phrases that `combine` sent to `each_or_total`. It
+// stops at that reason, so this looks for any later one, and returns none if one fits too.
+pub fn items_in_review<S: Scan>(
+  title: Title<S>,
+  found: [Phrase],
+  edit scratch: Scratch,
+) -> Amount? {
+  ambiguity.rule_out_other_reasons(title, found) catch _ { return none }
+  scratch.fill(found)
+  items = counts.items(scratch.counts) catch _ { return none }
+  items.number
 }
 
 // Lists the counts and sizes as `totals.total` needs them.

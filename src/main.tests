@@ -145,6 +145,7 @@ test "--per replaces the bases" with scenarios {
     5.76\tSoda 12 fl oz (Pack of 8)
     21.49\tLaundry Pods 81 count
     1.29\tBeans 12 oz (340 g)
+    3.20\tTea 80 bags 250g
 
     """
 
@@ -153,6 +154,7 @@ test "--per replaces the bases" with scenarios {
     2\t2839058838000000\tfL\t2839.058838 ml\t\t5-13=12 fl oz;15-24=Pack of 8\t0.0600\tfloz\t
     3\t81\titem\t81 ct\t\t13-21=81 count\t26.5309\t100ct\t
     4\t340000000000000\tpg\t340 g\t\t6-11=12 oz;13-18=340 g\t0.1076\toz\t
+    5\t\t\t\teach_or_total\t4-11=80 bags;12-16=250g\t4.0000\t100ct\t80 ct
 
     """)
 }
@@ -191,4 +193,28 @@ test "a wrong --per is named, and nothing is printed" with scenarios {
       expect result.stderr.contains("--per")
     }
   })
+}
+
+test "a title in each_or_total is priced by count, if no other reason fits" with scenarios {
+  input = """
+    3.20\tTea 80 bags 250g
+    6.00\tTea 80 bags 250g (Pack of 2)
+    2 for 3.00\tTwirl 4 pack 136g
+    n/a\tTea 80 bags 250g
+    9.00\tShampoo 250g, Conditioner 250g, 4 pack
+    3.20\tTea 80 bags 250g, 300g
+    3.20\tTea 80 bags 250g total
+
+    """
+
+  expect_priced("--prices", input, """
+    1\t\t\t\teach_or_total\t4-11=80 bags;12-16=250g\t0.0400\tct\t80 ct
+    2\t\t\t\teach_or_total\t4-11=80 bags;12-16=250g;18-27=Pack of 2\t0.0375\tct\t160 ct
+    3\t\t\t\teach_or_total\t6-12=4 pack;13-17=136g\t0.3750\tct\t4 ct
+    4\t\t\t\teach_or_total\t4-11=80 bags;12-16=250g\t\t\tbad_price
+    5\t\t\t\teach_or_total\t8-12=250g;26-30=250g;32-38=4 pack\t\t\tno_total
+    6\t\t\t\tconflicting_sizes\t4-11=80 bags;12-16=250g;18-22=300g\t\t\tno_total
+    7\t250000000000000\tpg\t250 g\t\t4-11=80 bags;12-22=250g total\t12.8000\tkg\t
+
+    """)
 }

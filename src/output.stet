@@ -297,7 +297,8 @@ pub fn Output.add_quote(edit self, quote: Quote) {
   match quote {
     :priced(priced) => {
       (whole, decimals) = (priced.unit_price / 10_000, priced.unit_price % 10_000)
-      @add("\t{whole}.{decimals.zero_pad(4)}\t{priced.basis.text}\t\n")
+      note = if priced.by_count is some(items) { "{items} ct" } else { "" }
+      @add("\t{whole}.{decimals.zero_pad(4)}\t{priced.basis.text}\t{note}\n")
     }
     :unpriced(problem) => @add("\t\t\t{problem.name}\n")
   }

@@ -2,9 +2,11 @@
 // sees a price, and has its own way to read a price and to round. Keep those apart from the code's.
 import random { Rng }
 import ./bases { Bases }
-import ./plain { plain_rows }
+import ./plain { PlainScan, plain_rows }
+import ./quantity { Judge }
 import ./rows { Batch }
 import ./samples
+import ./title { Cursor, Title }
 import ./units { Kind }
 
 // Returns the cents and how many packages they buy.
@@ -33,11 +35,26 @@ fn plain_price(bytes: [u8]) -> (Int, Int)? {
   none
 }
 
+// This shares the rules for counts, so the last tests here check those against answers of their
+// own.
+fn plain_items(text: [u8]) -> Int? {
+  scan = PlainScan.new(text)
+  var judge = Judge.new(finds_items: true), cursor = Cursor.new(scan), spare = PlainScan.new("")
+  _ = judge.decide(
+    Title { scan, original: text, start: 0, end: text.size },
+    edit cursor,
+    edit spare,
+  )
+  judge.items
+}
+
 // Returns the three columns that follow a row's others.
-fn plain_quote(price: [u8], columns: Str, bases: Bases) -> Text {
-  [_, total, unit, ..] = columns.split('\t').list() else panic("{columns}")
-  amount = total.to_int() else return "\t\tno_total"
-  basis = bases.of_kind(Kind.all.first_where(kind => kind.smallest == unit) else never)
+fn plain_quote(price: [u8], title: [u8], columns: Str, bases: Bases) -> Text {
+  [_, total, unit, _, reason, _] = columns.split('\t').list() else panic("{columns}")
+  is_by_count = reason == "each_or_total"
+  amount =
+    (if is_by_count { plain_items(title) } else { total.to_int() }) else return "\t\tno_total"
+  basis = bases.of_kind(Kind.all.first_where(kind => kind.smallest == unit) else :items)
   (cents, packages) = plain_price(price) else return "\t\tbad_price"
 
   // The fifth decimal says which way to round.
@@ -45,7 +62,8 @@ fn plain_quote(price: [u8], columns: Str, bases: Bases) -> Text {
   rounded = five_places / 10 + Int(five_places % 10 >= 5)
   digits = "{rounded}".pad_start(5, '0')
   if rounded == 0 or digits.size > 13 { return "\t\tout_of_range" }
-  "{digits[..digits.size - 4]}.{digits[digits.size - 4..]}\t{basis.text}\t"
+  note = if is_by_count { "{amount} ct" } else { "" }
+  "{digits[..digits.size - 4]}.{digits[digits.size - 4..]}\t{basis.text}\t{note}"
 }
 
 fn plain_priced_rows(batch: Batch, bases: Bases) -> List<u8> {
@@ -60,7 +78,11 @@ fn plain_priced_rows(batch: Batch, bases: Bases) -> List<u8> {
     // This row's id is empty.
     alone = if title is some(bytes) { concat(["\t", bytes, "\r\n"]) } else { concat(["\n"]) }
     row = plain_rows(Batch { head: alone, first_line: 1, has_ids: true }).utf8_lossy()
-    out.extend(concat([id, row.trim_suffix("\n"), "\t{plain_quote(price, row, bases)}\n"]))
+    out.extend(concat([
+      id,
+      row.trim_suffix("\n"),
+      "\t{plain_quote(price, title else [], row, bases)}\n",
+    ]))
   }
 
   out
@@ -136,4 +158,60 @@ test "a price in another encoding is bad, and its title is still read" {
 
   expect rows.rows(batch, Bases.new()).utf8_lossy()
     == "1\t4\titem\t4 ct\t\t0-4=4 ct\t\t\tbad_price\n2\t\t\t\tnot_utf8\t\t\t\tno_total\n"
+}
+
+// Checks the note of a title in each_or_total, after another that's priced by count.
+fn expect_note(title: Str, note: Str) {
+  batch = Batch { head: "9\tTea 7 bags 250g\n9\t{title}".bytes, first_line: 1, has_ids: false }
+  output = rows.rows(batch, Bases.new()).utf8_lossy()
+  expect output == plain_priced_rows(batch, Bases.new()).utf8_lossy()
+
+  columns = output.lines()[1].split('\t').list()
+  expect (title, columns[1], columns[4], columns[8]) == (title, "", "each_or_total", note)
+}
+
+type Several = Int where 2 <= it <= 99
+
+test "a title in each_or_total is priced by all that its counts give" (inner: Several) {
+  outer = inner + 1
+  for size in ["250g", "12 oz (340 g)"] {
+    for (counts, items) in [
+      ("{inner} bags S", inner),
+      ("S, {inner} pack", inner),
+      ("{inner} pack S, {inner} bars", inner),
+      ("{inner} bags S (Pack of {outer})", inner * outer),
+      ("{outer} x {inner} bags S", inner * outer),
+      ("fifteen bags S, case of {outer + 15}", 15 * (outer + 15)),
+      ("twin pack S", 2),
+    ] {
+      expect_note("Acme {counts.replace("S", size)}", "{items} ct")
+    }
+  }
+
+  expect_note("Tea {inner} bags, 1 x 250g", "{inner} ct")
+  expect_note("Tea {inner} bags 250g total (Pack of {outer})", "{inner * outer} ct")
+  expect_note("Colgate Total Net Wt 6 oz (Pack of {outer})", "{outer} ct")
+  expect_note("Soda {inner} cans, 2 l (total)", "{inner} ct")
+  expect_note("Zinc 500mg, {inner} tablets, 90g", "{inner} ct")
+}
+
+test "a title that another reason fits too isn't priced by count" {
+  for count in ["4 pack", "four pack", "fifteen bags"] {
+    expect_note("Shampoo 250g, Conditioner 250g, {count}", "no_total")
+    expect_note("{count} Shampoo 250g, Conditioner 250g", "no_total")
+  }
+
+  // These may be 16 bars.
+  expect_note(
+    "Twirl {each("(34g) x 4 pack", "4 pack x (34g)", "four pack x (34g)")}, case of 4",
+    "no_total",
+  )
+  expect_note("Twirl (34g) x 4 pack, case of 3", "12 ct")
+}
+
+test "a price by count can be bad or out of range" {
+  batch = Batch { head: "0\t500 bags 5g\n0.01\t500 bags 5g".bytes, first_line: 1, has_ids: false }
+  columns = "\t\t\t\teach_or_total\t0-8=500 bags;9-11=5g\t\t\t"
+  expect rows.rows(batch, Bases.new()).utf8_lossy()
+    == "1{columns}bad_price\n2{columns}out_of_range\n"
 }

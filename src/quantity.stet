@@ -8,16 +8,22 @@ import ./scopes
 import ./spelled
 import ./title { Cues, Cursor, Span, Title }
 import ./totals { Measure, Total }
-import ./units { Unit }
+import ./units { Amount, Unit }
 import ./combining
 
 pub type Outcome = total(Total) | review(Reason)
 
 // It's used for one title after another, to save allocations.
-pub type Judge { reader: phrases.Reader, scratch: combining.Scratch }
+pub type Judge {
+  reader: phrases.Reader,
+  scratch: combining.Scratch,
+  finds_items: Bool,
+  pub readonly items: Amount? = none,  // in the last `each_or_total`, if no other reason fits it
+}
 
-pub fn Judge.new() -> Judge {
-  Judge { reader: phrases.Reader.new(), scratch: combining.Scratch.new() }
+// Only prices need `items`, so it takes no time unless it's asked for.
+pub fn Judge.new(finds_items: Bool = false) -> Judge {
+  Judge { reader: phrases.Reader.new(), scratch: combining.Scratch.new(), finds_items }
 }
 
 // The phrases that the last outcome rests on.
@@ -87,6 +93,10 @@ inline fn Judge.decide_as_written<S: Scan>(
 ) -> Outcome {
   @reader.read(title, cues, edit cursor) catch doubt { return @refuse(doubt) }
   total = combining.combine(title, edit @reader.found, edit @scratch) catch reason {
+    if @finds_items and reason == :each_or_total {
+      @items = combining.items_in_review(title, @reader.found, edit @scratch)
+    }
+
     return :review(reason)
   }
 

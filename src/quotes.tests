@@ -1,10 +1,10 @@
-import ./totals { Total }
+import ./review { Reason }
 import ./units { Kind, Unit }
 
 // Returns the unit price in ten-thousandths and its basis, or the problem.
-fn quoted(price: Str, outcome: Outcome) -> Text {
+fn quoted(price: Str, outcome: Outcome, items: Amount? = none) -> Text {
   bases = Bases.new()
-  match quote(price, outcome, bases) {
+  match quote(price, outcome, items, bases) {
     :priced(priced) => "{priced.unit_price}/{priced.basis.text}"
     :unpriced(problem) => problem.name
   }
@@ -54,4 +54,11 @@ test "the extremes don't overflow" {
 test "no total comes before a bad price, and that before the range" {
   expect quoted(each("2.50", "free"), :review(:conflicting_sizes)) == "no_total"
   expect quoted("0", total(1, :weight)) == "bad_price"
+}
+
+test "only each_or_total is priced by count" (reason: Reason) {
+  expect quoted("3.20", :review(reason), 80)
+    == if reason == :each_or_total { "400/ct" } else { "no_total" }
+  expect quoted("3.20", :review(reason)) == "no_total"
+  expect quoted("3.20", total(Unit.kilogram.amount, :weight), 80) == "32000/kg"
 }

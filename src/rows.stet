@@ -26,7 +26,8 @@ const piece_bytes = 8192
 // With `bases`, a price and a tab come just before each title, and the rows have unit prices. The
 // tests pass a small `piece_size`, so that a few titles make many pieces.
 pub fn rows(batch: Batch, bases: Bases? = none, piece_size: Size = piece_bytes) -> List<u8> {
-  var out = Output.new(), scan = Masks.empty(), spare = Masks.empty(), judge = Judge.new()
+  var out = Output.new(), scan = Masks.empty(), spare = Masks.empty()
+  var judge = Judge.new(finds_items: bases is not none)
   var line_number = LineNumber.new(batch.first_line)
   out.reserve(batch.head.size + batch.body.size + 2 * piece_bytes)
   for lines in [batch.head[..], batch.body[batch.body_start..]] {
@@ -94,7 +95,9 @@ simd fn add_rows(
       out.add_columns(outcome, text, start, judge.evidence())
     }
 
-    if bases is some(per) { out.add_quote(quotes.quote(price, outcome, per)) }
+    if bases is some(per) {
+      out.add_quote(quotes.quote(price, outcome, judge.items, per))
+    }
 
     at = line_end + 1
   }
