@@ -26,8 +26,7 @@ fn read_chain<S: Scan>(title: Title<S>, lead: Lead, start: Size, edit chain: Lis
   var at = start, is_multiplied = false
   loop {
     var term = terms.read(title, at, is_multiplied)
-    if term.role == :other
-        and is_before_with(title, term.numeral)
+    if ends_in_with(title, term)
         and ((at == start and lead.cue is :count(_)) or leads.is_after_packs_of(title, at)) {
       term = Term { numeral: term.numeral, end: term.numeral.end, role: :bare }
     }
@@ -39,9 +38,11 @@ fn read_chain<S: Scan>(title: Title<S>, lead: Lead, start: Size, edit chain: Lis
 }
 
 // The "w/" of "pack of 2 w/ aloe" isn't watts. One that touches its number, as in "60W/", is.
-fn is_before_with<S: Scan>(title: Title<S>, numeral: Span) -> Bool {
-  word = title.word_after(numeral.end)
-  word.start > numeral.end and combining.is_short_with(title.slice(word.start, title.end), 0)
+inline fn ends_in_with<S: Scan>(title: Title<S>, term: Term) -> Bool {
+  if title.byte(term.end) != '/' { return false }
+
+  word = title.word_after(term.numeral.end)
+  word.start > term.numeral.end and combining.is_short_with(title.slice(word.start, title.end), 0)
 }
 
 fn innermost(a: Level, b: Level) -> Level {

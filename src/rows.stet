@@ -53,7 +53,25 @@ pub fn rows(batch: Batch, bases: Bases? = none, piece_size: Size = piece_bytes) 
   out.into_bytes()
 }
 
+// The loop is built twice, so that rows without prices spend no time on them.
 simd fn add_rows(
+  edit out: Output,
+  text: [u8],
+  scan: Masks,
+  has_ids: Bool,
+  bases: Bases?,
+  edit judge: Judge,
+  edit spare: Masks,
+  edit line_number: LineNumber,
+) {
+  if bases is none {
+    add_each_row(edit out, text, scan, has_ids, none, edit judge, edit spare, edit line_number)
+  } else {
+    add_each_row(edit out, text, scan, has_ids, bases, edit judge, edit spare, edit line_number)
+  }
+}
+
+inline fn add_each_row(
   edit out: Output,
   text: [u8],
   scan: Masks,
