@@ -1,5 +1,5 @@
 #!/usr/bin/env python3
-"""Prints a made-up catalog for timing: catalog.py TITLES [--ids]. Each title is drawn afresh."""
+"""Prints a made-up catalog for timing: catalog.py TITLES [--ids] [--prices]. Each is drawn afresh."""
 import random
 import sys
 
@@ -102,8 +102,15 @@ def title():
     return " ".join(parts) + "".join(pick([" ", " ", ", ", ", ", " - "]) + part for part in tail)
 
 
+def price():
+    amount = f"{pick(['', '', '$', '£'])}{between(0, 40)}.{between(1, 99):02}"
+    return f"{between(2, 5)} for {amount}" if chance() < 0.1 else amount
+
+
 for number in range(int(sys.argv[1])):
     text = ""
     while not 20 <= len(text.encode()) <= 200:
         text = title()
+    if "--prices" in sys.argv:
+        text = f"{price()}\t{text}"
     sys.stdout.write(f"P{between(10**7, 10**8 - 1)}\t{text}\n" if "--ids" in sys.argv else f"{text}\n")

@@ -1,8 +1,11 @@
 #!/usr/bin/env python3
-"""Runs $PROGRAM on three million titles whose totals are known, and on some very long titles."""
+"""Runs $PROGRAM on three million titles whose totals are known, on a million with prices, and on
+some very long ones."""
 import itertools
+import math
 import os
 import random
+import re
 import subprocess
 import time
 from fractions import Fraction
@@ -98,4 +101,73 @@ check("long titles", lambda: [
     ("1g + 1 free 1 a of " * MANY + "1g", "\t\tloose_number"),
     ("1 fl oz per fl oz, " * MANY + "5g" + " 9 w/9w" * MANY + " 1 ct", "5000000000000\tpg\t"),
     ("9" * MANY + "g", "\t\ttoo_large"),
+    ("80 ct, " + "packs of 2 (" * MANY, "\t\tloose_number"),
+    ("pack of 2 w/ a, " * MANY + "pack of 2 w/" + "a" * MANY, "\t\tbundle"),
 ])
+
+
+def any_price(rng):
+    """Returns a price, and what one package costs, or None if it's bad."""
+    cents = rng.randrange(10 ** rng.randint(1, 12))
+    packages = rng.choice([1, 1, rng.randint(2, 100)])
+    offer = f"{packages} for " if packages > 1 else ""
+    text = f"{offer}{rng.choice(['', '$', '£', '€'])}{cents // 100}{rng.choice('.,')}{cents % 100:02}"
+    return text, Fraction(cents, 100 * packages) if 0 < cents < 10**11 and packages < 100 else None
+
+
+def priced(rng, bases):
+    """Returns a line with a price, and its last three columns."""
+    title, expected = product(rng)
+    total, unit, reason = expected.split("\t")
+    price, cost = any_price(rng)
+    note = ""
+    if reason == "each_or_total":
+        packs, boxes = re.search(r"(\d+)-Pack .*case of (\d+)", title).groups()
+        total, unit = int(packs) * int(boxes), "item"
+        note = f"{total} ct"
+
+    line = f"{price}\t{title}"
+    if not total:
+        return line, "\t\tno_total"
+    if cost is None:
+        return line, "\t\tbad_price"
+
+    per, basis = bases[unit]
+    rounded = math.floor(cost * basis / int(total) * 10_000 + Fraction(1, 2))
+    if not 0 < rounded < 10**13:
+        return line, "\t\tout_of_range"
+    return line, f"{rounded // 10_000}.{rounded % 10_000:04}\t{per}\t{note}"
+
+
+def check_prices(name, cases, times, options):
+    """`cases` has (line, expected columns), and is repeated `times` times."""
+    with open("titles", "w", encoding="utf-8") as titles:
+        for _ in range(times):
+            titles.writelines(f"{line}\n" for line, _ in cases)
+
+    start = time.monotonic()
+    with open("rows", "wb") as rows:
+        command = [os.environ["PROGRAM"], "--prices", *options, "titles"]
+        subprocess.run(command, stdout=rows, check=True, timeout=60)
+    print(f"{name}: {os.path.getsize('titles') >> 20} MB in {time.monotonic() - start:.2f} s")
+
+    with open("rows", encoding="utf-8") as rows:
+        next(rows)
+        for row, (line, expected) in itertools.zip_longest(rows, cases * times):
+            assert row.split("\t", 6)[6] == f"{expected}\n", (line[:99], row[-99:])
+
+
+for bases in [
+    {"pg": ("100g", 100 * 10**12), "fL": ("floz", GALLON / 128 * 10**12), "item": ("100ct", 100)},
+    {"pg": ("1000lb", POUND * 10**15), "fL": ("1000gal", GALLON * 10**15), "item": ("ct", 1)},
+]:
+    per = ",".join(text for text, _ in bases.values())
+    check_prices(f"per {per}", [priced(rng, bases) for _ in range(20_011)], 25, ["--per", per])
+
+check_prices("long priced lines", [
+    ("9" * MANY + "\t5g", "\t\tbad_price"),
+    ("2 for " * MANY, "\t\tno_total"),
+    ("2\t" + "250g, 4 pack, " * MANY, "0.5000\tct\t4 ct"),
+    ("2\t" + "250g, four pack, " * MANY + "Gel 250g", "\t\tno_total"),
+    ("2\t" + "2g total, " * MANY + "pack of 2, " * MANY, "1.0000\tct\t2 ct"),
+], 1, [])
