@@ -181,6 +181,16 @@ pub fn items_in_review<S: Scan>(
   found: [Phrase],
   edit scratch: Scratch,
 ) -> Amount? {
+  // It's the number that a total would have been multiplied by, from this title's counts alone.
+  claim if result is some(number) {
+    scratch.counts == counts_in(found) and number == counts.items(scratch.counts).number
+  }
+
+  // No second reading is hidden behind `each_or_total`.
+  claim if result is not none and ambiguity.rule_out(title, found) fails reason {
+    reason == :each_or_total
+  }
+
   ambiguity.rule_out_other_reasons(title, found) catch _ { return none }
   scratch.fill(found)
   items = counts.items(scratch.counts) catch _ { return none }
