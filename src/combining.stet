@@ -191,6 +191,12 @@ pub fn items_in_review<S: Scan>(
     reason == :each_or_total
   }
 
+  // Only a second reading, or counts that give no number, leave it without one.
+  claim if result is none {
+    (ambiguity.rule_out(title, found) fails reason and reason != :each_or_total)
+      or (scratch.counts == counts_in(found) and counts.items(scratch.counts) fails)
+  }
+
   ambiguity.rule_out_other_reasons(title, found) catch _ { return none }
   scratch.fill(found)
   items = counts.items(scratch.counts) catch _ { return none }
