@@ -1,6 +1,6 @@
 # pack-sizes
 
-Reads product titles, one to a line, and works out how much is in each package. It prints a row for each title, in order, with an exact total and the spans that support it, or a reason for review.
+Reads product titles, one to a line, and works out how much is in each package. It prints a row for each title, in order, with an exact total and the spans that support it, or a reason for review. Given prices, it works out unit prices too.
 
     stet build -o tmp/pack-sizes
     printf '2 x 6 cans, 330ml, model 500\nBeans 12 oz (340 g)\nRice 500g 1kg\n' | tmp/pack-sizes
@@ -12,7 +12,7 @@ id	total	unit	readable	review	spans
 3				conflicting_sizes	5-9=500g;10-13=1kg
 ```
 
-`pack-sizes [--ids] [FILE]` reads UTF-8 from FILE or standard input. With `--ids`, each line is an id, a tab and a title. It exits with 0 even if some titles need review, with 2 for a wrong option or input that can't be read, and with 3 if output was lost.
+`pack-sizes [--ids] [--prices [--per LIST]] [FILE]` reads UTF-8 from FILE or standard input. With `--ids`, each line is an id, a tab and a title. It exits with 0 even if some titles need review, with 2 for a wrong option or input that can't be read, and with 3 if output was lost.
 
 ## The columns
 They're separated by tabs.
@@ -37,9 +37,40 @@ They're separated by tabs.
 | unclear_number | `1.000 g`, `24/12 oz`, `0g`, `Cola.33l` |
 | not_whole | `0.0000000000001 g` |
 | too_large | `10000 kg`: a total has to fit 63 bits, which is about 9,223 kg or liters |
-| not_utf8, no_title | A title in another encoding, or with `--ids`, a line with no tab |
+| not_utf8, no_title | A title in another encoding, or with `--ids` or `--prices`, a line with too few tabs |
 
 The units and pack words are the table in src/words.stet. NOTES.md has the rules for reading a title.
+
+## Unit prices
+With `--prices`, each line is a price, a tab and a title, after the id and its tab if there's `--ids` too. Spans still count from the title's start.
+
+    printf '3 for 10.00\tRice 500g\n$6\tTea 80 bags 250g (Pack of 2)\n' | tmp/pack-sizes --prices --per 100g | cut -f 4,5,7-
+
+```
+readable	review	unit_price	per	price_note
+500 g		0.6667	100g	
+	each_or_total	0.0375	ct	160 ct
+```
+
+- **An amount** is an optional `$`, `£` or `€`, which is ignored, one to nine digits, and optionally a point or comma and one or two digits. It has to be above zero. **A price** is an amount, or an offer for 2 to 99 packages, such as `3 for 10.00`.
+- **Prices are per** `kg`, `l` or `ct`, by the total's kind. `--per 100g,floz,100ct` replaces any of those, with at most one basis of each kind. A basis is an optional number from 1 to 1000, with no leading zero, touching `g`, `kg`, `oz`, `lb`, `ml`, `l`, `floz`, `pint`, `qt`, `gal` or `ct`. `oz` is a weight.
+- **A title in `each_or_total`** is priced by the number of items that its counts give, unless another reason for review fits it too. Its row stays in review, with no total.
+
+Each row gains three columns.
+
+| Column | Holds |
+|-|-|
+| unit_price | One package's price, times the basis, divided by the total. It's rounded once, to four decimals, with an exact half going up |
+| per | The basis, as it was written |
+| price_note | The number of items if it's priced by count, as `160 ct`, or why there's no unit price, or nothing |
+
+With no unit price, `per` is empty too, and the note is the first of these that applies. None of them changes the exit code.
+
+| Note | Means |
+|-|-|
+| no_total | The title is in review, and can't be priced by count |
+| bad_price | It isn't an amount or an offer, as with an empty one, `1,299` or a stray space |
+| out_of_range | The rounded unit price is zero, or is 1,000,000,000 or more |
 
 ## When a total can still be wrong
 - A capacity is read as contents. `Storage box 32L` gives 32 liters.
@@ -52,6 +83,7 @@ The units and pack words are the table in src/words.stet. NOTES.md has the rules
 - A "total" before `2 pack` or the like is the whole package's. `Colgate Total Net Wt 6 oz, 2 pack` gives one tube.
 - Two products of one size need a word such as "and" between them if their units differ. `Shampoo 250ml, Conditioner 25cl` gives 250 ml.
 - A number before a word that isn't in the table may be passed over. `Cola 2 shrink trays of 24 cans 330ml` gives 7920 ml, and `4 tins + 1 tin free` gives 4.
+- Watts before a slash are a count where one is expected, so `Bulbs, pack of 60 W/ E27` gives 60. A count before "w/o" is taken for watts, so `80 ct, pack of 2 w/o aloe` gives 80.
 - A rate that isn't per unit, hour or minute is read as contents, and so is the start of a range of rates. `Pump 500L per day` gives 500 liters, `10g per 100g` gives 10 g, and `400L-500L/h` gives 400 liters.
 - A code that looks like a size is read as one outside the rules in NOTES.md. `Ref ABCD-500L` and `Model (500L)` each give 500 liters.
 - A count just before a fraction is added to it. `Burgers 4 1/4 lb` gives four and a quarter pounds.
@@ -59,9 +91,9 @@ The units and pack words are the table in src/words.stet. NOTES.md has the rules
 - A lone CR doesn't end a line. A file whose lines end in one is a single title, and gets one row.
 
 ## How it works
-Batches of lines are shared among all cores. SIMD code folds 8 KB at a time to lower case (src/fold.stet), and builds bit masks of its numerals, letters, line ends, model labels and number words (src/scan.stet). It then looks up the words around eight numerals at once (src/glances.stet, src/facts.stet), which settles the everyday phrases (src/usual.stet). The rules read the rest (src/phrases.stet), with counts in words written in digits first (src/spelled.stet), and src/combining.stet and src/totals.stet combine what's found. src/ambiguity.stet then refuses a total if the title has a second reading.
+Batches of lines are shared among all cores. SIMD code folds 8 KB at a time to lower case (src/fold.stet), and builds bit masks of its numerals, letters, line ends, model labels and number words (src/scan.stet). It then looks up the words around eight numerals at once (src/glances.stet, src/facts.stet), which settles the everyday phrases (src/usual.stet). The rules read the rest (src/phrases.stet), with counts in words written in digits first (src/spelled.stet), and src/combining.stet and src/totals.stet combine what's found. src/ambiguity.stet then refuses a total if the title has a second reading. With `--prices`, src/quotes.stet divides the price by the total.
 
-On four cores with AVX-512, twenty million titles from bench/catalog.py (1.2 GB) take about 1.5 s and 10 MB of memory, or about 1.9 s with only AVX2.
+On four cores with AVX-512, twenty million titles from bench/catalog.py (1.2 GB) take about 1.5 s and 10 MB of memory, or about 1.9 s with only AVX2. With `--prices`, they take under twice as long, and about as much memory.
 
 ## What's proved, and what's tested
 The proofs are about calls that return. Indexes and other arithmetic are checked at run time.
@@ -87,10 +119,16 @@ Two more are proved if the title isn't a bundle, has no second reading, and any 
 - With no counts, there's a total just when all the sizes agree.
 - One count of containers and one size of each always give their product, if it fits. But beside a multipack, one weight that isn't marked goes to `each_or_total`.
 
-**Only tested:** finding the numerals and words, passing a numeral's bytes to the quick reader, the rules and shortcuts that make phrases of them (the halves of `1 lb 8 oz`, rates and loose numbers too), the units' values, and the output.
+**Proved, given what a price and a basis were read as, and the title's total or count:**
+- A unit price is the exact quotient, rounded once, with an exact half going up. The division can't overflow. There's a unit price just when there's a total or a count to price by, the price is good and the rounded quotient is in range. Otherwise the note is the first that applies.
+- A total is priced on the basis of its own kind. A title in review is never priced by weight or volume, and only `each_or_total` is priced by count.
+- That count is the number of items that the title's counts give. There's one just when they give a number and the title has no second reading with another reason. Spotting those readings, and passing the count on to the title's row, are only tested.
+
+**Only tested:** reading prices and bases, finding the numerals and words, passing a numeral's bytes to the quick reader, the rules and shortcuts that make phrases of them (the halves of `1 lb 8 oz`, rates and loose numbers too), the units' values, and the output.
 - The masks, and whole rows, are compared with a plain scan, on examples and on generated titles that span many pieces. It takes no shortcuts, and has its own symbol table and word lookup.
 - The plain scan shares the reading rules and the table of words. So those are checked against answers written by hand, and against titles written from generated packages, spans included.
 - The built program's totals for three million titles are checked against exact fractions.
+- Priced rows are compared with a slow model that reads each title without its price, which checks that no price or basis changes a total, a reason or a span. The built program's unit prices for a million lines are checked against exact fractions.
 - Generated tests also check that each line gets one row that no other title affects, that the output is UTF-8 with spans of whole characters, that a count in words gives the same answer as its digits, and that a labeled model number changes no total.
 
 The rules for reading titles are heuristics, tried on made-up titles and not on a real catalog.
