@@ -1,8 +1,8 @@
 # Notes
 
 ## Open questions about the spec
-- **Should `80 ct, packets of 2` and `80 ct, boxes of 2` go to review, as `packs of 2` does?** Only "packs" was settled, so the 2 is passed over and it's 80. The alternative is `loose_number`.
-- **Is the "w" of `80 ct, pack of 2 w/o aloe` or `80 ct x 2 w/ aloe` watts?** It still is, so the 2 is lost and the total is 80. The alternative is to count the 2, which misreads `4 pack x 60 W/ E27`.
+- **With `--drinks`, is `12 oz (340 g)` a weight?** The ticket names no exception but "wt" and "weight". But as fluid ounces it would conflict with itself, against rule 3, so ounces beside another weight are read as they are without `--drinks`, and it's 340 g. The alternative is `conflicting_sizes`.
+- **With `--drinks`, is `Cocoa 6 x 2 oz, Net Wt 12 oz` a volume?** It is, since the 2 oz are a volume like any other, and ounces after "wt" are fluid beside a volume. The alternative is that "wt" makes all of a title's ounces a weight.
 
 ## Rules that must always hold
 1. A total is exact. It's never rounded, and never wraps around.
@@ -18,6 +18,8 @@
 11. A unit price is the exact quotient, rounded once, for every price, total and basis.
 12. A title in review never gets a price by weight or volume.
 13. No price or basis changes a title's total, reason or spans.
+14. A total from fluid ounces is exact, whether or not the title says "fl".
+15. `--drinks` never changes the row of a title that has no ounces.
 
 ## Other rules
 - The smallest units are picograms, femtoliters and items, in which US sizes with two decimals are whole.
@@ -25,13 +27,16 @@
 - `12 cans (pack of 12)` is one count stated twice, so it's 12. But two such phrases that the title multiplies, as in `twin pack x 2`, `(6 x 330ml) x 6` or `case of 6 six packs`, go to `unclear_counts`. So does an outer pack above one, after an equal count that an x joins to a size, as in `6 x 330ml (Pack of 6)`. `Pack of 6 (6 x 330ml)`, `6 x 330ml (Pack of 6 cans)` and `2x Cola 2 pack` are repeats.
 - Equal sizes in one unit go to `bundle` if a word outside the table is anywhere between them, unless an x multiplies just one of them, as in `330ml Original 24 x 330ml`. An x may be `×` or `*`, and may stand past a bracket or a container (`330ml cans x 6`), but "of" isn't one.
 - Between two quantities, "w/" joins products as "with" does. "w/o" and "w/out" don't.
-- "w/" is "with" just after the number of `pack of 2`, `case of 4`, `box of 12`, `2 packs of 6`, `qty 2`, a lone `x2` and the like. After any other number it's watts, as in `Bulb 60 W/ E27`, and so is a "w" that touches its number.
-- `12 oz` is a weight, even for a drink, unless the title also has a volume.
+- "w/" is "with" just after the number of `pack of 2`, `case of 4`, `box of 12`, `2 packs of 6`, `qty 2`, a lone `x2` and the like. After any other number it's watts, as in `Bulb 60 W/ E27` and `80 ct x 2 w/ aloe`, and so is a "w" that touches its number, and that of `pack of 2 w/o aloe`.
+- Without `--drinks`, `12 oz` is a weight, even for a drink, unless the title also has a volume.
+- With `--drinks`, `12 oz` is read as `12 fl oz` would be, by every other rule. So `12 oz, 24 pack` has a total, `1.125 oz` is `not_whole`, and `Cola 12 oz, Soda 12 fl oz` is a `bundle`.
+- `--drinks` leaves ounces alone if their number is just after the whole word "wt" or "weight", with no letter or digit between. So those of `Net 12 oz`, `Lightweight 12 oz`, `weight of 12 oz` and `Net Wt 6 x 12 oz` are fluid.
+- `--drinks` leaves a title alone if it has a weight in another unit, as `12 oz (340 g)` and `1 lb 8 oz` do. A dose, a nutrition fact, a rate or a limit isn't one.
 - Fluid ounces, pints, quarts and gallons are US ones, so `4 pints (2.27 L)` goes to review.
 - A capacity is read as contents, so `Storage box 32L` is 32 liters.
 - Words are English, in any case.
 - The words two to twenty, the tens up to ninety and "dozen" are read as their digits would be, spans included, just before a pack word or just after "pack of", "case of", "set of", "box of" and the like. After a plural they're read only if no word follows, so `2 boxes of six` is 12 and `2 jars of Five Spice` is 2. After "packs of" or "packets of" that nothing counts they're always read, so `330ml packs of two` goes to `loose_number`, as `packs of 2` does. Elsewhere they're names, so `six mini cans` and `fifteen 330ml cans` are one can, though `six 330ml cans` goes to review. "Twin", "double", "triple" and the like are counts only beside "pack".
-- The number of `packs of 2` that nothing counts goes to `loose_number` beside a count, wherever it would beside a size.
+- The number of `packs of 2`, `boxes of 2`, `cases of two` or `bags of 2` that nothing counts goes to `loose_number` beside a count, wherever it would beside a size. That holds for each of the table's plural containers and words for pieces.
 - A longer number in those places (`twenty four cans`, `half a dozen eggs`, `case of a hundred`) goes to `loose_number`.
 - Totals are weights, volumes or counts. Lengths, watts, percentages and prices are passed over.
 - A number is a model number after a word such as "model", "no." or "SKU", between "number" and a unit, after `#` or `№`, when it touches letters that aren't a unit or a pack word, or after a hyphen and up to three capitals (`XR-500L`). A size or count goes to `loose_number` if a hyphen joins it to a model number (`AB12-500G`, `No. 12-500G`), or to one or two capitals that are a unit or the like (`GM-500G`). The 12 of `IPA-12 cans` is a model number, as in `WD-40 cans`, and only `IPA-12 pack` goes to review. `2G` to `5G`, with a capital, are networks.
