@@ -82,8 +82,8 @@ With no unit price, `per` is empty too, and the note is the first of these that 
 - An outer pack with the same count as what's in it is taken for a repeat, unless an x joins that count to a size. `6 cans 330ml (Pack of 6)` gives 1980 ml.
 - A "total" before `2 pack` or the like is the whole package's. `Colgate Total Net Wt 6 oz, 2 pack` gives one tube.
 - Two products of one size need a word such as "and" between them if their units differ. `Shampoo 250ml, Conditioner 25cl` gives 250 ml.
-- A number before a word that isn't in the table may be passed over. `Cola 2 shrink trays of 24 cans 330ml` gives 7920 ml, and `4 tins + 1 tin free` gives 4.
-- Watts before a slash are a count where one is expected, so `Bulbs, pack of 60 W/ E27` gives 60. A count before "w/o" is taken for watts, so `80 ct, pack of 2 w/o aloe` gives 80.
+- A number before a word that isn't in the table may be passed over. `Cola 2 shrink trays of 24 cans 330ml` gives 7920 ml, and `4 tins + 1 tin free` gives 4. So may one after such a word, so `80 ct, crates of 2` gives 80.
+- Watts before a slash are a count where one is expected, so `Bulbs, pack of 60 W/ E27` gives 60. A count before "w/o" is taken for watts, so `80 ct, pack of 2 w/o aloe` gives 80. So is one that an x joins to another number, before "w/", so `80 ct x 2 w/ aloe` gives 80.
 - A rate that isn't per unit, hour or minute is read as contents, and so is the start of a range of rates. `Pump 500L per day` gives 500 liters, `10g per 100g` gives 10 g, and `400L-500L/h` gives 400 liters.
 - A code that looks like a size is read as one outside the rules in NOTES.md. `Ref ABCD-500L` and `Model (500L)` each give 500 liters.
 - A count just before a fraction is added to it. `Burgers 4 1/4 lb` gives four and a quarter pounds.

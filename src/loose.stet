@@ -49,10 +49,10 @@ pub fn risk<S: Scan>(title: Title<S>, lead: Lead, chain: [Term], last_end: Size?
   risk_of_bare(title, first.numeral, last_end)
 }
 
-// Whether the number at `at` follows "packs of", and no quantity has counted those packs.
+// Whether the number at `at` follows "packs of" or the like, and no quantity has counted those.
 pub fn is_in_uncounted_packs<S: Scan>(title: Title<S>, at: Size, last_end: Size?) -> Bool {
   holder = leads.holder_before(title, at) else return false
-  holder.start >= (last_end else 0) and title.is_any(holder.span(), ["packs"])
+  holder.start >= (last_end else 0) and holder.meaning is :containers(_) | :pieces(_)
 }
 
 // Whether a byte may be a decimal mark or a separator that the scan doesn't take for one. Most

@@ -235,12 +235,35 @@ test "packs that nothing counts aren't left out of a count" {
   expect_answer("Wipes, packs of 2", "no_quantity")
   expect_answer("Wipes [3 packs of 2]", "6 ct")
   expect_answer("Wipes [twin packs] of 6", "2 ct")
-  expect_answer("Wipes [80 ct], {each("crate", "packets", "backpacks")} of 2", "80 ct")
+  expect_answer("Wipes [80 ct], {each("crate", "backpacks")} of 2", "80 ct")
+}
+
+test "nor are other plural holders that nothing counts" {
+  expect_answer("Wipes 80 ct, {each("packets", "boxes")} of [2]", "loose_number")
+  expect_answer("Wipes 80 ct, cases of [two]", "loose_number")
+
+  expect_answer("Eggs [2 boxes of six]", "12 ct")
+  expect_answer("Wipes, boxes of [80 ct]", "80 ct")
+  expect_answer("[4 ct], jars of Five Spice", "4 ct")
+}
+
+test "any uncounted holder is loose beside a count just when it is beside a size" {
+  (number, is_loose) = each(("2", true), ("two", true), ("2 assorted", true), ("2024", false))
+  for (meaning, line) in words.vocabulary {
+    if meaning is not :containers(_) | :pieces(_) { continue }
+    for word in line.words() {
+      for (quantity, total) in [("50ml", "50 ml"), ("80 ct", "80 ct")] {
+        title = "Acme {quantity}, {word} of {number}"
+        expect (title, verdict(title)) == (title, if is_loose { "loose_number" } else { total })
+      }
+    }
+  }
 }
 
 test "uncounted packs are loose beside a count just when they are beside a size" (n: Several) {
+  packs = each("packs", "Packs", "Boxes", "bags")
   for number in ["{n}", "{n}0", "{n}000", "1", "{n}x3", "{n} assorted", "{n}cm", "fifteen"] {
-    for place in ["Acme Q, packs of N", "Acme Q Mini Packs-of-N", "Packs of N, Acme Q"] {
+    for place in ["Acme Q, {packs} of N", "Acme Q Mini {packs}-of-N", "{packs} of N, Acme Q"] {
       title = place.replace("N", number)
       is_loose = verdict(title.replace("Q", "50ml")) == "loose_number"
       for count in ["80 ct", "(Pack of 80)", "2 x 40 bags"] {

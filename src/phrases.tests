@@ -137,6 +137,11 @@ test "watts aren't taken for a count" {
   }
 }
 
+test "the two counts that README.md lists are still taken for watts" {
+  expect_answer("Wipes [80 ct], pack of 2 w/o aloe", "80 ct")
+  expect_answer("Wipes [80 ct x 2 w]/ aloe", "80 ct")
+}
+
 test "after a count's number, w/ gives what the word with does" (number: u8) {
   leads = ["pack of", "Case-of", "set of", "box of", "qty", "x", "3 packs of", "tins of"]
   for lead in leads {
