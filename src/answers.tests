@@ -3,29 +3,29 @@ import ./plain { plain_rows }
 import ./rows { Batch }
 
 // Returns a title's readable total or its reason, and then its spans.
-pub fn answer(title: Str) -> Text {
+pub fn answer(title: Str, is_drink: Bool = false) -> Text {
   alone = Batch { head: title.bytes, first_line: 1, has_ids: false }
-  row = rows.rows(alone).into_text() else panic("the row isn't UTF-8")
-  expect plain_rows(alone).utf8_lossy() == row
+  row = rows.rows(alone, are_drinks: is_drink).into_text() else panic("the row isn't UTF-8")
+  expect plain_rows(alone, is_drink).utf8_lossy() == row
 
   // No shortcut reads a numeral near the start of a text, so a long id moves it further in.
   zeros = "0".repeat(38)
   moved = Batch { head: "{zeros}1\t{title}".bytes, first_line: 1, has_ids: true }
-  expect rows.rows(moved).utf8_lossy() == zeros + row
+  expect rows.rows(moved, are_drinks: is_drink).utf8_lossy() == zeros + row
 
   [_, _, _, readable, reason, spans] = row.trim_suffix("\n").split('\t').list() else panic("{row}")
   "{readable}{reason} {spans}".trim()
 }
 
 // Checks the answer for a title whose supporting phrases are written in brackets.
-pub fn expect_answer(marked: Str, expected: Str) {
+pub fn expect_answer(marked: Str, expected: Str, is_drink: Bool = false) {
   var title = "", spans = List<Text>()
   for index, part in marked.split_in(ascii_set("[]")).list() {
     if index % 2 == 1 { spans.push("{title.size}-{title.size + part.size}={part}") }
     title.add(part)
   }
 
-  expect answer(title) == "{expected} {spans.join(";")}".trim()
+  expect answer(title, is_drink) == "{expected} {spans.join(";")}".trim()
 }
 
 // Returns just the readable total or the reason.

@@ -1,4 +1,4 @@
-// pack-sizes [--ids] [--prices [--per LIST]] [FILE]
+// pack-sizes [--ids] [--drinks] [--prices [--per LIST]] [FILE]
 //
 // Reads batches of lines, works on them on every core, and prints their rows in order.
 import cli
@@ -14,6 +14,7 @@ import ./rows { Batch }
 data Options {
   file: cli.FileOrDash?,
   ids: Bool,     // each line is an id, a tab and a title
+  drinks: Bool,  // assume that ounces are US fluid ounces, and not a weight
   prices: Bool,  // a price and a tab come before each title, and rows get unit prices
   per: Text?,    // what prices are per, such as 100g,floz,100ct, in place of kg,l,ct
 }
@@ -57,7 +58,7 @@ fn run(options: Options, bases: Bases?) {
     Input.next,
     :in_order,
     0,
-    batch => rows.rows(batch, bases),
+    batch => rows.rows(batch, bases, options.drinks),
     (edit _, take output) => write(output),
   )
 }

@@ -218,3 +218,96 @@ test "a title in each_or_total is priced by count, if no other reason fits" with
 
     """)
 }
+
+fn expect_drinks(input: Str, expected: Str) {
+  with_tool(() => {
+    expect run_command("--drinks", input: input)
+      == CommandResult { stdout: "{rows.header}{expected}" }
+  })
+}
+
+test "--drinks reads ounces as fluid ones" with scenarios {
+  input = """
+    Cola 12 oz
+    Pepsi 12pk 12oz cans
+    Monster Energy 16 Ounce (Pack of 15)
+    Cola 12 oz, 24 pack
+    Café Latte 7.5 OZS
+    Cola 6 x 12 oz (72 ounces)
+    Cola 12 oz, six cans
+    Cocoa Mix 12 oz
+
+    """
+
+  expect_drinks(input, """
+    1\t354882354750000\tfL\t354.88235475 ml\t\t5-10=12 oz
+    2\t4258588257000000\tfL\t4258.588257 ml\t\t6-10=12pk;11-20=12oz cans
+    3\t7097647095000000\tfL\t7097.647095 ml\t\t15-23=16 Ounce;25-35=Pack of 15
+    4\t8517176514000000\tfL\t8517.176514 ml\t\t5-10=12 oz;12-19=24 pack
+    5\t221801471718750\tfL\t221.80147171875 ml\t\t12-19=7.5 OZS
+    6\t2129294128500000\tfL\t2129.2941285 ml\t\t5-14=6 x 12 oz;16-25=72 ounces
+    7\t2129294128500000\tfL\t2129.2941285 ml\t\t5-10=12 oz;12-20=six cans
+    8\t354882354750000\tfL\t354.88235475 ml\t\t10-15=12 oz
+
+    """)
+}
+
+test "--drinks keeps the reasons for review, other units and marked weights" with scenarios {
+  input = """
+    Cola 12 oz 20 oz
+    Cola 12 oz, 24 count
+    Syrup 1.125 oz
+    Water 320000 oz
+    Cola 12 fl oz
+    Cola 6 x 330ml
+    Coffee Beans 1kg
+    Cocoa Mix, Net Wt 12 oz
+    Cocoa Mix, Net Weight: 12 oz
+
+    """
+
+  expect_drinks(input, """
+    1\t\t\t\tconflicting_sizes\t5-10=12 oz;11-16=20 oz
+    2\t\t\t\teach_or_total\t5-10=12 oz;12-20=24 count
+    3\t\t\t\tnot_whole\t6-14=1.125 oz
+    4\t\t\t\ttoo_large\t6-15=320000 oz
+    5\t354882354750000\tfL\t354.88235475 ml\t\t5-13=12 fl oz
+    6\t1980000000000000\tfL\t1980 ml\t\t5-14=6 x 330ml
+    7\t1000000000000000\tpg\t1000 g\t\t13-16=1kg
+    8\t340194277500000\tpg\t340.1942775 g\t\t18-23=12 oz
+    9\t340194277500000\tpg\t340.1942775 g\t\t23-28=12 oz
+
+    """)
+}
+
+test "a drink is priced by volume, and the oz of --per is still a weight" with scenarios {
+  input = """
+    7.20\tPepsi 12pk 12oz cans
+    2 for 3.00\tCola 12 oz
+    3.00\tCocoa Mix, Net Wt 12 oz
+    12.00\tCola 12 oz, 24 count
+
+    """
+
+  expect_priced("--drinks --prices --per oz,floz", input, """
+    1\t4258588257000000\tfL\t4258.588257 ml\t\t6-10=12pk;11-20=12oz cans\t0.0500\tfloz\t
+    2\t354882354750000\tfL\t354.88235475 ml\t\t5-10=12 oz\t0.1250\tfloz\t
+    3\t340194277500000\tpg\t340.1942775 g\t\t18-23=12 oz\t0.2500\toz\t
+    4\t\t\t\teach_or_total\t5-10=12 oz;12-20=24 count\t0.5000\tct\t24 ct
+
+    """)
+}
+
+test "--drinks goes with ids and a file" with scenarios {
+  expected = """
+    D-1\t354882354750000\tfL\t354.88235475 ml\t\t5-10=12 oz\t3.5223\tl\t
+    D-2\t354882354750000\tfL\t354.88235475 ml\t\t5-13=12 fl oz\t3.5223\tl\t
+
+    """
+
+  with_tool(() => {
+    scenarios.write_file("drinks.tsv", "D-1\t1.25\tCola 12 oz\nD-2\t1.25\tCola 12 fl oz\n")
+    expect run_command("--ids --prices --drinks drinks.tsv")
+      == CommandResult { stdout: "{rows.priced_header}{expected}" }
+  })
+}

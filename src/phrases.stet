@@ -6,6 +6,7 @@ import ./leads { Lead }
 import ./loose
 import ./numbers
 import ./numerals
+import ./ounces
 import ./review { Reason }
 import ./scan { Scan }
 import ./scopes
@@ -21,7 +22,7 @@ pub data Phrase { span: Span, count: Count? = none, measure: Measure? = none }
 pub data Doubt { reason: Reason, span: Span }
 
 // Reads the terms that are multiplied together from `start` on.
-fn read_chain<S: Scan>(title: Title<S>, lead: Lead, start: Size, edit chain: List<Term>) {
+inline fn read_chain<S: Scan>(title: Title<S>, lead: Lead, start: Size, edit chain: List<Term>) {
   chain.clear()
   var at = start, is_multiplied = false
   loop {
@@ -30,6 +31,8 @@ fn read_chain<S: Scan>(title: Title<S>, lead: Lead, start: Size, edit chain: Lis
         and ((at == start and lead.cue is :count(_)) or leads.is_after_packs_of(title, at)) {
       term = Term { numeral: term.numeral, end: term.numeral.end, role: :bare }
     }
+
+    if term.role is :size(unit) { term.role = :size(ounces.unit_to_read(title, at, unit)) }
 
     chain.push(term)
     link = term.link(title) else return

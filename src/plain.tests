@@ -146,12 +146,18 @@ pub fn total_columns(total: Total) -> Text {
 }
 
 // Returns the columns after the id.
-fn columns(bytes: [u8]) -> Text {
+fn columns(bytes: [u8], is_drink: Bool) -> Text {
   text = bytes.utf8() else return "\t\t\tnot_utf8\t"
   scan = PlainScan.new(text)
   title = Title { scan, original: text, start: 0, end: text.size }
   var judge = Judge.new(), cursor = Cursor.new(scan), spare = PlainScan.new("")
-  outcome = match judge.decide(title, edit cursor, edit spare) {
+  var decided = judge.decide(title, edit cursor, edit spare)
+  if is_drink {
+    cursor = Cursor.new(scan)
+    decided = judge.as_drink(title, decided, edit cursor, edit spare)
+  }
+
+  outcome = match decided {
     :total(total) => "{total_columns(total)}\t"
     :review(reason) => "\t\t\t{reason.name}"
   }
@@ -164,7 +170,7 @@ fn columns(bytes: [u8]) -> Text {
   "{outcome}\t{spans.join(";")}"
 }
 
-pub fn plain_rows(batch: Batch) -> List<u8> {
+pub fn plain_rows(batch: Batch, are_drinks: Bool = false) -> List<u8> {
   var out = List<u8>()
   for index, with_ending in concat([batch.head, batch.body[batch.body_start..]])
       .split_inclusive('\n') {
@@ -173,9 +179,15 @@ pub fn plain_rows(batch: Batch) -> List<u8> {
     if batch.has_ids {
       (id, title) = line.cut('\t')
       out.extend(id)
-      out.extend(if title is some(bytes) { "\t{columns(bytes)}\n" } else { "\t\t\t\tno_title\t\n" })
+      out.extend(
+        if title is some(bytes) {
+          "\t{columns(bytes, are_drinks)}\n"
+        } else {
+          "\t\t\t\tno_title\t\n"
+        }
+      )
     } else {
-      out.extend("{batch.first_line + index}\t{columns(line)}\n")
+      out.extend("{batch.first_line + index}\t{columns(line, are_drinks)}\n")
     }
   }
 

@@ -140,7 +140,7 @@ test "a price only adds its exact unit price to a title's row" (
 ) {
   batch = Batch { head: priced_catalog(seed, has_ids), first_line: 990, has_ids }
   bases = Bases.parse(each("kg", "g,ml,1000ct", "1000gal,1000lb", "7oz,3floz,12ct")) else never
-  expect rows.rows(batch, bases, 8 * Int(piece_size)).utf8_lossy()
+  expect rows.rows(batch, bases, piece_size: 8 * Int(piece_size)).utf8_lossy()
     == plain_priced_rows(batch, bases).utf8_lossy()
 }
 

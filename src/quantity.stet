@@ -45,6 +45,26 @@ pub inline fn Judge.decide<S: Scan>(
   @decide_as_written(title, cues, edit cursor)
 }
 
+// Revises the outcome that `decide` just gave, with the title's ounces read as fluid ones. Beside a
+// weight in another unit they're left alone, or "12 oz (340 g)" would conflict with itself. It
+// needs a cursor of its own, since `decide`'s has passed the title.
+pub simd fn Judge.as_drink<S: Scan>(
+  edit self,
+  title: Title<S>,
+  outcome: Outcome,
+  edit cursor: Cursor,
+  edit spare: S,
+) -> Outcome {
+  has_ounces = @reader.found.any(phrase => phrase.measure?.unit == :ounce)
+  has_other_weight = @reader.found.any(phrase => {
+    phrase.measure is some(size) and size.unit.kind == :weight and size.unit != :ounce
+  })
+
+  // A title in review may have ounces that the reader dropped when it gave up.
+  if has_other_weight or (outcome is :total(_) and not has_ounces) { return outcome }
+  @decide(Title { ..title, is_drink: true }, edit cursor, edit spare)
+}
+
 // Returns none if the title has no count in words.
 simd fn Judge.decide_in_digits<S: Scan>(
   edit self,
@@ -71,6 +91,7 @@ simd fn Judge.decide_in_digits<S: Scan>(
     original: digits.text,
     start: spelled.margin,
     end: digits.text.size,
+    is_drink: title.is_drink,
   }
 
   var fresh = Cursor.new(spare)

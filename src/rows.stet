@@ -23,9 +23,15 @@ pub data Batch {
 // About how much is scanned at a time. With its masks and lists, it fits the fastest cache.
 const piece_bytes = 8192
 
-// With `bases`, a price and a tab come just before each title, and the rows have unit prices. The
-// tests pass a small `piece_size`, so that a few titles make many pieces.
-pub fn rows(batch: Batch, bases: Bases? = none, piece_size: Size = piece_bytes) -> List<u8> {
+// With `bases`, a price and a tab come just before each title, and the rows have unit prices. With
+// `are_drinks`, ounces are assumed to be fluid ones. The tests pass a small `piece_size`, so that a
+// few titles make many pieces.
+pub fn rows(
+  batch: Batch,
+  bases: Bases? = none,
+  are_drinks: Bool = false,
+  piece_size: Size = piece_bytes,
+) -> List<u8> {
   var out = Output.new(), scan = Masks.empty(), spare = Masks.empty()
   var judge = Judge.new(finds_items: bases is not none)
   var line_number = LineNumber.new(batch.first_line)
@@ -42,6 +48,7 @@ pub fn rows(batch: Batch, bases: Bases? = none, piece_size: Size = piece_bytes) 
         scan,
         batch.has_ids,
         bases,
+        are_drinks,
         edit judge,
         edit spare,
         edit line_number,
@@ -53,21 +60,42 @@ pub fn rows(batch: Batch, bases: Bases? = none, piece_size: Size = piece_bytes) 
   out.into_bytes()
 }
 
-// The loop is built twice, so that rows without prices spend no time on them.
+// The loop is built twice, so that rows without prices or drinks spend no time on them.
 simd fn add_rows(
   edit out: Output,
   text: [u8],
   scan: Masks,
   has_ids: Bool,
   bases: Bases?,
+  are_drinks: Bool,
   edit judge: Judge,
   edit spare: Masks,
   edit line_number: LineNumber,
 ) {
-  if bases is none {
-    add_each_row(edit out, text, scan, has_ids, none, edit judge, edit spare, edit line_number)
+  if bases is none and not are_drinks {
+    add_each_row(
+      edit out,
+      text,
+      scan,
+      has_ids,
+      none,
+      false,
+      edit judge,
+      edit spare,
+      edit line_number,
+    )
   } else {
-    add_each_row(edit out, text, scan, has_ids, bases, edit judge, edit spare, edit line_number)
+    add_each_row(
+      edit out,
+      text,
+      scan,
+      has_ids,
+      bases,
+      are_drinks,
+      edit judge,
+      edit spare,
+      edit line_number,
+    )
   }
 }
 
@@ -77,12 +105,13 @@ inline fn add_each_row(
   scan: Masks,
   has_ids: Bool,
   bases: Bases?,
+  are_drinks: Bool,
   edit judge: Judge,
   edit spare: Masks,
   edit line_number: LineNumber,
 ) {
   out.make_room(min(text.size, piece_bytes) + 1024)
-  var at: Size = 0, cursor = Cursor.new(scan)
+  var at: Size = 0, cursor = Cursor.new(scan), drink_cursor = Cursor.new(scan)
   for line_end in scan.line_ends() {
     if at >= text.size { break }
     end = line_end - Int(line_end > at and text[line_end - 1] == '\r')
@@ -109,7 +138,12 @@ inline fn add_each_row(
       outcome = :review(:not_utf8)
       out.add_columns(outcome, text, start, [])
     } else {
-      outcome = judge.decide(Title { scan, original: text, start, end }, edit cursor, edit spare)
+      title = Title { scan, original: text, start, end }
+      outcome = judge.decide(title, edit cursor, edit spare)
+      if are_drinks {
+        outcome = judge.as_drink(title, outcome, edit drink_cursor, edit spare)
+      }
+
       out.add_columns(outcome, text, start, judge.evidence())
     }
 

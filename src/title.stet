@@ -25,7 +25,8 @@ pub fn Word.is_empty(self) -> Bool { @start == @end }
 pub fn Word.span(self) -> Span { Span { start: @start, end: @end } }
 
 // A tab, a carriage return or a newline is on each side, so no word or numeral crosses its ends.
-pub data Title<S> { scan: read S, original: [u8], start: Size, end: Size }
+// With `is_drink`, its ounces are assumed to be fluid ones.
+pub data Title<S> { scan: read S, original: [u8], start: Size, end: Size, is_drink: Bool = false }
 
 // How far the titles so far have got through a scan's lists of numerals and cues.
 pub data Cursor {

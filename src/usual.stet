@@ -4,6 +4,7 @@ import ./counts { Count, Level }
 import ./glances { Glance, class_of, number_of, shows, size_of }
 import ./leads
 import ./numbers
+import ./ounces
 import ./phrases { Phrase }
 import ./scan { Scan }
 import ./terms
@@ -109,7 +110,7 @@ const largest_network = 5 * Unit.gram.amount
 inline fn measure<S: Scan>(title: Title<S>, glance: Glance, end: Size) -> Measure? {
   claim if result is some(size) { size.amount * 100 == number_of(glance) * size.unit.amount }
 
-  unit = senses[class_of(glance)].unit
+  unit = ounces.unit_to_read(title, end - size_of(glance), senses[class_of(glance)].unit)
   if unit == :milligram { return none }  // It may be a dose.
 
   amount = try numbers.hundredths_of(try Amount.of(number_of(glance)), unit)
