@@ -1,4 +1,8 @@
-import ./answers { expect_answer }
+import random { Rng }
+import ./answers { answer, expect_answer }
+import ./bases { Bases }
+import ./rows { Batch }
+import ./samples
 
 const as_fluid = "354.88235475 ml"
 const as_weight = "340.1942775 g"
@@ -76,4 +80,59 @@ test "a weight that isn't the contents doesn't keep ounces a weight" {
   }
 
   expect_drink("Energy Shot [2 oz each], 200mg, [6 ct]", as_fluid)
+}
+
+// N is a numeral, and O is ounces that --drinks has to read as fluid ones. There's no other weight.
+const shapes: List<Str> = [
+  "N O", "NO", "N O", "N O.", "N x N O", "NOx6", "N O cans", "N O each", "N O total", "Total N O",
+  "N 1/2 O", "N O/h", "up to N O", "Model N O", "XR-NO", "net wt N oz", "Total Weight: N oz",
+  "N fl oz", "355 ml", "1 pint", "N pack", "N ct", "pack of N", "six cans", "twin pack", "N",
+]
+
+const numerals: List<Str> = ["12", "12", "12", "6", "2", "72", "7.5", "1.125", "½", "320000", "0"]
+const joints: List<Str> = [" ", ", ", ", ", "/", " (", " - ", " Cola ", " & "]
+
+fn pick(edit rng: Rng, among: [Str]) -> Text { among[rng.below(among.size)] }
+
+// "fz" is the table's word for fluid ounces that keeps every offset.
+test "a drink's ounces give the row that fluid ounces do, whatever is around them" (seed: u64) {
+  var rng = random.new(seed)
+  for _ in 0..20 {
+    var title = "Acme"
+    for _ in 0..=rng.below(3) {
+      title.add(pick(edit rng, joints))
+      for char in pick(edit rng, shapes).chars {
+        title.add(if char == 'N' { pick(edit rng, numerals) } else { "{char}" })
+      }
+    }
+
+    expect (title, answer(title.replace("O", "oz"), is_drink: true))
+      == (title, answer(title.replace("O", "fz")).replace("fz", "oz"))
+  }
+}
+
+test "--drinks never changes the row of a title that has no ounces" (seed: u64, has_prices: Bool) {
+  text = samples.catalog(seed, 60, has_prices)
+  batch = Batch { head: text.bytes, first_line: 1, has_ids: false }
+  bases = if has_prices { Bases.new() } else { none }
+  (drinks, others) = (rows.rows(batch, bases, are_drinks: true), rows.rows(batch, bases))
+  (drink_rows, other_rows) = (drinks.lines(), others.lines())
+  for index, line in text.lower_ascii().lines() {
+    if line.contains("oz") or line.contains("ounce") { continue }
+    expect drink_rows[index].utf8_lossy() == other_rows[index].utf8_lossy()
+  }
+}
+
+test "--drinks never makes sizes conflict, or settles a conflict" (seed: u64) {
+  var rng = random.new(seed)
+  sizes: List<Str> = ["16 oz", "15 oz", "wt 16 oz", "1 lb", "454 g", "500 g", "1 pint", "473 ml"]
+  title = "Acme {List.filled_by(2 + rng.below(3), _ => pick(edit rng, sizes)).join(", ")}"
+  expect (title, answer(title, is_drink: true).starts_with("conflicting_sizes"))
+    == (title, answer(title).starts_with("conflicting_sizes"))
+}
+
+test "an id or a price is never the word before a title's ounces" {
+  batch = Batch { head: "wt\t12 oz\nA\tNet Wt\n\t12 oz".bytes, first_line: 1, has_ids: true }
+  row = "\t354882354750000\tfL\t{as_fluid}\t\t0-5=12 oz\n"
+  expect rows.rows(batch, are_drinks: true).utf8_lossy() == "wt{row}A\t\t\t\tno_quantity\t\n{row}"
 }

@@ -103,6 +103,17 @@ test "nothing is left over from one small piece to the next" (
   expect_plain_rows(batch, 2 * Int(piece_size))
 }
 
+test "drinks agree with a plain scan, from one small piece to the next" (
+  seed: u64,
+  piece_size: u8,
+  has_ids: Bool,
+) {
+  lines = uneven_lines(seed, 2000, has_ids).replace("ml", "oz").replace("kg", "oz")
+  batch = Batch { head: lines, first_line: 1, has_ids }
+  expect rows(batch, are_drinks: true, piece_size: 8 * Int(piece_size)).utf8_lossy()
+    == plain_rows(batch, are_drinks: true).utf8_lossy()
+}
+
 test "pieces of the real size agree with a plain scan" {
   (seed, has_ids) = (u64(each(0..4)), each(false, true))
   head = uneven_lines(seed + 100, 1, has_ids)

@@ -1,6 +1,6 @@
 #!/usr/bin/env python3
-"""Runs $PROGRAM on three million titles whose totals are known, on a million with prices, and on
-some very long ones."""
+"""Runs $PROGRAM on three million titles whose totals are known, on a million with prices, on half a
+million drinks, and on some very long ones."""
 import itertools
 import math
 import os
@@ -25,9 +25,9 @@ NAMES = [
 ]
 
 
-def product(rng):
+def product(rng, units=UNITS):
     """Returns a title, and its total, unit and reason for review."""
-    unit, value, smallest = rng.choice(UNITS)
+    unit, value, smallest = rng.choice(units)
     number = rng.choice(["1", "2", "12", "16.9", "0.75", "1,5", "33.81"])
     size, packs, boxes = number + unit, rng.randint(7, 24), rng.randint(2, 6)
     text, count = rng.choice([
@@ -51,7 +51,7 @@ def product(rng):
     return title, f"{total}\t{smallest}\t"
 
 
-def check(name, cases, ids=False):
+def check(name, cases, ids=False, options=""):
     """`cases` gives a fresh iterator of (title, expected columns).
 
     With `ids`, the input comes through a pipe, which cuts it in other places than a file does.
@@ -61,7 +61,7 @@ def check(name, cases, ids=False):
             titles.write(f"{line}\t{title}\n" if ids else f"{title}\n")
 
     start = time.monotonic()
-    command = 'cat titles | "$PROGRAM" --ids' if ids else 'exec "$PROGRAM" titles'
+    command = f'cat titles | "$PROGRAM" --ids {options}' if ids else f'exec "$PROGRAM" {options} titles'
     with open("rows", "wb") as rows:
         subprocess.run(command, shell=True, stdout=rows, check=True, timeout=60)
     print(f"{name}: {os.path.getsize('titles') >> 20} MB in {time.monotonic() - start:.2f} s")
@@ -103,7 +103,19 @@ check("long titles", lambda: [
     ("9" * MANY + "g", "\t\ttoo_large"),
     ("80 ct, " + "packs of 2 (" * MANY, "\t\tloose_number"),
     ("pack of 2 w/ a, " * MANY + "pack of 2 w/" + "a" * MANY, "\t\tbundle"),
+    ("80 ct, " + "boxes of two (" * MANY, "\t\tloose_number"),
 ])
+
+DRINK_UNITS = [(" oz", GALLON / 128, "fL"), (" Ounces", GALLON / 128, "fL")]
+DRINK_UNITS += [unit for unit in UNITS if unit[0] != " oz"]
+drinks = [product(rng, DRINK_UNITS) for _ in range(20_011)]
+check("drinks", lambda: itertools.islice(itertools.cycle(drinks), TITLES // 6), options="--drinks")
+check("long drinks", lambda: [
+    ("1 oz, " * MANY + "six cans", "177441177375000\tfL\t"),
+    ("1 oz, " * MANY + "28g", "28000000000000\tpg\t"),
+    ("wt 1 oz, " * MANY + "wt" + " ;" * MANY + " 1 oz", "28349523125000\tpg\t"),
+    ("a" * MANY + "wt" + " ;" * MANY + " 1 oz," * MANY, "29573529562500\tfL\t"),
+], options="--drinks")
 
 
 def any_price(rng):
