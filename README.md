@@ -12,7 +12,7 @@ id	total	unit	readable	review	spans
 3				conflicting_sizes	5-9=500g;10-13=1kg
 ```
 
-`pack-sizes [--ids] [--prices [--per LIST]] [FILE]` reads UTF-8 from FILE or standard input. With `--ids`, each line is an id, a tab and a title. It exits with 0 even if some titles need review, with 2 for a wrong option or input that can't be read, and with 3 if output was lost.
+`pack-sizes [--ids] [--drinks] [--prices [--per LIST]] [FILE]` reads UTF-8 from FILE or standard input. With `--ids`, each line is an id, a tab and a title. It exits with 0 even if some titles need review, with 2 for a wrong option or input that can't be read, and with 3 if output was lost.
 
 ## The columns
 They're separated by tabs.
@@ -40,6 +40,16 @@ They're separated by tabs.
 | not_utf8, no_title | A title in another encoding, or with `--ids` or `--prices`, a line with too few tabs |
 
 The units and pack words are the table in src/words.stet. NOTES.md has the rules for reading a title.
+
+## Drinks
+"oz", "ozs", "ounce" and "ounces" are assumed to be a weight, unless the title also has a volume. For a feed of drinks, `--drinks` assumes that they're US fluid ounces. It goes with any of the other options, and the `oz` of `--per` is still a weight.
+
+| Title | Without `--drinks` | With it |
+|-|-|-|
+| `Cola 12 oz` | 340.1942775 g | 354.88235475 ml |
+| `Cola 12 oz, 24 pack` | each_or_total | 8517.176514 ml |
+| `Cocoa Mix, Net Wt 12 oz` | 340.1942775 g | the same, since they're just after "wt" or "weight" |
+| `Cocoa Mix 12 oz (340 g)` | 340 g | the same, since the title has a weight in another unit |
 
 ## Unit prices
 With `--prices`, each line is a price, a tab and a title, after the id and its tab if there's `--ids` too. Spans still count from the title's start.
@@ -74,7 +84,7 @@ With no unit price, `per` is empty too, and the note is the first of these that 
 
 ## When a total can still be wrong
 - A capacity is read as contents. `Storage box 32L` gives 32 liters.
-- A drink's lone "oz" is read as a weight. `Cola 12 oz` gives about 340 g, and not 355 ml.
+- The program doesn't judge which products are drinks. Without `--drinks`, `Cola 12 oz` gives about 340 g, and not 355 ml. With it, `Cocoa Mix 12 oz` gets a volume too.
 - A count in words that isn't read is left out. It's read just before a pack word, or just after "pack of" and the like, so `six mini cans 150ml` and `Six Diet Cokes 150ml` each give 150 ml, and `fifteen 330ml cans` gives 330 ml.
 - A number in a name is read as a count in those places. `Case of Seven Up 330ml` gives 2310 ml.
 - A count after a few capitals and a hyphen is taken for a model number. `IPA-12 cans 330ml` gives 330 ml.
@@ -91,7 +101,7 @@ With no unit price, `per` is empty too, and the note is the first of these that 
 - A lone CR doesn't end a line. A file whose lines end in one is a single title, and gets one row.
 
 ## How it works
-Batches of lines are shared among all cores. SIMD code folds 8 KB at a time to lower case (src/fold.stet), and builds bit masks of its numerals, letters, line ends, model labels and number words (src/scan.stet). It then looks up the words around eight numerals at once (src/glances.stet, src/facts.stet), which settles the everyday phrases (src/usual.stet). The rules read the rest (src/phrases.stet), with counts in words written in digits first (src/spelled.stet), and src/combining.stet and src/totals.stet combine what's found. src/ambiguity.stet then refuses a total if the title has a second reading. With `--prices`, src/quotes.stet divides the price by the total.
+Batches of lines are shared among all cores. SIMD code folds 8 KB at a time to lower case (src/fold.stet), and builds bit masks of its numerals, letters, line ends, model labels and number words (src/scan.stet). It then looks up the words around eight numerals at once (src/glances.stet, src/facts.stet), which settles the everyday phrases (src/usual.stet). The rules read the rest (src/phrases.stet), with counts in words written in digits first (src/spelled.stet), and src/combining.stet and src/totals.stet combine what's found. src/ambiguity.stet then refuses a total if the title has a second reading. With `--drinks`, a title that has ounces and no other weight is read again, with fluid ones (src/ounces.stet). With `--prices`, src/quotes.stet divides the price by the total.
 
 On four cores with AVX-512, twenty million titles from bench/catalog.py (1.2 GB) take about 1.5 s and 10 MB of memory, or about 1.9 s with only AVX2. With `--prices`, they take under twice as long, and about as much memory.
 
@@ -101,7 +111,8 @@ The proofs are about calls that return. Indexes and other arithmetic are checked
 **Proved, given where a numeral is and what its words mean:**
 - A numeral is read as exactly the number that's written. An unclear one is refused, and a clear one of up to 18 digits never is. src/numerals.stet defines those terms.
 - The quick reader takes just the numerals of one to five digits, with up to two decimals for a size, in at most seven bytes. It gives the number that the full reader would.
-- Converting a number to the smallest unit is exact. It's refused just when the answer isn't whole or doesn't fit, on the quick path too.
+- Converting a number to the smallest unit is exact. It's refused just when the answer isn't whole or doesn't fit, on the quick path too. That goes for ounces that are read as fluid ones.
+- The rule for drinks only ever turns ounces into fluid ounces. Which titles and which ounces it does that to is only tested.
 - The count in `2 x 6 x 330ml` is exactly the product of its factors. Where such a phrase ends, and that it isn't refused for some other reason, are only tested.
 
 **Proved, given the phrases that were found in a title:**
@@ -127,8 +138,9 @@ Two more are proved if the title isn't a bundle, has no second reading, and any 
 **Only tested:** reading prices and bases, finding the numerals and words, passing a numeral's bytes to the quick reader, the rules and shortcuts that make phrases of them (the halves of `1 lb 8 oz`, rates and loose numbers too), the units' values, and the output.
 - The masks, and whole rows, are compared with a plain scan, on examples and on generated titles that span many pieces. It takes no shortcuts, and has its own symbol table and word lookup.
 - The plain scan shares the reading rules and the table of words. So those are checked against answers written by hand, and against titles written from generated packages, spans included.
-- The built program's totals for three million titles are checked against exact fractions.
+- The built program's totals for three million titles, and for half a million with `--drinks`, are checked against exact fractions.
 - Priced rows are compared with a slow model that reads each title without its price, which checks that no price or basis changes a total, a reason or a span. The built program's unit prices for a million lines are checked against exact fractions.
+- With `--drinks`, generated titles get the rows that they would with fluid ounces written out, and one with no ounces keeps its row.
 - Generated tests also check that each line gets one row that no other title affects, that the output is UTF-8 with spans of whole characters, that a count in words gives the same answer as its digits, and that a labeled model number changes no total.
 
 The rules for reading titles are heuristics, tried on made-up titles and not on a real catalog.
