@@ -106,34 +106,39 @@ Batches of lines are shared among all cores. SIMD code folds 8 KB at a time to l
 On four cores with AVX-512, twenty million titles from bench/catalog.py (1.2 GB) take about 1.5 s and 10 MB of memory, or about 1.9 s with only AVX2. With `--prices`, they take under twice as long, and about as much memory.
 
 ## What's proved, and what's tested
-The proofs are about calls that return. Indexes and other arithmetic are checked at run time.
+The proofs cover the arithmetic, and the rules that combine a title's counts and sizes. Picking those out of the title is only tested. So if a count is missed, or another number is taken for one, the total is wrong although every proof holds. The proofs are about calls that return. Indexes and other arithmetic are checked at run time.
 
-**Proved, given where a numeral is and what its words mean:**
-- A numeral is read as exactly the number that's written. An unclear one is refused, and a clear one of up to 18 digits never is. src/numerals.stet defines those terms.
-- The quick reader takes just the numerals of one to five digits, with up to two decimals for a size, in at most seven bytes. It gives the number that the full reader would.
-- Converting a number to the smallest unit is exact. It's refused just when the answer isn't whole or doesn't fit, on the quick path too. That goes for ounces that are read as fluid ones.
-- The rule for drinks only ever turns ounces into fluid ounces. Which titles and which ounces it does that to is only tested.
+**Proved of a number, given where it is and what the words beside it mean:**
+- It's read as exactly what's written. An unclear one, such as the `1.000` of `1.000 g`, is refused, and a clear one of up to 18 digits never is. src/numerals.stet says which are clear.
+- A quick reader takes just the numbers of one to five digits, with up to two decimals for a size, in at most seven bytes. It gives the number that the full reader would.
+- Converting it to the smallest unit is exact, on the quick path too, and for ounces that are read as fluid ones. It's refused just when the answer isn't whole or doesn't fit.
+- The one unit that `--drinks` changes is ounces, to fluid ounces. Which ounces it changes, and that the rest of the title is read as before, are only tested.
 - The count in `2 x 6 x 330ml` is exactly the product of its factors. Where such a phrase ends, and that it isn't refused for some other reason, are only tested.
 
-**Proved, given the phrases that were found in a title:**
-- An outer pack multiplies what's in it exactly, unless it repeats that count. The two alone are refused only if the product doesn't fit. No other counts are multiplied, and one that's marked as the total is never contradicted.
-- Two different counts of the same thing never give a total, and nor do different counts above one of containers and of pieces. A count that's only repeated is counted once. Telling a repeat from equal counts that the title multiplies is only tested.
-- Every count and size is used as it was read, except that milligrams beside a count of pieces are dropped as a dose, and ounces beside a volume become as many fluid ounces.
-- A total of weight or volume is exactly one of those sizes, alone or times the number of items. Sizes are never added together.
-- Every size, alone or times the items, is of the total's kind and within 3% of it. A size marked as being of each item is multiplied, and the total is within 3% of any that's marked as the package's.
-- A size that's marked as the total, before an outer pack above one, gives a total only if another size, times the items, is within 3% of it. Finding the mark and the outer pack, and the rule for `pack of 2 tubes`, are only tested.
-- A title's only size isn't multiplied if a "total" may belong to it, or if it's unmarked and the only count is of pieces. If that count names its pieces, as `80 bags` does, a plural container is no mark. Nor is it multiplied by the pieces in a counted container, if there are more of them than containers. Finding those marks is only tested.
-- A multipack gets a weight only if a size is marked as of each item or of the package, or if both the total and one item's weight are stated. Telling a multipack and those marks from the words is only tested.
-- The shortcuts for up to two phrases, and the choice of one, give the same total or reason and the same phrases as the general rule.
+**Proved of a total, given the counts and sizes that were found.** Here `6 cans` counts containers, `80 bags` counts pieces, `4 pack` is a multipack and `Pack of 4` is an outer pack. A size is marked if the title says that it's each item's or the total. Finding those kinds and marks, and passing the marks on, are only tested.
+- An outer pack multiplies the count inside it exactly, unless the two are equal. Counts from separate phrases are multiplied in no other way, and one that's marked as the total is never contradicted.
+- Equal counts are counted once, even if the title means them to multiply. Sending such a title to review is only tested, and misses some, such as `10 boxes, 10 per box`.
+- Two different counts of one kind never give a total. Nor do a count of containers and a different one of pieces, if both are above one.
+- No count or size is changed or left out, with two exceptions. Milligrams beside a count of pieces are dropped as a dose, and ounces beside a volume become as many fluid ounces.
+- A total of weight or volume is exactly one of the sizes, alone or times the number of items. Sizes are never added together. Which size is used, of those that agree, is only tested.
+- Every size, alone or times the items, is of the total's kind and within 3% of it. That two metric sizes have to be equal is proved for titles with no count, and only tested for the rest.
+- A size that's marked as each item's is multiplied, and one that's marked as the total isn't.
+- A size that's marked as the total, before an outer pack above one, gives a total only if another size, times the items, is within 3% of that total. For `pack of 2 tubes` this is only tested.
+- A title's only size isn't multiplied if a "total" may belong to it. Nor is it in `80 bags 250g` or `80 bags, 250g boxes`, where the only count is of pieces, or in `80 bags, 1 x 250g`, where there are more pieces than containers.
+- A multipack gets a weight only if a size is marked, or if both the total and one item's weight are stated.
+- The shortcuts for titles of up to two phrases give the same total or reason, from the same phrases, as the general rule.
 
-Two more are proved if the title isn't a bundle, has no second reading, and any ounces beside a volume convert exactly. Which words make a bundle is only tested, and so are the second readings of `250ml, Conditioner 250ml`, `500g/1kg` and `6 x 330ml (Pack of 6)`.
+Those rules say what a total can be, and not that a title gets one. That's proved in the two cases below, if the title isn't a bundle, any ounces beside a volume convert exactly, and it has no second reading. A second reading is another way to take the title, as `6 x 330ml (Pack of 6)` may be 6 cans or 36. Spotting bundles and second readings is only tested.
 - With no counts, there's a total just when all the sizes agree.
-- One count of containers and one size of each always give their product, if it fits. But beside a multipack, one weight that isn't marked goes to `each_or_total`.
+- One count of containers and one size, as in `4 tins 400g` or `6 x 330ml`, give their product if it fits and no "total" is beside the size. But a multipack and one unmarked weight go to `each_or_total`.
 
-**Proved, given what a price and a basis were read as, and the title's total or count:**
-- A unit price is the exact quotient, rounded once, with an exact half going up. The division can't overflow. There's a unit price just when there's a total or a count to price by, the price is good and the rounded quotient is in range. Otherwise the note is the first that applies.
+That other titles get a total is only tested. So is multiplying an unmarked size in them, as in `400g (Pack of 4)` and `6 cans, 12 oz (340 g)`.
+
+**Proved of a unit price, given what the price and the basis were read as, and the title's total or count:**
+- It's the exact quotient, rounded once, with an exact half going up. The division can't overflow.
+- There's one just when there's a total or a count to price by, the price is good and the rounded quotient is in range. Otherwise the note is the first that applies.
 - A total is priced on the basis of its own kind. A title in review is never priced by weight or volume, and only `each_or_total` is priced by count.
-- That count is the number of items that the title's counts give. There's one just when they give a number and the title has no second reading with another reason. Spotting those readings, and passing the count on to the title's row, are only tested.
+- That count is the number of items that the title's counts give. It's missing just when they give no number, or when the title has a second reading with another reason for review. Passing the count on to the title's row is only tested.
 
 **Only tested:** reading prices and bases, finding the numerals and words, passing a numeral's bytes to the quick reader, the rules and shortcuts that make phrases of them (the halves of `1 lb 8 oz`, rates and loose numbers too), the units' values, and the output.
 - The masks, and whole rows, are compared with a plain scan, on examples and on generated titles that span many pieces. It takes no shortcuts, and has its own symbol table and word lookup.
