@@ -273,3 +273,15 @@ test "uncounted packs are loose beside a count just when they are beside a size"
     }
   }
 }
+
+test "a count isn't dropped beside an x" {
+  expect_answer("[24] x 7UP 330ml Cans", "loose_number")
+  expect_answer("[6] x 100% Orange Juice 1L", "loose_number")
+  expect_answer("Cola 330ml {each("65p", "139kcal")} x [24]", "loose_number")
+  expect_answer("Bulb 60W x [4] (Pack of 2)", "loose_number")
+  expect_answer("Cola 330ml x [six]", "loose_number")
+
+  expect_answer("7UP [24 x 330ml]", "7920 ml")
+  expect_answer("Beer [330ml] 5% [x 24]", "7920 ml")
+  expect_answer("Photo Paper 10 x 15cm, [100 sheets]", "100 ct")
+}
