@@ -285,3 +285,65 @@ test "a count isn't dropped beside an x" {
   expect_answer("Beer [330ml] 5% [x 24]", "7920 ml")
   expect_answer("Photo Paper 10 x 15cm, [100 sheets]", "100 ct")
 }
+
+// Things that start with a digit and are sold by the piece, or that describe what is.
+fn counted_things(number: u16) -> List<Text> {
+  endings = "%| %| percent|p|kcal| Calories|W| watt| Watts|UP|H|D|s|XL|é|L3|-in-1| in 1|in1"
+  endings.split('|').map(ending => "{number}{ending}") + ["5G", "2.5%"]
+}
+
+test "a count that an x joins to a thing is counted or shown, wherever the quantity is" (
+  count: Several,
+  number: u16,
+) {
+  times = [" x ", " X ", " × ", "*"][count % 4]
+  for thing in counted_things(number) {
+    var joined: List<Text> = ["[{count}]{times}{thing}", "[{count}] x 2 packs of {thing}"]
+
+    // The rules for a lone x read "5% x 24" and "2L3 x 24", and others read "2-in-1" and "80s".
+    if not ["%", "L3", "1", "{number}s"].any(ending => thing.ends_with(ending)) {
+      joined.extend(["{thing}{times}[{count}]", "30cm x {thing} x [{count}]"])
+    }
+
+    for text in joined {
+      for quantity in ["330ml", "80 ct", "twin pack", "80 bags 250g"] {
+        expect_answer("{text} Original Fizzy Cola, {quantity}", "loose_number")
+        expect_answer("Acme {quantity}, Cola {text}", "loose_number")
+      }
+    }
+
+    expect verdict("Acme {count}{times}{thing}") == "no_quantity"
+    expect verdict("Acme 50ml, Pack of {count}{times}{thing}") == "{50 * count} ml"
+  }
+}
+
+test "a number that an x joins to a length or another measure is passed over" (number: Several) {
+  for unit in ["cm", " mm", "in", "-in.", " inches", "ft", "M", "cms", "yds", "V", " ply"] {
+    for text in ["{number} x 15{unit}", "15{unit} x {number}", "2 x {number} x 15{unit} x 60W"] {
+      expect_answer("Acme {text}, [100 sheets]", "100 ct")
+    }
+  }
+
+  expect_answer("Acme {number} x 15{each("\"", "'", "in-100")}, [100 sheets]", "100 ct")
+}
+
+test "a count in words after an x is counted or shown" {
+  times = each(" x ", " X ", "×", " * ", " x")
+  names = words.number_words.filter(entry => entry.1 > 1).map(entry => entry.0)
+  for number in names + ["Twenty Four", "two dozen", "two and a half"] {
+    for rest in ["", " Original", " mini cans", " in box"] {
+      for quantity in ["330ml", "80 ct", "two cans"] {
+        expect_answer("Acme {quantity}{times}[{number}]{rest}", "loose_number")
+      }
+
+      expect_answer("Acme Cola{times}{number}{rest}", "no_quantity")
+    }
+  }
+
+  expect_answer("Acme 50ml x [half a dozen]", "loose_number")
+  expect verdict("Acme 50ml{times}six cans") == "300 ml"
+  expect_answer("Acme 50ml{times}[twenty four cans]", "loose_number")
+  for name in ["Sixth Sense", "Thousand Island", "six inches", "Cola Max Six", "Cola SKU X-SIX"] {
+    expect verdict("Acme 50ml{times}{name}") == "50 ml"
+  }
+}
