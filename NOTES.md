@@ -35,7 +35,7 @@
 - Fluid ounces, pints, quarts and gallons are US ones, so `4 pints (2.27 L)` goes to review.
 - A capacity is read as contents, so `Storage box 32L` is 32 liters.
 - Words are English, in any case.
-- The words two to twenty, the tens up to ninety and "dozen" are read as their digits would be, spans included, just before a pack word or just after "pack of", "case of", "set of", "box of" and the like. After a plural they're read only if no word follows, so `2 boxes of six` is 12 and `2 jars of Five Spice` is 2. After "packs of" or "packets of" that nothing counts they're always read, so `330ml packs of two` goes to `loose_number`, as `packs of 2` does. Elsewhere they're names, so `six mini cans` and `fifteen 330ml cans` are one can, though `six 330ml cans` goes to review. "Twin", "double", "triple" and the like are counts only beside "pack".
+- The words two to twenty, the tens up to ninety and "dozen" are read as their digits would be, spans included, just before a pack word or just after "pack of", "case of", "set of", "box of" and the like. After a plural they're read only if no word follows, so `2 boxes of six` is 12 and `2 jars of Five Spice` is 2. After "packs of" or "packets of" that nothing counts they're always read, so `330ml packs of two` goes to `loose_number`, as `packs of 2` does. Elsewhere, except after an x, they're names, so `six mini cans` and `fifteen 330ml cans` are one can, though `six 330ml cans` goes to review. "Twin", "double", "triple" and the like are counts only beside "pack".
 - The number of `packs of 2`, `boxes of 2`, `cases of two` or `bags of 2` that nothing counts goes to `loose_number` beside a count, wherever it would beside a size. That holds for each of the table's plural containers and words for pieces.
 - A longer number in those places (`twenty four cans`, `half a dozen eggs`, `case of a hundred`) goes to `loose_number`.
 - Totals are weights, volumes or counts. Lengths, watts, percentages and prices are passed over.
@@ -43,6 +43,8 @@
 - After "model", "SKU", "MPN" or `#`, with or without "number", "no." or a colon, the whole code is a model number: its letters and digits, and any hyphens, slashes, underscores or points between them. Any of those or `=` may join it to the label, and so may a spaced dash, except just after "model" (`New Model - 750ml`). A space ends it, and quantities after it count. A unit or pack word isn't a code by itself (`Model Twin Pack`), and `Model 12 pack` goes to review.
 - Any other number with no unit or pack word is passed over, unless it stands where a count might. So `Heinz 57 Sauce 500ml` has a total, and `7 Up 330ml` goes to review. So do `24btl`, `24's` and `can * 24` beside a size, and `10k pcs` and `x 2 dozen` anywhere. A K is part of a name only before "cups" or "pods".
 - Any number but a model number goes to `loose_number` before one word outside the table, "of", and a count or size, as in `2 trays of 24 cans`.
+- In a title with a size or count, a bare number goes to `loose_number` if an x joins it to a percentage, pence, calories, watts or a name that starts with a digit, such as `7UP`, `5G` or `2-in-1`. Of several, as in `2 x 12 x 7UP`, the span is the first. One that's counted, as in `Pack of 6 x 7UP`, isn't bare.
+- So does a number in words that isn't read, just after an x, as in `330ml x six` and `2 x Five Spice 40g`, unless it's a measure's, as in `x six inches`.
 - The N of `+ N free` or `plus N free` goes to `loose_number` anywhere after a count, whatever is free. With no count before it, it's passed over.
 - `20g protein` (under 100 g), `5mg/ml`, `per 100g` and `up to 20 kg` aren't contents. Nor are milligrams beside a count of pieces, or next to a word for pieces (`500mg tablets x 16`), which are a dose.
 - A rate is a size followed by a slash or "per", and then a unit of weight or volume, "h", "hr", "hour", "min" or "minute". Spaces may be around the slash, and all of `1 lb 8 oz per gallon` is the rate. With no space before the slash, any unit of the table makes one (`80 g/m2`, `5g/day`). `400g per tin` and `500ml / H2O` are sizes, and so are the first of `10g per 100g`, `500L per day` and `400L-500L/h`.

@@ -86,7 +86,9 @@ With no unit price, `per` is empty too, and the note is the first of these that 
 - A capacity is read as contents. `Storage box 32L` gives 32 liters.
 - The program doesn't judge which products are drinks. Without `--drinks`, `Cola 12 oz` gives about 340 g, and not 355 ml. With it, `Cocoa Mix 12 oz` gets a volume too.
 - A count in words that isn't read is left out. It's read just before a pack word, or just after "pack of" and the like, so `six mini cans 150ml` and `Six Diet Cokes 150ml` each give 150 ml, and `fifteen 330ml cans` gives 330 ml.
-- A number in a name is read as a count in those places. `Case of Seven Up 330ml` gives 2310 ml.
+- A count is taken for a dimension if an x joins it to a length, or to a unit such as volts or years. `6 x 12 Year Whisky 70cl` gives 700 ml, and `6 x 3M Glue 50g` gives 50 g. Beside a count, so are two bare numbers, as in `24 x 7 Up (Pack of 2)`.
+- An x that runs into a name is part of it. `Cola 330ml 65px24` gives 330 ml.
+- A number in a name is read as a count just before a pack word, or after "pack of". `Case of Seven Up 330ml` gives 2310 ml.
 - A count after a few capitals and a hyphen is taken for a model number. `IPA-12 cans 330ml` gives 330 ml.
 - A plural container is taken for what "count" counts. `80 count 250g boxes` gives 20 kg.
 - An outer pack with the same count as what's in it is taken for a repeat, unless an x joins that count to a size. `6 cans 330ml (Pack of 6)` gives 1980 ml.

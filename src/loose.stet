@@ -165,6 +165,23 @@ fn is_followed_by_pack_word<S: Scan>(title: Title<S>, numeral: Span) -> Bool {
   false
 }
 
+// Returns the first bare number that an x joins to the product itself, as in "24 x 7UP". It's never
+// multiplied in, since the chain has a term that's no quantity.
+pub fn dropped_factor<S: Scan>(title: Title<S>, chain: [Term]) -> Span? {
+  var bare: Span? = none, is_beside_product = false
+  for term in chain {
+    if term.role == :bare { bare = bare else term.numeral }
+    if term.role == :other {
+      is_beside_product = term.describes_product(title)
+      if not is_beside_product { bare = none }
+    }
+
+    if is_beside_product and bare is not none { return bare }
+  }
+
+  none
+}
+
 // Returns the first of these numbers that counts something, going by the phrases around it.
 pub fn lost_count<S: Scan>(title: Title<S>, numbers: [Span], found: [Phrase]) -> Span? {
   first_count = found.first_where(phrase => phrase.count is not none)?.span.start else title.end

@@ -10,6 +10,7 @@ import ./ounces
 import ./review { Reason }
 import ./scan { Scan }
 import ./scopes
+import ./spelled
 import ./terms { Term }
 import ./title { Cues, Cursor, Span, Title, Word }
 import ./totals { Measure }
@@ -158,6 +159,7 @@ pub type Reader {
   unclaimed: List<Span> = [],  // the numbers that have no unit or pack word after them
   suspect: Span? = none,       // the first number that's in doubt if the title has a size
   loose_packs: Span? = none,   // the first of those that's in doubt beside a count too
+  dropped: Span? = none,       // the first count that's passed over, as in "24 x 7UP"
   code_end: Size = 0,          // where the last labeled model number ended
 }
 
@@ -168,6 +170,7 @@ pub inline fn Reader.read<S: Scan>(edit self, title: Title<S>, cues: Cues, edit 
   @unclaimed.clear()
   @suspect = none
   @loose_packs = none
+  @dropped = none
   @code_end = title.start
   starts = cursor.numeral_starts
   var cue = cues.first, end = title.start
@@ -211,6 +214,9 @@ pub inline fn Reader.read<S: Scan>(edit self, title: Title<S>, cues: Cues, edit 
   if not @unclaimed.is_empty() and loose.lost_count(title, @unclaimed, @found) is some(span) {
     fail Doubt { reason: :loose_number, span }
   }
+
+  if cues.has_words { @dropped = @dropped else spelled.unread_count(title) }
+  if @dropped is some(span) and not @found.is_empty() { fail Doubt { reason: :loose_number, span } }
 }
 
 // Whether the title multiplies two phrases, as in "twin pack x 2", "6 x 330ml cans x 6",
@@ -302,6 +308,8 @@ fn Reader.read_phrase<S: Scan>(edit self, title: Title<S>, at: Size) -> Size {
     @chain[0].role = :count(level)
     span.start = max(lead.start, @found.last()?.span.end else 0)
   }
+
+  @dropped = @dropped else loose.dropped_factor(title, @chain)
 
   is_dose = @chain.any(term => term.is_beside_pieces(title))
   phrase = multiply(title, @chain, span, is_dose) catch reason { fail Doubt { reason, span } }

@@ -28,7 +28,7 @@ pub fn InDigits.position_in_title(self, at: Size) -> Size {
 
 // Returns none if the title has no count in words.
 pub fn in_digits<S: Scan>(title: Title<S>) -> InDigits? {
-  counts = find_counts(title)
+  counts = find_counts(title).readable
   if counts.is_empty() { return none }
 
   var text = List<u8>(), shifts: List<Shift> = [Shift { in_text: margin, in_title: title.start }]
@@ -46,8 +46,17 @@ pub fn in_digits<S: Scan>(title: Title<S>) -> InDigits? {
   InDigits { text, shifts }
 }
 
-fn find_counts<S: Scan>(title: Title<S>) -> List<NumberWord> {
-  var counts = List<NumberWord>(), from = title.start, code_end = title.start
+// Returns the first count in words that an x comes before and that isn't read, as in "330ml x six".
+// A title with a longer number goes to review for that.
+pub fn unread_count<S: Scan>(title: Title<S>) -> Span? {
+  counts = find_counts(title) catch _ { return none }
+  counts.first_unread
+}
+
+data Counts { readable: List<NumberWord> = [], first_unread: Span? = none }
+
+fn find_counts<S: Scan>(title: Title<S>) -> Counts {
+  var counts = Counts {}, from = title.start, code_end = title.start
   var cue = title.scan.next_cue(from), at = title.scan.next_number_word(from)
   while at < title.end {
     if cue < at {
@@ -60,7 +69,9 @@ fn find_counts<S: Scan>(title: Title<S>) -> List<NumberWord> {
       whole = Span { start: number_start(title, word, code_end), end: number_end(title, word) }
       if phrase_around(title, whole) is some(span) {
         if not is_whole_count(title, word, whole) { fail LongerNumber { span } }
-        counts.push(word)
+        counts.readable.push(word)
+      } else if word.number > 1 and is_factor(title, whole, code_end) {
+        counts.first_unread = counts.first_unread else whole
       }
 
       from = whole.end
@@ -229,6 +240,14 @@ fn phrase_around<S: Scan>(title: Title<S>, number: Span) -> Span? {
   span = Span { ..number, start: holder.start }
   if has_article { fail LongerNumber { span } }  // "case of a hundred"
   span
+}
+
+// Whether it follows an x that isn't in a model number, and isn't the length of "x six inches".
+fn is_factor<S: Scan>(title: Title<S>, number: Span, code_end: Size) -> Bool {
+  (before, after) = (title.word_before(number.start), word_beside(title, number))
+  has_x = before.meaning == :times or title.byte_before(before.end) == '*'
+  is_measure = after.meaning == :other_unit and not title.is_any(after.span(), ["in"])
+  has_x and before.start >= code_end and not is_measure
 }
 
 // A number after these is never a name, so "packs of two assorted" goes as its digits do.

@@ -160,7 +160,36 @@ fn is_lookalike<S: Scan>(title: Title<S>, numeral: Span, unit: Word) -> Bool {
     return title.word_after(unit.end + 1).meaning is :unit(_) | :other_unit  // 5mg/ml or 80 g/m2
   }
 
-  title.original[numeral.start..unit.end] is ['2'..='5', 'G'] | ['2', '.', '4', 'G']  // a network
+  is_network(title.original[numeral.start..unit.end])
+}
+
+fn is_network(written: [u8]) -> Bool { written is ['2'..='5', 'G'] | ['2', '.', '4', 'G'] }
+
+// A number that an x joins to one of these units counts the product.
+const describing_units: List<Str> = ["percent", "kcal", "calories", "w", "watt", "watts"]
+
+// The table lacks these, so they would pass for the letters of a name.
+const rare_lengths: List<Str> = ["mms", "cms", "mtr", "mtrs", "ins", "yds"]
+
+// Whether it's no quantity, but says what the product is: 7UP, 100%, 65p or 60W, and not 15cm.
+pub fn Term.describes_product<S: Scan>(self, title: Title<S>) -> Bool {
+  if @role != :other { return false }
+
+  word = title.word_before(@end)
+  if word.is_empty() { return title.byte(title.skip_spaces(@end)) == '%' }
+
+  match word.meaning {
+    :other_unit => title.is_any(word.span(), describing_units) or is_in_one(title, word)
+    :unit(_) => title.byte(@end).is_digit() or is_network(title.original[@numeral.start..@end])
+    :fluid => false
+    else => not title.is_any(word.span(), rare_lengths)
+  }
+}
+
+// The "in" of "2-in-1" isn't inches.
+fn is_in_one<S: Scan>(title: Title<S>, word: Word) -> Bool {
+  one = title.word_after(word.end).start
+  title.is_any(word.span(), ["in"]) and title.slice(one, title.scan.numeral_end(one)) is "1"
 }
 
 // The table leaves most of these out, since they mean nothing anywhere else.
