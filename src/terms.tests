@@ -172,3 +172,16 @@ test "digits that may be decimals are never read as a whole size" (number: u8) {
   expect_answer("Acme Choc.[{digits}.5g]", "{digits}.5 g")
   expect_answer("Acme Cola.[{digits} cans]", "{digits} ct")
 }
+
+test "a nutrition fact isn't taken for the contents" {
+  expect_answer("Bar 4g Net Carbs ([Pack of 12])", "12 ct")
+  expect_answer("Bar, Protein: 20g ([Pack of 12])", "12 ct")
+  expect_answer("Bar [60g], 20g of Plant Protein ([Pack of 12])", "720 g")
+  expect_answer("Bar 5g Dietary Fiber", "no_quantity")
+  expect_answer("Cola [12 oz] ([Pack of 12]), 39g Added Sugars", "4258.588257 ml", is_drink: true)
+
+  expect_answer("[12 x 60g] Plant Protein Bars", "720 g")
+  expect_answer("Shake [900g] Whey Protein", "900 g")
+  expect_answer("Caster Sugar: [500g]", "500 g")
+  expect_answer("Bar [60g] High Protein", "60 g")
+}
