@@ -185,3 +185,82 @@ test "a nutrition fact isn't taken for the contents" {
   expect_answer("Caster Sugar: [500g]", "500 g")
   expect_answer("Bar [60g] High Protein", "60 g")
 }
+
+type Small = Int where 0 <= it <= 99
+
+// Each way to write a fact, for one of the nutrients and one of the words that may come before it.
+fn nutrition_facts(weight: Str, choice: u8) -> List<Text> {
+  nutrients = "Protein sugar Sugars FAT fiber Fibre carb Carbs caffeine sodium".words().list()
+  kinds = "Net total Added dietary PLANT Whey natural Saturated trans".words().list()
+  (nutrient, kind) = (nutrients[Int(choice) % nutrients.size], kinds[Int(choice) % kinds.size])
+  [
+    "{weight} {kind} {nutrient}",
+    "{weight} of {kind}-{nutrient}",
+    "{nutrient}: {weight}",
+    "{nutrient}：{weight}",
+    "{kind} {nutrient}:{weight}",
+    "Total {nutrient} : {weight}",
+  ]
+}
+
+// F is where a fact goes.
+const fact_places: List<Str> = [
+  "Acme F",
+  "F Acme 60g",
+  "Acme F (Pack of 12)",
+  "Acme 60g, F, 12 tins",
+  "Acme 330ml - F (Pack of 6)",
+  "Acme 500g, F, Net Wt 500g",
+  "Acme 12 tins (F) 60g, pack of 2",
+  "Acme 80 bags 250g, F",
+  "Acme 4 tins, 1600g total, F",
+  "Acme 4 tins, 1600g total weight, F",
+  "Shampoo 250ml, F Conditioner 250ml",
+  "Acme six cans 12 oz, F",
+]
+
+test "a nutrition fact changes no answer, wherever it stands" (grams: Small, choice: u8) {
+  weights = ["{grams}g", "{grams}.5 grams", "{grams} 1/2 g", "{grams + 1}00mg"]
+  for fact in nutrition_facts(weights[Int(choice) % weights.size], choice) {
+    for place in fact_places {
+      title = place.replace("F", fact)
+      expect (title, verdict(title)) == (title, verdict(place.replace("F", "")))
+    }
+
+    expect_answer("Cola [12 oz], {fact}", "354.88235475 ml", is_drink: true)
+  }
+}
+
+test "a word that may be a size's or a fact's doesn't settle the size" {
+  expect_answer("Beans [4 tins] [1600g Total] Protein: 5g", "each_or_total")
+  expect_answer("Bar 60g Protein: 20g ([Pack of 12])", "12 ct")
+}
+
+test "a weight in a fact's place is contents if it's large, multiplied or free of something" (
+  grams: Small,
+  choice: u8,
+) {
+  (small, large) = (grams + 1, grams + 100)
+  for fact in nutrition_facts("{large}g", choice) {
+    expect (fact, verdict("Acme {fact}")) == (fact, "{large} g")
+  }
+
+  for fact in nutrition_facts("12 x {small}g", choice)
+      + ["Fat: {small}g x 12", "Fat: {small}g*12"] {
+    expect (fact, verdict("Acme {fact}")) == (fact, "{12 * small} g")
+  }
+
+  for other in [
+    "W Natural Sugar Free",
+    "Fat: W Sugar-Free",
+    "Fat W",
+    "Fat Free: W",
+    "W Plant Pot",
+  ] {
+    expect verdict("Acme {other.replace("W", "{small}g")}") == "{small} g"
+  }
+
+  expect verdict("Acme Sugar: {small}kg") == "{1000 * small} g"
+  expect verdict("Whey Protein {large}g, Plant Protein {large}g") == "bundle"
+  expect verdict("Acme {large}g Total Protein (Pack of 2)") == "each_or_total"
+}
