@@ -20,6 +20,7 @@
 13. No price or basis changes a title's total, reason or spans.
 14. A total from fluid ounces is exact, whether or not the title says "fl".
 15. `--drinks` never changes the row of a title that has no ounces.
+16. A nutrition fact in the forms below changes no total.
 
 ## Other rules
 - The smallest units are picograms, femtoliters and items, in which US sizes with two decimals are whole.
@@ -48,7 +49,8 @@
 - The N of `+ N free` or `plus N free` goes to `loose_number` anywhere after a count, whatever is free. With no count before it, it's passed over.
 - `20g protein` (under 100 g), `5mg/ml`, `per 100g` and `up to 20 kg` aren't contents. Nor are milligrams beside a count of pieces, or next to a word for pieces (`500mg tablets x 16`), which are a dose.
 - A rate is a size followed by a slash or "per", and then a unit of weight or volume, "h", "hr", "hour", "min" or "minute". Spaces may be around the slash, and all of `1 lb 8 oz per gallon` is the rate. With no space before the slash, any unit of the table makes one (`80 g/m2`, `5g/day`). `400g per tin` and `500ml / H2O` are sizes, and so are the first of `10g per 100g`, `500L per day` and `400L-500L/h`.
-- A weight is contents and not nutrition if an `x` multiplies it (`12 x 60g Protein Bars`), or if it's before "sugar free", "fat free" or "caffeine free", with a space or a hyphen.
+- A weight is read as that of `20g protein` is just after a nutrient and a colon, and where one of "net", "total", "added", "dietary", "plant", "whey", "natural", "saturated" or "trans" comes before the nutrient. Both weights of `60g Protein: 20g` are facts. The "total" of `1600g Total Fat: 5g` may be the size's, as a brand's may.
+- A weight is contents and not nutrition if an `x` multiplies it (`12 x 60g Protein Bars`, `Protein: 60g x 12`), or if it's before "sugar free", "fat free" or "caffeine free", with a space or a hyphen.
 - Different counts are multiplied only where the title says so, by `x`, `×`, `*`, "of" or "pack of".
 - A size beside containers (`4 tins`, `Pack of 4`) is of each one, and so is a volume beside a multipack. Beside pieces (count, bags, tablets), the title has to say which, by "each", "total" or `x`. If a container is counted too, even one, "each" and `x` don't say, so `80 bags, 1 x 250g` goes to `each_or_total`.
 - Among words for pieces, a plural container after a size means "each" only beside "count", "ct" or "cnt", as in `12 oz cans, 24 count`, and so `80 count 250g boxes` is 20 kg. Beside the others the size is as if unmarked, so `80 bags, 250g boxes` goes to `each_or_total`. It means "each" beside `box of 24` and `24 per case` too.

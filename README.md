@@ -97,6 +97,7 @@ With no unit price, `per` is empty too, and the note is the first of these that 
 - A number before a word that isn't in the table may be passed over. `Cola 2 shrink trays of 24 cans 330ml` gives 7920 ml, and `4 tins + 1 tin free` gives 4. So may one after such a word, so `80 ct, crates of 2` gives 80.
 - Watts before a slash are a count where one is expected, so `Bulbs, pack of 60 W/ E27` gives 60. A count before "w/o" is taken for watts, so `80 ct, pack of 2 w/o aloe` gives 80. So is one that an x joins to another number, before "w/", so `80 ct x 2 w/ aloe` gives 80.
 - A rate that isn't per unit, hour or minute is read as contents, and so is the start of a range of rates. `Pump 500L per day` gives 500 liters, `10g per 100g` gives 10 g, and `400L-500L/h` gives 400 liters.
+- A nutrition fact is read as contents from 100 g up, or outside the forms in NOTES.md. `Bar 20g Pea Protein`, `Bar 20g Natural Whey Protein`, `Bar, Protein 20g` and `Bar, Protein: 5g-20g` each give 20 g. Contents under 100 g in those forms are left out, so `30g Whey Protein, 12 sachets` gives 12 ct.
 - A code that looks like a size is read as one outside the rules in NOTES.md. `Ref ABCD-500L` and `Model (500L)` each give 500 liters.
 - A count just before a fraction is added to it. `Burgers 4 1/4 lb` gives four and a quarter pounds.
 - A point between a letter and three digits isn't a decimal mark. `Cola.750l` gives 750 liters.

@@ -7,6 +7,7 @@ import ./phrases { Phrase }
 import ./review { Reason }
 import ./scan { Scan }
 import ./scopes
+import ./terms
 import ./title { Span, Title }
 import ./totals { Measure }
 import ./units { Amount, Unit }
@@ -71,7 +72,7 @@ fn repeats_size_after_name<S: Scan>(title: Title<S>, found: [Phrase]) -> Bool {
       first.1 < at and found[first.1].measure?.unit == first.0.unit
     }
 
-    if at > 0 and title.has_unknown_word(found[at - 1].span.end, phrase.span.start) {
+    if at > 0 and has_name(title, found[at - 1].span.end, phrase.span.start) {
       after_last_name = at
     }
 
@@ -82,6 +83,23 @@ fn repeats_size_after_name<S: Scan>(title: Title<S>, found: [Phrase]) -> Bool {
       some(first) => if first < after_last_name { return true }
       none => firsts.push((stated, at))
     }
+  }
+
+  false
+}
+
+// Whether a word that the table lacks is in this part of the title, outside any nutrition fact.
+fn has_name<S: Scan>(title: Title<S>, start: Size, end: Size) -> Bool {
+  var at = start
+  while at < end {
+    word_end = min(title.scan.word_end(at), end)
+    if (at < word_end or title.is_numeral_at(at)) and terms.past_nutrient(title, at) is some(past) {
+      at = past
+      continue
+    }
+
+    if at < word_end and title.scan.meaning(at, word_end) == :unknown { return true }
+    at = max(word_end, at + 1)
   }
 
   false

@@ -6,16 +6,16 @@ import ./words { Meaning, class_count }
 
 // What a glance may show. Each is sure to be so if its bit is set, but may be so without that.
 pub type Fact =
-  | lone_size      // 500g, with nothing beside it that makes it more or less than a size
-  | lone_count     // 6 cans
-  | unscoped       // No word beside it can say "each" or "total".
-  | no_quantity    // 40mm, 40% or 500XL
-  | in_word        // B12 or #12
-  | after_hyphen   // XR-500, or Oil-500
-  | after_of       // Pack of 6
-  | nutrient_next  // 20g protein
-  | plain_lead     // What comes before says nothing about the number.
-  | size           // These last ones are for the terms of "2 x 6 cans x 330ml".
+  | lone_size       // 500g, with nothing beside it that makes it more or less than a size
+  | lone_count      // 6 cans
+  | unscoped        // No word beside it can say "each" or "total".
+  | no_quantity     // 40mm, 40% or 500XL
+  | in_word         // B12 or #12
+  | after_hyphen    // XR-500, or Oil-500
+  | after_of        // Pack of 6
+  | maybe_nutrient  // 20g protein, or Protein: 20g
+  | plain_lead      // What comes before says nothing about the number.
+  | size            // These last ones are for the terms of "2 x 6 cans x 330ml".
   | count
   | factor  // It has no unit or symbol, unless that makes it a size or a count.
   | last_term
@@ -41,7 +41,7 @@ pub data Group {
 }
 
 // What matters about a word, in each of its three places.
-type Before = lead | scope | pack | of | unknown
+type Before = lead | scope | pack | of | nutrient | unknown
 type After = unit | other_unit | pound | small_weight | pack | pack_word | unknown
 type Next = link | scope | rate | nutrient | unknown
 
@@ -53,6 +53,7 @@ fn is_before(role: Before, class: words.Class) -> Bool {
     :scope => is_long or meaning is :total | :weight | :of
     :pack => meaning == :pack
     :of => meaning == :of
+    :nutrient => meaning == :nutrient
     :unknown => class == words.unknown_class
   }
 }
@@ -75,6 +76,7 @@ fn is_after(role: After, class: words.Class) -> Bool {
   }
 }
 
+// A word may only lead to the nutrient, as in "4g net carbs".
 fn is_next(role: Next, class: words.Class) -> Bool {
   (meaning, is_long) = (words.meanings[class], class == words.long_class)
   match role {
@@ -82,7 +84,7 @@ fn is_next(role: Next, class: words.Class) -> Bool {
     :scope =>
       is_long or class == words.in_class or meaning is :each | :containers(_) | :total | :weight
     :rate => meaning is :unit(_) | :fluid | :other_unit | :per
-    :nutrient => meaning == :nutrient
+    :nutrient => class == words.kind_class or meaning is :nutrient | :total | :weight
     :unknown => class == words.unknown_class
   }
 }
@@ -152,7 +154,8 @@ pub inline fn Group.facts(self, k: Member) -> (u8, u8) {
 
   may_be_rate = as_next(next, :rate) or may_be_time(@next_first[k], @next_last[k])  // 500L/h
   goes_on = may_be_rate or (as_after(word, :pound) and is_digit(@next_first[k]))    // 1 lb 8 oz
-  is_nutrient = as_after(word, :small_weight) and as_next(next, :nutrient)
+  is_nutrient =
+    as_after(word, :small_weight) and (as_next(next, :nutrient) or as_before(before, :nutrient))
 
   is_lone = is_plain and is_unlinked
   may_multiply = @byte_before[k] == 'x'  // cansx6
@@ -168,7 +171,7 @@ pub inline fn Group.facts(self, k: Member) -> (u8, u8) {
       :after_of,
       as_before(before, :of) and is_bare and is_unlinked and not as_next(next, :scope),
     )
-    | bit(:nutrient_next, is_plain and is_size and is_nutrient)
+    | bit(:maybe_nutrient, is_plain and is_size and is_nutrient)
 
   high = bit(:plain_lead, is_plain)
     | bit(:size, is_size)

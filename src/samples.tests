@@ -13,7 +13,7 @@ const shapes = choices(
     + "Ng_sugar_free|N-in-N|N|N_W|W|twin_pack|six_P|pack_of_six|Cola|Crème|"
     + "total_net_wt_NU|NU_(total)|NU_total_weight|N·NU|ABN-NU|GM-NU|(N_P)_x_N|NU_PxN|Nmg_P|P_Nmg|NP"
     + "|N_trays_of_N_P|+_N_free|plus_Nfree|NU/h|NU_/_U|N_U_per_W|N_x_NU_per_min|NU_w/_NU"
-    + "|pack_of_N_w/_W|N_P_of_N_w/|packs_of_N"
+    + "|pack_of_N_w/_W|N_P_of_N_w/|packs_of_N|Ng_whey_protein|Ng_net_W|fat:_NU|fat:_Ng_x_N"
 )
 
 const numerals = choices(

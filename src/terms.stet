@@ -7,6 +7,7 @@ import ./scan { Scan }
 import ./title { Span, Title, Word }
 import ./totals { Measure }
 import ./units { Amount, Unit }
+import ./words
 
 // What the words after a numeral make of it.
 pub type Role =
@@ -28,10 +29,19 @@ pub data Term {
 
 // `is_multiplied` says that a count and an x come before it, so that it's no nutrition fact.
 pub fn read<S: Scan>(title: Title<S>, start: Size, is_multiplied: Bool = false) -> Term {
-  numeral = numeral_at(title, start)
-  if with_fraction(title, numeral, is_multiplied) is some(mixed) { return mixed }
+  term = with_any_part(title, start)
+  if not is_multiplied and is_nutrition_fact(title, term) {
+    Term { ..term, role: :other }
+  } else {
+    term
+  }
+}
 
-  term = simple(title, numeral, is_multiplied)
+fn with_any_part<S: Scan>(title: Title<S>, start: Size) -> Term {
+  numeral = numeral_at(title, start)
+  if with_fraction(title, numeral) is some(mixed) { return mixed }
+
+  term = simple(title, numeral)
   if term.role == :size(:pound) { with_ounces(title, term) else term } else { term }
 }
 
@@ -40,7 +50,7 @@ fn numeral_at<S: Scan>(title: Title<S>, start: Size) -> Span {
 }
 
 // Reads "1 1/2 lb", "1-1/2 lb" or "1 ½ lb".
-fn with_fraction<S: Scan>(title: Title<S>, whole: Span, is_multiplied: Bool) -> Term? {
+fn with_fraction<S: Scan>(title: Title<S>, whole: Span) -> Term? {
   start = whole.end + 1
   if title.byte(whole.end) is not ' ' | '-' or not title.is_numeral_at(start) { return none }
 
@@ -49,7 +59,7 @@ fn with_fraction<S: Scan>(title: Title<S>, whole: Span, is_multiplied: Bool) -> 
   if not is_half_sign and title.byte(start + 1) != '/' { return none }
 
   part = numbers.parse(title.slice(start, fraction.end), :decimals) catch _ { return none }
-  term = simple(title, fraction, is_multiplied)
+  term = simple(title, fraction)
   if term.role is :count(_) { none } else { Term { ..term, numeral: whole, part } }
 }
 
@@ -75,13 +85,11 @@ fn with_ounces<S: Scan>(title: Title<S>, pounds: Term) -> Term? {
   Term { ..pounds, end: term.end, part: Number { ..ounces, bottom } }
 }
 
-fn simple<S: Scan>(title: Title<S>, numeral: Span, is_multiplied: Bool = false) -> Term {
+fn simple<S: Scan>(title: Title<S>, numeral: Span) -> Term {
   word = past_modifier(title, title.word_after(numeral.end))
   (role, end): (Role, Size) = match word.meaning {
     :unit(unit) => {
-      is_other = is_lookalike(title, numeral, word)
-        or is_rate(title, word.end)
-        or (not is_multiplied and is_nutrition_fact(title, numeral, word))
+      is_other = is_lookalike(title, numeral, word) or is_rate(title, word.end)
       (if is_other { :other } else { :size(unit) }, word.end)
     }
     :fluid => match fluid_ounces_end(title, word) {
@@ -209,13 +217,36 @@ fn is_rate<S: Scan>(title: Title<S>, end: Size) -> Bool {
     or title.is_any(base.span(), times_of_rates)
 }
 
-// "20g protein" is nutrition, but "500g sugar" is a product.
-fn is_nutrition_fact<S: Scan>(title: Title<S>, numeral: Span, unit: Word) -> Bool {
-  match unit.meaning {
-    :unit(:gram) => is_nutrient_next(title, unit.end) and is_below_100(title, numeral)
-    :unit(:milligram) => is_nutrient_next(title, unit.end)
-    else => false
+// "20g protein" and "Protein: 20g" are nutrition, but "500g sugar" and "Sugar: 50g x 6" are
+// products.
+fn is_nutrition_fact<S: Scan>(title: Title<S>, term: Term) -> Bool {
+  term.role is :size(:gram | :milligram)
+    and is_of_nutrient(title, Span { ..term.numeral, end: term.end })
+    and (term.role == :size(:milligram) or is_below_100(title, term.numeral))
+    and term.link(title) is none
+}
+
+// Whether the words beside a weight say that it's a nutrient's.
+fn is_of_nutrient<S: Scan>(title: Title<S>, weight: Span) -> Bool {
+  nutrient = nutrient_after(title, weight.end) else return is_after_nutrient(title, weight.start)
+  not is_free_of(title, nutrient)
+}
+
+// Returns where the words of a nutrition fact end, if "5g Dietary Fiber" or "Dietary Fiber: 5g"
+// starts at `at`.
+pub fn past_nutrient<S: Scan>(title: Title<S>, at: Size) -> Size? {
+  if title.is_numeral_at(at) {
+    term = with_any_part(title, at)
+    return if is_nutrition_fact(title, term) { nutrient_after(title, term.end)?.end } else { none }
   }
+
+  nutrient = try nutrient_after(title, at)
+  weight = title.skip_spaces(title.skip(title.skip_spaces(nutrient.end), ':'))
+  is_fact = title.is_numeral_at(weight)
+    and is_after_nutrient(title, weight)
+    and is_nutrition_fact(title, with_any_part(title, weight))
+
+  if is_fact { nutrient.end } else { none }
 }
 
 fn is_below_100<S: Scan>(title: Title<S>, numeral: Span) -> Bool {
@@ -227,10 +258,18 @@ fn is_below_100<S: Scan>(title: Title<S>, numeral: Span) -> Bool {
   number.top / number.bottom < 100
 }
 
-fn is_nutrient_next<S: Scan>(title: Title<S>, at: Size) -> Bool {
-  next = title.word_after(at)
-  word = if next.meaning == :of { title.word_after(next.end) } else { next }
-  word.meaning == :nutrient and not is_free_of(title, word)
+// Returns the "protein" of "20g protein" or "20g of plant protein".
+fn nutrient_after<S: Scan>(title: Title<S>, at: Size) -> Word? {
+  var word = title.word_after(at)
+  if word.meaning == :of { word = title.word_after(word.end) }
+  if title.is_any(word.span(), words.kinds_of_nutrient) { word = title.word_after(word.end) }
+  if word.meaning == :nutrient { word } else { none }
+}
+
+// As in "Protein: 20g".
+fn is_after_nutrient<S: Scan>(title: Title<S>, at: Size) -> Bool {
+  word = title.word_before(at)
+  word.meaning == :nutrient and title.slice(word.end, at).trim() is ":"
 }
 
 // "Sugar free" and "fat-free" describe the product, and state no amount.

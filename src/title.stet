@@ -154,18 +154,6 @@ inline fn Title.word<S: Scan>(self, start: Size, end: Size) -> Word {
   Word { start, end, meaning: @scan.meaning(start, end) }
 }
 
-// Whether a word that the table lacks is in this part of the title.
-pub fn Title.has_unknown_word<S: Scan>(self, start: Size, end: Size) -> Bool {
-  var at = start
-  while at < end {
-    word_end = min(@scan.word_end(at), end)
-    if at < word_end and @scan.meaning(at, word_end) == :unknown { return true }
-    at = word_end + 1
-  }
-
-  false
-}
-
 // Returns the word that follows `at` after any spaces, or after a hyphen as in "12-pack".
 pub fn Title.word_after<S: Scan>(self, at: Size) -> Word {
   start = @skip_spaces(if @byte(at) == '-' { at + 1 } else { at })

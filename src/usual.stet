@@ -86,7 +86,7 @@ simd fn read_less_usual<S: Scan>(
 ) -> Size? {
   glance = title.scan.glances()[index]
   if shows(glance, :after_of) { return add_pack_of(edit found, title, glance, span, floor) }
-  if shows(glance, :nutrient_next) {
+  if shows(glance, :maybe_nutrient) {
     return if is_fact(title, glance, span) { span.end } else { none }
   }
 

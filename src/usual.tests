@@ -28,7 +28,7 @@ const shapes: List<Str> = [
 ]
 
 fn word_of_each_class() -> List<Str> {
-  words.vocabulary.map(entry => entry.1.cut(' ').0) + ["", "cola", "in", "millilitres"]
+  words.vocabulary.map(entry => entry.1.cut(' ').0) + ["", "cola", "in", "whey", "millilitres"]
 }
 
 test "a shortcut agrees with the rules, whichever words are beside it" {

@@ -99,6 +99,12 @@ pub const vocabulary: List<(Meaning, Str)> = [
   (:nutrient, "protein sugar sugars fat fiber fibre carb carbs caffeine sodium"),
 ]
 
+// These may come before a nutrient, as in "5g dietary fiber". They have no meaning for that, since
+// anywhere else most are part of a product's name.
+pub const kinds_of_nutrient: List<Str> = [
+  "net", "total", "added", "dietary", "plant", "whey", "natural", "saturated", "trans",
+]
+
 // The words that spelled.stet reads. Each comes after any that it starts with. "One" is only ever
 // part of a longer number.
 pub const number_words: List<(Str, Amount)> = [
@@ -143,11 +149,12 @@ pub type Class = Int where 0 <= it < class_count
 // start with the same eight, so it's in the long class, which doesn't give its meaning.
 pub const unknown_class: Class = 0
 pub const long_class: Class = 1
-pub const in_class: Class = 2  // "In" is a unit of length, and has rules of its own too.
+pub const in_class: Class = 2    // "In" is a unit of length, and has rules of its own too.
+pub const kind_class: Class = 3  // the kinds of nutrient that are otherwise unknown
 const key_size = 8
 
 fn list_meanings() -> [Meaning; class_count] {
-  var listed: [Meaning; class_count] = [:unknown; class_count], count = in_class + 1
+  var listed: [Meaning; class_count] = [:unknown; class_count], count = kind_class + 1
   for (meaning, _) in vocabulary {
     if not listed.has(meaning) { (listed[count], count) = (meaning, count + 1) }
   }
@@ -179,6 +186,8 @@ fn entry(word: Str, meaning: Meaning) -> Entry {
     long_class
   } else if word == "in" {
     in_class
+  } else if meaning == :unknown {
+    kind_class
   } else {
     meanings.find_last_where(listed => listed == meaning) else never
   }
@@ -196,6 +205,11 @@ fn list_entries() -> List<Entry> {
       // A glance can't see the x of "capsulesx2", so it mustn't find that word unknown.
       if word.size == key_size { listed.push_unique(entry("{word}x", :unknown)) }
     }
+  }
+
+  for word in kinds_of_nutrient {
+    is_known = vocabulary.any(known => known.1.words().has(word))
+    if not is_known { listed.push_unique(entry(word, :unknown)) }
   }
 
   listed
