@@ -107,3 +107,21 @@ test "sizes that a slash joins are one size, or marked, or in conflict" (n: Seve
 
   expect_verdict("Acme {all} ({one}), pack of {n}", "{n * grams} g")
 }
+
+test "conflicting sizes get no total when the count happens to match" {
+  for title in [
+    "Shampoo [500ml], Conditioner [250ml] ([Set of 2])",
+    "Shampoo ([500ml]), Conditioner ([250ml]), [Set of 2]",
+    "Coffee [500g]-[1kg] ([Pack of 2])",
+    "Ham [1 lb], [8 oz] ([Pack of 2])",
+  ] {
+    expect_answer(title, "conflicting_sizes")
+  }
+
+  expect_answer("Juice [1 qt]. [8 fl. oz]. ([Pack of 4])", "conflicting_sizes", is_drink: true)
+
+  expect_answer("Cola [6 cans] [330ml] ([1.98 L])", "1980 ml")
+  expect_answer("Cola [330ml], [Pack of 6], [1.98L]", "1980 ml")
+  expect_answer("Granola [6 bars] [1.49 oz], Net Wt [8.94 oz]", "253.4447367375 g")
+  expect_answer("Beans [12 oz], [340 g] ([Pack of 2])", "680 g")
+}
