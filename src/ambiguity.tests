@@ -125,3 +125,64 @@ test "conflicting sizes get no total when the count happens to match" {
   expect_answer("Granola [6 bars] [1.49 oz], Net Wt [8.94 oz]", "253.4447367375 g")
   expect_answer("Beans [12 oz], [340 g] ([Pack of 2])", "680 g")
 }
+
+// Each way to state a size, once or in two units.
+fn statements(grams: Int) -> List<Text> {
+  ["{grams}g", "{grams}g ({grams}000mg)", "{grams}000 mg, {grams} g"]
+}
+
+test "two sizes that nothing relates are in conflict, whatever the count" (
+  n: Several,
+  grams: Grams,
+  choice: u8,
+) {
+  ways = (statements(grams), statements(n * grams))
+  (one, all) = (ways.0[choice % 3], ways.1[choice / 3 % 3])
+  gaps = [" ", ", ", "-", " – ", ". ", "; ", " to ", ", Refill ", " Refill (", "), (", ", Net "]
+  for gap in gaps[..] + [" Lightweight ", " Total Care, ", ", Colgate Total "] {
+    for sizes in ["{one}{gap}{all}", "{all}{gap}{one}", "Net Wt {one}{gap}{all}"] {
+      count = ["pack of N", "N tins", "N pack", "N bags"][choice / 9 % 4]
+      for number in [n, n + 1] {
+        counted = count.replace("N", "{number}")
+        expect_verdict("Acme {sizes}, Original, {counted}", "conflicting_sizes")
+        expect_verdict("Acme {counted}, Original, {sizes}", "conflicting_sizes")
+      }
+    }
+  }
+
+  // This count is inside one size, and not between the two.
+  expect_verdict("Acme {all}, Refill {grams}g, {n} tins, {grams}000mg", "conflicting_sizes")
+}
+
+test "the larger of two sizes is the total if the title relates them, and it matches" (
+  n: Several,
+  grams: Grams,
+  choice: u8,
+) {
+  // A mark or a link may be on either statement of a size.
+  one = ["{grams}g", "{grams}000mg / {grams}g"][choice % 2]
+  all = ["{n * grams}g", "{n * grams}g / {n * grams}000mg"][choice / 2 % 2]
+
+  // # stands for the count.
+  for related in [
+    "# tins, {all}, {one} each",
+    "# tins, {all}, each {one}",
+    "# tins, {all}, {one} (each)",
+    "# tins, {one}, Total: {all}",
+    "# tins, {one}, total {all}",
+    "{all}, # x {one}",
+    "{all}, # tins of ({one})",
+    "{all}, # tins x ({one})",
+    "{all}, ({one}) x#",
+    "{all}, ({one}) * # tins",
+    "# tins, {one}, Net Wt. {all}",
+    "# tins, Weight: {all}, {one}",
+    "{one}, # tins, {all}",
+    "{all} Original (Pack of #) Mini {one}",
+    "# tins, {one} ({all})",
+    "{all}.[ {one}], # tins",
+  ] {
+    expect_verdict("Acme {related.replace("#", "{n}")}", "{n * grams} g")
+    expect_verdict("Acme {related.replace("#", "{n + 1}")}", "conflicting_sizes")
+  }
+}
