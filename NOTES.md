@@ -3,12 +3,13 @@
 ## Open questions about the spec
 - **With `--drinks`, is `12 oz (340 g)` a weight?** The ticket names no exception but "wt" and "weight". But as fluid ounces it would conflict with itself, against rule 3, so ounces beside another weight are read as they are without `--drinks`, and it's 340 g. The alternative is `conflicting_sizes`.
 - **With `--drinks`, is `Cocoa 6 x 2 oz, Net Wt 12 oz` a volume?** It is, since the 2 oz are a volume like any other, and ounces after "wt" are fluid beside a volume. The alternative is that "wt" makes all of a title's ounces a weight.
+- **Does a bare "total" mark the larger of two sizes?** It may be a brand, so `Gel 75ml, Colgate Total 150ml (Set of 2)` and `6 cans 330ml, 1.98 L (total)` go to `conflicting_sizes`. It does if it's the only word between the smaller and the larger after it, so `6 cans 330ml, total 1.98 L` is 1980 ml. The alternative is that it always does, or never.
 
 ## Rules that must always hold
 1. A total is exact. It's never rounded, and never wraps around.
 2. The fast scan gives the same totals and spans as a plain scan, a byte at a time.
 3. The same size stated in two units is counted once.
-4. A title with conflicting sizes goes to review, without a total.
+4. A title with conflicting sizes goes to review, without a total, whatever the count.
 5. A model number is never taken for a count or a size, and nor is any part of a labeled one.
 6. Every product gets one row, in the input's order, and no title affects another's row.
 7. If the input is UTF-8, so is the output, and every span is whole characters of its title.
@@ -57,7 +58,7 @@
 - A multipack is a count above one before pack, pk, packs, bars and the like, or `twin pack`. A weight beside one goes to `each_or_total` unless the title says which: by `x` or "of" between the two, by "each" or "total" beside the weight, by a plural container just after it (`12oz cans`), or by a second size that's the matching total. An `x` or "of" that only joins counts, as in `2 x 4 pack 136g`, doesn't say.
 - "Total" with a word for the weight (`Total Net Wt. 2 kg`, `2 kg total weight`) marks the package's size, across punctuation too. A bare "total" across punctuation, as in `6 cans, 2 kg (total)`, may be a brand, and goes to `each_or_total`.
 - A size that's marked as the total, before an outer pack above one, goes to `each_or_total`, unless another size gives one item's and matches. After the outer pack it's the package's. An outer pack is `pack of 2`, `case of 4`, `qty 2`, a lone `x2` or the like, and for this rule `pack of 2 tubes` too. `2 pack` and `twin pack` aren't, so a total before them is the package's.
-- Where a title has a count and two sizes, the larger may be the total, as in `400g (4 x 100g)`. It has to match. But two sizes with only a slash and any spaces between them have to be the same size, or it's `conflicting_sizes`, unless either is marked as each item's or the total. A "total" that may be a brand isn't a mark.
+- Where a title has a count and two sizes, the larger may be the total, as in `400g (4 x 100g)`. It has to match, and the title has to relate the two, or it's `conflicting_sizes`. It does if either is marked as each item's or the total, if an x or "of" joins either to a count, if the larger is just after "wt" or "weight", or if what's between them is a count, or only `(` or `[` and any spaces. Sizes that agree count as one, so any of them may have the mark, and a count among them isn't between the two. Two sizes with only a slash and any spaces between them have to be the same size, or it's `conflicting_sizes`, unless either is marked as each item's or the total. A "total" that may be a brand isn't a mark, for either rule.
 - A point or a comma can be a decimal mark. Before exactly three digits, only `1,500` for counts, mg, g and ml, and `1.500` for larger units, are read.
 - A size of one or two digits that a point joins to a word, as in `Cola.33l`, goes to `unclear_number`, except after "wt". `Net Wt.16 oz` and `Choc.200g` are read.
 - A size or count whose number is split some other way goes to `loose_number`: `1·5 kg`, `1'500 g`, `1. 5 kg`, `1, 5 kg`, `1 and 1/2 kg`, `pack of 1 000`, `pack of 4+1`.

@@ -28,7 +28,7 @@ They're separated by tabs.
 | Reason | Example |
 |-|-|
 | no_quantity | `Blender, model 500` |
-| conflicting_sizes | `500g 1kg`, `6 x 330ml (3 L)`, `500g/1kg, pack of 2` |
+| conflicting_sizes | `500g 1kg`, `6 x 330ml (3 L)`, `Shampoo 500ml, Conditioner 250ml (Set of 2)` |
 | conflicting_counts | `6 pack, 12 pack` |
 | unclear_counts | `2 pack, 100 count`: is that 100 or 200? `6 x 330ml (Pack of 6)`: 6 or 36? |
 | each_or_total | `80 tea bags 250g`, `Twirl 4 pack 136g`: is that the weight of one or of all? |
@@ -93,6 +93,7 @@ With no unit price, `per` is empty too, and the note is the first of these that 
 - A plural container is taken for what "count" counts. `80 count 250g boxes` gives 20 kg.
 - An outer pack with the same count as what's in it is taken for a repeat, unless an x joins that count to a size. `6 cans 330ml (Pack of 6)` gives 1980 ml.
 - A "total" before `2 pack` or the like is the whole package's. `Colgate Total Net Wt 6 oz, 2 pack` gives one tube.
+- A size that's another times the count is still taken for the total if a count or just an opening bracket is between them, if it follows "wt" or "weight", or if either is marked or joined to the count. `Shampoo 500ml (Set of 2), Conditioner 250ml` and `Shampoo 500ml, Conditioner 250ml x 2` each give 500 ml.
 - Two products of one size need a word such as "and" between them if their units differ. `Shampoo 250ml, Conditioner 25cl` gives 250 ml.
 - A number before a word that isn't in the table may be passed over. `Cola 2 shrink trays of 24 cans 330ml` gives 7920 ml, and `4 tins + 1 tin free` gives 4. So may one after such a word, so `80 ct, crates of 2` gives 80.
 - Watts before a slash are a count where one is expected, so `Bulbs, pack of 60 W/ E27` gives 60. A count before "w/o" is taken for watts, so `80 ct, pack of 2 w/o aloe` gives 80. So is one that an x joins to another number, before "w/", so `80 ct x 2 w/ aloe` gives 80.

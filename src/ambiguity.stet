@@ -3,6 +3,7 @@
 import ./combining
 import ./counts { Count }
 import ./leads
+import ./ounces
 import ./phrases { Phrase }
 import ./review { Reason }
 import ./scan { Scan }
@@ -11,6 +12,7 @@ import ./terms
 import ./title { Span, Title }
 import ./totals { Measure }
 import ./units { Amount, Unit }
+import ./words { Meaning }
 
 // Fails if the phrases have a second reading. Their counts and sizes have to have a total.
 pub fn rule_out<S: Scan>(title: Title<S>, found: [Phrase]) {
@@ -47,7 +49,10 @@ pub fn rule_out<S: Scan>(title: Title<S>, found: [Phrase]) {
 // `rule_out`, for every reason but `each_or_total`. The phrases may be in that one.
 pub fn rule_out_other_reasons<S: Scan>(title: Title<S>, found: [Phrase]) {
   if repeats_size_after_name(title, found) { fail Reason.bundle }
-  if offers_choice(title, found) { fail Reason.conflicting_sizes }
+  if offers_choice(title, found) or has_unrelated_sizes(title, found) {
+    fail Reason.conflicting_sizes
+  }
+
   if repeats_multiplier(title, found) { fail Reason.unclear_counts }
 }
 
@@ -112,10 +117,10 @@ fn offers_choice<S: Scan>(title: Title<S>, found: [Phrase]) -> Bool {
   for at in 1..found.size {
     (before, after) = (found[at - 1], found[at])
     (some(a), some(b)) = (before.measure, after.measure) else continue
-    if is_slash_between(title, before.span, after.span)
+    if is_sign_between(title, before.span, after.span, "/")
         and not are_one_size(a, b)
-        and not is_marked(title, a, before.span, b)
-        and not is_marked(title, b, after.span, a) {
+        and not is_marked(title, a, before.span, is_smaller: a.amount < b.amount)
+        and not is_marked(title, b, after.span, is_smaller: b.amount < a.amount) {
       return true
     }
   }
@@ -127,17 +132,74 @@ fn are_one_size(a: Measure, b: Measure) -> Bool {
   totals.agree(combining.beside(a, b), combining.beside(b, a))
 }
 
-// The point of "oz." is part of its size.
-fn is_slash_between<S: Scan>(title: Title<S>, before: Span, after: Span) -> Bool {
-  slash = title.skip_spaces(title.past_point(before.end))
-  title.byte(slash) == '/' and title.skip_spaces(slash + 1) == after.start
+// Whether there's only one of these signs and any spaces. The point of "oz." is part of its size.
+fn is_sign_between<S: Scan>(title: Title<S>, before: Span, after: Span, signs: Str) -> Bool {
+  sign = title.skip_spaces(title.past_point(before.end))
+  signs.bytes.has(title.byte(sign)) and title.skip_spaces(sign + 1) == after.start
 }
 
 // A "total" that may be a brand is no mark. Nor is a hint at each item on the larger size, since
 // that one is taken for the total.
-fn is_marked<S: Scan>(title: Title<S>, size: Measure, span: Span, other: Measure) -> Bool {
-  size.scope is not :unstated | :maybe_whole
-    or (size.amount < other.amount and scopes.hints_at_each(title, span))
+fn is_marked<S: Scan>(title: Title<S>, size: Measure, span: Span, is_smaller: Bool) -> Bool {
+  size.scope is not :unstated | :maybe_whole or (is_smaller and scopes.hints_at_each(title, span))
+}
+
+// As in "Shampoo 500ml, Conditioner 250ml (Set of 2)", where nothing says that the larger size is
+// the total. Sizes that have a total agree either with the smallest or with each other.
+fn has_unrelated_sizes<S: Scan>(title: Title<S>, found: [Phrase]) -> Bool {
+  // It takes a count in a phrase of its own, since one in a size's phrase marks that size.
+  if found.size < 3 { return false }
+
+  least = found.min_by(phrase => phrase.measure?.amount else Int.max_value())
+  smallest = least?.measure else return false
+  var last: (Size, Bool)? = none, has_larger = false
+  for at, phrase in found {
+    size = phrase.measure else continue
+    is_larger = not are_one_size(size, smallest)
+    if is_marked(title, size, phrase.span, is_smaller: not is_larger)
+        or is_joined_to_count(title, found, at)
+        or (is_larger and ounces.is_after_weight(title, phrase.span.start)) {
+      return false
+    }
+
+    if last is some((before, was_larger)) and was_larger != is_larger {
+      (first, second) = (found[before].span, phrase.span)
+      has_count_between = before + 1 < at
+
+      // With no name beside it, the word of "330ml, total 1.98 L" is no brand.
+      if has_count_between
+          or is_sign_between(title, first, second, "([")
+          or (is_larger and is_word_between(title, first, second, :total)) {
+        return false
+      }
+    }
+
+    (last, has_larger) = ((at, is_larger), has_larger or is_larger)
+  }
+
+  has_larger
+}
+
+// Whether an x or "of" joins the size at `at` to a count.
+fn is_joined_to_count<S: Scan>(title: Title<S>, found: [Phrase], at: Size) -> Bool {
+  phrases.multiplier_of(title, found, at) is not none
+    or (at > 0 and links_count(title, found[at - 1], found[at]))
+    or (at + 1 < found.size and links_count(title, found[at], found[at + 1]))
+}
+
+// Looks for a star or "of", which `multiplier_of` doesn't find between two phrases.
+fn links_count<S: Scan>(title: Title<S>, before: Phrase, after: Phrase) -> Bool {
+  if before.count is none and after.count is none { return false }
+
+  star = title.gap_end(before.span.end)
+  is_word_between(title, before.span, after.span, :of)
+    or (title.byte(star) == '*' and title.gap_end(star + 1) == after.span.start)
+}
+
+// Whether there's only this word and punctuation. The word may start the second phrase.
+fn is_word_between<S: Scan>(title: Title<S>, before: Span, after: Span, meaning: Meaning) -> Bool {
+  word = title.word_after(title.gap_end(before.end))
+  word.meaning == meaning and title.gap_end(word.end) >= after.start
 }
 
 // As in "6 x 330ml (Pack of 6)", which may be 36 cans. Outer packs that have a total are equal, so

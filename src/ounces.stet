@@ -16,7 +16,7 @@ pub inline fn unit_to_read<S: Scan>(title: Title<S>, start: Size, written: Unit)
 }
 
 // As in "Net Wt. 12 oz". The table gives "net" and "volume" the same meaning, so it's no help.
-fn is_after_weight<S: Scan>(title: Title<S>, at: Size) -> Bool {
+pub fn is_after_weight<S: Scan>(title: Title<S>, at: Size) -> Bool {
   var end = at
   while end > title.start and is_space_or_punctuation(title.byte(end - 1)) { end -= 1 }
   title.is_any(Span { start: title.scan.word_start(end), end }, ["wt", "weight"])
