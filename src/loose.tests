@@ -347,3 +347,17 @@ test "a count in words after an x is counted or shown" {
     expect verdict("Acme 50ml{times}{name}") == "50 ml"
   }
 }
+
+test "a number that names the product isn't multiplied in" {
+  expect_answer("Pampers Size [4 x 120 diapers]", "loose_number")
+  expect_answer("Aptamil Stage [3 x 6 tins] 800g", "loose_number")
+  expect_answer("Rioja [2019 x 6 bottles] 75cl", "loose_number")
+  expect_answer("Wipers for [2014 GX460] (Pack of 2)", "loose_number")
+
+  expect_answer("Pampers Size 4, [2 x 60 diapers]", "120 ct")
+  expect_answer("Cola Pack Size [6 x 330ml]", "1980 ml")
+  expect_answer("Beans, Size: [12 x 400g]", "4800 g")
+  expect_answer("Rioja 2019 [6 x 75cl]", "4500 ml")
+  expect_answer("Sweetener [2000 x 2.5g]", "5000 g")
+  expect_answer("Rice [1950g x 2]", "3900 g")
+}
