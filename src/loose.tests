@@ -361,3 +361,54 @@ test "a number that names the product isn't multiplied in" {
   expect_answer("Sweetener [2000 x 2.5g]", "5000 g")
   expect_answer("Rice [1950g x 2]", "3900 g")
 }
+
+// N is the number that starts the phrase.
+const phrases_with_x: List<Str> = [
+  "N x 6 bottles", "N×75cl", "N * 2 x 3 ct", "N diapers x 120", "N cases of 6 x 5ml",
+  "N x six tins",
+]
+
+test "a label's number is never a factor" (number: Several) {
+  for (meaning, line) in words.vocabulary {
+    if meaning != :label { continue }
+    for label in line.words() {
+      phrase = phrases_with_x[number % phrases_with_x.size].replace("N", "{number}")
+      for before in ["Acme {label} ", "{label.upper_ascii()}   ", "Acme 2 pack, {label} "] {
+        expect_answer("{before}[{phrase}]", "loose_number")
+      }
+
+      // Here the number isn't the label's, or multiplies nothing.
+      for before in ["{label}: ", "{label}, ", "{label} - ", "Pack Size ", "case-size ", "in "] {
+        expect_answer("Acme {before}[{number} x 5ml]", "{5 * number} ml")
+      }
+
+      for side in ["10", "15cm"] {
+        expect_answer("Acme {label} {number} x {side}, [80 ct]", "80 ct")
+      }
+    }
+  }
+
+  expect_answer("Acme Size [{number} g x 2]", "{2 * number} g")
+  expect_answer("Acme Size [{number} packs of 2]", "{2 * number} ct")
+  expect_answer("Acme Size [{number}XL x 2 pack]", "2 ct")
+}
+
+test "a year is never a factor, and the numbers around the years are" {
+  for number in 1890..2110 {
+    is_year = 1901 <= number <= 2099 and number != 2000
+    for phrase in phrases_with_x + ["N g x 2", "N LX 2 Pack", "N x"] {
+      marked = "Acme [{phrase.replace("N", "{number}")}]"
+      if is_year {
+        expect_answer(marked, "loose_number")
+      } else {
+        expect verdict(marked.replace("[", "").replace("]", "")) != "loose_number"
+      }
+    }
+
+    expect_answer("Acme [{number}g x 2]", "{2 * number} g")
+    expect_answer("Acme [{number}0 x 2g]", "{20 * number} g")
+    expect_answer("Acme [Pack of {number} x 2g]", "{2 * number} g")
+    expect_answer("Acme [{number} jars of 2g]", "{2 * number} g")
+    expect_answer("Acme {number} x 1080, [2 pack]", "2 ct")
+  }
+}
