@@ -47,6 +47,7 @@
 - Any number but a model number goes to `loose_number` before one word outside the table, "of", and a count or size, as in `2 trays of 24 cans`.
 - In a title with a size or count, a bare number goes to `loose_number` if an x joins it to a percentage, pence, calories, watts or a name that starts with a digit, such as `7UP`, `5G` or `2-in-1`. Of several, as in `2 x 12 x 7UP`, the span is the first. One that's counted, as in `Pack of 6 x 7UP`, isn't bare.
 - So does a number in words that isn't read, just after an x, as in `330ml x six` and `2 x Five Spice 40g`, unless it's a measure's, as in `x six inches`.
+- A phrase with an x goes to `loose_number`, with the phrase as its span, if it starts with a year from 1901 to 2099, except 2000, that no unit touches. So does one that starts with a number with no unit, after any of the table's labels and only spaces, as in `Size 4 x 120 diapers` and `Vol 6 x 330ml`, but not after "pack size" or "case size". A pack word isn't a unit, so that goes for `2019pcs x 2` too. Numbers that state no size or count aren't a phrase, so `Size 8 x 10` and `1920 x 1080` are still passed over beside a count.
 - The N of `+ N free` or `plus N free` goes to `loose_number` anywhere after a count, whatever is free. With no count before it, it's passed over.
 - `20g protein` (under 100 g), `5mg/ml`, `per 100g` and `up to 20 kg` aren't contents. Nor are milligrams beside a count of pieces, or next to a word for pieces (`500mg tablets x 16`), which are a dose.
 - A rate is a size followed by a slash or "per", and then a unit of weight or volume, "h", "hr", "hour", "min" or "minute". Spaces may be around the slash, and all of `1 lb 8 oz per gallon` is the rate. With no space before the slash, any unit of the table makes one (`80 g/m2`, `5g/day`). `400g per tin` and `500ml / H2O` are sizes, and so are the first of `10g per 100g`, `500L per day` and `400L-500L/h`.

@@ -87,6 +87,7 @@ With no unit price, `per` is empty too, and the note is the first of these that 
 - The program doesn't judge which products are drinks. Without `--drinks`, `Cola 12 oz` gives about 340 g, and not 355 ml. With it, `Cocoa Mix 12 oz` gets a volume too.
 - A count in words that isn't read is left out. It's read just before a pack word, or just after "pack of" and the like, so `six mini cans 150ml` and `Six Diet Cokes 150ml` each give 150 ml, and `fifteen 330ml cans` gives 330 ml.
 - A count is taken for a dimension if an x joins it to a length, or to a unit such as volts or years. `6 x 12 Year Whisky 70cl` gives 700 ml, and `6 x 3M Glue 50g` gives 50 g. Beside a count, so are two bare numbers, as in `24 x 7 Up (Pack of 2)`.
+- A number that names the product is multiplied in by an x, unless it's a year from 1901 to 2099 other than 2000, or just after a label such as "size". `Kronenbourg 1664 x 2 cans` gives 3328, and `Size: 4 x 120 diapers` and `Jumbo Pack Size 4 x 120 diapers` each give 480.
 - An x that runs into a name is part of it. `Cola 330ml 65px24` gives 330 ml.
 - A number in a name is read as a count just before a pack word, or after "pack of". `Case of Seven Up 330ml` gives 2310 ml.
 - A count after a few capitals and a hyphen is taken for a model number. `IPA-12 cans 330ml` gives 330 ml.

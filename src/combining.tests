@@ -113,7 +113,7 @@ fn expect_verdict(title: Str, expected: Str) { expect (title, verdict(title)) ==
 test "a size that's stated again after a name is another product's" (ml: Milliliters) {
   (one, in_other_unit) = ("{ml}ml", "{ml / 10}.{ml % 10}cl")
   multiplied = ["6 x {one}", "{one}*6", "2 packs of 3 × {one}", "{one} cans x 6", "({one}) x6"]
-  for name in [", Conditioner ", " (Crème) ", " B12, ", " Net Wt Refill Size "] {
+  for name in [", Conditioner ", " (Crème) ", " B12, ", " Net Wt Refill Size: "] {
     expect_verdict("Acme {one}{name}{ml}.0 Millilitres", "bundle")
     expect_verdict("Acme {one} ({in_other_unit}){name}{in_other_unit}, 2 tubs, {one}", "bundle")
     expect_verdict("Acme {one}{name}6 cans of {one}", "bundle")

@@ -165,6 +165,40 @@ fn is_followed_by_pack_word<S: Scan>(title: Title<S>, numeral: Span) -> Bool {
   false
 }
 
+// Whether a phrase with an x starts with a number that may name the product, as in "Size 4 x 120
+// diapers" or "2019 x 6 bottles". `span` is the phrase, with any words that lead to it.
+pub fn multiplies_name<S: Scan>(title: Title<S>, lead: Lead, chain: [Term], span: Span) -> Bool {
+  first = chain[0]
+  has_unit = first.role is :size(_) | :other
+  may_be_name = if is_year(title, span.start) {
+    not (has_unit and title.byte(first.numeral.end).is_letter())
+  } else {
+    not has_unit and lead.cue == :label and is_just_after_label(title, span.start)
+  }
+
+  if not may_be_name or not chain.any(term => term.role is :size(_) | :count(_)) { return false }
+
+  ends_with_x = span.end > chain[chain.size - 1].end  // 2019 x Rioja
+  ends_with_x or chain.any(term => term.link(title)?.is_times == true)
+}
+
+// Whether the numeral at `at` is from 1901 to 2099. But 2000 is likelier to be a count.
+pub inline fn is_year<S: Scan>(title: Title<S>, at: Size) -> Bool {
+  digits = title.slice(at, at + 4)
+  digits is ['1', '9', '0'..='9', '0'..='9'] | ['2', '0', '0'..='9', '0'..='9']
+    and digits[2..] is not "00"
+    and title.scan.numeral_end(at) == at + 4
+}
+
+// A count is expected after "pack size" and "case size".
+fn is_just_after_label<S: Scan>(title: Title<S>, at: Size) -> Bool {
+  label = title.word_before(at)
+  is_pack_size = title.is_any(label.span(), ["size"])
+    and title.is_any(title.word_before(label.start).span(), ["pack", "case"])
+
+  label.meaning == :label and title.skip_spaces(label.end) == at and not is_pack_size
+}
+
 // Returns the first bare number that an x joins to the product itself, as in "24 x 7UP". It's never
 // multiplied in, since the chain has a term that's no quantity.
 pub fn dropped_factor<S: Scan>(title: Title<S>, chain: [Term]) -> Span? {

@@ -309,6 +309,7 @@ fn Reader.read_phrase<S: Scan>(edit self, title: Title<S>, at: Size) -> Size {
     span.start = max(lead.start, @found.last()?.span.end else 0)
   }
 
+  if loose.multiplies_name(title, lead, @chain, span) { fail Doubt { reason: :loose_number, span } }
   @dropped = @dropped else loose.dropped_factor(title, @chain)
 
   is_dose = @chain.any(term => term.is_beside_pieces(title))

@@ -18,7 +18,7 @@ const shapes = choices(
 
 const numerals = choices(
   "1|2|4|6|12|12|24|99|100|330|355|500|1000|99999|1234567|123456789|0|06|1.5|2.4|16.9|0.75|1,5|.5|"
-    + "0.00|1.500|1,500|1.2.3|1/2|6/8|½|9223.38"
+    + "0.00|1.500|1,500|1.2.3|1/2|6/8|½|9223.38|2019"
 )
 
 const units = choices("g|G|kg|mg|ml|ml|L|cl|oz|Oz|lb|Litres|gallon|kilograms|floz")

@@ -3,6 +3,7 @@
 import ./counts { Count, Level }
 import ./glances { Glance, class_of, number_of, shows, size_of }
 import ./leads
+import ./loose
 import ./numbers
 import ./ounces
 import ./phrases { Phrase }
@@ -90,7 +91,10 @@ simd fn read_less_usual<S: Scan>(
     return if is_fact(title, glance, span) { span.end } else { none }
   }
 
-  if shows(glance, :plain_lead) { return add_product(edit found, title, index) }
+  if shows(glance, :plain_lead) and not loose.is_year(title, span.start) {
+    return add_product(edit found, title, index)
+  }
+
   if shows(glance, :after_hyphen) and leads.is_in_code(title, span.start) { return span.start + 1 }
   none
 }
