@@ -1,3 +1,5 @@
+import ./answers { expect_answer }
+
 fn of(pairs: [(Int, Level)]) -> Items {
   items(pairs.map(((number, level)) => Count { number, level }))
 }
@@ -25,4 +27,16 @@ test "counts that can't be combined go to review" {
   expect of([(1, :container), (2, :container)]) fails :conflicting_counts
   expect of([(2, :container), (100, :piece)]) fails :unclear_counts
   expect of([(1 << 32, :container), (1 << 31, :outer)]) fails :too_large
+}
+
+test "a count per box isn't lost" {
+  expect_answer("Masks [10 boxes], [10 per box]", "unclear_counts")
+  expect_answer("Masks [10/box], [10 boxes]/case", "unclear_counts")
+  expect_answer("Gum [12 packs], [12 pieces] each", "unclear_counts")
+  expect_answer("Cola [330ml], [6 packs], [6 cans] per pack", "unclear_counts")
+  expect_answer("Kleenex 4 Boxes, [120] Tissues per Box", "loose_number")
+
+  expect_answer("Masks [10 per box]", "10 ct")
+  expect_answer("Cola [12 pack], [12 cans], [330ml each]", "3960 ml")
+  expect_answer("Soup [400g], 90 calories per can", "400 g")
 }
