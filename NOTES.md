@@ -22,11 +22,13 @@
 14. A total from fluid ounces is exact, whether or not the title says "fl".
 15. `--drinks` never changes the row of a title that has no ounces.
 16. A nutrition fact in the forms below changes no total.
+17. Equal counts that "per" multiplies are never counted once.
 
 ## Other rules
 - The smallest units are picograms, femtoliters and items, in which US sizes with two decimals are whole.
 - Two metric sizes, or two in one US unit, are the same size only if they're equal. Any other two may differ by 3% of the larger, as in `12 oz (340 g)`. The total uses the metric one, or else the finest US unit.
 - `12 cans (pack of 12)` is one count stated twice, so it's 12. But two such phrases that the title multiplies, as in `twin pack x 2`, `(6 x 330ml) x 6` or `case of 6 six packs`, go to `unclear_counts`. So does an outer pack above one, after an equal count that an x joins to a size, as in `6 x 330ml (Pack of 6)`. `Pack of 6 (6 x 330ml)`, `6 x 330ml (Pack of 6 cans)` and `2x Cola 2 pack` are repeats.
+- Equal counts above one go to `unclear_counts`, ahead of `each_or_total`, if either is followed by "per" or a slash and then a pack word, even in `12 cans / Pack of 12`. One word may come before "per", and a pack word before the slash. They go there too if either is followed by "each" or "in each", unless that marks a size, as in `12 cans each 330ml` or `12 x 330ml each`. An opening bracket may come before "per" or "each", but a comma may not.
 - Equal sizes in one unit go to `bundle` if a word outside the table is anywhere between them, unless an x multiplies just one of them, as in `330ml Original 24 x 330ml`. An x may be `×` or `*`, and may stand past a bracket or a container (`330ml cans x 6`), but "of" isn't one.
 - Between two quantities, "w/" joins products as "with" does. "w/o" and "w/out" don't.
 - "w/" is "with" just after the number of `pack of 2`, `case of 4`, `box of 12`, `2 packs of 6`, `qty 2`, a lone `x2` and the like. After any other number it's watts, as in `Bulb 60 W/ E27` and `80 ct x 2 w/ aloe`, and so is a "w" that touches its number, and that of `pack of 2 w/o aloe`.
@@ -48,6 +50,7 @@
 - In a title with a size or count, a bare number goes to `loose_number` if an x joins it to a percentage, pence, calories, watts or a name that starts with a digit, such as `7UP`, `5G` or `2-in-1`. Of several, as in `2 x 12 x 7UP`, the span is the first. One that's counted, as in `Pack of 6 x 7UP`, isn't bare.
 - So does a number in words that isn't read, just after an x, as in `330ml x six` and `2 x Five Spice 40g`, unless it's a measure's, as in `x six inches`.
 - A phrase with an x goes to `loose_number`, with the phrase as its span, if it starts with a year from 1901 to 2099, except 2000, that no unit touches. So does one that starts with a number with no unit, after any of the table's labels and only spaces, as in `Size 4 x 120 diapers` and `Vol 6 x 330ml`, but not after "pack size" or "case size". A pack word isn't a unit, so that goes for `2019pcs x 2` too. Numbers that state no size or count aren't a phrase, so `Size 8 x 10` and `1920 x 1080` are still passed over beside a count.
+- In a title with a size or count, a bare number goes to `loose_number` before one word outside the table, "per" or a slash, and a pack word, as in `120 Tissues per Box`. That of `4 boxes x 120 Tissues per Box` is counted, so it isn't bare.
 - The N of `+ N free` or `plus N free` goes to `loose_number` anywhere after a count, whatever is free. With no count before it, it's passed over.
 - `20g protein` (under 100 g), `5mg/ml`, `per 100g` and `up to 20 kg` aren't contents. Nor are milligrams beside a count of pieces, or next to a word for pieces (`500mg tablets x 16`), which are a dose.
 - A rate is a size followed by a slash or "per", and then a unit of weight or volume, "h", "hr", "hour", "min" or "minute". Spaces may be around the slash, and all of `1 lb 8 oz per gallon` is the rate. With no space before the slash, any unit of the table makes one (`80 g/m2`, `5g/day`). `400g per tin` and `500ml / H2O` are sizes, and so are the first of `10g per 100g`, `500L per day` and `400L-500L/h`.

@@ -93,6 +93,7 @@ With no unit price, `per` is empty too, and the note is the first of these that 
 - A count after a few capitals and a hyphen is taken for a model number. `IPA-12 cans 330ml` gives 330 ml.
 - A plural container is taken for what "count" counts. `80 count 250g boxes` gives 20 kg.
 - An outer pack with the same count as what's in it is taken for a repeat, unless an x joins that count to a size. `6 cans 330ml (Pack of 6)` gives 1980 ml.
+- Equal counts are a repeat unless "per" or a slash and a pack word, or "each", closely follows one. `10 boxes, 10 ct face masks per box` gives 10. A number with two unknown words before "per" is passed over, so `4 boxes, 120 Facial Tissues per Box` gives 4, and so is the second of `12 packs, 12 each`.
 - A "total" before `2 pack` or the like is the whole package's. `Colgate Total Net Wt 6 oz, 2 pack` gives one tube.
 - A size that's another times the count is still taken for the total if a count or just an opening bracket is between them, if it follows "wt" or "weight", or if either is marked or joined to the count. `Shampoo 500ml (Set of 2), Conditioner 250ml` and `Shampoo 500ml, Conditioner 250ml x 2` each give 500 ml.
 - Two products of one size need a word such as "and" between them if their units differ. `Shampoo 250ml, Conditioner 25cl` gives 250 ml.

@@ -17,6 +17,8 @@ pub data Count {
   is_multipack: Bool = false,
   names_pieces: Bool = false,  // "80 bags" does, and "80 count" and "box of 80" don't.
   has_x: Bool = false,  // An x joins it to a size, as in "6 x 330ml" but not "6 cans of 330ml".
+  // "10 per box" or "12 pieces each". It's only set beside other counts.
+  is_per_pack: Bool = false,
 }
 
 pub type Contents = containers | pieces | packs_of_pieces
@@ -51,6 +53,29 @@ spec fn in_all(a: Count, b: Count) -> Int {
   if a.number == b.number { a.number } else { a.number * b.number }
 }
 
+// As in "10 boxes, 10 per box", where the second count is no repeat of the first.
+spec fn may_multiply_equals(counts: [Count]) -> Bool {
+  any at, a in counts {
+    any other, b in counts {
+      at != other and a.is_per_pack and a.number > 1 and a.number == b.number
+    }
+  }
+}
+
+// This is linear once `stated` has passed, since only four counts can then be unlike the rest.
+fn has_equal_per_pack(counts: [Count]) -> Bool {
+  claim result == may_multiply_equals(counts)
+
+  for at, count in counts {
+    if not count.is_per_pack or count.number == 1 { continue }
+    for other, equal in counts {
+      if other != at and equal.number == count.number { return true }
+    }
+  }
+
+  false
+}
+
 // With no counts, the package is one item.
 pub fn items(counts: [Count]) -> Items {
   // Different counts of the same thing are never settled by choosing one.
@@ -68,8 +93,15 @@ pub fn items(counts: [Count]) -> Items {
   }
 
   claim if counts.size > 0 and counts.all(count => count.number == counts[0].number) {
-    succeeds and result.number == counts[0].number
+    if may_multiply_equals(counts) {
+      fails Reason.unclear_counts
+    } else {
+      succeeds and result.number == counts[0].number
+    }
   }
+
+  // Equal counts that "per" multiplies are never counted once, whatever else is stated.
+  claim if may_multiply_equals(counts) { fails }
 
   claim if counts.is_empty() { succeeds and result.number == 1 }
 
@@ -82,8 +114,10 @@ pub fn items(counts: [Count]) -> Items {
     }
   }
 
-  // With nothing else stated, they're refused only if the product doesn't fit.
-  claim if counts is [a, b] and (is_inside(a, b) or is_inside(b, a)) {
+  // With nothing else stated, they're otherwise refused only if the product doesn't fit.
+  claim if counts is [a, b]
+      and (is_inside(a, b) or is_inside(b, a))
+      and not may_multiply_equals(counts) {
     if in_all(a, b) <= Int.max_value() {
       succeeds and result.number == in_all(a, b)
     } else {
@@ -136,6 +170,7 @@ pub fn items(counts: [Count]) -> Items {
 
   // In "2 pack, 100 count", the 100 may be in each pack or in both.
   if pieces != containers and min(pieces, containers) > 1 { fail Reason.unclear_counts }
+  if has_equal_per_pack(counts) { fail Reason.unclear_counts }
 
   inner = max(pieces, containers)
   number = if inner == outer { inner } else { numbers.product(inner, outer) }

@@ -3,6 +3,7 @@
 import ./leads { Lead }
 import ./phrases { Phrase }
 import ./scan { Scan }
+import ./scopes
 import ./terms { Term }
 import ./title { Span, Title }
 
@@ -214,6 +215,18 @@ pub fn dropped_factor<S: Scan>(title: Title<S>, chain: [Term]) -> Span? {
   }
 
   none
+}
+
+// Returns the 120 of "120 Tissues per Box", unless it's a factor, as in "4 boxes of 120 Tissues".
+pub fn dropped_per_pack<S: Scan>(title: Title<S>, chain: [Term]) -> Span? {
+  last = chain[chain.size - 1]
+  is_factor = chain.any(term => term.role is :size(_) | :count(_))
+    and not chain.any(term => term.role == :other)
+  if last.role != :bare or is_factor { return none }
+
+  things = title.word_after(last.end)
+  is_unknown = not things.is_empty() and things.meaning == :unknown
+  if is_unknown and scopes.is_per_pack_after(title, things.end) { last.numeral } else { none }
 }
 
 // Returns the first of these numbers that counts something, going by the phrases around it.

@@ -215,8 +215,22 @@ pub inline fn Reader.read<S: Scan>(edit self, title: Title<S>, cues: Cues, edit 
     fail Doubt { reason: :loose_number, span }
   }
 
+  if @found.size > 1 and @found.count(phrase => phrase.count is not none) > 1 {
+    @mark_per_pack(title)
+  }
+
   if cues.has_words { @dropped = @dropped else spelled.unread_count(title) }
   if @dropped is some(span) and not @found.is_empty() { fail Doubt { reason: :loose_number, span } }
+}
+
+fn Reader.mark_per_pack<S: Scan>(edit self, title: Title<S>) {
+  for at in 0..@found.size {
+    size = if @found.get(at + 1) is some(next) and next.count is none { next.span } else { none }
+    span = @found[at].span
+    if edit @found[at].count is some(count) {
+      count.is_per_pack = scopes.is_count_per_pack(title, span, size)
+    }
+  }
 }
 
 // Whether the title multiplies two phrases, as in "twin pack x 2", "6 x 330ml cans x 6",
@@ -310,7 +324,8 @@ fn Reader.read_phrase<S: Scan>(edit self, title: Title<S>, at: Size) -> Size {
   }
 
   if loose.multiplies_name(title, lead, @chain, span) { fail Doubt { reason: :loose_number, span } }
-  @dropped = @dropped else loose.dropped_factor(title, @chain)
+  @dropped =
+    @dropped else loose.dropped_factor(title, @chain) else loose.dropped_per_pack(title, @chain)
 
   is_dose = @chain.any(term => term.is_beside_pieces(title))
   phrase = multiply(title, @chain, span, is_dose) catch reason { fail Doubt { reason, span } }

@@ -129,3 +129,41 @@ pub fn hints_at_each<S: Scan>(title: Title<S>, size: Span) -> Bool {
 
   is_hinted_before or is_hinted_after
 }
+
+// Whether "per" or a slash, and then a pack word, follow `end`.
+pub fn is_per_pack_after<S: Scan>(title: Title<S>, end: Size) -> Bool {
+  link = word_past_bracket(title, end)
+  is_slash = link.is_empty() and title.byte(link.start) == '/'
+  (is_slash or link.meaning == :per) and title.word_after(link.end + Int(is_slash)).is_pack_word()
+}
+
+fn word_past_bracket<S: Scan>(title: Title<S>, end: Size) -> Word {
+  word = title.word_after(title.past_point(end))
+  if title.byte(word.start) is '(' | '[' { title.word_after(word.start + 1) } else { word }
+}
+
+// Whether a count is of what's in every pack, as in "10 per box" or "12 pieces each". `size` is the
+// next phrase, if that's only a size.
+pub fn is_count_per_pack<S: Scan>(title: Title<S>, count: Span, size: Span?) -> Bool {
+  // The phrase may hold the words itself, after its last digit.
+  digits = title.slice(count.start, count.end).find_last_where(byte => byte.is_digit())
+  if digits is some(last) and is_per_pack_after(title, count.start + last + 1) { return true }
+  if is_per_pack_after(title, count.end) { return true }
+
+  var next = word_past_bracket(title, count.end)
+  if title.is_any(next.span(), ["in"]) { next = title.word_after(next.end) }
+  if next.meaning == :each {
+    follows_size = title.word_before(count.end).meaning is :unit(_)  // 6 x 330ml each
+    return not follows_size and not (size is some(span) and is_each_of(title, next, span))
+  }
+
+  // "6 x 330ml cans/pack" and "10 ct masks per box", but not "12 cans Cherry / Pack of 12"
+  (next.is_pack_word() or title.word_after(next.end).meaning == :per)
+    and is_per_pack_after(title, next.end)
+}
+
+// As in "each 330ml" or "each can 330ml".
+fn is_each_of<S: Scan>(title: Title<S>, each: Word, size: Span) -> Bool {
+  nearest = title.word_before(size.start)
+  each == if nearest.meaning == :container { title.word_before(nearest.start) } else { nearest }
+}

@@ -204,21 +204,17 @@ fn continues<S: Scan>(title: Title<S>, last: NumberWord, next: NumberWord) -> Bo
     or last.number >= 100
     or next.number >= 20
     or title.is_any(next.span, ["dozen"])
-    or (next.number > 1 and is_pack_word(word_beside(title, next.span)))
+    or (next.number > 1 and word_beside(title, next.span).is_pack_word())
 }
 
 fn word_beside<S: Scan>(title: Title<S>, number: Span) -> Word {
   title.word_after(title.skip_hyphens(number.end))
 }
 
-fn is_pack_word(word: Word) -> Bool {
-  word.meaning is :pack | :case | :container | :containers(_) | :pieces(_)
-}
-
 // Returns the number with the words that make it a count, or none if it's a name.
 fn phrase_around<S: Scan>(title: Title<S>, number: Span) -> Span? {
   after = word_beside(title, number)
-  if is_pack_word(after) { return Span { ..number, end: after.end } }
+  if after.is_pack_word() { return Span { ..number, end: after.end } }
 
   before = title.word_before(number.start)
   has_article = title.is_any(before.span(), ["a"])

@@ -24,6 +24,10 @@ pub data Word { start: Size, end: Size, meaning: Meaning }
 pub fn Word.is_empty(self) -> Bool { @start == @end }
 pub fn Word.span(self) -> Span { Span { start: @start, end: @end } }
 
+pub fn Word.is_pack_word(self) -> Bool {
+  @meaning is :pack | :case | :container | :containers(_) | :pieces(_)
+}
+
 // A tab, a carriage return or a newline is on each side, so no word or numeral crosses its ends.
 // With `is_drink`, its ounces are assumed to be fluid ones.
 pub data Title<S> { scan: read S, original: [u8], start: Size, end: Size, is_drink: Bool = false }
