@@ -168,7 +168,15 @@ fn is_followed_by_pack_word<S: Scan>(title: Title<S>, numeral: Span) -> Bool {
 
 // Whether a phrase with an x starts with a number that may name the product, as in "Size 4 x 120
 // diapers" or "2019 x 6 bottles". `span` is the phrase, with any words that lead to it.
-pub fn multiplies_name<S: Scan>(title: Title<S>, lead: Lead, chain: [Term], span: Span) -> Bool {
+pub inline fn multiplies_name<S: Scan>(
+  title: Title<S>,
+  lead: Lead,
+  chain: [Term],
+  span: Span,
+) -> Bool {
+  ends_with_x = span.end > chain[chain.size - 1].end  // 2019 x Rioja
+  if chain.size == 1 and not ends_with_x { return false }
+
   first = chain[0]
   has_unit = first.role is :size(_) | :other
   may_be_name = if is_year(title, span.start) {
@@ -177,16 +185,18 @@ pub fn multiplies_name<S: Scan>(title: Title<S>, lead: Lead, chain: [Term], span
     not has_unit and lead.cue == :label and is_just_after_label(title, span.start)
   }
 
-  if not may_be_name or not chain.any(term => term.role is :size(_) | :count(_)) { return false }
-
-  ends_with_x = span.end > chain[chain.size - 1].end  // 2019 x Rioja
-  ends_with_x or chain.any(term => term.link(title)?.is_times == true)
+  may_be_name
+    and chain.any(term => term.role is :size(_) | :count(_))
+    and (ends_with_x or chain.any(term => term.link(title)?.is_times == true))
 }
 
 // Whether the numeral at `at` is from 1901 to 2099. But 2000 is likelier to be a count.
 pub inline fn is_year<S: Scan>(title: Title<S>, at: Size) -> Bool {
   digits = title.slice(at, at + 4)
-  digits is ['1', '9', '0'..='9', '0'..='9'] | ['2', '0', '0'..='9', '0'..='9']
+  has_century =
+    ((digits[0] == '1') & (digits[1] == '9')) | ((digits[0] == '2') & (digits[1] == '0'))
+  has_century
+    and digits[2..] is ['0'..='9', '0'..='9']
     and digits[2..] is not "00"
     and title.scan.numeral_end(at) == at + 4
 }
@@ -202,7 +212,9 @@ fn is_just_after_label<S: Scan>(title: Title<S>, at: Size) -> Bool {
 
 // Returns the first bare number that an x joins to the product itself, as in "24 x 7UP". It's never
 // multiplied in, since the chain has a term that's no quantity.
-pub fn dropped_factor<S: Scan>(title: Title<S>, chain: [Term]) -> Span? {
+pub inline fn dropped_factor<S: Scan>(title: Title<S>, chain: [Term]) -> Span? {
+  if chain.size == 1 { return none }
+
   var bare: Span? = none, is_beside_product = false
   for term in chain {
     if term.role == :bare { bare = bare else term.numeral }

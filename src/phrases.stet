@@ -194,7 +194,20 @@ pub inline fn Reader.read<S: Scan>(edit self, title: Title<S>, cues: Cues, edit 
     }
   }
 
-  if @suspect is some(first) and not @found.is_empty() {
+  if @found.is_empty() { return }
+
+  // The usual title has no loose number and no second count, and one branch finds that out.
+  last = @found.size - 1
+  may_have_two_counts =
+    (last > 1) | ((last == 1) & (@found[0].count is not none) & (@found[last].count is not none))
+  may_be_loose =
+    (@suspect is not none) | (@dropped is not none) | (@unclaimed.size > 0) | cues.has_words
+  if may_have_two_counts | may_be_loose { @settle(title, cues.has_words) }
+}
+
+// Looks over a title that has a phrase, once all of it has been read.
+fn Reader.settle<S: Scan>(edit self, title: Title<S>, has_words: Bool) {
+  if @suspect is some(first) {
     has_size = @found.any(phrase => phrase.measure is not none)
     if has_size { fail Doubt { reason: :loose_number, span: first } }
     if @loose_packs is some(span) { fail Doubt { reason: :loose_number, span } }
@@ -215,12 +228,10 @@ pub inline fn Reader.read<S: Scan>(edit self, title: Title<S>, cues: Cues, edit 
     fail Doubt { reason: :loose_number, span }
   }
 
-  if @found.size > 1 and @found.count(phrase => phrase.count is not none) > 1 {
-    @mark_per_pack(title)
-  }
+  unread = if has_words { spelled.unread_count(title) } else { none }
+  if (@dropped else unread) is some(span) { fail Doubt { reason: :loose_number, span } }
 
-  if cues.has_words { @dropped = @dropped else spelled.unread_count(title) }
-  if @dropped is some(span) and not @found.is_empty() { fail Doubt { reason: :loose_number, span } }
+  if @found.count(phrase => phrase.count is not none) > 1 { @mark_per_pack(title) }
 }
 
 fn Reader.mark_per_pack<S: Scan>(edit self, title: Title<S>) {

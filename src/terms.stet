@@ -221,8 +221,8 @@ fn is_rate<S: Scan>(title: Title<S>, end: Size) -> Bool {
 // products.
 fn is_nutrition_fact<S: Scan>(title: Title<S>, term: Term) -> Bool {
   term.role is :size(:gram | :milligram)
-    and is_of_nutrient(title, Span { ..term.numeral, end: term.end })
     and (term.role == :size(:milligram) or is_below_100(title, term.numeral))
+    and is_of_nutrient(title, Span { ..term.numeral, end: term.end })
     and term.link(title) is none
 }
 

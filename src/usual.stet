@@ -88,7 +88,14 @@ simd fn read_less_usual<S: Scan>(
   glance = title.scan.glances()[index]
   if shows(glance, :after_of) { return add_pack_of(edit found, title, glance, span, floor) }
   if shows(glance, :maybe_nutrient) {
-    return if is_fact(title, glance, span) { span.end } else { none }
+    if is_fact(title, glance, span) { return span.end }
+
+    // "Sugar 500g" is too heavy to be a fact.
+    if number_of(glance) < 100 * 100 or not shows(glance, :last_term) { return none }
+    return add_scoped(edit found, title, Phrase {
+      span,
+      measure: try measure(title, glance, span.end),
+    })
   }
 
   if shows(glance, :plain_lead) and not loose.is_year(title, span.start) {
