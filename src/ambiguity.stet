@@ -98,13 +98,14 @@ fn has_name<S: Scan>(title: Title<S>, start: Size, end: Size) -> Bool {
   var at = start
   while at < end {
     word_end = min(title.scan.word_end(at), end)
-    if (at < word_end or title.is_numeral_at(at)) and terms.past_nutrient(title, at) is some(past) {
+    part_end = max(word_end, title.scan.numeral_end(at))
+    if at < part_end and terms.past_nutrient(title, at) is some(past) {
       at = past
       continue
     }
 
     if at < word_end and title.scan.meaning(at, word_end) == :unknown { return true }
-    at = max(word_end, at + 1)
+    at = max(part_end, at + 1)
   }
 
   false

@@ -137,8 +137,8 @@ pub fn Title.gap_end<S: Scan>(self, at: Size) -> Size {
 }
 
 pub inline fn Title.is_numeral_at<S: Scan>(self, at: Size) -> Bool {
-  // The byte is tested first, since the next numeral may be a whole long title away.
-  at < @end and @byte(at) is '0'..='9' | '.' and @scan.next_stop(at) == at
+  // The bytes are tested first, since the next numeral may be a whole long title away.
+  at < @end and @byte(@past_point(at)).is_digit() and @scan.next_stop(at) == at
 }
 
 // Returns where the numeral that ends at `end` starts.

@@ -104,6 +104,14 @@ check("long titles", lambda: [
     ("80 ct, " + "packs of 2 (" * MANY, "\t\tloose_number"),
     ("pack of 2 w/ a, " * MANY + "pack of 2 w/" + "a" * MANY, "\t\tbundle"),
     ("80 ct, " + "boxes of two (" * MANY, "\t\tloose_number"),
+    ("80 ct, " + "2 x 1cm x " * MANY + "7UP x 2", "\t\tloose_number"),
+    ("80 ct" + " x six cm" * MANY + " x six", "\t\tloose_number"),
+    ("500g, " + "5g plant fat, whey fat: 5g, " * MANY + "500g", "500000000000000\tpg\t"),
+    ("5g, " + "9" * 8 * MANY + "% " + "." * 8 * MANY + " fat: ." * MANY + " 5g", "5000000000000\tpg\t"),
+    ("1g, 2g, " * MANY + "pack of 2", "\t\tconflicting_sizes"),
+    ("size " + "1 x " * MANY + "5g", "\t\tloose_number"),
+    ("1 per box, " * MANY + "2 tins, " * MANY + "case of 2 each", "\t\tunclear_counts"),
+    ("2 tins, " + "a 2 a per " * MANY + "box", "\t\tloose_number"),
 ])
 
 DRINK_UNITS = [(" oz", GALLON / 128, "fL"), (" Ounces", GALLON / 128, "fL")]
