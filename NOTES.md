@@ -1,9 +1,8 @@
 # Notes
 
 ## Open questions about the spec
-- **With `--drinks`, is `12 oz (340 g)` a weight?** The ticket names no exception but "wt" and "weight". But as fluid ounces it would conflict with itself, against rule 3, so ounces beside another weight are read as they are without `--drinks`, and it's 340 g. The alternative is `conflicting_sizes`.
-- **With `--drinks`, is `Cocoa 6 x 2 oz, Net Wt 12 oz` a volume?** It is, since the 2 oz are a volume like any other, and ounces after "wt" are fluid beside a volume. The alternative is that "wt" makes all of a title's ounces a weight.
 - **Does a bare "total" mark the larger of two sizes?** It may be a brand, so `Gel 75ml, Colgate Total 150ml (Set of 2)` and `6 cans 330ml, 1.98 L (total)` go to `conflicting_sizes`. It does if it's the only word between the smaller and the larger after it, so `6 cans 330ml, total 1.98 L` is 1980 ml. The alternative is that it always does, or never.
+- **Is a number that an x joins to volts, years or the like a count?** The ticket names only percentages, pence, calories, watts and names, so `6 x 12 Year Whisky 70cl` is still 700 ml, and `4 x 9V (Pack of 2)` is 2. The alternative is `loose_number` for every unit but a length.
 
 ## Rules that must always hold
 1. A total is exact. It's never rounded, and never wraps around.
@@ -36,6 +35,7 @@
 - With `--drinks`, `12 oz` is read as `12 fl oz` would be, by every other rule. So `12 oz, 24 pack` has a total, `1.125 oz` is `not_whole`, and `Cola 12 oz, Soda 12 fl oz` is a `bundle`.
 - `--drinks` leaves ounces alone if their number is just after the whole word "wt" or "weight", with no letter or digit between. So those of `Net 12 oz`, `Lightweight 12 oz`, `weight of 12 oz` and `Net Wt 6 x 12 oz` are fluid.
 - `--drinks` leaves a title alone if it has a weight in another unit, as `12 oz (340 g)` and `1 lb 8 oz` do. A dose, a nutrition fact, a rate or a limit isn't one.
+- With `--drinks`, ounces after "wt" are fluid beside a volume, and other ounces are one. So `Cocoa 6 x 2 oz, Net Wt 12 oz` is a volume.
 - Fluid ounces, pints, quarts and gallons are US ones, so `4 pints (2.27 L)` goes to review.
 - A capacity is read as contents, so `Storage box 32L` is 32 liters.
 - Words are English, in any case.

@@ -30,10 +30,10 @@ They're separated by tabs.
 | no_quantity | `Blender, model 500` |
 | conflicting_sizes | `500g 1kg`, `6 x 330ml (3 L)`, `Shampoo 500ml, Conditioner 250ml (Set of 2)` |
 | conflicting_counts | `6 pack, 12 pack` |
-| unclear_counts | `2 pack, 100 count`: is that 100 or 200? `6 x 330ml (Pack of 6)`: 6 or 36? |
+| unclear_counts | `2 pack, 100 count`: is that 100 or 200? `6 x 330ml (Pack of 6)`: 6 or 36? `10 boxes, 10 per box` |
 | each_or_total | `80 tea bags 250g`, `Twirl 4 pack 136g`: is that the weight of one or of all? |
 | bundle | `Gel 200ml with 2 sachets`, `Shampoo 250ml, Conditioner 250ml` |
-| loose_number | `500-600g`, `12 Cola 330ml`, `twenty four cans`: a number may be part of the quantity, but nothing says how |
+| loose_number | `500-600g`, `12 Cola 330ml`, `twenty four cans`, `24 x 7UP 330ml`, `Size 4 x 120 diapers`: a number may be part of the quantity, but nothing says how |
 | unclear_number | `1.000 g`, `24/12 oz`, `0g`, `Cola.33l` |
 | not_whole | `0.0000000000001 g` |
 | too_large | `10000 kg`: a total has to fit 63 bits, which is about 9,223 kg or liters |
@@ -85,7 +85,7 @@ With no unit price, `per` is empty too, and the note is the first of these that 
 ## When a total can still be wrong
 - A capacity is read as contents. `Storage box 32L` gives 32 liters.
 - The program doesn't judge which products are drinks. Without `--drinks`, `Cola 12 oz` gives about 340 g, and not 355 ml. With it, `Cocoa Mix 12 oz` gets a volume too.
-- A count in words that isn't read is left out. It's read just before a pack word, or just after "pack of" and the like, so `six mini cans 150ml` and `Six Diet Cokes 150ml` each give 150 ml, and `fifteen 330ml cans` gives 330 ml.
+- A count in words that isn't read is left out, unless it's just after an x. It's read just before a pack word, or just after "pack of" and the like, so `six mini cans 150ml` and `Six Diet Cokes 150ml` each give 150 ml, and `fifteen 330ml cans` gives 330 ml.
 - A count is taken for a dimension if an x joins it to a length, or to a unit such as volts or years. `6 x 12 Year Whisky 70cl` gives 700 ml, and `6 x 3M Glue 50g` gives 50 g. Beside a count, so are two bare numbers, as in `24 x 7 Up (Pack of 2)`.
 - A number that names the product is multiplied in by an x, unless it's a year from 1901 to 2099 other than 2000, or just after a label such as "size". `Kronenbourg 1664 x 2 cans` gives 3328, and `Size: 4 x 120 diapers` and `Jumbo Pack Size 4 x 120 diapers` each give 480.
 - An x that runs into a name is part of it. `Cola 330ml 65px24` gives 330 ml.
@@ -123,11 +123,11 @@ The proofs cover the arithmetic, and the rules that combine a title's counts and
 
 **Proved of a total, given the counts and sizes that were found.** Here `6 cans` counts containers, `80 bags` counts pieces, `4 pack` is a multipack and `Pack of 4` is an outer pack. A size is marked if the title says that it's each item's or the total. Finding those kinds and marks, and passing the marks on, are only tested.
 - An outer pack multiplies the count inside it exactly, unless the two are equal. Counts from separate phrases are multiplied in no other way, and one that's marked as the total is never contradicted.
-- Equal counts are counted once, even if the title means them to multiply. Sending such a title to review is only tested, and misses some, such as `10 boxes, 10 per box`.
+- Equal counts above one never give a total if either was found to be per pack, as in `10 boxes, 10 per box`. Otherwise, counts that are all equal are counted once. Finding that a count is per pack, or that an x or "of" multiplies equal ones, is only tested.
 - Two different counts of one kind never give a total. Nor do a count of containers and a different one of pieces, if both are above one.
 - No count or size is changed or left out, with two exceptions. Milligrams beside a count of pieces are dropped as a dose, and ounces beside a volume become as many fluid ounces.
 - A total of weight or volume is exactly one of the sizes, alone or times the number of items. Sizes are never added together. Which size is used, of those that agree, is only tested.
-- Every size, alone or times the items, is of the total's kind and within 3% of it. That two metric sizes have to be equal is proved for titles with no count, and only tested for the rest.
+- Every size, alone or times the items, is of the total's kind and within 3% of it. That two metric sizes have to be equal is proved for titles with no count, and only tested for the rest. So is refusing two unrelated sizes when one happens to be the other times the items.
 - A size that's marked as each item's is multiplied, and one that's marked as the total isn't.
 - A size that's marked as the total, before an outer pack above one, gives a total only if another size, times the items, is within 3% of that total. For `pack of 2 tubes` this is only tested.
 - A title's only size isn't multiplied if a "total" may belong to it. Nor is it in `80 bags 250g` or `80 bags, 250g boxes`, where the only count is of pieces, or in `80 bags, 1 x 250g`, where there are more pieces than containers.
@@ -146,12 +146,12 @@ That other titles get a total is only tested. So is multiplying an unmarked size
 - A total is priced on the basis of its own kind. A title in review is never priced by weight or volume, and only `each_or_total` is priced by count.
 - That count is the number of items that the title's counts give. It's missing just when they give no number, or when the title has a second reading with another reason for review. Passing the count on to the title's row is only tested.
 
-**Only tested:** reading prices and bases, finding the numerals and words, passing a numeral's bytes to the quick reader, the rules and shortcuts that make phrases of them (the halves of `1 lb 8 oz`, rates and loose numbers too), the units' values, and the output.
+**Only tested:** reading prices and bases, finding the numerals and words, passing a numeral's bytes to the quick reader, the rules and shortcuts that make phrases of them (the halves of `1 lb 8 oz`, rates, nutrition facts and loose numbers too), the units' values, and the output.
 - The masks, and whole rows, are compared with a plain scan, on examples and on generated titles that span many pieces. It takes no shortcuts, and has its own symbol table and word lookup.
 - The plain scan shares the reading rules and the table of words. So those are checked against answers written by hand, and against titles written from generated packages, spans included.
 - The built program's totals for three million titles, and for half a million with `--drinks`, are checked against exact fractions.
 - Priced rows are compared with a slow model that reads each title without its price, which checks that no price or basis changes a total, a reason or a span. The built program's unit prices for a million lines are checked against exact fractions.
 - With `--drinks`, generated titles get the rows that they would with fluid ounces written out, and one with no ounces keeps its row.
-- Generated tests also check that each line gets one row that no other title affects, that the output is UTF-8 with spans of whole characters, that a count in words gives the same answer as its digits, and that a labeled model number changes no total.
+- Generated tests also check that each line gets one row that no other title affects, that the output is UTF-8 with spans of whole characters, that a count in words gives the same answer as its digits, and that neither a labeled model number nor a nutrition fact changes a total.
 
 The rules for reading titles are heuristics, tried on made-up titles and not on a real catalog.
