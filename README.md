@@ -123,7 +123,7 @@ The proofs cover the arithmetic, and the rules that combine a title's counts and
 
 **Proved of a total, given the counts and sizes that were found.** Here `6 cans` counts containers, `80 bags` counts pieces, `4 pack` is a multipack and `Pack of 4` is an outer pack. A size is marked if the title says that it's each item's or the total. Finding those kinds and marks, and passing the marks on, are only tested.
 - An outer pack multiplies the count inside it exactly, unless the two are equal. Counts from separate phrases are multiplied in no other way, and one that's marked as the total is never contradicted.
-- Equal counts above one never give a total if either was found to be per pack, as in `10 boxes, 10 per box`. Otherwise, counts that are all equal are counted once. Finding that a count is per pack, or that an x or "of" multiplies equal ones, is only tested.
+- Equal counts above one never give a total if either was found to be per pack, as in `10 boxes, 10 per box`. Otherwise, counts that are all equal are counted once. Finding that a count is per pack and passing that on are only tested, and so is finding that an x or "of" multiplies equal counts.
 - Two different counts of one kind never give a total. Nor do a count of containers and a different one of pieces, if both are above one.
 - No count or size is changed or left out, with two exceptions. Milligrams beside a count of pieces are dropped as a dose, and ounces beside a volume become as many fluid ounces.
 - A total of weight or volume is exactly one of the sizes, alone or times the number of items. Sizes are never added together. Which size is used, of those that agree, is only tested.
