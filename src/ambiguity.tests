@@ -1,4 +1,4 @@
-import ./answers { expect_answer, verdict }
+import ./answers { expect_answer, expect_verdict }
 
 test "one pack's total isn't taken for all" {
   expect_answer("Tea [80 bags] [250g total] ([Pack of 2])", "each_or_total")
@@ -10,8 +10,6 @@ test "one pack's total isn't taken for all" {
 
 type Several = Int where 2 <= it <= 48
 type Grams = Int where 1 <= it <= 999
-
-fn expect_verdict(title: Str, expected: Str) { expect (title, verdict(title)) == (title, expected) }
 
 fn outer_packs(packs: Several) -> List<Text> {
   ["Pack of N", "case of N", "set-of-N", "Qty: N", "xN"].map(text => text.replace("N", "{packs}"))

@@ -32,3 +32,13 @@ pub fn expect_answer(marked: Str, expected: Str, is_drink: Bool = false) {
 pub fn verdict(title: Str) -> Text {
   answer(title).cut('=').0.trim_end_chars(ascii_set(" 0123456789-"))
 }
+
+// A failure shows the title, which `expect verdict(title) == expected` wouldn't.
+pub fn expect_verdict(title: Str, expected: Str) {
+  expect (title, verdict(title)) == (title, expected)
+}
+
+pub fn expect_no_total(title: Str) {
+  found = verdict(title)
+  if found[0].is_digit() { expect (title, found) == (title, "a reason for review") }
+}

@@ -1,4 +1,4 @@
-import ./answers { expect_answer, verdict }
+import ./answers { expect_answer, expect_no_total, expect_verdict, verdict }
 import ./phrases { Reader }
 import ./samples
 import ./scan { Masks }
@@ -61,8 +61,7 @@ test "two counts with an x between them give their product or no total, even if 
       "{outer}{times}({inner} x 50ml) Gel",
       "{outer}{times}(Pack of {inner}) Gel 50ml",
     ] {
-      answer = verdict(title)
-      if answer[0].is_digit() { expect (title, answer) == (title, "{50 * inner * outer} ml") }
+      if verdict(title) != "{50 * inner * outer} ml" { expect_no_total(title) }
     }
   }
 }
@@ -89,10 +88,8 @@ test "a joiner makes a bundle whatever punctuation is around it, but not inside 
 test "a count of packs isn't taken for a repeat of what each holds" {
   for (word, number) in [("twin", 2), ("two", 2), ("four", 4), ("6", 6), ("six", 6)] {
     for outer in ["case of {number}", "x {number}", "{number} boxes of"] {
-      answer = verdict("Gel 50ml {outer} {word} packs")
-      if answer[0].is_digit() {
-        expect (outer, answer) == (outer, "{50 * number * number} ml")
-      }
+      title = "Gel 50ml {outer} {word} packs"
+      if verdict(title) != "{50 * number * number} ml" { expect_no_total(title) }
     }
   }
 }
@@ -107,8 +104,6 @@ test "two products of one size aren't taken for one" {
 }
 
 type Milliliters = Int where 1 <= it <= 999
-
-fn expect_verdict(title: Str, expected: Str) { expect (title, verdict(title)) == (title, expected) }
 
 test "a size that's stated again after a name is another product's" (ml: Milliliters) {
   (one, in_other_unit) = ("{ml}ml", "{ml / 10}.{ml % 10}cl")

@@ -1,4 +1,4 @@
-import ./answers { expect_answer, verdict }
+import ./answers { expect_answer, expect_verdict }
 import ./words
 
 fn of(pairs: [(Int, Level)]) -> Items {
@@ -43,8 +43,6 @@ test "a count per box isn't lost" {
 }
 
 type Several = Int where 2 <= it <= 99
-
-fn expect_verdict(title: Str, expected: Str) { expect (title, verdict(title)) == (title, expected) }
 
 fn pack_word(choice: u8) -> Text {
   lines = words.vocabulary.filter(entry => {

@@ -1,4 +1,4 @@
-import ./answers { expect_answer, verdict }
+import ./answers { expect_answer, expect_no_total, expect_verdict, verdict }
 import ./words
 
 test "a range or a choice of sizes goes to review" {
@@ -56,11 +56,6 @@ const number_places: List<Str> = [
   "Rice up to N kg, 2 tins",
   "Rice 1 lb N oz",
 ]
-
-fn expect_no_total(title: Str) {
-  answer = verdict(title)
-  if answer[0].is_digit() { expect "{title}: {answer}" == "{title}: a reason for review" }
-}
 
 test "whichever symbol splits a number, neither half is read" {
   var marks: List<Text> = ["'", "`", "_", "..", "·", "´", "．", "，", "\u{ff0f}", "・", "。"]
@@ -122,8 +117,7 @@ test "a pack word gives the same answer whether or not it touches its number" {
     if meaning is not :pack | :case | :container | :containers(_) | :pieces(_) | :each { continue }
     for word in line.words() {
       for title in ["Cola 330ml 24W", "Cola 24W, 330ml", "24W Cola 330ml"] {
-        expect (word, verdict(title.replace("W", word)))
-          == (word, verdict(title.replace("W", " {word}")))
+        expect_verdict(title.replace("W", word), verdict(title.replace("W", " {word}")))
       }
     }
   }
@@ -254,7 +248,7 @@ test "any uncounted holder is loose beside a count just when it is beside a size
     for word in line.words() {
       for (quantity, total) in [("50ml", "50 ml"), ("80 ct", "80 ct")] {
         title = "Acme {quantity}, {word} of {number}"
-        expect (title, verdict(title)) == (title, if is_loose { "loose_number" } else { total })
+        expect_verdict(title, if is_loose { "loose_number" } else { total })
       }
     }
   }
@@ -267,8 +261,7 @@ test "uncounted packs are loose beside a count just when they are beside a size"
       title = place.replace("N", number)
       is_loose = verdict(title.replace("Q", "50ml")) == "loose_number"
       for count in ["80 ct", "(Pack of 80)", "2 x 40 bags"] {
-        expect (title, verdict(title.replace("Q", count)))
-          == (title, if is_loose { "loose_number" } else { "80 ct" })
+        expect_verdict(title.replace("Q", count), if is_loose { "loose_number" } else { "80 ct" })
       }
     }
   }

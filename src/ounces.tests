@@ -1,8 +1,8 @@
-import random { Rng }
+import random
 import ./answers { answer, expect_answer }
 import ./bases { Bases }
 import ./rows { Batch }
-import ./samples
+import ./samples { pick }
 
 const as_fluid = "354.88235475 ml"
 const as_weight = "340.1942775 g"
@@ -83,16 +83,14 @@ test "a weight that isn't the contents doesn't keep ounces a weight" {
 }
 
 // N is a numeral, and O is ounces that --drinks has to read as fluid ones. There's no other weight.
-const shapes: List<Str> = [
+const shapes: List<Text> = [
   "N O", "NO", "N O", "N O.", "N x N O", "NOx6", "N O cans", "N O each", "N O total", "Total N O",
   "N 1/2 O", "N O/h", "up to N O", "Model N O", "XR-NO", "net wt N oz", "Total Weight: N oz",
   "N fl oz", "355 ml", "1 pint", "N pack", "N ct", "pack of N", "six cans", "twin pack", "N",
 ]
 
-const numerals: List<Str> = ["12", "12", "12", "6", "2", "72", "7.5", "1.125", "½", "320000", "0"]
-const joints: List<Str> = [" ", ", ", ", ", "/", " (", " - ", " Cola ", " & "]
-
-fn pick(edit rng: Rng, among: [Str]) -> Text { among[rng.below(among.size)] }
+const numerals: List<Text> = ["12", "12", "12", "6", "2", "72", "7.5", "1.125", "½", "320000", "0"]
+const joints: List<Text> = [" ", ", ", ", ", "/", " (", " - ", " Cola ", " & "]
 
 // "fz" is the table's word for fluid ounces that keeps every offset.
 test "a drink's ounces give the row that fluid ounces do, whatever is around them" (seed: u64) {
@@ -125,7 +123,7 @@ test "--drinks never changes the row of a title that has no ounces" (seed: u64, 
 
 test "--drinks never makes sizes conflict, or settles a conflict" (seed: u64) {
   var rng = random.new(seed)
-  sizes: List<Str> = ["16 oz", "15 oz", "wt 16 oz", "1 lb", "454 g", "500 g", "1 pint", "473 ml"]
+  sizes: List<Text> = ["16 oz", "15 oz", "wt 16 oz", "1 lb", "454 g", "500 g", "1 pint", "473 ml"]
   title = "Acme {List.filled_by(2 + rng.below(3), _ => pick(edit rng, sizes)).join(", ")}"
   expect (title, answer(title, is_drink: true).starts_with("conflicting_sizes"))
     == (title, answer(title).starts_with("conflicting_sizes"))

@@ -1,4 +1,4 @@
-import ./answers { expect_answer, verdict }
+import ./answers { expect_answer, expect_verdict, verdict }
 import ./scan { Masks }
 
 // No shortcut reads a numeral near the start of a text, so the title is tried further in too.
@@ -115,7 +115,7 @@ test "milligrams beside pieces are a dose, wherever the count is" (dose: Dose, c
       "{pieces} {dose}mg, pack of {count}",
       "{count} pack {dose}mg {pieces}",
     ] {
-      expect (title, verdict("Acme {title}")) == (title, "{count} ct")
+      expect_verdict("Acme {title}", "{count} ct")
     }
 
     expect verdict("Acme {dose}mg {pieces}") == "no_quantity"
@@ -149,8 +149,7 @@ test "after a count's number, w/ gives what the word with does" (number: u8) {
       for after in ["aloe", "3 refills", "25ml gel", "lids, 50ml"] {
         title = "{before} {lead} {number} _{after}"
         for short in ["w/ ", "W/"] {
-          expect (title, verdict(title.replace("_", short)))
-            == (title, verdict(title.replace("_", "with ")))
+          expect_verdict(title.replace("_", short), verdict(title.replace("_", "with ")))
         }
       }
     }

@@ -1,3 +1,4 @@
+import ./answers { expect_no_total }
 import ./plain { PlainScan }
 import ./scan { Masks }
 import ./units { Kind, Unit }
@@ -430,10 +431,6 @@ test "the end of a code with no label isn't a size" {
 }
 
 fn hyphens() -> List<Text> { ["-", "\u{2010}", "\u{2011}", "\u{2013}", "\u{2212}"] }
-
-fn expect_no_total(title: Str) {
-  expect (title, outcome(title) is :review(_)) == (title, true)
-}
 
 test "no two capitals and a hyphen let a code pass for a size" {
   capitals = "ABCDEFGHIJKLMNOPQRSTUVWXYZ".char_list().map(letter => "{letter}")

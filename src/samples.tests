@@ -31,7 +31,7 @@ const odd_pieces = choices(
     + "                                |abcdefghijklmnopqrstuvwxyzabcdefghijklmn"
 )
 
-fn pick(edit rng: Rng, among: [Text]) -> Text { among[rng.below(among.size)] }
+pub fn pick(edit rng: Rng, among: [Text]) -> Text { among[rng.below(among.size)] }
 
 fn known_word(edit rng: Rng) -> Text {
   line = words.vocabulary[rng.below(words.vocabulary.size)].1.words().list()

@@ -1,4 +1,4 @@
-import ./answers { expect_answer, verdict }
+import ./answers { expect_answer, expect_verdict, verdict }
 
 test verdict {
   "Cola 6 cans 330ml total 1.98 L"        => "1980 ml"
@@ -36,14 +36,14 @@ test "however a total weight is worded, it's the package's weight unless an oute
   words = each("total weight", "Total Net Wt", "TOTAL NET WEIGHT", "net total weight")
   for title in titles_with_total(words) {
     expected = if title.ends_with("Pack of 6") { "each_or_total" } else { "2400 g" }
-    expect (title, verdict(title)) == (title, expected)
+    expect_verdict(title, expected)
   }
 }
 
 test "a size beside the word total is never taken for each item's" {
   words = each("total", "in total", "net total", "total net", "total of", "total weight of")
   for title in titles_with_total(words) {
-    if verdict(title) != "2400 g" { expect (title, verdict(title)) == (title, "each_or_total") }
+    if verdict(title) != "2400 g" { expect_verdict(title, "each_or_total") }
   }
 }
 
@@ -77,7 +77,7 @@ test "containers stand for the pieces only if the title doesn't say what those a
     expected = if index < 3 { "{50 * n} g" } else { "each_or_total" }
     for count in ["{n} {word}", "{n}{word} total", "1 x {n} {word}", "box of {n} {word}"] {
       for title in ["Acme {count}, {size}", "Acme {size}, {count}", "{count}, {size} (1.76 oz)"] {
-        expect (title, verdict(title)) == (title, expected)
+        expect_verdict(title, expected)
       }
 
       expect verdict("Acme {count}, {size}, total weight {50 * n}g") == "{50 * n} g"

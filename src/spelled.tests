@@ -1,4 +1,4 @@
-import ./answers { expect_answer, verdict }
+import ./answers { expect_answer, expect_verdict, verdict }
 import ./words
 
 test "a longer number's span is all of it" {
@@ -55,8 +55,7 @@ test "uncounted packs of any number in words go as its digits do, whatever follo
     for rest in ["", " Original", " mini cans", " Cola cans", "x3", " x 50g", ", 6 cans"] {
       for before in ["Cola", "Cola 330ml"] {
         title = "{before} {packs} of N{rest}"
-        expect (word, title, verdict(title.replace("N", word)))
-          == (word, title, verdict(title.replace("N", "{number}")))
+        expect_verdict(title.replace("N", word), verdict(title.replace("N", "{number}")))
       }
     }
   }

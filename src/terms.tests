@@ -1,6 +1,6 @@
 // The plain scan shares the rules and the table of words with the fast one. So these tests have
 // their own lists of words, and work out each answer without either scan.
-import ./answers { expect_answer, verdict }
+import ./answers { expect_answer, expect_no_total, expect_verdict, verdict }
 import ./words
 
 // Each unit's spellings, and how much two of it are.
@@ -160,7 +160,7 @@ test "digits that may be decimals are never read as a whole size" (number: u8) {
       "0{1 + number % 9}kg",
       "{digits}g x 6",
     ] {
-      expect (word, size, verdict("Acme {word}.{size}")[0].is_digit()) == (word, size, false)
+      expect_no_total("Acme {word}.{size}")
     }
   }
 
@@ -224,7 +224,7 @@ test "a nutrition fact changes no answer, wherever it stands" (grams: Small, cho
   for fact in nutrition_facts(weights[Int(choice) % weights.size], choice) {
     for place in fact_places {
       title = place.replace("F", fact)
-      expect (title, verdict(title)) == (title, verdict(place.replace("F", "")))
+      expect_verdict(title, verdict(place.replace("F", "")))
     }
 
     expect_answer("Cola [12 oz], {fact}", "354.88235475 ml", is_drink: true)
@@ -241,13 +241,11 @@ test "a weight in a fact's place is contents if it's large, multiplied or free o
   choice: u8,
 ) {
   (small, large) = (grams + 1, grams + 100)
-  for fact in nutrition_facts("{large}g", choice) {
-    expect (fact, verdict("Acme {fact}")) == (fact, "{large} g")
-  }
+  for fact in nutrition_facts("{large}g", choice) { expect_verdict("Acme {fact}", "{large} g") }
 
   for fact in nutrition_facts("12 x {small}g", choice)
       + ["Fat: {small}g x 12", "Fat: {small}g*12"] {
-    expect (fact, verdict("Acme {fact}")) == (fact, "{12 * small} g")
+    expect_verdict("Acme {fact}", "{12 * small} g")
   }
 
   for other in [
