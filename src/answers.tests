@@ -1,6 +1,14 @@
 // Runs one example title in each way that it can be read.
 import ./plain { plain_rows }
 import ./rows { Batch }
+import ./totals { Total }
+import ./units { Amount, Kind }
+
+const zeros = "0".repeat(38)
+
+// No shortcut reads a numeral near the start of a text, so this puts a long number before a title.
+// That's a line of its own after a newline, and an id after a tab.
+pub fn further_in(title: Str, after: Str = "\n") -> Text { "{zeros}1{after}{title}" }
 
 // Returns a title's readable total or its reason, and then its spans.
 pub fn answer(title: Str, is_drink: Bool = false) -> Text {
@@ -8,10 +16,11 @@ pub fn answer(title: Str, is_drink: Bool = false) -> Text {
   row = rows.rows(alone, are_drinks: is_drink).into_text() else panic("the row isn't UTF-8")
   expect plain_rows(alone, is_drink).utf8_lossy() == row
 
-  // No shortcut reads a numeral near the start of a text, so a long id moves it further in.
-  zeros = "0".repeat(38)
-  moved = Batch { head: "{zeros}1\t{title}".bytes, first_line: 1, has_ids: true }
-  expect rows.rows(moved, are_drinks: is_drink).utf8_lossy() == zeros + row
+  with_id = Batch { head: further_in(title, "\t").bytes, first_line: 1, has_ids: true }
+  expect rows.rows(with_id, are_drinks: is_drink).utf8_lossy() == zeros + row
+
+  second = Batch { head: further_in(title).bytes, first_line: 0, has_ids: false }
+  expect rows.rows(second, are_drinks: is_drink).utf8_lossy().cut('\n').1 == row
 
   [_, _, _, readable, reason, spans] = row.trim_suffix("\n").split('\t').list() else panic("{row}")
   "{readable}{reason} {spans}".trim()
@@ -41,4 +50,9 @@ pub fn expect_verdict(title: Str, expected: Str) {
 pub fn expect_no_total(title: Str) {
   found = verdict(title)
   if found[0].is_digit() { expect (title, found) == (title, "a reason for review") }
+}
+
+// Returns the verdict for this many of a kind's smallest unit.
+pub fn readable(amount: Amount, kind: Kind) -> Text {
+  plain.total_columns(Total { amount, kind }).cut_last('\t').1 else never
 }

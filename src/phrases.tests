@@ -1,10 +1,9 @@
-import ./answers { expect_answer, expect_verdict, verdict }
+import ./answers { expect_answer, expect_verdict, further_in, verdict }
 import ./scan { Masks }
 
-// No shortcut reads a numeral near the start of a text, so the title is tried further in too.
 fn phrases(text: Str) -> Text {
-  found = phrases_from(text, 0)
-  expect phrases_from("\n".repeat(40) + text, 40) == found
+  (found, moved) = (phrases_from(text, 0), further_in(text))
+  expect phrases_from(moved, moved.size - text.size) == found
   found
 }
 

@@ -1,63 +1,39 @@
-import ./answers { expect_no_total }
-import ./plain { PlainScan }
-import ./scan { Masks }
+import ./answers { expect_no_total, expect_verdict, readable, verdict }
 import ./units { Kind, Unit }
 
-fn decided<S: Scan>(scan: S, take spare: S, text: Str, start: Size) -> Outcome {
-  var judge = Judge.new(), cursor = Cursor.new(scan)
-  judge.decide(Title { scan, original: text, start, end: text.size }, edit cursor, edit spare)
-}
-
-// No shortcut reads a numeral near the start of a text, so the title is tried further in too.
-fn outcome(text: Str) -> Outcome {
-  by_rules = decided(PlainScan.new(text), PlainScan.new(""), text, 0)
-  for start in [0, 40] {
-    moved = "\n".repeat(start) + text
-    expect decided(Masks.new(moved), Masks.empty(), moved, start) == by_rules
-  }
-
-  by_rules
-}
-
-fn size(number: Int, unit: Unit) -> Outcome {
-  :total(Total { amount: number * unit.amount, kind: unit.kind })
-}
-
-fn items(number: Int) -> Outcome { :total(Total { amount: number, kind: :items }) }
-
 test "counts multiply sizes" {
-  expect outcome("2 x 6 cans, 330ml, model 500") == size(3960, :milliliter)
-  expect outcome("Cola 6 x 330ml (Pack of 4)") == size(7920, :milliliter)
-  expect outcome("Beans 12 oz (340 g), Pack of 3") == size(1020, :gram)
-  expect outcome("Cola 330ml cans x 12") == size(3960, :milliliter)
-  expect outcome("Wipes 100 Count (Pack of 2)") == items(200)
+  expect verdict("2 x 6 cans, 330ml, model 500") == "3960 ml"
+  expect verdict("Cola 6 x 330ml (Pack of 4)") == "7920 ml"
+  expect verdict("Beans 12 oz (340 g), Pack of 3") == "1020 g"
+  expect verdict("Cola 330ml cans x 12") == "3960 ml"
+  expect verdict("Wipes 100 Count (Pack of 2)") == "200 ct"
 }
 
 test "a size is of each item or of the package, as the title says" {
-  expect outcome("Yogurt 400g (4 x 100g)") == size(400, :gram)
-  expect outcome("Jerky 2 lbs (Pack of 20), 0.1 lbs") == size(2, :pound)
-  expect outcome("6 cans, 1.98 L total") == size(1980, :milliliter)
-  expect outcome("6 cans, 1.98 L in total.") == size(1980, :milliliter)
-  expect outcome("6 x 330ml total 1.98 L") == size(1980, :milliliter)
-  expect outcome("80 bags, total weight 250g") == size(250, :gram)
-  expect outcome("80 bags, Total: 250g") == size(250, :gram)
-  expect outcome("24 pods, 12g each") == size(288, :gram)
-  expect outcome("Soup 12 oz cans, 24 count") == size(288, :ounce)
-  expect outcome("Wipes, pack of 2, 100 ct, 200 ct total") == items(200)
-  expect outcome("Colgate Total 75ml") == size(75, :milliliter)
+  expect verdict("Yogurt 400g (4 x 100g)") == "400 g"
+  expect verdict("Jerky 2 lbs (Pack of 20), 0.1 lbs") == "907.18474 g"
+  expect verdict("6 cans, 1.98 L total") == "1980 ml"
+  expect verdict("6 cans, 1.98 L in total.") == "1980 ml"
+  expect verdict("6 x 330ml total 1.98 L") == "1980 ml"
+  expect verdict("80 bags, total weight 250g") == "250 g"
+  expect verdict("80 bags, Total: 250g") == "250 g"
+  expect verdict("24 pods, 12g each") == "288 g"
+  expect verdict("Soup 12 oz cans, 24 count") == "8164.66266 g"
+  expect verdict("Wipes, pack of 2, 100 ct, 200 ct total") == "200 ct"
+  expect verdict("Colgate Total 75ml") == "75 ml"
 }
 
 test "a size that could be of either goes to review" {
-  expect outcome("80 bags 250g") == :review(:each_or_total)
-  expect outcome(each("4 pack 136g, each wrapped", "4 pack £2 each 136g", "4 pack of Twirl 136g"))
-    == :review(:each_or_total)
-  expect outcome("Colgate Total 75ml, pack of 2") == :review(:each_or_total)
-  expect outcome("500ml Total Care, pack of 2") == :review(:each_or_total)
-  expect outcome("Wipes, pack of 2, 200 ct total") == :review(:unclear_counts)
+  expect verdict("80 bags 250g") == "each_or_total"
+  expect verdict(each("4 pack 136g, each wrapped", "4 pack £2 each 136g", "4 pack of Twirl 136g"))
+    == "each_or_total"
+  expect verdict("Colgate Total 75ml, pack of 2") == "each_or_total"
+  expect verdict("500ml Total Care, pack of 2") == "each_or_total"
+  expect verdict("Wipes, pack of 2, 200 ct total") == "unclear_counts"
 }
 
 test "a number that may be part of the quantity isn't passed over" {
-  expect outcome(
+  expect verdict(
     each(
       "Cola 12 Fizzy cans 330ml",
       "Cola 12 can 330ml",
@@ -92,14 +68,14 @@ test "a number that may be part of the quantity isn't passed over" {
       "Cola 330ml 24s",
       "Truffles 500g boxes of 24",
     )
-  ) == :review(:loose_number)
+  ) == "loose_number"
 
-  expect outcome("Cola 2x.5l") == :review(:loose_number)
-  expect outcome("2x.5l") == :review(:unclear_number)
+  expect verdict("Cola 2x.5l") == "loose_number"
+  expect verdict("2x.5l") == "unclear_number"
 }
 
 test "other numbers are passed over" {
-  expect outcome(
+  expect verdict(
     each(
       "Heinz 57 Sauce Bottle 500ml",
       "Kronenbourg 1664 500ml",
@@ -112,9 +88,9 @@ test "other numbers are passed over" {
       "Stage 2 500ml",
       "Size 500ml",
     )
-  ) == size(500, :milliliter)
+  ) == "500 ml"
 
-  expect outcome(
+  expect verdict(
     each(
       "Frames 8x10, 2 pack",
       "Size 4 Pack of 2",
@@ -123,41 +99,41 @@ test "other numbers are passed over" {
       "2 AA batteries",
       "2 K-Cups",
     )
-  ) == items(2)
+  ) == "2 ct"
 }
 
 test "a size may come in two parts" {
-  expect outcome(
+  expect verdict(
     each("1 1/2 lb", "1-1/2 lb", "1½ lb", "1 ½ lb", "1 lb 8 oz", "1lb8oz", "1 lb. 8 oz.")
-  ) == size(24, :ounce)
+  ) == "680.388555 g"
 
-  expect outcome("2 x 1 lb 8.5 oz") == size(49, :ounce)
-  expect outcome("1 lb 4 oz (567 g)") == size(567, :gram)
-  expect outcome(each("1 lb 16 oz", "16 oz 1 lb")) == size(16, :ounce)
-  expect outcome("0.5 lb 8 oz") == size(8, :ounce)
-  expect outcome("1 lb 20 oz") == :review(:conflicting_sizes)
-  expect outcome(each("1¼ lb", "1 lb 4¾ oz", "1.5 1/2 lb", "1 lb 0/0 oz", "2 1/2 x 1 lb"))
-    == :review(:unclear_number)
-  expect outcome("12 .5oz") == :review(:loose_number)
+  expect verdict("2 x 1 lb 8.5 oz") == "1389.126633125 g"
+  expect verdict("1 lb 4 oz (567 g)") == "567 g"
+  expect verdict(each("1 lb 16 oz", "16 oz 1 lb")) == "453.59237 g"
+  expect verdict("0.5 lb 8 oz") == "226.796185 g"
+  expect verdict("1 lb 20 oz") == "conflicting_sizes"
+  expect verdict(each("1¼ lb", "1 lb 4¾ oz", "1.5 1/2 lb", "1 lb 0/0 oz", "2 1/2 x 1 lb"))
+    == "unclear_number"
+  expect verdict("12 .5oz") == "loose_number"
 }
 
 test "ounces are fluid beside a volume, and a weight otherwise" {
-  expect outcome("Cola 12 oz (355 ml), 6 pack") == size(2130, :milliliter)
-  expect outcome("Milk 1 gallon, 128 oz") == size(128, :fluid_ounce)
-  expect outcome("Beans 12 oz") == size(12, :ounce)
-  expect outcome("Honey 12 oz, 340 g, 240 ml") == :review(:conflicting_sizes)
+  expect verdict("Cola 12 oz (355 ml), 6 pack") == "2130 ml"
+  expect verdict("Milk 1 gallon, 128 oz") == "3785.411784 ml"
+  expect verdict("Beans 12 oz") == "340.1942775 g"
+  expect verdict("Honey 12 oz, 340 g, 240 ml") == "conflicting_sizes"
 }
 
 test "milligrams beside pieces are a dose" {
-  expect outcome("Vitamin C 500mg, 60 tablets") == items(60)
-  expect outcome("Vitamin C 60 tablets x 500mg") == items(60)
-  expect outcome("Vitamin C 500mg 60 tablets (Pack of 2)") == items(120)
-  expect outcome("Saffron 500mg, 2 jars") == size(1, :gram)
-  expect outcome("Saffron 500mg, 2 pack") == :review(:each_or_total)
+  expect verdict("Vitamin C 500mg, 60 tablets") == "60 ct"
+  expect verdict("Vitamin C 60 tablets x 500mg") == "60 ct"
+  expect verdict("Vitamin C 500mg 60 tablets (Pack of 2)") == "120 ct"
+  expect verdict("Saffron 500mg, 2 jars") == "1 g"
+  expect verdict("Saffron 500mg, 2 pack") == "each_or_total"
 }
 
 test "two products in one title go to review" {
-  expect outcome(
+  expect verdict(
     each(
       "Shampoo 250ml & Conditioner 250ml",
       "Shampoo 250ml and Conditioner 250ml",
@@ -166,14 +142,14 @@ test "two products in one title go to review" {
       "2 cans + 2 bottles",
       "Shampoo 250ml & Conditioner 2 x 250ml",
     )
-  ) == :review(:bundle)
+  ) == "bundle"
 
-  expect outcome("500g Salt & Vinegar, 6 tubs") == size(3, :kilogram)
-  expect outcome("500g Salt & Vinegar, 6 pack") == :review(:each_or_total)
+  expect verdict("500g Salt & Vinegar, 6 tubs") == "3000 g"
+  expect verdict("500g Salt & Vinegar, 6 pack") == "each_or_total"
 }
 
 test "a pack's count may be spelled out" {
-  expect outcome(
+  expect verdict(
     each(
       "Gel 250ml Twin Pack",
       "Gel Twinpack 250ml",
@@ -183,10 +159,10 @@ test "a pack's count may be spelled out" {
       "Gel Double Pack 2 x 250ml",
       "Backpack gel, packaged, 500ml",
     )
-  ) == size(500, :milliliter)
+  ) == "500 ml"
 
-  expect outcome("Towels, 12 Double Rolls") == items(12)
-  expect outcome(
+  expect verdict("Towels, 12 Double Rolls") == "12 ct"
+  expect verdict(
     each(
       "Cola 330ml twenty-four pack",
       "Cola 330ml pack of twenty four",
@@ -194,7 +170,7 @@ test "a pack's count may be spelled out" {
       "Gel 250ml packs of two",
       "Buns 50g, 2 dozen",
     )
-  ) == :review(:loose_number)
+  ) == "loose_number"
 }
 
 // The tests below write a title for a known package, so they share nothing with the rules.
@@ -235,15 +211,15 @@ test "model numbers don't change a known package's total" (
     "{model}XL",
   )
   text = package(label, packs, style)
-  expected: Outcome = if label.kind == :weight and style is :pack_before | :restated {
-    :review(:each_or_total)
+  expected: Text = if label.kind == :weight and style is :pack_before | :restated {
+    "each_or_total"
   } else {
-    :total(Total { amount: packs * label.amount, kind: label.kind })
+    readable(packs * label.amount, label.kind)
   }
 
-  expect outcome("Acme {text}") == expected
-  expect outcome("Acme {name}, {text}") == expected
-  expect outcome("Acme {text}, {name}") == expected
+  expect verdict("Acme {text}") == expected
+  expect verdict("Acme {name}, {text}") == expected
+  expect verdict("Acme {text}, {name}") == expected
 }
 
 test "a size that contradicts a known package sends it to review" (
@@ -253,8 +229,8 @@ test "a size that contradicts a known package sends it to review" (
 ) {
   other = each("7 ml", "7 g", "999 L", "999 kg")
   text = package(label, packs, style)
-  expect outcome("Acme {text}, {other}") == :review(:conflicting_sizes)
-  expect outcome("Acme {other}, {text}") == :review(:conflicting_sizes)
+  expect verdict("Acme {text}, {other}") == "conflicting_sizes"
+  expect verdict("Acme {other}, {text}") == "conflicting_sizes"
 }
 
 // Sellers of a multipack write either the weight of one item or that of the whole pack.
@@ -274,7 +250,7 @@ test "a multipack gets no total from a weight that could be of one item or of al
   for count in multipacks(packs) + others {
     for weight in ["{grams}g", "{grams} oz", "{grams}g / {grams}000mg", "{grams}g total care"] {
       for title in ["{count} {weight}", "{weight}, {count}", "{count} {weight} (Case of 1)"] {
-        expect outcome("Acme {title}") == :review(:each_or_total)
+        expect_verdict("Acme {title}", "each_or_total")
       }
     }
   }
@@ -299,7 +275,7 @@ test "a multipack gets its real weight if the title says which it gives" (
       "{count} {all} ({one})",
       "{count} {all} ({packs} x {one})",
     ] {
-      expect outcome("Acme {title}") == size(packs * grams, :gram)
+      expect_verdict("Acme {title}", "{packs * grams} g")
     }
   }
 }
@@ -345,7 +321,7 @@ fn model_labels() -> List<Text> {
 }
 
 test "a model number ends at a space, and a label needn't have one" {
-  expect outcome(
+  expect verdict(
     each(
       "SKU 123-456G - 750ml",
       "SKU 123-456G—750ml",
@@ -361,10 +337,9 @@ test "a model number ends at a space, and a label needn't have one" {
       "SKU TWINPACK 750ml",
       "Model SKU 12-500G 750ml",
     )
-  ) == size(750, :milliliter)
+  ) == "750 ml"
 
-  expect outcome(each("Model 12 pack", "SKU ABCD-12 pack", "SKU AB-twin pack"))
-    == :review(:loose_number)
+  expect verdict(each("Model 12 pack", "SKU ABCD-12 pack", "SKU AB-twin pack")) == "loose_number"
 }
 
 test "a labeled model number changes nothing, whatever it's made of" (
@@ -375,20 +350,23 @@ test "a labeled model number changes nothing, whatever it's made of" (
   code = first.text
     + (more.first_items(2) + [last]).map(((joint, part)) => joint.text + part.text).join("")
   for label in model_labels() {
-    expect outcome("Acme {label}{code}") == :review(:no_quantity)
-    expect outcome("Acme {label}{code} 750ml") == size(750, :milliliter)
-    expect outcome("Acme {label}{code}, 6 x 750ml") == size(4500, :milliliter)
-    expect outcome("Acme 750ml ({label}{code})") == size(750, :milliliter)
+    expect_verdict("Acme {label}{code}", "no_quantity")
+    expect_verdict("Acme {label}{code} 750ml", "750 ml")
+    expect_verdict("Acme {label}{code}, 6 x 750ml", "4500 ml")
+    expect_verdict("Acme 750ml ({label}{code})", "750 ml")
   }
 }
 
 test "the words after a multiplied weight don't change the total" (packs: Packs, grams: Grams) {
   for name in ["Protein Bars", "Sugar", "Fibre Bites", "of Fat Balls", "Caffeine Gel", "Mints"] {
     for times in [" x ", "x", " × ", "*", " bars x "] {
-      expect outcome("Acme {packs}{times}{grams}g {name}") == size(packs * grams, :gram)
+      expect_verdict("Acme {packs}{times}{grams}g {name}", "{packs * grams} g")
     }
 
-    expect outcome("Acme {packs} x {grams}mg {name}") == size(packs * grams, :milligram)
+    expect_verdict(
+      "Acme {packs} x {grams}mg {name}",
+      readable(packs * grams * Unit.milligram.amount, :weight),
+    )
   }
 }
 
@@ -397,37 +375,40 @@ test "what a product is free of doesn't hide its weight, and what it has isn't i
 ) {
   for nutrient in ["Sugar", "fat", "CAFFEINE"] {
     for gap in [" ", "-", "\u{2011}"] {
-      expect outcome("Acme {grams}g {nutrient}{gap}Free") == size(grams, :gram)
-      expect outcome("{grams}mg of {nutrient}{gap}free mix") == size(grams, :milligram)
+      expect_verdict("Acme {grams}g {nutrient}{gap}Free", "{grams} g")
+      expect_verdict(
+        "{grams}mg of {nutrient}{gap}free mix",
+        readable(grams * Unit.milligram.amount, :weight),
+      )
     }
   }
 
   for fact in [
     "Protein", "Protein Free Range", "Sugar, Free Range", "Fat - Free Post", "Fat Freezer",
   ] {
-    expect outcome("Shake {grams % 100}g {fact}, 6 x 330ml") == size(1980, :milliliter)
-    expect outcome("12 bars of {grams % 100}g {fact}") == items(12)
+    expect_verdict("Shake {grams % 100}g {fact}, 6 x 330ml", "1980 ml")
+    expect_verdict("12 bars of {grams % 100}g {fact}", "12 ct")
   }
 }
 
 test "a model number isn't a size because of the mark after its label" {
-  expect outcome(each("Pump SKU - 500L", "Pump SKU_500L", "Pump Model\u{2011}500L", "Pump ＃500L"))
-    == :review(:no_quantity)
-  expect outcome("Pump Part Number 500L") == :review(:no_quantity)
-  expect outcome("Cola 330ml, Number: 6 cans") == :review(:loose_number)
+  expect verdict(each("Pump SKU - 500L", "Pump SKU_500L", "Pump Model\u{2011}500L", "Pump ＃500L"))
+    == "no_quantity"
+  expect verdict("Pump Part Number 500L") == "no_quantity"
+  expect verdict("Cola 330ml, Number: 6 cans") == "loose_number"
 }
 
 test "every way to write \"number\" makes a model number" (model: u16) {
   label = each("No.", "No", "Nr.", "Number", "number:", "№", "#")
   for owner in ["Part", "Item", "Catalog"] {
-    expect outcome("Acme {owner} {label} {model}L, 750ml") == size(750, :milliliter)
+    expect_verdict("Acme {owner} {label} {model}L, 750ml", "750 ml")
   }
 }
 
 test "the end of a code with no label isn't a size" {
-  expect outcome("Pump XR\u{2011}500L") == :review(:no_quantity)
-  expect outcome(each("Filter GM-500G", "Filter AB12-500G", "Filter Item No. 123-456G"))
-    == :review(:loose_number)
+  expect verdict("Pump XR\u{2011}500L") == "no_quantity"
+  expect verdict(each("Filter GM-500G", "Filter AB12-500G", "Filter Item No. 123-456G"))
+    == "loose_number"
 }
 
 fn hyphens() -> List<Text> { ["-", "\u{2010}", "\u{2011}", "\u{2013}", "\u{2212}"] }
@@ -455,7 +436,7 @@ test "nothing that a hyphen joins to a model number is a size or a count" (model
 test "a hyphen may still join a size to a quantity or a name" {
   for hyphen in hyphens() {
     for title in ["2 PK-250ML", "16.9 FL OZ-500ML", "250ML-2PK", "Oil-500ml", "Gel 30 CM-500ML"] {
-      expect outcome("Acme {title.replace("-", hyphen)}") == size(500, :milliliter)
+      expect_verdict("Acme {title.replace("-", hyphen)}", "500 ml")
     }
   }
 }

@@ -1,16 +1,19 @@
-import ./answers { answer }
+import ./answers { answer, further_in }
 import ./scan { Masks }
 
 // Whether a shortcut deals with the phrase's first numeral.
 fn is_shortcut(phrase: Str) -> Bool {
-  text = "Acme Organic Premium Brand {phrase}"
+  line = "Acme {phrase}"
+  text = further_in(line)
   scan = Masks.new(text)
-  title = Title { scan, original: text, start: 0, end: text.size }
-  start = scan.numeral_starts()[0]
+  title = Title { scan, original: text, start: text.size - line.size, end: text.size }
+  index = scan.numeral_starts().partition_point(at => at < title.start)
+  start = scan.numeral_starts()[index]
   var found = List<Phrase>()
 
   // As in Reader.read, only a numeral in the title is offered to a shortcut.
-  start < title.end and read(title, 0, scan.glances()[0], start, 0, edit found) is not none
+  start < title.end
+    and read(title, index, scan.glances()[index], start, title.start, edit found) is not none
 }
 
 // Shortcuts that always gave up would agree with the plain scan too.
