@@ -136,3 +136,18 @@ test "w/ joins just what the word with does" {
 
   expect_verdict("Bulbs 2 pack, {each("9W/60W", "9 W/60 W", "9W/ E27")}, 2 count", "2 ct")
 }
+
+test "sizes and counts are combined, or shown if they disagree" {
+  expect_answer("Rice [1 lb] ([440 g])", "440 g")
+  expect_answer("Rice [1 lb] ([439 g])", "conflicting_sizes")
+  expect_answer("Rice [1 kg] ([999 g])", "conflicting_sizes")
+  expect_answer("Milk [1 gallon], [128 oz]", "3785.411784 ml")
+  expect_answer("Cola [6 pack], [12 pack]", "conflicting_counts")
+  expect_answer("Wipes [2 pack], [100 count]", "unclear_counts")
+  expect_answer("Vitamin C 500mg [60 tablets] ([Pack of 2])", "120 ct")
+  expect_answer("Saffron [500mg], [2 jars]", "1 g")
+}
+
+test "an ampersand between two sizes makes a bundle" {
+  expect_answer("Shampoo [500ml] & Conditioner [250ml]", "bundle")
+}

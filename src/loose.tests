@@ -277,6 +277,7 @@ test "a count isn't dropped beside an x" {
   expect_answer("7UP [24 x 330ml]", "7920 ml")
   expect_answer("Beer [330ml] 5% [x 24]", "7920 ml")
   expect_answer("Photo Paper 10 x 15cm, [100 sheets]", "100 ct")
+  expect_answer("Batteries 4 x 9V ([Pack of 2])", "2 ct")
 }
 
 // Things that start with a digit and are sold by the piece, or that describe what is.

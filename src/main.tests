@@ -19,6 +19,35 @@ test "titles come from a file or standard input" with scenarios {
   })
 }
 
+test "a file may have a byte-order mark, CR LF, blank lines and no last newline" with scenarios {
+  expected = """
+    1\t500000000000000\tpg\t500 g\t\t5-9=500g
+    2\t\t\t\tno_quantity\t
+    3\t1980000000000000\tfL\t1980 ml\t\t5-14=6 x 330ml
+    4\t12\titem\t12 ct\t\t5-10=12 ct
+
+    """
+
+  with_tool(() => {
+    scenarios.write_file("titles.txt", "\u{feff}Rice 500g\r\n\r\nCola 6 x 330ml\r\nEggs 12 ct")
+    expect run_command("titles.txt") == CommandResult { stdout: "{rows.header}{expected}" }
+  })
+}
+
+test "an id may be empty or look like a quantity, and a line needs its tab" with scenarios {
+  expected = """
+    6 x\t330000000000000\tfL\t330 ml\t\t0-5=330ml
+    500g\t\t\t\tno_title\t
+    \t2\titem\t2 ct\t\t5-9=2 pk
+
+    """
+
+  with_tool(() => {
+    expect run_command("--ids -", input: "6 x\t330ml Cola\n500g\n\tSoap 2 pk\n")
+      == CommandResult { stdout: "{rows.header}{expected}" }
+  })
+}
+
 test "rows keep their order and numbers from one batch to the next" with scenarios {
   count = 400_000 / title.size
   var expected = "{rows.header}"
@@ -192,6 +221,8 @@ test "a wrong --per is named, and nothing is printed" with scenarios {
       expect (result.exit_code, result.stdout) == (2, "")
       expect result.stderr.contains("--per")
     }
+
+    expect run_command("--per kg", input: "Rice 500g\n").stderr.contains("--prices")
   })
 }
 

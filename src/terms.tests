@@ -262,3 +262,17 @@ test "a weight in a fact's place is contents if it's large, multiplied or free o
   expect verdict("Whey Protein {large}g, Plant Protein {large}g") == "bundle"
   expect verdict("Acme {large}g Total Protein (Pack of 2)") == "each_or_total"
 }
+
+test "a size is read exactly, however its number is written, or it's refused" {
+  expect_answer("Juice [1,5 L]", "1500 ml")
+  expect_answer("Flour [1,500 g]", "1500 g")
+  expect_answer("Flour [1.500 kg]", "1500 g")
+  expect_answer("Flour [1.000 g]", "unclear_number")
+  expect_answer("Beef [1 1/2 lb]", "680.388555 g")
+  expect_answer("Beef [1 lb 8 oz]", "680.388555 g")
+  expect_answer("Beef [½ lb]", "226.796185 g")
+  expect_answer("Beef [500]-600g", "loose_number")
+  expect_answer("Sand [9223 kg]", "9223000 g")
+  expect_answer("Sand [9224 kg]", "too_large")
+  expect_answer("Dust [0.0000000000001 g]", "not_whole")
+}
