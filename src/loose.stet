@@ -174,8 +174,8 @@ pub inline fn multiplies_name<S: Scan>(
   chain: [Term],
   span: Span,
 ) -> Bool {
-  ends_with_x = span.end > chain[chain.size - 1].end  // 2019 x Rioja
-  if chain.size == 1 and not ends_with_x { return false }
+  has_lone_x = ends_with_x(chain, span)  // 2019 x Rioja
+  if chain.size == 1 and not has_lone_x { return false }
 
   first = chain[0]
   has_unit = first.role is :size(_) | :other
@@ -187,7 +187,12 @@ pub inline fn multiplies_name<S: Scan>(
 
   may_be_name
     and chain.any(term => term.role is :size(_) | :count(_))
-    and (ends_with_x or chain.any(term => term.link(title)?.is_times == true))
+    and (has_lone_x or chain.any(term => term.link(title)?.is_times == true))
+}
+
+// Whether the phrase is a number that only the x after it makes a count, as in "2x Cola".
+pub inline fn ends_with_x(chain: [Term], span: Span) -> Bool {
+  span.end > chain[chain.size - 1].end
 }
 
 // Whether the numeral at `at` is from 1901 to 2099. But 2000 is likelier to be a count.

@@ -2,15 +2,14 @@
 import ./codes
 import ./combining
 import ./counts { Count, Level }
+import ./doubts { Doubt, Doubts }
 import ./leads { Lead }
-import ./loose
 import ./numbers
 import ./numerals
 import ./ounces
 import ./review { Reason }
 import ./scan { Scan }
 import ./scopes
-import ./spelled
 import ./terms { Term }
 import ./title { Cues, Cursor, Span, Title, Word }
 import ./totals { Measure }
@@ -18,9 +17,6 @@ import ./units { Amount }
 import ./usual
 
 pub data Phrase { span: Span, count: Count? = none, measure: Measure? = none }
-
-// A phrase that sends the whole title to review.
-pub data Doubt { reason: Reason, span: Span }
 
 // Reads the terms that are multiplied together from `start` on.
 inline fn read_chain<S: Scan>(title: Title<S>, lead: Lead, start: Size, edit chain: List<Term>) {
@@ -156,21 +152,16 @@ fn has_x_beside_size<S: Scan>(title: Title<S>, chain: [Term]) -> Bool {
 pub type Reader {
   pub found: List<Phrase> = [],
   chain: List<Term> = [],
-  unclaimed: List<Span> = [],  // the numbers that have no unit or pack word after them
-  suspect: Span? = none,       // the first number that's in doubt if the title has a size
-  loose_packs: Span? = none,   // the first of those that's in doubt beside a count too
-  dropped: Span? = none,       // the first count that's passed over, as in "24 x 7UP"
-  code_end: Size = 0,          // where the last labeled model number ended
+  doubts: Doubts = Doubts.new(),
+  code_end: Size = 0,  // where the last labeled model number ended
 }
 
 pub fn Reader.new() -> Reader { Reader {} }
 
+// Fails with a `Doubt` if a number sends the title to review.
 pub inline fn Reader.read<S: Scan>(edit self, title: Title<S>, cues: Cues, edit cursor: Cursor) {
   @found.clear()
-  @unclaimed.clear()
-  @suspect = none
-  @loose_packs = none
-  @dropped = none
+  @doubts.clear()
   @code_end = title.start
   starts = cursor.numeral_starts
   var cue = cues.first, end = title.start
@@ -200,41 +191,16 @@ pub inline fn Reader.read<S: Scan>(edit self, title: Title<S>, cues: Cues, edit 
   last = @found.size - 1
   may_have_two_counts =
     (last > 1) | ((last == 1) & (@found[0].count is not none) & (@found[last].count is not none))
-  may_be_loose =
-    (@suspect is not none) | (@dropped is not none) | (@unclaimed.size > 0) | cues.has_words
-  if may_have_two_counts | may_be_loose { @settle(title, cues.has_words) }
+  if may_have_two_counts | @doubts.are_waiting() | cues.has_words {
+    @doubts.settle(title, @found, cues.has_words)
+    if may_have_two_counts { @mark_per_pack(title) }
+  }
 }
 
-// Looks over a title that has a phrase, once all of it has been read.
-fn Reader.settle<S: Scan>(edit self, title: Title<S>, has_words: Bool) {
-  if @suspect is some(first) {
-    has_size = @found.any(phrase => phrase.measure is not none)
-    if has_size { fail Doubt { reason: :loose_number, span: first } }
-    if @loose_packs is some(span) { fail Doubt { reason: :loose_number, span } }
-  }
-
-  // Equal counts are later taken for one count stated twice.
-  for index in 1..@found.size {
-    (before, after) = (@found[index - 1], @found[index])
-    if before.count is some(count)
-        and count.number == after.count?.number
-        and count.number > 1
-        and are_factors(title, before.span, after.span) {
-      fail Doubt { reason: :unclear_counts, span: Span { ..before.span, end: after.span.end } }
-    }
-  }
-
-  if not @unclaimed.is_empty() and loose.lost_count(title, @unclaimed, @found) is some(span) {
-    fail Doubt { reason: :loose_number, span }
-  }
-
-  unread = if has_words { spelled.unread_count(title) } else { none }
-  if (@dropped else unread) is some(span) { fail Doubt { reason: :loose_number, span } }
-
-  if @found.count(phrase => phrase.count is not none) > 1 { @mark_per_pack(title) }
-}
-
+// Marks each count such as "10 per box". That only matters beside another count.
 fn Reader.mark_per_pack<S: Scan>(edit self, title: Title<S>) {
+  if @found.count(phrase => phrase.count is not none) < 2 { return }
+
   for at in 0..@found.size {
     size = if @found.get(at + 1) is some(next) and next.count is none { next.span } else { none }
     span = @found[at].span
@@ -246,7 +212,7 @@ fn Reader.mark_per_pack<S: Scan>(edit self, title: Title<S>) {
 
 // Whether the title multiplies two phrases, as in "twin pack x 2", "6 x 330ml cans x 6",
 // "2 boxes of twin packs" or "case of 6 six packs".
-fn are_factors<S: Scan>(title: Title<S>, before: Span, after: Span) -> Bool {
+pub fn are_factors<S: Scan>(title: Title<S>, before: Span, after: Span) -> Bool {
   word = word_between(title, before, after)
   is_of = word.meaning == :of and title.gap_end(word.end) >= after.start
   is_plural_next = title.skip_spaces(before.end) == after.start
@@ -295,48 +261,21 @@ pub fn multiplier_of<S: Scan>(title: Title<S>, found: [Phrase], at: Size) -> Siz
 // Reads from the numeral at `at`, and returns how far it got.
 fn Reader.read_phrase<S: Scan>(edit self, title: Title<S>, at: Size) -> Size {
   lead = leads.read(title, at, @code_end)
-  if lead.cue == :model { return pass_model_number(title, at) }
+  if lead.cue == :model {
+    numeral = Span { start: at, end: title.scan.numeral_end(at) }
+    doubts.check_model_number(title, numeral)
+    return numeral.end
+  }
 
   read_chain(title, lead, at, edit @chain)
   var span = Span { start: at, end: @chain[@chain.size - 1].end }
   if lead.cue == :limit and @chain is [Term { role: :size(_), .. }] { return span.end }
 
-  if @chain.any(term => term.role is :size(_) | :count(_))
-      and leads.may_end_code(title, at, max(@code_end, @found.last()?.span.end else 0)) {
-    fail Doubt { reason: :loose_number, span }
-  }
-
-  last = @chain[@chain.size - 1]
-  if last.role == :bare { @unclaimed.push(Span { ..last.numeral, end: last.end }) }
-  if title.slice(last.numeral.end, last.end) is "free" { @unclaimed.push(last.numeral) }  // +1free
-
-  // An x after a bare number, or the words before it, can make it a count.
-  if @chain is [Term { role: :bare, .. }]
-      and lead.cue == :plain
-      and multiplier_end(title, span) is some(end) {
-    @chain[0].role = :count(:outer)
-    span.end = end
-  }
-
-  match loose.risk(title, lead, @chain, @found.last()?.span.end) {
-    :harmless => {}
-    :beside_a_size => {
-      @suspect = @suspect else span
-      if loose.is_in_uncounted_packs(title, at, @found.last()?.span.end) {
-        @loose_packs = @loose_packs else span
-      }
-    }
-    :always => fail Doubt { reason: :loose_number, span }
-  }
-
-  if @chain[0].role == :bare and lead.cue is :count(level) {
-    @chain[0].role = :count(level)
-    span.start = max(lead.start, @found.last()?.span.end else 0)
-  }
-
-  if loose.multiplies_name(title, lead, @chain, span) { fail Doubt { reason: :loose_number, span } }
-  @dropped =
-    @dropped else loose.dropped_factor(title, @chain) else loose.dropped_per_pack(title, @chain)
+  last_end = @found.last()?.span.end
+  span = count_by_lone_x(title, lead, edit @chain, span)
+  @doubts.check_terms(title, lead, @chain, span, last_end, @code_end)
+  span = count_by_lead(lead, edit @chain, span, last_end)
+  @doubts.check_factors(title, lead, @chain, span)
 
   is_dose = @chain.any(term => term.is_beside_pieces(title))
   phrase = multiply(title, @chain, span, is_dose) catch reason { fail Doubt { reason, span } }
@@ -345,6 +284,35 @@ fn Reader.read_phrase<S: Scan>(edit self, title: Title<S>, at: Size) -> Size {
   scoped = with_scope(title, phrase)
   @found.push(scoped)
   scoped.span.end
+}
+
+// Makes a count of the number in "2x Cola" or "Cola 12x", and returns the span with its x. In the
+// middle of a title it's more often a strength, as in "3x concentrated".
+inline fn count_by_lone_x<S: Scan>(
+  title: Title<S>,
+  lead: Lead,
+  edit chain: [Term],
+  span: Span,
+) -> Span {
+  if chain is not [Term { role: :bare, .. }] or lead.cue != :plain { return span }
+
+  x = title.word_after(span.end)
+  if x.meaning != :times or title.byte(x.end) == '-' { return span }  // 2 X-Large
+  is_first = title.skip_spaces(title.start) == span.start
+  if not is_first and title.skip_spaces(x.end) != title.end { return span }
+
+  chain[0].role = :count(:outer)
+  Span { ..span, end: x.end }
+}
+
+// Makes a count of the number in "pack of 6", and returns the span with those of its words that the
+// last phrase doesn't have.
+inline fn count_by_lead(lead: Lead, edit chain: [Term], span: Span, last_end: Size?) -> Span {
+  if chain[0].role != :bare { return span }
+  :count(level) = lead.cue else return span
+
+  chain[0].role = :count(level)
+  Span { ..span, start: max(lead.start, last_end else 0) }
 }
 
 // Reads "twin pack" or "pack of twin", and returns how far it got.
@@ -390,32 +358,11 @@ fn spelled_number(word: Word) -> Amount? {
 fn Reader.pass_labeled_code<S: Scan>(edit self, title: Title<S>, label: Size) -> Size {
   code = codes.after_label(title, label) else return label + 1
   if title.is_numeral_at(code.last_part) {
-    doubt_if_pack_follows(title, Span { start: code.last_part, end: code.end })
+    doubts.check_end_of_code(title, Span { start: code.last_part, end: code.end })
   }
 
   @code_end = code.end
   code.end
-}
-
-// The 12 of "IPA-12 pack" or "New Model 12 pack" may only look like a model number.
-fn doubt_if_pack_follows<S: Scan>(title: Title<S>, numeral: Span) {
-  word = title.word_after(numeral.end)
-  if word.meaning == :pack and not terms.starts_next_count(title, word) {
-    fail Doubt { reason: :loose_number, span: Span { ..numeral, end: word.end } }
-  }
-}
-
-// Returns where a model number's numeral ends. "PK12" only looks like one.
-fn pass_model_number<S: Scan>(title: Title<S>, start: Size) -> Size {
-  end = title.scan.numeral_end(start)
-  doubt_if_pack_follows(title, Span { start, end })
-
-  before = title.word_before(start)
-  if before.meaning == :pack and before.end == start {
-    fail Doubt { reason: :loose_number, span: Span { start: before.start, end } }
-  }
-
-  end
 }
 
 pub fn with_scope<S: Scan>(title: Title<S>, phrase: Phrase) -> Phrase {
@@ -435,13 +382,4 @@ pub fn with_scope<S: Scan>(title: Title<S>, phrase: Phrase) -> Phrase {
     }
     else => phrase
   }
-}
-
-// Returns the end of the x in "2x Cola" or "Cola 12x". In the middle of a title it's more often a
-// strength, as in "3x concentrated".
-fn multiplier_end<S: Scan>(title: Title<S>, number: Span) -> Size? {
-  x = title.word_after(number.end)
-  if x.meaning != :times or title.byte(x.end) == '-' { return none }  // 2 X-Large
-  is_first = title.skip_spaces(title.start) == number.start
-  if is_first or title.skip_spaces(x.end) == title.end { x.end } else { none }
 }

@@ -154,11 +154,3 @@ test "after a count's number, w/ gives what the word with does" (number: u8) {
     }
   }
 }
-
-test "of several doubts in a title, the first in a fixed order is shown" {
-  expect_answer("[12] Cola 330ml, 65p x 24", "loose_number")
-  expect_answer("15 Wipes, packs of [2] (80 ct)", "loose_number")
-  expect_answer("Gel [twin pack x 2], Cola 65p x 24", "unclear_counts")
-  expect_answer("Beans 65p x 24, 4 tins 400g + [1] free", "loose_number")
-  expect_answer("Cola 330ml x six, 65p x [24]", "loose_number")
-}

@@ -1,7 +1,8 @@
 // Decides one title's total, or why it needs review.
 import ./counts { Count }
+import ./doubts { Doubt }
 import ./numbers { Number }
-import ./phrases { Doubt, Phrase }
+import ./phrases { Phrase }
 import ./review { Reason }
 import ./scan { Scan }
 import ./scopes
