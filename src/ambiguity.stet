@@ -2,6 +2,7 @@
 // one.
 import ./combining
 import ./counts { Count }
+import ./joints
 import ./leads
 import ./ounces
 import ./phrases { Phrase }
@@ -12,7 +13,6 @@ import ./terms
 import ./title { Span, Title }
 import ./totals { Measure }
 import ./units { Amount, Unit }
-import ./words { Meaning }
 
 // Fails if the phrases have a second reading. Their counts and sizes have to have a total.
 pub fn rule_out<S: Scan>(title: Title<S>, found: [Phrase]) {
@@ -82,7 +82,7 @@ fn repeats_size_after_name<S: Scan>(title: Title<S>, found: [Phrase]) -> Bool {
     }
 
     size = phrase.measure else continue
-    has_x = phrases.multiplier_of(title, found, at) is not none
+    has_x = joints.count_joined_by_x(title, found, at) is not none
     stated = Statement { amount: size.amount, unit: size.unit, has_x }
     match firsts.first_where(first => first.0 == stated)?.1 {
       some(first) => if first < after_last_name { return true }
@@ -118,7 +118,7 @@ fn offers_choice<S: Scan>(title: Title<S>, found: [Phrase]) -> Bool {
   for at in 1..found.size {
     (before, after) = (found[at - 1], found[at])
     (some(a), some(b)) = (before.measure, after.measure) else continue
-    if is_sign_between(title, before.span, after.span, "/")
+    if joints.is_sign_between(title, before.span, after.span, "/")
         and not are_one_size(a, b)
         and not is_marked(title, a, before.span, is_smaller: a.amount < b.amount)
         and not is_marked(title, b, after.span, is_smaller: b.amount < a.amount) {
@@ -131,12 +131,6 @@ fn offers_choice<S: Scan>(title: Title<S>, found: [Phrase]) -> Bool {
 
 fn are_one_size(a: Measure, b: Measure) -> Bool {
   totals.agree(combining.beside(a, b), combining.beside(b, a))
-}
-
-// Whether there's only one of these signs and any spaces. The point of "oz." is part of its size.
-fn is_sign_between<S: Scan>(title: Title<S>, before: Span, after: Span, signs: Str) -> Bool {
-  sign = title.skip_spaces(title.past_point(before.end))
-  signs.bytes.has(title.byte(sign)) and title.skip_spaces(sign + 1) == after.start
 }
 
 // A "total" that may be a brand is no mark. Nor is a hint at each item on the larger size, since
@@ -158,7 +152,7 @@ fn has_unrelated_sizes<S: Scan>(title: Title<S>, found: [Phrase]) -> Bool {
     size = phrase.measure else continue
     is_larger = not are_one_size(size, smallest)
     if is_marked(title, size, phrase.span, is_smaller: not is_larger)
-        or is_joined_to_count(title, found, at)
+        or joints.is_joined_to_count(title, found, at)
         or (is_larger and ounces.is_after_weight(title, phrase.span.start)) {
       return false
     }
@@ -169,8 +163,8 @@ fn has_unrelated_sizes<S: Scan>(title: Title<S>, found: [Phrase]) -> Bool {
 
       // With no name beside it, the word of "330ml, total 1.98 L" is no brand.
       if has_count_between
-          or is_sign_between(title, first, second, "([")
-          or (is_larger and is_word_between(title, first, second, :total)) {
+          or joints.is_sign_between(title, first, second, "([")
+          or (is_larger and joints.is_total_between(title, first, second)) {
         return false
       }
     }
@@ -181,28 +175,6 @@ fn has_unrelated_sizes<S: Scan>(title: Title<S>, found: [Phrase]) -> Bool {
   has_larger
 }
 
-// Whether an x or "of" joins the size at `at` to a count.
-fn is_joined_to_count<S: Scan>(title: Title<S>, found: [Phrase], at: Size) -> Bool {
-  phrases.multiplier_of(title, found, at) is not none
-    or (at > 0 and links_count(title, found[at - 1], found[at]))
-    or (at + 1 < found.size and links_count(title, found[at], found[at + 1]))
-}
-
-// Looks for a star or "of", which `multiplier_of` doesn't find between two phrases.
-fn links_count<S: Scan>(title: Title<S>, before: Phrase, after: Phrase) -> Bool {
-  if before.count is none and after.count is none { return false }
-
-  star = title.gap_end(before.span.end)
-  is_word_between(title, before.span, after.span, :of)
-    or (title.byte(star) == '*' and title.gap_end(star + 1) == after.span.start)
-}
-
-// Whether there's only this word and punctuation. The word may start the second phrase.
-fn is_word_between<S: Scan>(title: Title<S>, before: Span, after: Span, meaning: Meaning) -> Bool {
-  word = title.word_after(title.gap_end(before.end))
-  word.meaning == meaning and title.gap_end(word.end) >= after.start
-}
-
 // As in "6 x 330ml (Pack of 6)", which may be 36 cans. Outer packs that have a total are equal, so
 // the last stands for them all.
 fn repeats_multiplier<S: Scan>(title: Title<S>, found: [Phrase]) -> Bool {
@@ -211,7 +183,7 @@ fn repeats_multiplier<S: Scan>(title: Title<S>, found: [Phrase]) -> Bool {
   if packs == 1 { return false }
 
   for at in 0..last {
-    inner = phrases.multiplier_of(title, found, at) else continue
+    inner = joints.count_joined_by_x(title, found, at) else continue
     if inner < last and found[inner].count?.number == packs { return true }
   }
 

@@ -189,9 +189,3 @@ test "a bare total relates two sizes only if it's the one word between them" {
   expect_answer("Cola [6 cans] [330ml], [total 1.98 L]", "1980 ml")
   expect_answer("Gel [75ml], Colgate [Total 150ml] ([Set of 2])", "conflicting_sizes")
 }
-
-test "an x, a star or \"of\" between a size and a count relates two sizes" {
-  expect_answer("Rice [400g], [4 tins] x ([100g])", "400 g")
-  expect_answer("Rice [400g], [4 tins] of ([100g])", "400 g")
-  expect_answer("Rice [400g], ([100g]) * [4 tins]", "400 g")
-}

@@ -1,7 +1,7 @@
 // Combines the phrases that were found in a title into its total.
-import masks
 import ./ambiguity
 import ./counts { Count }
+import ./joints
 import ./numbers { Number }
 import ./phrases { Phrase }
 import ./quantity { Outcome }
@@ -53,7 +53,7 @@ pub inline fn combine<S: Scan>(
       }
       else => {}
     }
-    [first, second] if not joins_products(title, first, second) => {
+    [first, second] if not joints.joins_products(title, first, second) => {
       match (first.count, first.measure, second.count, second.measure) {
         (none, some(a), none, some(b)) if a.unit != b.unit => {
           return totals.of_sizes(beside(a, b), beside(b, a))
@@ -276,83 +276,13 @@ fn drop_strengths(edit found: List<Phrase>) {
 // Whether the title adds one product to another, as in "Shampoo 250ml & Conditioner 250ml". Its
 // sizes mustn't pass for one size stated twice, nor a gift's count for the number of packs.
 fn is_bundle<S: Scan>(title: Title<S>, found: [Phrase]) -> Bool {
-  claim result == any at in 1..found.size { joins_products(title, found[at - 1], found[at]) }
+  claim result == any at in 1..found.size { joints.joins_products(title, found[at - 1], found[at]) }
 
   for index in 1..found.size {
-    if joins_products(title, found[index - 1], found[index]) { return true }
+    if joints.joins_products(title, found[index - 1], found[index]) { return true }
   }
 
   false
-}
-
-inline fn joins_products<S: Scan>(title: Title<S>, before: Phrase, after: Phrase) -> Bool {
-  // The mask never changes what the words of the gap say.
-  claim result == has_joiner(
-    title.slice(min(before.span.end, after.span.start), after.span.start),
-    are_alike(before, after),
-  )
-
-  start = min(before.span.end, after.span.start)
-  size = after.span.start - start
-
-  // Every joiner has a plus sign, an ampersand or a letter, and the usual gap has none.
-  if title.scan.has_shortcuts() {
-    near = title.slice(start, start + 16)
-    signs = masks.bitmask_x16(k => (near[k] == '+') | (near[k] == '&') | (near[k] -% 'a' < 26))
-    if signs.trailing_zeros() >= size { return false }
-  }
-
-  has_joiner(title.slice(start, after.span.start), are_alike(before, after))
-}
-
-// "500g Salt & Vinegar, 6 pack" is one product.
-inline fn are_alike(a: Phrase, b: Phrase) -> Bool {
-  (a.measure is not none and b.measure is not none) or (a.count is not none and b.count is not none)
-}
-
-spec fn has_sign(text: [u8]) -> Bool {
-  any byte in text { byte is '+' | '&' | 'a'..='z' }
-}
-
-fn has_joiner(gap: [u8], is_alike: Bool) -> Bool {
-  claim if result { has_sign(gap) }
-
-  if gap.has('+') { return true }
-
-  var ends_with_joiner = false, start: Size = 0
-  for end in 0..=gap.size {
-    if end < gap.size and is_in_word(gap[end]) { continue }
-    if start < end {
-      ends_with_joiner = is_joiner(gap[start..end]) or is_short_with(gap, start)
-    }
-
-    if ends_with_joiner and is_alike { return true }
-    start = end + 1
-  }
-
-  ends_with_joiner
-}
-
-fn is_in_word(byte: u8) -> Bool { byte is 'a'..='z' | '0'..='9' | '&' or byte > 127 }
-
-fn is_joiner(word: [u8]) -> Bool {
-  claim if result { has_sign(word) }
-
-  word.has('&')
-    or word == "and".bytes
-    or word == "plus".bytes
-    or word == "with".bytes
-    or word == "or".bytes
-}
-
-// Whether the word at `start` is "w/", but not "w/o", "w/out" or the watts of "9 W/60 W".
-pub fn is_short_with(gap: [u8], start: Size) -> Bool {
-  claim if result { has_sign(gap) }
-
-  rest = gap[start..].strip_prefix("w/") else return false
-  word = rest[..rest.find_where(byte => not is_in_word(byte)) else rest.size]
-  is_watts = word is ['0'..='9', ..] and gap[..start].trim_end() is [.., '0'..='9']
-  not is_watts and word is not "o" | "out"
 }
 
 // In "4 pack, each 34g", the pack counts containers as "4 tins" would.

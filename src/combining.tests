@@ -1,4 +1,4 @@
-import ./answers { expect_answer, expect_no_total, expect_verdict, verdict }
+import ./answers { expect_answer, expect_verdict, verdict }
 import ./phrases { Reader }
 import ./samples
 import ./scan { Masks }
@@ -39,61 +39,6 @@ test "a size that an x ties to one package is never multiplied by more" (pieces:
   }
 }
 
-test "a count that an x multiplies isn't dropped" {
-  expect verdict(each("Gel 50ml twin pack x 2", "2 x Twin Pack Gel 50ml", "Cola (6 x 330ml) x 6"))
-    == "unclear_counts"
-  expect verdict("Cola 330ml cansx6") == "loose_number"
-}
-
-test "two counts with an x between them give their product or no total, even if they're equal" {
-  (word, inner) = each(("two", 2), ("three", 3), ("six", 6))
-  outer = each(2, 3, 6)
-  for times in ["x", " x ", " × ", " X "] {
-    for title in [
-      "Gel 50ml {word} pack{times}{outer}",
-      "Gel 50ml {if inner == 2 { "twin" } else { word }} pack{times}{outer}",
-      "Gel 50ml packs of {word}{times}{outer}",
-      "Gel 50ml ({inner} pack){times}{outer}",
-      "Gel 50ml (Pack of {inner}){times}{outer}",
-      "Gel ({inner} x 50ml){times}{outer}",
-      "Gel {inner} x 50ml tubes{times}{outer}",
-      "Gel {inner} x 50ml tube{times}{outer}",
-      "{outer}{times}({inner} x 50ml) Gel",
-      "{outer}{times}(Pack of {inner}) Gel 50ml",
-    ] {
-      if verdict(title) != "{50 * inner * outer} ml" { expect_no_total(title) }
-    }
-  }
-}
-
-test "a second product isn't missed because of a bracket" {
-  expect verdict("Shampoo 250ml (with Conditioner 250ml)") == "bundle"
-  expect verdict("Shampoo 250ml (plus 250ml free)") == "bundle"
-  expect verdict("Gel 200ml (with 2 sachets)") == "bundle"
-}
-
-test "a joiner makes a bundle whatever punctuation is around it, but not inside a word" {
-  joiner = each("and", "plus", "with", "or", "&", "+", "＆", "＋")
-  for mark in " ,;:-/|([–—（".chars {
-    expect verdict("Shampoo 250ml{mark}{joiner} Conditioner 250ml") == "bundle"
-    expect verdict("Shampoo 250ml {joiner}{mark}Conditioner 250ml") == "bundle"
-    expect verdict("Gel 200ml {mark}{joiner} 2 sachets") == "bundle"
-  }
-
-  for word in ["Brand", "Surplus", "without", "Orange", "Doré", "éor"] {
-    expect verdict("Gel 250ml ({word} 25cl)") == "250 ml"
-  }
-}
-
-test "a count of packs isn't taken for a repeat of what each holds" {
-  for (word, number) in [("twin", 2), ("two", 2), ("four", 4), ("6", 6), ("six", 6)] {
-    for outer in ["case of {number}", "x {number}", "{number} boxes of"] {
-      title = "Gel 50ml {outer} {word} packs"
-      if verdict(title) != "{50 * number * number} ml" { expect_no_total(title) }
-    }
-  }
-}
-
 test "two products of one size aren't taken for one" {
   expect_answer("Shampoo [250ml], Conditioner [250ml]", "bundle")
   expect_answer("Shampoo [250ml] w/ [250ml] Conditioner", "bundle")
@@ -126,17 +71,6 @@ test "a size that's stated again after a name is another product's" (ml: Millili
   }
 }
 
-test "w/ joins just what the word with does" {
-  (before, after) = (each("250ml", "2 tubes"), each("25cl", "Conditioner 25cl", "2 sachets"))
-  for (short, long) in [("w/ ", "with "), ("W/", "with "), ("w/o ", "without "), ("w/out ", "")] {
-    for mark in [" ", " (", ", "] {
-      expect_verdict("Gel {before}{mark}{short}{after}", verdict("Gel {before}{mark}{long}{after}"))
-    }
-  }
-
-  expect_verdict("Bulbs 2 pack, {each("9W/60W", "9 W/60 W", "9W/ E27")}, 2 count", "2 ct")
-}
-
 test "sizes and counts are combined, or shown if they disagree" {
   expect_answer("Rice [1 lb] ([440 g])", "440 g")
   expect_answer("Rice [1 lb] ([439 g])", "conflicting_sizes")
@@ -146,8 +80,4 @@ test "sizes and counts are combined, or shown if they disagree" {
   expect_answer("Wipes [2 pack], [100 count]", "unclear_counts")
   expect_answer("Vitamin C 500mg [60 tablets] ([Pack of 2])", "120 ct")
   expect_answer("Saffron [500mg], [2 jars]", "1 g")
-}
-
-test "an ampersand between two sizes makes a bundle" {
-  expect_answer("Shampoo [500ml] & Conditioner [250ml]", "bundle")
 }

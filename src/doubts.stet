@@ -3,6 +3,7 @@
 //
 // A doubt that holds whatever else the title says is raised at once, so the leftmost of those wins.
 // The others wait until the whole title has been read, and `Doubts.settle` puts them in order.
+import ./joints
 import ./leads { Lead }
 import ./loose
 import ./phrases { Phrase }
@@ -125,7 +126,7 @@ inline fn multiplied_equals<S: Scan>(title: Title<S>, found: [Phrase]) -> Span? 
     if before.count is some(count)
         and count.number == after.count?.number
         and count.number > 1
-        and phrases.are_factors(title, before.span, after.span) {
+        and joints.are_factors(title, before.span, after.span) {
       return Span { ..before.span, end: after.span.end }
     }
   }

@@ -1,8 +1,8 @@
 // Finds the phrases of a title that state a quantity, such as "2 x 6 cans" and "330ml".
 import ./codes
-import ./combining
 import ./counts { Count, Level }
 import ./doubts { Doubt, Doubts }
+import ./joints
 import ./leads { Lead }
 import ./numbers
 import ./numerals
@@ -24,7 +24,7 @@ inline fn read_chain<S: Scan>(title: Title<S>, lead: Lead, start: Size, edit cha
   var at = start, is_multiplied = false
   loop {
     var term = terms.read(title, at, is_multiplied)
-    if ends_in_with(title, term)
+    if joints.ends_in_with(title, term)
         and ((at == start and lead.cue is :count(_)) or leads.is_after_packs_of(title, at)) {
       term = Term { numeral: term.numeral, end: term.numeral.end, role: :bare }
     }
@@ -35,14 +35,6 @@ inline fn read_chain<S: Scan>(title: Title<S>, lead: Lead, start: Size, edit cha
     link = term.link(title) else return
     (at, is_multiplied) = (link.start, link.is_times and term.role is :bare | :count(_))
   }
-}
-
-// The "w/" of "pack of 2 w/ aloe" isn't watts. One that touches its number, as in "60W/", is.
-inline fn ends_in_with<S: Scan>(title: Title<S>, term: Term) -> Bool {
-  if title.byte(term.end) != '/' { return false }
-
-  word = title.word_after(term.numeral.end)
-  word.start > term.numeral.end and combining.is_short_with(title.slice(word.start, title.end), 0)
 }
 
 fn innermost(a: Level, b: Level) -> Level {
@@ -208,54 +200,6 @@ fn Reader.mark_per_pack<S: Scan>(edit self, title: Title<S>) {
       count.is_per_pack = scopes.is_count_per_pack(title, span, size)
     }
   }
-}
-
-// Whether the title multiplies two phrases, as in "twin pack x 2", "6 x 330ml cans x 6",
-// "2 boxes of twin packs" or "case of 6 six packs".
-pub fn are_factors<S: Scan>(title: Title<S>, before: Span, after: Span) -> Bool {
-  word = word_between(title, before, after)
-  is_of = word.meaning == :of and title.gap_end(word.end) >= after.start
-  is_plural_next = title.skip_spaces(before.end) == after.start
-    and title.word_before(before.end).is_empty()
-    and title.word_before(after.end).meaning is :containers(_)
-
-  is_of or is_plural_next or has_x_between(title, before, after)
-}
-
-// The x may be in either phrase.
-fn has_x_between<S: Scan>(title: Title<S>, before: Span, after: Span) -> Bool {
-  word = word_between(title, before, after)
-  if word.meaning == :times { return title.gap_end(word.end) >= after.start }
-
-  word.start == after.start
-    and (title.word_before(before.end).meaning == :times
-      or title.word_before(after.end).meaning == :times)
-}
-
-// Returns the word after a phrase, past any container.
-fn word_between<S: Scan>(title: Title<S>, before: Span, after: Span) -> Word {
-  word = title.word_after(title.gap_end(before.end))
-  is_container = word.start < after.start and word.meaning is :container | :containers(_)
-  if is_container { title.word_after(title.gap_end(word.end)) } else { word }
-}
-
-// Returns the index of the phrase whose count an x joins to the size at `at`. That's the same
-// phrase in "6 x 330ml", and a neighbor in "330ml cans x 6" or "6 x (330ml)".
-pub fn multiplier_of<S: Scan>(title: Title<S>, found: [Phrase], at: Size) -> Size? {
-  size = found[at]
-  if size.measure is none { return none }
-  if size.count is some(count) {
-    return if count.has_x { at } else { none }
-  }
-
-  if at > 0
-      and found[at - 1].measure is none
-      and has_x_between(title, found[at - 1].span, size.span) {
-    return at - 1
-  }
-
-  next = try found.get(at + 1)
-  if next.measure is none and has_x_between(title, size.span, next.span) { at + 1 } else { none }
 }
 
 // Reads from the numeral at `at`, and returns how far it got.

@@ -1,4 +1,4 @@
-import ./answers { expect_answer, expect_verdict, further_in, verdict }
+import ./answers { expect_verdict, further_in, verdict }
 import ./scan { Masks }
 
 fn phrases(text: Str) -> Text {
@@ -118,39 +118,5 @@ test "milligrams beside pieces are a dose, wherever the count is" (dose: Dose, c
     }
 
     expect verdict("Acme {dose}mg {pieces}") == "no_quantity"
-  }
-}
-
-test "a count isn't taken for watts" {
-  expect_answer("Wipes [80 ct], [pack of 2] w/ aloe", "160 ct")
-  expect_answer("Lotion [8 oz], [pack of 2] w/ pump", "453.59237 g")
-  expect_answer("Lotion [50ml], [case of four] W/pump", "200 ml")
-  expect_answer("Gel [pack of 2] w/ [3 sachets]", "bundle")
-  expect_answer("Wipes 80 ct, packs of [2] w/ aloe", "loose_number")
-}
-
-test "watts aren't taken for a count" {
-  expect_answer("Bulb 60 W/ E27, [4 pack]", "4 ct")
-  for watts in ["x 60 W/ E27", "of 60W/ E27", "of 60 W E27", "power of 60 W/ E27"] {
-    expect verdict("Bulbs 4 packs {watts}") == "4 ct"
-  }
-}
-
-test "the two counts that README.md lists are still taken for watts" {
-  expect_answer("Wipes [80 ct], pack of 2 w/o aloe", "80 ct")
-  expect_answer("Wipes [80 ct x 2 w]/ aloe", "80 ct")
-}
-
-test "after a count's number, w/ gives what the word with does" (number: u8) {
-  leads = ["pack of", "Case-of", "set of", "box of", "qty", "x", "3 packs of", "tins of"]
-  for lead in leads {
-    for before in ["Acme", "Acme 80 ct,", "Acme 50ml,"] {
-      for after in ["aloe", "3 refills", "25ml gel", "lids, 50ml"] {
-        title = "{before} {lead} {number} _{after}"
-        for short in ["w/ ", "W/"] {
-          expect_verdict(title.replace("_", short), verdict(title.replace("_", "with ")))
-        }
-      }
-    }
   }
 }

@@ -132,22 +132,6 @@ test "milligrams beside pieces are a dose" {
   expect verdict("Saffron 500mg, 2 pack") == "each_or_total"
 }
 
-test "two products in one title go to review" {
-  expect verdict(
-    each(
-      "Shampoo 250ml & Conditioner 250ml",
-      "Shampoo 250ml and Conditioner 250ml",
-      "500g + 500g free",
-      "Gel 200ml with 2 sachets",
-      "2 cans + 2 bottles",
-      "Shampoo 250ml & Conditioner 2 x 250ml",
-    )
-  ) == "bundle"
-
-  expect verdict("500g Salt & Vinegar, 6 tubs") == "3000 g"
-  expect verdict("500g Salt & Vinegar, 6 pack") == "each_or_total"
-}
-
 test "a pack's count may be spelled out" {
   expect verdict(
     each(
