@@ -132,9 +132,7 @@ pub fn hints_at_each<S: Scan>(title: Title<S>, size: Span) -> Bool {
 
 // Whether "per" or a slash, and then a pack word, follow `end`.
 pub fn is_per_pack_after<S: Scan>(title: Title<S>, end: Size) -> Bool {
-  link = word_past_bracket(title, end)
-  is_slash = link.is_empty() and title.byte(link.start) == '/'
-  (is_slash or link.meaning == :per) and title.word_after(link.end + Int(is_slash)).is_pack_word()
+  title.word_after_per(word_past_bracket(title, end)) is some(word) and word.is_pack_word()
 }
 
 fn word_past_bracket<S: Scan>(title: Title<S>, end: Size) -> Word {

@@ -108,11 +108,9 @@ fn simple<S: Scan>(title: Title<S>, numeral: Span) -> Term {
     :times => (:bare, numeral.end)
     else => {
       // As in "100/box" or "24 per case".
-      if word.meaning == :per or (word.start == word.end and title.byte(word.start) == '/') {
-        holder = title.word_after(max(word.end, word.start + 1))
-        if holder.meaning is :pack | :case | :container {
-          return Term { numeral, end: holder.end, role: :count(:piece) }
-        }
+      if title.word_after_per(word) is some(holder)
+          and holder.meaning is :pack | :case | :container {
+        return Term { numeral, end: holder.end, role: :count(:piece) }
       }
 
       is_code = word.start == numeral.end and word.end > word.start and not may_count(title, word)
@@ -205,11 +203,7 @@ pub const times_of_rates: List<Str> = ["h", "hr", "hour", "min", "minute"]
 
 // Whether the size that ends at `end` is a rate, as in "500L/h" or "5mg per ml".
 fn is_rate<S: Scan>(title: Title<S>, end: Size) -> Bool {
-  link = title.word_after(title.past_point(end))
-  is_slash = link.is_empty() and title.byte(link.start) == '/'
-  if not is_slash and link.meaning != :per { return false }
-
-  base = title.word_after(link.end + Int(is_slash))
+  base = title.word_after_per(title.word_after(title.past_point(end))) else return false
   if title.byte(base.end) is '0'..='9' | '&' | '\'' | '"' { return false }  // H2O, H&M or L'Oréal
 
   base.meaning is :unit(_)

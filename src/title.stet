@@ -183,3 +183,10 @@ pub fn Title.word_before<S: Scan>(self, at: Size) -> Word {
   start = @scan.word_start(end)
   if start == end { Word { start, end, meaning: :unknown } } else { @word(start, end) }
 }
+
+// Returns the "box" of "per box" or "/box", if `link` is that "per" or the empty word at that
+// slash. Each rule has its own place to look for the link, and its own words that may follow.
+pub inline fn Title.word_after_per<S: Scan>(self, link: Word) -> Word? {
+  is_slash = link.is_empty() and @byte(link.start) == '/'
+  if is_slash or link.meaning == :per { @word_after(link.end + Int(is_slash)) } else { none }
+}
