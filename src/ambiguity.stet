@@ -4,12 +4,12 @@ import ./combining
 import ./counts { Count }
 import ./joints
 import ./leads
+import ./nutrition
 import ./ounces
 import ./phrases { Phrase }
 import ./review { Reason }
 import ./scan { Scan }
 import ./scopes
-import ./terms
 import ./title { Span, Title }
 import ./totals { Measure }
 import ./units { Amount, Unit }
@@ -99,7 +99,7 @@ fn has_name<S: Scan>(title: Title<S>, start: Size, end: Size) -> Bool {
   while at < end {
     word_end = min(title.scan.word_end(at), end)
     part_end = max(word_end, title.scan.numeral_end(at))
-    if at < part_end and terms.past_nutrient(title, at) is some(past) {
+    if at < part_end and nutrition.past_nutrient(title, at) is some(past) {
       at = past
       continue
     }

@@ -1,7 +1,6 @@
 // Says which shortcuts fit a numeral, from the words and bytes around it. Each of those is one byte
 // here, so that a vector holds 64 numerals.
 import ./loose
-import ./terms
 import ./words { Meaning, class_count }
 
 // What a glance may show. Each is sure to be so if its bit is set, but may be so without that.
@@ -116,7 +115,7 @@ inline fn may_be_time(first: u8, last: u8) -> Bool {
     | ((first == 'm') & ((last == 'n') | (last == 'e')))
 }
 
-expect terms.times_of_rates.all(word => may_be_time(word[0], word[word.size - 1]))
+expect words.times_of_rates.all(word => may_be_time(word[0], word[word.size - 1]))
 
 // The fact's bit in its byte of the two.
 inline fn bit(fact: Fact, holds: Bool) -> u8 {

@@ -5,7 +5,8 @@ import ./phrases { Phrase }
 import ./scan { Scan }
 import ./scopes
 import ./terms { Term }
-import ./title { Span, Title }
+import ./title { Span, Title, Word }
+import ./words
 
 pub type Risk =
   | harmless
@@ -224,7 +225,7 @@ pub inline fn dropped_factor<S: Scan>(title: Title<S>, chain: [Term]) -> Span? {
   for term in chain {
     if term.role == :bare { bare = bare else term.numeral }
     if term.role == :other {
-      is_beside_product = term.describes_product(title)
+      is_beside_product = describes_product(title, term)
       if not is_beside_product { bare = none }
     }
 
@@ -232,6 +233,28 @@ pub inline fn dropped_factor<S: Scan>(title: Title<S>, chain: [Term]) -> Span? {
   }
 
   none
+}
+
+// Whether a term is no quantity, but says what the product is: 7UP, 100%, 65p or 60W, and not 15cm.
+fn describes_product<S: Scan>(title: Title<S>, term: Term) -> Bool {
+  if term.role != :other { return false }
+
+  word = title.word_before(term.end)
+  if word.is_empty() { return title.byte(title.skip_spaces(term.end)) == '%' }
+
+  match word.meaning {
+    :other_unit => title.is_any(word.span(), words.describing_units) or is_in_one(title, word)
+    :unit(_) => title.byte(term.end).is_digit()
+      or terms.is_network(title.original[term.numeral.start..term.end])
+    :fluid => false
+    else => not title.is_any(word.span(), words.rare_lengths)
+  }
+}
+
+// The "in" of "2-in-1" isn't inches.
+fn is_in_one<S: Scan>(title: Title<S>, word: Word) -> Bool {
+  one = title.word_after(word.end).start
+  title.is_any(word.span(), ["in"]) and title.slice(one, title.scan.numeral_end(one)) is "1"
 }
 
 // Returns the 120 of "120 Tissues per Box", unless it's a factor, as in "4 boxes of 120 Tissues".

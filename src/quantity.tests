@@ -1,5 +1,5 @@
 import ./answers { expect_no_total, expect_verdict, readable, verdict }
-import ./units { Kind, Unit }
+import ./units { Kind }
 
 test "counts multiply sizes" {
   expect verdict("2 x 6 cans, 330ml, model 500") == "3960 ml"
@@ -338,40 +338,6 @@ test "a labeled model number changes nothing, whatever it's made of" (
     expect_verdict("Acme {label}{code} 750ml", "750 ml")
     expect_verdict("Acme {label}{code}, 6 x 750ml", "4500 ml")
     expect_verdict("Acme 750ml ({label}{code})", "750 ml")
-  }
-}
-
-test "the words after a multiplied weight don't change the total" (packs: Packs, grams: Grams) {
-  for name in ["Protein Bars", "Sugar", "Fibre Bites", "of Fat Balls", "Caffeine Gel", "Mints"] {
-    for times in [" x ", "x", " × ", "*", " bars x "] {
-      expect_verdict("Acme {packs}{times}{grams}g {name}", "{packs * grams} g")
-    }
-
-    expect_verdict(
-      "Acme {packs} x {grams}mg {name}",
-      readable(packs * grams * Unit.milligram.amount, :weight),
-    )
-  }
-}
-
-test "what a product is free of doesn't hide its weight, and what it has isn't its size" (
-  grams: Grams,
-) {
-  for nutrient in ["Sugar", "fat", "CAFFEINE"] {
-    for gap in [" ", "-", "\u{2011}"] {
-      expect_verdict("Acme {grams}g {nutrient}{gap}Free", "{grams} g")
-      expect_verdict(
-        "{grams}mg of {nutrient}{gap}free mix",
-        readable(grams * Unit.milligram.amount, :weight),
-      )
-    }
-  }
-
-  for fact in [
-    "Protein", "Protein Free Range", "Sugar, Free Range", "Fat - Free Post", "Fat Freezer",
-  ] {
-    expect_verdict("Shake {grams % 100}g {fact}, 6 x 330ml", "1980 ml")
-    expect_verdict("12 bars of {grams % 100}g {fact}", "12 ct")
   }
 }
 

@@ -220,13 +220,6 @@ test "a labeled model number isn't a size" {
   expect answer("Olive Oil SKU 123-456G, 750ml") == "750 ml 24-29=750ml"
 }
 
-test "a size isn't taken for a nutrition fact" {
-  expect answer("Grenade 12 x 60g Protein Bars") == "720 g 8-16=12 x 60g"
-  expect answer("Mints 50g Sugar Free") == "50 g 6-9=50g"
-  expect answer("Yogurt 90g Fat-Free") == "90 g 7-10=90g"
-  expect answer("Shake 30g Protein, 330ml") == "330 ml 19-24=330ml"
-}
-
 test "a count in words is read" {
   expect answer("Diet Coke six cans 330ml") == "1980 ml 10-18=six cans;19-24=330ml"
   expect answer("Cola 330ml, case of twelve") == "3960 ml 5-10=330ml;12-26=case of twelve"

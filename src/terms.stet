@@ -2,12 +2,13 @@
 import ./counts { Count, Level }
 import ./numbers { Number }
 import ./numerals
+import ./nutrition
+import ./rates
 import ./review { Reason }
 import ./scan { Scan }
 import ./title { Span, Title, Word }
 import ./totals { Measure }
 import ./units { Amount, Unit }
-import ./words
 
 // What the words after a numeral make of it.
 pub type Role =
@@ -30,14 +31,15 @@ pub data Term {
 // `is_multiplied` says that a count and an x come before it, so that it's no nutrition fact.
 pub fn read<S: Scan>(title: Title<S>, start: Size, is_multiplied: Bool = false) -> Term {
   term = with_any_part(title, start)
-  if not is_multiplied and is_nutrition_fact(title, term) {
+  if not is_multiplied and nutrition.is_fact(title, term) {
     Term { ..term, role: :other }
   } else {
     term
   }
 }
 
-fn with_any_part<S: Scan>(title: Title<S>, start: Size) -> Term {
+// Reads a term without asking whether it's a nutrition fact.
+pub fn with_any_part<S: Scan>(title: Title<S>, start: Size) -> Term {
   numeral = numeral_at(title, start)
   if with_fraction(title, numeral) is some(mixed) { return mixed }
 
@@ -71,7 +73,7 @@ fn with_ounces<S: Scan>(title: Title<S>, pounds: Term) -> Term? {
 
   term = simple(title, numeral_at(title, start))
   is_in_rate =
-    title.word_after(term.numeral.end).meaning == :unit(:ounce) and is_rate(title, term.end)
+    title.word_after(term.numeral.end).meaning == :unit(:ounce) and rates.is_rate(title, term.end)
   if term.role != :size(:ounce) and not is_in_rate { return none }
 
   // Ounces that can't be read here are reported when they're read as a term of their own.
@@ -89,12 +91,12 @@ fn simple<S: Scan>(title: Title<S>, numeral: Span) -> Term {
   word = past_modifier(title, title.word_after(numeral.end))
   (role, end): (Role, Size) = match word.meaning {
     :unit(unit) => {
-      is_other = is_lookalike(title, numeral, word) or is_rate(title, word.end)
+      is_other = is_lookalike(title, numeral, word) or rates.is_rate(title, word.end)
       (if is_other { :other } else { :size(unit) }, word.end)
     }
     :fluid => match fluid_ounces_end(title, word) {
       some(unit_end) =>
-        (if is_rate(title, unit_end) { :other } else { :size(:fluid_ounce) }, unit_end)
+        (if rates.is_rate(title, unit_end) { :other } else { :size(:fluid_ounce) }, unit_end)
       none => (:other, word.end)
     }
     :other_unit => (:other, word.end)
@@ -162,115 +164,12 @@ pub fn starts_next_count<S: Scan>(title: Title<S>, pack: Word) -> Bool {
 // Whether a unit's name is being used for something that isn't the contents.
 fn is_lookalike<S: Scan>(title: Title<S>, numeral: Span, unit: Word) -> Bool {
   if title.byte(unit.end).is_digit() { return unit.meaning != :unit(:pound) }  // a code: 2L3
-  if title.byte(unit.end) == '/' {
-    return title.word_after(unit.end + 1).meaning is :unit(_) | :other_unit  // 5mg/ml or 80 g/m2
-  }
+  if title.byte(unit.end) == '/' { return rates.is_per_any_unit(title, unit) }
 
   is_network(title.original[numeral.start..unit.end])
 }
 
-fn is_network(written: [u8]) -> Bool { written is ['2'..='5', 'G'] | ['2', '.', '4', 'G'] }
-
-// A number that an x joins to one of these units counts the product.
-const describing_units: List<Str> = ["percent", "kcal", "calories", "w", "watt", "watts"]
-
-// The table lacks these, so they would pass for the letters of a name.
-const rare_lengths: List<Str> = ["mms", "cms", "mtr", "mtrs", "ins", "yds"]
-
-// Whether it's no quantity, but says what the product is: 7UP, 100%, 65p or 60W, and not 15cm.
-pub fn Term.describes_product<S: Scan>(self, title: Title<S>) -> Bool {
-  if @role != :other { return false }
-
-  word = title.word_before(@end)
-  if word.is_empty() { return title.byte(title.skip_spaces(@end)) == '%' }
-
-  match word.meaning {
-    :other_unit => title.is_any(word.span(), describing_units) or is_in_one(title, word)
-    :unit(_) => title.byte(@end).is_digit() or is_network(title.original[@numeral.start..@end])
-    :fluid => false
-    else => not title.is_any(word.span(), rare_lengths)
-  }
-}
-
-// The "in" of "2-in-1" isn't inches.
-fn is_in_one<S: Scan>(title: Title<S>, word: Word) -> Bool {
-  one = title.word_after(word.end).start
-  title.is_any(word.span(), ["in"]) and title.slice(one, title.scan.numeral_end(one)) is "1"
-}
-
-// The table leaves most of these out, since they mean nothing anywhere else.
-pub const times_of_rates: List<Str> = ["h", "hr", "hour", "min", "minute"]
-
-// Whether the size that ends at `end` is a rate, as in "500L/h" or "5mg per ml".
-fn is_rate<S: Scan>(title: Title<S>, end: Size) -> Bool {
-  base = title.word_after_per(title.word_after(title.past_point(end))) else return false
-  if title.byte(base.end) is '0'..='9' | '&' | '\'' | '"' { return false }  // H2O, H&M or L'Oréal
-
-  base.meaning is :unit(_)
-    or (base.meaning == :fluid and fluid_ounces_end(title, base) is not none)
-    or title.is_any(base.span(), times_of_rates)
-}
-
-// "20g protein" and "Protein: 20g" are nutrition, but "500g sugar" and "Sugar: 50g x 6" are
-// products.
-fn is_nutrition_fact<S: Scan>(title: Title<S>, term: Term) -> Bool {
-  term.role is :size(:gram | :milligram)
-    and (term.role == :size(:milligram) or is_below_100(title, term.numeral))
-    and is_of_nutrient(title, Span { ..term.numeral, end: term.end })
-    and term.link(title) is none
-}
-
-// Whether the words beside a weight say that it's a nutrient's.
-fn is_of_nutrient<S: Scan>(title: Title<S>, weight: Span) -> Bool {
-  nutrient = nutrient_after(title, weight.end) else return is_after_nutrient(title, weight.start)
-  not is_free_of(title, nutrient)
-}
-
-// Returns where the words of a nutrition fact end, if "5g Dietary Fiber" or "Dietary Fiber: 5g"
-// starts at `at`.
-pub fn past_nutrient<S: Scan>(title: Title<S>, at: Size) -> Size? {
-  if title.is_numeral_at(at) {
-    term = with_any_part(title, at)
-    return if is_nutrition_fact(title, term) { nutrient_after(title, term.end)?.end } else { none }
-  }
-
-  nutrient = try nutrient_after(title, at)
-  weight = title.skip_spaces(title.skip(title.skip_spaces(nutrient.end), ':'))
-  is_fact = title.is_numeral_at(weight)
-    and is_after_nutrient(title, weight)
-    and is_nutrition_fact(title, with_any_part(title, weight))
-
-  if is_fact { nutrient.end } else { none }
-}
-
-fn is_below_100<S: Scan>(title: Title<S>, numeral: Span) -> Bool {
-  digits = title.slice(numeral.start, numeral.end)
-  if digits is ['0'] { return true }
-
-  // A numeral that can't be read is reported when it's read as a size.
-  number = numbers.parse(digits, :thousands) catch _ { return false }
-  number.top / number.bottom < 100
-}
-
-// Returns the "protein" of "20g protein" or "20g of plant protein".
-fn nutrient_after<S: Scan>(title: Title<S>, at: Size) -> Word? {
-  var word = title.word_after(at)
-  if word.meaning == :of { word = title.word_after(word.end) }
-  if title.is_any(word.span(), words.kinds_of_nutrient) { word = title.word_after(word.end) }
-  if word.meaning == :nutrient { word } else { none }
-}
-
-// As in "Protein: 20g".
-fn is_after_nutrient<S: Scan>(title: Title<S>, at: Size) -> Bool {
-  word = title.word_before(at)
-  word.meaning == :nutrient and title.slice(word.end, at).trim() is ":"
-}
-
-// "Sugar free" and "fat-free" describe the product, and state no amount.
-pub fn is_free_of<S: Scan>(title: Title<S>, nutrient: Word) -> Bool {
-  title.is_any(nutrient.span(), ["sugar", "fat", "caffeine"])
-    and title.is_any(title.word_after(title.skip_hyphens(nutrient.end)).span(), ["free"])
-}
+pub fn is_network(written: [u8]) -> Bool { written is ['2'..='5', 'G'] | ['2', '.', '4', 'G'] }
 
 // Whether a percent sign, a mark for feet or inches, or a currency sign belongs to the numeral.
 fn has_symbol_after<S: Scan>(title: Title<S>, end: Size) -> Bool {
@@ -284,7 +183,7 @@ fn has_symbol_after<S: Scan>(title: Title<S>, end: Size) -> Bool {
 }
 
 // Returns where "fl oz" or "fl. oz" ends.
-fn fluid_ounces_end<S: Scan>(title: Title<S>, fluid: Word) -> Size? {
+pub fn fluid_ounces_end<S: Scan>(title: Title<S>, fluid: Word) -> Size? {
   ounce = title.word_after(title.past_point(fluid.end))
   if ounce.meaning == :unit(:ounce) { ounce.end } else { none }
 }

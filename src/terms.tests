@@ -1,10 +1,10 @@
 // The plain scan shares the rules and the table of words with the fast one. So these tests have
 // their own lists of words, and work out each answer without either scan.
-import ./answers { expect_answer, expect_no_total, expect_verdict, verdict }
+import ./answers { expect_answer, expect_no_total }
 import ./words
 
 // Each unit's spellings, and how much two of it are.
-const unit_words: List<(Str, Str)> = [
+pub const unit_words: List<(Str, Str)> = [
   ("mg milligram milligrams", "0.002 g"),
   ("g gr gm gms grm gram grams gramme grammes", "2 g"),
   ("kg kgs kilo kilos kilogram kilograms", "2000 g"),
@@ -114,35 +114,6 @@ test "the words that make a number something other than the contents" {
   }
 }
 
-test "a rate isn't contents" {
-  expect_answer("Pump 500L/h", "no_quantity")
-  expect_answer("Pump 500 litres per hour", "no_quantity")
-  expect_answer("Syrup 5mg per ml, [100ml]", "100 ml")
-  expect_answer("Beans [4 tins], [400g] per tin", "1600 g")
-}
-
-test "a rate is passed over, however it's written and wherever it stands" {
-  link = each("/", " / ", "/ ", "./", " per ", " PER ", ". per ", "-per-")
-  var bases: List<Str> = ["h", "HR", "hour", "min", "Minute", "fl oz", "fl. oz", "fluid ounce"]
-  for (spellings, _) in unit_words { bases.extend(spellings.words().list()) }
-
-  for size in [
-    "500L", "2 fl oz", "2 fluid oz", "1 1/2 gal", "1 lb 8 oz", "1.000 g", "8 kilograms",
-  ] {
-    for base in bases {
-      rate = "{size}{link}{base}"
-      expect_answer("Acme {rate}", "no_quantity")
-      expect_answer("Acme 2 x {rate}", "no_quantity")
-      expect_answer("Acme {rate}, [100ml]", "100 ml")
-      expect_answer("Acme [6 cans], {rate}", "6 ct")
-    }
-  }
-
-  for other in ["tin", "serving", "Honey", "Mint", "H2O", "H&M", "L'Oréal", "fluid pack"] {
-    expect_answer("Acme [4 tins], [400g] {link.trim_chars(ascii_set(".-"))} {other}", "1600 g")
-  }
-}
-
 test "a decimal point isn't dropped after a word" {
   expect_answer("Cola.[33l]", "unclear_number")
   expect_answer("Rice.[5kg]", "unclear_number")
@@ -171,96 +142,6 @@ test "digits that may be decimals are never read as a whole size" (number: u8) {
   expect_answer("Acme Choc.[{100 + Int(number)}g]", "{100 + Int(number)} g")
   expect_answer("Acme Choc.[{digits}.5g]", "{digits}.5 g")
   expect_answer("Acme Cola.[{digits} cans]", "{digits} ct")
-}
-
-test "a nutrition fact isn't taken for the contents" {
-  expect_answer("Bar 4g Net Carbs ([Pack of 12])", "12 ct")
-  expect_answer("Bar, Protein: 20g ([Pack of 12])", "12 ct")
-  expect_answer("Bar [60g], 20g of Plant Protein ([Pack of 12])", "720 g")
-  expect_answer("Bar 5g Dietary Fiber", "no_quantity")
-  expect_answer("Cola [12 oz] ([Pack of 12]), 39g Added Sugars", "4258.588257 ml", is_drink: true)
-
-  expect_answer("[12 x 60g] Plant Protein Bars", "720 g")
-  expect_answer("Shake [900g] Whey Protein", "900 g")
-  expect_answer("Caster Sugar: [500g]", "500 g")
-  expect_answer("Bar [60g] High Protein", "60 g")
-}
-
-type Small = Int where 0 <= it <= 99
-
-// Each way to write a fact, for one of the nutrients and one of the words that may come before it.
-fn nutrition_facts(weight: Str, choice: u8) -> List<Text> {
-  nutrients = "Protein sugar Sugars FAT fiber Fibre carb Carbs caffeine sodium".words().list()
-  kinds = "Net total Added dietary PLANT Whey natural Saturated trans".words().list()
-  (nutrient, kind) = (nutrients[Int(choice) % nutrients.size], kinds[Int(choice) % kinds.size])
-  [
-    "{weight} {kind} {nutrient}",
-    "{weight} of {kind}-{nutrient}",
-    "{nutrient}: {weight}",
-    "{nutrient}：{weight}",
-    "{kind} {nutrient}:{weight}",
-    "Total {nutrient} : {weight}",
-  ]
-}
-
-// F is where a fact goes.
-const fact_places: List<Str> = [
-  "Acme F",
-  "F Acme 60g",
-  "Acme F (Pack of 12)",
-  "Acme 60g, F, 12 tins",
-  "Acme 330ml - F (Pack of 6)",
-  "Acme 500g, F, Net Wt 500g",
-  "Acme 12 tins (F) 60g, pack of 2",
-  "Acme 80 bags 250g, F",
-  "Acme 4 tins, 1600g total, F",
-  "Acme 4 tins, 1600g total weight, F",
-  "Shampoo 250ml, F Conditioner 250ml",
-  "Acme six cans 12 oz, F",
-]
-
-test "a nutrition fact changes no answer, wherever it stands" (grams: Small, choice: u8) {
-  weights = ["{grams}g", "{grams}.5 grams", "{grams} 1/2 g", "{grams + 1}00mg"]
-  for fact in nutrition_facts(weights[Int(choice) % weights.size], choice) {
-    for place in fact_places {
-      title = place.replace("F", fact)
-      expect_verdict(title, verdict(place.replace("F", "")))
-    }
-
-    expect_answer("Cola [12 oz], {fact}", "354.88235475 ml", is_drink: true)
-  }
-}
-
-test "a word that may be a size's or a fact's doesn't settle the size" {
-  expect_answer("Beans [4 tins] [1600g Total] Protein: 5g", "each_or_total")
-  expect_answer("Bar 60g Protein: 20g ([Pack of 12])", "12 ct")
-}
-
-test "a weight in a fact's place is contents if it's large, multiplied or free of something" (
-  grams: Small,
-  choice: u8,
-) {
-  (small, large) = (grams + 1, grams + 100)
-  for fact in nutrition_facts("{large}g", choice) { expect_verdict("Acme {fact}", "{large} g") }
-
-  for fact in nutrition_facts("12 x {small}g", choice)
-      + ["Fat: {small}g x 12", "Fat: {small}g*12"] {
-    expect_verdict("Acme {fact}", "{12 * small} g")
-  }
-
-  for other in [
-    "W Natural Sugar Free",
-    "Fat: W Sugar-Free",
-    "Fat W",
-    "Fat Free: W",
-    "W Plant Pot",
-  ] {
-    expect verdict("Acme {other.replace("W", "{small}g")}") == "{small} g"
-  }
-
-  expect verdict("Acme Sugar: {small}kg") == "{1000 * small} g"
-  expect verdict("Whey Protein {large}g, Plant Protein {large}g") == "bundle"
-  expect verdict("Acme {large}g Total Protein (Pack of 2)") == "each_or_total"
 }
 
 test "a size is read exactly, however its number is written, or it's refused" {

@@ -5,10 +5,10 @@ import ./glances { Glance, class_of, number_of, shows, size_of }
 import ./leads
 import ./loose
 import ./numbers
+import ./nutrition
 import ./ounces
 import ./phrases { Phrase }
 import ./scan { Scan }
-import ./terms
 import ./title { Span, Title }
 import ./totals { Measure }
 import ./units { Amount, Unit }
@@ -158,7 +158,7 @@ inline fn is_fact<S: Scan>(title: Title<S>, glance: Glance, term: Span) -> Bool 
     0 < number_of(glance) < 100 * 100 or title.slice(term.start, term.start + 2) is ['0', ' ' | 'g']
 
   nutrient = title.word_after(term.end)
-  is_small and nutrient.meaning == :nutrient and not terms.is_free_of(title, nutrient)
+  is_small and nutrient.meaning == :nutrient and not nutrition.is_free_of(title, nutrient)
 }
 
 // Returns where the next number starts, if an x or a star at `end` multiplies by one.

@@ -105,6 +105,17 @@ pub const kinds_of_nutrient: List<Str> = [
   "net", "total", "added", "dietary", "plant", "whey", "natural", "saturated", "trans",
 ]
 
+// The other units that say what a product is, as in "60W". A number that an x joins to one of them
+// counts the product.
+pub const describing_units: List<Str> = ["percent", "kcal", "calories", "w", "watt", "watts"]
+
+// `vocabulary` lacks these, so after an x they would pass for the letters of a name.
+pub const rare_lengths: List<Str> = ["mms", "cms", "mtr", "mtrs", "ins", "yds"]
+
+// What a rate may be per. `vocabulary` leaves most of these out, since they mean nothing anywhere
+// else.
+pub const times_of_rates: List<Str> = ["h", "hr", "hour", "min", "minute"]
+
 // The words that spelled.stet reads. Each comes after any that it starts with. "One" is only ever
 // part of a longer number.
 pub const number_words: List<(Str, Amount)> = [
