@@ -5,7 +5,7 @@ import ./glances
 import ./scan { Scan }
 import ./title { Span, Title, Word }
 import ./units { Amount }
-import ./words { number_words }
+import ./words { before_dozen, number_words, pack_counts }
 
 data NumberWord { span: Span, number: Amount }
 
@@ -137,8 +137,6 @@ pub simd fn may_be_count<S: Scan>(title: Title<S>, start: Size) -> Bool {
   not text[size].is_letter() or text[size] is 'p' | 'x' or name_at(title, start + size) is not none
 }
 
-const pack_counts: List<Str> = ["twin", "duo", "trio", "triple", "double"]
-
 // Whether one word below a hundred is all of the number, and no digits run into it.
 fn is_whole_count<S: Scan>(title: Title<S>, word: NumberWord, whole: Span) -> Bool {
   whole == word.span
@@ -147,19 +145,6 @@ fn is_whole_count<S: Scan>(title: Title<S>, word: NumberWord, whole: Span) -> Bo
     and not title.byte(whole.end).is_digit()
 }
 
-// What may multiply a dozen, a hundred or a thousand, apart from a numeral or another number word.
-// The longer ones come first, and ’ is folded to three quotes.
-const multipliers: List<Str> = [
-  "half of a",
-  "half a",
-  "half-a",
-  "half",
-  "one",
-  "bakers",
-  "baker's",
-  `baker"""s`,
-]
-
 // Returns where the number starts, in "half a dozen" or "2 dozen". Before `floor` is a model
 // number.
 fn number_start<S: Scan>(title: Title<S>, word: NumberWord, floor: Size) -> Size {
@@ -167,7 +152,7 @@ fn number_start<S: Scan>(title: Title<S>, word: NumberWord, floor: Size) -> Size
 
   var before = title.word_before(word.span.start)
   if before.end <= floor { return word.span.start }
-  for text in multipliers {
+  for text in before_dozen {
     if title.slice(floor, before.end).ends_with(text) {
       start = before.end - text.size
       if title.scan.word_start(start) == start { return start }

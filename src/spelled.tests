@@ -60,3 +60,8 @@ test "uncounted packs of any number in words go as its digits do, whatever follo
     }
   }
 }
+
+test "only a number with a row in the vocabulary is in doubt where it isn't read" {
+  expect_answer("Cola ten [330ml] cans", "loose_number")
+  expect_answer("Cola eleven [330ml cans]", "330 ml")
+}

@@ -1,4 +1,5 @@
-// The table of units and pack words.
+// The table of units and pack words, and every other list of words that the rules read. Only a rule
+// that's about a few particular words, such as "wt" or "with", names them itself.
 import ./units { Amount, Unit }
 
 // A weight beside "4 tins" is of each tin. Beside "4 packs" or "4 bars", it may be of them all.
@@ -21,7 +22,7 @@ pub type Meaning =
   | pieces(Naming)
   | times
   | of
-  | spelled(Spelled)  // may be a count, as in "twin pack". spelled.stet reads most counts in words.
+  | spelled(Spelled)  // may be a count, as in "twin pack". See `number_words` too.
   | double            // a count in "double pack", but a modifier in "12 double rolls"
   | each
   | total
@@ -116,8 +117,13 @@ pub const rare_lengths: List<Str> = ["mms", "cms", "mtr", "mtrs", "ins", "yds"]
 // else.
 pub const times_of_rates: List<Str> = ["h", "hr", "hour", "min", "minute"]
 
-// The words that spelled.stet reads. Each comes after any that it starts with. "One" is only ever
-// part of a longer number.
+// The words that spelled.stet writes in digits, where they stand as a count does. Each comes after
+// any that it starts with. "One" is only ever part of a longer number.
+//
+// The commonest have a `:spelled` row in `vocabulary` too, which is what the rules see wherever one
+// is left as a word. So "ten 330ml cans" goes to review, while the word in "eleven 330ml cans" is
+// only a name. A row for each of the rest would change such answers, and wouldn't fit
+// `class_count`, since every number takes a class.
 pub const number_words: List<(Str, Amount)> = [
   ("one", 1),
   ("two", 2),
@@ -149,6 +155,29 @@ pub const number_words: List<(Str, Amount)> = [
   ("ninety", 90),
   ("hundred", 100),
   ("thousand", 1000),
+]
+
+fn list_pack_counts() -> List<Str> {
+  vocabulary
+    .filter(entry => entry.0 is :spelled(_) | :double)
+    .flat_map(entry => entry.1.words().list())
+    .filter(word => not number_words.any(entry => entry.0 == word))
+}
+
+// "Twin", "double" and the like, which are counts only beside "pack", and never written in digits.
+pub const pack_counts = list_pack_counts()
+
+// What may multiply a dozen, a hundred or a thousand, apart from a numeral or another number word.
+// The longer ones come first, and ’ is folded to three quotes.
+pub const before_dozen: List<Str> = [
+  "half of a",
+  "half a",
+  "half-a",
+  "half",
+  "one",
+  "bakers",
+  "baker's",
+  `baker"""s`,
 ]
 
 // The words of one meaning. Finding a word's class takes no branch, since most words in a title are

@@ -39,3 +39,11 @@ test "a word isn't confused with one that differs in a letter" {
     }
   }
 }
+
+test "a word that's in both tables of numbers has one value" {
+  for (word, number) in number_words {
+    if meaning_of(word) is :spelled(value) { expect (word, Int(value)) == (word, number) }
+  }
+
+  expect pack_counts == ["twin", "duo", "triple", "trio", "double"]
+}
