@@ -107,7 +107,7 @@ With no unit price, `per` is empty too, and the note is the first of these that 
 - A lone CR doesn't end a line. A file whose lines end in one is a single title, and gets one row.
 
 ## How it works
-Batches of lines are shared among all cores. SIMD code folds 8 KB at a time to lower case (src/fold.stet), and builds bit masks of its numerals, letters, line ends, model labels and number words (src/scan.stet). It then looks up the words around eight numerals at once (src/glances.stet, src/facts.stet), which settles the everyday phrases (src/usual.stet). The rules read the rest (src/phrases.stet), with counts in words written in digits first (src/spelled.stet), and src/combining.stet and src/totals.stet combine what's found. src/ambiguity.stet then refuses a total if the title has a second reading. With `--drinks`, a title that has ounces and no other weight is read again, with fluid ones (src/ounces.stet). With `--prices`, src/quotes.stet divides the price by the total.
+Batches of lines are shared among all cores. SIMD code folds 8 KB at a time to lower case (src/fold.stet), and builds bit masks of its numerals, letters, line ends, model labels and number words (src/scan.stet). It then looks up the words around eight numerals at once (src/glances.stet, src/findings.stet), which settles the everyday phrases (src/usual.stet). The rules read the rest (src/phrases.stet), with counts in words written in digits first (src/spelled.stet), and src/combining.stet and src/totals.stet combine what's found. src/ambiguity.stet then refuses a total if the title has a second reading. With `--drinks`, a title that has ounces and no other weight is read again, with fluid ones (src/ounces.stet). With `--prices`, src/quotes.stet divides the price by the total.
 
 On four cores with AVX-512, twenty million titles from bench/catalog.py (1.2 GB) take about 1.5 s and 10 MB of memory, or about 1.9 s with only AVX2. With `--prices`, they take under twice as long, and about as much memory.
 

@@ -205,7 +205,8 @@ fn is_outer_pack<S: Scan>(title: Title<S>, phrase: Phrase) -> Bool {
   start = phrase.span.start
   is_outer = count.level == :outer
     or title.word_after(start).meaning is :pack | :case
-    or (count.level == :container and leads.read(title, start, title.start).cue == :count(:outer))
+    or (count.level == :container
+      and leads.read(title, start, title.start).effect == :count(:outer))
 
   is_outer and count.number > 1
 }

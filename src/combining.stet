@@ -165,7 +165,7 @@ fn combine_any<S: Scan>(title: Title<S>, edit found: List<Phrase>, edit scratch:
       or (scratch.holds(found) and totals.total(scratch.counts, scratch.measures) fails reason)
   }
 
-  drop_strengths(edit found)
+  drop_doses(edit found)
   if is_bundle(title, found) { fail review.Reason.bundle }
 
   scratch.gather(title, found)
@@ -264,7 +264,7 @@ spec fn is_dose(phrase: Phrase, found: [Phrase]) -> Bool {
 }
 
 // In "500mg, 60 tablets", the milligrams are a dose and not what the tablets weigh.
-fn drop_strengths(edit found: List<Phrase>) {
+fn drop_doses(edit found: List<Phrase>) {
   claim found == (old found).filter(phrase => not is_dose(phrase, old found))
   claim if every phrase in old found { not is_dose(phrase, old found) } { found == old found }
 

@@ -78,7 +78,13 @@ pub inline fn is_likely(folded: [u8], at: Size) -> Bool {
   (prefixes[slot_of(prefix)] == prefix) | (prefix & 0xff == '#')
 }
 
-// Whether a cue can only be a model label, if it's anything.
+// Whether a cue can only be a model label, if it's anything. One letter tells, since no count in
+// words starts with an m or has a k second.
 pub inline fn is_label(folded: [u8], at: Size) -> Bool {
-  (folded[at] == '#') | (folded[at] == 'm') | (folded[at + 1] == 'k')
+  is_model_or_mpn = folded[at] == 'm'
+  is_sku = folded[at + 1] == 'k'
+  (folded[at] == '#') | is_model_or_mpn | is_sku
 }
+
+// Whether a cue is the "pack" that `Scan.next_cue` also stops at. No other cue starts with a p.
+pub inline fn is_pack(folded: [u8], at: Size) -> Bool { folded[at] == 'p' }

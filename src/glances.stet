@@ -2,7 +2,7 @@
 // it's done for several numerals at a time, one in each lane of a vector.
 import cpu/simd
 import cpu/simd512
-import ./facts { Fact, Group, group_size }
+import ./findings { Finding, Group, group_size }
 import ./numbers
 import ./scan { Block }
 import ./words { Class }
@@ -15,7 +15,9 @@ const class_shift = 16
 const size_shift = 24
 const number_shift = 32
 
-pub inline fn shows(glance: Glance, fact: Fact) -> Bool { glance & (u64(1) << Int(fact)) != 0 }
+pub inline fn shows(glance: Glance, finding: Finding) -> Bool {
+  glance & (u64(1) << Int(finding)) != 0
+}
 
 // The word after the numeral.
 pub inline fn class_of(glance: Glance) -> Class {
@@ -162,8 +164,8 @@ const unit_classes = words.classes_where(meaning => meaning is :unit(_))
 
 inline fn is_unit(class: u64) -> Bool { (unit_classes >> Int(class & 63)) & 1 != 0 }
 
-// `looked` has the numeral's own size where the facts will go, and is 0 if it can't be used.
-inline fn with_facts(looked: u64, shown: u64) -> Glance {
+// `looked` has the numeral's own size where the findings will go, and is 0 if it can't be used.
+inline fn with_findings(looked: u64, shown: u64) -> Glance {
   has_word = shows(shown, :size) or shows(shown, :count) or not shows(shown, :factor)
   sized = if has_word {
     looked
@@ -201,11 +203,11 @@ pub simd fn take_all(folded: [u8], blocks: [Block], starts: [Size], edit glances
       }
     }
 
-    for k in 0..group_size { (low[k], high[k]) = group.facts(k) }
+    for k in 0..group_size { (low[k], high[k]) = group.findings(k) }
     for first in 0..members - lanes + 1 by lanes {
       shown = row(k => u64(low[first + k]) | (u64(high[first + k]) << 8))
       for k in 0..lanes {
-        some_glances[first + k] = with_facts(some_glances[first + k], shown[k])
+        some_glances[first + k] = with_findings(some_glances[first + k], shown[k])
       }
     }
   }

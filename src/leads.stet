@@ -3,7 +3,8 @@ import ./counts { Level }
 import ./scan { Scan }
 import ./title { Title, Word }
 
-pub type Cue =
+// What a lead makes of its number.
+pub type Effect =
   | plain
   | model         // a model number, a code or a price
   | label         // a word such as "size", which may or may not name the number
@@ -11,40 +12,44 @@ pub type Cue =
   | limit         // "up to 20 kg" and "per 100g" aren't the contents
   | count(Level)  // pack of 6, or x12
 
-// `start` is where the cue's words start.
-pub data Lead { start: Size, cue: Cue }
+// `start` is where the lead's words start.
+pub data Lead { start: Size, effect: Effect }
 
 // `code_end` is where the last labeled model number ended. Its words say nothing about this number.
 pub fn read<S: Scan>(title: Title<S>, at: Size, code_end: Size) -> Lead {
   if title.byte_before(at) is '#' | '$' or is_in_code(title, at) {
-    return Lead { start: at, cue: :model }
+    return Lead { start: at, effect: :model }
   }
 
   word = title.word_before(at)
-  if word.start < code_end { return Lead { start: at, cue: :plain } }
+  if word.start < code_end { return Lead { start: at, effect: :plain } }
 
   if word.meaning == :of {
     holder = title.word_before(word.start)
     match holder.meaning {
-      :pack | :case => return Lead { start: holder.start, cue: :count(:outer) }
-      :container => return Lead { start: holder.start, cue: :count(:piece) }
+      :pack | :case => return Lead { start: holder.start, effect: :count(:outer) }
+      :container => return Lead { start: holder.start, effect: :count(:piece) }
       else => {}
     }
   }
 
-  cue: Cue = match word.meaning {
+  effect: Effect = match word.meaning {
     :model_label => :model
     :limit | :per => :limit
     :quantity => :count(:outer)
-    :times => cue_of_x(title, word)
+    :times => effect_of_x(title, word)
     :spelled(_) => :maybe_times
     :label => if is_numbered_code(title, word, at) { :model } else { :label }
     :other_unit if title.slice(word.start, word.end) == "in".bytes => :label  // 2 in 1
     :to if title.word_before(word.start).meaning == :up => :limit
-    else => if word.end == at and word.start < at { cue_of_touching(title, word) } else { :plain }
+    else => if word.end == at and word.start < at {
+      effect_of_touching(title, word)
+    } else {
+      :plain
+    }
   }
 
-  Lead { start: if cue is :count(_) | :maybe_times { word.start } else { at }, cue }
+  Lead { start: if effect is :count(_) | :maybe_times { word.start } else { at }, effect }
 }
 
 // Returns the "packs" of "packs of 2", or whichever word is in its place.
@@ -53,7 +58,7 @@ pub fn holder_before<S: Scan>(title: Title<S>, at: Size) -> Word? {
   if of.meaning == :of { title.word_before(of.start) } else { none }
 }
 
-// As in "2 packs of 6", or "boxes of 6". Where the word is singular, the cue is a count.
+// As in "2 packs of 6", or "boxes of 6". Where the word is singular, its effect is a count.
 pub fn is_after_packs_of<S: Scan>(title: Title<S>, at: Size) -> Bool {
   holder_before(title, at)?.meaning is some(:containers(_) | :pieces(_))
 }
@@ -65,7 +70,7 @@ fn is_numbered_code<S: Scan>(title: Title<S>, label: Word, at: Size) -> Bool {
 }
 
 // Letters that touch a number make a code, as in B12, unless they're a pack word and an x.
-fn cue_of_touching<S: Scan>(title: Title<S>, letters: Word) -> Cue {
+fn effect_of_touching<S: Scan>(title: Title<S>, letters: Word) -> Effect {
   stem = title.word_after(letters.start)
   is_times = stem.end < letters.end
     and stem.meaning is :pack | :case | :container | :containers(_) | :pieces(_) | :spelled(_)
@@ -74,7 +79,7 @@ fn cue_of_touching<S: Scan>(title: Title<S>, letters: Word) -> Cue {
 }
 
 // "Cola x12" is a count, but "Nikon X100" and "M8 x 40" needn't be.
-fn cue_of_x<S: Scan>(title: Title<S>, x: Word) -> Cue {
+fn effect_of_x<S: Scan>(title: Title<S>, x: Word) -> Effect {
   before = title.word_before(x.start)
   if before.meaning == :model_label { return :model }
 
@@ -112,5 +117,5 @@ pub fn may_end_code<S: Scan>(title: Title<S>, at: Size, floor: Size) -> Bool {
     start = title.numeral_start(hyphen)
   }
 
-  floor <= start < at and read(title, start, floor).cue == :model
+  floor <= start < at and read(title, start, floor).effect == :model
 }

@@ -24,18 +24,18 @@ pub fn risk<S: Scan>(title: Title<S>, lead: Lead, chain: [Term], last_end: Size?
     return :always
   }
 
-  if first.role == :bare and lead.cue == :maybe_times { return :always }
-  if chain is [Term { role: :count(_), .. }] and lead.cue == :label { return :always }
+  if first.role == :bare and lead.effect == :maybe_times { return :always }
+  if chain is [Term { role: :count(_), .. }] and lead.effect == :label { return :always }
 
   // "2-in-1 1/2 gal" and "box of 4 1/4 lb burgers" needn't have a mixed number.
   is_mixed = first.part is not none and title.is_numeral_at(first.numeral.end + 1)
-  if is_mixed and lead.cue is :label | :count(_) { return :always }
+  if is_mixed and lead.effect is :label | :count(_) { return :always }
 
-  is_factor = chain.size > 1 or lead.cue is :count(_)
+  is_factor = chain.size > 1 or lead.effect is :count(_)
   if is_factor and is_scaled(title, chain[chain.size - 1]) { return :always }
 
   // A multiplication lacks one of its sides, as in "Pack of 330ml cans" or "330ml x 24 in box".
-  if first.role is :size(_) | :other and lead.cue is :count(:outer) | :maybe_times {
+  if first.role is :size(_) | :other and lead.effect is :count(:outer) | :maybe_times {
     // The two of "Pack of two 16 oz bottles" has been counted already.
     if lead.start >= (last_end else 0) { return :beside_a_size }
   }
@@ -45,9 +45,9 @@ pub fn risk<S: Scan>(title: Title<S>, lead: Lead, chain: [Term], last_end: Size?
 
   if is_plural(title, first.numeral) { return :beside_a_size }
 
-  if lead.cue is :count(_) or not chain.all(term => term.role == :bare) { return :harmless }
+  if lead.effect is :count(_) or not chain.all(term => term.role == :bare) { return :harmless }
   if chain.size > 1 { return :beside_a_size }
-  if lead.cue == :label { return :harmless }
+  if lead.effect == :label { return :harmless }
   risk_of_bare(title, first.numeral, last_end)
 }
 
@@ -183,7 +183,7 @@ pub inline fn multiplies_name<S: Scan>(
   may_be_name = if is_year(title, span.start) {
     not (has_unit and title.byte(first.numeral.end).is_letter())
   } else {
-    not has_unit and lead.cue == :label and is_just_after_label(title, span.start)
+    not has_unit and lead.effect == :label and is_just_after_label(title, span.start)
   }
 
   may_be_name

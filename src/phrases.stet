@@ -1,6 +1,7 @@
 // Finds the phrases of a title that state a quantity, such as "2 x 6 cans" and "330ml".
 import ./codes
 import ./counts { Count, Level }
+import ./cues { is_pack }
 import ./doubts { Doubt, Doubts }
 import ./joints
 import ./leads { Lead }
@@ -25,7 +26,7 @@ inline fn read_chain<S: Scan>(title: Title<S>, lead: Lead, start: Size, edit cha
   loop {
     var term = terms.read(title, at, is_multiplied)
     if joints.ends_in_with(title, term)
-        and ((at == start and lead.cue is :count(_)) or leads.is_after_packs_of(title, at)) {
+        and ((at == start and lead.effect is :count(_)) or leads.is_after_packs_of(title, at)) {
       term = Term { numeral: term.numeral, end: term.numeral.end, role: :bare }
     }
 
@@ -166,7 +167,7 @@ pub inline fn Reader.read<S: Scan>(edit self, title: Title<S>, cues: Cues, edit 
       cursor.numeral += 1
       usual.read(title, index, cursor.glances[index], start, end, edit @found)
         else @read_phrase(title, start)
-    } else if title.byte(cue) == 'p' {
+    } else if is_pack(title.scan.folded_text(), cue) {
       @read_spelled(title, cue)
     } else {
       @pass_labeled_code(title, cue)
@@ -205,7 +206,7 @@ fn Reader.mark_per_pack<S: Scan>(edit self, title: Title<S>) {
 // Reads from the numeral at `at`, and returns how far it got.
 fn Reader.read_phrase<S: Scan>(edit self, title: Title<S>, at: Size) -> Size {
   lead = leads.read(title, at, @code_end)
-  if lead.cue == :model {
+  if lead.effect == :model {
     numeral = Span { start: at, end: title.scan.numeral_end(at) }
     doubts.check_model_number(title, numeral)
     return numeral.end
@@ -213,7 +214,7 @@ fn Reader.read_phrase<S: Scan>(edit self, title: Title<S>, at: Size) -> Size {
 
   read_chain(title, lead, at, edit @chain)
   var span = Span { start: at, end: @chain[@chain.size - 1].end }
-  if lead.cue == :limit and @chain is [Term { role: :size(_), .. }] { return span.end }
+  if lead.effect == :limit and @chain is [Term { role: :size(_), .. }] { return span.end }
 
   last_end = @found.last()?.span.end
   span = count_by_lone_x(title, lead, edit @chain, span)
@@ -238,7 +239,7 @@ inline fn count_by_lone_x<S: Scan>(
   edit chain: [Term],
   span: Span,
 ) -> Span {
-  if chain is not [Term { role: :bare, .. }] or lead.cue != :plain { return span }
+  if chain is not [Term { role: :bare, .. }] or lead.effect != :plain { return span }
 
   x = title.word_after(span.end)
   if x.meaning != :times or title.byte(x.end) == '-' { return span }  // 2 X-Large
@@ -253,7 +254,7 @@ inline fn count_by_lone_x<S: Scan>(
 // last phrase doesn't have.
 inline fn count_by_lead(lead: Lead, edit chain: [Term], span: Span, last_end: Size?) -> Span {
   if chain[0].role != :bare { return span }
-  :count(level) = lead.cue else return span
+  :count(level) = lead.effect else return span
 
   chain[0].role = :count(level)
   Span { ..span, start: max(lead.start, last_end else 0) }

@@ -38,7 +38,7 @@ test phrases {
   "Rice 1kg x 500g"                         => "conflicting_sizes: 1kg x 500g"
 }
 
-test "model numbers, prices and other facts aren't quantities" {
+test "model numbers, prices and other numbers aren't quantities" {
   expect phrases(
     each(
       "Model 500L",

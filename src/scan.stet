@@ -22,7 +22,7 @@ pub trait Scan {
   glances(self) -> [Glance]
 
   // Where each model label and each word that may be a count starts, and then `positions.past_all`.
-  // It may list other words too, but none that starts with a p.
+  // It may list other words too, but none that starts with a p, as `cues.is_pack` needs.
   cue_starts(self) -> [Size]
 
   // The first position from here on where a numeral starts or a line ends.
@@ -51,8 +51,8 @@ pub data Block {
   cues: u64 = 0,
   numerals: u64 = 0,
   letters: u64 = 0,
-  gaps: u64 = 0,  // spaces, and the marks that the rules may cross on their way to a word
-  ids: u64 = 0,
+  gaps: u64 = 0,     // spaces, and the marks that the rules may cross on their way to a word
+  skipped: u64 = 0,  // each line's first field, if that is no part of its title
 }
 
 // It's used for one text after another, to save allocations.
@@ -78,9 +78,9 @@ pub fn Masks.is_utf8(self) -> Bool { @folded.is_utf8 }
 // Where each line ends, and then some places past the text.
 pub fn Masks.line_ends(self) -> [Size] { @newlines.all() }
 
-// With `has_ids`, what comes before a line's first tab is left out of the lists. That may be a
-// price.
-pub simd fn Masks.scan(edit self, text: [u8], has_ids: Bool) {
+// With `skips_first_field`, what comes before a line's first tab is left out of the lists. That's
+// an id or a price.
+pub simd fn Masks.scan(edit self, text: [u8], skips_first_field: Bool) {
   @folded.fold(text)
 
   // The last block is all newlines.
@@ -88,12 +88,12 @@ pub simd fn Masks.scan(edit self, text: [u8], has_ids: Bool) {
   padding = Block { newlines: u64.max_value() }
   @blocks.grow_to(last + 1, padding)
   @blocks[last] = padding
-  classify(@folded.bytes, has_ids, edit @blocks[..last])
+  classify(@folded.bytes, skips_first_field, edit @blocks[..last])
 
   blocks = @blocks[..last]
   @newlines.list(blocks, 2, block => block.newlines)
-  @numerals.list(blocks, 4, block => block.starts & ~block.ids)
-  @cues.list(blocks, 2, block => block.cues & ~block.ids)
+  @numerals.list(blocks, 4, block => block.starts & ~block.skipped)
+  @cues.list(blocks, 2, block => block.cues & ~block.skipped)
   @cues.retain(at => cues.is_likely(@folded.bytes, at))
   @cues.finish()
   @numerals.finish()
@@ -112,9 +112,9 @@ inline fn is_gap(byte: u8) -> Bool {
   is_bracket | (byte == ' ') | (byte -% ',' < 4) | (byte == ':') | (byte == '=')
 }
 
-simd fn classify(folded: [u8], has_ids: Bool, edit blocks: [Block]) {
+simd fn classify(folded: [u8], skips_first_field: Bool, edit blocks: [Block]) {
   var last_digits: u64 = 0, last_words: u64 = 0, last_numerals: u64 = 0
-  var last_letters: u64 = 0, last_xs: u64 = 0, last_open_ids = u64.max_value()
+  var last_letters: u64 = 0, last_xs: u64 = 0, last_open_fields = u64.max_value()
   for index, edit block in blocks {
     at = index * block_size
     bytes = folded[at..at + block_size + 4]
@@ -136,15 +136,15 @@ simd fn classify(folded: [u8], has_ids: Bool, edit blocks: [Block]) {
     cue_starts = (cues.candidates(bytes) & (word_starts | shifted(xs, last_xs)))
       | masks.bitmask_x64(k => bytes[k] == '#')
 
-    var ids: u64 = 0
-    if has_ids {
-      // Adding one at a line's start carries through its id, and clears those bits.
+    var skipped: u64 = 0
+    if skips_first_field {
+      // Adding one at a line's start carries through its first field, and clears those bits.
       others = ~(newlines | masks.bitmask_x64(k => bytes[k] == '\t'))
-      ids = others & ~(others +% shifted(newlines, last_open_ids))
-      last_open_ids = ids | newlines
+      skipped = others & ~(others +% shifted(newlines, last_open_fields))
+      last_open_fields = skipped | newlines
     }
 
-    block = Block { newlines, starts, cues: cue_starts, numerals, letters, gaps, ids }
+    block = Block { newlines, starts, cues: cue_starts, numerals, letters, gaps, skipped }
     (last_digits, last_words, last_numerals) = (digits, letters | points, numerals)
     (last_letters, last_xs) = (letters, xs)
   }

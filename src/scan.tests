@@ -85,6 +85,7 @@ test "every label and every word that may be a count is listed as a cue" {
     scan = Masks.new("a {name}{ending}")
     expect scan.cue_starts().has(2)
     expect cues.is_label(scan.folded_text(), 2) == labels.has(name)
+    expect not cues.is_pack(scan.folded_text(), 2)
   }
 }
 

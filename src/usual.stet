@@ -37,6 +37,10 @@ fn list_senses() -> [Sense; class_count] {
 
 const senses = list_senses()
 
+// A nutrition fact is under 100 g, and a glance gives a size's number in hundredths.
+const hundredths_per_unit = 100
+const too_heavy_for_nutrition = 100 * hundredths_per_unit
+
 // Reads from the scan's numeral number `index`, which is at `start`, and adds any quantity to
 // `found`. Returns how far it got, or none if the rules have to read it. `floor` is how far the
 // title has been read.
@@ -88,10 +92,10 @@ simd fn read_less_usual<S: Scan>(
   glance = title.scan.glances()[index]
   if shows(glance, :after_of) { return add_pack_of(edit found, title, glance, span, floor) }
   if shows(glance, :maybe_nutrient) {
-    if is_fact(title, glance, span) { return span.end }
+    if is_nutrition_fact(title, glance, span) { return span.end }
 
-    // "Sugar 500g" is too heavy to be a fact.
-    if number_of(glance) < 100 * 100 or not shows(glance, :last_term) { return none }
+    // "Sugar 500g" is contents.
+    if number_of(glance) < too_heavy_for_nutrition or not shows(glance, :last_term) { return none }
     return add_scoped(edit found, title, Phrase {
       span,
       measure: try measure(title, glance, span.end),
@@ -153,9 +157,9 @@ inline fn add_pack_of<S: Scan>(
 }
 
 // Whether it's surely a nutrition fact, such as "20g protein" or "0g sugar".
-inline fn is_fact<S: Scan>(title: Title<S>, glance: Glance, term: Span) -> Bool {
-  is_small =
-    0 < number_of(glance) < 100 * 100 or title.slice(term.start, term.start + 2) is ['0', ' ' | 'g']
+inline fn is_nutrition_fact<S: Scan>(title: Title<S>, glance: Glance, term: Span) -> Bool {
+  is_small = 0 < number_of(glance) < too_heavy_for_nutrition
+    or title.slice(term.start, term.start + 2) is ['0', ' ' | 'g']
 
   nutrient = title.word_after(term.end)
   is_small and nutrient.meaning == :nutrient and not nutrition.is_free_of(title, nutrient)

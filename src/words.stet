@@ -34,7 +34,7 @@ pub type Meaning =
   | model_label
   | label     // names a bare number, but may come before a size too
   | modifier  // may stand between a count and its pack word
-  | strength
+  | strength  // "3x concentrated" has no count
   | limit
   | nutrient
 

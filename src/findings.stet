@@ -4,7 +4,7 @@ import ./loose
 import ./words { Meaning, class_count }
 
 // What a glance may show. Each is sure to be so if its bit is set, but may be so without that.
-pub type Fact =
+pub type Finding =
   | lone_size       // 500g, with nothing beside it that makes it more or less than a size
   | lone_count      // 6 cans
   | unscoped        // No word beside it can say "each" or "total".
@@ -117,13 +117,13 @@ inline fn may_be_time(first: u8, last: u8) -> Bool {
 
 expect words.times_of_rates.all(word => may_be_time(word[0], word[word.size - 1]))
 
-// The fact's bit in its byte of the two.
-inline fn bit(fact: Fact, holds: Bool) -> u8 {
-  if holds { u8(1) << (Int(fact) & 7) } else { 0 }
+// The finding's bit in its byte of the two.
+inline fn bit(finding: Finding, holds: Bool) -> u8 {
+  if holds { u8(1) << (Int(finding) & 7) } else { 0 }
 }
 
-// Returns a bit for each fact that holds, as the low byte and the high one.
-pub inline fn Group.facts(self, k: Member) -> (u8, u8) {
+// Returns a bit for each finding that holds, as the low byte and the high one.
+pub inline fn Group.findings(self, k: Member) -> (u8, u8) {
   before = roles_before[@before[k] & 63]
   word = roles_after[@word[k] & 63]
   next = roles_next[@next[k] & 63]
@@ -181,4 +181,4 @@ pub inline fn Group.facts(self, k: Member) -> (u8, u8) {
   (low, high)
 }
 
-expect Int(Fact.plain_lead) == 8
+expect Int(Finding.plain_lead) == 8
