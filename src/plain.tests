@@ -157,7 +157,7 @@ fn columns(bytes: [u8], is_drink: Bool) -> Text {
     decided = judge.as_drink(title, decided, edit cursor, edit spare)
   }
 
-  outcome = match decided {
+  outcome = match decided.outcome {
     :total(total) => "{total_columns(total)}\t"
     :review(reason) => "\t\t\t{reason.name}"
   }

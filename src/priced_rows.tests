@@ -40,12 +40,8 @@ fn plain_price(bytes: [u8]) -> (Int, Int)? {
 fn plain_items(text: [u8]) -> Int? {
   scan = PlainScan.new(text)
   var judge = Judge.new(finds_items: true), cursor = Cursor.new(scan), spare = PlainScan.new("")
-  _ = judge.decide(
-    Title { scan, original: text, start: 0, end: text.size },
-    edit cursor,
-    edit spare,
-  )
-  judge.items
+  title = Title { scan, original: text, start: 0, end: text.size }
+  judge.decide(title, edit cursor, edit spare).items
 }
 
 // Returns the three columns that follow a row's others.

@@ -14,20 +14,19 @@ import ./combining
 
 pub type Outcome = total(Total) | review(Reason)
 
-// It's used for one title after another, to save allocations.
-pub type Judge {
-  reader: phrases.Reader,
-  scratch: combining.Scratch,
-  finds_items: Bool,
-  pub readonly items: Amount? = none,  // in the last `each_or_total`, if no other reason fits it
-}
+// `items` is the number that the counts give, if the outcome is `each_or_total` and no other reason
+// fits the title.
+pub data Decision { outcome: Outcome, items: Amount? = none }
 
-// Only prices need `items`, so it takes no time unless it's asked for.
+// It's used for one title after another, to save allocations.
+pub type Judge { reader: phrases.Reader, scratch: combining.Scratch, finds_items: Bool }
+
+// Only prices need a decision's `items`, so they take no time unless they're asked for.
 pub fn Judge.new(finds_items: Bool = false) -> Judge {
   Judge { reader: phrases.Reader.new(), scratch: combining.Scratch.new(), finds_items }
 }
 
-// The phrases that the last outcome rests on.
+// The phrases that the last decision rests on.
 pub fn Judge.evidence(self) -> [Phrase] { @reader.found }
 
 // `spare` is overwritten, if the title has to be scanned again with its counts in digits.
@@ -36,33 +35,33 @@ pub inline fn Judge.decide<S: Scan>(
   title: Title<S>,
   edit cursor: Cursor,
   edit spare: S,
-) -> Outcome {
+) -> Decision {
   cues = title.cues(edit cursor)
   if cues.has_words
-      and @decide_in_digits(title, cues, cursor.numeral, edit spare) is some(outcome) {
-    return outcome
+      and @decide_in_digits(title, cues, cursor.numeral, edit spare) is some(decision) {
+    return decision
   }
 
   @decide_as_written(title, cues, edit cursor)
 }
 
-// Revises the outcome that `decide` just gave, with the title's ounces read as fluid ones. Beside a
-// weight in another unit they're left alone, or "12 oz (340 g)" would conflict with itself. It
+// Revises the decision that `decide` just gave, with the title's ounces read as fluid ones. Beside
+// a weight in another unit they're left alone, or "12 oz (340 g)" would conflict with itself. It
 // needs a cursor of its own, since `decide`'s has passed the title.
 pub simd fn Judge.as_drink<S: Scan>(
   edit self,
   title: Title<S>,
-  outcome: Outcome,
+  decision: Decision,
   edit cursor: Cursor,
   edit spare: S,
-) -> Outcome {
+) -> Decision {
   has_ounces = @reader.found.any(phrase => phrase.measure?.unit == :ounce)
   has_other_weight = @reader.found.any(phrase => {
     phrase.measure is some(size) and size.unit.kind == :weight and size.unit != :ounce
   })
 
   // A title in review may have ounces that the reader dropped when it gave up.
-  if has_other_weight or (outcome is :total(_) and not has_ounces) { return outcome }
+  if has_other_weight or (decision.outcome is :total(_) and not has_ounces) { return decision }
   @decide(Title { ..title, is_drink: true }, edit cursor, edit spare)
 }
 
@@ -73,7 +72,7 @@ simd fn Judge.decide_in_digits<S: Scan>(
   cues: Cues,
   first_numeral: Size,
   edit spare: S,
-) -> Outcome? {
+) -> Decision? {
   var cursor = Cursor { ..Cursor.new(title.scan), numeral: first_numeral }
   respelled = spelled.in_digits(title) catch longer {
     // The reader may have a loose number of its own to show, such as the 2 of "2 dozen eggs".
@@ -96,7 +95,7 @@ simd fn Judge.decide_in_digits<S: Scan>(
   }
 
   var fresh = Cursor.new(spare)
-  outcome = @decide_as_written(rewritten, rewritten.cues(edit fresh), edit fresh)
+  decision = @decide_as_written(rewritten, rewritten.cues(edit fresh), edit fresh)
   for edit phrase in @reader.found {
     phrase.span = Span {
       start: digits.position_in_title(phrase.span.start),
@@ -104,7 +103,7 @@ simd fn Judge.decide_in_digits<S: Scan>(
     }
   }
 
-  outcome
+  decision
 }
 
 inline fn Judge.decide_as_written<S: Scan>(
@@ -112,21 +111,20 @@ inline fn Judge.decide_as_written<S: Scan>(
   title: Title<S>,
   cues: Cues,
   edit cursor: Cursor,
-) -> Outcome {
+) -> Decision {
   @reader.read(title, cues, edit cursor) catch doubt { return @refuse(doubt) }
   total = combining.combine(title, edit @reader.found, edit @scratch) catch reason {
-    if @finds_items and reason == :each_or_total {
-      @items = combining.items_in_review(title, @reader.found, edit @scratch)
-    }
+    if not @finds_items or reason != :each_or_total { return Decision { outcome: :review(reason) } }
 
-    return :review(reason)
+    items = combining.items_in_review(title, @reader.found, edit @scratch)
+    return Decision { outcome: :review(reason), items }
   }
 
-  :total(total)
+  Decision { outcome: :total(total) }
 }
 
-fn Judge.refuse(edit self, doubt: Doubt) -> Outcome {
+fn Judge.refuse(edit self, doubt: Doubt) -> Decision {
   @reader.found.clear()
   @reader.found.push(Phrase { span: doubt.span })
-  :review(doubt.reason)
+  Decision { outcome: :review(doubt.reason) }
 }

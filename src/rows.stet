@@ -2,7 +2,7 @@
 import masks
 import ./bases { Bases }
 import ./output { LineNumber, Output }
-import ./quantity { Judge, Outcome }
+import ./quantity { Decision, Judge }
 import ./quotes
 import ./scan { Masks, Scan }
 import ./title { Cursor, Title }
@@ -131,24 +131,24 @@ inline fn add_each_row(
       start += price.size + 1
     }
 
-    var outcome = Outcome.review(:no_title)
+    var decision = Decision { outcome: :review(:no_title) }
     if start > end {
-      out.add_columns(outcome, text, start, [])
+      out.add_columns(decision.outcome, text, start, [])
     } else if not scan.is_utf8() and text[start..end].utf8() is none {
-      outcome = :review(:not_utf8)
-      out.add_columns(outcome, text, start, [])
+      decision = Decision { outcome: :review(:not_utf8) }
+      out.add_columns(decision.outcome, text, start, [])
     } else {
       title = Title { scan, original: text, start, end }
-      outcome = judge.decide(title, edit cursor, edit spare)
+      decision = judge.decide(title, edit cursor, edit spare)
       if are_drinks {
-        outcome = judge.as_drink(title, outcome, edit drink_cursor, edit spare)
+        decision = judge.as_drink(title, decision, edit drink_cursor, edit spare)
       }
 
-      out.add_columns(outcome, text, start, judge.evidence())
+      out.add_columns(decision.outcome, text, start, judge.evidence())
     }
 
     if bases is some(per) {
-      out.add_quote(quotes.quote(price, outcome, judge.items, per))
+      out.add_quote(quotes.quote(price, decision.outcome, decision.items, per))
     }
 
     at = line_end + 1
