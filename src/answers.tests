@@ -1,6 +1,6 @@
 // Runs one example title in each way that it can be read.
 import ./plain { plain_rows }
-import ./rows { Batch }
+import ./rows { Batch, Settings }
 import ./totals { Total }
 import ./units { Amount, Kind }
 
@@ -12,15 +12,16 @@ pub fn further_in(title: Str, after: Str = "\n") -> Text { "{zeros}1{after}{titl
 
 // Returns a title's readable total or its reason, and then its spans.
 pub fn answer(title: Str, is_drink: Bool = false) -> Text {
-  alone = Batch { head: title.bytes, first_line: 1, has_ids: false }
-  row = rows.rows(alone, are_drinks: is_drink).into_text() else panic("the row isn't UTF-8")
-  expect plain_rows(alone, is_drink).utf8_lossy() == row
+  (alone, settings) = (Batch { head: title.bytes }, Settings { are_drinks: is_drink })
+  row = rows.rows(alone, settings).into_text() else panic("the row isn't UTF-8")
+  expect plain_rows(alone, settings).utf8_lossy() == row
 
-  with_id = Batch { head: further_in(title, "\t").bytes, first_line: 1, has_ids: true }
-  expect rows.rows(with_id, are_drinks: is_drink).utf8_lossy() == zeros + row
+  with_id = Batch { head: further_in(title, "\t").bytes }
+  expect rows.rows(with_id, Settings { ..settings, has_ids: true }).utf8_lossy() == zeros + row
 
-  second = Batch { head: further_in(title).bytes, first_line: 0, has_ids: false }
-  expect rows.rows(second, are_drinks: is_drink).utf8_lossy().cut('\n').1 == row
+  // The line before it is number 0, so that its row is the same.
+  second = Batch { head: further_in(title).bytes, first_line: 0 }
+  expect rows.rows(second, settings).utf8_lossy().cut('\n').1 == row
 
   [_, _, _, readable, reason, spans] = row.trim_suffix("\n").split('\t').list() else panic("{row}")
   "{readable}{reason} {spans}".trim()

@@ -1,13 +1,14 @@
 // Cuts the chunks of the input into batches of whole lines.
 import masks
-import ./rows { Batch }
+import ./rows { Batch, Settings }
 
 const byte_order_mark = "\u{feff}"
 
 // `pending` is the start of a line that no chunk has ended yet.
-pub type Batcher { has_ids: Bool, pending: List<u8> = [], next_line: Size = 1 }
+pub type Batcher { counts_lines: Bool, pending: List<u8> = [], next_line: Size = 1 }
 
-pub fn Batcher.new(has_ids: Bool) -> Batcher { Batcher { has_ids } }
+// Rows with ids have no use for their lines' numbers.
+pub fn Batcher.new(settings: Settings) -> Batcher { Batcher { counts_lines: not settings.has_ids } }
 
 // Returns the lines that this chunk ends, if any. Only the first and the unended last are copied.
 pub fn Batcher.add(edit self, take chunk: List<u8>) -> Batch? {
@@ -22,16 +23,15 @@ pub fn Batcher.add(edit self, take chunk: List<u8>) -> Batch? {
   @pending.extend(chunk[last_newline + 1..])
   chunk.truncate(last_newline + 1)
 
-  // Rows with ids have no use for their lines' numbers.
   first_line = @next_line
-  @next_line += if @has_ids { 1 } else { count_newlines(chunk) }
-  Batch { head, body: chunk, body_start, first_line, has_ids: @has_ids }
+  @next_line += if @counts_lines { count_newlines(chunk) } else { 1 }
+  Batch { head, body: chunk, body_start, first_line }
 }
 
 // Returns the last line, if it had no ending.
 pub fn Batcher.finish(edit self) -> Batch? {
   head = @take_pending()
-  if head.is_empty() { none } else { Batch { head, first_line: @next_line, has_ids: @has_ids } }
+  if head.is_empty() { none } else { Batch { head, first_line: @next_line } }
 }
 
 fn Batcher.take_pending(edit self) -> List<u8> {

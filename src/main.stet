@@ -7,7 +7,7 @@ import io
 import system
 import ./bases { Bases }
 import ./batches { Batcher }
-import ./rows { Batch }
+import ./rows { Batch, Settings }
 
 // Works out how much is in each package, from product titles, one to a line.
 // Prints a tab-separated row for each, with its total or a reason for review.
@@ -50,15 +50,15 @@ fn chosen_bases(options: Options) -> Bases? {
   )
 }
 
-fn run(options: Options, bases: Bases?) {
-  file = io.reader_or_stdin(options.file?.path()) catch e { fail Failure.read_failed("{e}") }
-  write(if options.prices { rows.priced_header } else { rows.header })
+fn run(input: cli.FileOrDash?, settings: Settings) {
+  file = io.reader_or_stdin(input?.path()) catch e { fail Failure.read_failed("{e}") }
+  write(if settings.bases is none { rows.header } else { rows.priced_header })
   _ = cores.fold_stream(
-    Input { file, batcher: Batcher.new(options.ids) },
+    Input { file, batcher: Batcher.new(settings) },
     Input.next,
     :in_order,
     0,
-    batch => rows.rows(batch, bases, options.drinks),
+    batch => rows.rows(batch, settings),
     (edit _, take output) => write(output),
   )
 }
@@ -70,7 +70,8 @@ fn report_error(exit_code: u8, message: Str) -> u8 {
 fn main() -> u8 {
   options = cli.read<Options>("pack-sizes") catch e { return cli.report(e) }
   bases = chosen_bases(options) catch e { return cli.report(e) }
-  run(options, bases) catch failure {
+  settings = Settings { has_ids: options.ids, bases, are_drinks: options.drinks }
+  run(options.file, settings) catch failure {
     return match failure {
       :read_failed(message) => report_error(2, message)
       :write_failed(message) => report_error(3, message)

@@ -1,7 +1,7 @@
 import random
 import ./answers { answer, expect_answer }
 import ./bases { Bases }
-import ./rows { Batch }
+import ./rows { Batch, Settings }
 import ./samples { pick }
 
 const as_fluid = "354.88235475 ml"
@@ -111,9 +111,10 @@ test "a drink's ounces give the row that fluid ounces do, whatever is around the
 
 test "--drinks never changes the row of a title that has no ounces" (seed: u64, has_prices: Bool) {
   text = samples.catalog(seed, 60, has_prices)
-  batch = Batch { head: text.bytes, first_line: 1, has_ids: false }
+  batch = Batch { head: text.bytes }
   bases = if has_prices { Bases.new() } else { none }
-  (drinks, others) = (rows.rows(batch, bases, are_drinks: true), rows.rows(batch, bases))
+  drinks = rows.rows(batch, Settings { bases, are_drinks: true })
+  others = rows.rows(batch, Settings { bases })
   (drink_rows, other_rows) = (drinks.lines(), others.lines())
   for index, line in text.lower_ascii().lines() {
     if line.contains("oz") or line.contains("ounce") { continue }
@@ -130,7 +131,8 @@ test "--drinks never makes sizes conflict, or settles a conflict" (seed: u64) {
 }
 
 test "an id or a price is never the word before a title's ounces" {
-  batch = Batch { head: "wt\t12 oz\nA\tNet Wt\n\t12 oz".bytes, first_line: 1, has_ids: true }
+  batch = Batch { head: "wt\t12 oz\nA\tNet Wt\n\t12 oz".bytes }
   row = "\t354882354750000\tfL\t{as_fluid}\t\t0-5=12 oz\n"
-  expect rows.rows(batch, are_drinks: true).utf8_lossy() == "wt{row}A\t\t\t\tno_quantity\t\n{row}"
+  expect rows.rows(batch, Settings { has_ids: true, are_drinks: true }).utf8_lossy()
+    == "wt{row}A\t\t\t\tno_quantity\t\n{row}"
 }

@@ -4,7 +4,7 @@
 import ./glances { Glance }
 import ./positions
 import ./quantity { Judge }
-import ./rows { Batch }
+import ./rows { Batch, Settings }
 import ./scan { Scan }
 import ./title { Cursor, Title }
 import ./totals { Total }
@@ -170,24 +170,27 @@ fn columns(bytes: [u8], is_drink: Bool) -> Text {
   "{outcome}\t{spans.join(";")}"
 }
 
-pub fn plain_rows(batch: Batch, are_drinks: Bool = false) -> List<u8> {
+// The model of priced rows is in priced_rows.tests.
+pub fn plain_rows(batch: Batch, settings: Settings = Settings {}) -> List<u8> {
+  require settings.bases is none
+
   var out = List<u8>()
   for index, with_ending in concat([batch.head, batch.body[batch.body_start..]])
       .split_inclusive('\n') {
     without_newline = with_ending.strip_suffix("\n") else with_ending
     line = without_newline.strip_suffix("\r") else without_newline
-    if batch.has_ids {
+    if settings.has_ids {
       (id, title) = line.cut('\t')
       out.extend(id)
       out.extend(
         if title is some(bytes) {
-          "\t{columns(bytes, are_drinks)}\n"
+          "\t{columns(bytes, settings.are_drinks)}\n"
         } else {
           "\t\t\t\tno_title\t\n"
         }
       )
     } else {
-      out.extend("{batch.first_line + index}\t{columns(line, are_drinks)}\n")
+      out.extend("{batch.first_line + index}\t{columns(line, settings.are_drinks)}\n")
     }
   }
 

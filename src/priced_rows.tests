@@ -4,7 +4,7 @@ import random { Rng }
 import ./bases { Bases }
 import ./plain { PlainScan, plain_rows }
 import ./quantity { Judge }
-import ./rows { Batch }
+import ./rows { Batch, Settings }
 import ./samples
 import ./title { Cursor, Title }
 import ./units { Kind }
@@ -62,18 +62,19 @@ fn plain_quote(price: [u8], title: [u8], columns: Str, bases: Bases) -> Text {
   "{digits[..digits.size - 4]}.{digits[digits.size - 4..]}\t{basis.text}\t{note}"
 }
 
-fn plain_priced_rows(batch: Batch, bases: Bases) -> List<u8> {
+fn plain_priced_rows(batch: Batch, settings: Settings) -> List<u8> {
+  bases = settings.bases else panic("the rows have no prices")
   var out = List<u8>()
   for index, with_ending in batch.head.split_inclusive('\n') {
     without_newline = with_ending.strip_suffix("\n") else with_ending
     line = without_newline.strip_suffix("\r") else without_newline
     numbered = concat(["{batch.first_line + index}\t", line])
-    (id, rest) = (if batch.has_ids { line } else { numbered[..] }).cut('\t')
+    (id, rest) = (if settings.has_ids { line } else { numbered[..] }).cut('\t')
     (price, title) = (rest else []).cut('\t')
 
     // This row's id is empty.
     alone = if title is some(bytes) { concat(["\t", bytes, "\r\n"]) } else { concat(["\n"]) }
-    row = plain_rows(Batch { head: alone, first_line: 1, has_ids: true }).utf8_lossy()
+    row = plain_rows(Batch { head: alone }, Settings { has_ids: true }).utf8_lossy()
     out.extend(concat([
       id,
       row.trim_suffix("\n"),
@@ -134,33 +135,32 @@ test "a price only adds its exact unit price to a title's row" (
   has_ids: Bool,
   piece_size: u8,
 ) {
-  batch = Batch { head: priced_catalog(seed, has_ids), first_line: 990, has_ids }
+  batch = Batch { head: priced_catalog(seed, has_ids), first_line: 990 }
   bases = Bases.parse(each("kg", "g,ml,1000ct", "1000gal,1000lb", "7oz,3floz,12ct")) else never
-  expect rows.rows(batch, bases, piece_size: 8 * Int(piece_size)).utf8_lossy()
-    == plain_priced_rows(batch, bases).utf8_lossy()
+  settings = Settings { has_ids, bases }
+  expect rows.rows(batch, settings, piece_size: 8 * Int(piece_size)).utf8_lossy()
+    == plain_priced_rows(batch, settings).utf8_lossy()
 }
 
+fn priced() -> Settings { Settings { bases: Bases.new() } }
+
 test "any bytes give a priced row for each line" (lines: List<u8>, price: List<u8>, has_ids: Bool) {
-  batch = Batch { head: concat([lines, "\n7\t", price, "\t5g"]), first_line: 1, has_ids }
-  expect rows.rows(batch, Bases.new()) == plain_priced_rows(batch, Bases.new())
+  batch = Batch { head: concat([lines, "\n7\t", price, "\t5g"]) }
+  settings = Settings { ..priced(), has_ids }
+  expect rows.rows(batch, settings) == plain_priced_rows(batch, settings)
 }
 
 test "a price in another encoding is bad, and its title is still read" {
-  batch = Batch {
-    head: concat([[0xa3], "2\t4 ct\n2\t", [0xd7], "4 ct"]),
-    first_line: 1,
-    has_ids: false,
-  }
-
-  expect rows.rows(batch, Bases.new()).utf8_lossy()
+  batch = Batch { head: concat([[0xa3], "2\t4 ct\n2\t", [0xd7], "4 ct"]) }
+  expect rows.rows(batch, priced()).utf8_lossy()
     == "1\t4\titem\t4 ct\t\t0-4=4 ct\t\t\tbad_price\n2\t\t\t\tnot_utf8\t\t\t\tno_total\n"
 }
 
 // Checks the note of a title in each_or_total, after another that's priced by count.
 fn expect_note(title: Str, note: Str) {
-  batch = Batch { head: "9\tTea 7 bags 250g\n9\t{title}".bytes, first_line: 1, has_ids: false }
-  output = rows.rows(batch, Bases.new()).utf8_lossy()
-  expect output == plain_priced_rows(batch, Bases.new()).utf8_lossy()
+  batch = Batch { head: "9\tTea 7 bags 250g\n9\t{title}".bytes }
+  output = rows.rows(batch, priced()).utf8_lossy()
+  expect output == plain_priced_rows(batch, priced()).utf8_lossy()
 
   columns = output.lines()[1].split('\t').list()
   expect (title, columns[1], columns[4], columns[8]) == (title, "", "each_or_total", note)
@@ -206,8 +206,7 @@ test "a title that another reason fits too isn't priced by count" {
 }
 
 test "a price by count can be bad or out of range" {
-  batch = Batch { head: "0\t500 bags 5g\n0.01\t500 bags 5g".bytes, first_line: 1, has_ids: false }
+  batch = Batch { head: "0\t500 bags 5g\n0.01\t500 bags 5g".bytes }
   columns = "\t\t\t\teach_or_total\t0-8=500 bags;9-11=5g\t\t\t"
-  expect rows.rows(batch, Bases.new()).utf8_lossy()
-    == "1{columns}bad_price\n2{columns}out_of_range\n"
+  expect rows.rows(batch, priced()).utf8_lossy() == "1{columns}bad_price\n2{columns}out_of_range\n"
 }

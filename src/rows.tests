@@ -5,8 +5,7 @@ import ./plain { plain_rows }
 import ./samples
 
 fn rows_of(lines: [u8], has_ids: Bool = false) -> Text {
-  rows(Batch { head: lines, first_line: 1, has_ids }).into_text()
-    else panic("the rows aren't UTF-8")
+  rows(Batch { head: lines }, Settings { has_ids }).into_text() else panic("the rows aren't UTF-8")
 }
 
 test "a row has the total and its spans, or a reason" {
@@ -53,17 +52,24 @@ fn any_lines(seed: u64) -> Text {
   text
 }
 
+fn expect_plain_rows(batch: Batch, settings: Settings, piece_size: Size = piece_bytes) {
+  (fast, slow) = (rows(batch, settings, piece_size), plain_rows(batch, settings))
+  (fast_rows, slow_rows) = (fast.lines(), slow.lines())
+  for index, row in slow_rows { expect fast_rows[index].utf8_lossy() == row.utf8_lossy() }
+  expect fast == slow
+}
+
 test "totals and spans agree with a plain scan" (seed: u64, has_ids: Bool) {
-  batch = Batch { head: any_lines(seed).bytes, first_line: 1, has_ids }
-  expect rows(batch) == plain_rows(batch)
+  batch = Batch { head: any_lines(seed).bytes }
+  expect_plain_rows(batch, Settings { has_ids })
 }
 
 test "everyday titles, and ones that are nearly so, agree with a plain scan" (
   seed: u64,
   has_ids: Bool,
 ) {
-  batch = Batch { head: samples.catalog(seed, 60, has_ids).bytes, first_line: 1, has_ids }
-  expect rows(batch).utf8_lossy() == plain_rows(batch).utf8_lossy()
+  batch = Batch { head: samples.catalog(seed, 60, has_ids).bytes }
+  expect_plain_rows(batch, Settings { has_ids })
 }
 
 // Stretches of lines that leave very different things behind in the masks and lists.
@@ -87,20 +93,13 @@ fn uneven_lines(seed: u64, least_size: Size, has_ids: Bool) -> List<u8> {
   text
 }
 
-fn expect_plain_rows(batch: Batch, piece_size: Size = piece_bytes) {
-  (fast, slow) = (rows(batch, piece_size: piece_size), plain_rows(batch))
-  (fast_rows, slow_rows) = (fast.lines(), slow.lines())
-  for index, row in slow_rows { expect fast_rows[index].utf8_lossy() == row.utf8_lossy() }
-  expect fast == slow
-}
-
 test "nothing is left over from one small piece to the next" (
   seed: u64,
   piece_size: u8,
   has_ids: Bool,
 ) {
-  batch = Batch { head: uneven_lines(seed, 2000, has_ids), first_line: 1, has_ids }
-  expect_plain_rows(batch, 2 * Int(piece_size))
+  batch = Batch { head: uneven_lines(seed, 2000, has_ids) }
+  expect_plain_rows(batch, Settings { has_ids }, 2 * Int(piece_size))
 }
 
 test "drinks agree with a plain scan, from one small piece to the next" (
@@ -109,16 +108,15 @@ test "drinks agree with a plain scan, from one small piece to the next" (
   has_ids: Bool,
 ) {
   lines = uneven_lines(seed, 2000, has_ids).replace("ml", "oz").replace("kg", "oz")
-  batch = Batch { head: lines, first_line: 1, has_ids }
-  expect rows(batch, are_drinks: true, piece_size: 8 * Int(piece_size)).utf8_lossy()
-    == plain_rows(batch, are_drinks: true).utf8_lossy()
+  batch = Batch { head: lines }
+  expect_plain_rows(batch, Settings { has_ids, are_drinks: true }, 8 * Int(piece_size))
 }
 
 test "pieces of the real size agree with a plain scan" {
   (seed, has_ids) = (u64(each(0..4)), each(false, true))
   head = uneven_lines(seed + 100, 1, has_ids)
   body = concat(["330ml\n", uneven_lines(seed, 4 * piece_bytes + 500, has_ids), "A\t2 x 5g"])
-  expect_plain_rows(Batch { head, body, body_start: 6, first_line: 990, has_ids })
+  expect_plain_rows(Batch { head, body, body_start: 6, first_line: 990 }, Settings { has_ids })
 }
 
 test "a title is whole wherever a piece would end in it" {
@@ -129,16 +127,16 @@ test "a title is whole wherever a piece would end in it" {
 }
 
 test "any bytes give a row for each line, as a plain scan does" (lines: List<u8>, has_ids: Bool) {
-  batch = Batch { head: lines, first_line: 1, has_ids }
-  expect rows(batch) == plain_rows(batch)
-  expect rows(batch).count(byte => byte == '\n') == lines.lines().size
+  (batch, settings) = (Batch { head: lines }, Settings { has_ids })
+  expect_plain_rows(batch, settings)
+  expect rows(batch, settings).count(byte => byte == '\n') == lines.lines().size
 }
 
 test "no title affects another's row" (seed: u64) {
   text = any_lines(seed)
   together = rows_of(text).lines().map(row => copy row)
   for index, line in text.bytes.split_inclusive('\n') {
-    alone = rows(Batch { head: line, first_line: index + 1, has_ids: false }).utf8_lossy()
+    alone = rows(Batch { head: line, first_line: index + 1 }).utf8_lossy()
     expect alone == "{together[index]}\n"
   }
 }
