@@ -297,8 +297,11 @@ pub fn Output.add_quote(edit self, quote: Quote) {
   match quote {
     :priced(priced) => {
       (whole, decimals) = (priced.unit_price / 10_000, priced.unit_price % 10_000)
+
+      // `zero_pad` would allocate, for every row.
+      zeros = "000"[..Int(decimals < 1000) + Int(decimals < 100) + Int(decimals < 10)]
       note = if priced.by_count is some(items) { "{items} ct" } else { "" }
-      @add("\t{whole}.{decimals.zero_pad(4)}\t{priced.basis.text}\t{note}\n")
+      @add("\t{whole}.{zeros}{decimals}\t{priced.basis.text}\t{note}\n")
     }
     :unpriced(problem) => @add("\t\t\t{problem.name}\n")
   }

@@ -1,4 +1,6 @@
+import ./bases { Bases }
 import ./plain
+import ./quotes { Priced }
 import ./units { Amount }
 
 // Returns what's printed with room for the fixed-width stores, once it's the same as without.
@@ -29,6 +31,18 @@ test "a total is printed whole, wherever its zeros are" {
         expect_plain_total(Total { amount: Int(10).pow(high) - Int(10).pow(low), kind })
       }
     }
+  }
+}
+
+test "a unit price has four decimals, whatever they are" {
+  bases = Bases.new()
+  for unit_price in 1..=20_000 {
+    quote = Quote.priced(Priced { unit_price, basis: bases.of_kind(:items), by_count: none })
+    var output = Output.new()
+    output.add("\n")
+    output.add_quote(quote)
+    expect output.written().utf8_lossy()
+      == "\t{unit_price / 10_000}.{(unit_price % 10_000).zero_pad(4)}\tct\t\n"
   }
 }
 
