@@ -57,3 +57,16 @@ pub fn expect_no_total(title: Str) {
 pub fn readable(amount: Amount, kind: Kind) -> Text {
   plain.total_columns(Total { amount, kind }).cut_last('\t').1 else never
 }
+
+pub fn expect_well_formed_row(line: Str) {
+  row = rows.rows(Batch { head: line.bytes }).into_text() else panic("the row isn't UTF-8")
+  [_, total, _, _, reason, spans] = row.trim_suffix("\n").split('\t').list() else panic("{row}")
+  expect total.is_empty() != reason.is_empty()
+  expect total.is_empty() or not spans.is_empty()
+  for span in spans.split(';').filter(span => not span.is_empty()) {
+    [start, end, ..] =
+      span.split_in(ascii_set("-=")).map(part => part.to_int() else -1) else panic("{span}")
+    expect line.is_boundary(start) and line.is_boundary(end)
+    expect span == "{start}-{end}={line[start..end]}"
+  }
+}

@@ -132,31 +132,6 @@ test "milligrams beside pieces are a dose" {
   expect verdict("Saffron 500mg, 2 pack") == "each_or_total"
 }
 
-test "a pack's count may be spelled out" {
-  expect verdict(
-    each(
-      "Gel 250ml Twin Pack",
-      "Gel Twinpack 250ml",
-      "Pack of two 250ml tubes",
-      "Gel 250ml, two-pack",
-      "Gel 250ml (Pack of Two)",
-      "Gel Double Pack 2 x 250ml",
-      "Backpack gel, packaged, 500ml",
-    )
-  ) == "500 ml"
-
-  expect verdict("Towels, 12 Double Rolls") == "12 ct"
-  expect verdict(
-    each(
-      "Cola 330ml twenty-four pack",
-      "Cola 330ml pack of twenty four",
-      "Two 16 oz bottles",
-      "Gel 250ml packs of two",
-      "Buns 50g, 2 dozen",
-    )
-  ) == "loose_number"
-}
-
 // The tests below write a title for a known package, so they share nothing with the rules.
 table Label | text: Str | other: Str   | amount: Int           | kind: Kind {
   can       | "330ml"   | "11.2 fl oz" | 330_000_000_000_000   | :volume

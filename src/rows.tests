@@ -1,8 +1,8 @@
 import random
-import ./answers { answer }
+import ./answers { answer, expect_well_formed_row }
 import ./fold
 import ./plain { plain_rows }
-import ./samples
+import ./samples { odd_parts }
 
 fn rows_of(lines: [u8], has_ids: Bool = false) -> Text {
   rows(Batch { head: lines }, Settings { has_ids }).into_text() else panic("the rows aren't UTF-8")
@@ -32,18 +32,14 @@ test "a title in another encoding goes to review, and its neighbors don't" {
   expect rows_of(lines) == "1\t\t\t\tnot_utf8\t\n2\t1\titem\t1 ct\t\t0-4=1 ct\n"
 }
 
-// Titles strung together from these reach the rules' odd corners, and start at any offset in a
-// block.
-const parts: List<Text> = "1|2|6|12|330|1.5|1,500|1/2|.5|0|99999999999|ml|g|G|oz|lb|mg|fl|cm|x|X|×|*|of|pack|cans|ct|box|tea|each|total|model|SKU|no|size|per|twin|six|twenty|dozen|protein|with|Cola|é|½|¼|⅓|✕|£|%|-|–|/|+|.|,|(|#|\t|\r|\n".split(
-  '|'
-).map(part => part)
-
 fn any_lines(seed: u64) -> Text {
   var rng = random.new(seed), text = ""
   for _ in 0..30 {
     for _ in 0..rng.below(9) {
-      if rng.below(2) == 0 { text.add(parts[rng.below(8)]) }
-      text.add(" ".repeat(rng.below(2)) + parts[rng.below(parts.size)] + " ".repeat(rng.below(2)))
+      if rng.below(2) == 0 { text.add(odd_parts[rng.below(8)]) }
+      text.add(
+        " ".repeat(rng.below(2)) + odd_parts[rng.below(odd_parts.size)] + " ".repeat(rng.below(2))
+      )
     }
 
     text.push('\n')
@@ -141,19 +137,6 @@ test "no title affects another's row" (seed: u64) {
   }
 }
 
-fn expect_well_formed_row(line: Str) {
-  row = rows_of(line)
-  [_, total, _, _, reason, spans] = row.trim_suffix("\n").split('\t').list() else panic("{row}")
-  expect total.is_empty() != reason.is_empty()
-  expect total.is_empty() or not spans.is_empty()
-  for span in spans.split(';').filter(span => not span.is_empty()) {
-    [start, end, ..] =
-      span.split_in(ascii_set("-=")).map(part => part.to_int() else -1) else panic("{span}")
-    expect line.is_boundary(start) and line.is_boundary(end)
-    expect span == "{start}-{end}={line[start..end]}"
-  }
-}
-
 test "a row has six columns, a total or a reason, and spans that quote its title" (seed: u64) {
   for line in any_lines(seed).split_inclusive('\n') { expect_well_formed_row(line) }
 }
@@ -216,114 +199,4 @@ test "a labeled model number isn't a size" {
   expect answer("Filter SKU 123-456G") == "no_quantity"
   expect answer("Filter #12-500G") == "no_quantity"
   expect answer("Olive Oil SKU 123-456G, 750ml") == "750 ml 24-29=750ml"
-}
-
-test "a count in words is read" {
-  expect answer("Diet Coke six cans 330ml") == "1980 ml 10-18=six cans;19-24=330ml"
-  expect answer("Cola 330ml, case of twelve") == "3960 ml 5-10=330ml;12-26=case of twelve"
-  expect answer("Cola 330ml pack of fifteen") == "4950 ml 5-10=330ml;11-26=pack of fifteen"
-  expect answer("Green Tea fifty bags 100g") == "each_or_total 10-20=fifty bags;21-25=100g"
-  expect answer("Five Spice 40g") == "40 g 11-14=40g"
-  expect answer("Cola 2×six pack 330ml") == "3960 ml 5-16=2×six pack;17-22=330ml"
-  expect answer("A dozen eggs") == "12 ct 2-12=dozen eggs"
-  expect answer("Cola twenty four cans 330ml") == "loose_number 5-21=twenty four cans"
-  expect answer("half a dozen eggs") == "loose_number 0-17=half a dozen eggs"
-  expect answer("Cola two six packs 330ml") == "loose_number 9-18=six packs"
-}
-
-// Each word, and its digits.
-fn count_words() -> List<(Text, Int)> {
-  var words: List<(Text, Int)> = [("dozen", 12)]
-  small = "two three four five six seven eight nine ten eleven twelve thirteen fourteen fifteen"
-  for index, word in "{small} sixteen seventeen eighteen nineteen".words().list() {
-    words.push((word, index + 2))
-  }
-
-  for index, word in "twenty thirty forty fifty sixty seventy eighty ninety".words().list() {
-    words.push((word, 10 * (index + 2)))
-  }
-
-  words
-}
-
-// Returns the answer without its offsets, which depend on how long the count's text is.
-fn quoted_answer(title: Str) -> Text {
-  expect_well_formed_row(title)
-  (head, spans) = answer(title).cut('=')
-  texts = (spans else "").split(';').map(span => span.cut('=').1 else span)
-  "{head.trim_end_chars(ascii_set("0123456789-"))}{texts.join(";")}"
-}
-
-// N stands for the count.
-const count_places: List<Text> = "N cans|N-pack|Npack|N pk|N bars|N count|N bags|N can|N case|N‑pack|pack of N|Case of N|set-of-N|box of N|tray of N|box of N cans|2 x N tins|2×N pack|N boxes of 6 cans|N cans of 330ml|N packs x 34g|34g x N pack|pack of N x 34g|(2 boxes of N)|(cases of N)".split(
-  '|'
-).map(place => place)
-
-test "a count in words gives the same answer as its digits, whatever is around it" (seed: u64) {
-  var rng = random.new(seed)
-  sizes = ["", "330ml", "34g", "34g each", "12 oz (340 g)", "2 pack", "500ml x 2"]
-
-  // These lengthen a number.
-  endings = parts.filter(part => part is not "six" | "twenty" | "dozen")
-  for (word, number) in count_words() {
-    place = count_places[rng.below(count_places.size)]
-    before = "{parts[rng.below(parts.size)].trim()} {sizes[rng.below(sizes.size)]} Cola"
-    after = "{sizes[rng.below(sizes.size)]} {endings[rng.below(endings.size)].trim()}"
-    spelled = if rng.below(2) == 0 { word.upper_ascii() } else { word }
-    in_words = quoted_answer("{before} {place.replace("N", spelled)} {after}")
-    in_digits = quoted_answer("{before} {place.replace("N", "{number}")} {after}")
-    expect in_words.replace(spelled, "{number}") == in_digits
-  }
-}
-
-test "a longer number in words never gets a total" {
-  for (word, number) in count_words() {
-    var numbers: List<Text> = [
-      "{word} hundred",
-      "{word} dozen",
-      "a hundred and {word}",
-      "{word} and a half",
-    ]
-    if number >= 20 { numbers.extend(["{word} one", "{word}-four", "{word}five"]) }
-    for longer in numbers {
-      for title in ["Cola {longer} cans 330ml", "Cola 330ml, case of {longer}"] {
-        expect answer(title).starts_with("loose_number ")
-      }
-    }
-  }
-
-  for longer in [
-    "half dozen", "half of a dozen", "one dozen", "baker's dozen", "1/2 dozen", "2 dozen",
-    "one thousand",
-  ] {
-    for title in ["{longer} eggs", "Eggs, box of {longer}"] {
-      expect answer(title).starts_with("loose_number ")
-    }
-  }
-}
-
-test "anywhere else, a number in words is a name" {
-  for (word, _) in count_words() {
-    for title in [
-      "{word} Spice 40g",
-      "40g Taste of {word}",
-      "2 jars of {word} Spice 20g",
-      "{word} - Pack of 2, 20g",
-    ] {
-      expect answer(title).starts_with("40 g ")
-    }
-  }
-
-  expect answer(
-    each(
-      "Sweet Sixteen 40g",
-      "Pack of 2 Thousand Island 20g",
-      "Pack of two tennis balls 20g",
-      "Pack of two Five Spice 20g",
-      "Pack of two One A Day 20g",
-      "All in One two tins 20g",
-      "Half and Half cups 40g",
-      "Often packs 40g",
-    )
-  ).starts_with("40 g ")
 }

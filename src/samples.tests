@@ -73,3 +73,9 @@ pub fn catalog(seed: u64, titles: Size, has_ids: Bool) -> Text {
 
   text
 }
+
+// Titles strung together from these reach the rules' odd corners, and start at any offset in a
+// block.
+pub const odd_parts: List<Text> = "1|2|6|12|330|1.5|1,500|1/2|.5|0|99999999999|ml|g|G|oz|lb|mg|fl|cm|x|X|×|*|of|pack|cans|ct|box|tea|each|total|model|SKU|no|size|per|twin|six|twenty|dozen|protein|with|Cola|é|½|¼|⅓|✕|£|%|-|–|/|+|.|,|(|#|\t|\r|\n".split(
+  '|'
+).map(part => part)
