@@ -1,7 +1,8 @@
 // Draws a package, writes titles for it, and works out their answers from what was drawn. It uses
 // none of the program's rules or tables, which both scans share.
 import random { Rng }
-import ./answers { expect_answer }
+import ./answers { expect_answer, verdict }
+import ./units { Kind }
 
 // `amount` is in trillionths of the everyday unit. `has_thousands` says how 1,500 is read.
 table Named   | text: Str | everyday: Str | amount: Int           | has_thousands: Bool {
@@ -108,4 +109,37 @@ test "a size in two units is counted once, unless they're too far apart" (
       expect_answer("Acme [{stated}{unit.everyday}] / {us}{count}", expected)
     }
   }
+}
+
+// Everyday packages, for other tests to add something to.
+pub table Label | text: Str | other: Str   | amount: Int           | kind: Kind {
+  can           | "330ml"   | "11.2 fl oz" | 330_000_000_000_000   | :volume
+  bottle        | "1,5 L"   | "150cl"      | 1_500_000_000_000_000 | :volume
+  jar           | "340 g"   | "12oz"       | 340_000_000_000_000   | :weight
+  sack          | "80 oz"   | "5 lbs"      | 2_267_961_850_000_000 | :weight
+}
+
+pub type Packs = Int where 2 <= it <= 99
+pub type Style = times_before | times_after | pack_before | cans_after | pack_of | restated
+
+pub fn package(label: Label, packs: Packs, style: Style) -> Text {
+  match style {
+    :times_before => "{packs} x {label.text}"
+    :times_after => "{label.text}×{packs}"
+    :pack_before => "{packs}-Pack, {label.text}"
+    :cans_after => "{label.text}, {packs} Cans"
+    :pack_of => "{label.text} (Pack of {packs})"
+    :restated => "{packs} pk {label.other} / {label.text}"
+  }
+}
+
+test "a size that contradicts a known package sends it to review" (
+  label: Label,
+  packs: Packs,
+  style: Style,
+) {
+  other = each("7 ml", "7 g", "999 L", "999 kg")
+  text = package(label, packs, style)
+  expect verdict("Acme {text}, {other}") == "conflicting_sizes"
+  expect verdict("Acme {other}, {text}") == "conflicting_sizes"
 }

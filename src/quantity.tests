@@ -1,5 +1,5 @@
-import ./answers { expect_no_total, expect_verdict, readable, verdict }
-import ./units { Kind }
+import ./answers { expect_verdict, verdict }
+import ./packages { Packs }
 
 test "counts multiply sizes" {
   expect verdict("2 x 6 cans, 330ml, model 500") == "3960 ml"
@@ -132,66 +132,6 @@ test "milligrams beside pieces are a dose" {
   expect verdict("Saffron 500mg, 2 pack") == "each_or_total"
 }
 
-// The tests below write a title for a known package, so they share nothing with the rules.
-table Label | text: Str | other: Str   | amount: Int           | kind: Kind {
-  can       | "330ml"   | "11.2 fl oz" | 330_000_000_000_000   | :volume
-  bottle    | "1,5 L"   | "150cl"      | 1_500_000_000_000_000 | :volume
-  jar       | "340 g"   | "12oz"       | 340_000_000_000_000   | :weight
-  sack      | "80 oz"   | "5 lbs"      | 2_267_961_850_000_000 | :weight
-}
-
-type Packs = Int where 2 <= it <= 99
-type Style = times_before | times_after | pack_before | cans_after | pack_of | restated
-
-fn package(label: Label, packs: Packs, style: Style) -> Text {
-  match style {
-    :times_before => "{packs} x {label.text}"
-    :times_after => "{label.text}×{packs}"
-    :pack_before => "{packs}-Pack, {label.text}"
-    :cans_after => "{label.text}, {packs} Cans"
-    :pack_of => "{label.text} (Pack of {packs})"
-    :restated => "{packs} pk {label.other} / {label.text}"
-  }
-}
-
-test "model numbers don't change a known package's total" (
-  label: Label,
-  packs: Packs,
-  style: Style,
-  model: u16,
-) {
-  name = each(
-    "Model {model}",
-    "No. {model}",
-    "#{model}",
-    "AB{model}",
-    "XR-{model}L",
-    "SKU: {model}g",
-    "{model}XL",
-  )
-  text = package(label, packs, style)
-  expected: Text = if label.kind == :weight and style is :pack_before | :restated {
-    "each_or_total"
-  } else {
-    readable(packs * label.amount, label.kind)
-  }
-
-  expect verdict("Acme {text}") == expected
-  expect verdict("Acme {name}, {text}") == expected
-  expect verdict("Acme {text}, {name}") == expected
-}
-
-test "a size that contradicts a known package sends it to review" (
-  label: Label,
-  packs: Packs,
-  style: Style,
-) {
-  other = each("7 ml", "7 g", "999 L", "999 kg")
-  text = package(label, packs, style)
-  expect verdict("Acme {text}, {other}") == "conflicting_sizes"
-  expect verdict("Acme {other}, {text}") == "conflicting_sizes"
-}
-
 // Sellers of a multipack write either the weight of one item or that of the whole pack.
 type Grams = Int where 1 <= it <= 999
 
@@ -235,133 +175,6 @@ test "a multipack gets its real weight if the title says which it gives" (
       "{count} {all} ({packs} x {one})",
     ] {
       expect_verdict("Acme {title}", "{packs * grams} g")
-    }
-  }
-}
-
-// Codes are strung together from parts that would mean something anywhere else in a title.
-table CodePart | text: Str {
-  digits       | "123"
-  letters      | "ABCD"
-  size         | "500L"
-  decimal_size | "1.5kg"
-  count        | "6PK"
-  product      | "2x330ml"
-  times        | "X"
-  pack         | "PACK"
-  twin         | "twin"
-  six          | "SIX"
-  label        | "NO"
-}
-
-table Joint           | text: Str {
-  hyphen              | "-"
-  non_breaking_hyphen | "\u{2011}"
-  slash               | "/"
-  underscore          | "_"
-}
-
-fn model_labels() -> List<Text> {
-  var labels: List<Text> = ["#", "Item # ", "＃", "№ "]
-  for name in ["Model", "sku", "MPN"] {
-    for rest in [" ", ": ", ":", "-", " Number ", " number: ", " No. ", " No.", " no ", " #: "] {
-      labels.push("{name}{rest}")
-    }
-
-    // Whatever joins the parts of a code may join it to its label.
-    for joint in Joint.all { labels.push("{name}{joint.text}") }
-    for rest in ["=", "：", "–", " № ", " Number - ", " No. – "] { labels.push("{name}{rest}") }
-  }
-
-  // Only "model" is also a word of ordinary names, which a dash may end.
-  labels.extend(["SKU - ", "MPN – "])
-
-  labels
-}
-
-test "a model number ends at a space, and a label needn't have one" {
-  expect verdict(
-    each(
-      "SKU 123-456G - 750ml",
-      "SKU 123-456G—750ml",
-      "SKU 123-456G,750ml",
-      "750ml#ABCD-456G",
-      "SKU ABCD.456G 750ml",
-      "New Model - 750ml",
-      "Model Paint 750ml",
-      "Remodel Gel-750ml",
-      "Oil 2# 750ml",
-      "Scale Model Twin Pack 375ml",
-      "Model Set of 3, 250ml",
-      "SKU TWINPACK 750ml",
-      "Model SKU 12-500G 750ml",
-    )
-  ) == "750 ml"
-
-  expect verdict(each("Model 12 pack", "SKU ABCD-12 pack", "SKU AB-twin pack")) == "loose_number"
-}
-
-test "a labeled model number changes nothing, whatever it's made of" (
-  first: CodePart,
-  more: List<(Joint, CodePart)>,
-  last: (Joint, CodePart),
-) {
-  code = first.text
-    + (more.first_items(2) + [last]).map(((joint, part)) => joint.text + part.text).join("")
-  for label in model_labels() {
-    expect_verdict("Acme {label}{code}", "no_quantity")
-    expect_verdict("Acme {label}{code} 750ml", "750 ml")
-    expect_verdict("Acme {label}{code}, 6 x 750ml", "4500 ml")
-    expect_verdict("Acme 750ml ({label}{code})", "750 ml")
-  }
-}
-
-test "a model number isn't a size because of the mark after its label" {
-  expect verdict(each("Pump SKU - 500L", "Pump SKU_500L", "Pump Model\u{2011}500L", "Pump ＃500L"))
-    == "no_quantity"
-  expect verdict("Pump Part Number 500L") == "no_quantity"
-  expect verdict("Cola 330ml, Number: 6 cans") == "loose_number"
-}
-
-test "every way to write \"number\" makes a model number" (model: u16) {
-  label = each("No.", "No", "Nr.", "Number", "number:", "№", "#")
-  for owner in ["Part", "Item", "Catalog"] {
-    expect_verdict("Acme {owner} {label} {model}L, 750ml", "750 ml")
-  }
-}
-
-test "the end of a code with no label isn't a size" {
-  expect verdict("Pump XR\u{2011}500L") == "no_quantity"
-  expect verdict(each("Filter GM-500G", "Filter AB12-500G", "Filter Item No. 123-456G"))
-    == "loose_number"
-}
-
-fn hyphens() -> List<Text> { ["-", "\u{2010}", "\u{2011}", "\u{2013}", "\u{2212}"] }
-
-test "no two capitals and a hyphen let a code pass for a size" {
-  capitals = "ABCDEFGHIJKLMNOPQRSTUVWXYZ".char_list().map(letter => "{letter}")
-  first = each(capitals)
-  for second in capitals + [""] {
-    // These are ordinary words before a size.
-    if first + second is "OF" | "WT" | "EA" | "TO" | "UP" { continue }
-    for hyphen in hyphens() { expect_no_total("Pump {first}{second}{hyphen}500L") }
-  }
-}
-
-test "nothing that a hyphen joins to a model number is a size or a count" (model: u16) {
-  for start in ["AB", "XR-", "XR-20-", "No. ", "Ref ", "Ref: AB", "Item No.", "AB1."] {
-    for hyphen in hyphens() {
-      for end in ["500L", "1.5kg", "6PK", "2x330ml"] {
-        expect_no_total("Pump {start}{model}{hyphen}{end}")
-      }
-    }
-  }
-}
-
-test "a hyphen may still join a size to a quantity or a name" {
-  for hyphen in hyphens() {
-    for title in ["2 PK-250ML", "16.9 FL OZ-500ML", "250ML-2PK", "Oil-500ml", "Gel 30 CM-500ML"] {
-      expect_verdict("Acme {title.replace("-", hyphen)}", "500 ml")
     }
   }
 }

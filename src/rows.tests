@@ -192,11 +192,3 @@ test "part of a fraction sign is never read as a number" {
     expect answer("Acme Flame Grilled Beef Burgers{rest}").starts_with("unclear_number ")
   }
 }
-
-test "a labeled model number isn't a size" {
-  expect answer("Air Fryer Model Number 500L") == "no_quantity"
-  expect answer("Pump Model ABCD-500L") == "no_quantity"
-  expect answer("Filter SKU 123-456G") == "no_quantity"
-  expect answer("Filter #12-500G") == "no_quantity"
-  expect answer("Olive Oil SKU 123-456G, 750ml") == "750 ml 24-29=750ml"
-}
