@@ -81,3 +81,26 @@ test "sizes and counts are combined, or shown if they disagree" {
   expect_answer("Vitamin C 500mg [60 tablets] ([Pack of 2])", "120 ct")
   expect_answer("Saffron [500mg], [2 jars]", "1 g")
 }
+
+test "counts multiply sizes" {
+  expect verdict("2 x 6 cans, 330ml, model 500") == "3960 ml"
+  expect verdict("Cola 6 x 330ml (Pack of 4)") == "7920 ml"
+  expect verdict("Beans 12 oz (340 g), Pack of 3") == "1020 g"
+  expect verdict("Cola 330ml cans x 12") == "3960 ml"
+  expect verdict("Wipes 100 Count (Pack of 2)") == "200 ct"
+}
+
+test "ounces are fluid beside a volume, and a weight otherwise" {
+  expect verdict("Cola 12 oz (355 ml), 6 pack") == "2130 ml"
+  expect verdict("Milk 1 gallon, 128 oz") == "3785.411784 ml"
+  expect verdict("Beans 12 oz") == "340.1942775 g"
+  expect verdict("Honey 12 oz, 340 g, 240 ml") == "conflicting_sizes"
+}
+
+test "milligrams beside pieces are a dose" {
+  expect verdict("Vitamin C 500mg, 60 tablets") == "60 ct"
+  expect verdict("Vitamin C 60 tablets x 500mg") == "60 ct"
+  expect verdict("Vitamin C 500mg 60 tablets (Pack of 2)") == "120 ct"
+  expect verdict("Saffron 500mg, 2 jars") == "1 g"
+  expect verdict("Saffron 500mg, 2 pack") == "each_or_total"
+}

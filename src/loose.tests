@@ -406,3 +406,73 @@ test "a year is never a factor, and the numbers around the years are" {
     expect_answer("Acme {number} x 1080, [2 pack]", "2 ct")
   }
 }
+
+test "a number that may be part of the quantity isn't passed over" {
+  expect verdict(
+    each(
+      "Cola 12 Fizzy cans 330ml",
+      "Cola 12 can 330ml",
+      "Cola 12 - Pack 330ml",
+      "12 Cola 330ml",
+      "7 Up 330ml",
+      "Cola (12) 330ml",
+      "Cola 330ml, 12",
+      "Cola 12 12oz",
+      "Salt 100 5g sachets",
+      "Water 1 500 ml",
+      "Beef 500-600g",
+      "Beef 2 to 3 lbs",
+      "Soap 4+1 pack",
+      "Cola 2 12-packs",
+      "Cola 330ml (2 x 12)",
+      "Cola 330ml x 24 in box",
+      "Pack of 330ml cans",
+      "6 Cola x 330ml",
+      "COLA 330ML TIN X12",
+      "Bolts M8 x 40",
+      "IPA-12 pack 12 oz",
+      "Cola12pk 330ml",
+      "Fizzy 3x Cola 330ml",
+      "Cola 2 pack of 6 cans",
+      "Size 4 diapers",
+      "Cola 12 case 330ml",
+      "Cola 330ml crate of 24",
+      "Cola 330ml Pack 24",
+      "Cola 330ml PK24",
+      "Cola 330ml Count: 24",
+      "Cola 330ml 24s",
+      "Truffles 500g boxes of 24",
+    )
+  ) == "loose_number"
+
+  expect verdict("Cola 2x.5l") == "loose_number"
+  expect verdict("2x.5l") == "unclear_number"
+}
+
+test "other numbers are passed over" {
+  expect verdict(
+    each(
+      "Heinz 57 Sauce Bottle 500ml",
+      "Kronenbourg 1664 500ml",
+      "Blender 500 0.5L",
+      "WD-40 500ml",
+      "Chanel No 5 500ml",
+      "Wash 3x concentrated 500ml",
+      "2-in-1 500ml",
+      "Gin 40% 500ml",
+      "Stage 2 500ml",
+      "Size 500ml",
+    )
+  ) == "500 ml"
+
+  expect verdict(
+    each(
+      "Frames 8x10, 2 pack",
+      "Size 4 Pack of 2",
+      "CR2032 batteries 2 pk",
+      "Bolts M8 x 40mm 2 pcs",
+      "2 AA batteries",
+      "2 K-Cups",
+    )
+  ) == "2 ct"
+}

@@ -1,4 +1,5 @@
 import ./answers { answer, expect_answer, expect_verdict, readable, verdict }
+import ./packages { Packs }
 import ./units { Unit }
 
 test "a nutrition fact isn't taken for the contents" {
@@ -98,7 +99,6 @@ test "a weight in a fact's place is contents if it's large, multiplied or free o
   expect verdict("Acme {large}g Total Protein (Pack of 2)") == "each_or_total"
 }
 
-type Packs = Int where 2 <= it <= 99
 type Grams = Int where 1 <= it <= 999
 
 test "the words after a multiplied weight don't change the total" (packs: Packs, grams: Grams) {

@@ -158,37 +158,8 @@ test "a span is whole characters, whichever symbol is at its edge" {
   }
 }
 
-test "a multipack's weight goes to review" {
-  expect answer("Cadbury Twirl 4 Pack 136g") == "each_or_total 14-20=4 Pack;21-25=136g"
-  expect answer("Granola 12 Bars, 8.94 oz") == "each_or_total 8-15=12 Bars;17-24=8.94 oz"
-  expect answer("Twirl twin pack 68g") == "each_or_total 6-15=twin pack;16-19=68g"
-  expect answer("Crisps 150g 6pk") == "each_or_total 7-11=150g;12-15=6pk"
-}
-
-test "a size is multiplied if the title says so, or if it isn't a multipack's weight" {
-  expect answer("Twirl 4 pack 34g each") == "136 g 6-12=4 pack;13-21=34g each"
-  expect answer("Twirl 4 pack 136g (4 x 34g)") == "136 g 6-12=4 pack;13-17=136g;19-26=4 x 34g"
-  expect answer("Pepsi 12pk 12oz cans") == "4082.33133 g 6-10=12pk;11-20=12oz cans"
-  expect answer("Twirl 1 pack 34g") == "34 g 6-12=1 pack;13-16=34g"
-  expect answer("Beans 4 tins 400g") == "1600 g 6-12=4 tins;13-17=400g"
-  expect answer("Beans 400g (Pack of 4)") == "1600 g 6-10=400g;12-21=Pack of 4"
-  expect answer("Cola 330ml 24-pack") == "7920 ml 5-10=330ml;11-18=24-pack"
-}
-
 test "a span doesn't start or end inside a character" {
   expect answer("Dishwasher Tablets ×51") == "51 ct 19-23=×51"
   expect answer("Burgers ¼ lb") == "unclear_number 8-13=¼ lb"
   expect answer("2✕ Cola") == "2 ct 0-4=2✕"
-}
-
-test "part of a fraction sign is never read as a number" {
-  expect answer("Burgers ½ lb") == "226.796185 g 8-13=½ lb"
-  expect answer("Burgers½ lb") == "unclear_number 7-12=½ lb"
-  expect answer("Net wt.½ lb") == "unclear_number 7-12=½ lb"
-  expect answer("Cola½ pack") == "unclear_number 4-11=½ pack"
-
-  // These are far enough into the text for the shortcuts.
-  for rest in ["½ lb", "½ pack", "½ x 500g", "½ lb x 4", " ¼5 lb", " ¹\u{2044}4 lb"] {
-    expect answer("Acme Flame Grilled Beef Burgers{rest}").starts_with("unclear_number ")
-  }
 }

@@ -1,4 +1,5 @@
-import ./answers { expect_answer, expect_verdict, verdict }
+import ./answers { answer, expect_answer, expect_verdict, verdict }
+import ./packages { Packs }
 
 test verdict {
   "Cola 6 cans 330ml total 1.98 L"        => "1980 ml"
@@ -87,5 +88,92 @@ test "containers stand for the pieces only if the title doesn't say what those a
 
   for count in ["box of {n}", "{n} per case", "{n} cans total"] {
     expect verdict("Acme {count}, 50g cans") == "{50 * n} g"
+  }
+}
+
+test "a size is of each item or of the package, as the title says" {
+  expect verdict("Yogurt 400g (4 x 100g)") == "400 g"
+  expect verdict("Jerky 2 lbs (Pack of 20), 0.1 lbs") == "907.18474 g"
+  expect verdict("6 cans, 1.98 L total") == "1980 ml"
+  expect verdict("6 cans, 1.98 L in total.") == "1980 ml"
+  expect verdict("6 x 330ml total 1.98 L") == "1980 ml"
+  expect verdict("80 bags, total weight 250g") == "250 g"
+  expect verdict("80 bags, Total: 250g") == "250 g"
+  expect verdict("24 pods, 12g each") == "288 g"
+  expect verdict("Soup 12 oz cans, 24 count") == "8164.66266 g"
+  expect verdict("Wipes, pack of 2, 100 ct, 200 ct total") == "200 ct"
+  expect verdict("Colgate Total 75ml") == "75 ml"
+}
+
+test "a size that could be of either goes to review" {
+  expect verdict("80 bags 250g") == "each_or_total"
+  expect verdict(each("4 pack 136g, each wrapped", "4 pack £2 each 136g", "4 pack of Twirl 136g"))
+    == "each_or_total"
+  expect verdict("Colgate Total 75ml, pack of 2") == "each_or_total"
+  expect verdict("500ml Total Care, pack of 2") == "each_or_total"
+  expect verdict("Wipes, pack of 2, 200 ct total") == "unclear_counts"
+}
+
+test "a multipack's weight goes to review" {
+  expect answer("Cadbury Twirl 4 Pack 136g") == "each_or_total 14-20=4 Pack;21-25=136g"
+  expect answer("Granola 12 Bars, 8.94 oz") == "each_or_total 8-15=12 Bars;17-24=8.94 oz"
+  expect answer("Twirl twin pack 68g") == "each_or_total 6-15=twin pack;16-19=68g"
+  expect answer("Crisps 150g 6pk") == "each_or_total 7-11=150g;12-15=6pk"
+}
+
+test "a size is multiplied if the title says so, or if it isn't a multipack's weight" {
+  expect answer("Twirl 4 pack 34g each") == "136 g 6-12=4 pack;13-21=34g each"
+  expect answer("Twirl 4 pack 136g (4 x 34g)") == "136 g 6-12=4 pack;13-17=136g;19-26=4 x 34g"
+  expect answer("Pepsi 12pk 12oz cans") == "4082.33133 g 6-10=12pk;11-20=12oz cans"
+  expect answer("Twirl 1 pack 34g") == "34 g 6-12=1 pack;13-16=34g"
+  expect answer("Beans 4 tins 400g") == "1600 g 6-12=4 tins;13-17=400g"
+  expect answer("Beans 400g (Pack of 4)") == "1600 g 6-10=400g;12-21=Pack of 4"
+  expect answer("Cola 330ml 24-pack") == "7920 ml 5-10=330ml;11-18=24-pack"
+}
+
+// Sellers of a multipack write either the weight of one item or that of the whole pack.
+type Grams = Int where 1 <= it <= 999
+
+fn multipacks(packs: Packs) -> List<Text> {
+  ["-pack", " Pack", "pk", " pks", " packs", " multipack", " Bars", " mini bars"].map(
+    word => "{packs}{word}"
+  )
+}
+
+test "a multipack gets no total from a weight that could be of one item or of all" (
+  packs: Packs,
+  grams: Grams,
+) {
+  others = ["Twin Pack", "double pack", "triple packs", "six pack", "2 x {packs} pack"]
+  for count in multipacks(packs) + others {
+    for weight in ["{grams}g", "{grams} oz", "{grams}g / {grams}000mg", "{grams}g total care"] {
+      for title in ["{count} {weight}", "{weight}, {count}", "{count} {weight} (Case of 1)"] {
+        expect_verdict("Acme {title}", "each_or_total")
+      }
+    }
+  }
+}
+
+test "a multipack gets its real weight if the title says which it gives" (
+  packs: Packs,
+  grams: Grams,
+) {
+  (one, all) = ("{grams}g", "{packs * grams}g")
+  for count in multipacks(packs) + (if packs == 2 { ["twin pack"] } else { [] }) {
+    for title in [
+      "{one} x {count}",
+      "{count} of {one}",
+      "{count} {one} each",
+      "{count} {one} (each)",
+      "{count}, each {one}",
+      "{count}, each bar {one}",
+      "{count} {one} bars",
+      "{count} {one} tins of beans",
+      "{count} {all} total",
+      "{count} {all} ({one})",
+      "{count} {all} ({packs} x {one})",
+    ] {
+      expect_verdict("Acme {title}", "{packs * grams} g")
+    }
   }
 }

@@ -1,6 +1,6 @@
 // The plain scan shares the rules and the table of words with the fast one. So these tests have
 // their own lists of words, and work out each answer without either scan.
-import ./answers { expect_answer, expect_no_total }
+import ./answers { answer, expect_answer, expect_no_total, verdict }
 import ./words
 
 // Each unit's spellings, and how much two of it are.
@@ -156,4 +156,31 @@ test "a size is read exactly, however its number is written, or it's refused" {
   expect_answer("Sand [9223 kg]", "9223000 g")
   expect_answer("Sand [9224 kg]", "too_large")
   expect_answer("Dust [0.0000000000001 g]", "not_whole")
+}
+
+test "a size may come in two parts" {
+  expect verdict(
+    each("1 1/2 lb", "1-1/2 lb", "1½ lb", "1 ½ lb", "1 lb 8 oz", "1lb8oz", "1 lb. 8 oz.")
+  ) == "680.388555 g"
+
+  expect verdict("2 x 1 lb 8.5 oz") == "1389.126633125 g"
+  expect verdict("1 lb 4 oz (567 g)") == "567 g"
+  expect verdict(each("1 lb 16 oz", "16 oz 1 lb")) == "453.59237 g"
+  expect verdict("0.5 lb 8 oz") == "226.796185 g"
+  expect verdict("1 lb 20 oz") == "conflicting_sizes"
+  expect verdict(each("1¼ lb", "1 lb 4¾ oz", "1.5 1/2 lb", "1 lb 0/0 oz", "2 1/2 x 1 lb"))
+    == "unclear_number"
+  expect verdict("12 .5oz") == "loose_number"
+}
+
+test "part of a fraction sign is never read as a number" {
+  expect answer("Burgers ½ lb") == "226.796185 g 8-13=½ lb"
+  expect answer("Burgers½ lb") == "unclear_number 7-12=½ lb"
+  expect answer("Net wt.½ lb") == "unclear_number 7-12=½ lb"
+  expect answer("Cola½ pack") == "unclear_number 4-11=½ pack"
+
+  // These are far enough into the text for the shortcuts.
+  for rest in ["½ lb", "½ pack", "½ x 500g", "½ lb x 4", " ¼5 lb", " ¹\u{2044}4 lb"] {
+    expect answer("Acme Flame Grilled Beef Burgers{rest}").starts_with("unclear_number ")
+  }
 }
