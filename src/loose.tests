@@ -241,27 +241,24 @@ test "nor are other plural holders that nothing counts" {
   expect_answer("[4 ct], jars of Five Spice", "4 ct")
 }
 
-test "any uncounted holder is loose beside a count just when it is beside a size" {
-  (number, is_loose) = each(("2", true), ("two", true), ("2 assorted", true), ("2024", false))
-  for (meaning, line) in words.vocabulary {
-    if meaning is not :containers(_) | :pieces(_) { continue }
-    for word in line.words() {
-      for (quantity, total) in [("50ml", "50 ml"), ("80 ct", "80 ct")] {
-        title = "Acme {quantity}, {word} of {number}"
-        expect_verdict(title, if is_loose { "loose_number" } else { total })
-      }
-    }
-  }
+fn plural_holders() -> List<Str> {
+  lines = words.vocabulary.filter(entry => entry.0 is :containers(_) | :pieces(_))
+  lines.flat_map(entry => entry.1.words().list()) + ["Packs", "Boxes"]
 }
 
-test "uncounted packs are loose beside a count just when they are beside a size" (n: Several) {
-  packs = each("packs", "Packs", "Boxes", "bags")
-  for number in ["{n}", "{n}0", "{n}000", "1", "{n}x3", "{n} assorted", "{n}cm", "fifteen"] {
-    for place in ["Acme Q, {packs} of N", "Acme Q Mini {packs}-of-N", "{packs} of N, Acme Q"] {
-      title = place.replace("N", number)
-      is_loose = verdict(title.replace("Q", "50ml")) == "loose_number"
-      for count in ["80 ct", "(Pack of 80)", "2 x 40 bags"] {
-        expect_verdict(title.replace("Q", count), if is_loose { "loose_number" } else { "80 ct" })
+test "an uncounted holder is loose beside a count just when it is beside a size" (n: Several) {
+  holder = each(plural_holders())
+  loose_numbers: List<Text> = ["{n}", "{n}0", "{n}x3", "{n} assorted", "two", "fifteen"]
+  for number in loose_numbers + ["{n}000", "2024", "1", "{n}cm"] {
+    for place in ["Acme Q, {holder} of N", "Acme Q Mini {holder}-of-N", "{holder} of N, Acme Q"] {
+      for (quantity, total) in [
+        ("50ml", "50 ml"),
+        ("80 ct", "80 ct"),
+        ("(Pack of 80)", "80 ct"),
+        ("2 x 40 bags", "80 ct"),
+      ] {
+        title = place.replace("N", number).replace("Q", quantity)
+        expect_verdict(title, if loose_numbers.has(number) { "loose_number" } else { total })
       }
     }
   }
