@@ -10,7 +10,6 @@ import subprocess
 import time
 from fractions import Fraction
 
-TITLES = 3_000_000
 POUND = Fraction("453.59237")
 GALLON = Fraction("3785.411784")
 
@@ -51,17 +50,22 @@ def product(rng, units=UNITS):
     return title, f"{total}\t{smallest}\t"
 
 
-def check(name, cases, ids=False, options=""):
-    """`cases` gives a fresh iterator of (title, expected columns).
+def check(name, cases, times=1, options=""):
+    """`cases` has (line, expected columns), and is repeated `times` times.
 
-    With `ids`, the input comes through a pipe, which cuts it in other places than a file does.
+    Those columns are the three for a price with --prices, and otherwise the total, unit and reason.
+    With --ids, the input comes through a pipe, which cuts it in other places than a file does.
     """
+    def numbered_cases():
+        return enumerate(itertools.chain.from_iterable(itertools.repeat(cases, times)), 1)
+
+    has_ids, has_prices = "--ids" in options, "--prices" in options
     with open("titles", "w", encoding="utf-8") as titles:
-        for line, (title, _) in enumerate(cases(), 1):
-            titles.write(f"{line}\t{title}\n" if ids else f"{title}\n")
+        for number, (line, _) in numbered_cases():
+            titles.write(f"{number}\t{line}\n" if has_ids else f"{line}\n")
 
     start = time.monotonic()
-    command = f'cat titles | "$PROGRAM" --ids {options}' if ids else f'exec "$PROGRAM" {options} titles'
+    command = f'cat titles | "$PROGRAM" {options}' if has_ids else f'exec "$PROGRAM" {options} titles'
     with open("rows", "wb") as rows:
         subprocess.run(command, shell=True, stdout=rows, check=True, timeout=60)
     print(f"{name}: {os.path.getsize('titles') >> 20} MB in {time.monotonic() - start:.2f} s")
@@ -69,22 +73,24 @@ def check(name, cases, ids=False, options=""):
     spans_of = {}
     with open("rows", encoding="utf-8") as rows:
         next(rows)
-        for line, (row, (title, expected)) in enumerate(itertools.zip_longest(rows, cases()), 1):
-            number, total, unit, _, reason, spans = row.split("\t")
-            assert f"{number}\t{total}\t{unit}\t{reason}" == f"{line}\t{expected}", (title[:99], row[:99])
+        for row, (number, (line, expected)) in itertools.zip_longest(rows, numbered_cases()):
+            row_id, total, unit, _, reason, spans, *quote = row[:-1].split("\t")
+            columns = quote if has_prices else [total, unit, reason, *quote]
+            found = (row_id, "\t".join(columns), row[-1])
+            assert found == (str(number), expected, "\n"), (line[:99], row[:99], row[-99:])
 
             # A title has the same spans wherever it falls in a piece.
-            assert spans_of.setdefault(title, spans) == spans, (title[:99], row[:99])
+            assert spans_of.setdefault(line, spans) == spans, (line[:99], row[:99])
 
 
 rng = random.Random(1)
 products = [product(rng) for _ in range(20_011)]
-check("catalog", lambda: itertools.islice(itertools.cycle(products), TITLES))
-check("with ids", lambda: itertools.islice(itertools.cycle(products), TITLES // 10), ids=True)
+check("catalog", products, times=150)
+check("with ids", products, times=15, options="--ids")
 
 # Work that grew with the square of a title's length would never finish these.
 MANY = 500_000
-check("long titles", lambda: [
+check("long titles", [
     ("1 oz, " * MANY + "28g, " * MANY, "28000000000000\tpg\t"),
     ("1x" * MANY + "5g", "5000000000000\tpg\t"),
     ("2 pack, " * MANY, "2\titem\t"),
@@ -117,8 +123,8 @@ check("long titles", lambda: [
 DRINK_UNITS = [(" oz", GALLON / 128, "fL"), (" Ounces", GALLON / 128, "fL")]
 DRINK_UNITS += [unit for unit in UNITS if unit[0] != " oz"]
 drinks = [product(rng, DRINK_UNITS) for _ in range(20_011)]
-check("drinks", lambda: itertools.islice(itertools.cycle(drinks), TITLES // 6), options="--drinks")
-check("long drinks", lambda: [
+check("drinks", drinks, times=25, options="--drinks")
+check("long drinks", [
     ("1 oz, " * MANY + "six cans", "177441177375000\tfL\t"),
     ("1 oz, " * MANY + "28g", "28000000000000\tpg\t"),
     ("wt 1 oz, " * MANY + "wt" + " ;" * MANY + " 1 oz", "28349523125000\tpg\t"),
@@ -159,35 +165,18 @@ def priced(rng, bases):
     return line, f"{rounded // 10_000}.{rounded % 10_000:04}\t{per}\t{note}"
 
 
-def check_prices(name, cases, times, options):
-    """`cases` has (line, expected columns), and is repeated `times` times."""
-    with open("titles", "w", encoding="utf-8") as titles:
-        for _ in range(times):
-            titles.writelines(f"{line}\n" for line, _ in cases)
-
-    start = time.monotonic()
-    with open("rows", "wb") as rows:
-        command = [os.environ["PROGRAM"], "--prices", *options, "titles"]
-        subprocess.run(command, stdout=rows, check=True, timeout=60)
-    print(f"{name}: {os.path.getsize('titles') >> 20} MB in {time.monotonic() - start:.2f} s")
-
-    with open("rows", encoding="utf-8") as rows:
-        next(rows)
-        for row, (line, expected) in itertools.zip_longest(rows, cases * times):
-            assert row.split("\t", 6)[6] == f"{expected}\n", (line[:99], row[-99:])
-
-
 for bases in [
     {"pg": ("100g", 100 * 10**12), "fL": ("floz", GALLON / 128 * 10**12), "item": ("100ct", 100)},
     {"pg": ("1000lb", POUND * 10**15), "fL": ("1000gal", GALLON * 10**15), "item": ("ct", 1)},
 ]:
     per = ",".join(text for text, _ in bases.values())
-    check_prices(f"per {per}", [priced(rng, bases) for _ in range(20_011)], 25, ["--per", per])
+    lines = [priced(rng, bases) for _ in range(20_011)]
+    check(f"per {per}", lines, times=25, options=f"--prices --per {per}")
 
-check_prices("long priced lines", [
+check("long priced lines", [
     ("9" * MANY + "\t5g", "\t\tbad_price"),
     ("2 for " * MANY, "\t\tno_total"),
     ("2\t" + "250g, 4 pack, " * MANY, "0.5000\tct\t4 ct"),
     ("2\t" + "250g, four pack, " * MANY + "Gel 250g", "\t\tno_total"),
     ("2\t" + "2g total, " * MANY + "pack of 2, " * MANY, "1.0000\tct\t2 ct"),
-], 1, [])
+], options="--prices")
