@@ -15,11 +15,16 @@ import ./words { Meaning }
 // Inside a phrase a star is an x like any other, but between two only the last rule heeds it.
 // That's a gap, which README.md lists.
 table Multiplier     | keeps_counts_apart: Bool | is_an_x: Bool | relates_sizes: Bool {
-  x                  | true                     | true          | true  // twin pack x 2, or 330ml cans x 6
-  star               | false                    | false         | true  // (100g) * 4 tins
-  of                 | true                     | false         | true  // 2 boxes of twin packs
-  of_after_container | true                     | false         | false  // 2 pack, tubes of (2 ct)
-  plural             | true                     | false         | false  // case of 6 six packs
+  // twin pack x 2, or 330ml cans x 6
+  x                  | true                     | true          | true
+  // (100g) * 4 tins
+  star               | false                    | false         | true
+  // 2 boxes of twin packs
+  of                 | true                     | false         | true
+  // 2 pack, tubes of (2 ct)
+  of_after_container | true                     | false         | false
+  // case of 6 six packs
+  plural             | true                     | false         | false
 }
 
 fn multiplier_between<S: Scan>(title: Title<S>, before: Span, after: Span) -> Multiplier? {
