@@ -1,6 +1,9 @@
 # pack-sizes
 
-Reads product titles, one to a line, and works out how much is in each package. It prints a row for each title, in order, with an exact total and the spans that support it, or a reason for review. Given prices, it works out unit prices too.
+pack-sizes works out how much is in each package from its product title, so that a catalog team can compare unit prices. It reads titles, one to a line, and prints a row for each, in order. A row has an exact weight, volume or count and the words that support it, or else a reason why a person should review the title.
+
+## Running it
+Build the program, and give it some titles.
 
     stet build -o tmp/pack-sizes
     printf '2 x 6 cans, 330ml, model 500\nBeans 12 oz (340 g)\nRice 500g 1kg\n' | tmp/pack-sizes
@@ -12,47 +15,36 @@ id	total	unit	readable	review	spans
 3				conflicting_sizes	5-9=500g;10-13=1kg
 ```
 
-`pack-sizes [--ids] [--drinks] [--prices [--per LIST]] [FILE]` reads UTF-8 from FILE or standard input. With `--ids`, each line is an id, a tab and a title. It exits with 0 even if some titles need review, with 2 for a wrong option or input that can't be read, and with 3 if output was lost.
+The full command is `pack-sizes [--ids] [--drinks] [--prices [--per LIST]] [FILE]`. It reads UTF-8 from FILE or standard input, and with `--ids`, each line is an id, a tab and a title. It exits with 0 even if some titles need review, with 2 for a wrong option or unreadable input, and with 3 if output was lost. Twenty million titles take about 1.5 seconds on four cores with AVX-512.
 
-## The columns
-They're separated by tabs.
-
-| Column | Holds |
-|-|-|
-| id | The line's number, or its id |
-| total, unit | A whole number of picograms (`pg`), femtoliters (`fL`) or `item`s. Units this small keep ounces exact. Read the total as a 64-bit integer, since a spreadsheet or a float may round it |
-| readable | The same total, unrounded, in `g`, `ml` or `ct` |
-| review | Empty, or one of the reasons below, and then there's no total |
-| spans | `START-END=TEXT` for each phrase that was used or is in doubt, joined by `;`. Offsets count bytes from 0 at the title's start, and END is just past the phrase |
+The columns are separated by tabs.
+- **id** is the line's number, or its id.
+- **total** is a whole number of the **unit**, which is picograms, femtoliters or items. Units this small keep ounces exact. Read it as a 64-bit integer, since a spreadsheet may round it.
+- **readable** is the same total, unrounded, in `g`, `ml` or `ct`.
+- **spans** has `START-END=TEXT` for each phrase that was used or is in doubt. The offsets count bytes from 0 at the title's start, and END is just past the phrase.
+- **review** is empty if there's a total, and is otherwise one of these reasons.
 
 | Reason | Example |
 |-|-|
 | no_quantity | `Blender, model 500` |
-| conflicting_sizes | `500g 1kg`, `6 x 330ml (3 L)`, `Shampoo 500ml, Conditioner 250ml (Set of 2)` |
+| conflicting_sizes | `500g 1kg` |
 | conflicting_counts | `6 pack, 12 pack` |
-| unclear_counts | `2 pack, 100 count`: is that 100 or 200? `6 x 330ml (Pack of 6)`: 6 or 36? `10 boxes, 10 per box` |
-| each_or_total | `80 tea bags 250g`, `Twirl 4 pack 136g`: is that the weight of one or of all? |
-| bundle | `Gel 200ml with 2 sachets`, `Shampoo 250ml, Conditioner 250ml` |
-| loose_number | `500-600g`, `12 Cola 330ml`, `twenty four cans`, `24 x 7UP 330ml`, `Size 4 x 120 diapers`: a number may be part of the quantity, but nothing says how |
-| unclear_number | `1.000 g`, `24/12 oz`, `0g`, `Cola.33l` |
+| unclear_counts | `2 pack, 100 count` may be 100 or 200. |
+| each_or_total | `80 tea bags 250g` may give the weight of one or of all. |
+| bundle | `Gel 200ml with 2 sachets` |
+| loose_number | `12 Cola 330ml` has a number that may be part of the quantity. |
+| unclear_number | `1.000 g` |
 | not_whole | `0.0000000000001 g` |
-| too_large | `10000 kg`: a total has to fit 63 bits, which is about 9,223 kg or liters |
-| not_utf8, no_title | A title in another encoding, or with `--ids` or `--prices`, a line with too few tabs |
+| too_large | `10000 kg` is past the limit of about 9,223 kg or liters. |
+| not_utf8, no_title | The title is in another encoding, or its line has too few tabs. |
 
-The units and pack words are the table in src/words.stet. NOTES.md has the rules for reading a title.
+NOTES.md has the rules for reading a title, src/words.stet has the table of known words, and AGENTS.md has a map of the code.
 
-## Drinks
-"oz", "ozs", "ounce" and "ounces" are assumed to be a weight, unless the title also has a volume. For a feed of drinks, `--drinks` assumes that they're US fluid ounces. It goes with any of the other options, and the `oz` of `--per` is still a weight.
+### Drinks
+Ounces are a weight, unless the title also has a volume. For a feed of drinks, `--drinks` reads them as US fluid ounces, with two exceptions. They stay a weight just after "wt" or "weight", and in a title that has a weight in another unit, such as `12 oz (340 g)`.
 
-| Title | Without `--drinks` | With it |
-|-|-|-|
-| `Cola 12 oz` | 340.1942775 g | 354.88235475 ml |
-| `Cola 12 oz, 24 pack` | each_or_total | 8517.176514 ml |
-| `Cocoa Mix, Net Wt 12 oz` | 340.1942775 g | the same, since they're just after "wt" or "weight" |
-| `Cocoa Mix 12 oz (340 g)` | 340 g | the same, since the title has a weight in another unit |
-
-## Unit prices
-With `--prices`, each line is a price, a tab and a title, after the id and its tab if there's `--ids` too. Spans still count from the title's start.
+### Unit prices
+With `--prices`, a price and a tab come just before each title, and each row gains a unit price, the basis that it's per, and a note.
 
     printf '3 for 10.00\tRice 500g\n$6\tTea 80 bags 250g (Pack of 2)\n' | tmp/pack-sizes --prices --per 100g | cut -f 4,5,7-
 
@@ -62,96 +54,92 @@ readable	review	unit_price	per	price_note
 	each_or_total	0.0375	ct	160 ct
 ```
 
-- **An amount** is an optional `$`, `£` or `€`, which is ignored, one to nine digits, and optionally a point or comma and one or two digits. It has to be above zero. **A price** is an amount, or an offer for 2 to 99 packages, such as `3 for 10.00`.
-- **Prices are per** `kg`, `l` or `ct`, by the total's kind. `--per 100g,floz,100ct` replaces any of those, with at most one basis of each kind. A basis is an optional number from 1 to 1000, with no leading zero, touching `g`, `kg`, `oz`, `lb`, `ml`, `l`, `floz`, `pint`, `qt`, `gal` or `ct`. `oz` is a weight.
-- **A title in `each_or_total`** is priced by the number of items that its counts give, unless another reason for review fits it too. Its row stays in review, with no total.
+A price is above zero, and has one to nine digits, with up to two decimals after a point or comma. It may start with `$`, `£` or `€`, which is ignored, and may be an offer for 2 to 99 packages, as above. The unit price is rounded once, to four decimals, with an exact half going up.
 
-Each row gains three columns.
+Prices are per `kg`, `l` or `ct`, and `--per 100g,floz,100ct` replaces any of those, with at most one basis of each kind. A basis is an optional number from 1 to 1000, with no leading zero, touching `g`, `kg`, `oz`, `lb`, `ml`, `l`, `floz`, `pint`, `qt`, `gal` or `ct`. That `oz` is always a weight.
 
-| Column | Holds |
-|-|-|
-| unit_price | One package's price, times the basis, divided by the total. It's rounded once, to four decimals, with an exact half going up |
-| per | The basis, as it was written |
-| price_note | The number of items if it's priced by count, as `160 ct`, or why there's no unit price, or nothing |
+A title in `each_or_total` stays in review, but is priced by its number of items, which the note gives, unless another reason for review fits it too. With no unit price, `per` is empty, and the note is the first of these that applies. None changes the exit code.
+- `no_total` means that the title has nothing to price by.
+- `bad_price` means that the price isn't written as above.
+- `out_of_range` means that the rounded unit price is zero, or is 1,000,000,000 or more.
 
-With no unit price, `per` is empty too, and the note is the first of these that applies. None of them changes the exit code.
+## Limits
+The rules are heuristics, tried on made-up titles and not on a real catalog. Each title below gets a wrong answer, nearly always with no review. The kinds that seem likeliest come first.
 
-| Note | Means |
-|-|-|
-| no_total | The title is in review, and can't be priced by count |
-| bad_price | It isn't an amount or an offer, as with an empty one, `1,299` or a stray space |
-| out_of_range | The rounded unit price is zero, or is 1,000,000,000 or more |
+### A size that isn't the contents is read as the contents
+- A capacity or a body weight is read. `Storage box 32L` gives 32000 ml, and `Pampers Size 6, 13kg+, 120 Nappies` gives 13000 g.
+- A capacity can also be too large once it's multiplied. `Trash Bags 13 Gallon, 200 count` gives `too_large` and not `each_or_total`, so it loses its price by count.
+- Milligrams are a dose only beside a known word for pieces. `Vitamin C 1000mg` gives 1 g.
+- Nutrition facts and rates are known in only a few forms. `Bar 20g Pea Protein` gives 20 g, `Creatine 5g per serving, 60 servings` gives 5 g, and `Pump 10 L/mins` gives 10000 ml. A rate per day or per 100 g is read as a size too, and so is the start of a range of rates.
+- A code can look like a size. `Nikon 50mm f/1.8G` gives 1.8 g, `2 L'Oreal Mascaras` gives 2000 ml, and `Pump Model Name: 500L` gives 500000 ml.
 
-## When a total can still be wrong
-- A capacity is read as contents. `Storage box 32L` gives 32 liters.
-- The program doesn't judge which products are drinks. Without `--drinks`, `Cola 12 oz` gives about 340 g, and not 355 ml. With it, `Cocoa Mix 12 oz` gets a volume too.
-- A count in words that isn't read is left out, unless it's just after an x. It's read just before a pack word, or just after "pack of" and the like, so `six mini cans 150ml` and `Six Diet Cokes 150ml` each give 150 ml, and `fifteen 330ml cans` gives 330 ml.
-- A count is taken for a dimension if an x joins it to a length, or to a unit such as volts or years. `6 x 12 Year Whisky 70cl` gives 700 ml, and `6 x 3M Glue 50g` gives 50 g. Beside a count, so are two bare numbers, as in `24 x 7 Up (Pack of 2)`.
-- A number that names the product is multiplied in by an x, unless it's a year from 1901 to 2099 other than 2000, or just after a label such as "size". `Kronenbourg 1664 x 2 cans` gives 3328, and `Size: 4 x 120 diapers` and `Jumbo Pack Size 4 x 120 diapers` each give 480.
-- An x that runs into a name is part of it. `Cola 330ml 65px24` gives 330 ml.
-- A number in a name is read as a count just before a pack word, or after "pack of". `Case of Seven Up 330ml` gives 2310 ml.
-- A count after a few capitals and a hyphen is taken for a model number. `IPA-12 cans 330ml` gives 330 ml.
-- A plural container is taken for what "count" counts. `80 count 250g boxes` gives 20 kg.
-- An outer pack with the same count as what's in it is taken for a repeat, unless an x joins that count to a size. `6 cans 330ml (Pack of 6)` gives 1980 ml.
-- Equal counts are a repeat unless "per" or a slash and a pack word, or "each", closely follows one. `10 boxes, 10 ct face masks per box` gives 10. A number with two unknown words before "per" is passed over, so `4 boxes, 120 Facial Tissues per Box` gives 4, and so is the second of `12 packs, 12 each`.
-- A "total" before `2 pack` or the like is the whole package's. `Colgate Total Net Wt 6 oz, 2 pack` gives one tube.
-- A size that's another times the count is still taken for the total if a count or just an opening bracket is between them, if it follows "wt" or "weight", or if either is marked or joined to the count. `Shampoo 500ml (Set of 2), Conditioner 250ml` and `Shampoo 500ml, Conditioner 250ml x 2` each give 500 ml.
-- Two products of one size need a word such as "and" between them if their units differ. `Shampoo 250ml, Conditioner 25cl` gives 250 ml.
-- A number before a word that isn't in the table may be passed over. `Cola 2 shrink trays of 24 cans 330ml` gives 7920 ml, and `4 tins + 1 tin free` gives 4. So may one after such a word, so `80 ct, crates of 2` gives 80.
-- Watts before a slash are a count where one is expected, so `Bulbs, pack of 60 W/ E27` gives 60. A count before "w/o" is taken for watts, so `80 ct, pack of 2 w/o aloe` gives 80. So is one that an x joins to another number, before "w/", so `80 ct x 2 w/ aloe` gives 80.
-- A rate that isn't per unit, hour or minute is read as contents, and so is the start of a range of rates. `Pump 500L per day` gives 500 liters, `10g per 100g` gives 10 g, and `400L-500L/h` gives 400 liters.
-- A nutrition fact is read as contents from 100 g up, or outside the forms in NOTES.md. `Bar 20g Pea Protein`, `Bar 20g Natural Whey Protein`, `Bar, Protein 20g` and `Bar, Protein: 5g-20g` each give 20 g. Contents under 100 g in those forms are left out, so `30g Whey Protein, 12 sachets` gives 12 ct.
-- A code that looks like a size is read as one outside the rules in NOTES.md. `Ref ABCD-500L` and `Model (500L)` each give 500 liters.
-- A count just before a fraction is added to it. `Burgers 4 1/4 lb` gives four and a quarter pounds.
-- A point between a letter and three digits isn't a decimal mark. `Cola.750l` gives 750 liters.
-- A lone CR doesn't end a line. A file whose lines end in one is a single title, and gets one row.
+### A count is missed
+- It's beside a word that the table lacks. `Ketchup 200 Portions 10ml` gives 10 ml, `Cola 330ml 6er Pack` gives 330 ml, and `Wipes 80 ct, trays of 2` gives 80 ct.
+- It's worded in an unknown way. `Cola 330ml Qty - 24` gives 330 ml, as do `Pack Size: 24`, `24 in a case` and `1 dozen` in its place. `Wipes 2 case of 80 ct` gives 80 ct, and `Vitamin C 60 tablets + 30 extra free` gives 60 ct.
+- It's in shorthand, with no size beside it. `Tea Bags 80s (Pack of 6)` gives 6 ct.
+- It's a word, away from a pack word or before a name. `Six Diet Cokes 150ml` gives 150 ml, and `Cola 330ml, 2 cases of twelve assorted` gives 660 ml.
+- It equals another count, and is taken for a repeat. `Batteries 4 Count (Pack of 4)` gives 4 ct. That happens even if a `*` multiplies it across a bracket, or if a "per" is a few words off. `Gel (6 x 50ml) * 6 pack` gives 300 ml, and `10 boxes, 10 ct face masks per box` gives 10 ct.
+- It's taken for a dimension or part of a code. `6 x 12 Year Whisky 70cl` gives 700 ml, `IPA-12 cans 330ml` gives 330 ml, and `Cola 330ml 65px24` gives 330 ml.
+- It's taken for watts. `80 ct, pack of 2 w/o aloe` gives 80 ct, and `80 ct x 2 w/ aloe` gives 80 ct.
+- It has an unusual character beside it. `Cola 24 &times; 330ml` gives 330 ml. A Cyrillic х, the emoji ✖️, an invisible direction mark or a non-breaking hyphen in "Twin‑Pack" hides a count too.
 
-## How it works
-Batches of lines are shared among all cores. SIMD code folds 8 KB at a time to lower case (src/fold.stet), and builds bit masks of its numerals, letters, line ends, model labels and number words (src/scan.stet). It then looks up the words around eight numerals at once (src/glances.stet, src/findings.stet), which settles the everyday phrases (src/usual.stet). The rules read the rest (src/phrases.stet), with counts in words written in digits first (src/spelled.stet), and src/combining.stet and src/totals.stet combine what's found. src/ambiguity.stet then refuses a total if the title has a second reading. With `--drinks`, a title that has ounces and no other weight is read again, with fluid ones (src/ounces.stet). With `--prices`, src/quotes.stet divides the price by the total.
+### The package's size is taken for one item's, or the reverse
+- A size beside containers is multiplied, though it may be the box's. `Hot Chocolate 250g box of 10 sachets` gives 2500 g, and `Oatmeal 10 Packets, Net Wt 15.1 oz` gives about 4281 g.
+- A total is known in only a few wordings. `Beans 4 tins, Total Weight (Net): 1600g` gives 6400 g, as does "totalling 1600g". `Beans Case of 12, 4.8kg per case` gives 57600 g.
+- A plural container, an "each" or an x is taken to be about the pieces. `80 count 250g boxes` gives 20000 g, `Tea 80 bags, 250g each box` gives 20000 g, and `Tea 6 x 250g x 80 bags` gives 120000 g.
+- A brand can pass for a total. `Colgate Total Net Wt 6 oz, 2 pack` gives about 170 g, which is one tube.
 
-On four cores with AVX-512, twenty million titles from bench/catalog.py (1.2 GB) take about 1.5 s and 10 MB of memory, or about 1.9 s with only AVX2. With `--prices`, they take under twice as long, and about as much memory.
+### Ounces are of the wrong kind
+- The program doesn't know which products are drinks. `Cola 12 oz` gives about 340 g, while with `--drinks`, even `Cocoa 12 oz net wt.` gets a volume.
+- Any other weight turns `--drinks` off. `Cola 12 oz cans (Pack of 24), Shipping Weight 18 lb` gives about 8165 g.
 
-## What's proved, and what's tested
-The proofs cover the arithmetic, and the rules that combine a title's counts and sizes. Picking those out of the title is only tested. So if a count is missed, or another number is taken for one, the total is wrong although every proof holds. The proofs are about calls that return. Indexes and other arithmetic are checked at run time.
+### A number that isn't a count is multiplied in
+- It's what the product makes, holds or needs. `Concentrate 500ml, Makes 12 Bottles` gives 6000 ml, and `Torch Pack of 4 (requires 2 AA Batteries)` gives 8 ct.
+- It's a dimension, a grade or a strength. `Poly Mailers 10x13 Bags, Pack of 100` gives 13000 ct, `Motor Oil 0W-20 Bottles 1 qt` gives about 18927 ml, and `2X Concentrated Detergent 50 fl oz` gives about 2957 ml.
+- It's part of a name, a size number or watts. `Kronenbourg 1664 Cans 440ml` gives 732160 ml, `Size: 4 x 120 diapers` gives 480 ct, and `Bulbs, pack of 60 W/ E27` gives 60 ct.
 
-**Proved of a number, given where it is and what the words beside it mean:**
-- It's read as exactly what's written. An unclear one, such as the `1.000` of `1.000 g`, is refused, and a clear one of up to 18 digits never is. src/numerals.stet says which are clear.
-- A quick reader takes just the numbers of one to five digits, with up to two decimals for a size, in at most seven bytes. It gives the number that the full reader would.
-- Converting it to the smallest unit is exact, on the quick path too, and for ounces that are read as fluid ones. It's refused just when the answer isn't whole or doesn't fit.
-- The one unit that `--drinks` changes is ounces, to fluid ounces. Which ounces it changes, and that the rest of the title is read as before, are only tested.
-- The count in `2 x 6 x 330ml` is exactly the product of its factors. Where such a phrase ends, and that it isn't refused for some other reason, are only tested.
+### Two products are taken for one
+- One's count multiplies the other, or passes for a repeat. `Gin 70cl with Tonic 2 cans` gives 1400 ml, and `Forks 12 pcs, Spoons 12 pcs, Knives 12 pcs` gives 12 ct.
+- Equal sizes pass for one if their units differ, or if the names are in the table. `Shampoo 250ml, Conditioner 25cl` gives 250 ml, and `Tea 250g, Coffee 250g` gives 250 g.
+- The larger size passes for the total. `Shampoo 500ml (Set of 2), Conditioner 250ml` gives 500 ml.
 
-**Proved of a total, given the counts and sizes that were found.** Here `6 cans` counts containers, `80 bags` counts pieces, `4 pack` is a multipack and `Pack of 4` is an outer pack. A size is marked if the title says that it's each item's or the total. Finding those kinds and marks, and passing the marks on, are only tested.
-- An outer pack multiplies the count inside it exactly, unless the two are equal. Counts from separate phrases are multiplied in no other way, and one that's marked as the total is never contradicted.
-- Equal counts above one never give a total if either was found to be per pack, as in `10 boxes, 10 per box`. Otherwise, counts that are all equal are counted once. Finding that a count is per pack and passing that on are only tested, and so is finding that an x or "of" multiplies equal counts.
-- Two different counts of one kind never give a total. Nor do a count of containers and a different one of pieces, if both are above one.
-- No count or size is changed or left out, with two exceptions. Milligrams beside a count of pieces are dropped as a dose, and ounces beside a volume become as many fluid ounces.
-- A total of weight or volume is exactly one of the sizes, alone or times the number of items. Sizes are never added together. Which size is used, of those that agree, is only tested.
-- Every size, alone or times the items, is of the total's kind and within 3% of it. That two metric sizes have to be equal is proved for titles with no count, and only tested for the rest. So is refusing two unrelated sizes when one happens to be the other times the items.
-- A size that's marked as each item's is multiplied, and one that's marked as the total isn't.
-- A size that's marked as the total, before an outer pack above one, gives a total only if another size, times the items, is within 3% of that total. For `pack of 2 tubes` this is only tested.
-- A title's only size isn't multiplied if a "total" may belong to it. Nor is it in `80 bags 250g` or `80 bags, 250g boxes`, where the only count is of pieces, or in `80 bags, 1 x 250g`, where there are more pieces than containers.
-- A multipack gets a weight only if a size is marked, or if both the total and one item's weight are stated.
-- The shortcuts for titles of up to two phrases give the same total or reason, from the same phrases, as the general rule.
+### A size is misread or left out
+- "pt" isn't a unit. `Milk 1 qt 1 pt` gives about 946 ml, without the pint.
+- Small contents can look like a nutrition fact. `30g Whey Protein, 12 sachets` gives 12 ct.
+- A count is added to a fraction. `Burgers 4 1/4 lb` gives about 1928 g.
+- A point after a letter can be lost. `Cocoa Net Wt.75 oz` gives about 2126 g, and `Cola.750l` gives 750000 ml.
 
-Those rules say what a total can be, and not that a title gets one. That's proved in the two cases below, if the title isn't a bundle, any ounces beside a volume convert exactly, and it has no second reading. A second reading is another way to take the title, as `6 x 330ml (Pack of 6)` may be 6 cans or 36. Spotting bundles and second readings is only tested.
-- With no counts, there's a total just when all the sizes agree.
-- One count of containers and one size, as in `4 tins 400g` or `6 x 330ml`, give their product if it fits and no "total" is beside the size. But a multipack and one unmarked weight go to `each_or_total`.
+### The input isn't laid out as expected
+- Any further columns are part of the title, so `In stock: 40 cans` after a tab multiplies its size.
+- Only the first byte-order mark is dropped. If two priced files that each have one are joined, the second's first line gets `bad_price`.
+- A lone CR doesn't end a line, so a file with such endings gets one row.
 
-That other titles get a total is only tested. So is multiplying an unmarked size in them, as in `400g (Pack of 4)` and `6 cans, 12 oz (340 g)`.
+## What's proved, and what's only tested
+In short, the arithmetic is proved, and so are the main rules that combine a title's counts and sizes. Finding those in the title is only tested, so a total can be wrong, as above, although every proof holds. The proofs are about calls that return, and indexes and other arithmetic are checked at run time.
 
-**Proved of a unit price, given what the price and the basis were read as, and the title's total or count:**
-- It's the exact quotient, rounded once, with an exact half going up. The division can't overflow.
-- There's one just when there's a total or a count to price by, the price is good and the rounded quotient is in range. Otherwise the note is the first that applies.
-- A total is priced on the basis of its own kind. A title in review is never priced by weight or volume, and only `each_or_total` is priced by count.
-- That count is the number of items that the title's counts give. It's missing just when they give no number, or when the title has a second reading with another reason for review. Passing the count on to the title's row is only tested.
+**Numbers.** These are proved, given where a number is and what the words beside it mean.
+- It's read as exactly what's written, by the quick reader too. An unclear one, as src/numerals.stet defines that, is refused, and a clear one of up to 18 digits never is.
+- Converting it to the smallest unit is exact, and is refused just when the answer isn't whole or doesn't fit.
+- The count in `2 x 6 x 330ml` is exactly the product of its factors.
+- `--drinks` changes no unit but ounces.
 
-**Only tested:** reading prices and bases, finding the numerals and words, passing a numeral's bytes to the quick reader, the rules and shortcuts that make phrases of them (the halves of `1 lb 8 oz`, rates, nutrition facts and loose numbers too), the units' values, and the output.
-- The masks, and whole rows, are compared with a plain scan, on examples and on generated titles that span many pieces. It takes no shortcuts, and has its own symbol table and word lookup.
-- The plain scan shares the reading rules and the table of words. So those are checked against answers written by hand, and against titles written from generated packages, spans included.
-- The built program's totals for three million titles, and for half a million with `--drinks`, are checked against exact fractions.
-- Priced rows are compared with a slow model that reads each title without its price, which checks that no price or basis changes a total, a reason or a span. The built program's unit prices for a million lines are checked against exact fractions.
-- With `--drinks`, generated titles get the rows that they would with fluid ounces written out, and one with no ounces keeps its row.
-- Generated tests also check that each line gets one row that no other title affects, that the output is UTF-8 with spans of whole characters, that a count in words gives the same answer as its digits, and that neither a labeled model number nor a nutrition fact changes a total.
+**Totals.** These are proved, given the counts and sizes that were found, and whether each size is marked as one item's or the total.
+- An outer pack, such as `Pack of 4`, multiplies the count inside it, unless the two are equal. Separate counts are multiplied in no other way, and one that's marked as the total is never contradicted.
+- Counts that are all equal are counted once. But equal counts above one give no total if either was found to be per pack.
+- Two different counts of one kind give no total. Nor do different counts of containers and of pieces, if both are above one.
+- No count or size is changed or left out, except that milligrams beside pieces are a dose, and ounces beside a volume are fluid.
+- A weight or volume is exactly one of the sizes, alone or times the number of items. Every other size, alone or times the items, is of that kind and within 3% of it.
+- A size that's marked as one item's is multiplied, and one that's marked as the total isn't. A total before an outer pack above one needs another size to bear it out, though for `pack of 2 tubes` that's only tested.
+- A title's only size isn't multiplied if a "total" may belong to it, or in `80 bags 250g` and `80 bags, 1 x 250g`, where the pieces outnumber any containers. A multipack, such as `4 pack`, gets a weight only if a size is marked or both weights are stated.
+- The shortcuts for up to two phrases give what the general rule does.
 
-The rules for reading titles are heuristics, tried on made-up titles and not on a real catalog.
+That a title does get a total is proved in only two cases: sizes that all agree, with no count, and one count of containers with one size, as in `4 tins 400g`. Both leave out a bundle, ounces that don't convert exactly to fluid ones, and a title with a second reading, as `6 x 330ml (Pack of 6)` may be 6 cans or 36. The second also leaves out a product that doesn't fit, a size beside "total", and a multipack's unmarked weight.
+
+**Unit prices.** These are proved, given the price, the basis, and the title's total or count.
+- A unit price is the exact quotient, rounded once, and can't overflow. There's one just when none of the three notes applies.
+- A total is priced on the basis of its own kind. A title in review is priced only by count, and only in `each_or_total`, by the number that its counts give.
+
+**Everything else is only tested.** That covers reading prices and bases, finding numerals, words, marks, bundles and second readings, passing what's found to the proved rules, the units' values and the output. It also covers which ounces `--drinks` changes, which of two agreeing sizes is used, and that metric sizes beside a count have to be equal.
+- The fast scan and its shortcuts are compared with a plain scan, which reads a byte at a time. The two share the reading rules, so those are checked against answers written by hand, and titles written from known packages.
+- Priced rows are compared with a slow model, and the built program is checked against exact fractions on millions of lines.
+- Generated titles check that no title affects another's row, that spans are whole characters, that a count in words gives what its digits do, and that labeled model numbers and nutrition facts change no total.
