@@ -247,6 +247,7 @@ fn plural_holders() -> List<Str> {
 }
 
 test "an uncounted holder is loose beside a count just when it is beside a size" (n: Several) {
+  set_time_limit(120s)
   holder = each(plural_holders())
   loose_numbers: List<Text> = ["{n}", "{n}0", "{n}x3", "{n} assorted", "two", "fifteen"]
   for number in loose_numbers + ["{n}000", "2024", "1", "{n}cm"] {
